@@ -1,0 +1,41 @@
+// What a lab writes down each time that it trains a classifier.
+import ./settings { Settings }
+
+pub table Method | label: Str {
+  nimbus         | "Nimbus"
+  heron          | "Heron"
+  baseline       | "Baseline"
+}
+
+// An accuracy, in millionths.
+pub type Score = Int where 0 <= it <= 1_000_000
+
+// Every task has two classes of equal size, so this is what one scores with no classifier at all.
+pub const coin_toss = 500_000
+
+pub table Failure | label: Str {
+  diverged        | "Diverged"
+  out_of_memory   | "Ran out of memory"
+}
+
+pub data Scores { validation: Score, test: Score }
+
+pub type Outcome = finished(Scores) | failed(Failure)
+
+// All that's chosen for a run, apart from its seed.
+pub data Recipe { method: Method, settings: Settings }
+
+// The time that a run spent on a GPU, whether it finished or not.
+pub type Seconds = u32 where it >= 1
+
+pub data Run { recipe: Recipe, seed: Int, seconds: Seconds, outcome: Outcome }
+
+pub fn Run.has_failed(self) -> Bool { @outcome is :failed(_) }
+
+pub fn Run.validation(self) -> Score? {
+  if @outcome is :finished(scores) { scores.validation } else { none }
+}
+
+pub fn Run.test(self) -> Score? {
+  if @outcome is :finished(scores) { scores.test } else { none }
+}

@@ -1,0 +1,40 @@
+// Short ways to write runs and configurations in tests. Scores are in whole percents.
+import ./configs { Config }
+import ./runs { Method, Recipe, Run, Scores }
+import ./settings { Settings }
+
+pub fn recipe(method: Method, learning_rate: Int = 0, width: Int = 0) -> Recipe {
+  Recipe { method, settings: Settings { learning_rate, width } }
+}
+
+pub fn finished(
+  recipe: Recipe,
+  validation: Int,
+  test: Int = 60,
+  seed: Int = 0,
+  seconds: u32 = 60,
+) -> Run {
+  scores = Scores { validation: validation * 10_000, test: test * 10_000 }
+  Run { recipe, seed, seconds, outcome: :finished(scores) }
+}
+
+pub fn failed(recipe: Recipe, seed: Int = 0, seconds: u32 = 60) -> Run {
+  Run { recipe, seed, seconds, outcome: :failed(:diverged) }
+}
+
+// One configuration for each score, with a single run. A score of 0 stands for a failure.
+pub fn tries(method: Method, scores: [Int], seconds: u32 = 60) -> List<Config> {
+  var configs = List<Config>()
+  for at, score in scores {
+    tried = recipe(method, learning_rate: at % 24, width: at / 24)
+    run = if score == 0 {
+      failed(tried, seconds: seconds)
+    } else {
+      finished(tried, score, seconds: seconds)
+    }
+
+    configs.push(Config { number: at + 1, recipe: tried, runs: [run] })
+  }
+
+  configs
+}
