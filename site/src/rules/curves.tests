@@ -1,0 +1,26 @@
+import ./samples { tries }
+
+fn curve(configs: [Config], measure: Measure) -> Curve {
+  Curve.of(:heron, configs, measure) else panic("Heron was tried")
+}
+
+test "a failed try takes a place in the search, and is worth a coin toss" {
+  heron = curve(tries(:heron, [80, 0, 92]), :tries)
+  expect heron.points == [740_000, 880_000, 920_000]
+}
+
+test "a curve ends at the last try" {
+  heron = curve(tries(:heron, [80, 90]) + tries(:nimbus, [70, 70, 99]), :tries)
+  expect [0, 1, 2, 3].map(budget => heron.at(budget)) == [none, 850_000, 900_000, none]
+}
+
+test "a budget of time buys tries at their mean cost, failures included" {
+  heron = curve(tries(:heron, [90], seconds: 170) + tries(:heron, [0], seconds: 30), :time)
+  expect heron.first_budget() == 100
+  expect [99, 100, 125, 200, 201].map(budget => heron.at(budget))
+    == [none, 700_000, 750_000, 900_000, none]
+}
+
+test "a method that wasn't tried has no curve" {
+  expect curves_of(tries(:heron, [80]), :tries).map(it => it.method) == [Method.heron]
+}
