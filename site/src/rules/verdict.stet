@@ -1,0 +1,103 @@
+// The lab's table, and whether its leader is still ahead when every method has the same budget.
+import ./configs { Config, total_cost, winner }
+import ./curves { Curve }
+import ./lead { equal_budget }
+import ./runs { Method }
+
+// One method's line in the lab's table. `failed` counts the tries in which no run finished.
+pub data Standing { key method: Method, tries: Int, failed: Int, cost: Int, best: Config? }
+
+pub fn standing(method: Method, configs: [Config]) -> Standing {
+  own = configs.filter(config => config.recipe.method == method)
+  Standing {
+    method,
+    tries: own.size,
+    failed: own.count(config => config.validation() is none),
+    cost: total_cost(own),
+    best: winner(own).map(at => own[at]),
+  }
+}
+
+// A gap of a fifth of a point is about what another seed would change.
+pub const close_margin = 2000
+
+// With fewer tries than this, a method's best score is mostly luck.
+pub const enough_tries = 5
+
+pub type Finding = too_few_tries | too_close | upheld | overturned
+
+// A method, and the best score that it can expect from the equal budget.
+pub data Entrant { method: Method, expected: Int }
+
+pub data Comparison {
+  budget: Int,
+  // The method that tops the table.
+  leader: Entrant,
+  // The best of the others at the equal budget.
+  rival: Entrant,
+  finding: Finding,
+}
+
+pub type Verdict =
+  | nothing_tried
+  | nothing_finished
+  | unopposed(Method)
+  | no_equal_budget(Method)
+  | compared(Comparison)
+
+// `curves` are those of `configs`.
+pub fn judge(configs: [Config], curves: [Curve]) -> Verdict {
+  // Both scores are read at one budget, which every method really had.
+  claim if result is :compared(it) {
+    curves.all(curve => curve.at(it.budget) is not none)
+      and is_read_from(it.leader, curves, it.budget)
+      and is_read_from(it.rival, curves, it.budget)
+  }
+
+  // The table's leader is never upheld while another method does as well on the same budget.
+  claim if result is :compared(it) and it.finding == :upheld {
+    every curve in curves {
+      curve.method == it.leader.method or (curve.at(it.budget) else 0) < it.leader.expected
+    }
+  }
+
+  claim if result is :compared(it) and it.finding == :overturned {
+    it.rival.method != it.leader.method and it.rival.expected > it.leader.expected
+  }
+
+  if configs.is_empty() { return :nothing_tried }
+  top = configs[winner(configs) else return :nothing_finished].recipe.method
+  budget = equal_budget(curves) else return :no_equal_budget(top)
+  entrants = curves.map(curve => entrant(curve, budget))
+  leader = entrants.first_where(it => it.method == top) else panic("the winner was tried")
+  others = entrants.filter(it => it.method != top)
+  rival = others.max_by(it => it.expected) else return :unopposed(top)
+  has_enough = curves.all(curve => curve.tries() >= enough_tries)
+  :compared(Comparison {
+    budget,
+    leader,
+    rival,
+    finding: finding(has_enough, leader.expected - rival.expected),
+  })
+}
+
+spec fn is_read_from(entrant: Entrant, curves: [Curve], budget: Int) -> Bool {
+  any curve in curves {
+    curve.method == entrant.method and curve.at(budget) == entrant.expected
+  }
+}
+
+fn entrant(curve: Curve, budget: Int) -> Entrant {
+  Entrant { method: curve.method, expected: curve.at(budget) else panic("the budget is shared") }
+}
+
+fn finding(has_enough_tries: Bool, margin: Int) -> Finding {
+  if not has_enough_tries { return :too_few_tries }
+  if margin.abs() < close_margin { return :too_close }
+  if margin > 0 { :upheld } else { :overturned }
+}
+
+// The least of these budgets with which a method can expect to reach a score.
+pub fn budget_to_reach(curve: Curve, score: Int, budgets: [Int]) -> Int? {
+  try budgets.first_where(budget => curve.at(budget) is some(reached) and reached >= score)
+}

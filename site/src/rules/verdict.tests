@@ -1,0 +1,60 @@
+import ./curves { Measure, curves_of }
+import ./samples { tries }
+
+fn verdict_on(configs: [Config], measure: Measure = :tries) -> Verdict {
+  judge(configs, curves_of(configs, measure))
+}
+
+fn finding_on(configs: [Config], measure: Measure = :tries) -> Finding? {
+  if verdict_on(configs, measure: measure) is :compared(it) { it.finding } else { none }
+}
+
+const one_lucky_try: List<Int> = [80, 80, 80, 80, 80, 80, 80, 80, 80, 92]
+
+test "a leader that only had more tries is overturned" {
+  // Half of all sets of five tries hold Nimbus's lucky one.
+  configs = tries(:nimbus, one_lucky_try) + tries(:heron, [85, 86, 87, 88, 89])
+  expect verdict_on(configs) == :compared(Comparison {
+    budget: 5,
+    leader: Entrant { method: :nimbus, expected: 860_000 },
+    rival: Entrant { method: :heron, expected: 890_000 },
+    finding: :overturned,
+  })
+
+  expect budget_to_reach(curves_of(configs, :tries)[0], 890_000, List.filled_by(10, n => n + 1))
+    == 8
+}
+
+test "the margin decides between upheld and too close" {
+  nimbus = tries(:nimbus, one_lucky_try)
+  expect finding_on(nimbus + tries(:heron, [85, 85, 85, 85, 85])) == :upheld
+  expect finding_on(nimbus + tries(:heron, [85, 85, 85, 85, 86])) == :too_close
+  expect [-2000, -1999, 1999, 2000].map(margin => finding(true, margin))
+    == [Finding.overturned, :too_close, :too_close, :upheld]
+}
+
+test "the rival is the best of the others" {
+  others = tries(:heron, [81, 81, 81, 81, 81]) + tries(:baseline, [88, 88, 88, 88, 88])
+  expect finding_on(tries(:nimbus, one_lucky_try) + others) == :overturned
+}
+
+test "a method can win by tries and lose by time" {
+  configs = tries(:nimbus, [84, 84, 84, 84, 90], seconds: 300) + tries(:heron, [86, 86, 86, 86, 86])
+  expect finding_on(configs) == :upheld
+  expect finding_on(configs, measure: :time) == :overturned
+}
+
+test "there's no verdict without something to compare" {
+  expect verdict_on([]) == :nothing_tried
+  expect verdict_on(tries(:nimbus, [0]) + tries(:heron, [0])) == :nothing_finished
+  expect verdict_on(tries(:heron, [80])) == :unopposed(:heron)
+  expect finding_on(tries(:nimbus, one_lucky_try) + tries(:heron, [89, 89, 89, 89]))
+    == :too_few_tries
+  costly = tries(:nimbus, [90], seconds: 500) + tries(:heron, [80])
+  expect verdict_on(costly, measure: :time) == :no_equal_budget(:nimbus)
+}
+
+test "a standing counts failed tries and their cost" {
+  found = standing(:heron, tries(:nimbus, [99]) + tries(:heron, [0, 85, 0, 80], seconds: 10))
+  expect (found.tries, found.failed, found.cost, found.best?.number) == (4, 2, 40, some(2))
+}
