@@ -1,0 +1,23 @@
+test "every lab tells its story, with ten times as many tries for Nimbus as for Heron" {
+  lab = each(Lab.all)
+  configs = group(invent(lab, each(1, 2, 9999)))
+  expect tells_story(lab, configs)
+  expect Method.all.map(method => configs.count(it => it.recipe.method == method)) == [300, 30, 60]
+}
+
+test "a log has repeated seeds, and tries that failed in whole and in part" {
+  configs = group(invent(each(Lab.all), 1))
+  expect configs.any(it => it.runs.size == 3) and configs.any(it => it.validation() is none)
+  expect configs.any(it => it.validation() is not none and it.runs.any(run => run.has_failed()))
+}
+
+test "every setting is on its axis" {
+  for run in invent(each(Lab.all), 1) {
+    expect Setting.all.all(setting => run.recipe.settings.level(setting) < setting.levels)
+  }
+}
+
+test "a draw repeats, and the next one differs" {
+  expect invent(:birdsong, 7) == invent(:birdsong, 7)
+  expect invent(:birdsong, 7) != invent(:birdsong, 8)
+}
