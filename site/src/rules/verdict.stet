@@ -101,3 +101,13 @@ fn finding(has_enough_tries: Bool, margin: Int) -> Finding {
 pub fn budget_to_reach(curve: Curve, score: Int, budgets: [Int]) -> Int? {
   try budgets.first_where(budget => curve.at(budget) is some(reached) and reached >= score)
 }
+
+// The method that's clearly ahead at the equal budget, if one is.
+pub fn Verdict.fair_winner(self) -> Method? {
+  :compared(it) = self else return none
+  match it.finding {
+    :upheld => it.leader.method
+    :overturned => it.rival.method
+    :too_close | :too_few_tries => none
+  }
+}

@@ -1,0 +1,94 @@
+// The verdict, and the lab's table as a card for each method.
+import ../rules/configs { Config, winner }
+import ../rules/runs { Method }
+import ../rules/verdict { standing }
+import ../study
+import ./units { equal_what, percent, time_text, tries_text }
+import ./wording { explanation, headline }
+
+pub view Summary() {
+  <section class="verdict" aria-label="Verdict">
+    <p class="eyebrow">
+      "{study.runs.size} invented runs at {study.lab.task}"
+      if study.brush.narrows_any() { <span class="badge">"Brushed settings only"</span> }
+    </p>
+    <h2 aria-live="polite">{headline(study.verdict, study.measure)}</h2>
+    <p class="explanation">{explanation(study.verdict, study.curves, study.measure)}</p>
+  </section>
+  <ul class="methods" aria-label="The lab's table">
+    for method in Method.all { <MethodCard method={method}/> }
+  </ul>
+}
+
+live table_leader = winner(study.selected).map(at => study.selected[at].recipe.method)
+
+view MethodCard(method: Method) {
+  live line = standing(method, study.selected)
+  live is_shown = study.brush.shows(method)
+
+  <li class="panel method {method.name}" class.left-out={not @is_shown}>
+    <header>
+      <label>
+        <input type="checkbox" checked={@is_shown} on.change={study.show_method(method, checked)}/>
+        {method.label}
+      </label>
+      if @table_leader == method { <span class="tag">"Tops the table"</span> }
+      if study.verdict.fair_winner() == method {
+        <span class="tag fair">"Wins at {equal_what(study.measure)}"</span>
+      }
+    </header>
+    <p class="best">
+      if @line.best is some(best)
+          and best.validation() is some(validation)
+          and best.test() is some(test) {
+        <strong>{percent(validation)}</strong>
+        <span>" best on validation, {percent(test)} on test"</span>
+      } else {
+        <strong>"–"</strong>
+        <span>
+          if not @is_shown {
+            " left out"
+          } else if @line.tries == 0 {
+            " not tried here"
+          } else {
+            " nothing finished"
+          }
+        </span>
+      }
+    </p>
+    <Tally method={method}/>
+    <p class="spent">
+      <b>{tries_text(@line.tries)}</b>
+      " · {@line.failed} failed · {time_text(@line.cost)} of GPU time"
+    </p>
+  </li>
+}
+
+const tally_rows = 6
+
+// A square for each try, so that ten times the tries looks like ten times the tries.
+view Tally(method: Method) {
+  live own = study.configs.filter(config => config.recipe.method == method)
+
+  <svg class="tally" viewBox="0 0 500 {tally_rows * 10}" aria-hidden="true">
+    for mark in Mark.all { <path class={mark.name} d={squares(@own, mark)}/> }
+  </svg>
+}
+
+type Mark = finished | failed | outside
+
+fn mark_of(config: Config) -> Mark {
+  if not study.brush.keeps(config.recipe) { return :outside }
+  if config.validation() is none { :failed } else { :finished }
+}
+
+fn squares(configs: [Config], mark: Mark) -> Text {
+  var path = ""
+  for i, config in configs {
+    if mark_of(config) == mark {
+      path.add("M{i / tally_rows * 10 + 2} {i % tally_rows * 10 + 2}h6v6h-6z")
+    }
+  }
+
+  path
+}

@@ -1,0 +1,46 @@
+import test_tabs { css, open_tab }
+import ../by_hand { best_of, expected, mean, of, shows, tries_in }
+
+with test_tabs
+
+test "each card has its method's tries, failures, cost and winner" {
+  (tab, tries) = (open_tab("/"), tries_in(:birdsong))
+  for i, method in Method.all {
+    own = of(method, tries)
+    best = best_of(own)
+    failed = own.count(it => it.validations.is_empty())
+    hours = F64(own.sum(it => it.seconds)) / 3600.0
+    expect shows(tab.texts(css(".method .best"))[i], [best.score(), mean(best.tests)])
+    expect shows(
+      tab.texts(css(".method .spent"))[i],
+      [F64(own.size), F64(failed), hours],
+      places: 1,
+    )
+    squares = tab.attribute(css(".method.{method.name} path.failed"), "d") else ""
+    expect squares.bytes.count(it => it == 'M') == failed
+  }
+
+  expect tab.texts(css(".nimbus .tag")) == ["Tops the table"]
+  expect tab.texts(css(".heron .tag")) == ["Wins at equal tries"]
+}
+
+test "the verdict gives both methods' scores at Heron's thirty tries" {
+  (tab, tries) = (open_tab("/"), tries_in(:birdsong))
+  (nimbus, heron) = (of(:nimbus, tries), of(:heron, tries))
+  var needed = 1
+  while expected(nimbus, needed) < best_of(heron).score() { needed += 1 }
+  figures = [300.0, 30.0, 30.0, expected(nimbus, 30), best_of(heron).score(), F64(needed)]
+  expect shows(tab.texts(css(".explanation"))[0], figures)
+}
+
+test "leaving methods out changes the equal budget, until there's nothing to compare" {
+  tab = open_tab("/")
+  tab.click("Heron")
+  expect tab.has_text(css(".explanation"), "Baseline had 60 tries. Give each 60 tries,")
+  expect tab.texts(css(".method.heron .best")) == ["– left out"]
+  tab.click("Nimbus")
+  expect tab.texts(css(".verdict h2")) == ["Baseline has no rival here."]
+  tab.click("Baseline")
+  expect tab.texts(css(".verdict h2")) == ["Nothing was tried here."]
+  expect tab.count(css(".tag")) == 0
+}

@@ -1,0 +1,48 @@
+// How numbers are written on the page.
+import ../rules/curves { Measure }
+
+// A score, to the nearest hundredth of a percent.
+pub fn percent(score: Int) -> Text { "{hundredths(score)}%" }
+
+// A difference between two scores.
+pub fn points(margin: Int) -> Text { "{hundredths(margin.abs())} points" }
+
+fn hundredths(millionths: Int) -> Text {
+  rounded = (millionths + 50) / 100
+  "{rounded / 100}.{(rounded % 100).zero_pad(2)}"
+}
+
+pub fn tries_text(tries: Int) -> Text { tries.with_noun("try", "tries") }
+
+pub fn time_text(seconds: Int) -> Text {
+  if seconds < 60 { return "{seconds} s" }
+  if seconds < 597 { return "{(F64(seconds) / 60.0).to_fixed(1)} min" }
+  if seconds < 3570 { return "{(seconds + 30) / 60} min" }
+  "{(F64(seconds) / 3600.0).to_fixed(1)} h"
+}
+
+pub fn budget_text(budget: Int, measure: Measure) -> Text {
+  match measure {
+    :tries => tries_text(budget)
+    :time => time_text(budget)
+  }
+}
+
+pub table equal_what(measure: Measure) -> Str {
+  :tries => "equal tries"
+  :time  => "equal GPU time"
+}
+
+// Joins names as "A", "A and B" or "A, B and C".
+pub fn listed(names: [Text]) -> Text {
+  last = names.last() else return ""
+  if names.size == 1 { last } else { "{names[..names.size - 1].join(", ")} and {last}" }
+}
+
+expect [900_449, 900_450, 999_999].map(percent) == ["90.04%", "90.05%", "100.00%"]
+expect points(-16_700) == "1.67 points"
+
+expect [59, 90, 599, 3569, 3570, 9000].map(time_text)
+  == ["59 s", "1.5 min", "10 min", "59 min", "1.0 h", "2.5 h"]
+
+expect listed(["A", "B", "C"]) == "A, B and C" and listed(["A"]) == "A"

@@ -1,0 +1,68 @@
+// Puts a verdict into words.
+import ../rules/curves { Curve, Measure }
+import ../rules/lead { budgets }
+import ../rules/runs { Method }
+import ../rules/verdict { Comparison, Verdict, budget_to_reach, close_margin, enough_tries }
+import ./units { budget_text, equal_what, listed, percent, points }
+
+pub fn headline(verdict: Verdict, measure: Measure) -> Text {
+  match verdict {
+    :nothing_tried => "Nothing was tried here."
+    :nothing_finished => "Every try here failed."
+    :unopposed(method) => "{method.label} has no rival here."
+    :no_equal_budget(method) => "{method.label} tops the table, but no budget was given to all."
+    :compared(it) => "{it.leader.method.label} tops the table, {ending(it, measure)}."
+  }
+}
+
+fn ending(comparison: Comparison, measure: Measure) -> Text {
+  match comparison.finding {
+    :too_few_tries => "but there are too few tries to judge"
+    :too_close => "but at {equal_what(measure)} it's too close to call"
+    :upheld => "and still wins at {equal_what(measure)}"
+    :overturned => "but {comparison.rival.method.label} wins at {equal_what(measure)}"
+  }
+}
+
+// The figures behind the headline. `curves` are those that the verdict was reached on.
+pub fn explanation(verdict: Verdict, curves: [Curve], measure: Measure) -> Text {
+  match verdict {
+    :nothing_tried => "Widen a brush, or bring back a method that you've left out."
+    :nothing_finished => "They still count as tries, and their time was still spent."
+    :unopposed(_) => "Widen a brush, or bring back a method, to have something to compare it with."
+    :no_equal_budget(_) => "One method's average try costs more than all of another's together."
+    :compared(it) => "{figures(it, curves, measure)} {moral(it, curves, measure)}"
+  }
+}
+
+fn curve_of(method: Method, curves: [Curve]) -> read Curve {
+  curves.first_where(curve => curve.method == method) else panic("an entrant has a curve")
+}
+
+fn figures(comparison: Comparison, curves: [Curve], measure: Measure) -> Text {
+  (leader, rival) = (comparison.leader, comparison.rival)
+  leader_had = budget_text(curve_of(leader.method, curves).spent, measure)
+  rival_had = budget_text(curve_of(rival.method, curves).spent, measure)
+  "{leader.method.label} had {leader_had}, and {rival.method.label} had {rival_had}. "
+    + "Give each {budget_text(comparison.budget, measure)}, and expect {percent(leader.expected)} "
+    + "from {leader.method.label} and {percent(rival.expected)} from {rival.method.label}."
+}
+
+fn moral(comparison: Comparison, curves: [Curve], measure: Measure) -> Text {
+  (leader, rival) = (comparison.leader, comparison.rival)
+  match comparison.finding {
+    :too_few_tries => {
+      thin = curves.filter(it => it.tries() < enough_tries).map(it => "{it.method.label}")
+      "But {listed(thin)} had fewer than {enough_tries} tries here, so that's mostly luck."
+    }
+    :too_close => "Another seed could close a gap of under {points(close_margin)}."
+    :upheld => catching_up(leader.method, rival.expected, curves, measure, "needs just")
+    :overturned => catching_up(leader.method, rival.expected, curves, measure, "needs")
+  }
+}
+
+fn catching_up(method: Method, score: Int, curves: [Curve], measure: Measure, needs: Str) -> Text {
+  budget = budget_to_reach(curve_of(method, curves), score, budgets(curves, measure))
+    else panic("the table's leader ends with the highest score")
+  "{method.label} {needs} {budget_text(budget, measure)} to match that."
+}

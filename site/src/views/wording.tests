@@ -1,0 +1,46 @@
+import ../rules/configs { Config }
+import ../rules/curves { curves_of }
+import ../rules/samples { tries }
+import ../rules/verdict { judge }
+
+fn words(configs: [Config], measure: Measure = :tries) -> Text {
+  curves = curves_of(configs, measure)
+  verdict = judge(configs, curves)
+  "{headline(verdict, measure)} {explanation(verdict, curves, measure)}"
+}
+
+// With n tries, this can expect 80% and 1.2 points for each try.
+const one_lucky_try: List<Int> = [80, 80, 80, 80, 80, 80, 80, 80, 80, 92]
+
+test "an overturned leader is told what it would need" {
+  expect words(tries(:nimbus, one_lucky_try) + tries(:heron, [85, 86, 87, 88, 89]))
+    == "Nimbus tops the table, but Heron wins at equal tries. Nimbus had 10 tries, and Heron had "
+      + "5 tries. Give each 5 tries, and expect 86.00% from Nimbus and 89.00% from Heron. Nimbus "
+      + "needs 8 tries to match that."
+}
+
+test "a verdict by time is in minutes" {
+  configs = tries(:nimbus, one_lucky_try, seconds: 120) + tries(:heron, [81; 5], seconds: 180)
+  expect words(configs, measure: :time)
+    == "Nimbus tops the table, and still wins at equal GPU time. Nimbus had 20 min, and Heron had "
+      + "15 min. Give each 15 min, and expect 89.00% from Nimbus and 81.00% from Heron. Nimbus "
+      + "needs just 2.0 min to match that."
+}
+
+test "the methods with too few tries are named" {
+  configs = tries(:nimbus, one_lucky_try) + tries(:heron, [85]) + tries(:baseline, [70, 71])
+  expect words(configs)
+    .ends_with("But Heron and Baseline had fewer than 5 tries here, so that's mostly luck.")
+}
+
+type Percent = Int where 0 <= it <= 100
+
+test "any tries at all can be put into words" (
+  a: List<Percent>,
+  b: List<Percent>,
+  measure: Measure,
+) {
+  configs = tries(:nimbus, a.map(it => Int(it)), seconds: 7)
+    + tries(:heron, b.map(it => Int(it)), seconds: 11)
+  expect words(configs, measure: measure).ends_with(".")
+}
