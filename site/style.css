@@ -27,3 +27,11 @@ main { display: grid; gap: var(--gutter); }
 .summary { display: grid; gap: var(--gutter); }
 
 .panel { min-width: 0; padding: 0.9rem 1rem; border: 1px solid var(--border); border-radius: 0.7rem; background: var(--card); }
+section.panel { display: flex; flex-direction: column; }
+section.panel > header { display: flex; flex-wrap: wrap; gap: 0.3rem 0.75rem; align-items: center; justify-content: space-between; min-height: 2rem; }
+section.panel > header h2 { margin: 0; font: 600 1.15rem var(--serif); }
+.caption { font-size: 0.82rem; line-height: 1.35; color: var(--muted-foreground); }
+
+/* A drawing is stretched over its box, and its lines keep their width. */
+.drawing { position: absolute; inset: 0; width: 100%; height: 100%; overflow: visible; }
+.drawing path { vector-effect: non-scaling-stroke; }

@@ -1,6 +1,7 @@
 import icons { Icon }
 import ./labs/labs { Lab }
 import ./study
+import ./views/race { Race }
 import ./views/summary { Summary }
 
 view Page() {
@@ -8,6 +9,7 @@ view Page() {
     <TopBar/>
     <main>
       <div class="summary"><Summary/></div>
+      <Race/>
     </main>
   </div>
 }

@@ -4,6 +4,7 @@ import ./labs/labs { Lab }
 import ./rules/brush { Brush }
 import ./rules/configs { group }
 import ./rules/curves { Measure, curves_of }
+import ./rules/lead
 import ./rules/runs { Method }
 import ./rules/verdict { judge }
 
@@ -12,17 +13,42 @@ pub var draw: Draw = 1
 pub var brush = Brush()
 pub var measure = Measure.tries
 
+// Until the reader moves the cursor, it follows the largest budget that every method had.
+var chosen_budget: Int? = none
+
 pub live runs = invent(@lab, @draw)
 pub live configs = group(@runs)
 pub live selected = @brush.select(@configs)
 pub live curves = curves_of(@selected, @measure)
 pub live verdict = judge(@selected, @curves)
+pub live budgets = lead.budgets(@curves, @measure)
+pub live stretches = lead.stretches(@curves, @budgets)
+
+// The budget under the cursor, which is none only if nothing was tried.
+pub live budget: Int? = @budget_position.map(at => @budgets[at])
+
+live budget_position: Int? = {
+  wanted = @chosen_budget else (lead.equal_budget(@curves) else 0)
+  @budgets.find_min_by(budget => (budget - wanted).abs())
+}
 
 pub fn open_lab(opened: Lab) {
   if opened == @lab { return }
   (@lab, @draw, @brush, @measure) = (opened, 1, Brush(), :tries)
+  @chosen_budget = none
 }
 
 pub fn invent_again() { @draw = Draw.of(@draw + 1) else 1 }
 
 pub fn show_method(method: Method, is_shown: Bool) { @brush.show(method, is_shown) }
+
+pub fn count_in(chosen: Measure) {
+  if chosen != @measure { (@measure, @chosen_budget) = (chosen, none) }
+}
+
+pub fn choose_budget(chosen: Int) { @chosen_budget = chosen }
+
+pub fn step_budget(steps: Int) {
+  position = @budget_position else return
+  @chosen_budget = @budgets[(position + steps).clamp(0, @budgets.size - 1)]
+}

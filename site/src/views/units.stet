@@ -12,6 +12,13 @@ fn hundredths(millionths: Int) -> Text {
   "{rounded / 100}.{(rounded % 100).zero_pad(2)}"
 }
 
+// A chance, as a whole percent that's only 0 or 100 if it really is.
+pub fn share(chance: F64) -> Text {
+  if 1e-9 < chance < 0.005 { return "under 1%" }
+  if 0.995 <= chance < 1.0 - 1e-9 { return "over 99%" }
+  "{(chance * 100.0).round().to_int_clamped(0, 100)}%"
+}
+
 pub fn tries_text(tries: Int) -> Text { tries.with_noun("try", "tries") }
 
 pub fn time_text(seconds: Int) -> Text {
@@ -46,3 +53,4 @@ expect [59, 90, 599, 3569, 3570, 9000].map(time_text)
   == ["59 s", "1.5 min", "10 min", "59 min", "1.0 h", "2.5 h"]
 
 expect listed(["A", "B", "C"]) == "A, B and C" and listed(["A"]) == "A"
+expect [0.0, 0.004, 0.126, 0.996, 1.0].map(share) == ["0%", "under 1%", "13%", "over 99%", "100%"]

@@ -1,6 +1,6 @@
 // Puts a verdict into words.
 import ../rules/curves { Curve, Measure }
-import ../rules/lead { budgets }
+import ../rules/lead { Stretch, budgets, handovers }
 import ../rules/runs { Method }
 import ../rules/verdict { Comparison, Verdict, budget_to_reach, close_margin, enough_tries }
 import ./units { budget_text, equal_what, listed, percent, points }
@@ -65,4 +65,22 @@ fn catching_up(method: Method, score: Int, curves: [Curve], measure: Measure, ne
   budget = budget_to_reach(curve_of(method, curves), score, budgets(curves, measure))
     else panic("the table's leader ends with the highest score")
   "{method.label} {needs} {budget_text(budget, measure)} to match that."
+}
+
+// Who leads from the least budget that every method had to the greatest.
+pub fn lead_story(stretches: [Stretch], measure: Measure) -> Text {
+  last = stretches.last_where(it => it.lead != :unmatched)
+    else return "A lead needs two methods that were given the same budget."
+  limit = budget_text(last.last, measure)
+  leaders = stretches.filter_map(it => if it.lead is :ahead(method) { some(method) } else { none })
+  first = leaders.first() else return "It's a tie until the fair match ends at {limit}."
+  changes = handovers(stretches).map(it => {
+    "{it.to.label} takes over at {budget_text(it.budget, measure)}."
+  })
+
+  if changes.is_empty() {
+    return "{first.label} is never behind. The fair match ends at {limit}."
+  }
+
+  "{first.label} leads at first. {changes.join(" ")} The fair match ends at {limit}."
 }

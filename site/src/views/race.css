@@ -1,0 +1,22 @@
+.budget { cursor: ew-resize; }
+.lead-story { min-height: 2.5em; }
+.unmatched-zone { position: absolute; inset-block: 0; background: var(--hatch); color: var(--muted-foreground); opacity: 0.55; }
+.band { fill: var(--ink); opacity: 0.11; }
+.curve { fill: none; stroke: var(--ink); stroke-width: 2.5; stroke-linejoin: round; }
+
+.curve-end, .handover { position: absolute; translate: -50% -50%; border-radius: 50%; }
+.curve-end { width: 9px; height: 9px; background: var(--ink); box-shadow: 0 0 0 1.5px var(--card); }
+.curve-end span { position: absolute; right: 0; bottom: 0.6rem; font-weight: 650; color: var(--ink); text-shadow: 0 0 3px var(--card), 0 0 3px var(--card), 0 0 3px var(--card); }
+.curve-end.baseline span { top: 0.6rem; }
+.handover { width: 13px; height: 13px; border: 2px solid var(--ink); background: var(--card); }
+
+.cursor { position: absolute; inset-block: 0; border-left: 1.5px solid var(--foreground); translate: -50% 0; }
+.cursor b { position: absolute; bottom: 0.4rem; translate: -50% 0; padding: 0.1rem 0.45rem; border-radius: 1rem; background: var(--foreground); color: var(--card); white-space: nowrap; }
+
+.lead-strip { position: relative; height: 1.35rem; margin: 0; padding: 0; list-style: none; background: var(--muted); }
+.lead-strip li { position: absolute; inset-block: 0; min-width: 2px; margin: 0; overflow: hidden; white-space: nowrap; container-type: inline-size; }
+.lead-strip div { display: grid; place-content: center; height: 100%; }
+.ahead { background: var(--ink); color: var(--card); font-weight: 650; }
+.unmatched { color: var(--muted-foreground); }
+@container (width < 3.3rem) { .lead-strip span { opacity: 0; } }
+@container (width < 5.5rem) { .unmatched span { opacity: 0; } }

@@ -1,0 +1,182 @@
+// The curves of the best score to expect, with a strip that says who leads at each budget.
+import ../rules/curves { Curve, Measure }
+import ../rules/lead { Stretch, handovers }
+import ../rules/luck { middle_half }
+import ../study
+import ./plot { Plot }
+import ./readout { Readout }
+import ./scales { LogScale, ScoreScale, across, down, path_through }
+import ./units { budget_text }
+import ./wording { lead_story }
+
+live x_scale = LogScale.over(study.budgets.first() else 1, study.budgets.last() else 300)
+live y_scale = ScoreScale.over(study.curves.flat_map(curve => curve.points))
+
+table measure_label(measure: Measure) -> Str {
+  :tries => "Tries"
+  :time  => "GPU time"
+}
+
+pub view Race() {
+  <section class="panel race" aria-labelledby="race-title">
+    <header>
+      <h2 id="race-title">"Best score to expect"</h2>
+      <div class="segmented" role="group" aria-label="Count the budget in">
+        for measure in Measure.all {
+          <button
+            class="small"
+            aria-pressed={measure == study.measure}
+            on.click={study.count_in(measure)}
+          >
+            {measure_label(measure)}
+          </button>
+        }
+      </div>
+    </header>
+    <p class="caption lead-story">{lead_story(study.stretches, study.measure)}</p>
+    if study.budget is some(budget) {
+      <Chart budget={budget}/>
+      <Readout budget={budget}/>
+    } else {
+      <p class="empty">"There are no tries to draw."</p>
+    }
+  </section>
+}
+
+fn choose_budget_under(event: PointerEvent) {
+  place = event.x / event.width
+  nearest = study.budgets.min_by(budget => (@x_scale.place(budget) - place).abs().ordered_bits())
+  study.choose_budget(nearest else return)
+}
+
+fn step_budget(event: KeyEvent) {
+  match event.key {
+    "ArrowLeft" | "ArrowDown" => study.step_budget(-1)
+    "ArrowRight" | "ArrowUp" => study.step_budget(1)
+    "PageDown" => study.step_budget(-10)
+    "PageUp" => study.step_budget(10)
+    "Home" => study.step_budget(-study.budgets.size)
+    "End" => study.step_budget(study.budgets.size)
+    else => return
+  }
+
+  event.prevent_default()
+}
+
+view Chart(budget: Int) {
+  var is_dragging = false
+
+  <Plot
+    x_ticks={@x_scale.ticks(study.measure)}
+    y_ticks={@y_scale.ticks()}
+    x_title="{measure_label(study.measure)} for each method"
+    class="budget"
+    role="slider"
+    tabindex="0"
+    aria-label="Budget"
+    aria-valuemin={study.budgets.first()}
+    aria-valuemax={study.budgets.last()}
+    aria-valuenow={budget}
+    aria-valuetext={budget_text(budget, study.measure)}
+    on.keydown={step_budget(event)}
+    on.pointerdown={@is_dragging = event.button == 0}
+    on.pointermove={if @is_dragging { choose_budget_under(event) }}
+    on.pointerup={
+      if @is_dragging { choose_budget_under(event) }
+      @is_dragging = false
+    }
+    on.pointercancel={@is_dragging = false}
+  >
+    view footer() { <LeadStrip/> }
+    for i, stretch in study.stretches key i {
+      if stretch.lead == :unmatched {
+        (left, right) = extent(study.stretches, i)
+        <div class="unmatched-zone" style.left="{left}%" style.width="{right - left}%"></div>
+      }
+    }
+    <svg class="drawing" viewBox="0 0 100 100" preserveAspectRatio="none" aria-hidden="true">
+      for curve in study.curves key curve.method {
+        <path class="band {curve.method.name}" d={band(curve)}/>
+      }
+      for curve in study.curves key curve.method {
+        <path class="curve {curve.method.name}" d={line(curve)}/>
+      }
+    </svg>
+    <Marks/>
+    <div class="cursor" style.left="{across(@x_scale.place(budget))}%">
+      <b>{budget_text(budget, study.measure)}</b>
+    </div>
+  </Plot>
+}
+
+fn line(curve: Curve) -> Text {
+  path_through(study.budgets.filter_map(budget => {
+    (@x_scale.place(budget), @y_scale.place(try curve.at(budget)))
+  }))
+}
+
+// The outline goes out along the top of the middle half, and back along its bottom.
+fn band(curve: Curve) -> Text {
+  var tops = List<(F64, F64)>(), bottoms = List<(F64, F64)>()
+  for budget in study.budgets {
+    if curve.at(budget) is none { continue }
+    (low, high) = middle_half(curve, budget)
+    tops.push((@x_scale.place(budget), @y_scale.place(high)))
+    bottoms.push((@x_scale.place(budget), max(0.0, @y_scale.place(low))))
+  }
+
+  path_through(tops + bottoms.reversed())
+}
+
+// A dot where each curve ends, and a ring wherever the lead changes hands.
+view Marks() {
+  for curve in study.curves key curve.method {
+    <Mark class="curve-end {curve.method.name}" curve={curve} budget={curve.spent}>
+      <span>{curve.method.label}</span>
+    </Mark>
+    for handover in handovers(study.stretches) if handover.to == curve.method {
+      <Mark class="handover {curve.method.name}" curve={curve} budget={handover.budget}/>
+    }
+  }
+}
+
+view Mark(curve: Curve, budget: Int, children: view(), ...div) {
+  score = curve.at(budget) else return
+  <div
+    style.left="{across(@x_scale.place(budget))}%"
+    style.top="{down(@y_scale.place(score))}%"
+    ...
+  >
+    children()
+  </div>
+}
+
+view LeadStrip() {
+  <ol class="lead-strip" aria-label="Who leads">
+    for i, stretch in study.stretches key i {
+      (left, right) = extent(study.stretches, i)
+      <li style.left="{left}%" style.width="{right - left}%">
+        match stretch.lead {
+          :ahead(method) => <div class="ahead {method.name}"><span>{method.label}</span></div>
+          :tied => <div><span>"Tied"</span></div>
+          :unmatched => <div class="unmatched"><span>"No fair match"</span></div>
+        }
+      </li>
+    }
+  </ol>
+}
+
+// A stretch's left and right edges, as percentages.
+fn extent(stretches: [Stretch], i: Int) -> (F64, F64) {
+  stretch = stretches[i]
+  left = if stretches.get(i - 1) is some(before) { border(before, stretch) } else { 0.0 }
+  right = if stretches.get(i + 1) is some(after) { border(stretch, after) } else { 1.0 }
+  (across(left), across(right))
+}
+
+// Neighbors meet halfway, except that a lead is never drawn past the budgets that all were given.
+fn border(before: Stretch, after: Stretch) -> F64 {
+  (end, start) = (@x_scale.place(before.last), @x_scale.place(after.first))
+  if after.lead == :unmatched { return end }
+  if before.lead == :unmatched { start } else { (end + start) / 2.0 }
+}

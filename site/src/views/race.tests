@@ -1,0 +1,91 @@
+import test_tabs { BrowserTab, css, open_tab }
+import ../by_hand { expected, numbers_in, of, shows, tries_in }
+import ../rules/runs { Method }
+
+with test_tabs
+
+fn budget(tab: BrowserTab) -> Text { tab.attribute("Budget", "aria-valuetext") else "" }
+
+test "each curve has a point for each try and no more, at the height that its axis says" {
+  (tab, tries) = (open_tab("/"), tries_in(:birdsong))
+  ticks = numbers_in(tab.texts(css(".race .y-ticks span")).join(" "))
+  (bottom, top) = (ticks[0], ticks[ticks.size - 1])
+  for method in Method.all {
+    own = of(method, tries)
+    drawn = numbers_in(tab.attribute(css(".curve.{method.name}"), "d") else "")
+    expect drawn.size == own.size * 2
+    for n in [1, 2, 17, own.size] {
+      expect drawn[n * 2 - 2].is_near(100.0 * F64(n).ln() / 300.0.ln(), 0.01)
+      expect (top - drawn[n * 2 - 1] / 100.0 * (top - bottom)).is_near(expected(own, n), 0.005)
+    }
+  }
+}
+
+test "the lead changes hands where the expected scores cross" {
+  (tab, tries) = (open_tab("/"), tries_in(:blight))
+  tab.click("Leaf blight")
+  tab.click("Baseline")
+  var crossing = 1
+  while expected(of(:nimbus, tries), crossing) < expected(of(:heron, tries), crossing) {
+    crossing += 1
+  }
+
+  expect tab.texts(css(".lead-story")) == [
+    "Heron leads at first. Nimbus takes over at {crossing} tries. The fair match ends at 30 tries.",
+  ]
+  expect tab.texts(css(".lead-strip li")) == ["Heron", "Nimbus", "No fair match"]
+  expect tab.count(css(".handover.nimbus")) == 1 and tab.count(css(".handover")) == 1
+}
+
+test "the cursor starts at the equal budget, and one more try leaves Heron without a score" {
+  (tab, tries) = (open_tab("/"), tries_in(:birdsong))
+  expect budget(tab) == "30 tries"
+  for i, method in Method.all {
+    expect shows(tab.texts(css(".readout strong"))[i], [expected(of(method, tries), 30)])
+  }
+
+  tab.press_in("Budget", "right")
+  expect tab.texts(css(".readout small"))
+    == ["no fair match", "stopped at 30 tries", "no fair match"]
+  tab.press_in("Budget", "end")
+  tab.press_in("Budget", "right")
+  expect budget(tab) == "300 tries"
+}
+
+test "with one try each, a method wins as often as its tries beat the other's" {
+  (tab, tries) = (open_tab("/"), tries_in(:birdsong))
+  tab.click("Baseline")
+  tab.press_in("Budget", "home")
+  (nimbus, heron) = (of(:nimbus, tries), of(:heron, tries))
+  wins = nimbus.sum(ours => heron.count(theirs => theirs.score() < ours.score()))
+  expect shows(tab.texts(css(".readout .nimbus small"))[0], [F64(wins) / 90.0], places: 0)
+}
+
+test "the cursor follows a drag, and not a pointer that's only passing" {
+  tab = open_tab("/")
+  width = tab.bounding_box("Budget").width
+  tab.point_at("Budget", 2.0, 50.0)
+  expect budget(tab) == "30 tries"
+  tab.pointer_down()
+  tab.point_at("Budget", width / 2.0, 50.0)
+  tab.pointer_up()
+  tab.point_at("Budget", width - 2.0, 50.0)
+  expect budget(tab) == "17 tries"
+}
+
+test "counting GPU time overturns the welds lab's table, at the least time that any method had" {
+  (tab, tries) = (open_tab("/"), tries_in(:welds))
+  tab.click("Cracked welds")
+  tab.press_in("Budget", "home")
+  tab.click("GPU time")
+  expect tab.texts(css(".verdict h2"))
+    == ["Nimbus tops the table, but Heron wins at equal GPU time."]
+  least = Method.all.map(method => of(method, tries).sum(it => it.seconds)).min() else 0
+  expect tab.attribute("Budget", "aria-valuenow") == "{least}"
+
+  nimbus = of(:nimbus, tries)
+  bought = F64(least) * 300.0 / F64(nimbus.sum(it => it.seconds))
+  whole = bought.to_int_clamped(1, 299)
+  (low, high) = (expected(nimbus, whole), expected(nimbus, whole + 1))
+  expect shows(tab.texts(css(".readout strong"))[0], [low + (high - low) * (bought - F64(whole))])
+}

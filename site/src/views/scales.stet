@@ -1,0 +1,77 @@
+// Where a number goes along a chart's side, from 0 at its start to 1 at its end.
+import ../rules/curves { Measure }
+import ../rules/runs { coin_toss }
+
+pub data Tick { key label: Text, at: F64 }
+
+pub data LogScale { low: F64, high: F64 }
+
+// A single value gets some room on both sides.
+pub fn LogScale.over(low: Int, high: Int, room: F64 = 1.0) -> LogScale {
+  factor = if low == high { 2.0 } else { room }
+  LogScale { low: F64(low) / factor, high: F64(high) * factor }
+}
+
+pub fn LogScale.place(self, value: Int) -> F64 { (F64(value) / @low).ln() / (@high / @low).ln() }
+
+const round_tries: List<Int> = [1, 2, 3, 5, 10, 20, 30, 50, 100, 300]
+
+const round_seconds: List<Int> = [
+  1, 3, 10, 30, 60, 180, 600, 1800, 3600, 10_800, 36_000, 108_000, 360_000,
+]
+
+pub fn LogScale.ticks(self, measure: Measure) -> List<Tick> {
+  values = if measure == :tries { round_tries } else { round_seconds }
+  ticks = values.map(value => Tick { label: tick_label(value, measure), at: @place(value) })
+  ticks.filter(tick => 0.0 <= tick.at <= 1.0)
+}
+
+fn tick_label(value: Int, measure: Measure) -> Text {
+  if measure == :tries { return "{value}" }
+  if value < 60 { return "{value} s" }
+  if value < 3600 { "{value / 60} min" } else { "{value / 3600} h" }
+}
+
+const one_point = 10_000
+
+// Its ends and its ticks are whole percents, or halves if the scores are close together.
+pub data ScoreScale { low: Int, high: Int, step: Int }
+
+pub fn ScoreScale.over(scores: [Int]) -> ScoreScale {
+  (lowest, highest) = (scores.min() else coin_toss, scores.max() else coin_toss)
+  steps: List<Int> = [5000, 10_000, 20_000, 50_000]
+  step = steps.first_where(it => it * 8 >= highest - lowest) else (10 * one_point)
+  ScoreScale { low: lowest / step * step, high: (highest / step + 1) * step, step }
+}
+
+pub fn ScoreScale.place(self, score: Int) -> F64 { F64(score - @low) / F64(@high - @low) }
+
+pub fn ScoreScale.ticks(self) -> List<Tick> {
+  List.filled_by((@high - @low) / @step + 1, i => {
+    score = @low + i * @step
+    Tick { label: "{F64(score) / F64(one_point)}%".replace(".0%", "%"), at: @place(score) }
+  })
+}
+
+// A place as a percentage from the left, or from the top, for a style or for a path in a drawing
+// that's 100 units each way.
+pub fn across(place: F64) -> F64 { (place * 100.0).round_to(2) }
+pub fn down(place: F64) -> F64 { ((1.0 - place) * 100.0).round_to(2) }
+
+// A line through points, each of which is a place across and a place up.
+pub fn path_through(points: [(F64, F64)]) -> Text {
+  if points.is_empty() { return "" }
+  "M" + points.map(((x, y)) => "{across(x)} {down(y)}").join("L")
+}
+
+expect LogScale.over(1, 100).place(10).is_near(0.5, 1e-9)
+  and LogScale.over(7, 7).place(7).is_near(0.5, 1e-9)
+
+expect LogScale.over(50, 4000).ticks(:time).map(it => it.label)
+  == ["1 min", "3 min", "10 min", "30 min", "1 h"]
+
+expect ScoreScale.over([902_000, 911_000]).ticks().map(it => it.label)
+  == ["90%", "90.5%", "91%", "91.5%"]
+
+expect ScoreScale.over([779_100, 914_000])
+  == ScoreScale { low: 760_000, high: 920_000, step: 20_000 }
