@@ -11,10 +11,10 @@
 
 /* Anything with a method's class draws in that method's ink. */
 .nimbus { --ink: light-dark(#c2410c, #fb923c); }
-.heron { --ink: light-dark(#0369a1, #4cc3f7); }
-.baseline { --ink: light-dark(#5b7028, #b3c97a); }
+.heron { --ink: light-dark(#1d4ed8, #7aa7ff); }
+.baseline { --ink: light-dark(#0b815a, #5fd9a0); }
 
-body { background: var(--paper); font-variant-numeric: tabular-nums; }
+html, body { background: var(--paper); font-variant-numeric: tabular-nums; }
 p { margin: 0; }
 
 .page { max-width: 104rem; margin-inline: auto; padding: 0 1.25rem 2rem; }
@@ -23,8 +23,14 @@ p { margin: 0; }
 .top-bar h1 { display: flex; gap: 0.5rem; align-items: center; margin: 0; font: 600 1.2rem var(--serif); }
 .top-bar .row { --gap: 0.1rem; }
 
-main { display: grid; gap: var(--gutter); }
-.summary { display: grid; gap: var(--gutter); }
+main, .summary, .charts { display: grid; grid-template-columns: minmax(0, 1fr); gap: var(--gutter); }
+
+/* On a wide screen, the axes stay beside whichever chart they're reshaping. */
+@media (width >= 62rem) {
+  main { grid-template-columns: clamp(20rem, 26vw, 26rem) minmax(0, 1fr); column-gap: 1.25rem; }
+  main > * { grid-column: 2; }
+  main > .parallel { grid-area: 1 / 1 / span 4; position: sticky; top: var(--gutter); min-height: min(100vh - 5.5rem, 54rem); align-self: start; }
+}
 
 .panel { min-width: 0; padding: 0.9rem 1rem; border: 1px solid var(--border); border-radius: 0.7rem; background: var(--card); }
 section.panel { display: flex; flex-direction: column; }

@@ -1,15 +1,18 @@
 import icons { Icon }
 import ./labs/labs { Lab }
 import ./study
+import ./views/axis { cancel_drag }
+import ./views/parallel { ParallelAxes }
 import ./views/race { Race }
 import ./views/summary { Summary }
 
 view Page() {
-  <div class="page">
+  <div class="page" on.keydown.escape={cancel_drag()}>
     <TopBar/>
     <main>
       <div class="summary"><Summary/></div>
-      <Race/>
+      <ParallelAxes/>
+      <div class="charts"><Race/></div>
     </main>
   </div>
 }

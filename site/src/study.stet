@@ -1,11 +1,12 @@
 // What the reader has chosen, and all that follows from it.
 import ./labs/invent { Draw, invent }
 import ./labs/labs { Lab }
-import ./rules/brush { Brush }
+import ./rules/brush { Brush, Span }
 import ./rules/configs { group }
 import ./rules/curves { Measure, curves_of }
 import ./rules/lead
 import ./rules/runs { Method }
+import ./rules/settings { Setting }
 import ./rules/verdict { judge }
 
 pub var lab = Lab.birdsong
@@ -41,6 +42,12 @@ pub fn open_lab(opened: Lab) {
 pub fn invent_again() { @draw = Draw.of(@draw + 1) else 1 }
 
 pub fn show_method(method: Method, is_shown: Bool) { @brush.show(method, is_shown) }
+
+pub fn brush_axis(setting: Setting, span: Span) {
+  if span != @brush.span(setting) { @brush.set(setting, span) }
+}
+
+pub fn clear_brushes() { @brush.clear_spans() }
 
 pub fn count_in(chosen: Measure) {
   if chosen != @measure { (@measure, @chosen_budget) = (chosen, none) }

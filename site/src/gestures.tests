@@ -1,0 +1,18 @@
+// Steps that several files of page tests take.
+import test_tabs { BrowserTab, css }
+
+// Moves the pointer to a place from 0 to 1 along a setting's axis.
+pub fn point_along(tab: BrowserTab, axis: Str, place: F64) {
+  track = css(".axis.{axis} .track")
+  tab.point_at(track, tab.bounding_box(track).width * place, 12.0)
+}
+
+pub fn drag_along(tab: BrowserTab, axis: Str, from: F64, to: F64) {
+  point_along(tab, axis, from)
+  tab.pointer_down()
+  point_along(tab, axis, to)
+  tab.pointer_up()
+}
+
+// The text of each axis's brush, from the top down.
+pub fn brushes(tab: BrowserTab) -> List<Text> { tab.texts(css(".axis .range")) }

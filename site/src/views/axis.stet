@@ -1,0 +1,134 @@
+// One setting's axis, with its brush and the stretches that a method barely explored.
+import icons { Icon }
+import widgets/range_slider { Range, Slider }
+import ../rules/brush { Span }
+import ../rules/coverage { blind_spots, quarters }
+import ../rules/runs { Method }
+import ../rules/settings { Setting }
+import ../study
+import ./drag { Drag, level_at }
+import ./scales { across }
+import ./units { tries_text }
+
+var drag: Drag? = none
+
+fn begin_drag(setting: Setting, event: PointerEvent) {
+  if @drag is not none or event.button != 0 { return }
+  first_level = level_at(event.x / event.width, setting)
+  @drag = Drag { setting, pointer: event.id, first_level, before: study.brush.span(setting) }
+}
+
+fn continue_drag(event: PointerEvent) {
+  if edit @drag is some(held) and held.pointer == event.id {
+    span = held.move_to(level_at(event.x / event.width, held.setting))
+    study.brush_axis(held.setting, span)
+  }
+}
+
+fn end_drag(event: PointerEvent) {
+  if @drag?.pointer != event.id { return }
+  var held = @drag.take() else return
+  study.brush_axis(held.setting, held.drop_at(level_at(event.x / event.width, held.setting)))
+}
+
+// Puts the brush back as it was, as when a finger turns out to be scrolling.
+pub fn cancel_drag() {
+  held = @drag.take() else return
+  study.brush_axis(held.setting, held.before)
+}
+
+// Where a level begins along its axis, as a percentage. Half a level more is its middle.
+pub fn level_place(level: F64, setting: Setting) -> F64 { across(level / F64(setting.levels)) }
+
+pub view Axis(setting: Setting) {
+  live span = study.brush.span(setting)
+  live is_narrowed = study.brush.narrows(setting)
+
+  <div class="axis {setting.name}" class.narrowed={@is_narrowed}>
+    <p class="axis-name">
+      <b>{setting.label}</b>
+      if @is_narrowed {
+        <button
+          class="plain range"
+          aria-label="Clear {setting.label}"
+          on.click={study.brush_axis(setting, Span.whole(setting))}
+        >
+          {@span.text(setting)}<Icon name={icons.x}/>
+        </button>
+      }
+    </p>
+    <div
+      class="track"
+      on.pointerdown={begin_drag(setting, event)}
+      on.pointermove={continue_drag(event)}
+      on.pointerup={end_drag(event)}
+      on.pointercancel={if @drag?.pointer == event.id { cancel_drag() }}
+    >
+      if @is_narrowed { <Stretch class="window" setting={setting} span={@span}/> }
+    </div>
+    <Thumbs setting={setting} span={@span}/>
+    <div class="axis-ticks" aria-hidden="true">
+      for level in quarters(setting).map(it => it.from) + [setting.levels - 1] {
+        <span style.left="{level_place(F64(level) + 0.5, setting)}%">
+          {setting.value_text(level)}
+        </span>
+      }
+    </div>
+    <BlindSpots setting={setting}/>
+  </div>
+}
+
+view Stretch(setting: Setting, span: Span, children: view(), ...div) {
+  <div
+    style.left="{level_place(F64(span.from), setting)}%"
+    style.width="{level_place(F64(span.to - span.from), setting)}%"
+    ...
+  >
+    children()
+  </div>
+}
+
+// The brush's two ends, which also take the keyboard. The slider needs a var of its own, so that
+// follows the brush, and is put back if the thumbs meet with no level between them.
+view Thumbs(setting: Setting, span: Span) {
+  var ends = Range { low: span.from, high: span.to }
+
+  task follow_brush {
+    restart on span
+
+    @ends = Range { low: span.from, high: span.to }
+  }
+
+  fn move_brush() {
+    if @ends.low < @ends.high {
+      study.brush_axis(setting, Span { from: @ends.low, to: @ends.high })
+    } else {
+      @ends = Range { low: span.from, high: span.to }
+    }
+  }
+
+  <Slider
+    class="thumbs"
+    aria-label="{setting.label}, {span.text(setting)}"
+    low_label="Lowest {setting.label.lower_ascii()}"
+    high_label="Highest {setting.label.lower_ascii()}"
+    max={setting.levels}
+    value={edit @ends}
+    on.input={move_brush()}
+  />
+}
+
+view BlindSpots(setting: Setting) {
+  for method in Method.all if study.brush.shows(method) {
+    spots = blind_spots(study.configs, method, setting)
+    if spots.is_empty() { continue }
+    <div class="lane {method.name}">
+      for spot in spots key spot.span.from {
+        <Stretch class="blind-spot" setting={setting} span={spot.span}>
+          "{method.label}: {tries_text(spot.tries)}"
+          <span class="sr-only">" from {spot.span.text(setting)}"</span>
+        </Stretch>
+      }
+    </div>
+  }
+}

@@ -1,0 +1,59 @@
+// One drag along an axis. It slides the brush if it begins inside one, and otherwise draws a new
+// one.
+import ../rules/brush { Span }
+import ../rules/settings { Setting }
+
+pub data Drag {
+  setting: Setting,
+  // The pointer that began it. A second finger is ignored.
+  pointer: Int,
+  first_level: Int,
+  // The axis's span before the drag, to go back to if it's called off.
+  before: Span,
+  has_moved: Bool = false,
+}
+
+fn Drag.is_sliding(self) -> Bool {
+  @before != Span.whole(@setting) and @before.has(@first_level)
+}
+
+// The span to show now that the pointer is at this level.
+pub fn Drag.move_to(edit self, level: Int) -> Span {
+  if level != @first_level { @has_moved = true }
+  if not @has_moved { return @before }
+  if @is_sliding() {
+    @before.moved(level - @first_level, @setting)
+  } else {
+    Span.between(@first_level, level)
+  }
+}
+
+// A click beside a brush clears it.
+pub fn Drag.drop_at(edit self, level: Int) -> Span {
+  span = @move_to(level)
+  if @has_moved or @is_sliding() { span } else { Span.whole(@setting) }
+}
+
+// `place` runs from 0 to 1 along the axis, and may be past either end.
+pub fn level_at(place: F64, setting: Setting) -> Int {
+  (place * F64(setting.levels)).floor().to_int_clamped(0, setting.levels - 1)
+}
+
+fn dragged(before: Span, levels: [Int]) -> Span {
+  var drag = Drag { setting: :batch, pointer: 1, first_level: levels[0], before }
+  for level in levels { _ = drag.move_to(level) }
+  drag.drop_at(levels[levels.size - 1])
+}
+
+test "a drag draws a brush in either direction, down to one level" {
+  expect dragged(Span.whole(:batch), [5, 2]) == Span.between(2, 5)
+  expect dragged(Span.between(0, 1), [3, 4, 3]) == Span.between(3, 3)
+}
+
+test "a brush slides, and stays when it's clicked, but goes at a click beside it" {
+  expect dragged(Span.between(1, 3), [2, 7]) == Span.between(5, 7)
+  expect dragged(Span.between(1, 3), [2]) == Span.between(1, 3)
+  expect dragged(Span.between(1, 3), [4]) == Span.whole(:batch)
+}
+
+expect [-0.2, 0.124, 0.125, 1.0].map(place => level_at(place, :batch)) == [0, 0, 1, 7]

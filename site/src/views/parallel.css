@@ -1,0 +1,15 @@
+.kept { color: var(--foreground); }
+
+.axes { --axis-offset: 2.2rem; --last-row: 4.5rem; position: relative; display: grid; grid-template-rows: repeat(5, minmax(5.6rem, 1fr)) var(--last-row); flex: 1; margin: 0.6rem 0.6rem 0; user-select: none; }
+.threads { top: var(--axis-offset); height: calc(100% - var(--last-row)); }
+.thread { fill: none; stroke: var(--ink); stroke-width: 1; stroke-opacity: 0.3; }
+
+/* Fewer tries get stronger ink, or they would be lost among the others. */
+.thread.nimbus { stroke-opacity: 0.17; }
+.thread.heron { stroke-opacity: 0.65; }
+.thread.outside { stroke: var(--muted-foreground); stroke-opacity: 0.04; }
+
+.score-axis { position: relative; padding-top: var(--axis-offset); }
+.score-axis p { text-align: center; font-size: 0.82rem; font-weight: bold; }
+.score-line { position: relative; height: 1.2rem; border-top: 1.5px solid var(--muted-foreground); font-size: 0.7rem; }
+.score-line span { position: absolute; top: 0.2rem; translate: -50% 0; }

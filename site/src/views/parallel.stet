@@ -1,0 +1,95 @@
+// The parallel axes. Each try is a thread that runs down through its settings to its score.
+import ../rules/configs { Config }
+import ../rules/settings { Setting }
+import ../study
+import ./axis { Axis, level_place }
+import ./scales { ScoreScale, across }
+
+pub view ParallelAxes() {
+  <section class="panel parallel" aria-labelledby="parallel-title">
+    <header>
+      <h2 id="parallel-title">"Settings tried"</h2>
+      <button
+        class="small"
+        disabled={not study.brush.narrows_any()}
+        on.click={study.clear_brushes()}
+      >
+        "Clear brushes"
+      </button>
+    </header>
+    <p class="caption">
+      <b class="kept">"{study.selected.size} of {study.configs.size} tries."</b>
+      " Each thread is one. Drag along an axis to keep only some."
+    </p>
+    <div class="axes">
+      <Threads/>
+      for setting in Setting.all { <Axis setting={setting}/> }
+      <ScoreAxis/>
+    </div>
+  </section>
+}
+
+view Threads() {
+  <svg
+    class="drawing threads"
+    viewBox="0 0 100 {Setting.all.size * 10}"
+    preserveAspectRatio="none"
+    aria-hidden="true"
+  >
+    for config in study.configs { <Thread config={config}/> }
+  </svg>
+}
+
+view Thread(config: Config) {
+  live path = thread_path(config)
+
+  <path
+    class="thread {config.recipe.method.name}"
+    class.outside={not study.brush.keeps(config.recipe)}
+    d={@path}
+  />
+}
+
+live score_scale =
+  ScoreScale.over(study.configs.filter_map(config => config.validation().map(it => Int(it))))
+
+// Tries that failed end to the left of all the scores.
+const failed_place = 0.03
+const scores_start = 0.2
+
+fn score_place(place: F64) -> F64 { across(scores_start + (1.0 - scores_start) * place) }
+
+// The axes are ten units apart.
+fn thread_path(config: Config) -> Text {
+  var stops = Setting.all.map(setting => {
+    level_place(F64(config.recipe.settings.level(setting)) + nudge(config, setting), setting)
+  })
+
+  score = config.validation().map(it => score_place(@score_scale.place(it)))
+  stops.push(score else across(failed_place))
+
+  var path = "M{stops[0]} 0"
+  for i in 1..stops.size {
+    path.add("C{stops[i - 1]} {i * 10 - 6} {stops[i]} {i * 10 - 4} {stops[i]} {i * 10}")
+  }
+
+  path
+}
+
+// Spreads the threads that share a level across its width, so that a crowd looks like one.
+fn nudge(config: Config, setting: Setting) -> F64 {
+  0.15 + 0.7 * F64((config.number * 37 + Int(setting) * 11) % 23) / 22.0
+}
+
+// This axis has no brush, since choosing tries by their scores would rig the curves.
+view ScoreAxis() {
+  <div class="score-axis">
+    <div class="score-line" aria-hidden="true">
+      <span style.left="{across(failed_place)}%">"failed"</span>
+      for i, tick in @score_scale.ticks().reversed() if i % 2 == 0 {
+        <span style.left="{score_place(tick.at)}%">{tick.label}</span>
+      }
+    </div>
+    <p>"Validation score"</p>
+  </div>
+}

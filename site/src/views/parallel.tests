@@ -1,0 +1,94 @@
+import test_tabs { css, open_blank_tab, open_tab }
+import ../by_hand { best_of, expected, mean, numbers_in, of, shows, tries_in }
+import ../gestures { brushes, drag_along, point_along }
+
+with test_tabs
+
+test "brushing two axes reshapes the cards, the threads and the curves" {
+  tab = open_tab("/")
+  drag_along(tab, "learning_rate", 0.98, 0.26)
+  drag_along(tab, "width", 0.27, 0.98)
+  expect brushes(tab) == ["1e-4 to 6.8e-2", "48 to 768"]
+
+  kept = tries_in(:birdsong)
+    .filter(it => it.recipe.settings.learning_rate >= 6 and it.recipe.settings.width >= 3)
+  (nimbus, heron) = (of(:nimbus, kept), of(:heron, kept))
+  expect tab.texts(css(".kept")) == ["{kept.size} of 390 tries."]
+  expect tab.count(css(".thread.outside")) == 390 - kept.size
+  expect tab.texts(css(".method.heron .spent b")) == ["{heron.size} tries"]
+  expect shows(tab.texts(css(".nimbus .best"))[0], [
+    best_of(nimbus).score(),
+    mean(best_of(nimbus).tests),
+  ])
+  expect shows(tab.texts(css(".readout strong"))[0], [expected(nimbus, heron.size)])
+  expect numbers_in(tab.attribute(css(".curve.nimbus"), "d") else "").size == nimbus.size * 2
+
+  tab.click("Clear Hidden units")
+  expect brushes(tab) == ["1e-4 to 6.8e-2"]
+  tab.click("Clear brushes")
+  expect tab.texts(css(".kept")) == ["390 of 390 tries."] and tab.is_disabled("Clear brushes")
+}
+
+test "a thread crosses each axis within its own level" {
+  (tab, tries) = (open_tab("/"), tries_in(:birdsong))
+  for number in [1, 310, 390] {
+    drawn = numbers_in(tab.attribute(css(".thread:nth-of-type({number})"), "d") else "")
+    for i, setting in Setting.all {
+      level = tries[number - 1].recipe.settings.level(setting)
+      expect (drawn[i * 6] / 100.0 * F64(setting.levels)).floor() == F64(level)
+    }
+  }
+}
+
+test "a brush slides, its thumbs follow, and a click beside it clears it" {
+  tab = open_tab("/")
+  drag_along(tab, "batch", 0.2, 0.3)
+  drag_along(tab, "batch", 0.2, 0.7)
+  expect brushes(tab) == ["256 to 512"]
+  expect (tab.value("Lowest batch size"), tab.value("Highest batch size")) == ("5", "7")
+  drag_along(tab, "batch", 0.1, 0.1)
+  expect brushes(tab).is_empty()
+}
+
+test "Escape calls off a drag, and the rest of it does nothing" {
+  tab = open_tab("/")
+  drag_along(tab, "batch", 0.2, 0.3)
+  point_along(tab, "batch", 0.6)
+  tab.pointer_down()
+  point_along(tab, "batch", 0.9)
+  expect brushes(tab) == ["128 to 1024"]
+  tab.press("escape")
+  point_along(tab, "batch", 0.8)
+  tab.pointer_up()
+  expect brushes(tab) == ["16 to 32"]
+}
+
+test "a second finger is ignored, and a touch that's canceled leaves no brush" {
+  tab = open_blank_tab()
+  tab.add_touch_screen()
+  tab.visit("/")
+  track = css(".axis.dropout .track")
+  width = tab.bounding_box(track).width
+  tab.finger_down(track, width * 0.3, 12.0)
+  tab.finger_move(track, width * 0.55, 12.0)
+  tab.finger_down(css(".axis.width .track"), width * 0.5, 12.0, finger: 2)
+  expect brushes(tab) == ["15% to 30%"]
+  tab.cancel_touch()
+  expect brushes(tab).is_empty()
+}
+
+test "the thumbs move a brush by keyboard, and always leave a level between them" {
+  tab = open_tab("/")
+  tab.press_in("Highest batch size", "left")
+  expect brushes(tab) == ["8 to 512"]
+  for _ in 0..9 { tab.press_in("Lowest batch size", "right") }
+  expect brushes(tab) == ["512"] and tab.value("Lowest batch size") == "6"
+}
+
+test "an axis marks where a method was barely tried, and a brush there leaves it no curve" {
+  tab = open_tab("/")
+  expect tab.texts(css(".learning_rate .blind-spot")) == ["Heron: 0 tries from 1e-5 to 6.8e-5"]
+  tab.type("Highest learning rate", "6")
+  expect tab.count(css(".curve.heron")) == 0 and tab.count(css(".curve")) == 2
+  expect tab.texts(css(".heron .best")) == ["– not tried here"]
+}
