@@ -102,12 +102,22 @@ pub fn budget_to_reach(curve: Curve, score: Int, budgets: [Int]) -> Int? {
   try budgets.first_where(budget => curve.at(budget) is some(reached) and reached >= score)
 }
 
-// The method that's clearly ahead at the equal budget, if one is.
-pub fn Verdict.fair_winner(self) -> Method? {
-  :compared(it) = self else return none
-  match it.finding {
-    :upheld => it.leader.method
-    :overturned => it.rival.method
-    :too_close | :too_few_tries => none
+// The method that's clearly ahead of every other at the equal budget, if one is.
+pub fn fair_winner(curves: [Curve]) -> Method? {
+  claim if result is some(method) {
+    equal_budget(curves) is some(budget) and any own in curves {
+      own.method == method and every other in curves {
+        other.method == method
+          or (other.at(budget) else 0) + close_margin <= (own.at(budget) else 0)
+      }
+    }
   }
+
+  if curves.size < 2 or curves.any(curve => curve.tries() < enough_tries) { return none }
+  budget = try equal_budget(curves)
+  entrants = curves.map(curve => entrant(curve, budget))
+  best = try entrants.max_by(it => it.expected)
+  is_clear =
+    entrants.all(it => it.method == best.method or it.expected + close_margin <= best.expected)
+  if is_clear { best.method } else { none }
 }

@@ -58,3 +58,11 @@ test "a standing counts failed tries and their cost" {
   found = standing(:heron, tries(:nimbus, [99]) + tries(:heron, [0, 85, 0, 80], seconds: 10))
   expect (found.tries, found.failed, found.cost, found.best?.number) == (4, 2, 40, some(2))
 }
+
+test "two rivals can both beat the leader, with neither of them a clear winner" {
+  others = tries(:nimbus, one_lucky_try) + tries(:heron, [88; 5])
+  level = others + tries(:baseline, [88; 5])
+  expect finding_on(level) == :overturned and fair_winner(curves_of(level, :tries)) is none
+  expect fair_winner(curves_of(others + tries(:baseline, [87; 5]), :tries)) == :heron
+  expect fair_winner(curves_of(others + tries(:baseline, [87; 4]), :tries)) is none
+}

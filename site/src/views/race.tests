@@ -79,7 +79,7 @@ test "counting GPU time overturns the welds lab's table, at the least time that 
   tab.press_in("Budget", "home")
   tab.click("GPU time")
   expect tab.texts(css(".verdict h2"))
-    == ["Nimbus tops the table, but Heron wins at equal GPU time."]
+    == ["Nimbus tops the table, but Heron beats it at equal GPU time."]
   least = Method.all.map(method => of(method, tries).sum(it => it.seconds)).min() else 0
   expect tab.attribute("Budget", "aria-valuenow") == "{least}"
 

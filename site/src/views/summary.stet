@@ -1,7 +1,7 @@
 // The verdict, and the lab's table as a card for each method.
 import ../rules/configs { Config, winner }
 import ../rules/runs { Method }
-import ../rules/verdict { standing }
+import ../rules/verdict { fair_winner, standing }
 import ../study
 import ./units { equal_what, percent, time_text, tries_text }
 import ./wording { explanation, headline }
@@ -33,7 +33,7 @@ view MethodCard(method: Method) {
         {method.label}
       </label>
       if @table_leader == method { <span class="tag">"Tops the table"</span> }
-      if study.verdict.fair_winner() == method {
+      if fair_winner(study.curves) == method {
         <span class="tag fair">"Wins at {equal_what(study.measure)}"</span>
       }
     </header>

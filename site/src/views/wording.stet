@@ -20,7 +20,7 @@ fn ending(comparison: Comparison, measure: Measure) -> Text {
     :too_few_tries => "but there are too few tries to judge"
     :too_close => "but at {equal_what(measure)} it's too close to call"
     :upheld => "and still wins at {equal_what(measure)}"
-    :overturned => "but {comparison.rival.method.label} wins at {equal_what(measure)}"
+    :overturned => "but {comparison.rival.method.label} beats it at {equal_what(measure)}"
   }
 }
 

@@ -14,7 +14,7 @@ const one_lucky_try: List<Int> = [80, 80, 80, 80, 80, 80, 80, 80, 80, 92]
 
 test "an overturned leader is told what it would need" {
   expect words(tries(:nimbus, one_lucky_try) + tries(:heron, [85, 86, 87, 88, 89]))
-    == "Nimbus tops the table, but Heron wins at equal tries. Nimbus had 10 tries, and Heron had "
+    == "Nimbus tops the table, but Heron beats it at equal tries. Nimbus had 10 tries, and Heron had "
       + "5 tries. Give each 5 tries, and expect 86.00% from Nimbus and 89.00% from Heron. Nimbus "
       + "needs 8 tries to match that."
 }
