@@ -32,6 +32,10 @@ main, .summary, .charts { display: grid; grid-template-columns: minmax(0, 1fr); 
   main > .parallel { grid-area: 1 / 1 / span 4; position: sticky; top: var(--gutter); min-height: min(100vh - 5.5rem, 54rem); align-self: start; }
 }
 
+@media (width >= 80rem) {
+  .charts { grid-template-columns: minmax(0, 3fr) minmax(0, 2.2fr); }
+}
+
 .panel { min-width: 0; padding: 0.9rem 1rem; border: 1px solid var(--border); border-radius: 0.7rem; background: var(--card); }
 section.panel { display: flex; flex-direction: column; }
 section.panel > header { display: flex; flex-wrap: wrap; gap: 0.3rem 0.75rem; align-items: center; justify-content: space-between; min-height: 2rem; }

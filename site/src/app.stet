@@ -4,6 +4,7 @@ import ./study
 import ./views/axis { cancel_drag }
 import ./views/parallel { ParallelAxes }
 import ./views/race { Race }
+import ./views/scatter { Scatter }
 import ./views/summary { Summary }
 
 view Page() {
@@ -12,7 +13,7 @@ view Page() {
     <main>
       <div class="summary"><Summary/></div>
       <ParallelAxes/>
-      <div class="charts"><Race/></div>
+      <div class="charts"><Race/><Scatter/></div>
     </main>
   </div>
 }

@@ -2,7 +2,7 @@
 import ./labs/invent { Draw, invent }
 import ./labs/labs { Lab }
 import ./rules/brush { Brush, Span }
-import ./rules/configs { group }
+import ./rules/configs { Config, group, winner }
 import ./rules/curves { Measure, curves_of }
 import ./rules/lead
 import ./rules/runs { Method }
@@ -17,6 +17,10 @@ pub var measure = Measure.tries
 // Until the reader moves the cursor, it follows the largest budget that every method had.
 var chosen_budget: Int? = none
 
+// The numbers of the tries that the reader is pointing at, and last clicked.
+var hovered: Int? = none
+pub var pinned: Int? = none
+
 pub live runs = invent(@lab, @draw)
 pub live configs = group(@runs)
 pub live selected = @brush.select(@configs)
@@ -24,6 +28,13 @@ pub live curves = curves_of(@selected, @measure)
 pub live verdict = judge(@selected, @curves)
 pub live budgets = lead.budgets(@curves, @measure)
 pub live stretches = lead.stretches(@curves, @budgets)
+
+pub live best: Config? = winner(@selected).map(at => @selected[at])
+
+// The try that's picked out in every chart.
+pub live inspected: Config? = selected_try(@hovered) else selected_try(@pinned) else @best
+
+fn selected_try(number: Int?) -> Config? { try @selected.first_where(it => it.number == number) }
 
 // The budget under the cursor, which is none only if nothing was tried.
 pub live budget: Int? = @budget_position.map(at => @budgets[at])
@@ -36,10 +47,13 @@ live budget_position: Int? = {
 pub fn open_lab(opened: Lab) {
   if opened == @lab { return }
   (@lab, @draw, @brush, @measure) = (opened, 1, Brush(), :tries)
-  @chosen_budget = none
+  (@chosen_budget, @pinned) = (none, none)
 }
 
-pub fn invent_again() { @draw = Draw.of(@draw + 1) else 1 }
+pub fn invent_again() {
+  @draw = Draw.of(@draw + 1) else 1
+  @pinned = none
+}
 
 pub fn show_method(method: Method, is_shown: Bool) { @brush.show(method, is_shown) }
 
@@ -58,4 +72,11 @@ pub fn choose_budget(chosen: Int) { @chosen_budget = chosen }
 pub fn step_budget(steps: Int) {
   position = @budget_position else return
   @chosen_budget = @budgets[(position + steps).clamp(0, @budgets.size - 1)]
+}
+
+pub fn hover(number: Int?) { @hovered = number }
+
+// Pinning the same try again lets it go.
+pub fn pin(number: Int?) {
+  @pinned = if number == @pinned { none } else { number }
 }

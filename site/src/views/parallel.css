@@ -8,6 +8,8 @@
 .thread.nimbus { stroke-opacity: 0.17; }
 .thread.heron { stroke-opacity: 0.65; }
 .thread.outside { stroke: var(--muted-foreground); stroke-opacity: 0.04; }
+.halo { fill: none; stroke: var(--card); stroke-width: 6; }
+.inspected { fill: none; stroke: var(--ink); stroke-width: 2.5; }
 
 .score-axis { position: relative; padding-top: var(--axis-offset); }
 .score-axis p { text-align: center; font-size: 0.82rem; font-weight: bold; }

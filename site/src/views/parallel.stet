@@ -37,6 +37,10 @@ view Threads() {
     aria-hidden="true"
   >
     for config in study.configs { <Thread config={config}/> }
+    if study.inspected is some(config) {
+      <path class="halo" d={thread_path(config)}/>
+      <path class="inspected {config.recipe.method.name}" d={thread_path(config)}/>
+    }
   </svg>
 }
 
@@ -50,8 +54,7 @@ view Thread(config: Config) {
   />
 }
 
-live score_scale =
-  ScoreScale.over(study.configs.filter_map(config => config.validation().map(it => Int(it))))
+live score_scale = ScoreScale.of_tries(study.configs)
 
 // Tries that failed end to the left of all the scores.
 const failed_place = 0.03

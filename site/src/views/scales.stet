@@ -1,4 +1,5 @@
 // Where a number goes along a chart's side, from 0 at its start to 1 at its end.
+import ../rules/configs { Config }
 import ../rules/curves { Measure }
 import ../rules/runs { coin_toss }
 
@@ -42,6 +43,10 @@ pub fn ScoreScale.over(scores: [Int]) -> ScoreScale {
   steps: List<Int> = [5000, 10_000, 20_000, 50_000]
   step = steps.first_where(it => it * 8 >= highest - lowest) else (10 * one_point)
   ScoreScale { low: lowest / step * step, high: (highest / step + 1) * step, step }
+}
+
+pub fn ScoreScale.of_tries(configs: [Config]) -> ScoreScale {
+  ScoreScale.over(configs.filter_map(config => Int(try config.validation())))
 }
 
 pub fn ScoreScale.place(self, score: Int) -> F64 { F64(score - @low) / F64(@high - @low) }

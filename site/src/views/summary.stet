@@ -1,5 +1,5 @@
 // The verdict, and the lab's table as a card for each method.
-import ../rules/configs { Config, winner }
+import ../rules/configs { Config }
 import ../rules/runs { Method }
 import ../rules/verdict { fair_winner, standing }
 import ../study
@@ -20,8 +20,6 @@ pub view Summary() {
   </ul>
 }
 
-live table_leader = winner(study.selected).map(at => study.selected[at].recipe.method)
-
 view MethodCard(method: Method) {
   live line = standing(method, study.selected)
   live is_shown = study.brush.shows(method)
@@ -32,7 +30,7 @@ view MethodCard(method: Method) {
         <input type="checkbox" checked={@is_shown} on.change={study.show_method(method, checked)}/>
         {method.label}
       </label>
-      if @table_leader == method { <span class="tag">"Tops the table"</span> }
+      if study.best?.recipe.method == method { <span class="tag">"Tops the table"</span> }
       if fair_winner(study.curves) == method {
         <span class="tag fair">"Wins at {equal_what(study.measure)}"</span>
       }

@@ -1,0 +1,27 @@
+// The try that's pointed at or pinned, or else the winner, with each of its seeds.
+import ../rules/runs { Run }
+import ../study
+import ./units { percent, time_text }
+
+pub view Inspector() {
+  <div class="inspector">
+    if study.inspected is some(config) {
+      <p class={config.recipe.method.name}>
+        <b>"{config.recipe.method.label} #{config.number}"</b>
+        <strong>" {config.validation().map(it => percent(it)) else "failed"}"</strong>
+        <span>" in {time_text(config.cost())}"</span>
+        if study.best?.number == config.number { <span>", the best here"</span> }
+      </p>
+      <ul aria-label="Its runs">
+        for run in config.runs key run.seed { <li>"Seed {run.seed}: {outcome_text(run)}"</li> }
+      </ul>
+    }
+  </div>
+}
+
+fn outcome_text(run: Run) -> Text {
+  match run.outcome {
+    :finished(scores) => percent(scores.validation)
+    :failed(failure) => failure.label.lower_ascii()
+  }
+}

@@ -1,0 +1,101 @@
+// Each try as a dot, by what it cost and what it scored.
+import ../rules/configs { Config }
+import ../rules/frontier { frontier }
+import ../rules/runs { Method }
+import ../study
+import ./inspector { Inspector }
+import ./plot { Plot }
+import ./scales { LogScale, ScoreScale, Tick, across, down, path_through }
+
+// The scales cover every try, so that a dot stays where it is while the brushes move.
+live costs = study.configs.map(config => config.cost())
+live x_scale = LogScale.over(@costs.min() else 1, @costs.max() else 1, room: 1.15)
+live y_scale = ScoreScale.of_tries(study.configs)
+
+// Tries that failed have a row to themselves, under all the scores.
+const failed_place = 0.04
+const scores_start = 0.13
+
+fn above_failures(place: F64) -> F64 { scores_start + (1.0 - scores_start) * place }
+
+fn score_place(score: Int) -> F64 { above_failures(@y_scale.place(score)) }
+
+fn place_of(config: Config) -> (F64, F64) {
+  (@x_scale.place(config.cost()), config.validation().map(it => score_place(it)) else failed_place)
+}
+
+live y_ticks = [Tick { label: "failed", at: failed_place }].list()
+  + @y_scale.ticks().map(tick => Tick { label: tick.label, at: above_failures(tick.at) })
+
+// How near the pointer has to be to a dot, in pixels.
+const reach = 24.0
+
+fn number_under(event: PointerEvent) -> Int? {
+  distances = study.selected.map(config => {
+    (x, y) = place_of(config)
+    (x * event.width - event.x).hypot((1.0 - y) * event.height - event.y)
+  })
+
+  nearest = try distances.find_min_by(distance => distance.ordered_bits())
+  if distances[nearest] <= reach { study.selected[nearest].number } else { none }
+}
+
+pub view Scatter() {
+  <section class="panel scatter" aria-labelledby="scatter-title">
+    <header><h2 id="scatter-title">"Cost and score"</h2></header>
+    <p class="caption">
+      "A dot for each try. The steps follow each method's best score for the cost."
+    </p>
+    <Plot
+      x_ticks={@x_scale.ticks(:time)}
+      y_ticks={@y_ticks}
+      x_title="GPU time for one try, with all its seeds"
+      class="dots"
+      role="img"
+      aria-label="Tries by cost and validation score"
+      on.pointermove={if not event.touch { study.hover(number_under(event)) }}
+      on.pointerleave={study.hover(none)}
+      on.click={study.pin(number_under(event))}
+    >
+      <svg class="drawing">
+        for config in study.configs { <Dot config={config}/> }
+      </svg>
+      <svg class="drawing" viewBox="0 0 100 100" preserveAspectRatio="none">
+        for method in Method.all { <path class="frontier {method.name}" d={steps(method)}/> }
+      </svg>
+      if study.inspected is some(config) {
+        (x, y) = place_of(config)
+        <div
+          class="ring {config.recipe.method.name}"
+          style.left="{across(x)}%"
+          style.top="{down(y)}%"
+        ></div>
+      }
+    </Plot>
+    <Inspector/>
+  </section>
+}
+
+view Dot(config: Config) {
+  live place = place_of(config)
+
+  <circle
+    class="dot {config.recipe.method.name}"
+    class.failed={config.validation() is none}
+    class.outside={not study.brush.keeps(config.recipe)}
+    cx="{across(@place.0)}%"
+    cy="{down(@place.1)}%"
+    r="2.8"
+  />
+}
+
+fn steps(method: Method) -> Text {
+  var corners = List<(F64, F64)>()
+  for bargain in frontier(study.selected.filter(config => config.recipe.method == method)) {
+    x = @x_scale.place(bargain.cost)
+    if corners.last() is some((_, lower)) { corners.push((x, lower)) }
+    corners.push((x, score_place(bargain.score)))
+  }
+
+  path_through(corners)
+}
