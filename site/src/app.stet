@@ -2,6 +2,7 @@ import icons { Icon }
 import ./labs/labs { Lab }
 import ./study
 import ./views/axis { cancel_drag }
+import ./views/maps { CoverageMaps }
 import ./views/parallel { ParallelAxes }
 import ./views/race { Race }
 import ./views/scatter { Scatter }
@@ -14,6 +15,7 @@ view Page() {
       <div class="summary"><Summary/></div>
       <ParallelAxes/>
       <div class="charts"><Race/><Scatter/></div>
+      <CoverageMaps/>
     </main>
   </div>
 }

@@ -1,0 +1,128 @@
+// For two settings at a time, a map of how often each method was tried in each region. The maps
+// count every try, since a region that's only been brushed away wasn't left unexplored.
+import icons { Icon }
+import ../rules/brush { Span }
+import ../rules/coverage { Cell, cells, explored_tries, quarters }
+import ../rules/runs { Method }
+import ../rules/settings { Setting }
+import ../study
+import ./units { listed, percent, tries_text }
+
+var across = Setting.learning_rate
+var up = Setting.width
+
+// Choosing the setting that the other side has swaps the two.
+fn choose_across(chosen: Setting) {
+  if chosen == @up { @up = @across }
+  @across = chosen
+}
+
+fn choose_up(chosen: Setting) {
+  if chosen == @across { @across = @up }
+  @up = chosen
+}
+
+live shown_methods = Method.all.filter(method => study.brush.shows(method))
+
+pub view CoverageMaps() {
+  <section class="panel coverage" aria-labelledby="coverage-title">
+    <header>
+      <h2 id="coverage-title">"Where the searches barely looked"</h2>
+      <div class="row">
+        <SettingChoice label="Across" chosen={@across} on.choose={choose_across(value)}/>
+        <SettingChoice label="Up" chosen={@up} on.choose={choose_up(value)}/>
+      </div>
+    </header>
+    <p class="caption">
+      "Each region has its number of tries and its best score, whatever is brushed. It's hatched if it "
+      "had fewer than {explored_tries} tries. Press one to brush it."
+    </p>
+    <div class="maps">
+      for method in @shown_methods { <CoverageMap method={method}/> }
+    </div>
+    if study.best is some(best) {
+      <p class="starred">
+        <Icon name={icons.star}/>
+        "The best try, {best.recipe.method.label} #{best.number}, is in a region where {tries_near_best()}."
+      </p>
+    }
+    if @shown_methods.is_empty() { <p class="empty">"Every method is left out."</p> }
+  </section>
+}
+
+view SettingChoice(label: Str, chosen: Setting, on.choose: Setting) {
+  <label>
+    {label}
+    <select value={chosen} on.change={on.choose(value)}>
+      for setting in Setting.all { <option value={setting.name}>{setting.label}</option> }
+    </select>
+  </label>
+}
+
+fn holds_best(cell: Cell) -> Bool {
+  best = study.best else return false
+  settings = best.recipe.settings
+  cell.across.has(settings.level(@across)) and cell.up.has(settings.level(@up))
+}
+
+fn tries_near_best() -> Text {
+  listed(@shown_methods.map(method => {
+    tries = cells(study.configs, method, @across, @up)
+      .filter(it => holds_best(it))
+      .sum(cell => cell.tries)
+    "{method.label} had {tries_text(tries)}"
+  }))
+}
+
+view CoverageMap(method: Method) {
+  live regions = cells(study.configs, method, @across, @up)
+
+  <figure class="map {method.name}">
+    <figcaption>
+      <b>{method.label}</b>
+      " barely explored {@regions.count(cell => cell.is_barely_explored())} of {@regions.size}"
+    </figcaption>
+    <Edge class="up" setting={@up} spans={quarters(@up).reversed()}/>
+    <div class="regions">
+      for i, cell in @regions key i { <Region method={method} cell={cell}/> }
+    </div>
+    <Edge class="across" setting={@across} spans={quarters(@across)}/>
+  </figure>
+}
+
+// Labels each quarter with the value that it starts at.
+view Edge(setting: Setting, spans: List<Span>, ...div) {
+  <div aria-hidden="true" ...>
+    for span in spans key span.from { <span>"{setting.value_text(span.from)}+"</span> }
+  </div>
+}
+
+// A region with this many tries or more gets the strongest shade.
+const crowded_tries = 24
+
+view Region(method: Method, cell: Cell) {
+  live is_brushed = study.brush.span(@across) == cell.across and study.brush.span(@up) == cell.up
+  live is_outside = not study.brush.span(@across).overlaps(cell.across)
+    or not study.brush.span(@up).overlaps(cell.up)
+  live place = "{@across.label} {cell.across.text(@across)}, {@up.label} {cell.up.text(@up)}"
+
+  fn toggle_brush() {
+    was_brushed = @is_brushed
+    study.brush_axis(@across, if was_brushed { Span.whole(@across) } else { cell.across })
+    study.brush_axis(@up, if was_brushed { Span.whole(@up) } else { cell.up })
+  }
+
+  <button
+    class="plain region"
+    class.barely={cell.is_barely_explored()}
+    class.outside={@is_outside}
+    style.--shade="{6 + 36 * min(cell.tries, crowded_tries) / crowded_tries}%"
+    aria-label="{method.label}, {@place}: {tries_text(cell.tries)}"
+    aria-pressed={@is_brushed}
+    on.click={toggle_brush()}
+  >
+    <b>"{cell.tries}"</b>
+    if cell.best is some(score) { <small>{percent(score)}</small> }
+    if holds_best(cell) { <Icon name={icons.star}/> }
+  </button>
+}

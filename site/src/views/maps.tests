@@ -1,0 +1,53 @@
+import test_tabs { css, open_tab }
+import ../by_hand { Try, best_of, of, shows, tries_in }
+import ../gestures { brushes }
+
+with test_tabs
+
+// The place of a try's region in the first maps, in reading order.
+fn region_of(one: Try) -> Int {
+  (3 - one.recipe.settings.width / 3) * 4 + one.recipe.settings.learning_rate / 6
+}
+
+test "each region has its method's tries and best score, and is hatched below three" {
+  (tab, tries) = (open_tab("/"), tries_in(:birdsong))
+  for method in Method.all {
+    regions = List.filled_by(16, i => of(method, tries).filter(it => region_of(it) == i))
+    expect tab.texts(css(".map.{method.name} .region b")) == regions.map(it => "{it.size}")
+    bests = regions
+      .filter(inside => inside.any(it => not it.validations.is_empty()))
+      .map(it => best_of(it).score())
+    expect shows(tab.texts(css(".map.{method.name} small")).join(" "), bests)
+    barely = regions.count(it => it.size < 3)
+    expect tab.count(css(".map.{method.name} .barely")) == barely
+    expect tab.texts(css(".map.{method.name} figcaption"))
+      == ["{method.label} barely explored {barely} of 16"]
+  }
+}
+
+test "the star is on the best try's region, with each method's tries there" {
+  (tab, tries) = (open_tab("/"), tries_in(:birdsong))
+  region = region_of(best_of(tries))
+  near = Method.all.map(method => F64(of(method, tries).count(it => region_of(it) == region)))
+  expect shows(tab.texts(css(".starred"))[0].cut_text("where").1 else "", near)
+  expect tab.count(css(".region:nth-of-type({region + 1}) svg")) == 3
+    and tab.count(css(".region svg")) == 3
+}
+
+test "pressing a region brushes it and keeps the counts, and pressing it again lets go" {
+  tab = open_tab("/")
+  counts = tab.texts(css(".region b"))
+  tab.click(css(".map.nimbus .region:nth-of-type(2)"))
+  expect brushes(tab) == ["1e-4 to 6.8e-4", "384 to 768"]
+  expect tab.texts(css(".method.nimbus .spent b")) == ["{counts[1]} tries"]
+  expect tab.texts(css(".region b")) == counts and tab.count(css(".region.outside")) == 45
+  tab.click(css(".map.heron .region:nth-of-type(2)"))
+  expect brushes(tab).is_empty()
+}
+
+test "choosing one setting for both sides swaps them" {
+  tab = open_tab("/")
+  tab.type("Across", "Hidden units")
+  expect tab.value("Up") == "learning_rate"
+  expect tab.texts(css(".map.heron .region b"))[12..] == ["0", "0", "0", "0"]
+}
