@@ -2,6 +2,7 @@ import icons { Icon }
 import ./labs/labs { Lab }
 import ./study
 import ./views/axis { cancel_drag }
+import ./views/ledger { Ledger }
 import ./views/maps { CoverageMaps }
 import ./views/parallel { ParallelAxes }
 import ./views/race { Race }
@@ -16,6 +17,7 @@ view Page() {
       <ParallelAxes/>
       <div class="charts"><Race/><Scatter/></div>
       <CoverageMaps/>
+      <Ledger/>
     </main>
   </div>
 }

@@ -1,0 +1,43 @@
+import test_tabs { BrowserTab, css, open_tab }
+import ../by_hand { best_of, mean, of, shows, tries_in }
+
+with test_tabs
+
+fn first_row(tab: BrowserTab) -> List<Text> { tab.texts(css(".ledger tbody td"))[..11].list() }
+
+test "the table begins with the winner by validation, and has its settings" {
+  (tab, tries) = (open_tab("/"), tries_in(:birdsong))
+  (best, row) = (best_of(tries), first_row(tab))
+  expect row[..2] == ["#{(tries.find(best) else 0) + 1}", "Nimbus"]
+  expect shows(row[2..5].join(" "), [best.score(), mean(best.tests), F64(best.runs)])
+  expect shows(row[5], [F64(best.seconds) / 60.0], places: 0)
+  expect row[6..] == Setting.all.map(it => it.value_text(best.recipe.settings.level(it)))
+}
+
+test "the table can be sorted by cost, but not by test score" {
+  (tab, tries) = (open_tab("/"), tries_in(:birdsong))
+  tab.click(css(".ledger th button", text: "Cost"))
+  expect shows(first_row(tab)[5], [F64(tries.map(it => it.seconds).min() else 0)])
+  expect tab.count(css(".ledger th", text: "Test")) == 1
+  expect tab.count(css(".ledger th button", text: "Test")) == 0
+}
+
+test "the table follows the brush, and its rows pick out a try" {
+  (tab, tries) = (open_tab("/"), tries_in(:birdsong))
+  tab.click(css(".method.nimbus input"))
+  expect shows(first_row(tab)[2], [best_of(of(:heron, tries)).score()])
+  number = tab.texts(css(".ledger .link"))[3]
+  tab.click("Pick out try {number[1..]}")
+  expect tab.texts(css(".inspector b"))[0].ends_with(number)
+  tab.click(css(".method.heron input"))
+  tab.click(css(".method.baseline input"))
+  expect tab.is_visible("There are no tries here.")
+}
+
+test "the download has every run, whatever is brushed" {
+  tab = open_tab("/")
+  tab.type("Highest dropout", "2")
+  tab.click("Download all runs")
+  expect tab.downloads().map(file => file.name) == ["birdsong-1.csv"]
+  expect tab.downloads()[0].text().lines().size == 1 + tries_in(:birdsong).sum(it => it.runs)
+}

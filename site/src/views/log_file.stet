@@ -1,0 +1,31 @@
+// A lab's raw log as CSV, so that a reader can check the page's sums with tools of their own.
+import csv
+import ../rules/runs { Run }
+import ../rules/settings { Setting }
+import ./units { percent }
+
+pub fn log_file(runs: [Run]) -> Text {
+  var file = csv.Writer.for_people(',')
+  file.write_cell("method")
+  for setting in Setting.all { file.write_cell(setting.name) }
+  for name in ["seed", "seconds", "outcome", "validation", "test"] { file.write_cell(name) }
+  file.end_row()
+
+  for run in runs {
+    file.write_cell(run.recipe.method.label)
+    for setting in Setting.all {
+      file.write_cell(setting.value_text(run.recipe.settings.level(setting)))
+    }
+
+    file.write_cell("{run.seed}")
+    file.write_cell("{run.seconds}")
+    file.write_cell(if run.outcome is :failed(failure) { failure.name } else { "finished" })
+    for score in [run.validation(), run.test()] {
+      file.write_cell(score.map(it => percent(it)) else "")
+    }
+
+    file.end_row()
+  }
+
+  file.take_text()
+}
