@@ -3,6 +3,10 @@
 .unmatched-zone { position: absolute; inset-block: 0; background: var(--hatch); color: var(--muted-foreground); opacity: 0.55; }
 .band { fill: var(--ink); opacity: 0.11; }
 .curve { fill: none; stroke: var(--ink); stroke-width: 2.5; stroke-linejoin: round; }
+.replay { fill: none; stroke: var(--ink); stroke-width: 2; }
+.race:has(.replays) .curve { stroke-opacity: 0.3; }
+@media (prefers-reduced-motion: no-preference) { .replays { animation: unroll 1.2s linear; } }
+@keyframes unroll { from { clip-path: inset(-2px 100% -2px -2px); } to { clip-path: inset(-2px); } }
 
 .curve-end, .handover { position: absolute; translate: -50% -50%; border-radius: 50%; }
 .curve-end { width: 9px; height: 9px; background: var(--ink); box-shadow: 0 0 0 1.5px var(--card); }

@@ -2,10 +2,12 @@
 import ../rules/curves { Curve, Measure }
 import ../rules/lead { Stretch, handovers }
 import ../rules/luck { middle_half }
+import ../rules/replay { replay }
 import ../study
 import ./plot { Plot }
 import ./readout { Readout }
-import ./scales { LogScale, ScoreScale, across, down, path_through }
+import ./replays { ReplayBar }
+import ./scales { LogScale, ScoreScale, across, down, path_through, steps_through }
 import ./units { budget_text }
 import ./wording { lead_story }
 
@@ -37,6 +39,7 @@ pub view Race() {
     if study.budget is some(budget) {
       <Chart budget={budget}/>
       <Readout budget={budget}/>
+      <ReplayBar budget={budget}/>
     } else {
       <p class="empty">"There are no tries to draw."</p>
     }
@@ -102,6 +105,19 @@ view Chart(budget: Int) {
         <path class="curve {curve.method.name}" d={line(curve)}/>
       }
     </svg>
+    if replays.deal is some(deal) {
+      <svg
+        key={deal}
+        class="drawing replays"
+        viewBox="0 0 100 100"
+        preserveAspectRatio="none"
+        aria-hidden="true"
+      >
+        for curve in study.curves key curve.method {
+          <path class="replay {curve.method.name}" d={replay_steps(curve, deal)}/>
+        }
+      </svg>
+    }
     <Marks/>
     <div class="cursor" style.left="{across(@x_scale.place(budget))}%">
       <b>{budget_text(budget, study.measure)}</b>
@@ -126,6 +142,17 @@ fn band(curve: Curve) -> Text {
   }
 
   path_through(tops + bottoms.reversed())
+}
+
+// A replay can begin far below its curve, and then runs along the chart's floor.
+fn replay_steps(curve: Curve, deal: Int) -> Text {
+  var points = List<(F64, F64)>()
+  for i, score in replay(curve, deal) {
+    budget = ((i + 1) * curve.spent).ceil_div(curve.tries())
+    points.push((@x_scale.place(budget), max(0.0, @y_scale.place(score))))
+  }
+
+  steps_through(points)
 }
 
 // A dot where each curve ends, and a ring wherever the lead changes hands.

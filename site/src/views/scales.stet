@@ -69,6 +69,17 @@ pub fn path_through(points: [(F64, F64)]) -> Text {
   "M" + points.map(((x, y)) => "{across(x)} {down(y)}").join("L")
 }
 
+// The same, but level between one point and the next.
+pub fn steps_through(points: [(F64, F64)]) -> Text {
+  var corners = List<(F64, F64)>()
+  for (x, y) in points {
+    if corners.last() is some((_, level)) and level != y { corners.push((x, level)) }
+    corners.push((x, y))
+  }
+
+  path_through(corners)
+}
+
 expect LogScale.over(1, 100).place(10).is_near(0.5, 1e-9)
   and LogScale.over(7, 7).place(7).is_near(0.5, 1e-9)
 

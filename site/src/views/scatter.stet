@@ -5,7 +5,7 @@ import ../rules/runs { Method }
 import ../study
 import ./inspector { Inspector }
 import ./plot { Plot }
-import ./scales { LogScale, ScoreScale, Tick, across, down, path_through }
+import ./scales { LogScale, ScoreScale, Tick, across, down, steps_through }
 
 // The scales cover every try, so that a dot stays where it is while the brushes move.
 live costs = study.configs.map(config => config.cost())
@@ -90,12 +90,6 @@ view Dot(config: Config) {
 }
 
 fn steps(method: Method) -> Text {
-  var corners = List<(F64, F64)>()
-  for bargain in frontier(study.selected.filter(config => config.recipe.method == method)) {
-    x = @x_scale.place(bargain.cost)
-    if corners.last() is some((_, lower)) { corners.push((x, lower)) }
-    corners.push((x, score_place(bargain.score)))
-  }
-
-  path_through(corners)
+  bargains = frontier(study.selected.filter(config => config.recipe.method == method))
+  steps_through(bargains.map(it => (@x_scale.place(it.cost), score_place(it.score))))
 }

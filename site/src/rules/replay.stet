@@ -1,0 +1,20 @@
+// One of the shortened searches that a curve is the average of.
+import random
+import ./curves { Curve }
+import ./runs { Score }
+
+// The best score so far after each try, when the same tries are made in an order that `deal` picks.
+pub fn replay(curve: Curve, deal: Int) -> List<Score> {
+  claim result.size == curve.tries()
+
+  var rng = random.stream(deal, Int(curve.method)), scores = copy curve.ranked
+  rng.shuffle(edit scores)
+  for i in 1..scores.size { scores[i] = max(scores[i - 1], scores[i]) }
+  scores
+}
+
+// Where a replay stands after the whole tries that a budget buys, if the method had that budget.
+pub fn replayed_score(curve: Curve, deal: Int, budget: Int) -> Score? {
+  if curve.at(budget) is none { return none }
+  replay(curve, deal)[budget * curve.tries() / curve.spent - 1]
+}
