@@ -76,7 +76,9 @@ pub fn step_budget(steps: Int) {
 
 pub fn hover(number: Int?) { @hovered = number }
 
-// Pinning the same try again lets it go.
-pub fn pin(number: Int?) {
+pub fn pin(number: Int?) { @pinned = number }
+
+// Pressing the pinned try again lets it go.
+pub fn toggle_pin(number: Int?) {
   @pinned = if number == @pinned { none } else { number }
 }

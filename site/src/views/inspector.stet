@@ -1,4 +1,5 @@
 // The try that's pointed at or pinned, or else the winner, with each of its seeds.
+import ../rules/configs { Config }
 import ../rules/runs { Run }
 import ../study
 import ./units { percent, time_text }
@@ -8,7 +9,7 @@ pub view Inspector() {
     if study.inspected is some(config) {
       <p class={config.recipe.method.name}>
         <b>"{config.recipe.method.label} #{config.number}"</b>
-        <strong>" {config.validation().map(it => percent(it)) else "failed"}"</strong>
+        <strong>" {score_text(config)}"</strong>
         <span>" in {time_text(config.cost())}"</span>
         if study.best?.number == config.number { <span>", the best here"</span> }
       </p>
@@ -24,4 +25,11 @@ fn outcome_text(run: Run) -> Text {
     :finished(scores) => percent(scores.validation)
     :failed(failure) => failure.label.lower_ascii()
   }
+}
+
+fn score_text(config: Config) -> Text { config.validation().map(it => percent(it)) else "failed" }
+
+// The inspector's first line, for a screen reader.
+pub fn try_text(config: Config) -> Text {
+  "{config.recipe.method.label} #{config.number}, {score_text(config)} in {time_text(config.cost())}"
 }

@@ -95,7 +95,7 @@ view RowCell(row: Row, field: Text) {
       class="link"
       aria-label="Pick out try {row.number}"
       aria-pressed={study.pinned == row.number}
-      on.click={study.pin(row.number)}
+      on.click={study.toggle_pin(row.number)}
     >
       "#{row.number}"
     </button>

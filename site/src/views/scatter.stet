@@ -3,7 +3,7 @@ import ../rules/configs { Config }
 import ../rules/frontier { frontier }
 import ../rules/runs { Method }
 import ../study
-import ./inspector { Inspector }
+import ./inspector { Inspector, try_text }
 import ./plot { Plot }
 import ./scales { LogScale, ScoreScale, Tick, across, down, steps_through }
 
@@ -40,6 +40,16 @@ fn number_under(event: PointerEvent) -> Int? {
   if distances[nearest] <= reach { study.selected[nearest].number } else { none }
 }
 
+// The arrow keys go through the tries in this order.
+live by_cost = study.selected.sorted_by(config => config.cost()).map(config => config.number)
+live position: Int? = @by_cost.find(study.inspected?.number else 0)
+
+fn step_by_cost(step: Int) {
+  next = @by_cost.get((@position else -1) + step) else return
+  study.hover(none)
+  study.pin(next)
+}
+
 pub view Scatter() {
   <section class="panel scatter" aria-labelledby="scatter-title">
     <header><h2 id="scatter-title">"Cost and score"</h2></header>
@@ -51,11 +61,18 @@ pub view Scatter() {
       y_ticks={@y_ticks}
       x_title="GPU time for one try, with all its seeds"
       class="dots"
-      role="img"
-      aria-label="Tries by cost and validation score"
+      role="slider"
+      tabindex="0"
+      aria-label="Tries, from the cheapest to the dearest"
+      aria-valuemin="0"
+      aria-valuemax={@by_cost.size}
+      aria-valuenow={(@position else -1) + 1}
+      aria-valuetext={study.inspected.map(it => try_text(it)) else "None"}
+      on.keydown.left.prevent={step_by_cost(-1)}
+      on.keydown.right.prevent={step_by_cost(1)}
       on.pointermove={if not event.touch { study.hover(number_under(event)) }}
       on.pointerleave={study.hover(none)}
-      on.click={study.pin(number_under(event))}
+      on.click={study.toggle_pin(number_under(event))}
     >
       <svg class="drawing">
         for config in study.configs { <Dot config={config}/> }

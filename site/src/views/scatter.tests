@@ -79,3 +79,14 @@ test "a dot is shown while it's pointed at, and a click pins it until its method
   tab.click("Heron")
   expect tab.texts(css(".inspector b")) == winner
 }
+
+test "the arrow keys go to the next try by cost, and back" {
+  (tab, tries) = (open_tab("/"), tries_in(:birdsong))
+  winner = tab.texts(css(".inspector b"))
+  dearer = tries.filter(it => it.seconds > best_of(tries).seconds)
+  next = dearer.min_by(it => it.seconds) else panic("the winner isn't the dearest")
+  tab.press_in(css(".dots"), "right")
+  expect tab.texts(css(".inspector b"))[0].ends_with(" #{(tries.find(next) else 0) + 1}")
+  tab.press_in(css(".dots"), "left")
+  expect tab.texts(css(".inspector b")) == winner
+}
