@@ -1,4 +1,6 @@
 import icons { Icon }
+import widgets/toasts { ToastList }
+import ./address
 import ./labs/labs { Lab }
 import ./study
 import ./views/axis { cancel_drag }
@@ -19,6 +21,7 @@ view Page() {
       <CoverageMaps/>
       <Ledger/>
     </main>
+    <ToastList/>
   </div>
 }
 
@@ -33,6 +36,9 @@ view TopBar() {
     <div class="row">
       <button class="ghost" on.click={study.invent_again()}>
         <Icon name={icons.dices}/>"Invent new runs"
+      </button>
+      <button class="ghost" on.click={address.copy_link()}>
+        <Icon name={icons.link}/>"Copy link"
       </button>
     </div>
   </header>

@@ -1,6 +1,8 @@
 // What the reader has chosen, and all that follows from it.
+import router
 import ./labs/invent { Draw, invent }
 import ./labs/labs { Lab }
+import ./link { read_brush }
 import ./rules/brush { Brush, Span }
 import ./rules/configs { Config, group, winner }
 import ./rules/curves { Measure, curves_of }
@@ -9,10 +11,10 @@ import ./rules/runs { Method }
 import ./rules/settings { Setting }
 import ./rules/verdict { judge }
 
-pub var lab = Lab.birdsong
-pub var draw: Draw = 1
-pub var brush = Brush()
-pub var measure = Measure.tries
+pub var lab = Lab.from_name(router.query("lab") else "") else Lab.birdsong
+pub var draw: Draw = Draw.of(router.query("draw")?.to_int() else 1) else 1
+pub var brush = read_brush(router.query("brush") else "")
+pub var measure = Measure.from_name(router.query("by") else "") else Measure.tries
 
 // Until the reader moves the cursor, it follows the largest budget that every method had.
 var chosen_budget: Int? = none
