@@ -29,7 +29,7 @@ main, .summary, .charts { display: grid; grid-template-columns: minmax(0, 1fr); 
 @media (width >= 62rem) {
   main { grid-template-columns: clamp(20rem, 26vw, 26rem) minmax(0, 1fr); column-gap: 1.25rem; }
   main > * { grid-column: 2; }
-  main > .parallel { grid-area: 1 / 1 / span 4; position: sticky; top: var(--gutter); min-height: min(100vh - 5.5rem, 54rem); align-self: start; }
+  main > .parallel { grid-area: 1 / 1 / span 5; position: sticky; top: var(--gutter); min-height: min(100vh - 5.5rem, 54rem); align-self: start; }
 }
 
 @media (width >= 80rem) {

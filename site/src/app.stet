@@ -4,6 +4,7 @@ import ./address
 import ./labs/labs { Lab }
 import ./study
 import ./views/axis { cancel_drag }
+import ./views/guide { Notes }
 import ./views/ledger { Ledger }
 import ./views/maps { CoverageMaps }
 import ./views/parallel { ParallelAxes }
@@ -20,6 +21,7 @@ view Page() {
       <div class="charts"><Race/><Scatter/></div>
       <CoverageMaps/>
       <Ledger/>
+      <Notes/>
     </main>
     <ToastList/>
   </div>

@@ -17,7 +17,7 @@ pub var brush = read_brush(router.query("brush") else "")
 pub var measure = Measure.from_name(router.query("by") else "") else Measure.tries
 
 // Until the reader moves the cursor, it follows the largest budget that every method had.
-var chosen_budget: Int? = none
+pub var chosen_budget: Int? = none
 
 // The numbers of the tries that the reader is pointing at, and last clicked.
 var hovered: Int? = none

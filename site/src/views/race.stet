@@ -72,7 +72,7 @@ view Chart(budget: Int) {
   <Plot
     x_ticks={@x_scale.ticks(study.measure)}
     y_ticks={@y_scale.ticks()}
-    x_title="{measure_label(study.measure)} for each method"
+    x_title="{measure_label(study.measure)} for each method. Drag to choose a budget."
     class="budget"
     role="slider"
     tabindex="0"

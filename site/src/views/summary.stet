@@ -3,6 +3,7 @@ import ../rules/configs { Config }
 import ../rules/runs { Method }
 import ../rules/verdict { fair_winner, standing }
 import ../study
+import ./guide { Question }
 import ./units { equal_what, percent, time_text, tries_text }
 import ./wording { explanation, headline }
 
@@ -13,7 +14,11 @@ pub view Summary() {
       if study.brush.narrows_any() { <span class="badge">"Brushed settings only"</span> }
     </p>
     <h2 aria-live="polite">{headline(study.verdict, study.measure)}</h2>
-    <p class="explanation">{explanation(study.verdict, study.curves, study.measure)}</p>
+    <p class="details">
+      <span class="explanation">{explanation(study.verdict, study.curves, study.measure)}</span>
+      " "
+      <Question/>
+    </p>
   </section>
   <ul class="methods" aria-label="The lab's table">
     for method in Method.all { <MethodCard method={method}/> }
