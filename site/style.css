@@ -29,7 +29,7 @@ main, .summary, .charts { display: grid; grid-template-columns: minmax(0, 1fr); 
 @media (width >= 62rem) {
   main { grid-template-columns: clamp(20rem, 26vw, 26rem) minmax(0, 1fr); column-gap: 1.25rem; }
   main > * { grid-column: 2; }
-  main > .parallel { grid-area: 1 / 1 / span 5; position: sticky; top: var(--gutter); min-height: min(100vh - 5.5rem, 54rem); align-self: start; }
+  main > .parallel { grid-area: 1 / 1 / span 5; position: sticky; top: min(var(--gutter), 100vh - 44rem); min-height: min(100vh - 5.5rem, 54rem); align-self: start; }
 }
 
 @media (width >= 80rem) {
@@ -45,3 +45,12 @@ section.panel > header h2 { margin: 0; font: 600 1.15rem var(--serif); }
 /* A drawing is stretched over its box, and its lines keep their width. */
 .drawing { position: absolute; inset: 0; width: 100%; height: 100%; overflow: visible; }
 .drawing path { vector-effect: non-scaling-stroke; }
+
+@media (width < 40rem) {
+  .page { padding-inline: 0.7rem; }
+  .top-bar .segmented { order: 1; width: 100%; }
+  .top-bar .segmented button { flex: auto; padding-inline: 0.3rem; }
+  .top-bar { column-gap: 0; }
+  .top-bar h1 { font-size: 1.1rem; }
+  .top-bar .ghost { padding-inline: 0.6rem; }
+}

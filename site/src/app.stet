@@ -36,11 +36,11 @@ view TopBar() {
       }
     </div>
     <div class="row">
-      <button class="ghost" on.click={study.invent_again()}>
-        <Icon name={icons.dices}/>"Invent new runs"
+      <button class="ghost" aria-label="Invent new runs" on.click={study.invent_again()}>
+        <Icon name={icons.dices}/><span class="wide-only">"Invent new runs"</span>
       </button>
-      <button class="ghost" on.click={address.copy_link()}>
-        <Icon name={icons.link}/>"Copy link"
+      <button class="ghost" aria-label="Copy link" on.click={address.copy_link()}>
+        <Icon name={icons.link}/><span class="wide-only">"Copy link"</span>
       </button>
     </div>
   </header>

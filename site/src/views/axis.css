@@ -21,4 +21,4 @@
 .axis-ticks, .lane { position: relative; height: 1.05rem; font-size: 0.7rem; line-height: 1rem; pointer-events: none; }
 .axis-ticks span { position: absolute; translate: -50% 0; white-space: nowrap; }
 .lane { margin-top: 2px; }
-.blind-spot { position: absolute; min-width: max-content; border: 1px dashed var(--ink); border-radius: 0.25rem; background: var(--hatch), var(--card); color: var(--ink); font-weight: 650; font-size: 0.66rem; line-height: 0.95rem; text-align: center; }
+.blind-spot { position: absolute; min-width: max-content; border: 1px dashed var(--ink); border-radius: 0.25rem; background: var(--hatch), var(--card); color: var(--ink); font-weight: 650; font-size: 0.64rem; letter-spacing: -0.02em; line-height: 0.95rem; text-align: center; }

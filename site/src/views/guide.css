@@ -1,4 +1,4 @@
-.question { margin-inline-start: 0.4rem; gap: 0.2rem; font-size: inherit; font-weight: 600; }
+.question { display: inline-flex; align-items: center; gap: 0.2rem; font-size: inherit; font-weight: 600; }
 .notes { padding: 0.8rem 1rem; }
 h2 { margin: 0 0 0.7rem; font: 600 1.15rem var(--serif); }
 dl { display: grid; grid-template-columns: repeat(auto-fill, minmax(16rem, 1fr)); gap: 1rem 1.6rem; margin: 0; }

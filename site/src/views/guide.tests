@@ -19,7 +19,7 @@ test "each lab's question shows its answer, and then goes" {
     == ["Nimbus tops the table, but Heron beats it at equal GPU time."]
 
   tab.click("Pulsars")
-  expect tab.has_text(css(".method.nimbus"), "Wins at equal tries")
+  expect tab.has_text(css(".method.nimbus"), "Fair winner")
   tab.click(question(:pulsars))
-  expect brushes(tab) == ["16 to 96"] and tab.has_text(css(".method.heron"), "Wins at equal tries")
+  expect brushes(tab) == ["16 to 96"] and tab.has_text(css(".method.heron"), "Fair winner")
 }

@@ -1,7 +1,9 @@
 label { display: flex; gap: 0.4rem; align-items: center; font-weight: normal; color: var(--muted-foreground); }
 select { width: auto; }
+header { margin-bottom: 0.3rem; }
 
-.maps { display: grid; grid-template-columns: repeat(auto-fill, minmax(16rem, 1fr)); gap: 1rem 1.4rem; margin-block: 0.8rem; }
+.maps { display: grid; grid-template-columns: repeat(auto-fill, minmax(max(12.5rem, 30%), 1fr)); gap: 1rem 0.8rem; margin-block: 0.8rem; }
+@media (width < 44rem) { .maps { grid-template-columns: minmax(0, 1fr); } }
 .map { display: grid; grid-template-columns: 2.4rem minmax(0, 1fr); gap: 0.25rem; margin: 0; }
 figcaption { grid-column: 2; margin: 0; font-size: 0.85rem; color: var(--muted-foreground); }
 figcaption b { color: var(--ink); }

@@ -122,7 +122,11 @@ view Region(method: Method, cell: Cell) {
     on.click={toggle_brush()}
   >
     <b>"{cell.tries}"</b>
-    if cell.best is some(score) { <small>{percent(score)}</small> }
+    if cell.best is some(score) {
+      <small>{percent(score)}</small>
+    } else if cell.tries > 0 {
+      <small class="all-failed">"failed"</small>
+    }
     if holds_best(cell) { <Icon name={icons.star}/> }
   </button>
 }

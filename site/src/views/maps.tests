@@ -17,7 +17,7 @@ test "each region has its method's tries and best score, and is hatched below th
     bests = regions
       .filter(inside => inside.any(it => not it.validations.is_empty()))
       .map(it => best_of(it).score())
-    expect shows(tab.texts(css(".map.{method.name} small")).join(" "), bests)
+    expect shows(tab.texts(css(".map.{method.name} small:not(.all-failed)")).join(" "), bests)
     barely = regions.count(it => it.size < 3)
     expect tab.count(css(".map.{method.name} .barely")) == barely
     expect tab.texts(css(".map.{method.name} figcaption"))

@@ -4,6 +4,7 @@ import ../rules/settings { Setting }
 import ../study
 import ./axis { Axis, level_place }
 import ./scales { ScoreScale, across }
+import ./wording { headline }
 
 pub view ParallelAxes() {
   <section class="panel parallel" aria-labelledby="parallel-title">
@@ -26,6 +27,9 @@ pub view ParallelAxes() {
       for setting in Setting.all { <Axis setting={setting}/> }
       <ScoreAxis/>
     </div>
+    if study.brush.narrows_any() {
+      <p class="echo" aria-hidden="true">{headline(study.verdict, study.measure)}</p>
+    }
   </section>
 }
 

@@ -3,3 +3,4 @@ li { position: relative; margin: 0; padding-bottom: 0.45rem; box-shadow: inset 0
 b { color: var(--ink); }
 small { display: block; font-size: 0.78rem; color: var(--muted-foreground); }
 i { position: absolute; left: 0; bottom: 0; height: 4px; background: var(--ink); }
+@media (width < 30rem) { strong { display: block; } }

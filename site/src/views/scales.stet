@@ -15,14 +15,16 @@ pub fn LogScale.over(low: Int, high: Int, room: F64 = 1.0) -> LogScale {
 
 pub fn LogScale.place(self, value: Int) -> F64 { (F64(value) / @low).ln() / (@high / @low).ln() }
 
-const round_tries: List<Int> = [1, 2, 3, 5, 10, 20, 30, 50, 100, 300]
-
-const round_seconds: List<Int> = [
-  1, 3, 10, 30, 60, 180, 600, 1800, 3600, 10_800, 36_000, 108_000, 360_000,
-]
+// A scale that spans more than a hundredfold has room only for the roundest values.
+table tick_values(measure: Measure, is_wide: Bool) -> List<Int> {
+  :tries | true  => [1, 3, 10, 30, 100, 300]
+  :tries | false => [1, 2, 3, 5, 10, 20, 30, 50, 100]
+  :time  | true  => [1, 10, 60, 600, 3600, 36_000, 360_000]
+  :time  | false => [3, 10, 30, 60, 180, 600, 1800, 3600, 10_800, 36_000, 108_000]
+}
 
 pub fn LogScale.ticks(self, measure: Measure) -> List<Tick> {
-  values = if measure == :tries { round_tries } else { round_seconds }
+  values = tick_values(measure, @high > 100.0 * @low)
   ticks = values.map(value => Tick { label: tick_label(value, measure), at: @place(value) })
   ticks.filter(tick => 0.0 <= tick.at <= 1.0)
 }

@@ -54,7 +54,7 @@ pub view Scatter() {
   <section class="panel scatter" aria-labelledby="scatter-title">
     <header><h2 id="scatter-title">"Cost and score"</h2></header>
     <p class="caption">
-      "A dot for each try. The steps follow each method's best score for the cost."
+      "A dot for each try. Point at one to see its seeds. The steps follow each method's best for the cost."
     </p>
     <Plot
       x_ticks={@x_scale.ticks(:time)}

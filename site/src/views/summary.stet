@@ -4,7 +4,7 @@ import ../rules/runs { Method }
 import ../rules/verdict { fair_winner, standing }
 import ../study
 import ./guide { Question }
-import ./units { equal_what, percent, time_text, tries_text }
+import ./units { percent, time_text, tries_text }
 import ./wording { explanation, headline }
 
 pub view Summary() {
@@ -35,9 +35,9 @@ view MethodCard(method: Method) {
         <input type="checkbox" checked={@is_shown} on.change={study.show_method(method, checked)}/>
         {method.label}
       </label>
-      if study.best?.recipe.method == method { <span class="tag">"Tops the table"</span> }
+      if study.best?.recipe.method == method { <span class="tag">"Top score"</span> }
       if fair_winner(study.curves) == method {
-        <span class="tag fair">"Wins at {equal_what(study.measure)}"</span>
+        <span class="tag fair">"Fair winner"</span>
       }
     </header>
     <p class="best">
@@ -45,7 +45,7 @@ view MethodCard(method: Method) {
           and best.validation() is some(validation)
           and best.test() is some(test) {
         <strong>{percent(validation)}</strong>
-        <span>" best on validation, {percent(test)} on test"</span>
+        <span>" best validation, {percent(test)} test"</span>
       } else {
         <strong>"–"</strong>
         <span>

@@ -20,8 +20,8 @@ test "each card has its method's tries, failures, cost and winner" {
     expect squares.bytes.count(it => it == 'M') == failed
   }
 
-  expect tab.texts(css(".nimbus .tag")) == ["Tops the table"]
-  expect tab.texts(css(".heron .tag")) == ["Wins at equal tries"]
+  expect tab.texts(css(".nimbus .tag")) == ["Top score"]
+  expect tab.texts(css(".heron .tag")) == ["Fair winner"]
 }
 
 test "the verdict gives both methods' scores at Heron's thirty tries" {

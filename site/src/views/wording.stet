@@ -3,7 +3,7 @@ import ../rules/curves { Curve, Measure }
 import ../rules/lead { Stretch, budgets, handovers }
 import ../rules/runs { Method }
 import ../rules/verdict { Comparison, Verdict, budget_to_reach, close_margin, enough_tries }
-import ./units { budget_text, equal_what, listed, percent, points }
+import ./units { budget_text, equal_what, listed, percent, points, time_text, tries_text }
 
 pub fn headline(verdict: Verdict, measure: Measure) -> Text {
   match verdict {
@@ -69,18 +69,25 @@ fn catching_up(method: Method, score: Int, curves: [Curve], measure: Measure, ne
 
 // Who leads from the least budget that every method had to the greatest.
 pub fn lead_story(stretches: [Stretch], measure: Measure) -> Text {
-  last = stretches.last_where(it => it.lead != :unmatched)
-    else return "A lead needs two methods that were given the same budget."
-  limit = budget_text(last.last, measure)
-  leaders = stretches.filter_map(it => if it.lead is :ahead(method) { some(method) } else { none })
-  first = leaders.first() else return "It's a tie until the fair match ends at {limit}."
-  changes = handovers(stretches).map(it => {
+  matched = stretches.filter(it => it.lead != :unmatched)
+  if matched.is_empty() {
+    return "A lead needs two methods that were given the same budget."
+  }
+
+  extent = fair_match(matched[0].first, matched[matched.size - 1].last, measure)
+  leaders = matched.filter_map(it => if it.lead is :ahead(method) { some(method) } else { none })
+  first = leaders.first() else return "{extent}, and it's a tie throughout."
+  changes = handovers(matched).map(it => {
     "{it.to.label} takes over at {budget_text(it.budget, measure)}."
   })
 
-  if changes.is_empty() {
-    return "{first.label} is never behind. The fair match ends at {limit}."
-  }
+  if changes.is_empty() { return "{extent}, and {first.label} is never behind in it." }
+  "{first.label} leads at first. {changes.join(" ")} {extent}."
+}
 
-  "{first.label} leads at first. {changes.join(" ")} The fair match ends at {limit}."
+fn fair_match(first: Int, last: Int, measure: Measure) -> Text {
+  match measure {
+    :tries => "The fair match ends at {tries_text(last)}"
+    :time => "The fair match runs from {time_text(first)} to {time_text(last)}"
+  }
 }

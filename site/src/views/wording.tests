@@ -1,5 +1,6 @@
 import ../rules/configs { Config }
 import ../rules/curves { curves_of }
+import ../rules/lead { stretches }
 import ../rules/samples { tries }
 import ../rules/verdict { judge }
 
@@ -43,4 +44,18 @@ test "any tries at all can be put into words" (
   configs = tries(:nimbus, a.map(it => Int(it)), seconds: 7)
     + tries(:heron, b.map(it => Int(it)), seconds: 11)
   expect words(configs, measure: measure).ends_with(".")
+}
+
+fn story(configs: [Config], measure: Measure) -> Text {
+  curves = curves_of(configs, measure)
+  lead_story(stretches(curves, budgets(curves, measure)), measure)
+}
+
+test "the lead is told only for the budgets that every method had" {
+  nimbus = tries(:nimbus, [70, 72], seconds: 120)
+  expect story(nimbus + tries(:heron, [80, 81, 82]), :time)
+    == "The fair match runs from 2.0 min to 3.0 min, and Heron is never behind in it."
+  expect story(nimbus + tries(:heron, [72, 70]), :tries)
+    == "The fair match ends at 2 tries, and it's a tie throughout."
+  expect story(nimbus, :tries) == "A lead needs two methods that were given the same budget."
 }
