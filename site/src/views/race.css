@@ -1,6 +1,5 @@
 .budget { cursor: ew-resize; }
 .lead-story { min-height: 2.5em; }
-.unmatched-zone { position: absolute; inset-block: 0; background: var(--hatch); color: var(--muted-foreground); opacity: 0.55; }
 .band { fill: var(--ink); opacity: 0.11; }
 .curve { fill: none; stroke: var(--ink); stroke-width: 2.5; stroke-linejoin: round; }
 .replay { fill: none; stroke: var(--ink); stroke-width: 2; }
@@ -16,11 +15,3 @@
 
 .cursor { position: absolute; inset-block: 0; border-left: 1.5px solid var(--foreground); translate: -50% 0; }
 .cursor b { position: absolute; bottom: 0.4rem; translate: -50% 0; padding: 0.1rem 0.45rem; border-radius: 1rem; background: var(--foreground); color: var(--card); white-space: nowrap; }
-
-.lead-strip { position: relative; height: 1.35rem; margin: 0; padding: 0; list-style: none; background: var(--muted); }
-.lead-strip li { position: absolute; inset-block: 0; min-width: 2px; margin: 0; overflow: hidden; white-space: nowrap; container-type: inline-size; }
-.lead-strip div { display: grid; place-content: center; height: 100%; }
-.ahead { background: var(--ink); color: var(--card); font-weight: 650; }
-.unmatched { color: var(--muted-foreground); }
-@container (width < 3.3rem) { .lead-strip span { opacity: 0; } }
-@container (width < 5.5rem) { .unmatched span { opacity: 0; } }

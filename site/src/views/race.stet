@@ -1,9 +1,10 @@
 // The curves of the best score to expect, with a strip that says who leads at each budget.
 import ../rules/curves { Curve, Measure }
-import ../rules/lead { Stretch, handovers }
+import ../rules/lead { handovers }
 import ../rules/luck { middle_half }
 import ../rules/replay { replay }
 import ../study
+import ./lead_strip { LeadStrip, UnmatchedZones }
 import ./plot { Plot }
 import ./readout { Readout }
 import ./replays { ReplayBar }
@@ -90,39 +91,41 @@ view Chart(budget: Int) {
     }
     on.pointercancel={@is_dragging = false}
   >
-    view footer() { <LeadStrip/> }
-    for i, stretch in study.stretches key i {
-      if stretch.lead == :unmatched {
-        (left, right) = extent(study.stretches, i)
-        <div class="unmatched-zone" style.left="{left}%" style.width="{right - left}%"></div>
-      }
+    view footer() {
+      <LeadStrip stretches={study.stretches} scale={@x_scale}/>
     }
-    <svg class="drawing" viewBox="0 0 100 100" preserveAspectRatio="none" aria-hidden="true">
-      for curve in study.curves key curve.method {
-        <path class="band {curve.method.name}" d={band(curve)}/>
-      }
-      for curve in study.curves key curve.method {
-        <path class="curve {curve.method.name}" d={line(curve)}/>
-      }
-    </svg>
-    if replays.deal is some(deal) {
-      <svg
-        key={deal}
-        class="drawing replays"
-        viewBox="0 0 100 100"
-        preserveAspectRatio="none"
-        aria-hidden="true"
-      >
-        for curve in study.curves key curve.method {
-          <path class="replay {curve.method.name}" d={replay_steps(curve, deal)}/>
-        }
-      </svg>
-    }
+    <UnmatchedZones stretches={study.stretches} scale={@x_scale}/>
+    <Curves/>
     <Marks/>
     <div class="cursor" style.left="{across(@x_scale.place(budget))}%">
       <b>{budget_text(budget, study.measure)}</b>
     </div>
   </Plot>
+}
+
+view Curves() {
+  <svg class="drawing" viewBox="0 0 100 100" preserveAspectRatio="none" aria-hidden="true">
+    for curve in study.curves key curve.method {
+      <path class="band {curve.method.name}" d={band(curve)}/>
+    }
+    for curve in study.curves key curve.method {
+      <path class="curve {curve.method.name}" d={line(curve)}/>
+    }
+  </svg>
+
+  deal = replays.deal else return
+
+  <svg
+    key={deal}
+    class="drawing replays"
+    viewBox="0 0 100 100"
+    preserveAspectRatio="none"
+    aria-hidden="true"
+  >
+    for curve in study.curves key curve.method {
+      <path class="replay {curve.method.name}" d={replay_steps(curve, deal)}/>
+    }
+  </svg>
 }
 
 fn line(curve: Curve) -> Text {
@@ -176,34 +179,4 @@ view Mark(curve: Curve, budget: Int, children: view(), ...div) {
   >
     children()
   </div>
-}
-
-view LeadStrip() {
-  <ol class="lead-strip" aria-label="Who leads">
-    for i, stretch in study.stretches key i {
-      (left, right) = extent(study.stretches, i)
-      <li style.left="{left}%" style.width="{right - left}%">
-        match stretch.lead {
-          :ahead(method) => <div class="ahead {method.name}"><span>{method.label}</span></div>
-          :tied => <div><span>"Tied"</span></div>
-          :unmatched => <div class="unmatched"><span>"No fair match"</span></div>
-        }
-      </li>
-    }
-  </ol>
-}
-
-// A stretch's left and right edges, as percentages.
-fn extent(stretches: [Stretch], i: Int) -> (F64, F64) {
-  stretch = stretches[i]
-  left = if stretches.get(i - 1) is some(before) { border(before, stretch) } else { 0.0 }
-  right = if stretches.get(i + 1) is some(after) { border(stretch, after) } else { 1.0 }
-  (across(left), across(right))
-}
-
-// Neighbors meet halfway, except that a lead is never drawn past the budgets that all were given.
-fn border(before: Stretch, after: Stretch) -> F64 {
-  (end, start) = (@x_scale.place(before.last), @x_scale.place(after.first))
-  if after.lead == :unmatched { return end }
-  if before.lead == :unmatched { start } else { (end + start) / 2.0 }
 }

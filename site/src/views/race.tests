@@ -89,3 +89,10 @@ test "counting GPU time overturns the welds lab's table, at the least time that 
   (low, high) = (expected(nimbus, whole), expected(nimbus, whole + 1))
   expect shows(tab.texts(css(".readout strong"))[0], [low + (high - low) * (bought - F64(whole))])
 }
+
+test "the strip's lead ends where Heron's curve does" {
+  tab = open_tab("/")
+  drawn = numbers_in(tab.attribute(css(".lead-strip li:last-child"), "style") else "")
+  expect drawn[0].is_near(100.0 * 30.0.ln() / 300.0.ln(), 0.01)
+  expect (drawn[0] + drawn[1]).is_near(100.0, 0.01)
+}
