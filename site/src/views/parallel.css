@@ -1,7 +1,7 @@
 .kept { color: var(--foreground); }
 
 .axes { --axis-offset: 2.2rem; --last-row: 4.5rem; position: relative; display: grid; grid-template-rows: repeat(5, minmax(6.3rem, 1fr)) var(--last-row); flex: 1; margin: 0.6rem 0.6rem 0; user-select: none; }
-.threads { top: var(--axis-offset); height: calc(100% - var(--last-row)); }
+.threads { top: var(--axis-offset); height: calc(100% - var(--last-row)); will-change: transform; }
 .thread { fill: none; stroke: var(--ink); stroke-width: 1; stroke-opacity: 0.3; }
 
 /* Fewer tries get stronger ink, or they would be lost among the others. */

@@ -33,18 +33,16 @@ pub view ParallelAxes() {
   </section>
 }
 
+// The picked-out thread has a layer of its own, so that pointing doesn't repaint all the others.
 view Threads() {
-  <svg
-    class="drawing threads"
-    viewBox="0 0 100 {Setting.all.size * 10}"
-    preserveAspectRatio="none"
-    aria-hidden="true"
-  >
+  box = "0 0 100 {Setting.all.size * 10}"
+  <svg class="drawing threads" viewBox={box} preserveAspectRatio="none" aria-hidden="true">
     for config in study.configs { <Thread config={config}/> }
-    if study.inspected is some(config) {
-      <path class="halo" d={thread_path(config)}/>
-      <path class="inspected {config.recipe.method.name}" d={thread_path(config)}/>
-    }
+  </svg>
+  picked = study.inspected else return
+  <svg class="drawing threads" viewBox={box} preserveAspectRatio="none" aria-hidden="true">
+    <path class="halo" d={thread_path(picked)}/>
+    <path class="inspected {picked.recipe.method.name}" d={thread_path(picked)}/>
   </svg>
 }
 
