@@ -82,9 +82,16 @@ pub fn winner(configs: [Config]) -> Int? {
   if ranks[best] < 0 { none } else { best }
 }
 
+spec fn without_test_score(run: Run) -> Score? {
+  match run.outcome {
+    :finished(scores) => scores.validation
+    :failed(_) => none
+  }
+}
+
 // Whatever the test scores are, the same runs give the same validation score.
 pub proof fn validation_ignores_test_scores(a: Config, b: Config) {
-  require a.runs.map(run => run.validation()) == b.runs.map(run => run.validation())
+  require a.runs.map(without_test_score) == b.runs.map(without_test_score)
 
   claim a.validation() == b.validation()
 }

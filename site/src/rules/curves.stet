@@ -18,7 +18,14 @@ pub type Curve {
   claim 1 <= @points.size <= @spent and @ranked.size == @points.size
 
 // A try that leaves no classifier still uses up a try, and leaves the lab tossing a coin.
-pub fn worth(config: Config) -> Score { max(config.validation() else coin_toss, coin_toss) }
+pub fn worth(config: Config) -> Score {
+  // So failing is never better than finishing, however badly.
+  claim result >= coin_toss
+  claim if config.runs.all(run => run.has_failed()) { result == coin_toss }
+  claim if config.validation() is some(score) and score >= coin_toss { result == score }
+
+  max(config.validation() else coin_toss, coin_toss)
+}
 
 // Returns none if the method wasn't tried.
 pub fn Curve.of(method: Method, configs: [Config], measure: Measure) -> Curve? {
@@ -29,6 +36,7 @@ pub fn Curve.of(method: Method, configs: [Config], measure: Measure) -> Curve? {
   claim if result is some(curve) {
     curve.method == method
       and curve.points.size == own.size
+      and is_permutation(curve.ranked, own.map(worth))
       and curve.spent == (if measure == :tries { own.size } else { total_cost(own) })
   }
 
@@ -41,6 +49,11 @@ pub fn Curve.of(method: Method, configs: [Config], measure: Measure) -> Curve? {
     every point in curve.points {
       any config in own { point <= worth(config) }
     }
+  }
+
+  // With all of its tries, a method gets the best that it really found.
+  claim if result is some(curve) {
+    every config in own { worth(config) <= curve.points[curve.points.size - 1] }
   }
 
   tried = configs.filter(config => config.recipe.method == method)

@@ -65,6 +65,11 @@ pub fn judge(configs: [Config], curves: [Curve]) -> Verdict {
     it.rival.method != it.leader.method and it.rival.expected > it.leader.expected
   }
 
+  // The leader is the method of the try that won on validation.
+  claim if result is :compared(it) {
+    winner(configs) is some(best) and configs[best].recipe.method == it.leader.method
+  }
+
   if configs.is_empty() { return :nothing_tried }
   top = configs[winner(configs) else return :nothing_finished].recipe.method
   budget = equal_budget(curves) else return :no_equal_budget(top)

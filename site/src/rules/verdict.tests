@@ -1,5 +1,7 @@
+import ./configs { group }
+import ./runs { Run }
 import ./curves { Measure, curves_of }
-import ./samples { tries }
+import ./samples { failed, finished, recipe, tries }
 
 fn verdict_on(configs: [Config], measure: Measure = :tries) -> Verdict {
   judge(configs, curves_of(configs, measure))
@@ -65,4 +67,36 @@ test "two rivals can both beat the leader, with neither of them a clear winner" 
   expect finding_on(level) == :overturned and fair_winner(curves_of(level, :tries)) is none
   expect fair_winner(curves_of(others + tries(:baseline, [87; 5]), :tries)) == :heron
   expect fair_winner(curves_of(others + tries(:baseline, [87; 4]), :tries)) is none
+}
+
+type Small = Int where 0 <= it <= 5
+type Percent = Int where 0 <= it <= 100
+data Entry { method: Method, width: Small, validation: Percent?, test: Percent }
+
+fn log_of(entries: [Entry], test_of: fn(Entry) -> Int) -> List<Run> {
+  entries.map(entry => {
+    tried = recipe(entry.method, width: entry.width)
+    if entry.validation is some(score) {
+      finished(tried, score, test: test_of(entry))
+    } else {
+      failed(tried)
+    }
+  })
+}
+
+test "turning every test score upside down changes no curve, winner or verdict" (
+  entries: List<Entry>,
+  measure: Measure,
+) {
+  real = group(log_of(entries, entry => entry.test))
+  upside_down = group(log_of(entries, entry => 100 - entry.test))
+  expect curves_of(real, measure) == curves_of(upside_down, measure)
+  expect winner(real) == winner(upside_down)
+  expect verdict_on(real, measure: measure) == verdict_on(upside_down, measure: measure)
+}
+
+test "repeating every run with another seed buys no tries" (entries: List<Entry>) {
+  log = log_of(entries, entry => entry.test)
+  repeated = log + log.map(run => Run { ..run, seed: 1 })
+  expect curves_of(group(repeated), :tries) == curves_of(group(log), :tries)
 }
