@@ -41,3 +41,13 @@ test "the download has every run, whatever is brushed" {
   expect tab.downloads().map(file => file.name) == ["birdsong-1.csv"]
   expect tab.downloads()[0].text().lines().size == 1 + tries_in(:birdsong).sum(it => it.runs)
 }
+
+test "tries that failed are listed, with their seeds" {
+  // The widest networks always run out of memory on the largest batches.
+  tab = open_tab("/?brush=width.10.12-batch.7.8")
+  row = first_row(tab)
+  number = row[0][1..].to_int() else panic("a row begins with its number")
+  runs = tries_in(:birdsong)[number - 1].runs
+  expect row[2..5] == ["failed", "–", "{runs} ({runs} failed)"]
+  expect tab.texts(css(".verdict h2")) == ["Every try here failed."]
+}

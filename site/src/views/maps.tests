@@ -51,3 +51,9 @@ test "choosing one setting for both sides swaps them" {
   expect tab.value("Up") == "learning_rate"
   expect tab.texts(css(".map.heron .region b"))[12..] == ["0", "0", "0", "0"]
 }
+
+test "a map's edges are labeled in the order of its regions" {
+  tab = open_tab("/")
+  expect tab.texts(css(".map.heron .up span")) == ["384+", "128+", "48+", "16+"]
+  expect tab.texts(css(".map.heron .across span")) == ["1e-5+", "1e-4+", "1e-3+", "1e-2+"]
+}

@@ -36,10 +36,13 @@ pub view ParallelAxes() {
 // The picked-out thread has a layer of its own, so that pointing doesn't repaint all the others.
 view Threads() {
   box = "0 0 100 {Setting.all.size * 10}"
+
   <svg class="drawing threads" viewBox={box} preserveAspectRatio="none" aria-hidden="true">
     for config in study.configs { <Thread config={config}/> }
   </svg>
+
   picked = study.inspected else return
+
   <svg class="drawing threads" viewBox={box} preserveAspectRatio="none" aria-hidden="true">
     <path class="halo" d={thread_path(picked)}/>
     <path class="inspected {picked.recipe.method.name}" d={thread_path(picked)}/>

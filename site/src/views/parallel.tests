@@ -1,4 +1,4 @@
-import test_tabs { css, open_blank_tab, open_tab }
+import test_tabs { BrowserTab, css, open_blank_tab, open_tab }
 import ../by_hand { best_of, expected, mean, numbers_in, of, shows, tries_in }
 import ../gestures { brushes, drag_along, point_along }
 
@@ -15,6 +15,8 @@ test "brushing two axes reshapes the cards, the threads and the curves" {
   (nimbus, heron) = (of(:nimbus, kept), of(:heron, kept))
   expect tab.texts(css(".kept")) == ["{kept.size} of 390 tries."]
   expect tab.count(css(".thread.outside")) == 390 - kept.size
+  faded = tab.attribute(css(".method.heron .tally .outside"), "d") else ""
+  expect faded.bytes.count(it => it == 'M') == 30 - heron.size
   expect tab.texts(css(".method.heron .spent b")) == ["{heron.size} tries"]
   expect shows(tab.texts(css(".nimbus .best"))[0], [
     best_of(nimbus).score(),
@@ -91,4 +93,19 @@ test "an axis marks where a method was barely tried, and a brush there leaves it
   tab.type("Highest learning rate", "6")
   expect tab.count(css(".curve.heron")) == 0 and tab.count(css(".curve")) == 2
   expect tab.texts(css(".heron .best")) == ["– not tried here"]
+}
+
+fn label_place(tab: BrowserTab, label: Str) -> F64 {
+  numbers_in(tab.attribute(css(".score-line span", text: label), "style") else "")[0]
+}
+
+test "a thread ends at its score, or at the mark for failures" {
+  (tab, tries) = (open_tab("/"), tries_in(:birdsong))
+  (at_80, at_88) = (label_place(tab, "80%"), label_place(tab, "88%"))
+  for i in 0..390 by 7 {
+    drawn = numbers_in(tab.attribute(css(".thread:nth-of-type({i + 1})"), "d") else "")
+    scored = at_80 + (at_88 - at_80) * (tries[i].score() - 80.0) / 8.0
+    end = if tries[i].validations.is_empty() { label_place(tab, "failed") } else { scored }
+    expect drawn[drawn.size - 2].is_near(end, 0.05)
+  }
 }

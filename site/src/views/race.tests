@@ -35,6 +35,9 @@ test "the lead changes hands where the expected scores cross" {
   ]
   expect tab.texts(css(".lead-strip li")) == ["Heron", "Nimbus", "No fair match"]
   expect tab.count(css(".handover.nimbus")) == 1 and tab.count(css(".handover")) == 1
+  ring = numbers_in(tab.attribute(css(".handover"), "style") else "")
+  curve = numbers_in(tab.attribute(css(".curve.nimbus"), "d") else "")
+  expect ring == curve[crossing * 2 - 2..crossing * 2]
 }
 
 test "the cursor starts at the equal budget, and one more try leaves Heron without a score" {
@@ -59,6 +62,8 @@ test "with one try each, a method wins as often as its tries beat the other's" {
   (nimbus, heron) = (of(:nimbus, tries), of(:heron, tries))
   wins = nimbus.sum(ours => heron.count(theirs => theirs.score() < ours.score()))
   expect shows(tab.texts(css(".readout .nimbus small"))[0], [F64(wins) / 90.0], places: 0)
+  losses = nimbus.sum(ours => heron.count(theirs => theirs.score() > ours.score()))
+  expect shows(tab.texts(css(".readout .heron small"))[0], [F64(losses) / 90.0], places: 0)
 }
 
 test "the cursor follows a drag, and not a pointer that's only passing" {
@@ -95,4 +100,14 @@ test "the strip's lead ends where Heron's curve does" {
   drawn = numbers_in(tab.attribute(css(".lead-strip li:last-child"), "style") else "")
   expect drawn[0].is_near(100.0 * 30.0.ln() / 300.0.ln(), 0.01)
   expect (drawn[0] + drawn[1]).is_near(100.0, 0.01)
+}
+
+test "at one try, Heron's band runs from the 8th of its 30 scores to the 23rd" {
+  tab = open_tab("/")
+  scores = of(:heron, tries_in(:birdsong)).map(it => it.score()).sorted_by(it => it.ordered_bits())
+  ticks = numbers_in(tab.texts(css(".race .y-ticks span")).join(" "))
+  (bottom, top) = (ticks[0], ticks[ticks.size - 1])
+  outline = numbers_in(tab.attribute(css(".band.heron"), "d") else "")
+  expect (top - outline[1] / 100.0 * (top - bottom)).is_near(scores[22], 0.005)
+  expect (top - outline[outline.size - 1] / 100.0 * (top - bottom)).is_near(scores[7], 0.005)
 }

@@ -57,6 +57,8 @@ test "the winner is shown at first, with each of its seeds" {
   number = (tries.find(best) else 0) + 1
   expect tab.texts(css(".inspector b")) == ["Nimbus #{number}"]
   expect tab.count(css(".inspector li")) == best.runs
+  expect shows(tab.texts(css(".inspector strong"))[0], [best.score()])
+  expect shows(tab.texts(css(".inspector span"))[0], [F64(best.seconds) / 60.0], places: 0)
   expect shows(tab.texts(css(".inspector li"))[0], [1.0, best.validations[0]])
   expect tab.attribute(css(".inspected"), "d")
     == tab.attribute(css(".thread:nth-of-type({number})"), "d")
