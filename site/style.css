@@ -19,26 +19,70 @@ p { margin: 0; }
 
 .page { max-width: 104rem; margin-inline: auto; padding: 0 1.25rem 2rem; }
 
-.top-bar { display: flex; flex-wrap: wrap; gap: 0.5rem 1.25rem; align-items: center; justify-content: space-between; padding-block: 0.7rem; margin-bottom: var(--gutter); border-bottom: 1px solid var(--border); }
-.top-bar h1 { display: flex; gap: 0.5rem; align-items: center; margin: 0; font: 600 1.2rem var(--serif); }
+.top-bar {
+  display: flex;
+  flex-wrap: wrap;
+  gap: 0.5rem 1.25rem;
+  align-items: center;
+  justify-content: space-between;
+  padding-block: 0.7rem;
+  margin-bottom: var(--gutter);
+  border-bottom: 1px solid var(--border);
+}
+
+.top-bar h1 {
+  display: flex;
+  gap: 0.5rem;
+  align-items: center;
+  margin: 0;
+  font: 600 1.2rem var(--serif);
+}
+
 .top-bar .row { --gap: 0.1rem; }
 
-main, .summary, .charts { display: grid; grid-template-columns: minmax(0, 1fr); gap: var(--gutter); }
+main, .summary, .charts {
+  display: grid;
+  grid-template-columns: minmax(0, 1fr);
+  gap: var(--gutter);
+}
 
 /* On a wide screen, the axes stay beside whichever chart they're reshaping. */
 @media (width >= 62rem) {
   main { grid-template-columns: clamp(20rem, 26vw, 26rem) minmax(0, 1fr); column-gap: 1.25rem; }
   main > * { grid-column: 2; }
-  main > .parallel { grid-area: 1 / 1 / span 5; position: sticky; top: min(var(--gutter), 100vh - 44rem); min-height: min(100vh - 5.5rem, 54rem); align-self: start; }
+
+  main > .parallel {
+    grid-area: 1 / 1 / span 5;
+    position: sticky;
+    top: min(var(--gutter), 100vh - 44rem);
+    min-height: min(100vh - 5.5rem, 54rem);
+    align-self: start;
+  }
 }
 
 @media (width >= 80rem) {
   .charts { grid-template-columns: minmax(0, 3fr) minmax(0, 2.2fr); }
 }
 
-.panel { min-width: 0; padding: 0.9rem 1rem; border: 1px solid var(--border); border-radius: 0.7rem; background: var(--card); }
+.panel {
+  min-width: 0;
+  padding: 0.9rem 1rem;
+  border: 1px solid var(--border);
+  border-radius: 0.7rem;
+  background: var(--card);
+}
+
 section.panel { display: flex; flex-direction: column; }
-section.panel > header { display: flex; flex-wrap: wrap; gap: 0.3rem 0.75rem; align-items: center; justify-content: space-between; min-height: 2rem; }
+
+section.panel > header {
+  display: flex;
+  flex-wrap: wrap;
+  gap: 0.3rem 0.75rem;
+  align-items: center;
+  justify-content: space-between;
+  min-height: 2rem;
+}
+
 section.panel > header h2 { margin: 0; font: 600 1.15rem var(--serif); }
 .caption { font-size: 0.82rem; line-height: 1.35; color: var(--muted-foreground); }
 

@@ -5,10 +5,10 @@ import ../rules/settings { Settings }
 import ./training { Nature }
 
 pub table Lab | label: Str      | task: Str {
-  birdsong    | "Birdsong"      | "hearing whether a bird is in a recording"
-  blight      | "Leaf blight"   | "telling blighted leaves from healthy ones"
-  welds       | "Cracked welds" | "finding cracks in X-rays of welds"
-  pulsars     | "Pulsars"       | "telling pulsars from radio noise"
+  birdsong    | "Birdsong"      | "listen for birds"
+  blight      | "Leaf blight"   | "spot blight on leaves"
+  welds       | "Cracked welds" | "find cracks in welds"
+  pulsars     | "Pulsars"       | "tell pulsars from noise"
 }
 
 pub table tries_given(method: Method) -> Int {

@@ -1,7 +1,30 @@
-.unmatched-zone { position: absolute; inset-block: 0; background: var(--hatch); color: var(--muted-foreground); opacity: 0.55; }
+.unmatched-zone {
+  position: absolute;
+  inset-block: 0;
+  background: var(--hatch);
+  color: var(--muted-foreground);
+  opacity: 0.55;
+}
 
-.lead-strip { position: relative; height: 1.35rem; margin: 0; padding: 0; list-style: none; background: var(--muted); }
-.lead-strip li { position: absolute; inset-block: 0; min-width: 2px; margin: 0; overflow: hidden; white-space: nowrap; container-type: inline-size; }
+.lead-strip {
+  position: relative;
+  height: 1.35rem;
+  margin: 0;
+  padding: 0;
+  list-style: none;
+  background: var(--muted);
+}
+
+.lead-strip li {
+  position: absolute;
+  inset-block: 0;
+  min-width: 2px;
+  margin: 0;
+  overflow: hidden;
+  white-space: nowrap;
+  container-type: inline-size;
+}
+
 .lead-strip div { display: grid; place-content: center; height: 100%; }
 .ahead { background: var(--ink); color: var(--card); font-weight: 650; }
 .unmatched { color: var(--muted-foreground); }

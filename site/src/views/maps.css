@@ -1,8 +1,21 @@
-label { display: flex; gap: 0.4rem; align-items: center; font-weight: normal; color: var(--muted-foreground); }
+label {
+  display: flex;
+  gap: 0.4rem;
+  align-items: center;
+  font-weight: normal;
+  color: var(--muted-foreground);
+}
+
 select { width: auto; }
 header { margin-bottom: 0.3rem; }
 
-.maps { display: grid; grid-template-columns: repeat(auto-fill, minmax(max(12.5rem, 30%), 1fr)); gap: 1rem 0.8rem; margin-block: 0.8rem; }
+.maps {
+  display: grid;
+  grid-template-columns: repeat(auto-fill, minmax(max(12.5rem, 30%), 1fr));
+  gap: 1rem 0.8rem;
+  margin-block: 0.8rem;
+}
+
 @media (width < 44rem) { .maps { grid-template-columns: minmax(0, 1fr); } }
 .map { display: grid; grid-template-columns: 2.4rem minmax(0, 1fr); gap: 0.25rem; margin: 0; }
 figcaption { grid-column: 2; margin: 0; font-size: 0.85rem; color: var(--muted-foreground); }
@@ -12,13 +25,33 @@ figcaption b { color: var(--ink); }
 .across { grid-column: 2; grid-template-columns: repeat(4, 1fr); text-align: center; }
 
 .regions { display: grid; grid-template-columns: repeat(4, minmax(0, 1fr)); gap: 3px; }
-.region { position: relative; display: grid; place-content: center; gap: 0; height: 3rem; padding: 0; border-radius: 0.3rem; background: color-mix(in srgb, var(--ink) var(--shade), var(--card)); text-align: center; line-height: 1.15; }
+
+.region {
+  position: relative;
+  display: grid;
+  place-content: center;
+  gap: 0;
+  height: 3rem;
+  padding: 0;
+  border-radius: 0.3rem;
+  background: color-mix(in srgb, var(--ink) var(--shade), var(--card));
+  text-align: center;
+  line-height: 1.15;
+}
+
 .region small { font-size: 0.68rem; color: var(--foreground); }
 .region:hover { box-shadow: inset 0 0 0 2px var(--ink); }
 .region[aria-pressed="true"] { box-shadow: inset 0 0 0 2px var(--foreground); }
 .barely { border: 1px dashed var(--ink); background: var(--hatch); color: var(--ink); }
 .outside { opacity: 0.4; }
 .region :global(svg) { position: absolute; top: 3px; right: 3px; }
-.coverage :global(svg) { width: 0.8rem; height: 0.8rem; fill: currentColor; color: var(--foreground); }
+
+.coverage :global(svg) {
+  width: 0.8rem;
+  height: 0.8rem;
+  fill: currentColor;
+  color: var(--foreground);
+}
+
 .starred { font-size: 0.88rem; }
 .starred :global(svg) { display: inline; margin-right: 0.35rem; }

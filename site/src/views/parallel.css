@@ -1,6 +1,16 @@
 .kept { color: var(--foreground); }
 
-.axes { --axis-offset: 2.2rem; --last-row: 4.5rem; position: relative; display: grid; grid-template-rows: repeat(5, minmax(6.3rem, 1fr)) var(--last-row); flex: 1; margin: 0.6rem 0.6rem 0; user-select: none; }
+.axes {
+  --axis-offset: 2.2rem;
+  --last-row: 4.5rem;
+  position: relative;
+  display: grid;
+  grid-template-rows: repeat(5, minmax(6.3rem, 1fr)) var(--last-row);
+  flex: 1;
+  margin: 0.6rem 0.6rem 0;
+  user-select: none;
+}
+
 .threads { top: var(--axis-offset); height: calc(100% - var(--last-row)); will-change: transform; }
 .thread { fill: none; stroke: var(--ink); stroke-width: 1; stroke-opacity: 0.3; }
 
@@ -13,9 +23,26 @@
 
 .score-axis { position: relative; padding-top: var(--axis-offset); }
 .score-axis p { text-align: center; font-size: 0.82rem; font-weight: bold; }
-.score-line { position: relative; height: 1.2rem; border-top: 1.5px solid var(--muted-foreground); font-size: 0.7rem; }
+
+.score-line {
+  position: relative;
+  height: 1.2rem;
+  border-top: 1.5px solid var(--muted-foreground);
+  font-size: 0.7rem;
+}
+
 .score-line span { position: absolute; top: 0.2rem; translate: -50% 0; }
 
 /* Without the charts alongside, the verdict stays in sight while an axis is brushed. */
-.echo { position: sticky; bottom: 0.5rem; margin-top: 0.6rem; padding: 0.45rem 0.7rem; border-radius: 0.5rem; background: var(--foreground); color: var(--card); font-size: 0.85rem; }
+.echo {
+  position: sticky;
+  bottom: 0.5rem;
+  margin-top: 0.6rem;
+  padding: 0.45rem 0.7rem;
+  border-radius: 0.5rem;
+  background: var(--foreground);
+  color: var(--card);
+  font-size: 0.85rem;
+}
+
 @media (width >= 62rem) { .echo { display: none; } }

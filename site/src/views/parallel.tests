@@ -109,3 +109,14 @@ test "a thread ends at its score, or at the mark for failures" {
     expect drawn[drawn.size - 2].is_near(end, 0.05)
   }
 }
+
+test "dragging a thumb moves that end of the brush" {
+  tab = open_tab("/")
+  width = tab.bounding_box(css(".axis.batch .track")).width
+  thumbs = css(".axis.batch .thumbs")
+  tab.point_at(thumbs, 6.0, 12.0)
+  tab.pointer_down()
+  tab.point_at(thumbs, 6.0 + width / 4.0, 12.0)
+  tab.pointer_up()
+  expect brushes(tab) == ["32 to 1024"]
+}

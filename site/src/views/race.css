@@ -9,9 +9,33 @@
 
 .curve-end, .handover { position: absolute; translate: -50% -50%; border-radius: 50%; }
 .curve-end { width: 9px; height: 9px; background: var(--ink); box-shadow: 0 0 0 1.5px var(--card); }
-.curve-end span { position: absolute; right: 0.55rem; bottom: 0.5rem; font-weight: 650; color: var(--ink); text-shadow: 0 0 3px var(--card), 0 0 3px var(--card), 0 0 3px var(--card); }
+
+.curve-end span {
+  position: absolute;
+  right: 0.55rem;
+  bottom: 0.5rem;
+  font-weight: 650;
+  color: var(--ink);
+  text-shadow: 0 0 3px var(--card), 0 0 3px var(--card), 0 0 3px var(--card);
+}
+
 .curve-end.baseline span { top: 0.5rem; }
 .handover { width: 13px; height: 13px; border: 2px solid var(--ink); background: var(--card); }
 
-.cursor { position: absolute; inset-block: 0; border-left: 1.5px solid var(--foreground); translate: -50% 0; }
-.cursor b { position: absolute; bottom: 0.4rem; translate: -50% 0; padding: 0.1rem 0.45rem; border-radius: 1rem; background: var(--foreground); color: var(--card); white-space: nowrap; }
+.cursor {
+  position: absolute;
+  inset-block: 0;
+  border-left: 1.5px solid var(--foreground);
+  translate: -50% 0;
+}
+
+.cursor b {
+  position: absolute;
+  bottom: 0.4rem;
+  translate: -50% 0;
+  padding: 0.1rem 0.45rem;
+  border-radius: 1rem;
+  background: var(--foreground);
+  color: var(--card);
+  white-space: nowrap;
+}

@@ -10,7 +10,7 @@ import ./wording { explanation, headline }
 pub view Summary() {
   <section class="verdict" aria-label="Verdict">
     <p class="eyebrow">
-      "{study.runs.size} invented runs at {study.lab.task}"
+      "{study.runs.size} invented runs of classifiers that {study.lab.task}"
       if study.brush.narrows_any() { <span class="badge">"Brushed settings only"</span> }
     </p>
     <h2 aria-live="polite">{headline(study.verdict, study.measure)}</h2>
