@@ -17,6 +17,7 @@
 /* Fewer tries get stronger ink, or they would be lost among the others. */
 .thread.nimbus { stroke-opacity: 0.17; }
 .thread.heron { stroke-opacity: 0.65; }
+.few .thread:not(.outside) { stroke-opacity: 0.75; }
 .thread.outside { stroke: var(--muted-foreground); stroke-opacity: 0.04; }
 .halo { fill: none; stroke: var(--card); stroke-width: 6; }
 .inspected { fill: none; stroke: var(--ink); stroke-width: 2.5; }

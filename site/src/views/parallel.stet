@@ -6,6 +6,9 @@ import ./axis { Axis, level_place }
 import ./scales { ScoreScale, across }
 import ./wording { headline }
 
+// When a brush keeps no more than this, each thread is drawn strongly enough to follow.
+const few_threads = 60
+
 pub view ParallelAxes() {
   <section class="panel parallel" aria-labelledby="parallel-title">
     <header>
@@ -22,7 +25,7 @@ pub view ParallelAxes() {
       <b class="kept">"{study.selected.size} of {study.configs.size} tries."</b>
       " Each thread is one. Drag along an axis to keep only some."
     </p>
-    <div class="axes">
+    <div class="axes" class.few={study.selected.size <= few_threads}>
       <Threads/>
       for setting in Setting.all { <Axis setting={setting}/> }
       <ScoreAxis/>

@@ -71,7 +71,7 @@ fn catching_up(method: Method, score: Int, curves: [Curve], measure: Measure, ne
 pub fn lead_story(stretches: [Stretch], measure: Measure) -> Text {
   matched = stretches.filter(it => it.lead != :unmatched)
   if matched.is_empty() {
-    return "A lead needs two methods that were given the same budget."
+    return "A lead needs rivals, and a budget that all of them had."
   }
 
   extent = fair_match(matched[0].first, matched[matched.size - 1].last, measure)

@@ -57,5 +57,5 @@ test "the lead is told only for the budgets that every method had" {
     == "The fair match runs from 2.0 min to 3.0 min, and Heron is never behind in it."
   expect story(nimbus + tries(:heron, [72, 70]), :tries)
     == "The fair match ends at 2 tries, and it's a tie throughout."
-  expect story(nimbus, :tries) == "A lead needs two methods that were given the same budget."
+  expect story(nimbus, :tries) == "A lead needs rivals, and a budget that all of them had."
 }
