@@ -19,10 +19,14 @@ pub fn group(runs: [Run]) -> List<Config> {
     config.runs == runs.filter(run => run.recipe == config.recipe)
   }
 
+  // Tries are numbered in the order of their first runs.
+  claim every at, config in result { config.number == at + 1 }
+  claim result.map(config => config.recipe) == first_seen(runs)
+
   // No second of any run, finished or failed, is lost or charged twice.
   claim total_cost(result) == runs.sum(run => Int(run.seconds))
 
-  groups = runs.group_by(run => run.recipe)
+  groups = by_recipe(runs)
   proof sum_by_groups(runs, run => run.recipe, groups, run => Int(run.seconds))
 
   spec entries = groups.entry_list()
@@ -42,9 +46,37 @@ pub fn group(runs: [Run]) -> List<Config> {
   configs
 }
 
+// This is `group_by`, whose claims don't say what order the groups are in.
+fn by_recipe(runs: [Run]) -> Map<Recipe, List<Run>> {
+  claim result.keys() == first_seen(runs)
+  claim every run in runs { result.has(run.recipe) }
+  claim every recipe, repeats in result {
+    repeats.size > 0 and identical(repeats, runs.filter(run => run.recipe == recipe))
+  }
+
+  var groups = Map<Recipe, List<Run>>()
+  for at, run in runs {
+    invariant groups.keys() == first_seen(runs[..at])
+    invariant every seen in runs[..at] { groups.has(seen.recipe) }
+    invariant every recipe, repeats in groups {
+      repeats.size > 0 and identical(repeats, runs[..at].filter(it => it.recipe == recipe))
+    }
+
+    groups.get_or_insert(run.recipe, []).push(run)
+  }
+
+  groups
+}
+
+spec fn first_seen(runs: [Run]) -> [Recipe] {
+  last = runs.last() else return []
+  before = first_seen(runs[..runs.size - 1])
+  if before.has(last.recipe) { before } else { before + [last.recipe] }
+}
+
 // The seconds spent on all of its runs, including those that failed.
 pub fn Config.cost(self) -> Int {
-  claim result >= 1
+  claim result >= 1 and result == @runs.sum(run => Int(run.seconds))
 
   @runs.sum(run => Int(run.seconds))
 }
@@ -54,12 +86,39 @@ pub fn total_cost(configs: [Config]) -> Int { configs.sum(config => config.cost(
 // The mean over the seeds that finished, so that one lucky seed can't win.
 pub fn Config.validation(self) -> Score? {
   claim (result is none) == @runs.all(run => run.has_failed())
+  claim if result is some(score) { is_mean(score, @runs.filter_map(without_test_score)) }
+
+  // One lucky seed can't carry a try: some seed did no better than its score, and some no worse.
+  claim if result is some(score) {
+    any run in @runs { run.outcome is :finished(it) and it.validation <= score }
+  }
+
+  claim if result is some(score) {
+    any run in @runs { run.outcome is :finished(it) and it.validation >= score }
+  }
 
   mean(@runs.filter_map(run => run.validation()))
 }
 
 // This is only ever reported. Nothing is chosen by it.
-pub fn Config.test(self) -> Score? { mean(@runs.filter_map(run => run.test())) }
+pub fn Config.test(self) -> Score? {
+  claim (result is none) == @runs.all(run => run.has_failed())
+  claim if result is some(score) { is_mean(score, @runs.filter_map(test_score)) }
+
+  mean(@runs.filter_map(run => run.test()))
+}
+
+// To the millionth below.
+spec fn is_mean(score: Int, scores: [Score]) -> Bool {
+  score * scores.size <= scores.sum(it => Int(it)) < (score + 1) * scores.size
+}
+
+spec fn test_score(run: Run) -> Score? {
+  match run.outcome {
+    :finished(scores) => scores.test
+    :failed(_) => none
+  }
+}
 
 fn mean(scores: [Score]) -> Score? {
   if scores.is_empty() { return none }
