@@ -36,7 +36,11 @@ pub fn Span.text(self, setting: Setting) -> Text {
 pub type Brush { spans: Map<Setting, Span> = Map(), hidden: Set<Method> = Set() }
   claim every setting, span in @spans { span.to <= setting.levels }
 
-pub fn Brush.new() -> Brush { Brush {} }
+pub fn Brush.new() -> Brush {
+  claim every recipe: Recipe { result.keeps(recipe) }
+
+  Brush {}
+}
 
 pub fn Brush.span(self, setting: Setting) -> Span { @spans.get(setting) else Span.whole(setting) }
 
@@ -46,23 +50,61 @@ pub fn Brush.narrows_any(self) -> Bool { Setting.all.any(setting => @narrows(set
 
 // A span that runs off its axis is ignored.
 pub fn Brush.set(edit self, setting: Setting, span: Span) {
+  claim every other: Setting {
+    @span(other)
+      == if other == setting and span.to <= setting.levels { span } else { old @span(other) }
+  }
+
+  claim every method: Method { @shows(method) == old @shows(method) }
+
   if span.to <= setting.levels { @spans[setting] = span }
 }
 
-pub fn Brush.clear_spans(edit self) { @spans.clear() }
+pub fn Brush.clear_spans(edit self) {
+  claim every recipe: Recipe { @keeps(recipe) == old @shows(recipe.method) }
+
+  @spans.clear()
+}
 
 pub fn Brush.shows(self, method: Method) -> Bool { not @hidden.has(method) }
 
 pub fn Brush.show(edit self, method: Method, is_shown: Bool) {
+  claim every other: Method {
+    @shows(other) == if other == method { is_shown } else { old @shows(other) }
+  }
+
+  claim every setting: Setting { @span(setting) == old @span(setting) }
+
   if is_shown { _ = @hidden.swap_remove(method) } else { @hidden.add(method) }
 }
 
 pub fn Brush.keeps(self, recipe: Recipe) -> Bool {
+  claim result == is_inside(recipe, self)
+
   @shows(recipe.method)
     and Setting.all.all(setting => @span(setting).has(recipe.settings.level(setting)))
 }
 
-// A configuration is kept whole or not at all, and a failed one like any other.
+spec fn is_inside(recipe: Recipe, brush: Brush) -> Bool {
+  settings = recipe.settings
+  brush.shows(recipe.method)
+    and is_between(settings.learning_rate, brush.span(:learning_rate))
+    and is_between(settings.weight_decay, brush.span(:weight_decay))
+    and is_between(settings.dropout, brush.span(:dropout))
+    and is_between(settings.width, brush.span(:width))
+    and is_between(settings.batch, brush.span(:batch))
+}
+
+spec fn is_between(level: Int, span: Span) -> Bool { span.from <= level and level < span.to }
+
 pub fn Brush.select(self, configs: [Config]) -> List<Config> {
+  // A configuration is kept whole or not at all, and a failed one like any other.
+  claim identical(result, configs.filter(config => is_inside(config.recipe, self)))
+
+  // Only the reader can hide a try.
+  claim if not @narrows_any() and every method: Method { @shows(method) } {
+    identical(result, configs)
+  }
+
   configs.filter(config => @keeps(config.recipe))
 }

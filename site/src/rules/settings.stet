@@ -18,9 +18,12 @@ pub data Settings {
   dropout: Level = 0,
   width: Level = 0,
   batch: Level = 0,
-}
+} where dropout < 12 and width < 12 and batch < 8
 
 pub fn Settings.level(self, setting: Setting) -> Level {
+  // No try can be off the end of an axis, where even an untouched brush would miss it.
+  claim result < setting.levels
+
   match setting {
     :learning_rate => @learning_rate
     :weight_decay => @weight_decay
