@@ -16,6 +16,9 @@ pub type Curve {
   pub readonly spent: Int,
 }
   claim 1 <= @points.size <= @spent and @ranked.size == @points.size
+  // More tries never promise less.
+  claim @points.is_sorted()
+  claim every point in @points { 0 <= point <= 1_000_000 }
 
 // A try that leaves no classifier still uses up a try, and leaves the lab tossing a coin.
 pub fn worth(config: Config) -> Score {
@@ -23,6 +26,7 @@ pub fn worth(config: Config) -> Score {
   claim result >= coin_toss
   claim if config.runs.all(run => run.has_failed()) { result == coin_toss }
   claim if config.validation() is some(score) and score >= coin_toss { result == score }
+  claim if config.validation() is some(score) and score < coin_toss { result == coin_toss }
 
   max(config.validation() else coin_toss, coin_toss)
 }
@@ -40,11 +44,11 @@ pub fn Curve.of(method: Method, configs: [Config], measure: Measure) -> Curve? {
       and curve.spent == (if measure == :tries { own.size } else { total_cost(own) })
   }
 
-  // More tries never promise less, and never more than some try really got.
   claim if result is some(curve) {
-    every n in 1..curve.points.size { curve.points[n - 1] <= curve.points[n] }
+    curve.ranked.is_sorted() and curve.points == expected_best(curve.ranked)
   }
 
+  // A curve never promises more than some try really got.
   claim if result is some(curve) {
     every point in curve.points {
       any config in own { point <= worth(config) }
@@ -70,12 +74,65 @@ pub fn Curve.of(method: Method, configs: [Config], measure: Measure) -> Curve? {
 pub fn Curve.tries(self) -> Int { @points.size }
 
 // The least budget that pays for one try, at the method's mean cost.
-pub fn Curve.first_budget(self) -> Int { @spent.ceil_div(@tries()) }
+pub fn Curve.first_budget(self) -> Int {
+  claim result >= 1
+  claim every budget: Int { @reaches(budget) == (result <= budget <= @spent) }
+
+  @spent.ceil_div(@tries())
+}
+
+// A curve begins with one try, and ends with the last that was made.
+pub spec fn Curve.reaches(self, budget: Int) -> Bool {
+  @spent <= budget * @points.size and budget <= @spent
+}
+
+// The score on the straight line between the points on either side of a budget.
+pub spec fn Curve.height(self, budget: Int) -> Int {
+  opaque
+
+  if not @reaches(budget) { return 0 }
+  whole = @bought(budget)
+  if whole == @points.size { return @points[whole - 1] }
+  rise = @points[whole] - @points[whole - 1]
+  @points[whole - 1] + rise * (budget * @points.size % @spent) / @spent
+}
+
+// The whole tries that a budget pays for.
+spec fn Curve.bought(self, budget: Int) -> Int { budget * @points.size / @spent }
+
+// A larger budget never promises less.
+pub proof fn never_falls(curve: Curve, less: Int, more: Int) {
+  require curve.reaches(less) and curve.reaches(more) and less <= more
+
+  claim curve.height(less) <= curve.height(more)
+
+  (fewer, further) = (curve.bought(less), curve.bought(more))
+  prove fewer <= further
+  lies_between_points(curve, less)
+  lies_between_points(curve, more)
+  if fewer == further and further < curve.points.size {
+    rise = curve.points[fewer] - curve.points[fewer - 1]
+    (short, long) = (less * curve.points.size % curve.spent, more * curve.points.size % curve.spent)
+    prove short <= long
+    prove rise * short <= rise * long
+    prove rise * short / curve.spent <= rise * long / curve.spent
+  }
+}
+
+proof fn lies_between_points(curve: Curve, budget: Int) {
+  require curve.reaches(budget)
+
+  spec whole = curve.bought(budget)
+  claim 1 <= whole <= curve.points.size
+  claim curve.points[whole - 1]
+    <= curve.height(budget)
+    <= curve.points[min(whole, curve.points.size - 1)]
+}
 
 // Between two whole numbers of tries, what's left of the budget buys a chance of one more.
 pub fn Curve.at(self, budget: Int) -> Int? {
-  // A curve begins with one try, and ends with the last that was made.
-  claim (result is not none) == (@spent <= budget * @points.size and budget <= @spent)
+  claim (result is not none) == @reaches(budget)
+  claim if result is some(score) { score == @height(budget) }
   claim if @spent == @points.size and 1 <= budget <= @spent { result == @points[budget - 1] }
 
   if budget < @first_budget() or budget > @spent { return none }
@@ -86,5 +143,15 @@ pub fn Curve.at(self, budget: Int) -> Int? {
 
 // The curves of the methods that were tried, in the order of `Method.all`.
 pub fn curves_of(configs: [Config], measure: Measure) -> List<Curve> {
+  // Every method that was tried has one curve, which is its own, and no other method has any.
+  claim every config in configs {
+    any curve in result { curve.method == config.recipe.method }
+  }
+
+  claim every curve in result { Curve.of(curve.method, configs, measure) == curve }
+  claim every later in 0..result.size {
+    every earlier in 0..later { Int(result[earlier].method) < Int(result[later].method) }
+  }
+
   Method.all.filter_map(method => Curve.of(method, configs, measure))
 }
