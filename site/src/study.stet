@@ -5,7 +5,8 @@ import ./labs/labs { Lab }
 import ./link { read_brush }
 import ./rules/brush { Brush, Span }
 import ./rules/configs { Config, group, winner }
-import ./rules/curves { Measure, curves_of }
+import ./rules/contest { Contest }
+import ./rules/curves { Measure }
 import ./rules/lead
 import ./rules/runs { Method }
 import ./rules/settings { Setting }
@@ -26,8 +27,9 @@ pub var pinned: Int? = none
 pub live runs = invent(@lab, @draw)
 pub live configs = group(@runs)
 pub live selected = @brush.select(@configs)
-pub live curves = curves_of(@selected, @measure)
-pub live verdict = judge(@selected, @curves)
+pub live contest = Contest(@selected, @measure)
+pub live curves = @contest.curves
+pub live verdict = judge(@contest)
 pub live budgets = lead.budgets(@curves, @measure)
 pub live stretches = lead.stretches(@curves, @budgets)
 

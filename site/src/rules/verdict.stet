@@ -1,5 +1,6 @@
 // The lab's table, and whether its leader is still ahead when every method has the same budget.
 import ./configs { Config, total_cost, winner }
+import ./contest { Contest }
 import ./curves { Curve }
 import ./lead { equal_budget }
 import ./runs { Method }
@@ -58,18 +59,17 @@ pub type Verdict =
   | no_equal_budget(Method)
   | compared(Comparison)
 
-// `curves` are those of `configs`.
-pub fn judge(configs: [Config], curves: [Curve]) -> Verdict {
+pub fn judge(contest: Contest) -> Verdict {
   // Both scores are read at one budget, which every method really had.
   claim if result is :compared(it) {
-    curves.all(curve => curve.at(it.budget) is not none)
-      and is_read_from(it.leader, curves, it.budget)
-      and is_read_from(it.rival, curves, it.budget)
+    contest.curves.all(curve => curve.at(it.budget) is not none)
+      and is_read_from(it.leader, contest.curves, it.budget)
+      and is_read_from(it.rival, contest.curves, it.budget)
   }
 
   // The table's leader is never upheld while another method does as well on the same budget.
   claim if result is :compared(it) and it.finding == :upheld {
-    every curve in curves {
+    every curve in contest.curves {
       curve.method == it.leader.method or (curve.at(it.budget) else 0) < it.leader.expected
     }
   }
@@ -80,9 +80,11 @@ pub fn judge(configs: [Config], curves: [Curve]) -> Verdict {
 
   // The leader is the method of the try that won on validation.
   claim if result is :compared(it) {
-    winner(configs) is some(best) and configs[best].recipe.method == it.leader.method
+    winner(contest.configs) is some(best)
+      and contest.configs[best].recipe.method == it.leader.method
   }
 
+  (configs, curves) = (contest.configs, contest.curves)
   if configs.is_empty() { return :nothing_tried }
   top = configs[winner(configs) else return :nothing_finished].recipe.method
   budget = equal_budget(curves) else return :no_equal_budget(top)
@@ -121,16 +123,17 @@ pub fn budget_to_reach(curve: Curve, score: Int, budgets: [Int]) -> Int? {
 }
 
 // The method that's clearly ahead of every other at the equal budget, if one is.
-pub fn fair_winner(curves: [Curve]) -> Method? {
+pub fn fair_winner(contest: Contest) -> Method? {
   claim if result is some(method) {
-    equal_budget(curves) is some(budget) and any own in curves {
-      own.method == method and every other in curves {
+    equal_budget(contest.curves) is some(budget) and any own in contest.curves {
+      own.method == method and every other in contest.curves {
         other.method == method
           or (other.at(budget) else 0) + close_margin <= (own.at(budget) else 0)
       }
     }
   }
 
+  curves = contest.curves
   if curves.size < 2 or curves.any(curve => curve.tries() < enough_tries) { return none }
   budget = try equal_budget(curves)
   entrants = curves.map(curve => entrant(curve, budget))

@@ -4,7 +4,7 @@ import ./curves { Measure, curves_of }
 import ./samples { failed, finished, recipe, tries }
 
 fn verdict_on(configs: [Config], measure: Measure = :tries) -> Verdict {
-  judge(configs, curves_of(configs, measure))
+  judge(Contest(configs, measure))
 }
 
 fn finding_on(configs: [Config], measure: Measure = :tries) -> Finding? {
@@ -64,9 +64,9 @@ test "a standing counts failed tries and their cost" {
 test "two rivals can both beat the leader, with neither of them a clear winner" {
   others = tries(:nimbus, one_lucky_try) + tries(:heron, [88; 5])
   level = others + tries(:baseline, [88; 5])
-  expect finding_on(level) == :overturned and fair_winner(curves_of(level, :tries)) is none
-  expect fair_winner(curves_of(others + tries(:baseline, [87; 5]), :tries)) == :heron
-  expect fair_winner(curves_of(others + tries(:baseline, [87; 4]), :tries)) is none
+  expect finding_on(level) == :overturned and fair_winner(Contest(level, :tries)) is none
+  expect fair_winner(Contest(others + tries(:baseline, [87; 5]), :tries)) == :heron
+  expect fair_winner(Contest(others + tries(:baseline, [87; 4]), :tries)) is none
 }
 
 type Small = Int where 0 <= it <= 5

@@ -36,7 +36,7 @@ view MethodCard(method: Method) {
         {method.label}
       </label>
       if study.best?.recipe.method == method { <span class="tag">"Top score"</span> }
-      if fair_winner(study.curves) == method {
+      if fair_winner(study.contest) == method {
         <span class="tag fair">"Fair winner"</span>
       }
     </header>

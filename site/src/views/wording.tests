@@ -1,13 +1,14 @@
 import ../rules/configs { Config }
+import ../rules/contest { Contest }
 import ../rules/curves { curves_of }
 import ../rules/lead { stretches }
 import ../rules/samples { tries }
 import ../rules/verdict { judge }
 
 fn words(configs: [Config], measure: Measure = :tries) -> Text {
-  curves = curves_of(configs, measure)
-  verdict = judge(configs, curves)
-  "{headline(verdict, measure)} {explanation(verdict, curves, measure)}"
+  contest = Contest(configs, measure)
+  verdict = judge(contest)
+  "{headline(verdict, measure)} {explanation(verdict, contest.curves, measure)}"
 }
 
 // With n tries, this can expect 80% and 1.2 points for each try.

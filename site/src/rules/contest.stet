@@ -1,0 +1,18 @@
+// The tries that are being compared, together with their curves.
+import ./configs { Config }
+import ./curves { Curve, Measure, curves_of }
+
+// Only this file can build one, so a verdict can't be reached on the curves of some other tries.
+pub type Contest {
+  pub readonly configs: List<Config>,
+  pub readonly measure: Measure,
+  pub readonly curves: List<Curve>,
+}
+  claim @curves == curves_of(@configs, @measure)
+
+pub fn Contest.new(take configs: List<Config>, measure: Measure) -> Contest {
+  claim identical(result.configs, configs) and result.measure == measure
+
+  curves = curves_of(configs, measure)
+  Contest { configs, measure, curves }
+}
