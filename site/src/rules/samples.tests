@@ -26,7 +26,8 @@ pub fn failed(recipe: Recipe, seed: Int = 0, seconds: u32 = 60) -> Run {
 pub fn tries(method: Method, scores: [Int], seconds: u32 = 60) -> List<Config> {
   var configs = List<Config>()
   for at, score in scores {
-    tried = recipe(method, learning_rate: at % 24, width: at / 24)
+    settings = Settings { learning_rate: at % 24, width: at / 24 % 12, weight_decay: at / 288 }
+    tried = Recipe { method, settings }
     run = if score == 0 {
       failed(tried, seconds: seconds)
     } else {
