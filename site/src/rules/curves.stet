@@ -55,6 +55,10 @@ pub fn Curve.of(method: Method, configs: [Config], measure: Measure) -> Curve? {
     }
   }
 
+  claim if result is some(curve) {
+    every point in curve.points { point >= coin_toss }
+  }
+
   // With all of its tries, a method gets the best that it really found.
   claim if result is some(curve) {
     every config in own { worth(config) <= curve.points[curve.points.size - 1] }
@@ -117,6 +121,18 @@ pub proof fn never_falls(curve: Curve, less: Int, more: Int) {
     prove rise * short <= rise * long
     prove rise * short / curve.spent <= rise * long / curve.spent
   }
+}
+
+// Between tries too, a curve is never below a coin toss, or above the best that was really found.
+pub proof fn stays_within_tries(curve: Curve, configs: [Config], measure: Measure, budget: Int) {
+  require Curve.of(curve.method, configs, measure) == curve and curve.reaches(budget)
+
+  claim curve.height(budget) >= coin_toss
+  claim any config in configs {
+    config.recipe.method == curve.method and curve.height(budget) <= worth(config)
+  }
+
+  lies_between_points(curve, budget)
 }
 
 proof fn lies_between_points(curve: Curve, budget: Int) {

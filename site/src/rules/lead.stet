@@ -39,8 +39,10 @@ pub fn equal_budget(curves: [Curve]) -> Int? {
   }
 
   claim if result is none and curves.size > 0 {
-    every budget: Int { curves.any(curve => curve.at(budget) is none) }
+    every budget: Int { curves.any(curve => not curve.reaches(budget)) }
   }
+
+  claim if curves.is_empty() { result is none }
 
   shortest = try curves.min_by(curve => curve.spent)
   if curves.all(curve => curve.at(shortest.spent) is not none) { shortest.spent } else { none }

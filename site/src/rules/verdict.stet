@@ -1,9 +1,9 @@
 // The lab's table, and whether its leader is still ahead when every method has the same budget.
 import ./configs { Config, total_cost, winner }
 import ./contest { Contest }
-import ./curves { Curve }
+import ./curves { Curve, stays_within_tries, worth }
 import ./lead { equal_budget }
-import ./runs { Method }
+import ./runs { Method, coin_toss }
 
 // One method's line in the lab's table. `failed` counts the tries in which no run finished.
 pub data Standing { key method: Method, tries: Int, failed: Int, cost: Int, best: Config? }
@@ -60,6 +60,15 @@ pub type Verdict =
   | compared(Comparison)
 
 pub fn judge(contest: Contest) -> Verdict {
+  // Every method that was tried takes part.
+  claim if result is :compared(it) {
+    every config in contest.configs {
+      any curve in contest.curves {
+        curve.method == config.recipe.method and curve.reaches(it.budget)
+      }
+    }
+  }
+
   // Both scores are read at one budget, which every method really had.
   claim if result is :compared(it) {
     contest.curves.all(curve => curve.at(it.budget) is not none)
@@ -78,10 +87,37 @@ pub fn judge(contest: Contest) -> Verdict {
     it.rival.method != it.leader.method and it.rival.expected > it.leader.expected
   }
 
-  // The leader is the method of the try that won on validation.
+  // The budget is the largest that every method had.
+  claim if result is :compared(it) { equal_budget(contest.curves) == it.budget }
+
+  // The rival is the best of the others.
   claim if result is :compared(it) {
-    winner(contest.configs) is some(best)
-      and contest.configs[best].recipe.method == it.leader.method
+    it.rival.method != it.leader.method and every curve in contest.curves {
+      curve.method == it.leader.method or curve.height(it.budget) <= it.rival.expected
+    }
+  }
+
+  claim if result is :compared(it) {
+    gap = it.leader.expected - it.rival.expected
+    match it.finding {
+      :too_few_tries => not all_had_five_tries(contest.curves)
+      :too_close =>
+        all_had_five_tries(contest.curves) and -fifth_of_a_point < gap < fifth_of_a_point
+      :upheld => all_had_five_tries(contest.curves) and gap >= fifth_of_a_point
+      :overturned => all_had_five_tries(contest.curves) and gap <= -fifth_of_a_point
+    }
+  }
+
+  // The leader is the method of the try that won on validation, and a comparison is withheld only
+  // for the reason that's given.
+  claim match result {
+    :nothing_tried => contest.configs.is_empty()
+    :nothing_finished => contest.configs.size > 0 and winner(contest.configs) is none
+    :unopposed(method) => tops_table(method, contest.configs)
+      and every config in contest.configs { config.recipe.method == method }
+    :no_equal_budget(method) =>
+      tops_table(method, contest.configs) and equal_budget(contest.curves) is none
+    :compared(it) => tops_table(it.leader.method, contest.configs)
   }
 
   (configs, curves) = (contest.configs, contest.curves)
@@ -89,6 +125,9 @@ pub fn judge(contest: Contest) -> Verdict {
   top = configs[winner(configs) else return :nothing_finished].recipe.method
   budget = equal_budget(curves) else return :no_equal_budget(top)
   entrants = curves.map(curve => entrant(curve, budget))
+
+  // So the next line can't panic.
+  prove any it in entrants { it.method == top }
   leader = entrants.first_where(it => it.method == top) else panic("the winner was tried")
   others = entrants.filter(it => it.method != top)
   rival = others.max_by(it => it.expected) else return :unopposed(top)
@@ -99,6 +138,17 @@ pub fn judge(contest: Contest) -> Verdict {
     rival,
     finding: finding(has_enough, leader.expected - rival.expected),
   })
+}
+
+// The claims have their own copies of the two limits, so that a slip in the code's is caught.
+const fifth_of_a_point = 1_000_000 / 100 / 5
+
+spec fn all_had_five_tries(curves: [Curve]) -> Bool {
+  every curve in curves { curve.points.size >= 5 }
+}
+
+spec fn tops_table(method: Method, configs: [Config]) -> Bool {
+  winner(configs) is some(best) and configs[best].recipe.method == method
 }
 
 spec fn is_read_from(entrant: Entrant, curves: [Curve], budget: Int) -> Bool {
@@ -124,13 +174,9 @@ pub fn budget_to_reach(curve: Curve, score: Int, budgets: [Int]) -> Int? {
 
 // The method that's clearly ahead of every other at the equal budget, if one is.
 pub fn fair_winner(contest: Contest) -> Method? {
-  claim if result is some(method) {
-    equal_budget(contest.curves) is some(budget) and any own in contest.curves {
-      own.method == method and every other in contest.curves {
-        other.method == method
-          or (other.at(budget) else 0) + close_margin <= (own.at(budget) else 0)
-      }
-    }
+  claim if result is some(method) { wins_fairly(method, contest.curves) }
+  claim every method: Method {
+    if wins_fairly(method, contest.curves) { result == method }
   }
 
   curves = contest.curves
@@ -141,4 +187,84 @@ pub fn fair_winner(contest: Contest) -> Method? {
   is_clear =
     entrants.all(it => it.method == best.method or it.expected + close_margin <= best.expected)
   if is_clear { best.method } else { none }
+}
+
+spec fn wins_fairly(method: Method, curves: [Curve]) -> Bool {
+  budget = equal_budget(curves) else return false
+  curves.size >= 2 and all_had_five_tries(curves) and any own in curves {
+    own.method == method and every other in curves {
+      other.method == method or other.height(budget) + fifth_of_a_point <= own.height(budget)
+    }
+  }
+}
+
+// The headline is worded from `judge`, and the "Fair winner" tag is placed by `fair_winner`.
+pub proof fn headline_and_tag_agree(contest: Contest, verdict: Verdict, tag: Method?) {
+  require judge(contest) == verdict and fair_winner(contest) == tag
+
+  claim match verdict {
+    :compared(it) if it.finding == :upheld => tag == it.leader.method
+    // There's no tag if the third method is close behind the rival.
+    :compared(it) if it.finding == :overturned => tag is none or tag == it.rival.method
+    else => tag is none
+  }
+
+  curves = contest.curves
+  prove if tag is some(method) { wins_fairly(method, curves) }
+  match verdict {
+    :compared(it) => {
+      prove every a in curves {
+        every b in curves { a.method != b.method or a == b }
+      }
+
+      prove curves.size >= 2
+      prove if it.finding == :upheld { wins_fairly(it.leader.method, curves) }
+      prove if tag is some(method) {
+        (it.finding == :upheld and method == it.leader.method)
+          or (it.finding == :overturned and method == it.rival.method)
+      }
+    }
+    :nothing_tried | :nothing_finished => failures_never_win(contest)
+    :unopposed(method) => {
+      prove every curve in curves { curve.method == method }
+      prove curves.size < 2
+    }
+    :no_equal_budget(_) => {}
+  }
+}
+
+proof fn failures_never_win(contest: Contest) {
+  require every config in contest.configs { config.validation() is none }
+
+  claim every method: Method { not wins_fairly(method, contest.curves) }
+
+  if equal_budget(contest.curves) returns some(budget) {
+    prove every curve in contest.curves { curve.height(budget) == coin_toss } by {
+      stays_within_tries(curve, contest.configs, contest.measure, budget)
+    }
+  }
+}
+
+// The harm that the page is there to prevent, said of the tries themselves and not of their curves.
+pub proof fn nobody_is_shortchanged(contest: Contest, method: Method) {
+  spec own = contest.configs.filter(config => config.recipe.method == method)
+  spec given = if contest.measure == :tries { own.size } else { total_cost(own) }
+
+  // No method is judged on more than it was given.
+  claim if judge(contest) is :compared(it) and own.size > 0 { it.budget <= given }
+
+  // Nobody is named the winner over a method that was barely tried.
+  claim if 1 <= own.size < 5 { fair_winner(contest) is none }
+
+  // Nobody wins on a score that none of its tries got.
+  claim if judge(contest) is :compared(it) {
+    every entrant in [it.leader, it.rival] {
+      entrant.method != method or any config in own { entrant.expected <= worth(config) }
+    }
+  }
+
+  if judge(contest) is :compared(it)
+      and contest.curves.first_where(curve => curve.method == method) is some(curve) {
+    stays_within_tries(curve, contest.configs, contest.measure, it.budget)
+  }
 }
