@@ -85,7 +85,7 @@ pub fn Brush.keeps(self, recipe: Recipe) -> Bool {
     and Setting.all.all(setting => @span(setting).has(recipe.settings.level(setting)))
 }
 
-spec fn is_inside(recipe: Recipe, brush: Brush) -> Bool {
+pub spec fn is_inside(recipe: Recipe, brush: Brush) -> Bool {
   settings = recipe.settings
   brush.shows(recipe.method)
     and is_between(settings.learning_rate, brush.span(:learning_rate))

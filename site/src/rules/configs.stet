@@ -68,7 +68,7 @@ fn by_recipe(runs: [Run]) -> Map<Recipe, List<Run>> {
   groups
 }
 
-spec fn first_seen(runs: [Run]) -> [Recipe] {
+pub spec fn first_seen(runs: [Run]) -> [Recipe] {
   last = runs.last() else return []
   before = first_seen(runs[..runs.size - 1])
   if before.has(last.recipe) { before } else { before + [last.recipe] }
@@ -141,7 +141,7 @@ pub fn winner(configs: [Config]) -> Int? {
   if ranks[best] < 0 { none } else { best }
 }
 
-spec fn without_test_score(run: Run) -> Score? {
+pub spec fn without_test_score(run: Run) -> Score? {
   match run.outcome {
     :finished(scores) => scores.validation
     :failed(_) => none

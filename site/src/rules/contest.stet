@@ -9,6 +9,10 @@ pub type Contest {
   pub readonly curves: List<Curve>,
 }
   claim @curves == curves_of(@configs, @measure)
+  // No method that was tried is left out.
+  claim every config in @configs {
+    any curve in @curves { curve.method == config.recipe.method }
+  }
 
 pub fn Contest.new(take configs: List<Config>, measure: Measure) -> Contest {
   claim identical(result.configs, configs) and result.measure == measure
