@@ -31,7 +31,7 @@ pub live contest = Contest(@selected, @measure)
 pub live curves = @contest.curves
 pub live verdict = judge(@contest)
 pub live budgets = lead.budgets(@curves, @measure)
-pub live stretches = lead.stretches(@curves, @budgets)
+pub live stretches = lead.stretches(@curves)
 
 pub live best: Config? = winner(@selected).map(at => @selected[at])
 

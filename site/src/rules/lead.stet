@@ -1,20 +1,12 @@
 // Which method is ahead at each budget, and where that changes.
-import ./curves { Curve, Measure }
+import ./curves { Curve, Measure, never_falls }
 import ./runs { Method }
 
 // A budget is `unmatched` if some method wasn't given it, or if there's nobody to compare with.
 pub type Lead = ahead(Method) | tied | unmatched
 
 pub fn lead_at(curves: [Curve], budget: Int) -> Lead {
-  // Nobody leads at a budget that a rival didn't have.
-  claim (result == :unmatched) == (curves.size < 2 or curves.any(curve => curve.at(budget) is none))
-  claim if result is :ahead(method) {
-    any i in 0..curves.size { curves[i].method == method and is_ahead(curves, i, budget) }
-  }
-
-  claim if result == :tied {
-    every i in 0..curves.size { not is_ahead(curves, i, budget) }
-  }
+  claim is_lead(result, curves, budget)
 
   if curves.size < 2 or curves.any(curve => curve.at(budget) is none) { return :unmatched }
   scores = curves.map(curve => curve.at(budget) else panic("every curve reaches this budget"))
@@ -26,9 +18,24 @@ pub fn lead_at(curves: [Curve], budget: Int) -> Lead {
   :ahead(curves[best].method)
 }
 
+// Nobody leads at a budget that a rival didn't have.
+spec fn is_lead(lead: Lead, curves: [Curve], budget: Int) -> Bool {
+  is_matched = curves.size >= 2 and all_reach(curves, budget)
+  match lead {
+    :unmatched => not is_matched
+    :tied => is_matched and every i in 0..curves.size { not is_ahead(curves, i, budget) }
+    :ahead(method) => is_matched
+      and any i in 0..curves.size { curves[i].method == method and is_ahead(curves, i, budget) }
+  }
+}
+
+spec fn all_reach(curves: [Curve], budget: Int) -> Bool {
+  every curve in curves { curve.reaches(budget) }
+}
+
 spec fn is_ahead(curves: [Curve], i: Int, budget: Int) -> Bool {
   0 <= i < curves.size and every other in 0..curves.size {
-    other == i or (curves[other].at(budget) else 0) < (curves[i].at(budget) else 0)
+    other == i or curves[other].height(budget) < curves[i].height(budget)
   }
 }
 
@@ -48,8 +55,8 @@ pub fn equal_budget(curves: [Curve]) -> Int? {
   if curves.all(curve => curve.at(shortest.spent) is not none) { shortest.spent } else { none }
 }
 
-// The budgets to look at, in order: every number of tries, or times that are 2% apart. Both ends of
-// each curve are among them.
+// The budgets to draw curves through, and for the cursor to stop at, in order: every number of
+// tries, or times that are 2% apart. Both ends of each curve are among them.
 pub fn budgets(curves: [Curve], measure: Measure) -> List<Int> {
   ends = curves.map(curve => curve.first_budget()) + curves.map(curve => curve.spent)
   var found = Set.of(ends), budget = ends.min() else return []
@@ -65,10 +72,96 @@ pub fn budgets(curves: [Curve], measure: Measure) -> List<Int> {
 // The budgets from `first` to `last` all have the same lead.
 pub data Stretch { lead: Lead, key first: Int, last: Int }
 
-pub fn stretches(curves: [Curve], budgets: [Int]) -> List<Stretch> {
-  budgets.chunks_by(budget => lead_at(curves, budget)).map(run => {
-    Stretch { lead: lead_at(curves, run[0]), first: run[0], last: run[run.size - 1] }
-  })
+// Who leads at every whole budget, from the start of the first curve to the end of the last.
+pub fn stretches(curves: [Curve]) -> List<Stretch> {
+  claim every stretch in result { is_true_of(stretch, curves) }
+  claim follow_on(result)
+  claim if result.is_empty() {
+    curves.is_empty()
+  } else {
+    result[0].first == curves.map(curve => curve.first_budget()).min()
+      and result[result.size - 1].last == curves.map(curve => curve.spent).max()
+  }
+
+  start = curves.map(curve => curve.first_budget()).min() else return []
+  end = curves.map(curve => curve.spent).max() else return []
+
+  // There can be 100,000 seconds to go through, so this takes long strides where that's safe.
+  var found = List<Stretch>(), first = start, stride = 1
+  while first <= end {
+    invariant stride >= 1 and first <= end + 1 and follow_on(found)
+    invariant every stretch in found { is_true_of(stretch, curves) }
+    invariant if found.is_empty() {
+      first == start
+    } else {
+      found[0].first == start and found[found.size - 1].last == first - 1
+    }
+
+    lead = lead_at(curves, first)
+    far = min(first + stride, end)
+    is_safe = cannot_change(curves, lead, first, far)
+    last = if is_safe { far } else { first }
+    if edit found.last() is some(stretch) and stretch.lead == lead {
+      stretch.last = last
+    } else {
+      found.push(Stretch { lead, first, last })
+    }
+
+    (first, stride) = (last + 1, if is_safe { stride * 2 } else { max(1, stride / 2) })
+  }
+
+  found
+}
+
+spec fn is_true_of(stretch: Stretch, curves: [Curve]) -> Bool {
+  stretch.first <= stretch.last
+    and every budget in stretch.first..=stretch.last { is_lead(stretch.lead, curves, budget) }
+}
+
+// Each begins just after the one before it, and has another lead.
+spec fn follow_on(stretches: [Stretch]) -> Bool {
+  every i in 1..stretches.size {
+    stretches[i].first == stretches[i - 1].last + 1 and stretches[i].lead != stretches[i - 1].lead
+  }
+}
+
+// Curves never fall, so a lead is safe until a rival reaches the score that the leader began with.
+fn cannot_change(curves: [Curve], lead: Lead, first: Int, last: Int) -> Bool {
+  proved require first <= last and is_lead(lead, curves, first)
+
+  claim if result { is_true_of(Stretch { lead, first, last }, curves) }
+
+  if lead == :tied { return false }
+  if lead == :unmatched {
+    return curves.size < 2
+      or curves.any(curve => last < curve.first_budget() or curve.spent < first)
+  }
+
+  scores = curves.map(curve => curve.at(first) else panic("a lead is at a shared budget"))
+  best = scores.find_max_by(score => score) else panic("a lead has rivals")
+  for other, curve in curves {
+    reached = curve.at(last) else return false
+    if other != best and reached >= scores[best] { return false }
+  }
+
+  proof stays_ahead(curves, best, first, last)
+  true
+}
+
+proof fn stays_ahead(curves: [Curve], best: Int, first: Int, last: Int) {
+  require 0 <= best < curves.size
+  require every curve in curves { curve.reaches(first) and curve.reaches(last) }
+  require every other in 0..curves.size {
+    other == best or curves[other].height(last) < curves[best].height(first)
+  }
+
+  claim every budget in first..=last { all_reach(curves, budget) }
+  claim every budget in first..=last { is_ahead(curves, best, budget) } by {
+    never_falls(curves[best], first, budget)
+    prove every curve in curves { curve.height(budget) <= curve.height(last) } by {
+      never_falls(curve, budget, last)
+    }
+  }
 }
 
 // `budget` is the first at which `to` is ahead.

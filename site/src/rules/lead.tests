@@ -4,7 +4,7 @@ import ./samples { tries }
 test "a steady method leads at first, and a risky one overtakes it" {
   // Nimbus is expected to reach 73.75, 85, 88.75 and 90, and Heron 84, 85.3 and 86.
   curves = curves_of(tries(:nimbus, [0, 70, 85, 90]) + tries(:heron, [82, 84, 86]), :tries)
-  found = stretches(curves, budgets(curves, :tries))
+  found = stretches(curves)
   expect found == [
     Stretch { lead: :ahead(:heron), first: 1, last: 2 },
     Stretch { lead: :ahead(:nimbus), first: 3, last: 3 },
@@ -29,8 +29,7 @@ test "a tie between two stretches of one method isn't a handover" {
 test "there's no equal budget if one method's try costs more than all of another's" {
   curves = curves_of(tries(:nimbus, [90], seconds: 500) + tries(:heron, [80, 81]), :time)
   expect equal_budget(curves) is none
-  expect stretches(curves, budgets(curves, :time))
-    == [Stretch { lead: :unmatched, first: 60, last: 500 }]
+  expect stretches(curves) == [Stretch { lead: :unmatched, first: 60, last: 500 }]
 }
 
 test "budgets of time include both ends of each curve" {

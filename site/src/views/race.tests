@@ -111,3 +111,10 @@ test "at one try, Heron's band runs from the 8th of its 30 scores to the 23rd" {
   expect (top - outline[1] / 100.0 * (top - bottom)).is_near(scores[22], 0.005)
   expect (top - outline[outline.size - 1] / 100.0 * (top - bottom)).is_near(scores[7], 0.005)
 }
+
+test "a lead that lasts four seconds of GPU time is told, and has its rings" {
+  tab = open_tab("/?lab=birdsong&draw=10&by=time&brush=learning_rate.2.16")
+  story = tab.texts(css(".lead-story"))[0]
+  expect story.starts_with("Heron leads at first. Baseline takes over at 7.5 min. Heron takes over")
+  expect tab.count(css(".handover.baseline")) == 1 and tab.count(css(".handover.heron")) == 1
+}

@@ -49,7 +49,7 @@ test "any tries at all can be put into words" (
 
 fn story(configs: [Config], measure: Measure) -> Text {
   curves = curves_of(configs, measure)
-  lead_story(stretches(curves, budgets(curves, measure)), measure)
+  lead_story(stretches(curves), measure)
 }
 
 test "the lead is told only for the budgets that every method had" {
