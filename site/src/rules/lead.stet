@@ -58,15 +58,33 @@ pub fn equal_budget(curves: [Curve]) -> Int? {
 // The budgets to draw curves through, and for the cursor to stop at, in order: every number of
 // tries, or times that are 2% apart. Both ends of each curve are among them.
 pub fn budgets(curves: [Curve], measure: Measure) -> List<Int> {
+  claim result.is_sorted()
+  claim every curve in curves { result.has(curve.first_budget()) and result.has(curve.spent) }
+  claim every budget in result {
+    any curve in curves { budget <= curve.spent }
+  }
+
   ends = curves.map(curve => curve.first_budget()) + curves.map(curve => curve.spent)
   var found = Set.of(ends), budget = ends.min() else return []
   last = ends.max() else return []
   while budget < last {
+    invariant every end in ends { found.has(end) }
+    invariant every kept in found { kept <= last }
+
     found.add(budget)
     budget += if measure == :tries { 1 } else { max(1, budget / 50) }
   }
 
-  found.keys().sorted()
+  in_order = found.keys().sorted()
+  prove every end in ends { in_order.has(end) }
+  prove every kept in in_order { kept <= last }
+  prove every i in 0..curves.size {
+    ends[i] == curves[i].first_budget() and ends[curves.size + i] == curves[i].spent
+  }
+
+  prove every curve in curves { curve.first_budget() <= curve.spent }
+  prove any curve in curves { last <= curve.spent }
+  in_order
 }
 
 // The budgets from `first` to `last` all have the same lead.
@@ -169,8 +187,25 @@ pub data Handover { key budget: Int, from: Method, to: Method }
 
 // A tie doesn't hand the lead over, unless someone else comes out of it ahead.
 pub fn handovers(stretches: [Stretch]) -> List<Handover> {
+  claim result == range_list(0, stretches.size).filter_map(at => handover_at(stretches, at))
+
+  // If no change is reported, no second method was ever ahead.
+  claim if result.is_empty() {
+    every stretch in stretches {
+      if stretch.lead is :ahead(method) { last_leader(stretches) == method }
+    }
+  }
+
   var found = List<Handover>(), holder: Method? = none
-  for stretch in stretches {
+  for at, stretch in stretches {
+    invariant holder == last_leader(stretches[..at])
+    invariant found == range_list(0, at).filter_map(it => handover_at(stretches, it))
+    invariant if found.is_empty() {
+      every earlier in stretches[..at] {
+        if earlier.lead is :ahead(method) { holder == method }
+      }
+    }
+
     :ahead(to) = stretch.lead else continue
     if holder is some(from) and from != to {
       found.push(Handover { budget: stretch.first, from, to })
@@ -180,4 +215,19 @@ pub fn handovers(stretches: [Stretch]) -> List<Handover> {
   }
 
   found
+}
+
+spec fn handover_at(stretches: [Stretch], at: Int) -> Handover? {
+  stretch = try stretches.get(at)
+  from = try last_leader(stretches[..at])
+  if stretch.lead is :ahead(to) and to != from {
+    Handover { budget: stretch.first, from, to }
+  } else {
+    none
+  }
+}
+
+spec fn last_leader(stretches: [Stretch]) -> Method? {
+  last = try stretches.last()
+  if last.lead is :ahead(method) { method } else { last_leader(stretches[..stretches.size - 1]) }
 }

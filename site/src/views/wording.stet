@@ -81,8 +81,15 @@ pub fn lead_story(stretches: [Stretch], measure: Measure) -> Text {
     "{it.to.label} takes over at {budget_text(it.budget, measure)}."
   })
 
-  if changes.is_empty() { return "{extent}, and {first.label} is never behind in it." }
-  "{first.label} leads at first. {changes.join(" ")} {extent}."
+  // A tie for first can be between the other two methods.
+  if changes.is_empty() {
+    has_tie = matched.any(it => it.lead == :tied)
+    how = if has_tie { "leads wherever there's no tie for first" } else { "is never behind in it" }
+    return "{extent}, and {first.label} {how}."
+  }
+
+  start = if matched[0].lead == :tied { "after a tie" } else { "at first" }
+  "{first.label} leads {start}. {changes.join(" ")} {extent}."
 }
 
 fn fair_match(first: Int, last: Int, measure: Measure) -> Text {

@@ -60,3 +60,16 @@ test "the lead is told only for the budgets that every method had" {
     == "The fair match ends at 2 tries, and it's a tie throughout."
   expect story(nimbus, :tries) == "A lead needs rivals, and a budget that all of them had."
 }
+
+test "a method that's behind two rivals who are tied isn't said to be never behind" {
+  configs = tries(:nimbus, [70, 90]) + tries(:heron, [85, 85]) + tries(:baseline, [72, 90])
+  expect story(configs, :tries)
+    == "The fair match ends at 2 tries, and Heron leads wherever there's no tie for first."
+}
+
+test "nobody is said to lead at first if the start is a tie" {
+  // With one, two and three tries, Nimbus can expect 78, 84 and 87, and Baseline 80, 85 and 85.
+  configs = tries(:nimbus, [69, 78, 87]) + tries(:heron, [80; 3]) + tries(:baseline, [70, 85, 85])
+  expect story(configs, :tries)
+    == "Baseline leads after a tie. Nimbus takes over at 3 tries. The fair match ends at 3 tries."
+}
