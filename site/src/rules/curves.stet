@@ -157,6 +157,33 @@ pub fn Curve.at(self, budget: Int) -> Int? {
   if rest == 0 { reached } else { reached + (@points[whole] - reached) * rest / @spent }
 }
 
+// The least budget with which a method can expect to reach a score.
+pub fn Curve.budget_to_reach(self, score: Int) -> Int? {
+  claim if result is some(least) { @reaches(least) and @height(least) >= score }
+  claim every budget: Int {
+    if @reaches(budget) and @height(budget) >= score { result is some(least) and least <= budget }
+  }
+
+  // Every budget under `low` falls short, and `high` is enough or is past the curve's end.
+  var low = @first_budget(), high = @spent + 1
+  while low < high {
+    invariant @first_budget() <= low <= high <= @spent + 1
+    invariant high > @spent or @height(high) >= score
+    invariant every less in 0..low { not @reaches(less) or @height(less) < score }
+
+    middle = low + (high - low) / 2
+    prove every less in 0..middle {
+      if @reaches(less) { @height(less) <= @height(middle) }
+    } by {
+      never_falls(self, less, middle)
+    }
+
+    if @at(middle) is some(reached) and reached >= score { high = middle } else { low = middle + 1 }
+  }
+
+  if high > @spent { none } else { high }
+}
+
 // The curves of the methods that were tried, in the order of `Method.all`.
 pub fn curves_of(configs: [Config], measure: Measure) -> List<Curve> {
   // Every method that was tried has one curve, which is its own, and no other method has any.

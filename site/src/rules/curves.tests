@@ -24,3 +24,10 @@ test "a budget of time buys tries at their mean cost, failures included" {
 test "a method that wasn't tried has no curve" {
   expect curves_of(tries(:heron, [80]), :tries).map(it => it.method) == [Method.heron]
 }
+
+test "the time that's needed to reach a score is found to the second" {
+  // From 1000 seconds to 2000, the curve rises from 80% to 90%.
+  heron = curve(tries(:heron, [70, 90], seconds: 1000), :time)
+  expect [0, 851_700, 851_701, 900_000, 900_001].map(score => heron.budget_to_reach(score))
+    == [1000, 1517, 1518, 2000, none]
+}

@@ -167,11 +167,6 @@ fn finding(has_enough_tries: Bool, margin: Int) -> Finding {
   if margin > 0 { :upheld } else { :overturned }
 }
 
-// The least of these budgets with which a method can expect to reach a score.
-pub fn budget_to_reach(curve: Curve, score: Int, budgets: [Int]) -> Int? {
-  try budgets.first_where(budget => curve.at(budget) is some(reached) and reached >= score)
-}
-
 // The method that's clearly ahead of every other at the equal budget, if one is.
 pub fn fair_winner(contest: Contest) -> Method? {
   claim if result is some(method) { wins_fairly(method, contest.curves) }

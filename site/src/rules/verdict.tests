@@ -23,8 +23,7 @@ test "a leader that only had more tries is overturned" {
     finding: :overturned,
   })
 
-  expect budget_to_reach(curves_of(configs, :tries)[0], 890_000, List.filled_by(10, n => n + 1))
-    == 8
+  expect curves_of(configs, :tries)[0].budget_to_reach(890_000) == 8
 }
 
 test "the margin decides between upheld and too close" {

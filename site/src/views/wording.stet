@@ -1,8 +1,8 @@
 // Puts a verdict into words.
 import ../rules/curves { Curve, Measure }
-import ../rules/lead { Stretch, budgets, handovers }
+import ../rules/lead { Stretch, handovers }
 import ../rules/runs { Method }
-import ../rules/verdict { Comparison, Verdict, budget_to_reach, close_margin, enough_tries }
+import ../rules/verdict { Comparison, Verdict, close_margin, enough_tries }
 import ./units { budget_text, equal_what, listed, percent, points, time_text, tries_text }
 
 pub fn headline(verdict: Verdict, measure: Measure) -> Text {
@@ -62,7 +62,7 @@ fn moral(comparison: Comparison, curves: [Curve], measure: Measure) -> Text {
 }
 
 fn catching_up(method: Method, score: Int, curves: [Curve], measure: Measure, needs: Str) -> Text {
-  budget = budget_to_reach(curve_of(method, curves), score, budgets(curves, measure))
+  budget = curve_of(method, curves).budget_to_reach(score)
     else panic("the table's leader ends with the highest score")
   "{method.label} {needs} {budget_text(budget, measure)} to match that."
 }
