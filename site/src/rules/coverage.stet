@@ -9,6 +9,11 @@ pub const explored_tries = 3
 
 // Splits an axis into four equal parts, from low to high.
 pub fn quarters(setting: Setting) -> List<Span> {
+  claim result.size == 4
+  claim every i, span in result {
+    span.from * 4 == i * setting.levels and span.to * 4 == (i + 1) * setting.levels
+  }
+
   size = setting.levels / 4
   List.filled_by(4, i => Span { from: i * size, to: (i + 1) * size })
 }
@@ -20,27 +25,56 @@ fn is_within(config: Config, setting: Setting, span: Span) -> Bool {
 // A quarter of one axis, crossed with a quarter of another.
 pub data Cell { across: Span, up: Span, tries: Int, best: Score? }
 
-pub fn Cell.is_barely_explored(self) -> Bool { @tries < explored_tries }
+pub fn Cell.is_barely_explored(self) -> Bool {
+  claim result == (@tries < 3)
+
+  @tries < explored_tries
+}
 
 // One method's sixteen cells, in reading order: the top row is the highest quarter of `up`.
 pub fn cells(configs: [Config], method: Method, across: Setting, up: Setting) -> List<Cell> {
-  own = configs.filter(config => config.recipe.method == method)
-  var found = List<Cell>()
-  for row in quarters(up).reversed() {
-    for column in quarters(across) {
-      inside = own.filter(it => is_within(it, across, column) and is_within(it, up, row))
-      best = if winner(inside) is some(at) { inside[at].validation() } else { none }
-      found.push(Cell { across: column, up: row, tries: inside.size, best })
-    }
+  claim result.size == 16
+  claim every i, cell in result {
+    cell.across == quarters(across)[i % 4] and cell.up == quarters(up)[3 - i / 4]
   }
 
-  found
+  // A try counts once however many seeds it had, and however they ended.
+  claim every cell in result {
+    cell.tries == configs.count(
+      it => it.recipe.method == method and is_in(it, across, cell.across) and is_in(it, up, cell.up)
+    )
+  }
+
+  own = configs.filter(config => config.recipe.method == method)
+  (columns, rows) = (quarters(across), quarters(up))
+  List.filled_by(16, i => cell_of(own, across, columns[i % 4], up, rows[3 - i / 4]))
+}
+
+fn cell_of(own: [Config], across: Setting, column: Span, up: Setting, row: Span) -> Cell {
+  claim result.across == column and result.up == row
+  claim result.tries == own.count(it => is_in(it, across, column) and is_in(it, up, row))
+
+  inside = own.filter(it => is_within(it, across, column) and is_within(it, up, row))
+  best = if winner(inside) is some(at) { inside[at].validation() } else { none }
+  Cell { across: column, up: row, tries: inside.size, best }
 }
 
 // A stretch of one axis, in each quarter of which a method was barely tried.
 pub data BlindSpot { method: Method, setting: Setting, span: Span, tries: Int }
 
 pub fn blind_spots(configs: [Config], method: Method, setting: Setting) -> List<BlindSpot> {
+  // A quarter is marked if it had fewer than 3 tries, and only then.
+  claim every quarter in quarters(setting) {
+    (tries_in(configs, method, setting, quarter) < 3)
+      == result.any(spot => spot.span.overlaps(quarter))
+  }
+
+  claim every spot in result {
+    spot.method == method
+      and spot.setting == setting
+      and spot.tries == tries_in(configs, method, setting, spot.span)
+  }
+
   var found = List<BlindSpot>()
   for span in quarters(setting) {
     tries = configs.count(it => it.recipe.method == method and is_within(it, setting, span))
@@ -54,4 +88,12 @@ pub fn blind_spots(configs: [Config], method: Method, setting: Setting) -> List<
   }
 
   found
+}
+
+spec fn tries_in(configs: [Config], method: Method, setting: Setting, span: Span) -> Int {
+  configs.count(it => it.recipe.method == method and is_in(it, setting, span))
+}
+
+spec fn is_in(config: Config, setting: Setting, span: Span) -> Bool {
+  span.from <= config.recipe.settings.level(setting) < span.to
 }
