@@ -12,9 +12,9 @@ pub data Try {
   tests: List<F64> = [],
 }
 
-pub fn tries_in(lab: Lab) -> List<Try> {
+pub fn tries_in(lab: Lab, draw: Int = 1) -> List<Try> {
   var tries = List<Try>()
-  for run in invent(lab, 1) {
+  for run in invent(lab, draw) {
     if not tries.any(it => it.recipe == run.recipe) { tries.push(Try { recipe: run.recipe }) }
     at = tries.find_where(it => it.recipe == run.recipe) else panic("it's there now")
     tries[at].runs += 1
@@ -41,7 +41,8 @@ pub fn Try.score(self) -> F64 {
 pub fn best_of(tries: [Try]) -> Try {
   var best = tries[0]
   for other in tries {
-    if other.score() > best.score() { best = other }
+    // Two means that are equal can differ in a float's last digits.
+    if other.score() > best.score() + 1e-9 { best = other }
   }
 
   best

@@ -1,0 +1,231 @@
+// Opens the page on any lab, draw, measure and brush, and compares what it says with answers that
+// are worked out by hand from the raw log.
+import test_tabs { BrowserTab, css, open_tab }
+import ./by_hand { Try, best_of, expected, mean, numbers_in, of, shows, tries_in }
+import ./labs/invent { Draw }
+import ./labs/labs { Lab }
+import ./rules/curves { Measure }
+import ./rules/runs { Method }
+import ./rules/settings { Setting }
+
+with test_tabs
+
+// What a reader has chosen. A range is a setting, its first level, and the level after its last.
+data Scene {
+  lab: Lab,
+  draw: Draw,
+  measure: Measure,
+  ranges: List<(Setting, Int, Int)> = [],
+  left_out: Method? = none,
+}
+
+fn Scene.address(self) -> Text {
+  var parts = @ranges.map(((setting, from, to)) => "{setting.name}.{from}.{to}")
+  if @left_out is some(method) { parts.push("without.{method.name}") }
+  "/?lab={@lab.name}&draw={@draw}&by={@measure.name}&brush={parts.join("-")}"
+}
+
+fn Scene.kept(self) -> List<Try> {
+  tries_in(@lab, draw: @draw).filter(it => {
+    it.recipe.method != @left_out
+      and @ranges.all(((setting, from, to)) => from <= it.recipe.settings.level(setting) < to)
+  })
+}
+
+// `bests` has the score to expect from 1 try, from 2, and so on.
+data Search { method: Method, given: Int, bests: List<F64> }
+
+fn searches_of(kept: [Try], measure: Measure) -> List<Search> {
+  Method.all.filter(method => of(method, kept).size > 0).map(method => {
+    own = of(method, kept)
+    given = if measure == :tries { own.size } else { own.sum(it => it.seconds) }
+    Search { method, given, bests: List.filled_by(own.size, i => expected(own, i + 1)) }
+  })
+}
+
+fn Search.can_buy_a_try(self, budget: Int) -> Bool { budget * @bests.size >= @given }
+
+fn Search.score(self, budget: Int) -> F64 {
+  bought = F64(budget * @bests.size) / F64(@given)
+  whole = bought.to_int_clamped(1, @bests.size)
+  (low, high) = (@bests[whole - 1], @bests[min(whole, @bests.size - 1)])
+  low + (high - low) * (bought - F64(whole))
+}
+
+fn best_first(searches: [Search], budget: Int) -> List<Search> {
+  searches.sorted_by(it => (-it.score(budget)).round_to(7).ordered_bits())
+}
+
+fn is_clear(gap: F64) -> Bool { gap >= 0.2 - 1e-9 }
+
+// Whether a text such as "7 tries", "45 s", "9.5 min" or "1.2 h" is this amount, once it's rounded.
+fn is_about(text: Str, amount: Int) -> Bool {
+  unit = if text.contains(" min") { 60.0 } else if text.contains(" h") { 3600.0 } else { 1.0 }
+  places = if text[..text.size - 1].contains(".") { 1 } else { 0 }
+  shows(text, [F64(amount) / unit], places: places)
+}
+
+fn tagged(tab: BrowserTab, tag: Str) -> List<Method> {
+  Method.all.filter(method => tab.texts(css(".method.{method.name} .tag")).has(tag))
+}
+
+fn check_cards(tab: BrowserTab, kept: [Try]) {
+  for i, method in Method.all {
+    own = of(method, kept)
+    failed = own.count(it => it.validations.is_empty())
+    spent = tab.texts(css(".method .spent"))[i].split_text(" · ").list()
+    expect shows("{spent[0]} {spent[1]}", [F64(own.size), F64(failed)])
+    expect is_about(spent[2], own.sum(it => it.seconds))
+    scores: List<F64> = if failed == own.size {
+      []
+    } else {
+      [best_of(own).score(), mean(best_of(own).tests)]
+    }
+
+    expect shows(tab.texts(css(".method .best"))[i], scores)
+  }
+}
+
+// The methods that take the lead in turn, at every try or second up to the equal budget.
+fn leaders(searches: [Search], equal: Int) -> List<Text> {
+  var found = List<Text>()
+  for budget in 1..=equal {
+    if not searches.all(it => it.can_buy_a_try(budget)) { continue }
+    scores = searches.map(it => it.score(budget))
+    for i, search in searches {
+      is_ahead = scores.count(other => other > scores[i] - 1e-7) == 1
+      if is_ahead and found.last() != search.method.label { found.push(search.method.label) }
+    }
+  }
+
+  found
+}
+
+fn check_race(tab: BrowserTab, searches: [Search], equal: Int) {
+  expect tab.attribute("Budget", "aria-valuenow") == "{equal}"
+  expect shows(tab.texts(css(".readout strong")).join(" "), searches.map(it => it.score(equal)))
+  var drawn = tab.texts(css(".lead-strip .ahead"))
+  drawn.dedup()
+  expect drawn == leaders(searches, equal)
+  expect tab.count(css(".handover")) == max(0, drawn.size - 1)
+}
+
+// Returns the headline that the page should have, having checked the figures under it and the tags.
+fn check_comparison(
+  tab: BrowserTab,
+  scene: Scene,
+  searches: [Search],
+  top: Method,
+  equal: Int,
+) -> Text {
+  ranked = best_first(searches, equal)
+  (leader, rival) =
+    (ranked.filter(it => it.method == top)[0], ranked.filter(it => it.method != top)[0])
+  said = tab.texts(css(".explanation"))[0].split_text(". ").list()
+  (budget, scores) = said[1].cut_text(", and expect")
+  expect is_about(budget, equal)
+  expect shows(scores else "", [leader.score(equal), rival.score(equal)])
+
+  has_enough = searches.all(it => it.bests.size >= 5)
+  has_winner = has_enough and is_clear(ranked[0].score(equal) - ranked[1].score(equal))
+  expect tagged(tab, "Fair winner")
+    == ranked.first_items(if has_winner { 1 } else { 0 }).map(it => it.method)
+
+  gap = leader.score(equal) - rival.score(equal)
+  what = if scene.measure == :tries { "equal tries" } else { "equal GPU time" }
+  if not has_enough { return "but there are too few tries to judge" }
+  if not is_clear(gap.abs()) { return "but at {what} it's too close to call" }
+
+  var needed = 1
+  while not leader.can_buy_a_try(needed) or leader.score(needed) < rival.score(equal) - 1e-7 {
+    needed += 1
+  }
+
+  expect is_about(said[2], needed)
+  if gap > 0.0 { "and still wins at {what}" } else { "but {rival.method.label} beats it at {what}" }
+}
+
+fn check_verdict(tab: BrowserTab, scene: Scene, kept: [Try]) -> Text {
+  if kept.all(it => it.validations.is_empty()) {
+    expect tab.count(css(".tag")) == 0
+    return if kept.is_empty() { "Nothing was tried here." } else { "Every try here failed." }
+  }
+
+  top = best_of(kept).recipe.method
+  expect tagged(tab, "Top score") == [top]
+  searches = searches_of(kept, scene.measure)
+  equal = searches.map(it => it.given).min() else panic("something was tried")
+  if searches.size > 1 and searches.all(it => it.can_buy_a_try(equal)) {
+    check_race(tab, searches, equal)
+    return "{top.label} tops the table, {check_comparison(tab, scene, searches, top, equal)}."
+  }
+
+  expect tagged(tab, "Fair winner").is_empty() and tab.count(css(".lead-strip .ahead")) == 0
+  if searches.size == 1 { return "{top.label} has no rival here." }
+  "{top.label} tops the table, but no budget was given to all."
+}
+
+// Checks the cards, the verdict and the race, and returns the headline.
+fn checked(scene: Scene) -> Text {
+  (tab, kept) = (open_tab(scene.address()), scene.kept())
+  check_cards(tab, kept)
+  headline = check_verdict(tab, scene, kept)
+  expect tab.texts(css(".verdict h2")) == [headline]
+  headline
+}
+
+test "later draws of each lab agree with the raw log, by tries and by time" {
+  set_time_limit(120s)
+  _ = checked(Scene { lab: each(Lab.all), draw: each(2, 9999), measure: each(Measure.all) })
+}
+
+fn with_rates(lab: Lab, draw: Draw, measure: Measure, from: Int, to: Int) -> Text {
+  checked(Scene { lab, draw, measure, ranges: [(:learning_rate, from, to)] })
+}
+
+test "a table that another method tops agrees with the raw log" {
+  set_time_limit(120s)
+  expect with_rates(:birdsong, 2, :tries, 0, 4)
+    == "Baseline tops the table, and still wins at equal tries."
+  expect with_rates(:birdsong, 2, :time, 12, 16)
+    == "Heron tops the table, but Baseline beats it at equal GPU time."
+}
+
+test "each reason to name no winner agrees with the raw log" {
+  set_time_limit(120s)
+  expect with_rates(:birdsong, 2, :tries, 9, 14).ends_with("it's too close to call.")
+  expect with_rates(:birdsong, 2, :tries, 0, 8).ends_with("there are too few tries to judge.")
+  expect with_rates(:birdsong, 2, :time, 6, 9).ends_with("no budget was given to all.")
+  expect with_rates(:birdsong, 2, :tries, 1, 2) == "Nimbus has no rival here."
+  expect with_rates(:welds, 3, :tries, 22, 23) == "Every try here failed."
+
+  // Baseline is too close to Heron for either to get the tag.
+  expect with_rates(:birdsong, 2, :tries, 10, 14).ends_with("Heron beats it at equal tries.")
+}
+
+test "leads that last a few seconds agree with the raw log" {
+  set_time_limit(120s)
+  _ = with_rates(:blight, 1, :time, 6, 22)
+  _ = with_rates(:blight, 2, :time, 4, 16)
+}
+
+// The levels to leave out at each end of an axis, in eighths of it.
+type Eighths = Int where 0 <= it <= 3
+
+test "any draw under any brush agrees with the raw log" (
+  lab: Lab,
+  draw: Draw,
+  measure: Measure,
+  trims: Map<Setting, (Eighths, Eighths)>,
+  left_out: Method?,
+) {
+  set_time_limit(5m)
+  ranges = trims.map(
+    (setting, (low, high)) => (
+      setting,
+      Int(low) * setting.levels / 8,
+      setting.levels - Int(high) * setting.levels / 8,
+    )
+  )
+  _ = checked(Scene { lab, draw, measure, ranges, left_out })
+}
