@@ -48,6 +48,11 @@ pub fn best_of(tries: [Try]) -> Try {
   best
 }
 
+// The place of a try's region in the first maps, in reading order.
+pub fn region_of(one: Try) -> Int {
+  (3 - one.recipe.settings.width / 3) * 4 + one.recipe.settings.learning_rate / 6
+}
+
 fn choose(n: Int, k: Int) -> F64 {
   var ways = 1.0
   for i in 0..k { ways *= F64(n - i) / F64(i + 1) }

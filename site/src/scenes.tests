@@ -1,7 +1,7 @@
 // Opens the page on any lab, draw, measure and brush, and compares what it says with answers that
 // are worked out by hand from the raw log.
 import test_tabs { BrowserTab, css, open_tab }
-import ./by_hand { Try, best_of, expected, mean, numbers_in, of, shows, tries_in }
+import ./by_hand { Try, best_of, expected, mean, numbers_in, of, region_of, shows, tries_in }
 import ./labs/invent { Draw }
 import ./labs/labs { Lab }
 import ./rules/curves { Measure }
@@ -25,11 +25,9 @@ fn Scene.address(self) -> Text {
   "/?lab={@lab.name}&draw={@draw}&by={@measure.name}&brush={parts.join("-")}"
 }
 
-fn Scene.kept(self) -> List<Try> {
-  tries_in(@lab, draw: @draw).filter(it => {
-    it.recipe.method != @left_out
-      and @ranges.all(((setting, from, to)) => from <= it.recipe.settings.level(setting) < to)
-  })
+fn Scene.keeps(self, one: Try) -> Bool {
+  one.recipe.method != @left_out
+    and @ranges.all(((setting, from, to)) => from <= one.recipe.settings.level(setting) < to)
 }
 
 // `bests` has the score to expect from 1 try, from 2, and so on.
@@ -145,7 +143,7 @@ fn check_comparison(
   if gap > 0.0 { "and still wins at {what}" } else { "but {rival.method.label} beats it at {what}" }
 }
 
-fn check_verdict(tab: BrowserTab, scene: Scene, kept: [Try]) -> Text {
+fn check_verdict(tab: BrowserTab, scene: Scene, kept: [Try], searches: [Search]) -> Text {
   if kept.all(it => it.validations.is_empty()) {
     expect tab.count(css(".tag")) == 0
     return if kept.is_empty() { "Nothing was tried here." } else { "Every try here failed." }
@@ -153,7 +151,6 @@ fn check_verdict(tab: BrowserTab, scene: Scene, kept: [Try]) -> Text {
 
   top = best_of(kept).recipe.method
   expect tagged(tab, "Top score") == [top]
-  searches = searches_of(kept, scene.measure)
   equal = searches.map(it => it.given).min() else panic("something was tried")
   if searches.size > 1 and searches.all(it => it.can_buy_a_try(equal)) {
     check_race(tab, searches, equal)
@@ -165,11 +162,56 @@ fn check_verdict(tab: BrowserTab, scene: Scene, kept: [Try]) -> Text {
   "{top.label} tops the table, but no budget was given to all."
 }
 
-// Checks the cards, the verdict and the race, and returns the headline.
+// Each curve runs from what one try costs to all that its method was given, and ends at its best.
+fn check_curves(tab: BrowserTab, searches: [Search]) {
+  expect tab.count(css(".curve")) == searches.size
+  starts = searches.map(it => it.given.ceil_div(it.bests.size))
+  (left, right) = (starts.min() else 0, searches.map(it => it.given).max() else 0)
+  ticks = numbers_in(tab.texts(css(".race .y-ticks span")).join(" "))
+  for i, search in searches {
+    drawn = numbers_in(tab.attribute(css(".curve.{search.method.name}"), "d") else "")
+    end = drawn.last_items(2)
+    expect drawn[0].is_near(place_between(starts[i], left, right), 0.01)
+    expect end[0].is_near(place_between(search.given, left, right), 0.01)
+    (bottom, top) = (ticks[0], ticks[ticks.size - 1])
+    expect (top - end[1] / 100.0 * (top - bottom)).is_near(search.score(search.given), 0.005)
+  }
+}
+
+// In percent, on a logarithmic axis.
+fn place_between(budget: Int, left: Int, right: Int) -> F64 {
+  if left == right { return 50.0 }
+  100.0 * (F64(budget) / F64(left)).ln() / (F64(right) / F64(left)).ln()
+}
+
+// The plot, the axes and the table follow the brush, and the maps don't.
+fn check_tries(tab: BrowserTab, scene: Scene, all: [Try], kept: [Try]) {
+  expect tab.texts(css(".kept")) == ["{kept.size} of {all.size} tries."]
+  expect tab.count(css(".dot:not(.outside)")) == kept.size
+  expect tab.count(css(".thread:not(.outside)")) == kept.size
+  if kept.any(it => not it.validations.is_empty()) {
+    best = best_of(kept)
+    expect tab.texts(css(".inspector b"))
+      == ["{best.recipe.method.label} #{(all.find(best) else -1) + 1}"]
+    expect shows(tab.texts(css(".ledger tbody td"))[2], [best.score()])
+  }
+
+  for method in Method.all {
+    if method == scene.left_out { continue }
+    counts = List.filled_by(16, i => of(method, all).count(it => region_of(it) == i))
+    expect tab.texts(css(".map.{method.name} .region b")) == counts.map(it => "{it}")
+  }
+}
+
+// Checks the whole page, and returns its headline.
 fn checked(scene: Scene) -> Text {
-  (tab, kept) = (open_tab(scene.address()), scene.kept())
+  (tab, all) = (open_tab(scene.address()), tries_in(scene.lab, draw: scene.draw))
+  kept = all.filter(it => scene.keeps(it))
+  searches = searches_of(kept, scene.measure)
   check_cards(tab, kept)
-  headline = check_verdict(tab, scene, kept)
+  check_tries(tab, scene, all, kept)
+  check_curves(tab, searches)
+  headline = check_verdict(tab, scene, kept, searches)
   expect tab.texts(css(".verdict h2")) == [headline]
   headline
 }

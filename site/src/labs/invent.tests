@@ -21,3 +21,8 @@ test "a draw repeats, and the next one differs" {
   expect invent(:birdsong, 7) == invent(:birdsong, 7)
   expect invent(:birdsong, 7) != invent(:birdsong, 8)
 }
+
+test "any draw tells its lab's story" (lab: Lab, draw: Draw) {
+  set_time_limit(120s)
+  expect tells_story(lab, group(invent(lab, draw)))
+}

@@ -1,13 +1,8 @@
 import test_tabs { css, open_tab }
-import ../by_hand { Try, best_of, of, shows, tries_in }
+import ../by_hand { best_of, of, region_of, shows, tries_in }
 import ../gestures { brushes }
 
 with test_tabs
-
-// The place of a try's region in the first maps, in reading order.
-fn region_of(one: Try) -> Int {
-  (3 - one.recipe.settings.width / 3) * 4 + one.recipe.settings.learning_rate / 6
-}
 
 test "each region has its method's tries and best score, and is hatched below three" {
   (tab, tries) = (open_tab("/"), tries_in(:birdsong))
