@@ -28,7 +28,6 @@ pub proof fn test_scores_decide_nothing(
   (tried, other_tried) = (group(log), group(other_log))
   grouping_keeps_alike(log, other_log, tried, other_tried)
   choosing_keeps_alike(tried, other_tried, recipe => is_inside(recipe, brush))
-  prove are_tries_alike(a.configs, b.configs)
   winners_agree(a.configs, b.configs)
   all_curves_agree(a, b)
   verdicts_agree(a, b)
@@ -54,9 +53,6 @@ proof fn grouping_keeps_alike(log: [Run], other_log: [Run], a: [Config], b: [Con
   claim are_tries_alike(a, b)
 
   order_agrees(log, other_log)
-  prove a.map(config => config.recipe) == b.map(config => config.recipe)
-  prove a.size == b.size
-  prove every i in 0..a.size { a[i].recipe == b[i].recipe }
   prove every i in 0..a.size { are_alike(a[i].runs, b[i].runs) } by {
     repeats_are_alike(log, other_log, a[i].recipe)
   }
@@ -98,17 +94,7 @@ proof fn scores_and_costs_agree(a: [Config], b: [Config]) {
     validation_ignores_test_scores(a[i], b[i])
   }
 
-  claim every i in 0..a.size { a[i].cost() == b[i].cost() } by {
-    seconds_agree(a[i].runs, b[i].runs)
-  }
-}
-
-proof fn seconds_agree(a: [Run], b: [Run]) {
-  require are_alike(a, b)
-
-  claim a.sum(run => Int(run.seconds)) == b.sum(run => Int(run.seconds))
-
-  if a.size > 0 { seconds_agree(a[..a.size - 1], b[..b.size - 1]) }
+  claim every i in 0..a.size { a[i].cost() == b[i].cost() }
 }
 
 proof fn curves_agree(method: Method, a: [Config], b: [Config], measure: Measure) {
@@ -137,7 +123,10 @@ proof fn all_curves_agree(a: Contest, b: Contest) {
 
   claim a.curves == b.curves
 
+  // Each has all of the other's curves, and both are in the order of their methods.
   prove every curve in a.curves { b.curves.has(curve) } by { curve_is_shared(curve, a, b) }
+
+  // This half is the same argument the other way around.
   prove every curve in b.curves { a.curves.has(curve) } by { curve_is_shared(curve, b, a) }
 
   same_members_sorted(a.curves, b.curves, (one, other) => Int(one.method) < Int(other.method))
@@ -148,15 +137,9 @@ proof fn curve_is_shared(curve: Curve, a: Contest, b: Contest) {
 
   claim b.curves.has(curve)
 
-  prove Curve.of(curve.method, a.configs, a.measure) == curve
-  prove any i in 0..a.configs.size { a.configs[i].recipe.method == curve.method }
   prove any config in b.configs { config.recipe.method == curve.method }
-  prove any other in b.curves { other.method == curve.method }
 
   curves_agree(curve.method, a.configs, b.configs, a.measure)
-  if b.curves.first_where(it => it.method == curve.method) is some(other) {
-    prove Curve.of(curve.method, b.configs, a.measure) == other
-  }
 }
 
 proof fn verdicts_agree(a: Contest, b: Contest) {

@@ -109,18 +109,6 @@ pub proof fn never_falls(curve: Curve, less: Int, more: Int) {
   require curve.reaches(less) and curve.reaches(more) and less <= more
 
   claim curve.height(less) <= curve.height(more)
-
-  (fewer, further) = (curve.bought(less), curve.bought(more))
-  prove fewer <= further
-  lies_between_points(curve, less)
-  lies_between_points(curve, more)
-  if fewer == further and further < curve.points.size {
-    rise = curve.points[fewer] - curve.points[fewer - 1]
-    (short, long) = (less * curve.points.size % curve.spent, more * curve.points.size % curve.spent)
-    prove short <= long
-    prove rise * short <= rise * long
-    prove rise * short / curve.spent <= rise * long / curve.spent
-  }
 }
 
 // Between tries too, a curve is never below a coin toss, or above the best that was really found.

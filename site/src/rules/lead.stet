@@ -107,8 +107,8 @@ pub fn stretches(curves: [Curve]) -> List<Stretch> {
   // There can be 100,000 seconds to go through, so this takes long strides where that's safe.
   var found = List<Stretch>(), first = start, stride = 1
   while first <= end {
-    invariant stride >= 1 and first <= end + 1 and follow_on(found)
-    invariant every stretch in found { is_true_of(stretch, curves) }
+    // What's been found is true, and covers every budget before `first`.
+    invariant follow_on(found) and every stretch in found { is_true_of(stretch, curves) }
     invariant if found.is_empty() {
       first == start
     } else {
@@ -175,6 +175,7 @@ proof fn stays_ahead(curves: [Curve], best: Int, first: Int, last: Int) {
 
   claim every budget in first..=last { all_reach(curves, budget) }
   claim every budget in first..=last { is_ahead(curves, best, budget) } by {
+    // The leader is at least where it began, and no rival is past where it ends.
     never_falls(curves[best], first, budget)
     prove every curve in curves { curve.height(budget) <= curve.height(last) } by {
       never_falls(curve, budget, last)
