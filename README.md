@@ -27,18 +27,33 @@ this one has been tried only in Chromium.
 
 ## The rules, and what's proved
 
-| Rule | Proved | Only tested |
-|-|-|-|
-| Runs that differ only by seed are one configuration. | Each run is in one configuration, which holds all the runs of that method and settings, and no others. | That its score is the mean over the seeds that finished. |
-| Failed runs count toward tries and cost. | Grouping loses no second of any run. A curve has a point for each of its method's configurations, and is charged for all of them. A try that failed is worth 50%, and no try is worth less. | The counts and costs on the cards and the maps. |
-| Winners are chosen on validation scores alone. | The winner has the highest validation score, with a tie going to the earlier try, and test scores can't change it. | That test scores change no curve or verdict. |
-| No curve extends past the configurations tried. | A curve has a value from its first try to its last, and nowhere else. From one whole number of tries to the next it never falls, and it ends at the best try's worth. | That each point is the right mean, which is compared with going through every subset, and the values between whole tries. |
-| A lead needs an equal budget. | A method is said to lead at a budget only if every curve reaches it, and its own is the highest there. A verdict reads both scores at one such budget, and never upholds the table's leader if another does as well. The fair winner is 0.2 points clear of each other method. | That a verdict is given whenever it should be, and where the lead changes hands. |
+| Rule | Proved |
+|-|-|
+| Runs that differ only by seed are one configuration. | Each run is in one configuration, which holds all the runs of that method and settings, and no others. Its score is the mean over the seeds that finished. Tries are numbered in the order of their first runs. |
+| Failed runs count toward tries and cost. | Grouping loses no second of any run. A curve has a point for each of its method's configurations, and is charged for all of them. A try that failed is worth 50%, and no try is worth less. A card's tries, failures and cost are those of all its method's brushed tries. |
+| Winners are chosen on validation scores alone. | The winner has the highest validation score, with a tie going to the earlier try, and so does each card's best try. Two logs that differ only in their test scores give the same winner, curves, verdict and fair winner, under any brush. |
+| No curve extends past the configurations tried. | A curve has a value from its first try to its last, and nowhere else. It's straight between whole tries, never falls, and ends at the best try's worth. A replay has a score only where its curve does, and only one that a try was worth. |
+| A brush chooses by settings and method alone. | It keeps just the tries that are inside every span and of a method that's shown, whole and in order. An untouched brush keeps them all. |
+| A verdict needs an equal budget. | Every method with a brushed try takes part, at the largest budget that all of them had. The table's leader is compared with the best of the others. It's upheld or overturned just when the gap is at least 0.2 points and every method had 5 tries. No comparison is withheld except for the reason that's given. |
+| The headline and the "Fair winner" tag agree. | The tag goes to a method just when it's 0.2 points clear of each other one and every method had 5 tries. That's the leader if it's upheld, the rival or nobody if it's overturned, and otherwise nobody. |
+| The page shows where the lead changes hands. | The lead is right at every try, and at every second of GPU time. A method leads just where it has a rival, every curve reaches the budget, and its own is the highest. Each change of leader is reported at its first budget, and nothing else is. The budget that a leader needs to match its rival is the least that does. |
+| The page shows what was barely explored. | Each region of a map counts its method's tries there, failed or not. A region, or a quarter of an axis, is marked just when it had fewer than 3. |
 
-The proofs are about the functions in site/src/rules, for calls that return. Brushing, the bands, the
-chances of winning, the replays, the coverage maps, the invented runs and all that's drawn are only
-tested. The page tests read figures and drawings back, and compare them with answers that
-site/src/by_hand.tests works out from the raw log.
+**Where the proofs stop.** They're about the functions in site/src/rules, for calls that return, so
+they don't rule out a panic. They take a curve's points as they're worked out. That each point is the
+right mean is only tested, against every subset of up to 8 tries and against a formula for more.
+
+**Also only tested** are the bands, the chances of winning, that replays average out to their curve,
+the best score in a map's region, the steps in the cost-and-score plot, the links and the invented
+runs. So is the page itself: that study.stet hands the rules the brushed tries, how their answers
+are worded, and all that's drawn.
+
+The page tests read figures and drawings back, and compare them with answers that
+site/src/by_hand.tests works out from the raw log. site/src/scenes.tests does that for generated
+labs, draws, measures and brushes, and for each kind of verdict. It covers the headline and the
+figures that it compares, the tags, the cards, the order of the leaders, the curves' ends and the
+maps' counts. The other page tests, such as those of where a dot or a band is drawn, mostly use
+a lab's first draw.
 
 ## Where the brief was silent
 
@@ -48,14 +63,19 @@ site/src/by_hand.tests works out from the raw log.
 - Every task has two equal classes, so a try in which no run finished is worth a coin toss, or 50%.
   If only some seeds failed, they add to the cost and are left out of the mean.
 - A budget of time buys tries at the method's mean cost, and what's left over buys a chance of one
-  more.
+  more. A replay gets only the whole tries.
 - A gap under 0.2 points is too close to call, and no winner is named if a method has fewer than 5
   tries. A method with no tries inside the brush drops out of the comparison.
+- Those two limits are for the verdict and the tag. The strip under the curves names whoever is
+  ahead, by however little, so it can name a leader where the verdict is too close to call.
+- In GPU time the lead is found to the second, but the curves are drawn through budgets 2% apart,
+  and the cursor stops only at those. So a ring can mark a lead too short to put the cursor on.
 - A quarter of an axis, or a region of a map, is barely explored if it had fewer than 3 tries.
   That's counted over all tries, whatever is brushed.
 - The score axis can't be brushed, and the test column can't be sorted, since either would be a way
   to cheat.
-- A lab's runs are drawn again until they tell its story, so its first verdict is by design.
+- A lab's runs are drawn again, up to 100 times, until they tell its story. So its first verdict is
+  by design.
 
 ## The code
 

@@ -24,7 +24,7 @@ pub type Curve {
 pub fn worth(config: Config) -> Score {
   // So failing is never better than finishing, however badly.
   claim result >= coin_toss
-  claim if config.runs.all(run => run.has_failed()) { result == coin_toss }
+  claim if config.runs.all(run => run.has_failed()) { result == 1_000_000 / 2 }
   claim if config.validation() is some(score) and score >= coin_toss { result == score }
   claim if config.validation() is some(score) and score < coin_toss { result == coin_toss }
 

@@ -25,6 +25,7 @@ pub fn replay(curve: Curve, deal: Int) -> List<Score> {
 // Where a replay stands after the whole tries that a budget buys, if the method had that budget.
 pub fn replayed_score(curve: Curve, deal: Int, budget: Int) -> Score? {
   claim (result is not none) == curve.reaches(budget)
+  claim if result is some(score) { curve.ranked.has(score) }
 
   if curve.at(budget) is none { return none }
   replay(curve, deal)[budget * curve.tries() / curve.spent - 1]
