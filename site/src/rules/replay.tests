@@ -16,3 +16,10 @@ test "a replay has a score only where its curve does" {
   first = replay(curve, 1)[0]
   expect found == [none, first, first, 900_000, none]
 }
+
+test "a second short of two tries, nearly every replay has made both" {
+  // The curve is at 89.83% here, which is 10 points above what one try can expect.
+  curve = curves_of(tries(:heron, [70, 90]), :time)[0]
+  found = List.filled_by(1000, deal => replayed_score(curve, deal, 119))
+  expect found.count(score => score == 900_000) > 980
+}
