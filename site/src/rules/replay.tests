@@ -1,4 +1,5 @@
-import ./curves { curves_of }
+import ./curves { Measure, curves_of }
+import ./luck { chances_of_winning }
 import ./samples { tries }
 
 test "replays never fall, end at the best try, and average out to the curve" {
@@ -22,4 +23,41 @@ test "a second short of two tries, nearly every replay has made both" {
   curve = curves_of(tries(:heron, [70, 90]), :time)[0]
   found = List.filled_by(1000, deal => replayed_score(curve, deal, 119))
   expect found.count(score => score == 900_000) > 980
+}
+
+type Percent = Int where 70 <= it <= 90
+type TrySeconds = Int where 20 <= it <= 39
+type Tenths = Int where 0 <= it <= 10
+
+const deals = 4000
+
+// Both limits are over 4 standard errors of that many deals.
+test "at any budget, replays average out to each curve, and are won as often as is said" (
+  a: List<Percent>,
+  b: List<Percent>,
+  seconds: (TrySeconds, TrySeconds),
+  measure: Measure,
+  along: Tenths,
+) {
+  set_time_limit(120s)
+  nimbus = (a.first_items(2).list() + [70, 90]).map(it => Int(it))
+  heron = (b.first_items(2).list() + [75, 85]).map(it => Int(it))
+  configs =
+    tries(:nimbus, nimbus, seconds: u32(seconds.0)) + tries(:heron, heron, seconds: u32(seconds.1))
+  curves = curves_of(configs, measure)
+  first = max(curves[0].first_budget(), curves[1].first_budget())
+  budget = first + (min(curves[0].spent, curves[1].spent) - first) * along / 10
+
+  scores = curves.map(curve => {
+    List.filled_by(
+      deals,
+      deal => Int(replayed_score(curve, deal, budget) else panic("it's shared")),
+    )
+  })
+
+  for own, chance in chances_of_winning(curves, budget) {
+    expect (scores[own].sum() / deals - (curves[own].at(budget) else 0)).abs() < 7000
+    wins = List.filled_by(deals, deal => scores[own][deal] > scores[1 - own][deal]).count(it => it)
+    expect (F64(wins) / F64(deals)).is_near(chance, 0.035)
+  }
 }

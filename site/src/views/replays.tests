@@ -28,3 +28,27 @@ test "each replay is another, and hiding it leaves the curves" {
   tab.click("Hide the replay")
   expect tab.count(css(".replay")) == 0 and tab.count(css(".curve")) == 3
 }
+
+// The height of a line of steps at a place across it.
+fn height_at(steps: [F64], place: F64) -> F64? {
+  steps.chunks(2).list().last_where(corner => corner[0] <= place).map(corner => corner[1])
+}
+
+test "in GPU time too, a replay is drawn through the scores that it's said to have" {
+  set_time_limit(120s)
+  tab = open_tab("/?lab=welds&draw=4&by=time")
+  ticks = numbers_in(tab.texts(css(".race .y-ticks span")).join(" "))
+  (bottom, top) = (ticks[0], ticks[ticks.size - 1])
+  cursor = numbers_in(tab.attribute(css(".cursor"), "style") else "")[0]
+  for _ in 0..20 {
+    tab.click("Replay")
+    for method in Method.all {
+      said = numbers_in(tab.texts(css(".replay-bar p"))[0].cut_text(method.label).1 else "")[0]
+      steps = numbers_in(tab.attribute(css(".replay.{method.name}"), "d") else "")
+      curve = numbers_in(tab.attribute(css(".curve.{method.name}"), "d") else "")
+      expect steps[0] == curve[0] and steps.last_items(2) == curve.last_items(2)
+      drawn = top - (height_at(steps, cursor) else 0.0) / 100.0 * (top - bottom)
+      expect drawn.is_near(max(said, bottom), 0.01)
+    }
+  }
+}
