@@ -63,7 +63,7 @@ a lab's first draw.
 - Every task has two equal classes, so a try in which no run finished is worth a coin toss, or 50%.
   If only some seeds failed, they add to the cost and are left out of the mean.
 - A budget of time buys tries at the method's mean cost, and what's left over buys a chance of one
-  more. A replay gets only the whole tries.
+  more. A replay takes that chance too.
 - A gap under 0.2 points is too close to call, and no winner is named if a method has fewer than 5
   tries. A method with no tries inside the brush drops out of the comparison.
 - Those two limits are for the verdict and the tag. The strip under the curves names whoever is

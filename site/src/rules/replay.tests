@@ -15,7 +15,7 @@ test "a replay has a score only where its curve does" {
   curve = curves_of(tries(:heron, [70, 90]), :time)[0]
   found = [59, 60, 119, 120, 121].map(budget => replayed_score(curve, 1, budget))
   first = replay(curve, 1)[0]
-  expect found == [none, first, first, 900_000, none]
+  expect found == [none, first, 900_000, 900_000, none]
 }
 
 test "a second short of two tries, nearly every replay has made both" {
@@ -59,5 +59,20 @@ test "at any budget, replays average out to each curve, and are won as often as 
     expect (scores[own].sum() / deals - (curves[own].at(budget) else 0)).abs() < 7000
     wins = List.filled_by(deals, deal => scores[own][deal] > scores[1 - own][deal]).count(it => it)
     expect (F64(wins) / F64(deals)).is_near(chance, 0.035)
+  }
+}
+
+test "a replay's steps are where its score changes, to the second" (
+  scores: List<Percent>,
+  seconds: (TrySeconds, TrySeconds),
+  measure: Measure,
+  deal: u8,
+) {
+  configs = tries(:heron, scores.first_items(6).map(it => Int(it)), seconds: u32(seconds.0))
+    + tries(:heron, [80], seconds: u32(seconds.1))
+  curve = curves_of(configs, measure)[0]
+  steps = replay_steps(curve, deal)
+  for budget in 0..=curve.spent {
+    expect replayed_score(curve, deal, budget) == steps.last_where(it => it.0 <= budget)?.1
   }
 }

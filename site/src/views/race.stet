@@ -2,7 +2,7 @@
 import ../rules/curves { Curve, Measure }
 import ../rules/lead { handovers }
 import ../rules/luck { middle_half }
-import ../rules/replay { replay }
+import ../rules/replay { replay_steps }
 import ../study
 import ./lead_strip { LeadStrip, UnmatchedZones }
 import ./plot { Plot }
@@ -123,7 +123,7 @@ view Curves() {
     aria-hidden="true"
   >
     for curve in study.curves key curve.method {
-      <path class="replay {curve.method.name}" d={replay_steps(curve, deal)}/>
+      <path class="replay {curve.method.name}" d={replay_line(curve, deal)}/>
     }
   </svg>
 }
@@ -148,14 +148,12 @@ fn band(curve: Curve) -> Text {
 }
 
 // A replay can begin far below its curve, and then runs along the chart's floor.
-fn replay_steps(curve: Curve, deal: Int) -> Text {
-  var points = List<(F64, F64)>()
-  for i, score in replay(curve, deal) {
-    budget = ((i + 1) * curve.spent).ceil_div(curve.tries())
-    points.push((@x_scale.place(budget), max(0.0, @y_scale.place(score))))
-  }
-
-  steps_through(points)
+fn replay_line(curve: Curve, deal: Int) -> Text {
+  var steps = replay_steps(curve, deal)
+  steps.push((curve.spent, steps[steps.size - 1].1))
+  steps_through(steps.map(((budget, score)) => {
+    (@x_scale.place(budget), max(0.0, @y_scale.place(score)))
+  }))
 }
 
 // A dot where each curve ends, and a ring wherever the lead changes hands.
