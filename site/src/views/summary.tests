@@ -44,3 +44,11 @@ test "leaving methods out changes the equal budget, until there's nothing to com
   expect tab.texts(css(".verdict h2")) == ["Nothing was tried here."]
   expect tab.count(css(".tag")) == 0
 }
+
+test "a method that ties for the top score isn't passed over" {
+  tab = open_tab("/?lab=birdsong&draw=3")
+  expect tab.texts(css(".method .best strong")) == ["91.56%", "91.56%", "89.95%"]
+  expect tab.texts(css(".heron .tag")) == ["Top score", "Fair winner"]
+  expect tab.texts(css(".verdict h2"))
+    == ["Nimbus ties for the top score, but Heron beats it at equal tries."]
+}
