@@ -143,6 +143,11 @@ fn check_comparison(
   if gap > 0.0 { "and still wins at {what}" } else { "but {rival.method.label} beats it at {what}" }
 }
 
+// Every try that no other beats.
+fn unbeaten(kept: [Try]) -> List<Try> {
+  kept.filter(it => it.score() > best_of(kept).score() - 1e-9)
+}
+
 fn check_verdict(tab: BrowserTab, scene: Scene, kept: [Try], searches: [Search]) -> Text {
   if kept.all(it => it.validations.is_empty()) {
     expect tab.count(css(".tag")) == 0
@@ -150,16 +155,19 @@ fn check_verdict(tab: BrowserTab, scene: Scene, kept: [Try], searches: [Search])
   }
 
   top = best_of(kept).recipe.method
-  expect tagged(tab, "Top score") == [top]
+  on_top = Method.all.filter(method => of(method, unbeaten(kept)).size > 0)
+  expect tagged(tab, "Top score") == on_top
+  opening =
+    "{top.label} {if on_top.size > 1 { "ties for the top score" } else { "tops the table" }}"
   equal = searches.map(it => it.given).min() else panic("something was tried")
   if searches.size > 1 and searches.all(it => it.can_buy_a_try(equal)) {
     check_race(tab, searches, equal)
-    return "{top.label} tops the table, {check_comparison(tab, scene, searches, top, equal)}."
+    return "{opening}, {check_comparison(tab, scene, searches, top, equal)}."
   }
 
   expect tagged(tab, "Fair winner").is_empty() and tab.count(css(".lead-strip .ahead")) == 0
   if searches.size == 1 { return "{top.label} has no rival here." }
-  "{top.label} tops the table, but no budget was given to all."
+  "{opening}, but no budget was given to all."
 }
 
 // Each curve runs from what one try costs to all that its method was given, and ends at its best.
@@ -194,6 +202,9 @@ fn check_tries(tab: BrowserTab, scene: Scene, all: [Try], kept: [Try]) {
     expect tab.texts(css(".inspector b"))
       == ["{best.recipe.method.label} #{(all.find(best) else -1) + 1}"]
     expect shows(tab.texts(css(".ledger tbody td"))[2], [best.score()])
+    is_alone = unbeaten(kept).size == 1
+    expect tab.texts(css(".inspector p"))[0].ends_with(", the best here") == is_alone
+    expect tab.texts(css(".starred"))[0].starts_with("The best try,") == is_alone
   }
 
   for method in Method.all {
@@ -243,6 +254,11 @@ test "each reason to name no winner agrees with the raw log" {
 
   // Baseline is too close to Heron for either to get the tag.
   expect with_rates(:birdsong, 2, :tries, 10, 14).ends_with("Heron beats it at equal tries.")
+}
+
+test "a tie for the top score agrees with the raw log" {
+  set_time_limit(120s)
+  _ = checked(Scene { lab: :birdsong, draw: 3, measure: each(Measure.all) })
 }
 
 test "leads that last a few seconds agree with the raw log" {
