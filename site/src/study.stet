@@ -4,7 +4,7 @@ import ./labs/invent { Draw, invent }
 import ./labs/labs { Lab }
 import ./link { read_brush }
 import ./rules/brush { Brush, Span }
-import ./rules/configs { Config, group, winner }
+import ./rules/configs { Config, group, top_scorers, winner }
 import ./rules/contest { Contest }
 import ./rules/curves { Measure }
 import ./rules/lead
@@ -34,6 +34,7 @@ pub live budgets = lead.budgets(@curves, @measure)
 pub live stretches = lead.stretches(@curves)
 
 pub live best: Config? = winner(@selected).map(at => @selected[at])
+pub live top_tries = top_scorers(@selected)
 
 // The try that's picked out in every chart.
 pub live inspected: Config? = selected_try(@hovered) else selected_try(@pinned) else @best

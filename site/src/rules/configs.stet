@@ -141,6 +141,20 @@ pub fn winner(configs: [Config]) -> Int? {
   if ranks[best] < 0 { none } else { best }
 }
 
+// The winner, and any tries that it only beat by being earlier.
+pub fn top_scorers(configs: [Config]) -> List<Config> {
+  claim every config in result { configs.has(config) }
+  claim every config in configs { result.has(config) == is_unbeaten(config, configs) }
+
+  top = configs[winner(configs) else return []].validation()
+  configs.filter(config => config.validation() == top)
+}
+
+spec fn is_unbeaten(config: Config, configs: [Config]) -> Bool {
+  config.validation() is some(score)
+    and every other in configs { (other.validation() else 0) <= score }
+}
+
 pub spec fn without_test_score(run: Run) -> Score? {
   match run.outcome {
     :finished(scores) => scores.validation

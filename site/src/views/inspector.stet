@@ -11,7 +11,9 @@ pub view Inspector() {
         <b>"{config.recipe.method.label} #{config.number}"</b>
         <strong>" {score_text(config)}"</strong>
         <span>" in {time_text(config.cost())}"</span>
-        if study.best?.number == config.number { <span>", the best here"</span> }
+        if study.top_tries.has(config) {
+          <span>if study.top_tries.size == 1 { ", the best here" } else { ", tied for best" }</span>
+        }
       </p>
       <ul aria-label="Its runs">
         for run in config.runs key run.seed { <li>"Seed {run.seed}: {outcome_text(run)}"</li> }

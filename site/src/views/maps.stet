@@ -43,7 +43,8 @@ pub view CoverageMaps() {
     if study.best is some(best) {
       <p class="starred">
         <Icon name={icons.star}/>
-        "The best try, {best.recipe.method.label} #{best.number}, is in a region where {tries_near_best()}."
+        if study.top_tries.size == 1 { "The best try" } else { "One of the best tries" }
+        ", {best.recipe.method.label} #{best.number}, is in a region where {tries_near_best()}."
       </p>
     }
     if @shown_methods.is_empty() { <p class="empty">"Every method is left out."</p> }

@@ -13,7 +13,7 @@ pub view Summary() {
       "{study.runs.size} invented runs of classifiers that {study.lab.task}"
       if study.brush.narrows_any() { <span class="badge">"Brushed settings only"</span> }
     </p>
-    <h2 aria-live="polite">{headline(study.verdict, study.measure)}</h2>
+    <h2 aria-live="polite">{headline(study.verdict, study.top_tries, study.measure)}</h2>
     <p class="details">
       <span class="explanation">{explanation(study.verdict, study.curves, study.measure)}</span>
       " "
@@ -35,7 +35,9 @@ view MethodCard(method: Method) {
         <input type="checkbox" checked={@is_shown} on.change={study.show_method(method, checked)}/>
         {method.label}
       </label>
-      if study.best?.recipe.method == method { <span class="tag">"Top score"</span> }
+      if study.top_tries.any(config => config.recipe.method == method) {
+        <span class="tag">"Top score"</span>
+      }
       if fair_winner(study.contest) == method {
         <span class="tag fair">"Fair winner"</span>
       }

@@ -1,18 +1,25 @@
 // Puts a verdict into words.
+import ../rules/configs { Config }
 import ../rules/curves { Curve, Measure }
 import ../rules/lead { Stretch, handovers }
 import ../rules/runs { Method }
 import ../rules/verdict { Comparison, Verdict, close_margin, enough_tries }
 import ./units { budget_text, equal_what, listed, percent, points, time_text, tries_text }
 
-pub fn headline(verdict: Verdict, measure: Measure) -> Text {
+// `top_tries` are all those that have the top score.
+pub fn headline(verdict: Verdict, top_tries: [Config], measure: Measure) -> Text {
   match verdict {
     :nothing_tried => "Nothing was tried here."
     :nothing_finished => "Every try here failed."
     :unopposed(method) => "{method.label} has no rival here."
-    :no_equal_budget(method) => "{method.label} tops the table, but no budget was given to all."
-    :compared(it) => "{it.leader.method.label} tops the table, {ending(it, measure)}."
+    :no_equal_budget(method) => "{opening(method, top_tries)}, but no budget was given to all."
+    :compared(it) => "{opening(it.leader.method, top_tries)}, {ending(it, measure)}."
   }
+}
+
+fn opening(leader: Method, top_tries: [Config]) -> Text {
+  is_alone = top_tries.all(config => config.recipe.method == leader)
+  "{leader.label} {if is_alone { "tops the table" } else { "ties for the top score" }}"
 }
 
 fn ending(comparison: Comparison, measure: Measure) -> Text {

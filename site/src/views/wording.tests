@@ -1,4 +1,4 @@
-import ../rules/configs { Config }
+import ../rules/configs { Config, top_scorers }
 import ../rules/contest { Contest }
 import ../rules/curves { curves_of }
 import ../rules/lead { stretches }
@@ -8,7 +8,7 @@ import ../rules/verdict { judge }
 fn words(configs: [Config], measure: Measure = :tries) -> Text {
   contest = Contest(configs, measure)
   verdict = judge(contest)
-  "{headline(verdict, measure)} {explanation(verdict, contest.curves, measure)}"
+  "{headline(verdict, top_scorers(configs), measure)} {explanation(verdict, contest.curves, measure)}"
 }
 
 // With n tries, this can expect 80% and 1.2 points for each try.
@@ -33,6 +33,12 @@ test "the methods with too few tries are named" {
   configs = tries(:nimbus, one_lucky_try) + tries(:heron, [85]) + tries(:baseline, [70, 71])
   expect words(configs)
     .ends_with("But Heron and Baseline had fewer than 5 tries here, so that's mostly luck.")
+}
+
+test "a tie for the top score is told only if it's between methods" {
+  heron = tries(:heron, [85, 92])
+  expect words(heron + tries(:nimbus, [92])).starts_with("Heron ties for the top score, but")
+  expect words(heron + tries(:nimbus, [93, 93])).starts_with("Nimbus tops the table, but")
 }
 
 type Percent = Int where 0 <= it <= 100
