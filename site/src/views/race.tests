@@ -1,4 +1,4 @@
-import test_tabs { BrowserTab, css, open_tab }
+import test_tabs { BrowserTab, css, open_blank_tab, open_tab }
 import ../by_hand { expected, numbers_in, of, shows, tries_in }
 import ../rules/runs { Method }
 
@@ -117,4 +117,15 @@ test "a lead that lasts four seconds of GPU time is told, and has its rings" {
   story = tab.texts(css(".lead-story"))[0]
   expect story.starts_with("Heron leads at first. Baseline takes over at 7.5 min. Heron takes over")
   expect tab.count(css(".handover.baseline")) == 1 and tab.count(css(".handover.heron")) == 1
+}
+
+test "scrolling past the curves with a finger leaves the cursor at the equal budget" {
+  tab = open_blank_tab()
+  tab.add_touch_screen()
+  tab.resize(390, 800)
+  tab.visit("/")
+  tab.finger_down("Budget", 40.0, 200.0)
+  tab.finger_move("Budget", 42.0, 20.0)
+  tab.finger_up()
+  expect budget(tab) == "30 tries"
 }
