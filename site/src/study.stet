@@ -72,7 +72,7 @@ pub fn count_in(chosen: Measure) {
   if chosen != @measure { (@measure, @chosen_budget) = (chosen, none) }
 }
 
-pub fn choose_budget(chosen: Int) { @chosen_budget = chosen }
+pub fn choose_budget(chosen: Int?) { @chosen_budget = chosen }
 
 pub fn step_budget(steps: Int) {
   position = @budget_position else return

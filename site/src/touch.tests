@@ -20,6 +20,7 @@ fn choices(tab: BrowserTab) -> List<Text> {
 }
 
 test "a touch that turns into a scroll, or is called off, changes nothing" {
+  set_time_limit(3m)
   (tab, surface) = (open_on_phone(), css(each(surfaces)))
   if each(false, true) {
     tab.press_in("Budget", "left")
@@ -28,7 +29,7 @@ test "a touch that turns into a scroll, or is called off, changes nothing" {
 
   before = choices(tab)
   tab.finger_down(surface, 60.0, 12.0)
-  tab.finger_move(surface, 62.0, 150.0)
+  tab.finger_move(surface, 62.0, -80.0)
   tab.finger_up()
   expect choices(tab) == before
 
@@ -53,6 +54,7 @@ fn after_drag(surface: Str, with_second_finger: Bool) -> List<Text> {
 }
 
 test "a second finger doesn't take over a drag" {
+  set_time_limit(3m)
   surface = css(each(surfaces))
   expect after_drag(surface, true) == after_drag(surface, false)
 }

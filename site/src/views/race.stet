@@ -67,8 +67,27 @@ fn step_budget(event: KeyEvent) {
   event.prevent_default()
 }
 
+// The pointer that's dragging the cursor, and the choice to go back to if that's called off.
+data CursorDrag { pointer: Int, before: Int? }
+
 view Chart(budget: Int) {
-  var is_dragging = false
+  var drag: CursorDrag? = none
+
+  fn begin_drag(event: PointerEvent) {
+    if @drag is not none or event.button != 0 { return }
+    @drag = CursorDrag { pointer: event.id, before: study.chosen_budget }
+  }
+
+  fn end_drag(event: PointerEvent) {
+    choose_budget_under(event)
+    @drag = none
+  }
+
+  // The browser does this when a finger turns out to be scrolling.
+  fn cancel_drag() {
+    held = @drag.take() else return
+    study.choose_budget(held.before)
+  }
 
   <Plot
     x_ticks={@x_scale.ticks(study.measure)}
@@ -83,13 +102,10 @@ view Chart(budget: Int) {
     aria-valuenow={budget}
     aria-valuetext={budget_text(budget, study.measure)}
     on.keydown={step_budget(event)}
-    on.pointerdown={@is_dragging = event.button == 0}
-    on.pointermove={if @is_dragging { choose_budget_under(event) }}
-    on.pointerup={
-      if @is_dragging { choose_budget_under(event) }
-      @is_dragging = false
-    }
-    on.pointercancel={@is_dragging = false}
+    on.pointerdown={begin_drag(event)}
+    on.pointermove={if @drag?.pointer == event.id { choose_budget_under(event) }}
+    on.pointerup={if @drag?.pointer == event.id { end_drag(event) }}
+    on.pointercancel={if @drag?.pointer == event.id { cancel_drag() }}
   >
     view footer() {
       <LeadStrip stretches={study.stretches} scale={@x_scale}/>
