@@ -31,7 +31,9 @@ pub view ParallelAxes() {
       <ScoreAxis/>
     </div>
     if study.brush.narrows_any() {
-      <p class="echo" aria-hidden="true">{headline(study.verdict, study.top_tries, study.measure)}</p>
+      <p class="echo" aria-hidden="true">
+        {headline(study.verdict, study.top_tries, study.measure)}
+      </p>
     }
   </section>
 }

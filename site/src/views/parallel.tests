@@ -120,3 +120,9 @@ test "dragging a thumb moves that end of the brush" {
   tab.pointer_up()
   expect brushes(tab) == ["32 to 1024"]
 }
+
+test "a drag across one batch size keeps just that size" {
+  tab = open_tab("/?brush=batch.0.3")
+  drag_along(tab, "batch", 0.51, 0.62)
+  expect brushes(tab) == ["128"]
+}
