@@ -1,6 +1,7 @@
 import test_tabs { BrowserTab, css, open_blank_tab, open_tab }
 import ../by_hand { best_of, expected, mean, numbers_in, of, shows, tries_in }
 import ../gestures { brushes, drag_along, point_along }
+import ../rules/brush { Span }
 
 with test_tabs
 
@@ -125,4 +126,20 @@ test "a drag across one batch size keeps just that size" {
   tab = open_tab("/?brush=batch.0.3")
   drag_along(tab, "batch", 0.51, 0.62)
   expect brushes(tab) == ["128"]
+}
+
+test "on any axis, a drag keeps the levels that it covers, and a click that wobbles is a click" {
+  set_time_limit(3m)
+  (tab, setting) = (open_tab("/"), each(Setting.all))
+  (axis, level) = (setting.name, 1.0 / F64(setting.levels))
+  pixel = 1.0 / tab.bounding_box(css(".axis.{axis} .track")).width
+  for (from, to) in [(3.1, 3.9), (5.9, 5.1), (3.5, 4.5), (6.5, 2.5)] {
+    drag_along(tab, axis, from * level, to * level)
+    covered = Span.between(from.floor().to_int_clamped(0, 7), to.floor().to_int_clamped(0, 7))
+    expect brushes(tab) == [covered.text(setting)]
+
+    // This click beside the brush crosses from one level to the next.
+    drag_along(tab, axis, level - pixel, level + pixel)
+    expect brushes(tab).is_empty()
+  }
 }
