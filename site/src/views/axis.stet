@@ -15,12 +15,13 @@ var drag: Drag? = none
 fn begin_drag(setting: Setting, event: PointerEvent) {
   if @drag is not none or event.button != 0 { return }
   first_level = level_at(event.x / event.width, setting)
-  @drag = Drag { setting, pointer: event.id, first_level, before: study.brush.span(setting) }
+  before = study.brush.span(setting)
+  @drag = Drag { setting, pointer: event.id, first_x: event.x, first_level, before }
 }
 
 fn continue_drag(event: PointerEvent) {
   if edit @drag is some(held) and held.pointer == event.id {
-    span = held.move_to(level_at(event.x / event.width, held.setting))
+    span = held.move_to(event.x, event.width)
     study.brush_axis(held.setting, span)
   }
 }
@@ -28,7 +29,7 @@ fn continue_drag(event: PointerEvent) {
 fn end_drag(event: PointerEvent) {
   if @drag?.pointer != event.id { return }
   var held = @drag.take() else return
-  study.brush_axis(held.setting, held.drop_at(level_at(event.x / event.width, held.setting)))
+  study.brush_axis(held.setting, held.drop_at(event.x, event.width))
 }
 
 // Puts the brush back as it was, as when a finger turns out to be scrolling.

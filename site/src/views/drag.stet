@@ -3,10 +3,14 @@
 import ../rules/brush { Span }
 import ../rules/settings { Setting }
 
+// A press that strays fewer pixels than this is a click.
+const least_drag = 8.0
+
 pub data Drag {
   setting: Setting,
   // The pointer that began it. A second finger is ignored.
   pointer: Int,
+  first_x: F64,
   first_level: Int,
   // The axis's span before the drag, to go back to if it's called off.
   before: Span,
@@ -17,10 +21,11 @@ fn Drag.is_sliding(self) -> Bool {
   @before != Span.whole(@setting) and @before.has(@first_level)
 }
 
-// The span to show now that the pointer is at this level.
-pub fn Drag.move_to(edit self, level: Int) -> Span {
-  if level != @first_level { @has_moved = true }
+// The span to show now that the pointer is `x` pixels along an axis of this width.
+pub fn Drag.move_to(edit self, x: F64, width: F64) -> Span {
+  if (x - @first_x).abs() >= least_drag { @has_moved = true }
   if not @has_moved { return @before }
+  level = level_at(x / width, @setting)
   if @is_sliding() {
     @before.moved(level - @first_level, @setting)
   } else {
@@ -29,8 +34,8 @@ pub fn Drag.move_to(edit self, level: Int) -> Span {
 }
 
 // A click beside a brush clears it.
-pub fn Drag.drop_at(edit self, level: Int) -> Span {
-  span = @move_to(level)
+pub fn Drag.drop_at(edit self, x: F64, width: F64) -> Span {
+  span = @move_to(x, width)
   if @has_moved or @is_sliding() { span } else { Span.whole(@setting) }
 }
 
@@ -40,9 +45,10 @@ pub fn level_at(place: F64, setting: Setting) -> Int {
 }
 
 fn dragged(before: Span, levels: [Int]) -> Span {
-  var drag = Drag { setting: :batch, pointer: 1, first_level: levels[0], before }
-  for level in levels { _ = drag.move_to(level) }
-  drag.drop_at(levels[levels.size - 1])
+  xs = levels.map(level => F64(level) * 40.0 + 20.0)
+  var drag = Drag { setting: :batch, pointer: 1, first_x: xs[0], first_level: levels[0], before }
+  for x in xs { _ = drag.move_to(x, 320.0) }
+  drag.drop_at(xs[xs.size - 1], 320.0)
 }
 
 test "a drag draws a brush in either direction, down to one level" {

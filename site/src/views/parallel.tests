@@ -133,13 +133,13 @@ test "on any axis, a drag keeps the levels that it covers, and a click that wobb
   (tab, setting) = (open_tab("/"), each(Setting.all))
   (axis, level) = (setting.name, 1.0 / F64(setting.levels))
   pixel = 1.0 / tab.bounding_box(css(".axis.{axis} .track")).width
-  for (from, to) in [(3.1, 3.9), (5.9, 5.1), (3.5, 4.5), (6.5, 2.5)] {
+  for (from, to) in [(3.1, 3.9), (5.9, 5.1), (3.5, 4.5), (5.5, 2.5)] {
     drag_along(tab, axis, from * level, to * level)
     covered = Span.between(from.floor().to_int_clamped(0, 7), to.floor().to_int_clamped(0, 7))
     expect brushes(tab) == [covered.text(setting)]
 
     // This click beside the brush crosses from one level to the next.
-    drag_along(tab, axis, level - pixel, level + pixel)
+    drag_along(tab, axis, 1.0 - level - pixel, 1.0 - level + pixel)
     expect brushes(tab).is_empty()
   }
 }
