@@ -143,3 +143,13 @@ test "on any axis, a drag keeps the levels that it covers, and a click that wobb
     expect brushes(tab).is_empty()
   }
 }
+
+test "a thumb that's flung to the other end keeps the last level" {
+  tab = open_tab("/")
+  thumbs = css(".axis.batch .thumbs")
+  tab.point_at(thumbs, 6.0, 12.0)
+  tab.pointer_down()
+  tab.point_at(thumbs, tab.bounding_box(thumbs).width, 12.0)
+  tab.pointer_up()
+  expect brushes(tab) == ["1024"]
+}
