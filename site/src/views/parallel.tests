@@ -153,3 +153,14 @@ test "a thumb that's flung to the other end keeps the last level" {
   tab.pointer_up()
   expect brushes(tab) == ["1024"]
 }
+
+test "a thumb goes as near as it can to wherever it's sent, and the other stays" {
+  set_time_limit(120s)
+  (tab, is_low) = (open_tab("/?brush=batch.2.6"), each(true, false))
+  target = if is_low { each(0..=6) } else { each(2..=8) }
+  tab.type(if is_low { "Lowest batch size" } else { "Highest batch size" }, "{target}")
+  span = if is_low { Span.between(min(target, 5), 5) } else { Span.between(2, max(target - 1, 2)) }
+  expect brushes(tab) == [span.text(:batch)]
+  expect tab.value("Lowest batch size") == "{span.from}"
+  expect tab.value("Highest batch size") == "{span.to}"
+}
