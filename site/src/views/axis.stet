@@ -90,7 +90,7 @@ view Stretch(setting: Setting, span: Span, children: view(), ...div) {
 }
 
 // The brush's two ends, which also take the keyboard. The slider needs a var of its own, so that
-// follows the brush, and is put back if the thumbs meet with no level between them.
+// follows the brush, and a thumb that meets the other stops one level short of it.
 view Thumbs(setting: Setting, span: Span) {
   var ends = Range { low: span.from, high: span.to }
 
@@ -101,11 +101,13 @@ view Thumbs(setting: Setting, span: Span) {
   }
 
   fn move_brush() {
-    if @ends.low < @ends.high {
-      study.brush_axis(setting, Span { from: @ends.low, to: @ends.high })
-    } else {
-      @ends = Range { low: span.from, high: span.to }
+    if @ends.low == @ends.high {
+      has_low_moved = @ends.low != study.brush.span(setting).from
+      level = if has_low_moved { @ends.high - 1 } else { @ends.low }
+      @ends = Range { low: level, high: level + 1 }
     }
+
+    study.brush_axis(setting, Span { from: @ends.low, to: @ends.high })
   }
 
   <Slider
