@@ -52,3 +52,13 @@ test "in GPU time too, a replay is drawn through the scores that it's said to ha
     }
   }
 }
+
+// Heron's one try took 13 minutes, and one of Nimbus's takes an hour.
+const curves_apart = "/?lab=welds&by=time&brush=learning_rate.12.18-width.9.12-without.baseline"
+
+test "between one curve's end and the next one's start, a replay says why it has no score" {
+  tab = open_tab(curves_apart)
+  tab.click("Replay")
+  tab.press_in("Budget", "pageup")
+  expect tab.texts(css(".replay-bar p")) == ["This replay, at 15 min: no curve is at this budget"]
+}
