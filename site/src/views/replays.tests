@@ -62,3 +62,20 @@ test "between one curve's end and the next one's start, a replay says why it has
   tab.press_in("Budget", "pageup")
   expect tab.texts(css(".replay-bar p")) == ["This replay, at 15 min: no curve is at this budget"]
 }
+
+test "wherever the cursor is, a replay has a score for just the methods that the curves do" {
+  set_time_limit(120s)
+  tab = open_tab(each("/", curves_apart))
+  tab.click("Replay")
+  tab.press_in("Budget", "home")
+  for _ in 0..20 {
+    said = tab.texts(css(".replay-bar p"))[0]
+    for method in Method.all {
+      has_score = tab.texts(css(".readout .{method.name} strong")).any(it => it.contains("%"))
+      expect said.contains(method.label) == has_score
+    }
+
+    expect said.ends_with("%") or said.ends_with("no curve is at this budget")
+    tab.press_in("Budget", "pageup")
+  }
+}
