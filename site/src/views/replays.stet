@@ -34,6 +34,7 @@ pub view ReplayBar(budget: Int) {
 fn scores(deal: Int, budget: Int) -> Text {
   reached =
     study.curves.filter_map(curve => (curve.method, try replayed_score(curve, deal, budget)))
+  if reached.is_empty() { return "no curve is at this budget" }
   best_first = reached.sorted_by(((_, score)) => -Int(score))
   best_first.map(((method, score)) => "{method.label} {percent(score)}").join(", ")
 }
