@@ -52,3 +52,8 @@ test "a map's edges are labeled in the order of its regions" {
   expect tab.texts(css(".map.heron .up span")) == ["384+", "128+", "48+", "16+"]
   expect tab.texts(css(".map.heron .across span")) == ["1e-5+", "1e-4+", "1e-3+", "1e-2+"]
 }
+
+test "a screen reader is told a region's best score" {
+  expect open_tab("/").name_of(css(".map.heron .region:nth-of-type(7)"))
+    == "Heron, Learning rate 1e-3 to 6.8e-3, Hidden units 128 to 256: 2 tries, best 90.68%"
+}
