@@ -57,3 +57,13 @@ test "a screen reader is told a region's best score" {
   expect open_tab("/").name_of(css(".map.heron .region:nth-of-type(7)"))
     == "Heron, Learning rate 1e-3 to 6.8e-3, Hidden units 128 to 256: 2 tries, best 90.68%"
 }
+
+test "each region's label says all that it shows" {
+  set_time_limit(120s)
+  (tab, method) = (open_tab("/"), each(Method.all))
+  for i in 1..=16 {
+    region = ".map.{method.name} .region:nth-of-type({i})"
+    said = tab.name_of(css(region)).cut_text(": ").1 else ""
+    for shown in tab.texts(css("{region} > :is(b, small)")) { expect said.contains(shown) }
+  }
+}
