@@ -98,6 +98,12 @@ view Edge(setting: Setting, spans: List<Span>, ...div) {
   </div>
 }
 
+fn contents(cell: Cell) -> Text {
+  tries = tries_text(cell.tries)
+  if cell.best is some(score) { return "{tries}, best {percent(score)}" }
+  if cell.tries > 0 { "{tries}, failed" } else { tries }
+}
+
 // A region with this many tries or more gets the strongest shade.
 const crowded_tries = 24
 
@@ -118,7 +124,7 @@ view Region(method: Method, cell: Cell) {
     class.barely={cell.is_barely_explored()}
     class.outside={@is_outside}
     style.--shade="{6 + 36 * min(cell.tries, crowded_tries) / crowded_tries}%"
-    aria-label="{method.label}, {@place}: {tries_text(cell.tries)}"
+    aria-label="{method.label}, {@place}: {contents(cell)}"
     aria-pressed={@is_brushed}
     on.click={toggle_brush()}
   >
