@@ -13,6 +13,27 @@ this one has been tried only in Chromium.
     stet prove          # proves the claims
     stet release        # writes the site to site/dist
 
+## Questions for the owner
+
+The brief doesn't settle these, and each can mislead a reader. Add an address to the page's own to
+see its case.
+
+1. **Should GPU time charge each try what it really cost?** It charges the method's mean, which
+   flatters a method whose good tries are dear. At `?lab=blight&by=time&brush=learning_rate.6.12`
+   Nimbus wins, 92.28% to 91.62%. At real costs it would expect about 91.1%, and lose. That would
+   take sampling, so the curves would no longer be exact.
+2. **Should a verdict in GPU time need the budget to buy 5 tries?** It only needs each method to have
+   made 5. At `?lab=welds&draw=4&by=time` a winner is named on fewer than 2 of Nimbus's. The stricter
+   rule would take away the welds lab's verdict.
+3. **Should the fair winner also have to win the most replays?** It's chosen on the mean alone. At
+   `?lab=welds&brush=batch.0.4` Heron has the tag, and Nimbus wins 53% of replays.
+4. **Should there be a fair winner where a method was never tried?** One try withholds the tag, but
+   none doesn't, as at `?lab=welds&draw=2&by=time&brush=batch.0.1`.
+5. **Should the strip name a leader who's under 0.2 points ahead?** At `?lab=pulsars&by=time` it says
+   that Nimbus takes over, while the headline says that it's too close to call.
+6. **Should each lab remember its brushes and its draw?** Opening another lab clears them, and Back
+   doesn't bring them back.
+
 ## Using it
 
 - **Drag along an axis** to keep only those settings, and the verdict, the charts and the table
@@ -31,22 +52,24 @@ this one has been tried only in Chromium.
 |-|-|
 | Runs that differ only by seed are one configuration. | Each run is in one configuration, which holds all the runs of that method and settings, and no others. Its score is the mean over the seeds that finished. Tries are numbered in the order of their first runs. |
 | Failed runs count toward tries and cost. | Grouping loses no second of any run. A curve has a point for each of its method's configurations, and is charged for all of them. A try that failed is worth 50%, and no try is worth less. A card's tries, failures and cost are those of all its method's brushed tries. |
-| Winners are chosen on validation scores alone. | The winner has the highest validation score, with a tie going to the earlier try, and so does each card's best try. Two logs that differ only in their test scores give the same winner, curves, verdict and fair winner, under any brush. |
+| Winners are chosen on validation scores alone. | The winner has the highest validation score, with a tie going to the earlier try, and so does each card's best try. The tries that are marked as having the top score are just those that none beats. Two logs that differ only in their test scores give the same winner, curves, verdict and fair winner, under any brush. |
 | No curve extends past the configurations tried. | A curve has a value from its first try to its last, and nowhere else. It's straight between whole tries, never falls, and ends at the best try's worth. A replay has a score only where its curve does, and only one that a try was worth. |
 | A brush chooses by settings and method alone. | It keeps just the tries that are inside every span and of a method that's shown, whole and in order. An untouched brush keeps them all. |
-| A verdict needs an equal budget. | Every method with a brushed try takes part, at the largest budget that all of them had. The table's leader is compared with the best of the others. It's upheld or overturned just when the gap is at least 0.2 points and every method had 5 tries. No comparison is withheld except for the reason that's given. |
-| The headline and the "Fair winner" tag agree. | The tag goes to a method just when it's 0.2 points clear of each other one and every method had 5 tries. That's the leader if it's upheld, the rival or nobody if it's overturned, and otherwise nobody. |
+| A verdict needs an equal budget. | Every method with a brushed try takes part, at the largest budget that all of them had. The table's leader is compared with the best of the others. It's upheld or overturned just when the gap is at least 0.2 points and every method had made 5 tries, however few the budget buys. No comparison is withheld except for the reason that's given. |
+| The headline and the "Fair winner" tag agree. | The tag goes to a method just when it's 0.2 points clear of each other one and every method had made 5 tries. That's the leader if it's upheld, the rival or nobody if it's overturned, and otherwise nobody. |
 | The page shows where the lead changes hands. | The lead is right at every try, and at every second of GPU time. A method leads just where it has a rival, every curve reaches the budget, and its own is the highest. Each change of leader is reported at its first budget, and nothing else is. The budget that a leader needs to match its rival is the least that does. |
 | The page shows what was barely explored. | Each region of a map counts its method's tries there, failed or not. A region, or a quarter of an axis, is marked just when it had fewer than 3. |
 
 **Where the proofs stop.** They're about the functions in site/src/rules, for calls that return, so
 they don't rule out a panic. They take a curve's points as they're worked out. That each point is the
-right mean is only tested, against every subset of up to 8 tries and against a formula for more.
+right mean is only tested, against every subset of up to 8 tries and against a formula for more. So
+it's the tests, and not the proofs, that would catch a curve that gave a method its best score from
+the first try.
 
-**Also only tested** are the bands, the chances of winning, that replays average out to their curve,
-the best score in a map's region, the steps in the cost-and-score plot, the links and the invented
-runs. So is the page itself: that study.stet hands the rules the brushed tries, how their answers
-are worded, and all that's drawn.
+**Also only tested** are the bands, the chances of winning, that replays bear out those chances and
+average out to their curve, the best score in a map's region, the steps in the cost-and-score plot,
+the links and the invented runs. So is the page itself: that study.stet hands the rules the brushed
+tries, how their answers are worded and rounded, and all that's drawn.
 
 The page tests read figures and drawings back, and compare them with answers that
 site/src/by_hand.tests works out from the raw log. site/src/scenes.tests does that for generated
@@ -70,6 +93,10 @@ a lab's first draw.
   ahead, by however little, so it can name a leader where the verdict is too close to call.
 - In GPU time the lead is found to the second, but the curves are drawn through budgets 2% apart,
   and the cursor stops only at those. So a ring can mark a lead too short to put the cursor on.
+- If methods tie for the top score, each has the tag and the headline says so. The verdict judges the
+  one whose try came first, and a log lists Nimbus's, then Heron's, then Baseline's.
+- A press on an axis is a click until it has gone 8 pixels. A touch that turns into a scroll changes
+  nothing.
 - A quarter of an axis, or a region of a map, is barely explored if it had fewer than 3 tries.
   That's counted over all tries, whatever is brushed.
 - The score axis can't be brushed, and the test column can't be sorted, since either would be a way
