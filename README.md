@@ -24,11 +24,12 @@ see its case.
    take sampling, so the curves would no longer be exact.
 2. **Should a verdict in GPU time need the budget to buy 5 tries?** It only needs each method to have
    made 5. At `?lab=welds&draw=4&by=time` a winner is named on fewer than 2 of Nimbus's. The stricter
-   rule would take away the welds lab's verdict.
+   rule would withhold that verdict, and the one on the welds lab's first draw.
 3. **Should the fair winner also have to win the most replays?** It's chosen on the mean alone. At
    `?lab=welds&brush=batch.0.4` Heron has the tag, and Nimbus wins 53% of replays.
-4. **Should there be a fair winner where a method was never tried?** One try withholds the tag, but
-   none doesn't, as at `?lab=welds&draw=2&by=time&brush=batch.0.1`.
+4. **Should there be a fair winner where a method was never tried?** A method with one try stops
+   anyone from getting the tag, but one with no tries just drops out, as at
+   `?lab=welds&draw=2&by=time&brush=batch.0.1`.
 5. **Should the strip name a leader who's under 0.2 points ahead?** At `?lab=pulsars&by=time` it says
    that Nimbus takes over, while the headline says that it's too close to call.
 6. **Should each lab remember its brushes and its draw?** Opening another lab clears them, and Back

@@ -12,7 +12,9 @@ pub view Inspector() {
         <strong>" {score_text(config)}"</strong>
         <span>" in {time_text(config.cost())}"</span>
         if study.top_tries.has(config) {
-          <span>if study.top_tries.size == 1 { ", the best here" } else { ", tied for best" }</span>
+          <span>
+            if study.top_tries.size == 1 { ", the best here" } else { ", tied for best" }
+          </span>
         }
       </p>
       <ul aria-label="Its runs">
