@@ -13,27 +13,28 @@ this one has been tried only in Chromium.
     stet prove          # proves the claims
     stet release        # writes the site to site/dist
 
-## Questions for the owner
+## How a winner is named
 
-The brief doesn't settle these, and each can mislead a reader. Add an address to the page's own to
-see its case.
+Add an address to the page's own to see its case.
 
-1. **Should GPU time charge each try what it really cost?** It charges the method's mean, which
-   flatters a method whose good tries are dear. At `?lab=blight&by=time&brush=learning_rate.6.12`
-   Nimbus wins, 92.28% to 91.62%. At real costs it would expect about 91.1%, and lose. That would
-   take sampling, so the curves would no longer be exact.
-2. **Should a verdict in GPU time need the budget to buy 5 tries?** It only needs each method to have
-   made 5. At `?lab=welds&draw=4&by=time` a winner is named on fewer than 2 of Nimbus's. The stricter
-   rule would withhold that verdict, and the one on the welds lab's first draw.
-3. **Should the fair winner also have to win the most replays?** It's chosen on the mean alone. At
-   `?lab=welds&brush=batch.0.4` Heron has the tag, and Nimbus wins 53% of replays.
-4. **Should there be a fair winner where a method was never tried?** A method with one try stops
-   anyone from getting the tag, but one with no tries just drops out, as at
-   `?lab=welds&draw=2&by=time&brush=batch.0.1`.
-5. **Should the strip name a leader who's under 0.2 points ahead?** At `?lab=pulsars&by=time` it says
-   that Nimbus takes over, while the headline says that it's too close to call.
-6. **Should each lab remember its brushes and its draw?** Opening another lab clears them, and Back
-   doesn't bring them back.
+- **GPU time buys tries at a method's mean cost,** so that the curves stay exact. But a method isn't
+  named the winner, by the headline or the tag, if any of its brushed tries, failed or not, cost more
+  than the equal budget. Nobody wins in its place: the budget is too small to judge, and the
+  explanation gives that method's dearest try (`?lab=blight&by=time&brush=learning_rate.6.12`).
+  Costing exactly the budget is fine, and a loser's dear try withholds nothing. "Too few tries" and
+  "too close to call" come first.
+- **Real costs can still disagree.** The mean flatters a method whose good tries are dear, even if
+  each of them fits the budget. Charging every try what it really cost could name another winner.
+- **A winner needs every method to have made 5 tries,** however few the budget buys. In GPU time the
+  explanation says how many it buys each of the two that it compares, to a tenth
+  (`?lab=welds&by=time`).
+- **The winner is chosen on the mean.** If another method wins a larger share of replays at the equal
+  budget, as the readout rounds them, the explanation names it and its share
+  (`?lab=welds&brush=batch.0.4`).
+- **A ticked method with no brushed try drops out.** Where the others are compared, the explanation
+  says that it wasn't tried here (`?lab=birdsong&brush=learning_rate.0.4`).
+- **The strip under the curves names whoever is ahead, by however little.** Only the verdict names a
+  winner, and the page says so beside the strip (`?lab=pulsars&by=time`).
 
 ## Using it
 
@@ -45,6 +46,9 @@ see its case.
 - **Point at a dot** to see a try's seeds and its thread through the axes, and click to pin it.
 - **Hatching** on the axes and the maps marks settings that a method barely explored. Press a region
   to brush it, and untick a method to leave it out.
+- **Another lab starts clean.** Back returns to the lab, draw, measure, brushes and ticks that you
+  left, and Forward undoes that. Nothing but opening a lab adds a step for Back.
+- Another lab or draw starts the table on page 1, with its sorting kept.
 - The address keeps the lab and the brushes, and the raw log downloads as CSV.
 
 ## The rules, and what's proved
@@ -88,10 +92,9 @@ a lab's first draw.
   If only some seeds failed, they add to the cost and are left out of the mean.
 - A budget of time buys tries at the method's mean cost, and what's left over buys a chance of one
   more. A replay takes that chance too.
-- A gap under 0.2 points is too close to call, and no winner is named if a method has fewer than 5
-  tries. A method with no tries inside the brush drops out of the comparison.
-- Those two limits are for the verdict and the tag. The strip under the curves names whoever is
-  ahead, by however little, so it can name a leader where the verdict is too close to call.
+- A gap under 0.2 points is too close to call. Where the rounded figures are 0.20 apart, the
+  explanation says that the gap is just under that before rounding.
+- Every axis of time or tries has at least one labeled tick.
 - In GPU time the lead is found to the second, but the curves are drawn through budgets 2% apart,
   and the cursor stops only at those. So a ring can mark a lead too short to put the cursor on.
 - If methods tie for the top score, each has the tag and the headline says so. The verdict judges the
