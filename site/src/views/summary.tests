@@ -52,3 +52,22 @@ test "a method that ties for the top score isn't passed over" {
   expect tab.texts(css(".verdict h2"))
     == ["Nimbus ties for the top score, but Heron beats it at equal tries."]
 }
+
+test "a leader doesn't win on a budget that one of its own tries exceeds" {
+  tab = open_tab("/?lab=blight&by=time&brush=learning_rate.6.12")
+  expect tab.texts(css(".nimbus .tag")) == ["Top score"] and tab.count(css(".tag")) == 1
+  expect tab.texts(css(".verdict h2"))
+    == ["Nimbus tops the table, but the budget is too small to judge."]
+  said = tab.texts(css(".explanation"))[0]
+  expect said.contains("Give each 23 min, and expect 92.28% from Nimbus and 91.62% from")
+  expect said.contains("Nimbus's try #193 alone took 30 min (1,812 s against a budget of 1,408 s).")
+}
+
+test "nor does its rival, and nobody wins in its place" {
+  tab = open_tab("/?lab=birdsong&by=time&brush=dropout.3.5")
+  expect tab.count(css(".tag.fair")) == 0
+  expect tab.texts(css(".verdict h2"))
+    == ["Nimbus tops the table, but the budget is too small to judge."]
+  said = tab.texts(css(".explanation"))[0]
+  expect said.contains("Baseline's try #341 alone took 16 min (950 s against a budget of 649 s).")
+}
