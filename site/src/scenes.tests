@@ -31,13 +31,16 @@ fn Scene.keeps(self, one: Try) -> Bool {
 }
 
 // `bests` has the score to expect from 1 try, from 2, and so on.
-data Search { method: Method, given: Int, bests: List<F64> }
+// `least_to_win` is the least budget that pays for whichever of its tries comes first.
+data Search { method: Method, given: Int, least_to_win: Int, bests: List<F64> }
 
 fn searches_of(kept: [Try], measure: Measure) -> List<Search> {
   Method.all.filter(method => of(method, kept).size > 0).map(method => {
     own = of(method, kept)
     given = if measure == :tries { own.size } else { own.sum(it => it.seconds) }
-    Search { method, given, bests: List.filled_by(own.size, i => expected(own, i + 1)) }
+    least_to_win = if measure == :tries { 1 } else { own.sorted_by(it => -it.seconds)[0].seconds }
+    bests = List.filled_by(own.size, i => expected(own, i + 1))
+    Search { method, given, least_to_win, bests }
   })
 }
 
@@ -125,7 +128,9 @@ fn check_comparison(
   expect shows(scores else "", [leader.score(equal), rival.score(equal)])
 
   has_enough = searches.all(it => it.bests.size >= 5)
-  has_winner = has_enough and is_clear(ranked[0].score(equal) - ranked[1].score(equal))
+  is_paid_for = ranked[0].least_to_win <= equal
+  has_winner =
+    has_enough and is_paid_for and is_clear(ranked[0].score(equal) - ranked[1].score(equal))
   expect tagged(tab, "Fair winner")
     == ranked.first_items(if has_winner { 1 } else { 0 }).map(it => it.method)
 
@@ -133,6 +138,12 @@ fn check_comparison(
   what = if scene.measure == :tries { "equal tries" } else { "equal GPU time" }
   if not has_enough { return "but there are too few tries to judge" }
   if not is_clear(gap.abs()) { return "but at {what} it's too close to call" }
+  if not is_paid_for {
+    seconds = said[2].cut('(').1 else ""
+    expect said[2].starts_with("But {ranked[0].method.label}'s try")
+    expect shows(seconds.replace(",", ""), [F64(ranked[0].least_to_win), F64(equal)])
+    return "but the budget is too small to judge"
+  }
 
   var needed = 1
   while not leader.can_buy_a_try(needed) or leader.score(needed) < rival.score(equal) - 1e-7 {
@@ -249,6 +260,7 @@ test "each reason to name no winner agrees with the raw log" {
   expect with_rates(:birdsong, 2, :tries, 9, 14).ends_with("it's too close to call.")
   expect with_rates(:birdsong, 2, :tries, 0, 8).ends_with("there are too few tries to judge.")
   expect with_rates(:birdsong, 2, :time, 6, 9).ends_with("no budget was given to all.")
+  expect with_rates(:blight, 1, :time, 6, 12).ends_with("the budget is too small to judge.")
   expect with_rates(:birdsong, 2, :tries, 1, 2) == "Nimbus has no rival here."
   expect with_rates(:welds, 3, :tries, 22, 23) == "Every try here failed."
 

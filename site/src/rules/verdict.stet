@@ -263,3 +263,19 @@ pub proof fn nobody_is_shortchanged(contest: Contest, method: Method) {
     stays_within_tries(curve, contest.configs, contest.measure, it.budget)
   }
 }
+
+// A method never wins on less time than one of its own tries took, whether that finished or not.
+pub proof fn no_winner_overspends(contest: Contest, config: Config) {
+  require contest.measure == :time and contest.configs.has(config)
+
+  spec method = config.recipe.method
+  spec seconds = config.runs.sum(run => Int(run.seconds))
+  claim if fair_winner(contest) == method {
+    equal_budget(contest.curves) is some(budget) and seconds <= budget
+  }
+
+  claim if judge(contest) is :compared(it) and seconds > it.budget {
+    not (it.finding == :upheld and it.leader.method == method)
+      and not (it.finding == :overturned and it.rival.method == method)
+  }
+}
