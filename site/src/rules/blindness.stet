@@ -5,6 +5,7 @@ import ./configs {
 }
 import ./contest { Contest }
 import ./curves { Curve, Measure, curves_of, worth }
+import ./lead { equal_budget }
 import ./runs { Method, Recipe, Run }
 import ./verdict { fair_winner, judge }
 
@@ -143,9 +144,15 @@ proof fn curve_is_shared(curve: Curve, a: Contest, b: Contest) {
 }
 
 proof fn verdicts_agree(a: Contest, b: Contest) {
-  require are_tries_alike(a.configs, b.configs) and a.curves == b.curves
+  require are_tries_alike(a.configs, b.configs) and a.measure == b.measure and a.curves == b.curves
 
   claim if judge(a) returns one and judge(b) returns other { one == other }
+  claim fair_winner(a) == fair_winner(b)
 
   winners_agree(a.configs, b.configs)
+  if equal_budget(a.curves) returns some(budget) {
+    prove every method: Method { a.can_afford(method, budget) == b.can_afford(method, budget) } by {
+      scores_and_costs_agree(a.configs, b.configs)
+    }
+  }
 }

@@ -1,6 +1,7 @@
 // The tries that are being compared, together with their curves.
 import ./configs { Config }
 import ./curves { Curve, Measure, curves_of }
+import ./runs { Method }
 
 // Only this file can build one, so a verdict can't be reached on the curves of some other tries.
 pub type Contest {
@@ -19,4 +20,22 @@ pub fn Contest.new(take configs: List<Config>, measure: Measure) -> Contest {
 
   curves = curves_of(configs, measure)
   Contest { configs, measure, curves }
+}
+
+// The try of this method that took the longest, whether it finished or not.
+pub fn Contest.dearest_try(self, method: Method) -> Config? {
+  claim (result is none) == @configs.all(config => config.recipe.method != method)
+  claim if result is some(dearest) {
+    @configs.has(dearest) and dearest.recipe.method == method and every config in @configs {
+      config.recipe.method != method or config.cost() <= dearest.cost()
+    }
+  }
+
+  try @configs.filter(config => config.recipe.method == method).max_by(config => config.cost())
+}
+
+// A curve charges every try the mean cost, so it can count on one that its budget couldn't pay for.
+pub fn Contest.can_afford(self, method: Method, budget: Int) -> Bool {
+  @measure == :tries
+    or @configs.all(config => config.recipe.method != method or config.cost() <= budget)
 }

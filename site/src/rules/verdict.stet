@@ -38,7 +38,9 @@ pub const close_margin = 2000
 // With fewer tries than this, a method's best score is mostly luck.
 pub const enough_tries = 5
 
-pub type Finding = too_few_tries | too_close | upheld | overturned
+// The first that applies is given. The budget is too small if the method that's ahead has a try
+// that cost more.
+pub type Finding = too_few_tries | too_close | budget_too_small | upheld | overturned
 
 // A method, and the best score that it can expect from the equal budget.
 pub data Entrant { method: Method, expected: Int }
@@ -50,6 +52,11 @@ pub data Comparison {
   // The best of the others at the equal budget.
   rival: Entrant,
   finding: Finding,
+}
+
+// The one of the two that can expect more, whether or not that makes it the winner.
+pub fn ahead(leader: Entrant, rival: Entrant) -> Method {
+  if rival.expected > leader.expected { rival.method } else { leader.method }
 }
 
 pub type Verdict =
@@ -99,12 +106,14 @@ pub fn judge(contest: Contest) -> Verdict {
 
   claim if result is :compared(it) {
     gap = it.leader.expected - it.rival.expected
-    match it.finding {
-      :too_few_tries => not all_had_five_tries(contest.curves)
-      :too_close =>
-        all_had_five_tries(contest.curves) and -fifth_of_a_point < gap < fifth_of_a_point
-      :upheld => all_had_five_tries(contest.curves) and gap >= fifth_of_a_point
-      :overturned => all_had_five_tries(contest.curves) and gap <= -fifth_of_a_point
+    (is_leader_clear, is_rival_clear) = (gap >= fifth_of_a_point, gap <= -fifth_of_a_point)
+    (it.finding != :too_few_tries) == all_had_five_tries(contest.curves) and match it.finding {
+      :too_few_tries => true
+      :too_close => not is_leader_clear and not is_rival_clear
+      :budget_too_small => (is_leader_clear and overspends(it.leader.method, contest, it.budget))
+        or (is_rival_clear and overspends(it.rival.method, contest, it.budget))
+      :upheld => is_leader_clear and not overspends(it.leader.method, contest, it.budget)
+      :overturned => is_rival_clear and not overspends(it.rival.method, contest, it.budget)
     }
   }
 
@@ -132,11 +141,12 @@ pub fn judge(contest: Contest) -> Verdict {
   others = entrants.filter(it => it.method != top)
   rival = others.max_by(it => it.expected) else return :unopposed(top)
   has_enough = curves.all(curve => curve.tries() >= enough_tries)
+  is_affordable = contest.can_afford(ahead(leader, rival), budget)
   :compared(Comparison {
     budget,
     leader,
     rival,
-    finding: finding(has_enough, leader.expected - rival.expected),
+    finding: finding(has_enough, is_affordable, leader.expected - rival.expected),
   })
 }
 
@@ -145,6 +155,11 @@ const fifth_of_a_point = 1_000_000 / 100 / 5
 
 spec fn all_had_five_tries(curves: [Curve]) -> Bool {
   every curve in curves { curve.points.size >= 5 }
+}
+
+spec fn overspends(method: Method, contest: Contest, budget: Int) -> Bool {
+  contest.measure == :time
+    and any config in contest.configs { config.recipe.method == method and config.cost() > budget }
 }
 
 spec fn tops_table(method: Method, configs: [Config]) -> Bool {
@@ -161,17 +176,19 @@ fn entrant(curve: Curve, budget: Int) -> Entrant {
   Entrant { method: curve.method, expected: curve.at(budget) else panic("the budget is shared") }
 }
 
-fn finding(has_enough_tries: Bool, margin: Int) -> Finding {
+fn finding(has_enough_tries: Bool, is_affordable: Bool, margin: Int) -> Finding {
   if not has_enough_tries { return :too_few_tries }
   if margin.abs() < close_margin { return :too_close }
+  if not is_affordable { return :budget_too_small }
   if margin > 0 { :upheld } else { :overturned }
 }
 
-// The method that's clearly ahead of every other at the equal budget, if one is.
+// The method that's clearly ahead of every other at the equal budget, if one is, and if that budget
+// would pay for any one of its tries.
 pub fn fair_winner(contest: Contest) -> Method? {
-  claim if result is some(method) { wins_fairly(method, contest.curves) }
+  claim if result is some(method) { wins_fairly(method, contest) }
   claim every method: Method {
-    if wins_fairly(method, contest.curves) { result == method }
+    if wins_fairly(method, contest) { result == method }
   }
 
   curves = contest.curves
@@ -181,11 +198,13 @@ pub fn fair_winner(contest: Contest) -> Method? {
   best = try entrants.max_by(it => it.expected)
   is_clear =
     entrants.all(it => it.method == best.method or it.expected + close_margin <= best.expected)
-  if is_clear { best.method } else { none }
+  if is_clear and contest.can_afford(best.method, budget) { best.method } else { none }
 }
 
-spec fn wins_fairly(method: Method, curves: [Curve]) -> Bool {
+spec fn wins_fairly(method: Method, contest: Contest) -> Bool {
+  curves = contest.curves
   budget = equal_budget(curves) else return false
+  if overspends(method, contest, budget) { return false }
   curves.size >= 2 and all_had_five_tries(curves) and any own in curves {
     own.method == method and every other in curves {
       other.method == method or other.height(budget) + fifth_of_a_point <= own.height(budget)
@@ -205,7 +224,7 @@ pub proof fn headline_and_tag_agree(contest: Contest, verdict: Verdict, tag: Met
   }
 
   curves = contest.curves
-  prove if tag is some(method) { wins_fairly(method, curves) }
+  prove if tag is some(method) { wins_fairly(method, contest) }
   match verdict {
     :compared(it) => {
       prove every a in curves {
@@ -213,7 +232,7 @@ pub proof fn headline_and_tag_agree(contest: Contest, verdict: Verdict, tag: Met
       }
 
       prove curves.size >= 2
-      prove if it.finding == :upheld { wins_fairly(it.leader.method, curves) }
+      prove if it.finding == :upheld { wins_fairly(it.leader.method, contest) }
       prove if tag is some(method) {
         (it.finding == :upheld and method == it.leader.method)
           or (it.finding == :overturned and method == it.rival.method)
@@ -231,7 +250,7 @@ pub proof fn headline_and_tag_agree(contest: Contest, verdict: Verdict, tag: Met
 proof fn failures_never_win(contest: Contest) {
   require every config in contest.configs { config.validation() is none }
 
-  claim every method: Method { not wins_fairly(method, contest.curves) }
+  claim every method: Method { not wins_fairly(method, contest) }
 
   if equal_budget(contest.curves) returns some(budget) {
     prove every curve in contest.curves { curve.height(budget) == coin_toss } by {

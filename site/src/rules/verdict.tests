@@ -30,7 +30,7 @@ test "the margin decides between upheld and too close" {
   nimbus = tries(:nimbus, one_lucky_try)
   expect finding_on(nimbus + tries(:heron, [85, 85, 85, 85, 85])) == :upheld
   expect finding_on(nimbus + tries(:heron, [85, 85, 85, 85, 86])) == :too_close
-  expect [-2000, -1999, 1999, 2000].map(margin => finding(true, margin))
+  expect [-2000, -1999, 1999, 2000].map(margin => finding(true, true, margin))
     == [Finding.overturned, :too_close, :too_close, :upheld]
 }
 
@@ -43,6 +43,46 @@ test "a method can win by tries and lose by time" {
   configs = tries(:nimbus, [84, 84, 84, 84, 90], seconds: 300) + tries(:heron, [86, 86, 86, 86, 86])
   expect finding_on(configs) == :upheld
   expect finding_on(configs, measure: :time) == :overturned
+}
+
+// In GPU time, against a Heron whose five tries set the equal budget at 300 seconds.
+fn outcome(others: List<Config>, heron_score: Int) -> (Finding?, Method?) {
+  configs = others + tries(:heron, [heron_score; 5])
+  (finding_on(configs, measure: :time), fair_winner(Contest(configs, :time)))
+}
+
+fn with_dear_try(method: Method, usual_score: Int, dear_score: Int, seconds: u32) -> List<Config> {
+  tries(method, [usual_score; 9]) + tries(method, [dear_score], seconds: seconds)
+}
+
+test "a winner's try may cost the whole budget but not a second more, even if it failed" {
+  score = each(0, 90)
+  expect outcome(with_dear_try(:nimbus, 90, score, 300), 80) == (:upheld, :nimbus)
+  expect outcome(with_dear_try(:nimbus, 90, score, 301), 80) == (:budget_too_small, none)
+}
+
+test "a try's seeds are paid for together" {
+  dear = recipe(:nimbus, width: 5)
+  seeds = group([finished(dear, 90, seconds: 200), failed(dear, seed: 1, seconds: 200)])
+  expect outcome(tries(:nimbus, [90; 9]) + seeds, 80) == (:budget_too_small, none)
+}
+
+test "a rival's dear try withholds the verdict only if the rival would have won" {
+  nimbus = tries(:nimbus, one_lucky_try)
+  expect outcome(nimbus + with_dear_try(:baseline, 90, 90, 301), 88) == (:budget_too_small, none)
+  expect outcome(nimbus + with_dear_try(:baseline, 85, 85, 301), 80) == (:upheld, :nimbus)
+  expect outcome(with_dear_try(:nimbus, 80, 92, 301), 88) == (:overturned, :heron)
+}
+
+test "too few tries and too close to call come before a budget that's too small" {
+  nimbus = with_dear_try(:nimbus, 90, 90, 301)
+  expect outcome(nimbus, 90) == (:too_close, none)
+  expect outcome(nimbus + tries(:baseline, [70; 4], seconds: 75), 80) == (:too_few_tries, none)
+}
+
+test "in tries, no cost withholds a verdict" {
+  configs = with_dear_try(:nimbus, 90, 90, 99_999) + tries(:heron, [80; 5])
+  expect finding_on(configs) == :upheld and fair_winner(Contest(configs, :tries)) == :nimbus
 }
 
 test "there's no verdict without something to compare" {

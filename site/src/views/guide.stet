@@ -52,7 +52,8 @@ pub view Notes() {
         "its end it rests on a few tries, so a fresh search could differ by more than its band."
       </Note>
       <Note title="Time buys average tries">
-        "A budget of GPU time is turned into tries at the method's mean cost for a try, failures included."
+        "A budget of GPU time is turned into tries at the method's mean cost for a try, failures included. "
+        "Nobody wins on a budget that one of its own tries exceeds, but real costs could still disagree."
       </Note>
       <Note title="The runs are invented">
         "No classifier was trained, and the methods aren't real. Each lab's runs are drawn until they "

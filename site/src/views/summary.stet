@@ -15,7 +15,7 @@ pub view Summary() {
     </p>
     <h2 aria-live="polite">{headline(study.verdict, study.top_tries, study.measure)}</h2>
     <p class="details">
-      <span class="explanation">{explanation(study.verdict, study.curves, study.measure)}</span>
+      <span class="explanation">{explanation(study.verdict, study.contest)}</span>
       " "
       <Question/>
     </p>

@@ -1,9 +1,10 @@
 // Puts a verdict into words.
 import ../rules/configs { Config }
+import ../rules/contest { Contest }
 import ../rules/curves { Curve, Measure }
 import ../rules/lead { Stretch, handovers }
 import ../rules/runs { Method }
-import ../rules/verdict { Comparison, Verdict, close_margin, enough_tries }
+import ../rules/verdict { Comparison, Verdict, ahead, close_margin, enough_tries }
 import ./units { budget_text, equal_what, listed, percent, points, time_text, tries_text }
 
 // `top_tries` are all those that have the top score.
@@ -26,19 +27,20 @@ fn ending(comparison: Comparison, measure: Measure) -> Text {
   match comparison.finding {
     :too_few_tries => "but there are too few tries to judge"
     :too_close => "but at {equal_what(measure)} it's too close to call"
+    :budget_too_small => "but the budget is too small to judge"
     :upheld => "and still wins at {equal_what(measure)}"
     :overturned => "but {comparison.rival.method.label} beats it at {equal_what(measure)}"
   }
 }
 
-// The figures behind the headline. `curves` are those that the verdict was reached on.
-pub fn explanation(verdict: Verdict, curves: [Curve], measure: Measure) -> Text {
+// The figures behind the headline. `contest` is the one that the verdict was reached on.
+pub fn explanation(verdict: Verdict, contest: Contest) -> Text {
   match verdict {
     :nothing_tried => "Widen a brush, or bring back a method that you've left out."
     :nothing_finished => "They still count as tries, and their time was still spent."
     :unopposed(_) => "Widen a brush, or bring back a method, to have something to compare it with."
     :no_equal_budget(_) => "One method's average try costs more than all of another's together."
-    :compared(it) => "{figures(it, curves, measure)} {moral(it, curves, measure)}"
+    :compared(it) => "{figures(it, contest.curves, contest.measure)} {moral(it, contest)}"
   }
 }
 
@@ -55,7 +57,8 @@ fn figures(comparison: Comparison, curves: [Curve], measure: Measure) -> Text {
     + "from {leader.method.label} and {percent(rival.expected)} from {rival.method.label}."
 }
 
-fn moral(comparison: Comparison, curves: [Curve], measure: Measure) -> Text {
+fn moral(comparison: Comparison, contest: Contest) -> Text {
+  (curves, measure) = (contest.curves, contest.measure)
   (leader, rival) = (comparison.leader, comparison.rival)
   match comparison.finding {
     :too_few_tries => {
@@ -63,9 +66,17 @@ fn moral(comparison: Comparison, curves: [Curve], measure: Measure) -> Text {
       "But {listed(thin)} had fewer than {enough_tries} tries here, so that's mostly luck."
     }
     :too_close => "Another seed could close a gap of under {points(close_margin)}."
+    :budget_too_small => overspending(ahead(leader, rival), comparison.budget, contest)
     :upheld => catching_up(leader.method, rival.expected, curves, measure, "needs just")
     :overturned => catching_up(leader.method, rival.expected, curves, measure, "needs")
   }
+}
+
+// The seconds are given because the try and the budget can round to the same minute.
+fn overspending(method: Method, budget: Int, contest: Contest) -> Text {
+  dearest = contest.dearest_try(method) else panic("an entrant was tried")
+  "But {method.label}'s try #{dearest.number} alone took {time_text(dearest.cost())} "
+    + "({dearest.cost().with_commas()} s against a budget of {budget.with_commas()} s)."
 }
 
 fn catching_up(method: Method, score: Int, curves: [Curve], measure: Measure, needs: Str) -> Text {
