@@ -30,3 +30,21 @@ test "an address that makes no sense opens the first lab" {
   tab = open_tab("/?lab=moon&draw=-4&by=luck&brush=batch.7.99")
   expect tab.texts(css(".verdict")) == open_tab("/").texts(css(".verdict"))
 }
+
+test "Back returns to the lab that was left, with a brush that was only just drawn" {
+  tab = open_tab("/?lab=welds&draw=3&by=time&brush=width.0.6-without.baseline")
+  tab.type("Highest batch size", "5")
+  left = tab.texts(css(".summary"))
+  tab.click("Pulsars")
+  clean = open_tab("/?lab=pulsars&draw=1&by=tries").texts(css(".summary"))
+  expect tab.texts(css(".summary")) == clean and brushes(tab).is_empty()
+
+  tab.back()
+  expect tab.address() == "/?lab=welds&draw=3&by=time&brush=width.0.6-batch.0.5-without.baseline"
+  expect tab.texts(css(".summary")) == left and brushes(tab).size == 2
+  expect tab.attribute("GPU time", "aria-pressed") == "true"
+  expect not tab.is_checked(css(".method.baseline input"))
+
+  tab.forward()
+  expect tab.texts(css(".summary")) == clean and brushes(tab).is_empty()
+}
