@@ -1,5 +1,7 @@
-import test_tabs { css, open_tab, wait }
+import test_tabs { BrowserTab, css, open_tab, wait }
 import ./gestures { brushes }
+import ./labs/labs { Lab }
+import ./rules/runs { Method }
 
 with test_tabs
 
@@ -47,4 +49,70 @@ test "Back returns to the lab that was left, with a brush that was only just dra
 
   tab.forward()
   expect tab.texts(css(".summary")) == clean and brushes(tab).is_empty()
+}
+
+type Level = Int where 1 <= it <= 8
+type Step = open(Lab) | brush(Level) | tick(Method) | by_time | new_runs | pause | back | forward
+
+// All that the reader has chosen shows in these. The first is the lab.
+fn choices(tab: BrowserTab) -> List<Text> {
+  tab.texts(css(".segmented [aria-pressed=true], .summary, .axis .range"))
+}
+
+// Takes the steps, and checks the page against a list of what each visit to a lab last showed.
+fn check_history(steps: [Step]) {
+  tab = open_tab("/")
+  var visits = [choices(tab)].list(), at = 0
+  for step in steps {
+    match step {
+      :open(lab) => {
+        tab.click(lab.label)
+        if lab.label != visits[at][0] {
+          at += 1
+          visits.truncate(at)
+          visits.push(choices(tab))
+          expect tab.address() == "/?lab={lab.name}&draw=1&by=tries&brush="
+        }
+      }
+      :brush(level) => tab.type("Highest batch size", "{level}")
+      :tick(method) => tab.click(css(".method.{method.name} input"))
+      :by_time => tab.click("GPU time")
+      :new_runs => tab.click("Invent new runs")
+      :pause => wait(1s)
+      :back => if at > 0 {
+        tab.back()
+        at -= 1
+      }
+      :forward => if at + 1 < visits.size {
+        tab.forward()
+        at += 1
+      }
+    }
+
+    if step is :brush(_) | :tick(_) | :by_time | :new_runs { visits[at] = choices(tab) }
+    expect choices(tab) == visits[at]
+  }
+
+  for earlier in reverse 0..at {
+    tab.back()
+    expect choices(tab) == visits[earlier]
+  }
+
+  for later in 1..visits.size {
+    tab.forward()
+    expect choices(tab) == visits[later]
+  }
+}
+
+test "Forward brings back a brush that was drawn just before Back" {
+  check_history([:brush(3), :pause, :brush(5), :open(:welds), :brush(6), :back, :pause, :forward])
+}
+
+test "Back and Forward have one step for each lab that was opened, as it was left" (
+  before: Step,
+  lab: Lab,
+  after: List<Step>,
+) {
+  set_time_limit(5m)
+  check_history([before, :open(lab)].list() + after.first_items(5).list())
 }
