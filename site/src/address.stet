@@ -1,7 +1,9 @@
-// Keeps what the reader is looking at in the address, so that a link or a reload shows the same.
+// Keeps what the reader is looking at in the address, so that a link, a reload or Back shows the
+// same.
 import browser
 import router
 import widgets/toasts
+import ./labs/labs { Lab }
 import ./link { brush_text }
 import ./study
 
@@ -10,19 +12,31 @@ fn update_address() {
   router.replace("?lab={study.lab.name}&draw={study.draw}&by={study.measure.name}&brush={brush}")
 }
 
-// Browsers limit how often the address can change, so this waits for a drag to settle.
+// This mustn't wait, since the reader could leave at any moment. The router keeps within a
+// browser's limit on how often the address can change.
 task follow_study {
   restart on study.lab, study.draw, study.measure, study.brush
 
-  await sleep(300ms)
   update_address()
+}
+
+task follow_history {
+  restart on router.url, router.arrival
+
+  if router.arrival == :back_forward { study.read_address() }
+}
+
+// Another lab starts clean, and is the only choice that adds a step for Back.
+pub fn open_lab(lab: Lab) {
+  if lab == study.lab { return }
+  router.step("?lab={lab.name}")
+  study.read_address()
 }
 
 pub action copy_link() {
   skip if running
 
-  update_address()
-  if await Clipboard.write(window.location.href) {
+  if await Clipboard.write("{window.origin}{router.url}") {
     toasts.show("The link is copied, with your brushes.", kind: :success)
   } else {
     toasts.show("This browser wouldn't copy it. The link is in the address bar.", kind: :warning)

@@ -1,3 +1,4 @@
+import random { Rng }
 import test_tabs { BrowserTab, css, open_tab, wait }
 import ./gestures { brushes }
 import ./labs/labs { Lab }
@@ -108,11 +109,30 @@ test "Forward brings back a brush that was drawn just before Back" {
   check_history([:brush(3), :pause, :brush(5), :open(:welds), :brush(6), :back, :pause, :forward])
 }
 
-test "Back and Forward have one step for each lab that was opened, as it was left" (
-  before: Step,
-  lab: Lab,
-  after: List<Step>,
-) {
+fn random_step(edit rng: Rng) -> Step {
+  match rng.below(10) {
+    0 | 1 => :open(Lab.all[rng.below(Lab.all.size)])
+    2 => :brush(1 + rng.below(8))
+    3 => :tick(Method.all[rng.below(Method.all.size)])
+    4 => :by_time
+    5 => :new_runs
+    6 => :pause
+    7 | 8 => :back
+    else => :forward
+  }
+}
+
+// A few long walks go deeper into the history than many short ones, and open far fewer pages.
+test "Back and Forward have one step for each lab that was opened, as it was left" {
   set_time_limit(5m)
-  check_history([before, :open(lab)].list() + after.first_items(5).list())
+  var rng = random.new(each(1, 2, 3, 4))
+  check_history(List.filled_by(30, _ => random_step(edit rng)))
+}
+
+test "labs that are opened by the keyboard are a step each" {
+  tab = open_tab("/")
+  tab.press_in("Leaf blight", "enter")
+  tab.press_in("Pulsars", "enter")
+  tab.back()
+  expect choices(tab)[0] == "Leaf blight"
 }

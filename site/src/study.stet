@@ -12,10 +12,15 @@ import ./rules/runs { Method }
 import ./rules/settings { Setting }
 import ./rules/verdict { judge }
 
-pub var lab = Lab.from_name(router.query("lab") else "") else Lab.birdsong
-pub var draw: Draw = Draw.of(router.query("draw")?.to_int() else 1) else 1
-pub var brush = read_brush(router.query("brush") else "")
-pub var measure = Measure.from_name(router.query("by") else "") else Measure.tries
+fn lab_in_address() -> Lab { Lab.from_name(router.query("lab") else "") else :birdsong }
+fn draw_in_address() -> Draw { Draw.of(router.query("draw")?.to_int() else 1) else 1 }
+fn brush_in_address() -> Brush { read_brush(router.query("brush") else "") }
+fn measure_in_address() -> Measure { Measure.from_name(router.query("by") else "") else :tries }
+
+pub var lab = lab_in_address()
+pub var draw: Draw = draw_in_address()
+pub var brush = brush_in_address()
+pub var measure = measure_in_address()
 
 // Until the reader moves the cursor, it follows the largest budget that every method had.
 pub var chosen_budget: Int? = none
@@ -49,9 +54,10 @@ live budget_position: Int? = {
   @budgets.find_min_by(budget => (budget - wanted).abs())
 }
 
-pub fn open_lab(opened: Lab) {
-  if opened == @lab { return }
-  (@lab, @draw, @brush, @measure) = (opened, 1, Brush(), :tries)
+// Starts over from what the address says.
+pub fn read_address() {
+  (@lab, @draw) = (lab_in_address(), draw_in_address())
+  (@brush, @measure) = (brush_in_address(), measure_in_address())
   (@chosen_budget, @pinned) = (none, none)
 }
 
