@@ -51,3 +51,10 @@ test "tries that failed are listed, with their seeds" {
   expect row[2..5] == ["failed", "–", "{runs} ({runs} failed)"]
   expect tab.texts(css(".verdict h2")) == ["Every try here failed."]
 }
+
+test "another lab's table begins with its best try" {
+  tab = open_tab("/")
+  tab.click("Next page")
+  tab.click("Pulsars")
+  expect first_row(tab)[0] == "#3" and first_row(tab)[2] == "94.34%"
+}
