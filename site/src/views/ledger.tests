@@ -58,3 +58,36 @@ test "another lab's table begins with its best try" {
   tab.click("Pulsars")
   expect first_row(tab)[0] == "#3" and first_row(tab)[2] == "94.34%"
 }
+
+type Departure = other_lab | new_runs | back | forward
+
+test "however other runs are reached, the table starts on page 1 with its sorting kept" {
+  set_time_limit(120s)
+  tab = open_tab("/")
+  tab.click("Leaf blight")
+  tab.click("Cracked welds")
+  tab.back()
+  tab.click(css(".ledger th button", text: "Cost"))
+  tab.click(each("Page 2", "Page 39"))
+  tries = match each(Departure.all) {
+    :other_lab => {
+      tab.click("Pulsars")
+      tries_in(:pulsars)
+    }
+    :new_runs => {
+      tab.click("Invent new runs")
+      tries_in(:blight, draw: 2)
+    }
+    :back => {
+      tab.back()
+      tries_in(:birdsong)
+    }
+    :forward => {
+      tab.forward()
+      tries_in(:welds)
+    }
+  }
+
+  cheapest = tries.sorted_by(it => it.seconds)[..10].map(it => "#{(tries.find(it) else -1) + 1}")
+  expect tab.texts(css(".ledger .link")) == cheapest
+}
