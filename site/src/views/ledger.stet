@@ -68,6 +68,12 @@ pub view Ledger() {
     on.query: @query = value,
   )
 
+  task start_on_first_page {
+    restart on study.lab, study.draw
+
+    @query.page = 1
+  }
+
   <section class="panel ledger" aria-labelledby="ledger-title">
     <header>
       <h2 id="ledger-title">"The tries, one by one"</h2>
