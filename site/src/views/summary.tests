@@ -71,3 +71,13 @@ test "nor does its rival, and nobody wins in its place" {
   said = tab.texts(css(".explanation"))[0]
   expect said.contains("Baseline's try #341 alone took 16 min (950 s against a budget of 649 s).")
 }
+
+test "figures that show 0.20 apart aren't said to be under that, except before rounding" {
+  tab = open_tab("/?lab=birdsong&brush=weight_decay.1.8")
+  expect tab.texts(css(".verdict h2"))[0].ends_with("it's too close to call.")
+  said = tab.texts(css(".explanation"))[0]
+  expect said.contains("89.56%") and said.contains("89.36%")
+  expect said.ends_with(
+    "The gap is just under 0.20 points before rounding, so another seed could close it."
+  )
+}
