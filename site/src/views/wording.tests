@@ -1,7 +1,9 @@
+import ../by_hand { numbers_in }
 import ../rules/configs { Config, top_scorers }
 import ../rules/contest { Contest }
 import ../rules/curves { curves_of }
 import ../rules/lead { stretches }
+import ../rules/runs { Scores }
 import ../rules/samples { tries }
 import ../rules/verdict { judge }
 
@@ -39,6 +41,34 @@ test "a tie for the top score is told only if it's between methods" {
   heron = tries(:heron, [85, 92])
   expect words(heron + tries(:nimbus, [92])).starts_with("Heron ties for the top score, but")
   expect words(heron + tries(:nimbus, [93, 93])).starts_with("Nimbus tops the table, but")
+}
+
+// Five tries that all have this score, in millionths.
+fn steady(method: Method, score: Int) -> List<Config> {
+  var configs = tries(method, [80; 5])
+  for edit config in configs {
+    config.runs[0].outcome = :finished(Scores { validation: score, test: score })
+  }
+
+  configs
+}
+
+// A shown figure is rounded to 100 millionths, so these cover each way that two can round.
+type Nudge = Int where -150 <= it <= 150
+
+test "what's said of a gap near the margin agrees with the figures that are shown" (
+  start: Nudge,
+  past_margin: Nudge,
+  measure: Measure,
+) {
+  (low, high) = (890_000 + start, 892_000 + start + past_margin)
+  said = words(steady(:nimbus, high) + steady(:heron, low), measure: measure)
+  shown = numbers_in(said.cut_text("and expect").1 else "")
+  looks_close = shown[0] - shown[1] < 0.195
+  expect said.contains("too close to call") == (past_margin < 0)
+  expect said.contains("a gap of under 0.20 points") == looks_close
+  expect said.contains("just under 0.20 points before rounding")
+    == (past_margin < 0 and not looks_close)
 }
 
 type Percent = Int where 0 <= it <= 100
