@@ -7,8 +7,11 @@ pub fn percent(score: Int) -> Text { "{hundredths(score)}%" }
 // A difference between two scores.
 pub fn points(margin: Int) -> Text { "{hundredths(margin.abs())} points" }
 
+// A score as it's shown, but still in millionths.
+pub fn as_shown(millionths: Int) -> Int { (millionths + 50) / 100 * 100 }
+
 fn hundredths(millionths: Int) -> Text {
-  rounded = (millionths + 50) / 100
+  rounded = as_shown(millionths) / 100
   "{rounded / 100}.{(rounded % 100).zero_pad(2)}"
 }
 

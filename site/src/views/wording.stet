@@ -5,7 +5,7 @@ import ../rules/curves { Curve, Measure }
 import ../rules/lead { Stretch, handovers }
 import ../rules/runs { Method }
 import ../rules/verdict { Comparison, Verdict, ahead, close_margin, enough_tries }
-import ./units { budget_text, equal_what, listed, percent, points, time_text, tries_text }
+import ./units { as_shown, budget_text, equal_what, listed, percent, points, time_text, tries_text }
 
 // `top_tries` are all those that have the top score.
 pub fn headline(verdict: Verdict, top_tries: [Config], measure: Measure) -> Text {
@@ -65,11 +65,19 @@ fn moral(comparison: Comparison, contest: Contest) -> Text {
       thin = curves.filter(it => it.tries() < enough_tries).map(it => "{it.method.label}")
       "But {listed(thin)} had fewer than {enough_tries} tries here, so that's mostly luck."
     }
-    :too_close => "Another seed could close a gap of under {points(close_margin)}."
+    :too_close => closeness(leader.expected, rival.expected)
     :budget_too_small => overspending(ahead(leader, rival), comparison.budget, contest)
     :upheld => catching_up(leader.method, rival.expected, curves, measure, "needs just")
     :overturned => catching_up(leader.method, rival.expected, curves, measure, "needs")
   }
+}
+
+fn closeness(one: Int, other: Int) -> Text {
+  if (as_shown(one) - as_shown(other)).abs() < close_margin {
+    return "Another seed could close a gap of under {points(close_margin)}."
+  }
+
+  "The gap is just under {points(close_margin)} before rounding, so another seed could close it."
 }
 
 // The seconds are given because the try and the budget can round to the same minute.
