@@ -129,3 +129,12 @@ test "scrolling past the curves with a finger leaves the cursor at the equal bud
   tab.finger_up()
   expect budget(tab) == "30 tries"
 }
+
+test "a time axis from 648 to 1,296 seconds has a labeled tick" {
+  tab = open_tab("/?lab=welds&by=time&brush=learning_rate.21.22-weight_decay.2.6")
+  expect tab.attribute("Budget", "aria-valuemin") == "648"
+  expect tab.attribute("Budget", "aria-valuemax") == "1296"
+  expect tab.texts(css(".race .x-ticks span")) == ["15 min"]
+  drawn = numbers_in(tab.attribute(css(".race .x-ticks span"), "style") else "")
+  expect drawn[0].is_near(100.0 * (900.0 / 648.0).ln() / 2.0.ln(), 0.01)
+}
