@@ -24,15 +24,24 @@ table tick_values(measure: Measure, is_wide: Bool) -> List<Int> {
 }
 
 pub fn LogScale.ticks(self, measure: Measure) -> List<Tick> {
-  values = tick_values(measure, @high > 100.0 * @low)
-  ticks = values.map(value => Tick { label: tick_label(value, measure), at: @place(value) })
-  ticks.filter(tick => 0.0 <= tick.at <= 1.0)
+  var values = tick_values(measure, @high > 100.0 * @low).filter(value => @holds(value))
+  if values.is_empty() { values.push(@round_middle()) }
+  values.map(value => Tick { label: tick_label(value, measure), at: @place(value) })
+}
+
+fn LogScale.holds(self, value: Int) -> Bool { @low <= F64(value) <= @high }
+
+// The middle of a short scale, rounded as far as it can be without leaving the scale.
+fn LogScale.round_middle(self) -> Int {
+  middle = (@low * @high).sqrt().round().to_int() else panic("a scale's ends are numbers")
+  rounded = [3600, 300, 60, 5].map(step => (middle + step / 2) / step * step)
+  rounded.first_where(value => @holds(value)) else middle
 }
 
 fn tick_label(value: Int, measure: Measure) -> Text {
   if measure == :tries { return "{value}" }
-  if value < 60 { return "{value} s" }
-  if value < 3600 { "{value / 60} min" } else { "{value / 3600} h" }
+  if value % 60 != 0 { return "{value} s" }
+  if value % 3600 != 0 { "{value / 60} min" } else { "{value / 3600} h" }
 }
 
 const one_point = 10_000

@@ -19,3 +19,9 @@ test "any axis of time or tries has a tick, and each is where its label says" (
     expect 0.0 <= tick.at <= 1.0 and tick.at == scale.place(amount_of(tick.label))
   }
 }
+
+test "an axis that holds none of the usual ticks gets a round one near its middle" {
+  ends = [(61, 62), (70, 110), (200, 290), (3700, 7000), (11_000, 30_000)]
+  expect ends.flat_map(((low, high)) => LogScale.over(low, high).ticks(:time)).map(it => it.label)
+    == ["61 s", "90 s", "4 min", "85 min", "5 h"]
+}
