@@ -46,8 +46,10 @@ fn searches_of(kept: [Try], measure: Measure) -> List<Search> {
 
 fn Search.can_buy_a_try(self, budget: Int) -> Bool { budget * @bests.size >= @given }
 
+fn Search.bought(self, budget: Int) -> F64 { F64(budget * @bests.size) / F64(@given) }
+
 fn Search.score(self, budget: Int) -> F64 {
-  bought = F64(budget * @bests.size) / F64(@given)
+  bought = @bought(budget)
   whole = bought.to_int_clamped(1, @bests.size)
   (low, high) = (@bests[whole - 1], @bests[min(whole, @bests.size - 1)])
   low + (high - low) * (bought - F64(whole))
@@ -126,6 +128,8 @@ fn check_comparison(
   (budget, scores) = said[1].cut_text(", and expect")
   expect is_about(budget, equal)
   expect shows(scores else "", [leader.score(equal), rival.score(equal)])
+  bought = [leader, rival].filter(_ => scene.measure == :time).map(it => it.bought(equal))
+  expect shows(said.filter(it => it.contains("budget buys")).join(" "), bought, places: 1)
 
   has_enough = searches.all(it => it.bests.size >= 5)
   is_paid_for = ranked[0].least_to_win <= equal

@@ -55,6 +55,10 @@ pub view Notes() {
         "A budget of GPU time is turned into tries at the method's mean cost for a try, failures included. "
         "Nobody wins on a budget that one of its own tries exceeds, but real costs could still disagree."
       </Note>
+      <Note title="A verdict needs 5 tries">
+        "Every method that's compared must have made 5 tries. Those are the tries that it made, "
+        "however few a budget of GPU time buys."
+      </Note>
       <Note title="The runs are invented">
         "No classifier was trained, and the methods aren't real. Each lab's runs are drawn until they "
         "tell its story."

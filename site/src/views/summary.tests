@@ -81,3 +81,14 @@ test "figures that show 0.20 apart aren't said to be under that, except before r
     "The gap is just under 0.20 points before rounding, so another seed could close it."
   )
 }
+
+test "a loser's dear try withholds nothing, and the explanation says what the budget buys" {
+  tab = open_tab("/?lab=welds&by=time")
+  (dear, budget) = (tries_in(:welds)[85], of(:heron, tries_in(:welds)).sum(it => it.seconds))
+  expect dear.recipe.method == :nimbus and dear.seconds > budget
+  expect tab.texts(css(".verdict h2"))
+    == ["Nimbus tops the table, but Heron beats it at equal GPU time."]
+  expect tab.texts(css(".heron .tag")) == ["Fair winner"]
+  expect tab.has_text(css(".explanation"), "Give each 1.8 h,")
+  expect tab.has_text(css(".explanation"), "The equal budget buys Nimbus 3.9 tries and Heron 30.")
+}

@@ -40,7 +40,11 @@ pub fn explanation(verdict: Verdict, contest: Contest) -> Text {
     :nothing_finished => "They still count as tries, and their time was still spent."
     :unopposed(_) => "Widen a brush, or bring back a method, to have something to compare it with."
     :no_equal_budget(_) => "One method's average try costs more than all of another's together."
-    :compared(it) => "{figures(it, contest.curves, contest.measure)} {moral(it, contest)}"
+    :compared(it) => {
+      var sentences = [figures(it, contest.curves, contest.measure), moral(it, contest)].list()
+      if contest.measure == :time { sentences.push(purchases(it, contest.curves)) }
+      sentences.join(" ")
+    }
   }
 }
 
@@ -91,6 +95,22 @@ fn catching_up(method: Method, score: Int, curves: [Curve], measure: Measure, ne
   budget = curve_of(method, curves).budget_to_reach(score)
     else panic("the table's leader ends with the highest score")
   "{method.label} {needs} {budget_text(budget, measure)} to match that."
+}
+
+fn purchases(comparison: Comparison, curves: [Curve]) -> Text {
+  (leader, rival) = (comparison.leader.method, comparison.rival.method)
+  leader_gets = tries_bought(curve_of(leader, curves), comparison.budget)
+  rival_gets = tries_bought(curve_of(rival, curves), comparison.budget)
+  noun = if leader_gets == "1" { "try" } else { "tries" }
+  "The equal budget buys {leader.label} {leader_gets} {noun} and {rival.label} {rival_gets}."
+}
+
+// To a tenth, unless it's exactly a whole number.
+fn tries_bought(curve: Curve, budget: Int) -> Text {
+  scaled = budget * curve.tries()
+  if scaled % curve.spent == 0 { return "{scaled / curve.spent}" }
+  tenths = (scaled * 10 + curve.spent / 2) / curve.spent
+  "{tenths / 10}.{tenths % 10}"
 }
 
 // Who leads from the least budget that every method had to the greatest.

@@ -28,7 +28,16 @@ test "a verdict by time is in minutes" {
   expect words(configs, measure: :time)
     == "Nimbus tops the table, and still wins at equal GPU time. Nimbus had 20 min, and Heron had "
       + "15 min. Give each 15 min, and expect 89.00% from Nimbus and 81.00% from Heron. Nimbus "
-      + "needs just 2.0 min to match that."
+      + "needs just 2.0 min to match that. The equal budget buys Nimbus 7.5 tries and Heron 5."
+}
+
+test "five tries that were made are enough, however few the budget buys" {
+  (seconds, bought) =
+    each((300, "1 try"), (299, "1.0 tries"), (240, "1.3 tries"), (101, "3.0 tries"))
+  configs = tries(:nimbus, [90; 5], seconds: u32(seconds)) + tries(:heron, [80; 5])
+  said = words(configs, measure: :time)
+  expect said.starts_with("Nimbus tops the table, and still wins")
+  expect said.ends_with("The equal budget buys Nimbus {bought} and Heron 5.")
 }
 
 test "the methods with too few tries are named" {
