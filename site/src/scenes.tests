@@ -113,6 +113,23 @@ fn check_race(tab: BrowserTab, searches: [Search], equal: Int) {
   expect tab.count(css(".handover")) == max(0, drawn.size - 1)
 }
 
+// In percent, with "under 1%" and "over 99%" each halfway between its neighbors.
+fn share_in(readout: Str) -> F64 {
+  if readout.contains("under") { return 0.5 }
+  if readout.contains("over") { 99.5 } else { numbers_in(readout)[0] }
+}
+
+// The explanation names just the methods to which the readout gives more replays than the winner.
+fn check_upsets(tab: BrowserTab, searches: [Search], winner: Method) {
+  said = tab.texts(css(".explanation"))[0]
+  own = share_in(tab.texts(css(".readout .{winner.name} small"))[0])
+  for i, readout in tab.texts(css(".readout small")) {
+    (name, is_larger) = (searches[i].method.label, share_in(readout) > own)
+    expect said.contains("{name} wins") == is_larger
+    expect said.contains("{name} {readout.replace(" of replays", "")}") == is_larger
+  }
+}
+
 // Returns the headline that the page should have, having checked the figures under it and the tags.
 fn check_comparison(
   tab: BrowserTab,
@@ -155,6 +172,7 @@ fn check_comparison(
   }
 
   expect is_about(said[2], needed)
+  check_upsets(tab, searches, ranked[0].method)
   if gap > 0.0 { "and still wins at {what}" } else { "but {rival.method.label} beats it at {what}" }
 }
 

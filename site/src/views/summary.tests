@@ -92,3 +92,11 @@ test "a loser's dear try withholds nothing, and the explanation says what the bu
   expect tab.has_text(css(".explanation"), "Give each 1.8 h,")
   expect tab.has_text(css(".explanation"), "The equal budget buys Nimbus 3.9 tries and Heron 30.")
 }
+
+test "a winner on the mean keeps the tag, and a rival that wins more replays is named" {
+  tab = open_tab("/?lab=welds&brush=batch.0.4")
+  expect tab.texts(css(".heron .tag")) == ["Fair winner"]
+  expect tab.has_text(css(".explanation"), "expect 86.74% from Nimbus and 87.14% from Heron.")
+  expect tab.has_text(css(".explanation"), "Nimbus wins 53% of replays")
+  expect tab.texts(css(".readout .nimbus small")) == ["wins 53% of replays"]
+}

@@ -3,9 +3,12 @@ import ../rules/configs { Config }
 import ../rules/contest { Contest }
 import ../rules/curves { Curve, Measure }
 import ../rules/lead { Stretch, handovers }
+import ../rules/luck { chances_of_winning }
 import ../rules/runs { Method }
 import ../rules/verdict { Comparison, Verdict, ahead, close_margin, enough_tries }
-import ./units { as_shown, budget_text, equal_what, listed, percent, points, time_text, tries_text }
+import ./units {
+  as_shown, budget_text, equal_what, listed, percent, points, share, time_text, tries_text,
+}
 
 // `top_tries` are all those that have the top score.
 pub fn headline(verdict: Verdict, top_tries: [Config], measure: Measure) -> Text {
@@ -43,6 +46,7 @@ pub fn explanation(verdict: Verdict, contest: Contest) -> Text {
     :compared(it) => {
       var sentences = [figures(it, contest.curves, contest.measure), moral(it, contest)].list()
       if contest.measure == :time { sentences.push(purchases(it, contest.curves)) }
+      if upset(it, contest.curves) is some(sentence) { sentences.push(sentence) }
       sentences.join(" ")
     }
   }
@@ -111,6 +115,23 @@ fn tries_bought(curve: Curve, budget: Int) -> Text {
   if scaled % curve.spent == 0 { return "{scaled / curve.spent}" }
   tenths = (scaled * 10 + curve.spent / 2) / curve.spent
   "{tenths / 10}.{tenths % 10}"
+}
+
+// Names the methods that win more replays than the headline's winner, as the readout rounds them.
+fn upset(comparison: Comparison, curves: [Curve]) -> Text? {
+  if comparison.finding is not :upheld | :overturned { return none }
+  winner = ahead(comparison.leader, comparison.rival)
+  chances = chances_of_winning(curves, comparison.budget)
+  own = chances[curves.find_where(it => it.method == winner) else panic("an entrant has a curve")]
+  var luckier = List<Text>()
+  for i, chance in chances {
+    if chance > own and share(chance) != share(own) {
+      luckier.push("{curves[i].method.label} wins {share(chance)}")
+    }
+  }
+
+  if luckier.is_empty() { return none }
+  "The verdict goes by the mean, though {listed(luckier)} of replays to {winner.label}'s {share(own)}."
 }
 
 // Who leads from the least budget that every method had to the greatest.

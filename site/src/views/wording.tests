@@ -40,6 +40,28 @@ test "five tries that were made are enough, however few the budget buys" {
   expect said.ends_with("The equal budget buys Nimbus {bought} and Heron 5.")
 }
 
+test "each method that wins more replays than the winner is named, with its share" {
+  // A quarter of Nimbus's replays get its 100%. Heron's 82% decides the rest, and half get that.
+  nimbus = tries(:nimbus, [100]) + tries(:nimbus, [79; 19])
+  rivals = tries(:heron, [82]) + tries(:heron, [80; 9]) + tries(:baseline, [81; 5])
+  expect words(nimbus + rivals).ends_with(
+    "by the mean, though Heron wins 38% and Baseline wins 38% of replays to Nimbus's 25%."
+  )
+}
+
+test "a share of replays that rounds to the winner's isn't larger" {
+  // The lucky try is in 100 of Nimbus's 201 replays, or in 100 of 204.
+  others = tries(:nimbus, [100]) + tries(:heron, [81; 100])
+  expect words(tries(:nimbus, [80; 200]) + others).ends_with("to match that.")
+  expect words(tries(:nimbus, [80; 203]) + others)
+    .ends_with("Heron wins 51% of replays to Nimbus's 49%.")
+}
+
+test "replays aren't mentioned where nobody wins" {
+  said = words(tries(:nimbus, [100]) + tries(:nimbus, [80; 19]) + tries(:heron, [85; 5]))
+  expect said.contains("too close to call") and not said.contains("replays")
+}
+
 test "the methods with too few tries are named" {
   configs = tries(:nimbus, one_lucky_try) + tries(:heron, [85]) + tries(:baseline, [70, 71])
   expect words(configs)
