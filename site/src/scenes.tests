@@ -147,6 +147,10 @@ fn check_comparison(
   expect shows(scores else "", [leader.score(equal), rival.score(equal)])
   bought = [leader, rival].filter(_ => scene.measure == :time).map(it => it.bought(equal))
   expect shows(said.filter(it => it.contains("budget buys")).join(" "), bought, places: 1)
+  for method in Method.all {
+    is_untried = method != scene.left_out and searches.all(it => it.method != method)
+    expect said.any(it => it.starts_with("{method.label} wasn't tried here")) == is_untried
+  }
 
   has_enough = searches.all(it => it.bests.size >= 5)
   is_paid_for = ranked[0].least_to_win <= equal

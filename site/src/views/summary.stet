@@ -8,6 +8,8 @@ import ./units { percent, time_text, tries_text }
 import ./wording { explanation, headline }
 
 pub view Summary() {
+  live ticked = Method.all.filter(method => study.brush.shows(method))
+
   <section class="verdict" aria-label="Verdict">
     <p class="eyebrow">
       "{study.runs.size} invented runs of classifiers that {study.lab.task}"
@@ -15,7 +17,7 @@ pub view Summary() {
     </p>
     <h2 aria-live="polite">{headline(study.verdict, study.top_tries, study.measure)}</h2>
     <p class="details">
-      <span class="explanation">{explanation(study.verdict, study.contest)}</span>
+      <span class="explanation">{explanation(study.verdict, study.contest, @ticked)}</span>
       " "
       <Question/>
     </p>

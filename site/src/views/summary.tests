@@ -100,3 +100,12 @@ test "a winner on the mean keeps the tag, and a rival that wins more replays is 
   expect tab.has_text(css(".explanation"), "Nimbus wins 53% of replays")
   expect tab.texts(css(".readout .nimbus small")) == ["wins 53% of replays"]
 }
+
+test "a method with no brushed try is said not to have been tried, unless it's unticked" {
+  tab = open_tab("/?lab=birdsong&brush=learning_rate.0.4")
+  expect tab.texts(css(".baseline .tag")).has("Fair winner")
+  expect tab.has_text(css(".explanation"), "Heron wasn't tried here, so it drops out.")
+  tab.click(css(".method.heron input"))
+  expect tab.texts(css(".baseline .tag")).has("Fair winner")
+  expect not tab.has_text(css(".explanation"), "Heron")
+}

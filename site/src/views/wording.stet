@@ -37,7 +37,7 @@ fn ending(comparison: Comparison, measure: Measure) -> Text {
 }
 
 // The figures behind the headline. `contest` is the one that the verdict was reached on.
-pub fn explanation(verdict: Verdict, contest: Contest) -> Text {
+pub fn explanation(verdict: Verdict, contest: Contest, ticked: [Method]) -> Text {
   match verdict {
     :nothing_tried => "Widen a brush, or bring back a method that you've left out."
     :nothing_finished => "They still count as tries, and their time was still spent."
@@ -47,6 +47,11 @@ pub fn explanation(verdict: Verdict, contest: Contest) -> Text {
       var sentences = [figures(it, contest.curves, contest.measure), moral(it, contest)].list()
       if contest.measure == :time { sentences.push(purchases(it, contest.curves)) }
       if upset(it, contest.curves) is some(sentence) { sentences.push(sentence) }
+      untried = ticked.filter(method => contest.curves.all(curve => curve.method != method))
+      for method in untried {
+        sentences.push("{method.label} wasn't tried here, so it drops out.")
+      }
+
       sentences.join(" ")
     }
   }

@@ -10,7 +10,8 @@ import ../rules/verdict { judge }
 fn words(configs: [Config], measure: Measure = :tries) -> Text {
   contest = Contest(configs, measure)
   verdict = judge(contest)
-  "{headline(verdict, top_scorers(configs), measure)} {explanation(verdict, contest)}"
+  ticked = contest.curves.map(curve => curve.method)
+  "{headline(verdict, top_scorers(configs), measure)} {explanation(verdict, contest, ticked)}"
 }
 
 // With n tries, this can expect 80% and 1.2 points for each try.
