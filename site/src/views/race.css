@@ -1,5 +1,6 @@
 .budget { cursor: ew-resize; }
 .lead-story { min-height: 2.5em; }
+.strip-note { padding-left: 2.2rem; font-size: 0.75rem; text-align: center; text-wrap: balance; }
 .band { fill: var(--ink); opacity: 0.11; }
 .curve { fill: none; stroke: var(--ink); stroke-width: 2.5; stroke-linejoin: round; }
 .replay { fill: none; stroke: var(--ink); stroke-width: 2; }

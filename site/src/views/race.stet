@@ -39,6 +39,9 @@ pub view Race() {
     <p class="caption lead-story">{lead_story(study.stretches, study.measure)}</p>
     if study.budget is some(budget) {
       <Chart budget={budget}/>
+      <p class="caption strip-note">
+        "The strip names whoever is ahead, by however little. Only the verdict names a winner."
+      </p>
       <Readout budget={budget}/>
       <ReplayBar budget={budget}/>
     } else {

@@ -138,3 +138,11 @@ test "a time axis from 648 to 1,296 seconds has a labeled tick" {
   drawn = numbers_in(tab.attribute(css(".race .x-ticks span"), "style") else "")
   expect drawn[0].is_near(100.0 * (900.0 / 648.0).ln() / 2.0.ln(), 0.01)
 }
+
+test "the strip names a leader where it's too close to call, and says that that's no verdict" {
+  tab = open_tab("/?lab=pulsars&by=time")
+  expect tab.has_text(css(".verdict h2"), "too close to call") and tab.count(css(".tag.fair")) == 0
+  expect tab.texts(css(".lead-strip .ahead")).last() == "Nimbus"
+  expect tab.texts(css(".race .plot + .caption"))
+    == ["The strip names whoever is ahead, by however little. Only the verdict names a winner."]
+}
