@@ -32,7 +32,9 @@ view TopBar() {
     <h1><Icon name={icons.scale}/>"Tuning runs compared fairly"</h1>
     <div class="segmented" role="group" aria-label="Lab">
       for lab in Lab.all {
-        <button aria-pressed={lab == study.lab} on.click={address.open_lab(lab)}>{lab.label}</button>
+        <button aria-pressed={lab == study.lab} on.click={address.open_lab(lab)}>
+          {lab.label}
+        </button>
       }
     </div>
     <div class="row">

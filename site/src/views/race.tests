@@ -146,3 +146,9 @@ test "the strip names a leader where it's too close to call, and says that that'
   expect tab.texts(css(".race .plot + .caption"))
     == ["The strip names whoever is ahead, by however little. Only the verdict names a winner."]
 }
+
+test "with one try, each method can expect the plain mean of its tries" {
+  tab = open_tab("/")
+  tab.press_in("Budget", "home")
+  expect tab.texts(css(".readout strong")) == ["77.91%", "82.56%", "86.59%"]
+}
