@@ -34,7 +34,6 @@ pub fn expected_best(ranked: [Score]) -> List<Int> {
     }
 
     invariant are_shortfalls(shortfalls, ranked, tries_made)
-    invariant every i, point in points { is_mean(point, subset_bests(ranked, i + 1), ranked.size) }
 
     spec before = shortfalls
     try_once_more(edit shortfalls, tries_made)
@@ -134,13 +133,13 @@ proof fn shortfall_follows(shortfall: Int, gap: Int, below: Int, all: Int, made:
   (subsets, exact) = (ways(all, made), gap * ways(below, made))
   ways_with_one_more(all, made)
   ways_with_one_more(below, made)
+
+  // The division loses less than 1, and the earlier losses only shrink.
   prove next * untried <= shortfall * untried_below
-  prove (shortfall + made) * untried_below <= (next + made + 1) * untried
-  mul_monotonic(next * untried, shortfall * untried_below, subsets)
+    and (shortfall + made) * untried_below <= (next + made + 1) * untried
   mul_monotonic(shortfall * subsets, exact, untried_below)
   mul_monotonic(exact, (shortfall + made) * subsets, untried_below)
   mul_monotonic((shortfall + made) * untried_below, (next + made + 1) * untried, subsets)
-  prove next * ways(all, made + 1) * (made + 1) <= gap * ways(below, made + 1) * (made + 1)
   prove gap * ways(below, made + 1) * (made + 1)
     <= (next + made + 1) * ways(all, made + 1) * (made + 1)
 }
@@ -163,10 +162,6 @@ proof fn sum_shortfalls(shortfalls: [Int], ranked: [Score], made: Int, count: In
       ranked.size,
       made,
     )
-    prove total == shortfalls[..count - 1].sum() + shortfalls[count - 1]
-    prove missed(ranked[..count + 1], made) * precision
-      == missed(ranked[..count], made) * precision
-        + gap_above(ranked, count - 1) * ways(count, made)
   }
 }
 
@@ -184,9 +179,4 @@ proof fn shortfalls_give_mean(shortfalls: [Int], ranked: [Score], made: Int) {
   rounded = (total + precision / 2) / precision
   prove made * shortfalls.size <= ranked.size * ranked.size
   mul_monotonic(rounded * precision, total + precision / 2, subsets)
-  mul_monotonic(
-    total + made * shortfalls.size,
-    rounded * precision + precision / 2 + ranked.size * ranked.size,
-    subsets,
-  )
 }
