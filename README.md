@@ -59,27 +59,27 @@ Add an address to the page's own to see its case.
 | Failed runs count toward tries and cost. | Grouping loses no second of any run. A curve has a point for each of its method's configurations, and is charged for all of them. A try that failed is worth 50%, and no try is worth less. A card's tries, failures and cost are those of all its method's brushed tries. |
 | Winners are chosen on validation scores alone. | The winner has the highest validation score, with a tie going to the earlier try, and so does each card's best try. The tries that are marked as having the top score are just those that none beats. Two logs that differ only in their test scores give the same winner, curves, verdict and fair winner, under any brush. |
 | No curve extends past the configurations tried. | A curve has a value from its first try to its last, and nowhere else. It's straight between whole tries, never falls, and ends at the best try's worth. A replay has a score only where its curve does, and only one that a try was worth. |
+| A curve gets no benefit from tries that it hasn't made yet. | Its point for n tries is the mean of the best score over every way to pick n different tries, so the first is their plain mean. For up to 300 tries, that's to within 0.00006 points. |
 | A brush chooses by settings and method alone. | It keeps just the tries that are inside every span and of a method that's shown, whole and in order. An untouched brush keeps them all. |
-| A verdict needs an equal budget. | Every method with a brushed try takes part, at the largest budget that all of them had. The table's leader is compared with the best of the others. It's upheld or overturned just when the gap is at least 0.2 points and every method had made 5 tries, however few the budget buys. No comparison is withheld except for the reason that's given. |
-| The headline and the "Fair winner" tag agree. | The tag goes to a method just when it's 0.2 points clear of each other one and every method had made 5 tries. That's the leader if it's upheld, the rival or nobody if it's overturned, and otherwise nobody. |
+| A verdict needs an equal budget. | Every method with a brushed try takes part, at the largest budget that all of them had. The table's leader is compared with the best of the others. It's upheld or overturned just when the gap is at least 0.2 points, every method had made 5 tries, and, in GPU time, no try of the one that's ahead cost more than the budget. No comparison is withheld except for the reason that's given. |
+| Nobody wins on a budget that can't pay for its tries. | In GPU time, neither the verdict nor the tag goes to a method with a brushed try, failed or not, whose runs took longer than the equal budget. The try that's given as a method's dearest is its own, and none of its others cost more. |
+| The headline and the "Fair winner" tag agree. | The tag goes to a method just when it's 0.2 points clear of each other one, every method had made 5 tries, and, in GPU time, none of its tries cost more than the budget. That's the leader if it's upheld, the rival or nobody if it's overturned, and otherwise nobody. |
 | The page shows where the lead changes hands. | The lead is right at every try, and at every second of GPU time. A method leads just where it has a rival, every curve reaches the budget, and its own is the highest. Each change of leader is reported at its first budget, and nothing else is. The budget that a leader needs to match its rival is the least that does. |
 | The page shows what was barely explored. | Each region of a map counts its method's tries there, failed or not. A region, or a quarter of an axis, is marked just when it had fewer than 3. |
 
 **Where the proofs stop.** They're about the functions in site/src/rules, for calls that return, so
-they don't rule out a panic. They take a curve's points as they're worked out. That each point is the
-right mean is only tested, against every subset of up to 8 tries and against a formula for more. So
-it's the tests, and not the proofs, that would catch a curve that gave a method its best score from
-the first try.
+they don't rule out a panic. In GPU time they're about tries that are bought at the mean cost.
 
 **Also only tested** are the bands, the chances of winning, that replays bear out those chances and
 average out to their curve, the best score in a map's region, the steps in the cost-and-score plot,
-the links and the invented runs. So is the page itself: that study.stet hands the rules the brushed
-tries, how their answers are worded and rounded, and all that's drawn.
+the axes' ticks, the links and the invented runs. So is the page itself: that study.stet hands the
+rules the brushed tries, how their answers are worded and rounded, Back and Forward, and all that's
+drawn.
 
 The page tests read figures and drawings back, and compare them with answers that
 site/src/by_hand.tests works out from the raw log. site/src/scenes.tests does that for generated
-labs, draws, measures and brushes, and for each kind of verdict. It covers the headline and the
-figures that it compares, the tags, the cards, the order of the leaders, the curves' ends and the
+labs, draws, measures and brushes, and for each kind of verdict. It covers the headline and its
+explanation, the tags, the cards, the order of the leaders, the curves' ends and the
 maps' counts. The other page tests, such as those of where a dot or a band is drawn, mostly use
 a lab's first draw.
 
@@ -94,6 +94,8 @@ a lab's first draw.
   more. A replay takes that chance too.
 - A gap under 0.2 points is too close to call. Where the rounded figures are 0.20 apart, the
   explanation says that the gap is just under that before rounding.
+- The address follows each change at once, except that a long burst of them is spaced out to suit
+  browsers' limits. Pressing Back within a split second of such a burst loses its last change.
 - Every axis of time or tries has at least one labeled tick.
 - In GPU time the lead is found to the second, but the curves are drawn through budgets 2% apart,
   and the cursor stops only at those. So a ring can mark a lead too short to put the cursor on.
