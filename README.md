@@ -3,7 +3,7 @@
 Nimbus tops a lab's table, but it was tried 300 times and Heron only 30. Is it really better? This
 page invents four labs' finished runs of small classifiers, and compares the methods on an equal
 budget. In one lab the lead was luck, in one it was earned, in one it was bought with GPU time, and
-in one the rivals never got the good settings.
+in one the rivals never got the good settings. You can also open a log of your own.
 
 It's written in Stet, and runs in the browser with no server. Stet's pages are experimental, and
 this one has been tried only in Chromium.
@@ -31,6 +31,8 @@ Add an address to the page's own to see its case.
 - **The winner is chosen on the mean.** If another method wins a larger share of replays at the equal
   budget, as the readout rounds them, the explanation names it and its share
   (`?lab=welds&brush=batch.0.4`).
+- **The leader can be beaten with nobody tagged.** The explanation then names each method that's
+  within 0.2 points of the one that beats it (`?lab=birdsong&draw=2&brush=learning_rate.10.14`).
 - **A ticked method with no brushed try drops out.** Where the others are compared, the explanation
   says that it wasn't tried here (`?lab=birdsong&brush=learning_rate.0.4`).
 - **The strip under the curves names whoever is ahead, by however little.** Only the verdict names a
@@ -50,6 +52,50 @@ Add an address to the page's own to see its case.
   left, and Forward undoes that. Nothing but opening a lab adds a step for Back.
 - Another lab or draw starts the table on page 1, with its sorting kept.
 - The address keeps the lab and the brushes, and the raw log downloads as CSV.
+
+## A log of your own
+
+**Open a log** reads a CSV file in the browser, and shows it as a fifth lab under the file's name.
+It's judged by the same rules as the others, and is sent nowhere.
+
+    optimizer,method,rate,seed,seconds,outcome,validation,test
+    adam,Wide net,0.001,1,100,finished,0.90,0.89
+    adam,Wide net,1e-3,2,99.2,finished,92%,91.5%
+    ,Forest,0.01,1,30,crashed,,
+
+The file is UTF-8 with commas, and has 1 to 5,000 runs, 1 to 6 methods and 1 to 8 settings. Each row
+is a run. The header's names can be in any order or case, and each column needs a name of its own.
+Blank lines, and spaces around a cell, are ignored.
+
+| Column | Holds |
+|-|-|
+| `method` | Any name but an empty one, matched exactly. Methods go in order of first appearance. |
+| `seed` | A whole number, of any size or sign. A repeated seed is one more run of its try. |
+| `seconds` | From 0 to 10 million, rounded up to a whole second and to at least 1. |
+| `outcome` | `finished`, in any case. Anything else, even nothing, is a failure, which is shown by that word and whose scores are ignored. |
+| `validation` | A percentage (`87.5%`) or a fraction (`0.875`) from 0 to 1, kept to the nearest millionth, with a half going up. If it's empty or `NaN`, the run has failed. |
+| `test`, if there is one | The same, but empty or `NaN` just means no score. A try shows a test score only if all its finished runs have one. |
+| any other | A setting. |
+
+- **Every other column is a setting,** so take out run ids, dates, notes and other metrics. A column
+  of run ids would make each seed a try of its own.
+- If every filled cell of a setting is a number, its values go by size. Equal numbers (`0.001`,
+  `1e-3`, `0.1%`) are one value, which is shown as it was first written. Otherwise they're names,
+  matched exactly, in alphabetical order whatever their case or accents. An empty cell is the value
+  "not set", which comes first.
+- An axis has an even step for each value, and its thumbs' arrow keys reach every one. Of n values,
+  number i (from 0) is in quarter 4i/n, rounded down. Hatching and maps leave out a quarter that has
+  no value. With one setting, a map is one row.
+- **Score by guessing** is what a failed try is worth, and no try is worth less. It's from 0% to
+  100%, and is 50% whenever the log is opened or its lab is pressed. The page says how many brushed
+  tries finished under it. The invented labs always use 50%.
+- **A file that breaks these rules is refused whole,** and the page stays as it was. The message
+  gives the first fault, with its line and column where it has them.
+- **The browser keeps the last log opened** until "Forget this log" is pressed. If it can't, the page
+  says so, and shows the log until it's reloaded.
+- **The address never holds the runs.** It has the file's name, a fingerprint of its text, the
+  brushes and the score by guessing. One that was made for any log but the kept one asks for that
+  file, and shows no verdict without it. A renamed copy will do, but an edited one won't.
 
 ## The rules, and what's proved
 
