@@ -1,0 +1,37 @@
+import codec
+import sha256
+import ../rules/configs { group }
+import ../rules/contest { Contest }
+import ../rules/curves { Measure }
+import ../rules/lead { stretches }
+import ../rules/replay { replay_steps }
+import ../rules/verdict { judge }
+import ../views/log_file { log_file }
+import ../views/wording { explanation }
+import ./invent { invent }
+import ./labs { Lab }
+
+// A checksum of the runs, curves, leads, replays and verdicts of a lab's first and last draws.
+fn checksum(lab: Lab) -> Text {
+  var all = ""
+  for draw in [1, 9999] {
+    log = invent(lab, draw)
+    all.add(log_file(log))
+    for measure in Measure.all {
+      contest = Contest(group(log), measure)
+      all.add(explanation(judge(contest), contest, []))
+      for stretch in stretches(contest.curves) { all.add(" {stretch.last}") }
+      for curve in contest.curves {
+        for point in curve.points { all.add(" {point}") }
+        for (budget, score) in replay_steps(curve, 1) { all.add(" {budget} {score}") }
+      }
+    }
+  }
+
+  codec.hex(sha256.sha256(all)[..6])
+}
+
+test "links to the invented labs go on showing what they showed" {
+  set_time_limit(120s)
+  expect Lab.all.map(checksum) == ["2fddf6eec48f", "f882c70bf225", "d8b4e46902b6", "a78a95ec0865"]
+}
