@@ -177,6 +177,11 @@ fn check_comparison(
 
   expect is_about(said[2], needed)
   check_upsets(tab, searches, ranked[0].method)
+  for other in ranked[1..] {
+    is_near = not is_clear(ranked[0].score(equal) - other.score(equal))
+    expect said.any(it => it.contains("{other.method.label}, at ")) == is_near
+  }
+
   if gap > 0.0 { "and still wins at {what}" } else { "but {rival.method.label} beats it at {what}" }
 }
 

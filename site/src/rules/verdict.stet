@@ -212,6 +212,36 @@ spec fn wins_fairly(method: Method, contest: Contest) -> Bool {
   }
 }
 
+// The other methods that keep the tag from a rival that has beaten the table's leader.
+pub fn close_behind(comparison: Comparison, curves: [Curve]) -> List<Entrant> {
+  require curves.all(curve => curve.at(comparison.budget) is not none)
+
+  spec rival = comparison.rival
+  spec budget = comparison.budget
+  claim every curve in curves {
+    if curve.method != rival.method and rival.expected - curve.height(budget) < fifth_of_a_point {
+      any it in result { it.method == curve.method and it.expected == curve.height(budget) }
+    }
+  }
+
+  claim every it in result {
+    it.method != rival.method
+      and rival.expected - it.expected < fifth_of_a_point
+      and is_read_from(it, curves, budget)
+  }
+
+  curves.map(curve => entrant(curve, comparison.budget)).filter(it => {
+    it.method != comparison.rival.method and it.expected + close_margin > comparison.rival.expected
+  })
+}
+
+// A reader who's told that the leader is beaten sees either the tag or why there's none.
+pub proof fn missing_tag_is_explained(contest: Contest, comparison: Comparison) {
+  require judge(contest) == :compared(comparison) and comparison.finding == :overturned
+
+  claim (fair_winner(contest) is none) == (close_behind(comparison, contest.curves).size > 0)
+}
+
 // The headline is worded from `judge`, and the "Fair winner" tag is placed by `fair_winner`.
 pub proof fn headline_and_tag_agree(contest: Contest, verdict: Verdict, tag: Method?) {
   require judge(contest) == verdict and fair_winner(contest) == tag

@@ -109,3 +109,12 @@ test "a method with no brushed try is said not to have been tried, unless it's u
   expect tab.texts(css(".baseline .tag")).has("Fair winner")
   expect not tab.has_text(css(".explanation"), "Heron")
 }
+
+test "where the leader is beaten and nobody has the tag, the explanation says who's too close" {
+  tab = open_tab("/?lab=birdsong&draw=2&brush=learning_rate.10.14")
+  expect tab.texts(css(".verdict h2"))
+    == ["Nimbus tops the table, but Heron beats it at equal tries."]
+  expect tab.count(css(".tag.fair")) == 0
+  expect tab.has_text(css(".explanation"), "expect 89.21% from Nimbus and 89.81% from Heron.")
+  expect tab.has_text(css(".explanation"), "Baseline, at 89.69%, is too close to Heron to call.")
+}

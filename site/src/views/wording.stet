@@ -5,7 +5,7 @@ import ../rules/curves { Curve, Measure }
 import ../rules/lead { Stretch, handovers }
 import ../rules/luck { chances_of_winning }
 import ../rules/runs { Method }
-import ../rules/verdict { Comparison, Verdict, ahead, close_margin, enough_tries }
+import ../rules/verdict { Comparison, Verdict, ahead, close_behind, close_margin, enough_tries }
 import ./units {
   as_shown, budget_text, equal_what, listed, percent, points, share, time_text, tries_text,
 }
@@ -45,6 +45,7 @@ pub fn explanation(verdict: Verdict, contest: Contest, ticked: [Method]) -> Text
     :no_equal_budget(_) => "One method's average try costs more than all of another's together."
     :compared(it) => {
       var sentences = [figures(it, contest.curves, contest.measure), moral(it, contest)].list()
+      if runners_up(it, contest.curves) is some(sentence) { sentences.push(sentence) }
       if contest.measure == :time { sentences.push(purchases(it, contest.curves)) }
       if upset(it, contest.curves) is some(sentence) { sentences.push(sentence) }
       untried = ticked.filter(method => contest.curves.all(curve => curve.method != method))
@@ -85,12 +86,28 @@ fn moral(comparison: Comparison, contest: Contest) -> Text {
   }
 }
 
+fn looks_close(one: Int, other: Int) -> Bool {
+  (as_shown(one) - as_shown(other)).abs() < close_margin
+}
+
 fn closeness(one: Int, other: Int) -> Text {
-  if (as_shown(one) - as_shown(other)).abs() < close_margin {
+  if looks_close(one, other) {
     return "Another seed could close a gap of under {points(close_margin)}."
   }
 
   "The gap is just under {points(close_margin)} before rounding, so another seed could close it."
+}
+
+// Why a rival that beats the leader has no tag.
+fn runners_up(comparison: Comparison, curves: [Curve]) -> Text? {
+  if comparison.finding != :overturned { return none }
+  (rival, near) = (comparison.rival, close_behind(comparison, curves))
+  if near.is_empty() { return none }
+  named = near.map(it => "{it.method.label}, at {percent(it.expected)},").join(" and ")
+  verb = if near.size == 1 { "is" } else { "are" }
+  said = "{named} {verb} too close to {rival.method.label} to call."
+  hidden_by_rounding = near.first_where(it => not looks_close(it.expected, rival.expected))
+  "{said} {closeness((hidden_by_rounding else return said).expected, rival.expected)}"
 }
 
 // The seconds are given because the try and the budget can round to the same minute.

@@ -103,6 +103,19 @@ test "what's said of a gap near the margin agrees with the figures that are show
     == (past_margin < 0 and not looks_close)
 }
 
+test "a third method is named just when it's under 0.20 points behind the rival that won" (
+  start: Nudge,
+  past_margin: Nudge,
+) {
+  (low, high) = (890_000 + start, 892_000 + start + past_margin)
+  said = words(tries(:nimbus, one_lucky_try) + steady(:heron, high) + steady(:baseline, low))
+  expect said.starts_with("Nimbus tops the table, but Heron beats it")
+  expect said.contains("Baseline, at {percent(low)}, is too close to Heron to call.")
+    == (past_margin < 0)
+  shown = numbers_in("{percent(high)} {percent(low)}")
+  expect said.contains("before rounding") == (past_margin < 0 and shown[0] - shown[1] > 0.195)
+}
+
 type Percent = Int where 0 <= it <= 100
 
 test "any tries at all can be put into words" (
