@@ -8,7 +8,7 @@ import ./rules/configs { Config, group, top_scorers, winner }
 import ./rules/contest { Contest }
 import ./rules/curves { Measure }
 import ./rules/lead
-import ./rules/runs { Method }
+import ./rules/runs { Method, coin_toss }
 import ./rules/settings { Setting }
 import ./rules/verdict { judge }
 
@@ -32,7 +32,7 @@ pub var pinned: Int? = none
 pub live runs = invent(@lab, @draw)
 pub live configs = group(@runs)
 pub live selected = @brush.select(@configs)
-pub live contest = Contest(@selected, @measure)
+pub live contest = Contest(@selected, @measure, coin_toss)
 pub live curves = @contest.curves
 pub live verdict = judge(@contest)
 pub live budgets = lead.budgets(@curves, @measure)

@@ -4,7 +4,7 @@ import ../rules/brush { Brush }
 import ../rules/configs { Config, group }
 import ../rules/contest { Contest }
 import ../rules/curves { Measure }
-import ../rules/runs { Method, Recipe, Run }
+import ../rules/runs { Method, Recipe, Run, coin_toss }
 import ../rules/settings { Level, Setting, Settings }
 import ../rules/verdict { Finding, judge }
 import ./labs { Lab, narrow_networks, tries_given }
@@ -69,14 +69,14 @@ fn tells_story(lab: Lab, configs: [Config]) -> Bool {
 
 // This is none unless Nimbus tops the table, and Heron is its nearest rival.
 fn finding_on_nimbus(configs: [Config], measure: Measure) -> Finding? {
-  :compared(it) = judge(Contest(configs, measure)) else return none
+  :compared(it) = judge(Contest(configs, measure, coin_toss)) else return none
   if it.leader.method == :nimbus and it.rival.method == :heron { it.finding } else { none }
 }
 
 fn heron_wins_on_narrow_networks(configs: [Config]) -> Bool {
   var brush = Brush()
   brush.set(:width, narrow_networks)
-  :compared(it) = judge(Contest(brush.select(configs), :tries)) else return false
+  :compared(it) = judge(Contest(brush.select(configs), :tries, coin_toss)) else return false
   (it.leader.method == :heron and it.finding == :upheld)
     or (it.rival.method == :heron and it.finding == :overturned)
 }

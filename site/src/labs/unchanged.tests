@@ -5,6 +5,7 @@ import ../rules/contest { Contest }
 import ../rules/curves { Measure }
 import ../rules/lead { stretches }
 import ../rules/replay { replay_steps }
+import ../rules/runs { coin_toss }
 import ../rules/verdict { judge }
 import ../views/log_file { log_file }
 import ../views/wording { explanation }
@@ -18,7 +19,7 @@ fn checksum(lab: Lab) -> Text {
     log = invent(lab, draw)
     all.add(log_file(log))
     for measure in Measure.all {
-      contest = Contest(group(log), measure)
+      contest = Contest(group(log), measure, coin_toss)
       all.add(explanation(judge(contest), contest, []))
       for stretch in stretches(contest.curves) { all.add(" {stretch.last}") }
       for curve in contest.curves {

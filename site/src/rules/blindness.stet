@@ -6,7 +6,7 @@ import ./configs {
 import ./contest { Contest }
 import ./curves { Curve, Measure, curves_of, worth }
 import ./lead { equal_budget }
-import ./runs { Method, Recipe, Run }
+import ./runs { Method, Recipe, Run, Score }
 import ./verdict { fair_winner, judge }
 
 // Two logs that differ only in their test scores, under the same brush.
@@ -19,7 +19,7 @@ pub proof fn test_scores_decide_nothing(
 ) {
   require are_alike(log, other_log)
   require a.configs == brush.select(group(log)) and b.configs == brush.select(group(other_log))
-  require a.measure == b.measure
+  require a.measure == b.measure and a.guess == b.guess
 
   claim winner(a.configs) == winner(b.configs)
   claim a.curves == b.curves
@@ -98,16 +98,16 @@ proof fn scores_and_costs_agree(a: [Config], b: [Config]) {
   claim every i in 0..a.size { a[i].cost() == b[i].cost() }
 }
 
-proof fn curves_agree(method: Method, a: [Config], b: [Config], measure: Measure) {
+proof fn curves_agree(method: Method, a: [Config], b: [Config], measure: Measure, guess: Score) {
   require are_tries_alike(a, b)
 
-  claim Curve.of(method, a, measure) == Curve.of(method, b, measure)
+  claim Curve.of(method, a, measure, guess) == Curve.of(method, b, measure, guess)
 
   choosing_keeps_alike(a, b, recipe => recipe.method == method)
   own = a.filter(config => config.recipe.method == method)
   other = b.filter(config => config.recipe.method == method)
   scores_and_costs_agree(own, other)
-  prove own.map(worth) == other.map(worth)
+  prove own.map(config => worth(config, guess)) == other.map(config => worth(config, guess))
   prove total_cost(own) == total_cost(other)
 }
 
@@ -120,7 +120,7 @@ proof fn winners_agree(a: [Config], b: [Config]) {
 }
 
 proof fn all_curves_agree(a: Contest, b: Contest) {
-  require are_tries_alike(a.configs, b.configs) and a.measure == b.measure
+  require are_tries_alike(a.configs, b.configs) and a.measure == b.measure and a.guess == b.guess
 
   claim a.curves == b.curves
 
@@ -134,17 +134,17 @@ proof fn all_curves_agree(a: Contest, b: Contest) {
 }
 
 proof fn curve_is_shared(curve: Curve, a: Contest, b: Contest) {
-  require are_tries_alike(a.configs, b.configs) and a.measure == b.measure and a.curves.has(curve)
+  require are_tries_alike(a.configs, b.configs) and a.measure == b.measure and a.guess == b.guess and a.curves.has(curve)
 
   claim b.curves.has(curve)
 
   prove any config in b.configs { config.recipe.method == curve.method }
 
-  curves_agree(curve.method, a.configs, b.configs, a.measure)
+  curves_agree(curve.method, a.configs, b.configs, a.measure, a.guess)
 }
 
 proof fn verdicts_agree(a: Contest, b: Contest) {
-  require are_tries_alike(a.configs, b.configs) and a.measure == b.measure and a.curves == b.curves
+  require are_tries_alike(a.configs, b.configs) and a.measure == b.measure and a.guess == b.guess and a.curves == b.curves
 
   claim if judge(a) returns one and judge(b) returns other { one == other }
   claim fair_winner(a) == fair_winner(b)

@@ -1,7 +1,7 @@
 // One method's expected best score, for each budget that it was really given.
 import ./configs { Config, total_cost }
 import ./expected { expected_best }
-import ./runs { Method, Score, coin_toss }
+import ./runs { Method, Score }
 
 // What a budget is counted in: tries, or seconds on a GPU.
 pub type Measure = tries | time
@@ -20,19 +20,20 @@ pub type Curve {
   claim @points.is_sorted()
   claim every point in @points { 0 <= point <= 1_000_000 }
 
-// A try that leaves no classifier still uses up a try, and leaves the lab tossing a coin.
-pub fn worth(config: Config) -> Score {
+// A try that leaves no classifier still uses up a try, and leaves the lab with the score by
+// guessing.
+pub fn worth(config: Config, guess: Score) -> Score {
   // So failing is never better than finishing, however badly.
-  claim result >= coin_toss
-  claim if config.runs.all(run => run.has_failed()) { result == 1_000_000 / 2 }
-  claim if config.validation() is some(score) and score >= coin_toss { result == score }
-  claim if config.validation() is some(score) and score < coin_toss { result == coin_toss }
+  claim result >= guess
+  claim if config.runs.all(run => run.has_failed()) { result == guess }
+  claim if config.validation() is some(score) and score >= guess { result == score }
+  claim if config.validation() is some(score) and score < guess { result == guess }
 
-  max(config.validation() else coin_toss, coin_toss)
+  max(config.validation() else guess, guess)
 }
 
 // Returns none if the method wasn't tried.
-pub fn Curve.of(method: Method, configs: [Config], measure: Measure) -> Curve? {
+pub fn Curve.of(method: Method, configs: [Config], measure: Measure, guess: Score) -> Curve? {
   spec own = configs.filter(config => config.recipe.method == method)
   claim (result is none) == own.is_empty()
 
@@ -40,7 +41,7 @@ pub fn Curve.of(method: Method, configs: [Config], measure: Measure) -> Curve? {
   claim if result is some(curve) {
     curve.method == method
       and curve.points.size == own.size
-      and is_permutation(curve.ranked, own.map(worth))
+      and is_permutation(curve.ranked, own.map(config => worth(config, guess)))
       and curve.spent == (if measure == :tries { own.size } else { total_cost(own) })
   }
 
@@ -51,22 +52,22 @@ pub fn Curve.of(method: Method, configs: [Config], measure: Measure) -> Curve? {
   // A curve never promises more than some try really got.
   claim if result is some(curve) {
     every point in curve.points {
-      any config in own { point <= worth(config) }
+      any config in own { point <= worth(config, guess) }
     }
   }
 
   claim if result is some(curve) {
-    every point in curve.points { point >= coin_toss }
+    every point in curve.points { point >= guess }
   }
 
   // With all of its tries, a method gets the best that it really found.
   claim if result is some(curve) {
-    every config in own { worth(config) <= curve.points[curve.points.size - 1] }
+    every config in own { worth(config, guess) <= curve.points[curve.points.size - 1] }
   }
 
   tried = configs.filter(config => config.recipe.method == method)
   if tried.is_empty() { return none }
-  ranked = tried.map(worth).sorted()
+  ranked = tried.map(config => worth(config, guess)).sorted()
   spent = match measure {
     :tries => tried.size
     :time => total_cost(tried)
@@ -111,13 +112,19 @@ pub proof fn never_falls(curve: Curve, less: Int, more: Int) {
   claim curve.height(less) <= curve.height(more)
 }
 
-// Between tries too, a curve is never below a coin toss, or above the best that was really found.
-pub proof fn stays_within_tries(curve: Curve, configs: [Config], measure: Measure, budget: Int) {
-  require Curve.of(curve.method, configs, measure) == curve and curve.reaches(budget)
+// Between tries too, a curve is never below guessing, or above the best that was really found.
+pub proof fn stays_within_tries(
+  curve: Curve,
+  configs: [Config],
+  measure: Measure,
+  guess: Score,
+  budget: Int,
+) {
+  require Curve.of(curve.method, configs, measure, guess) == curve and curve.reaches(budget)
 
-  claim curve.height(budget) >= coin_toss
+  claim curve.height(budget) >= guess
   claim any config in configs {
-    config.recipe.method == curve.method and curve.height(budget) <= worth(config)
+    config.recipe.method == curve.method and curve.height(budget) <= worth(config, guess)
   }
 
   lies_between_points(curve, budget)
@@ -173,16 +180,16 @@ pub fn Curve.budget_to_reach(self, score: Int) -> Int? {
 }
 
 // The curves of the methods that were tried, in the order of `Method.all`.
-pub fn curves_of(configs: [Config], measure: Measure) -> List<Curve> {
+pub fn curves_of(configs: [Config], measure: Measure, guess: Score) -> List<Curve> {
   // Every method that was tried has one curve, which is its own, and no other method has any.
   claim every config in configs {
     any curve in result { curve.method == config.recipe.method }
   }
 
-  claim every curve in result { Curve.of(curve.method, configs, measure) == curve }
+  claim every curve in result { Curve.of(curve.method, configs, measure, guess) == curve }
   claim every later in 0..result.size {
     every earlier in 0..later { Int(result[earlier].method) < Int(result[later].method) }
   }
 
-  Method.all.filter_map(method => Curve.of(method, configs, measure))
+  Method.all.filter_map(method => Curve.of(method, configs, measure, guess))
 }

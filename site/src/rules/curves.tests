@@ -1,12 +1,20 @@
+import ./runs { coin_toss }
 import ./samples { tries }
 
 fn curve(configs: [Config], measure: Measure) -> Curve {
-  Curve.of(:heron, configs, measure) else panic("Heron was tried")
+  Curve.of(:heron, configs, measure, coin_toss) else panic("Heron was tried")
 }
 
 test "a failed try takes a place in the search, and is worth a coin toss" {
   heron = curve(tries(:heron, [80, 0, 92]), :tries)
   expect heron.points == [740_000, 880_000, 920_000]
+}
+
+test "a failed try is worth the score by guessing, and no try is worth less" {
+  configs = tries(:heron, [0, 5, 40, 92])
+  expect configs.map(it => worth(it, 100_000)) == [100_000, 100_000, 400_000, 920_000]
+  expect curves_of(configs, :tries, 0)[0].points[0] == 342_500
+  expect curves_of(configs, :tries, 1_000_000)[0].points == [1_000_000; 4]
 }
 
 test "a curve ends at the last try" {
@@ -22,7 +30,7 @@ test "a budget of time buys tries at their mean cost, failures included" {
 }
 
 test "a method that wasn't tried has no curve" {
-  expect curves_of(tries(:heron, [80]), :tries).map(it => it.method) == [Method.heron]
+  expect curves_of(tries(:heron, [80]), :tries, coin_toss).map(it => it.method) == [Method.heron]
 }
 
 test "the time that's needed to reach a score is found to the second" {

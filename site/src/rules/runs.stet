@@ -10,7 +10,7 @@ pub table Method | label: Str {
 // An accuracy, in millionths.
 pub type Score = Int where 0 <= it <= 1_000_000
 
-// Every task has two classes of equal size, so this is what one scores with no classifier at all.
+// The score by guessing on a task that has two classes of equal size, as the invented labs' do.
 pub const coin_toss = 500_000
 
 pub table Failure | label: Str {

@@ -3,7 +3,7 @@ import ./configs { Config, total_cost, winner }
 import ./contest { Contest }
 import ./curves { Curve, stays_within_tries, worth }
 import ./lead { equal_budget }
-import ./runs { Method, coin_toss }
+import ./runs { Method }
 
 // One method's line in the lab's table. `failed` counts the tries in which no run finished.
 pub data Standing { key method: Method, tries: Int, failed: Int, cost: Int, best: Config? }
@@ -220,7 +220,9 @@ pub fn close_behind(comparison: Comparison, curves: [Curve]) -> List<Entrant> {
   spec budget = comparison.budget
   claim every curve in curves {
     if curve.method != rival.method and rival.expected - curve.height(budget) < fifth_of_a_point {
-      any it in result { it.method == curve.method and it.expected == curve.height(budget) }
+      any it in result {
+        it.method == curve.method and it.expected == curve.height(budget)
+      }
     }
   }
 
@@ -283,8 +285,8 @@ proof fn failures_never_win(contest: Contest) {
   claim every method: Method { not wins_fairly(method, contest) }
 
   if equal_budget(contest.curves) returns some(budget) {
-    prove every curve in contest.curves { curve.height(budget) == coin_toss } by {
-      stays_within_tries(curve, contest.configs, contest.measure, budget)
+    prove every curve in contest.curves { curve.height(budget) == contest.guess } by {
+      stays_within_tries(curve, contest.configs, contest.measure, contest.guess, budget)
     }
   }
 }
@@ -303,13 +305,14 @@ pub proof fn nobody_is_shortchanged(contest: Contest, method: Method) {
   // Nobody wins on a score that none of its tries got.
   claim if judge(contest) is :compared(it) {
     every entrant in [it.leader, it.rival] {
-      entrant.method != method or any config in own { entrant.expected <= worth(config) }
+      entrant.method != method
+        or any config in own { entrant.expected <= worth(config, contest.guess) }
     }
   }
 
   if judge(contest) is :compared(it)
       and contest.curves.first_where(curve => curve.method == method) is some(curve) {
-    stays_within_tries(curve, contest.configs, contest.measure, it.budget)
+    stays_within_tries(curve, contest.configs, contest.measure, contest.guess, it.budget)
   }
 }
 

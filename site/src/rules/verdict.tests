@@ -1,10 +1,10 @@
 import ./configs { group }
-import ./runs { Run }
+import ./runs { Run, coin_toss }
 import ./curves { Measure, curves_of }
 import ./samples { failed, finished, recipe, tries }
 
 fn verdict_on(configs: [Config], measure: Measure = :tries) -> Verdict {
-  judge(Contest(configs, measure))
+  judge(Contest(configs, measure, coin_toss))
 }
 
 fn finding_on(configs: [Config], measure: Measure = :tries) -> Finding? {
@@ -23,7 +23,7 @@ test "a leader that only had more tries is overturned" {
     finding: :overturned,
   })
 
-  expect curves_of(configs, :tries)[0].budget_to_reach(890_000) == 8
+  expect curves_of(configs, :tries, coin_toss)[0].budget_to_reach(890_000) == 8
 }
 
 test "the margin decides between upheld and too close" {
@@ -48,7 +48,7 @@ test "a method can win by tries and lose by time" {
 // In GPU time, against a Heron whose five tries set the equal budget at 300 seconds.
 fn outcome(others: List<Config>, heron_score: Int) -> (Finding?, Method?) {
   configs = others + tries(:heron, [heron_score; 5])
-  (finding_on(configs, measure: :time), fair_winner(Contest(configs, :time)))
+  (finding_on(configs, measure: :time), fair_winner(Contest(configs, :time, coin_toss)))
 }
 
 fn with_dear_try(method: Method, usual_score: Int, dear_score: Int, seconds: u32) -> List<Config> {
@@ -82,7 +82,8 @@ test "too few tries and too close to call come before a budget that's too small"
 
 test "in tries, no cost withholds a verdict" {
   configs = with_dear_try(:nimbus, 90, 90, 99_999) + tries(:heron, [80; 5])
-  expect finding_on(configs) == :upheld and fair_winner(Contest(configs, :tries)) == :nimbus
+  expect finding_on(configs) == :upheld
+    and fair_winner(Contest(configs, :tries, coin_toss)) == :nimbus
 }
 
 test "there's no verdict without something to compare" {
@@ -103,9 +104,9 @@ test "a standing counts failed tries and their cost" {
 test "two rivals can both beat the leader, with neither of them a clear winner" {
   others = tries(:nimbus, one_lucky_try) + tries(:heron, [88; 5])
   level = others + tries(:baseline, [88; 5])
-  expect finding_on(level) == :overturned and fair_winner(Contest(level, :tries)) is none
-  expect fair_winner(Contest(others + tries(:baseline, [87; 5]), :tries)) == :heron
-  expect fair_winner(Contest(others + tries(:baseline, [87; 4]), :tries)) is none
+  expect finding_on(level) == :overturned and fair_winner(Contest(level, :tries, coin_toss)) is none
+  expect fair_winner(Contest(others + tries(:baseline, [87; 5]), :tries, coin_toss)) == :heron
+  expect fair_winner(Contest(others + tries(:baseline, [87; 4]), :tries, coin_toss)) is none
 }
 
 type Small = Int where 0 <= it <= 5
@@ -129,7 +130,7 @@ test "turning every test score upside down changes no curve, winner or verdict" 
 ) {
   real = group(log_of(entries, entry => entry.test))
   upside_down = group(log_of(entries, entry => 100 - entry.test))
-  expect curves_of(real, measure) == curves_of(upside_down, measure)
+  expect curves_of(real, measure, coin_toss) == curves_of(upside_down, measure, coin_toss)
   expect winner(real) == winner(upside_down)
   expect verdict_on(real, measure: measure) == verdict_on(upside_down, measure: measure)
 }
@@ -137,5 +138,5 @@ test "turning every test score upside down changes no curve, winner or verdict" 
 test "repeating every run with another seed buys no tries" (entries: List<Entry>) {
   log = log_of(entries, entry => entry.test)
   repeated = log + log.map(run => Run { ..run, seed: 1 })
-  expect curves_of(group(repeated), :tries) == curves_of(group(log), :tries)
+  expect curves_of(group(repeated), :tries, coin_toss) == curves_of(group(log), :tries, coin_toss)
 }

@@ -3,12 +3,12 @@ import ../rules/configs { Config, top_scorers }
 import ../rules/contest { Contest }
 import ../rules/curves { curves_of }
 import ../rules/lead { stretches }
-import ../rules/runs { Scores }
+import ../rules/runs { Score, Scores, coin_toss }
 import ../rules/samples { tries }
 import ../rules/verdict { judge }
 
-fn words(configs: [Config], measure: Measure = :tries) -> Text {
-  contest = Contest(configs, measure)
+fn words(configs: [Config], measure: Measure = :tries, guess: Score = coin_toss) -> Text {
+  contest = Contest(configs, measure, guess)
   verdict = judge(contest)
   ticked = contest.curves.map(curve => curve.method)
   "{headline(verdict, top_scorers(configs), measure)} {explanation(verdict, contest, ticked)}"
@@ -122,14 +122,15 @@ test "any tries at all can be put into words" (
   a: List<Percent>,
   b: List<Percent>,
   measure: Measure,
+  guess: Score,
 ) {
   configs = tries(:nimbus, a.map(it => Int(it)), seconds: 7)
     + tries(:heron, b.map(it => Int(it)), seconds: 11)
-  expect words(configs, measure: measure).ends_with(".")
+  expect words(configs, measure: measure, guess: guess).ends_with(".")
 }
 
 fn story(configs: [Config], measure: Measure) -> Text {
-  curves = curves_of(configs, measure)
+  curves = curves_of(configs, measure, coin_toss)
   lead_story(stretches(curves), measure)
 }
 
