@@ -8,7 +8,7 @@ import ./link { brush_text }
 import ./study
 
 fn update_address() {
-  brush = brush_text(study.brush)
+  brush = brush_text(study.brush, study.log)
   router.replace("?lab={study.lab.name}&draw={study.draw}&by={study.measure.name}&brush={brush}")
 }
 

@@ -1,8 +1,8 @@
 import random { Rng }
 import test_tabs { BrowserTab, css, open_tab, wait }
 import ./gestures { brushes }
+import ./labs/cast { InventedMethod }
 import ./labs/labs { Lab }
-import ./rules/runs { Method }
 
 with test_tabs
 
@@ -53,7 +53,16 @@ test "Back returns to the lab that was left, with a brush that was only just dra
 }
 
 type Level = Int where 1 <= it <= 8
-type Step = open(Lab) | brush(Level) | tick(Method) | by_time | new_runs | pause | back | forward
+
+type Step =
+  | open(Lab)
+  | brush(Level)
+  | tick(InventedMethod)
+  | by_time
+  | new_runs
+  | pause
+  | back
+  | forward
 
 // All that the reader has chosen shows in these. The first is the lab.
 fn choices(tab: BrowserTab) -> List<Text> {
@@ -113,7 +122,7 @@ fn random_step(edit rng: Rng) -> Step {
   match rng.below(10) {
     0 | 1 => :open(Lab.all[rng.below(Lab.all.size)])
     2 => :brush(1 + rng.below(8))
-    3 => :tick(Method.all[rng.below(Method.all.size)])
+    3 => :tick(InventedMethod.all[rng.below(InventedMethod.all.size)])
     4 => :by_time
     5 => :new_runs
     6 => :pause

@@ -1,7 +1,8 @@
 // The page's figures, worked out again from a lab's raw log, with none of the page's own rules.
+import ./labs/cast { InventedMethod }
 import ./labs/invent { invent }
 import ./labs/labs { Lab }
-import ./rules/runs { Method, Recipe }
+import ./rules/runs { Recipe }
 
 // Scores are in percent, with one for each run that finished.
 pub data Try {
@@ -14,7 +15,7 @@ pub data Try {
 
 pub fn tries_in(lab: Lab, draw: Int = 1) -> List<Try> {
   var tries = List<Try>()
-  for run in invent(lab, draw) {
+  for run in invent(lab, draw).runs {
     if not tries.any(it => it.recipe == run.recipe) { tries.push(Try { recipe: run.recipe }) }
     at = tries.find_where(it => it.recipe == run.recipe) else panic("it's there now")
     tries[at].runs += 1
@@ -28,8 +29,8 @@ pub fn tries_in(lab: Lab, draw: Int = 1) -> List<Try> {
   tries
 }
 
-pub fn of(method: Method, tries: [Try]) -> List<Try> {
-  tries.filter(it => it.recipe.method == method)
+pub fn of(method: InventedMethod, tries: [Try]) -> List<Try> {
+  tries.filter(it => it.recipe.method.label == method.label)
 }
 
 pub fn mean(numbers: [F64]) -> F64 { numbers.sum() / F64(numbers.size) }

@@ -2,10 +2,10 @@
 // are worked out by hand from the raw log.
 import test_tabs { BrowserTab, css, open_tab }
 import ./by_hand { Try, best_of, expected, mean, numbers_in, of, region_of, shows, tries_in }
+import ./labs/cast { InventedMethod }
 import ./labs/invent { Draw }
 import ./labs/labs { Lab }
 import ./rules/curves { Measure }
-import ./rules/runs { Method }
 import ./rules/settings { Setting }
 
 with test_tabs
@@ -16,7 +16,7 @@ data Scene {
   draw: Draw,
   measure: Measure,
   ranges: List<(Setting, Int, Int)> = [],
-  left_out: Method? = none,
+  left_out: InventedMethod? = none,
 }
 
 fn Scene.address(self) -> Text {
@@ -26,16 +26,16 @@ fn Scene.address(self) -> Text {
 }
 
 fn Scene.keeps(self, one: Try) -> Bool {
-  one.recipe.method != @left_out
+  one.recipe.method != @left_out.map(it => it.method())
     and @ranges.all(((setting, from, to)) => from <= one.recipe.settings.level(setting) < to)
 }
 
 // `bests` has the score to expect from 1 try, from 2, and so on.
 // `least_to_win` is the least budget that pays for whichever of its tries comes first.
-data Search { method: Method, given: Int, least_to_win: Int, bests: List<F64> }
+data Search { method: InventedMethod, given: Int, least_to_win: Int, bests: List<F64> }
 
 fn searches_of(kept: [Try], measure: Measure) -> List<Search> {
-  Method.all.filter(method => of(method, kept).size > 0).map(method => {
+  InventedMethod.all.filter(method => of(method, kept).size > 0).map(method => {
     own = of(method, kept)
     given = if measure == :tries { own.size } else { own.sum(it => it.seconds) }
     least_to_win = if measure == :tries { 1 } else { own.sorted_by(it => -it.seconds)[0].seconds }
@@ -68,12 +68,12 @@ fn is_about(text: Str, amount: Int) -> Bool {
   shows(text, [F64(amount) / unit], places: places)
 }
 
-fn tagged(tab: BrowserTab, tag: Str) -> List<Method> {
-  Method.all.filter(method => tab.texts(css(".method.{method.name} .tag")).has(tag))
+fn tagged(tab: BrowserTab, tag: Str) -> List<InventedMethod> {
+  InventedMethod.all.filter(method => tab.texts(css(".method.{method.name} .tag")).has(tag))
 }
 
 fn check_cards(tab: BrowserTab, kept: [Try]) {
-  for i, method in Method.all {
+  for i, method in InventedMethod.all {
     own = of(method, kept)
     failed = own.count(it => it.validations.is_empty())
     spent = tab.texts(css(".method .spent"))[i].split_text(" · ").list()
@@ -120,7 +120,7 @@ fn share_in(readout: Str) -> F64 {
 }
 
 // The explanation names just the methods to which the readout gives more replays than the winner.
-fn check_upsets(tab: BrowserTab, searches: [Search], winner: Method) {
+fn check_upsets(tab: BrowserTab, searches: [Search], winner: InventedMethod) {
   said = tab.texts(css(".explanation"))[0]
   own = share_in(tab.texts(css(".readout .{winner.name} small"))[0])
   for i, readout in tab.texts(css(".readout small")) {
@@ -135,7 +135,7 @@ fn check_comparison(
   tab: BrowserTab,
   scene: Scene,
   searches: [Search],
-  top: Method,
+  top: InventedMethod,
   equal: Int,
 ) -> Text {
   ranked = best_first(searches, equal)
@@ -147,7 +147,7 @@ fn check_comparison(
   expect shows(scores else "", [leader.score(equal), rival.score(equal)])
   bought = [leader, rival].filter(_ => scene.measure == :time).map(it => it.bought(equal))
   expect shows(said.filter(it => it.contains("budget buys")).join(" "), bought, places: 1)
-  for method in Method.all {
+  for method in InventedMethod.all {
     is_untried = method != scene.left_out and searches.all(it => it.method != method)
     expect said.any(it => it.starts_with("{method.label} wasn't tried here")) == is_untried
   }
@@ -196,8 +196,8 @@ fn check_verdict(tab: BrowserTab, scene: Scene, kept: [Try], searches: [Search])
     return if kept.is_empty() { "Nothing was tried here." } else { "Every try here failed." }
   }
 
-  top = best_of(kept).recipe.method
-  on_top = Method.all.filter(method => of(method, unbeaten(kept)).size > 0)
+  top = InventedMethod.all[best_of(kept).recipe.method.place]
+  on_top = InventedMethod.all.filter(method => of(method, unbeaten(kept)).size > 0)
   expect tagged(tab, "Top score") == on_top
   opening =
     "{top.label} {if on_top.size > 1 { "ties for the top score" } else { "tops the table" }}"
@@ -249,7 +249,7 @@ fn check_tries(tab: BrowserTab, scene: Scene, all: [Try], kept: [Try]) {
     expect tab.texts(css(".starred"))[0].starts_with("The best try,") == is_alone
   }
 
-  for method in Method.all {
+  for method in InventedMethod.all {
     if method == scene.left_out { continue }
     counts = List.filled_by(16, i => of(method, all).count(it => region_of(it) == i))
     expect tab.texts(css(".map.{method.name} .region b")) == counts.map(it => "{it}")
@@ -318,7 +318,7 @@ test "any draw under any brush agrees with the raw log" (
   draw: Draw,
   measure: Measure,
   trims: Map<Setting, (Eighths, Eighths)>,
-  left_out: Method?,
+  left_out: InventedMethod?,
 ) {
   set_time_limit(5m)
   ranges = trims.map(

@@ -14,11 +14,12 @@ import ./rules/verdict { judge }
 
 fn lab_in_address() -> Lab { Lab.from_name(router.query("lab") else "") else :birdsong }
 fn draw_in_address() -> Draw { Draw.of(router.query("draw")?.to_int() else 1) else 1 }
-fn brush_in_address() -> Brush { read_brush(router.query("brush") else "") }
+fn brush_in_address() -> Brush { read_brush(router.query("brush") else "", @log) }
 fn measure_in_address() -> Measure { Measure.from_name(router.query("by") else "") else :tries }
 
 pub var lab = lab_in_address()
 pub var draw: Draw = draw_in_address()
+pub live log = invent(@lab, @draw)
 pub var brush = brush_in_address()
 pub var measure = measure_in_address()
 
@@ -29,8 +30,7 @@ pub var chosen_budget: Int? = none
 var hovered: Int? = none
 pub var pinned: Int? = none
 
-pub live runs = invent(@lab, @draw)
-pub live configs = group(@runs)
+pub live configs = group(@log.runs)
 pub live selected = @brush.select(@configs)
 pub live contest = Contest(@selected, @measure, coin_toss)
 pub live curves = @contest.curves

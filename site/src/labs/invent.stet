@@ -4,9 +4,10 @@ import ../rules/brush { Brush }
 import ../rules/configs { Config, group }
 import ../rules/contest { Contest }
 import ../rules/curves { Measure }
-import ../rules/runs { Method, Recipe, Run, coin_toss }
+import ../rules/runs { Log, Recipe, Run, coin_toss }
 import ../rules/settings { Level, Setting, Settings }
 import ../rules/verdict { Finding, judge }
+import ./cast { InventedMethod }
 import ./labs { Lab, narrow_networks, tries_given }
 import ./training { train }
 
@@ -17,18 +18,18 @@ const most_attempts = 100
 
 // Chance can spoil a lab's story, as when Heron happens to top the table, so logs are drawn until
 // one tells it. If none does, the page still reports truly on the last.
-pub fn invent(lab: Lab, draw: Draw) -> List<Run> {
-  var rng = random.stream(draw, Int(lab)), log = List<Run>()
+pub fn invent(lab: Lab, draw: Draw) -> Log {
+  var rng = random.stream(draw, Int(lab)), runs = List<Run>()
   for _ in 0..most_attempts {
-    log = Method.all.flat_map(method => search(lab, method, edit rng))
-    if tells_story(lab, group(log)) { break }
+    runs = InventedMethod.all.flat_map(method => search(lab, method, edit rng))
+    if tells_story(lab, group(runs)) { break }
   }
 
-  log
+  Log { methods: cast.methods, runs }
 }
 
 // A random search, which repeats each recipe with one, two or three seeds.
-fn search(lab: Lab, method: Method, edit rng: Rng) -> List<Run> {
+fn search(lab: Lab, method: InventedMethod, edit rng: Rng) -> List<Run> {
   (space, nature) = (lab.search_space(method), lab.nature(method))
   var tried = Set<Settings>(), log = List<Run>()
   while tried.size < tries_given(method) {
@@ -36,7 +37,7 @@ fn search(lab: Lab, method: Method, edit rng: Rng) -> List<Run> {
     if tried.has(settings) { continue }
     tried.add(settings)
     seeds = 1 + rng.below(3)
-    log.append(train(Recipe { method, settings }, nature, seeds, edit rng))
+    log.append(train(Recipe { method: method.method(), settings }, nature, seeds, edit rng))
   }
 
   log
@@ -70,13 +71,17 @@ fn tells_story(lab: Lab, configs: [Config]) -> Bool {
 // This is none unless Nimbus tops the table, and Heron is its nearest rival.
 fn finding_on_nimbus(configs: [Config], measure: Measure) -> Finding? {
   :compared(it) = judge(Contest(configs, measure, coin_toss)) else return none
-  if it.leader.method == :nimbus and it.rival.method == :heron { it.finding } else { none }
+  if it.leader.method.name == "nimbus" and it.rival.method.name == "heron" {
+    it.finding
+  } else {
+    none
+  }
 }
 
 fn heron_wins_on_narrow_networks(configs: [Config]) -> Bool {
   var brush = Brush()
   brush.set(:width, narrow_networks)
   :compared(it) = judge(Contest(brush.select(configs), :tries, coin_toss)) else return false
-  (it.leader.method == :heron and it.finding == :upheld)
-    or (it.rival.method == :heron and it.finding == :overturned)
+  (it.leader.method.name == "heron" and it.finding == :upheld)
+    or (it.rival.method.name == "heron" and it.finding == :overturned)
 }

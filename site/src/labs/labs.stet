@@ -1,7 +1,7 @@
 // Four labs whose tables all have Nimbus on top, for different reasons.
 import ../rules/brush { Brush, Span }
-import ../rules/runs { Method }
 import ../rules/settings { Settings }
+import ./cast { InventedMethod }
 import ./training { Nature }
 
 pub table Lab | label: Str      | task: Str {
@@ -11,7 +11,7 @@ pub table Lab | label: Str      | task: Str {
   pulsars     | "Pulsars"       | "tell pulsars from noise"
 }
 
-pub table tries_given(method: Method) -> Int {
+pub table tries_given(method: InventedMethod) -> Int {
   :nimbus   => 300
   :heron    => 30
   :baseline => 60
@@ -21,7 +21,7 @@ pub table tries_given(method: Method) -> Int {
 pub const narrow_networks = Span { from: 0, to: 6 }
 
 // The settings that a lab drew a method's tries from.
-pub fn Lab.search_space(self, method: Method) -> Brush {
+pub fn Lab.search_space(self, method: InventedMethod) -> Brush {
   var space = Brush()
   match (self, method) {
     (_, :nimbus) => {}
@@ -35,7 +35,7 @@ pub fn Lab.search_space(self, method: Method) -> Brush {
   space
 }
 
-pub fn Lab.nature(self, method: Method) -> Nature {
+pub fn Lab.nature(self, method: InventedMethod) -> Nature {
   (peak, fussiness, seconds) = traits(self, method)
   Nature {
     peak,
@@ -47,7 +47,7 @@ pub fn Lab.nature(self, method: Method) -> Nature {
 }
 
 // A method's peak, its fussiness and its seconds for a run.
-table traits(lab: Lab, method: Method) -> (F64, F64, F64) {
+table traits(lab: Lab, method: InventedMethod) -> (F64, F64, F64) {
   :birdsong | :nimbus   => (92.6, 2.4, 110.0)
   :birdsong | :heron    => (92.2, 0.9, 100.0)
   :birdsong | :baseline => (90.0, 0.3, 70.0)
@@ -62,13 +62,13 @@ table traits(lab: Lab, method: Method) -> (F64, F64, F64) {
   :pulsars  | :baseline => (91.8, 0.4, 60.0)
 }
 
-table ideal_settings(method: Method) -> Settings {
+table ideal_settings(method: InventedMethod) -> Settings {
   :nimbus   => Settings { learning_rate: 11, weight_decay: 15, dropout: 4, width: 10, batch: 3 }
   :heron    => Settings { learning_rate: 14, weight_decay: 10, dropout: 3, width: 10, batch: 4 }
   :baseline => Settings { learning_rate: 16, weight_decay: 13, dropout: 5, width: 8, batch: 2 }
 }
 
-table breaking_rate(method: Method) -> F64 {
+table breaking_rate(method: InventedMethod) -> F64 {
   :nimbus   => 20.5
   :heron    => 21.5
   :baseline => 26.0

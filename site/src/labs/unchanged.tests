@@ -16,7 +16,7 @@ import ./labs { Lab }
 fn checksum(lab: Lab) -> Text {
   var all = ""
   for draw in [1, 9999] {
-    log = invent(lab, draw)
+    log = invent(lab, draw).runs
     all.add(log_file(log))
     for measure in Measure.all {
       contest = Contest(group(log), measure, coin_toss)

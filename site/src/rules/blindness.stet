@@ -130,11 +130,14 @@ proof fn all_curves_agree(a: Contest, b: Contest) {
   // This half is the same argument the other way around.
   prove every curve in b.curves { a.curves.has(curve) } by { curve_is_shared(curve, b, a) }
 
-  same_members_sorted(a.curves, b.curves, (one, other) => Int(one.method) < Int(other.method))
+  same_members_sorted(a.curves, b.curves, (one, other) => one.method.place < other.method.place)
 }
 
 proof fn curve_is_shared(curve: Curve, a: Contest, b: Contest) {
-  require are_tries_alike(a.configs, b.configs) and a.measure == b.measure and a.guess == b.guess and a.curves.has(curve)
+  require are_tries_alike(a.configs, b.configs)
+    and a.measure == b.measure
+    and a.guess == b.guess
+    and a.curves.has(curve)
 
   claim b.curves.has(curve)
 
@@ -144,7 +147,10 @@ proof fn curve_is_shared(curve: Curve, a: Contest, b: Contest) {
 }
 
 proof fn verdicts_agree(a: Contest, b: Contest) {
-  require are_tries_alike(a.configs, b.configs) and a.measure == b.measure and a.guess == b.guess and a.curves == b.curves
+  require are_tries_alike(a.configs, b.configs)
+    and a.measure == b.measure
+    and a.guess == b.guess
+    and a.curves == b.curves
 
   claim if judge(a) returns one and judge(b) returns other { one == other }
   claim fair_winner(a) == fair_winner(b)

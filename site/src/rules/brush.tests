@@ -1,19 +1,19 @@
-import ./samples { recipe, tries }
+import ./samples { heron, nimbus, recipe, tries }
 
 test "a brush keeps the tries inside it, failed or not" {
   var brush = Brush()
   brush.set(:learning_rate, Span.between(2, 1))
-  expect brush.select(tries(:heron, [80, 0, 82, 83])).map(it => it.number) == [2, 3]
+  expect brush.select(tries(heron, [80, 0, 82, 83])).map(it => it.number) == [2, 3]
 }
 
 test "a try has to be inside the span on every axis, and of a method that's shown" {
   var brush = Brush()
   brush.set(:learning_rate, Span.between(4, 8))
   brush.set(:width, Span.between(3, 3))
-  brush.show(:nimbus, false)
-  expect brush.keeps(recipe(:heron, learning_rate: 8, width: 3))
-  expect not brush.keeps(recipe(:heron, learning_rate: 8, width: 4))
-  expect not brush.keeps(recipe(:nimbus, learning_rate: 8, width: 3))
+  brush.show(nimbus, false)
+  expect brush.keeps(recipe(heron, learning_rate: 8, width: 3))
+  expect not brush.keeps(recipe(heron, learning_rate: 8, width: 4))
+  expect not brush.keeps(recipe(nimbus, learning_rate: 8, width: 3))
 }
 
 test "a span that covers its axis, or runs off it, narrows nothing" {

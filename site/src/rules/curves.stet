@@ -179,7 +179,18 @@ pub fn Curve.budget_to_reach(self, score: Int) -> Int? {
   if high > @spent { none } else { high }
 }
 
-// The curves of the methods that were tried, in the order of `Method.all`.
+// The methods that were tried, in their log's order.
+pub fn methods_in(configs: [Config]) -> List<Method> {
+  claim every config in configs { result.has(config.recipe.method) }
+  claim every later in 0..result.size {
+    every earlier in 0..later {
+      result[earlier] != result[later] and result[earlier].place <= result[later].place
+    }
+  }
+
+  Set.of(configs.map(config => config.recipe.method)).keys().sorted_by(method => method.place)
+}
+
 pub fn curves_of(configs: [Config], measure: Measure, guess: Score) -> List<Curve> {
   // Every method that was tried has one curve, which is its own, and no other method has any.
   claim every config in configs {
@@ -188,8 +199,11 @@ pub fn curves_of(configs: [Config], measure: Measure, guess: Score) -> List<Curv
 
   claim every curve in result { Curve.of(curve.method, configs, measure, guess) == curve }
   claim every later in 0..result.size {
-    every earlier in 0..later { Int(result[earlier].method) < Int(result[later].method) }
+    every earlier in 0..later {
+      result[earlier].method != result[later].method
+        and result[earlier].method.place <= result[later].method.place
+    }
   }
 
-  Method.all.filter_map(method => Curve.of(method, configs, measure, guess))
+  methods_in(configs).filter_map(method => Curve.of(method, configs, measure, guess))
 }

@@ -1,41 +1,41 @@
 import ./runs { coin_toss }
-import ./samples { tries }
+import ./samples { heron, nimbus, tries }
 
 fn curve(configs: [Config], measure: Measure) -> Curve {
-  Curve.of(:heron, configs, measure, coin_toss) else panic("Heron was tried")
+  Curve.of(heron, configs, measure, coin_toss) else panic("Heron was tried")
 }
 
 test "a failed try takes a place in the search, and is worth a coin toss" {
-  heron = curve(tries(:heron, [80, 0, 92]), :tries)
-  expect heron.points == [740_000, 880_000, 920_000]
+  found = curve(tries(heron, [80, 0, 92]), :tries)
+  expect found.points == [740_000, 880_000, 920_000]
 }
 
 test "a failed try is worth the score by guessing, and no try is worth less" {
-  configs = tries(:heron, [0, 5, 40, 92])
+  configs = tries(heron, [0, 5, 40, 92])
   expect configs.map(it => worth(it, 100_000)) == [100_000, 100_000, 400_000, 920_000]
   expect curves_of(configs, :tries, 0)[0].points[0] == 342_500
   expect curves_of(configs, :tries, 1_000_000)[0].points == [1_000_000; 4]
 }
 
 test "a curve ends at the last try" {
-  heron = curve(tries(:heron, [80, 90]) + tries(:nimbus, [70, 70, 99]), :tries)
-  expect [0, 1, 2, 3].map(budget => heron.at(budget)) == [none, 850_000, 900_000, none]
+  found = curve(tries(heron, [80, 90]) + tries(nimbus, [70, 70, 99]), :tries)
+  expect [0, 1, 2, 3].map(budget => found.at(budget)) == [none, 850_000, 900_000, none]
 }
 
 test "a budget of time buys tries at their mean cost, failures included" {
-  heron = curve(tries(:heron, [90], seconds: 170) + tries(:heron, [0], seconds: 30), :time)
-  expect heron.first_budget() == 100
-  expect [99, 100, 125, 200, 201].map(budget => heron.at(budget))
+  found = curve(tries(heron, [90], seconds: 170) + tries(heron, [0], seconds: 30), :time)
+  expect found.first_budget() == 100
+  expect [99, 100, 125, 200, 201].map(budget => found.at(budget))
     == [none, 700_000, 750_000, 900_000, none]
 }
 
 test "a method that wasn't tried has no curve" {
-  expect curves_of(tries(:heron, [80]), :tries, coin_toss).map(it => it.method) == [Method.heron]
+  expect curves_of(tries(heron, [80]), :tries, coin_toss).map(it => it.method) == [heron]
 }
 
 test "the time that's needed to reach a score is found to the second" {
   // From 1000 seconds to 2000, the curve rises from 80% to 90%.
-  heron = curve(tries(:heron, [70, 90], seconds: 1000), :time)
-  expect [0, 851_700, 851_701, 900_000, 900_001].map(score => heron.budget_to_reach(score))
+  found = curve(tries(heron, [70, 90], seconds: 1000), :time)
+  expect [0, 851_700, 851_701, 900_000, 900_001].map(score => found.budget_to_reach(score))
     == [1000, 1517, 1518, 2000, none]
 }

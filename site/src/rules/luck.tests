@@ -1,6 +1,6 @@
 import ./curves { curves_of }
 import ./runs { coin_toss }
-import ./samples { tries }
+import ./samples { heron, nimbus, tries }
 
 type Percent = Int where 70 <= it <= 75
 
@@ -18,12 +18,12 @@ test "the chance of winning is the share of all pairings that are won outright" 
   a: List<Percent>,
   b: List<Percent>,
 ) {
-  nimbus = (a.first_items(5).list() + [72, 74]).map(it => Int(it))
-  heron = (b.first_items(3).list() + [71, 74]).map(it => Int(it))
-  (ours, theirs) = (bests_of_pairs(nimbus), bests_of_pairs(heron))
+  nimbus_scores = (a.first_items(5).list() + [72, 74]).map(it => Int(it))
+  heron_scores = (b.first_items(3).list() + [71, 74]).map(it => Int(it))
+  (ours, theirs) = (bests_of_pairs(nimbus_scores), bests_of_pairs(heron_scores))
   pairings = F64(ours.size * theirs.size)
   found = chances_of_winning(
-    curves_of(tries(:nimbus, nimbus) + tries(:heron, heron), :tries, coin_toss),
+    curves_of(tries(nimbus, nimbus_scores) + tries(heron, heron_scores), :tries, coin_toss),
     2,
   )
   expect found[0].is_near(F64(ours.sum(best => theirs.count(it => it < best))) / pairings, 1e-9)
@@ -32,12 +32,12 @@ test "the chance of winning is the share of all pairings that are won outright" 
 
 test "what's left of a budget of time buys a chance of one more try" {
   // Nimbus gets its 90 in half of its single tries, and has a second try one time in four.
-  curves = curves_of(tries(:nimbus, [70, 90]) + tries(:heron, [80], seconds: 75), :time, coin_toss)
+  curves = curves_of(tries(nimbus, [70, 90]) + tries(heron, [80], seconds: 75), :time, coin_toss)
   expect chances_of_winning(curves, 75) == [0.625, 0.375]
 }
 
 test "the middle half narrows to the best score at the last try" {
-  curve = curves_of(tries(:heron, [70, 71, 72, 73, 74, 75, 76]), :tries, coin_toss)[0]
+  curve = curves_of(tries(heron, [70, 71, 72, 73, 74, 75, 76]), :tries, coin_toss)[0]
   expect middle_half(curve, 1) == (710_000, 750_000)
   expect middle_half(curve, 7) == (760_000, 760_000)
 }

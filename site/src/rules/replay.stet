@@ -3,13 +3,16 @@ import random
 import ./curves { Curve }
 import ./runs { Method, Score }
 
+// Each method has two streams of its own: 0 to 2 and 3 to 5 for the first three, and so on.
+fn order_stream(method: Method) -> Int { method.place / 3 * 6 + method.place % 3 }
+
 // The best score so far after each try, when the same tries are made in an order that `deal` picks.
 pub fn replay(curve: Curve, deal: Int) -> List<Score> {
   claim result.size == curve.tries() and result.is_sorted()
   claim every score in result { curve.ranked.has(score) }
   claim every score in curve.ranked { score <= result[result.size - 1] }
 
-  var rng = random.stream(deal, Int(curve.method)), scores = copy curve.ranked
+  var rng = random.stream(deal, order_stream(curve.method)), scores = copy curve.ranked
   rng.shuffle(edit scores)
   spec dealt = scores
   for i in 1..scores.size {
@@ -28,7 +31,7 @@ pub fn replay(curve: Curve, deal: Int) -> List<Score> {
 fn head_start(curve: Curve, deal: Int) -> Int {
   claim 0 <= result < curve.spent
 
-  var rng = random.stream(deal, Method.all.size + Int(curve.method))
+  var rng = random.stream(deal, order_stream(curve.method) + 3)
   rng.below(curve.spent)
 }
 

@@ -1,10 +1,10 @@
 import ./curves { Measure, curves_of }
 import ./luck { chances_of_winning }
 import ./runs { coin_toss }
-import ./samples { tries }
+import ./samples { heron, nimbus, tries }
 
 test "replays never fall, end at the best try, and average out to the curve" {
-  curve = curves_of(tries(:heron, [0, 70, 75, 80, 90]), :tries, coin_toss)[0]
+  curve = curves_of(tries(heron, [0, 70, 75, 80, 90]), :tries, coin_toss)[0]
   replays = List.filled_by(4000, deal => replay(curve, deal))
   expect replays.all(it => it.is_sorted() and it[4] == 900_000)
   for n, point in curve.points {
@@ -13,7 +13,7 @@ test "replays never fall, end at the best try, and average out to the curve" {
 }
 
 test "a replay has a score only where its curve does" {
-  curve = curves_of(tries(:heron, [70, 90]), :time, coin_toss)[0]
+  curve = curves_of(tries(heron, [70, 90]), :time, coin_toss)[0]
   found = [59, 60, 119, 120, 121].map(budget => replayed_score(curve, 1, budget))
   first = replay(curve, 1)[0]
   expect found == [none, first, 900_000, 900_000, none]
@@ -21,7 +21,7 @@ test "a replay has a score only where its curve does" {
 
 test "a second short of two tries, nearly every replay has made both" {
   // The curve is at 89.83% here, which is 10 points above what one try can expect.
-  curve = curves_of(tries(:heron, [70, 90]), :time, coin_toss)[0]
+  curve = curves_of(tries(heron, [70, 90]), :time, coin_toss)[0]
   found = List.filled_by(1000, deal => replayed_score(curve, deal, 119))
   expect found.count(score => score == 900_000) > 980
 }
@@ -41,10 +41,10 @@ test "at any budget, replays average out to each curve, and are won as often as 
   along: Tenths,
 ) {
   set_time_limit(120s)
-  nimbus = (a.first_items(2).list() + [70, 90]).map(it => Int(it))
-  heron = (b.first_items(2).list() + [75, 85]).map(it => Int(it))
-  configs =
-    tries(:nimbus, nimbus, seconds: u32(seconds.0)) + tries(:heron, heron, seconds: u32(seconds.1))
+  nimbus_scores = (a.first_items(2).list() + [70, 90]).map(it => Int(it))
+  heron_scores = (b.first_items(2).list() + [75, 85]).map(it => Int(it))
+  configs = tries(nimbus, nimbus_scores, seconds: u32(seconds.0))
+    + tries(heron, heron_scores, seconds: u32(seconds.1))
   curves = curves_of(configs, measure, coin_toss)
   first = max(curves[0].first_budget(), curves[1].first_budget())
   budget = first + (min(curves[0].spent, curves[1].spent) - first) * along / 10
@@ -69,8 +69,8 @@ test "a replay's steps are where its score changes, to the second" (
   measure: Measure,
   deal: u8,
 ) {
-  configs = tries(:heron, scores.first_items(6).map(it => Int(it)), seconds: u32(seconds.0))
-    + tries(:heron, [80], seconds: u32(seconds.1))
+  configs = tries(heron, scores.first_items(6).map(it => Int(it)), seconds: u32(seconds.0))
+    + tries(heron, [80], seconds: u32(seconds.1))
   curve = curves_of(configs, measure, coin_toss)[0]
   steps = replay_steps(curve, deal)
   for budget in 0..=curve.spent {

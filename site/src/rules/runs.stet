@@ -1,11 +1,8 @@
 // What a lab writes down each time that it trains a classifier.
 import ./settings { Settings }
 
-pub table Method | label: Str {
-  nimbus         | "Nimbus"
-  heron          | "Heron"
-  baseline       | "Baseline"
-}
+// `place` is its position among its log's methods. `name` stands for it in addresses and styles.
+pub data Method { key place: Size, name: Literal, label: Text }
 
 // An accuracy, in millionths.
 pub type Score = Int where 0 <= it <= 1_000_000
@@ -29,6 +26,9 @@ pub data Recipe { method: Method, settings: Settings }
 pub type Seconds = u32 where it >= 1
 
 pub data Run { recipe: Recipe, seed: Int, seconds: Seconds, outcome: Outcome }
+
+// All of a lab's runs, and the methods that they're of.
+pub data Log { methods: List<Method>, runs: List<Run> }
 
 pub fn Run.has_failed(self) -> Bool { @outcome is :failed(_) }
 

@@ -1,7 +1,12 @@
 // Short ways to write runs and configurations in tests. Scores are in whole percents.
+import ../labs/cast
 import ./configs { Config }
 import ./runs { Method, Recipe, Run, Scores }
 import ./settings { Settings }
+
+pub const nimbus = cast.methods[0]
+pub const heron = cast.methods[1]
+pub const baseline = cast.methods[2]
 
 pub fn recipe(method: Method, learning_rate: Int = 0, width: Int = 0) -> Recipe {
   Recipe { method, settings: Settings { learning_rate, width } }

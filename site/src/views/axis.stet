@@ -3,7 +3,6 @@ import icons { Icon }
 import widgets/range_slider { Range, Slider }
 import ../rules/brush { Span }
 import ../rules/coverage { blind_spots, quarters }
-import ../rules/runs { Method }
 import ../rules/settings { Setting }
 import ../study
 import ./drag { Drag, level_at }
@@ -122,7 +121,7 @@ view Thumbs(setting: Setting, span: Span) {
 }
 
 view BlindSpots(setting: Setting) {
-  for method in Method.all if study.brush.shows(method) {
+  for method in study.log.methods if study.brush.shows(method) {
     spots = blind_spots(study.configs, method, setting)
     if spots.is_empty() { continue }
     <div class="lane {method.name}">

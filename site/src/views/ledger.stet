@@ -4,7 +4,6 @@ import fields
 import icons { Icon }
 import extra/data_table { column }
 import ../rules/configs { Config }
-import ../rules/runs { Method }
 import ../rules/settings { Setting, Settings }
 import ../study
 import ./units { percent, time_text }
@@ -13,7 +12,8 @@ import ./log_file { log_file }
 // The table sorts by these fields, so they're numbers, which `RowCell` writes out.
 data Row {
   number: Int,
-  method: Method,
+  // The method's place in its log, as text so that the column isn't aligned as numbers are.
+  method: Text,
   validation: Int?,
   test: Int?,
   seeds: Int,
@@ -27,7 +27,7 @@ Row is fields.Fields
 fn row_of(config: Config) -> Row {
   Row {
     number: config.number,
-    method: config.recipe.method,
+    method: "{config.recipe.method.place}",
     validation: config.validation().map(it => Int(it)),
     test: config.test().map(it => Int(it)),
     seeds: config.runs.size,
@@ -53,7 +53,7 @@ fn columns() -> List<data_table.Column> {
 }
 
 fn download_log() {
-  Files.download(File([log_file(study.runs)], "{study.lab.name}-{study.draw}.csv"))
+  Files.download(File([log_file(study.log.runs)], "{study.lab.name}-{study.draw}.csv"))
 }
 
 pub view Ledger() {
@@ -105,7 +105,9 @@ view RowCell(row: Row, field: Text) {
     >
       "#{row.number}"
     </button>
-    "method" => <b class={row.method.name}>{row.method.label}</b>
+    "method" => for method in study.log.methods if "{method.place}" == row.method {
+      <b class={method.name}>{method.label}</b>
+    }
     "validation" => "{row.validation.map(percent) else "failed"}"
     "test" => "{row.test.map(percent) else "–"}"
     "seeds" => if row.failed_seeds > 0 {

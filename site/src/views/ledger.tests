@@ -22,6 +22,14 @@ test "the table can be sorted by cost, but not by test score" {
   expect tab.count(css(".ledger th button", text: "Test")) == 0
 }
 
+test "sorting by method goes by the log's order" {
+  tab = open_tab("/")
+  tab.click(css(".ledger th button", text: "Method"))
+  expect first_row(tab)[1] == "Nimbus"
+  tab.click(css(".ledger th button", text: "Method"))
+  expect first_row(tab)[1] == "Baseline"
+}
+
 test "the table follows the brush, and its rows pick out a try" {
   (tab, tries) = (open_tab("/"), tries_in(:birdsong))
   tab.click(css(".method.nimbus input"))

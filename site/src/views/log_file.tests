@@ -1,7 +1,7 @@
-import ../rules/samples { failed, finished, recipe }
+import ../rules/samples { failed, finished, heron, recipe }
 
 test "the file has a line for each run, failed or not" {
-  tried = recipe(:heron, learning_rate: 8, width: 3)
+  tried = recipe(heron, learning_rate: 8, width: 3)
   expect log_file([finished(tried, 81, test: 79, seed: 1), failed(tried, seed: 2, seconds: 9)])
       .lines()
     == [

@@ -22,7 +22,7 @@ fn choose_up(chosen: Setting) {
   @up = chosen
 }
 
-live shown_methods = Method.all.filter(method => study.brush.shows(method))
+live shown_methods = study.log.methods.filter(method => study.brush.shows(method))
 
 pub view CoverageMaps() {
   <section class="panel coverage" aria-labelledby="coverage-title">

@@ -1,12 +1,13 @@
 import test_tabs { css, open_tab }
 import ../by_hand { best_of, of, region_of, shows, tries_in }
 import ../gestures { brushes }
+import ../labs/cast { InventedMethod }
 
 with test_tabs
 
 test "each region has its method's tries and best score, and is hatched below three" {
   (tab, tries) = (open_tab("/"), tries_in(:birdsong))
-  for method in Method.all {
+  for method in InventedMethod.all {
     regions = List.filled_by(16, i => of(method, tries).filter(it => region_of(it) == i))
     expect tab.texts(css(".map.{method.name} .region b")) == regions.map(it => "{it.size}")
     bests = regions
@@ -23,7 +24,8 @@ test "each region has its method's tries and best score, and is hatched below th
 test "the star is on the best try's region, with each method's tries there" {
   (tab, tries) = (open_tab("/"), tries_in(:birdsong))
   region = region_of(best_of(tries))
-  near = Method.all.map(method => F64(of(method, tries).count(it => region_of(it) == region)))
+  near =
+    InventedMethod.all.map(method => F64(of(method, tries).count(it => region_of(it) == region)))
   expect shows(tab.texts(css(".starred"))[0].cut_text("where").1 else "", near)
   expect tab.count(css(".region:nth-of-type({region + 1}) svg")) == 3
     and tab.count(css(".region svg")) == 3
@@ -60,7 +62,7 @@ test "a screen reader is told a region's best score" {
 
 test "each region's label says all that it shows" {
   set_time_limit(120s)
-  (tab, method) = (open_tab("/"), each(Method.all))
+  (tab, method) = (open_tab("/"), each(InventedMethod.all))
   for i in 1..=16 {
     region = ".map.{method.name} .region:nth-of-type({i})"
     said = tab.name_of(css(region)).cut_text(": ").1 else ""

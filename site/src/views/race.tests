@@ -1,6 +1,6 @@
 import test_tabs { BrowserTab, css, open_blank_tab, open_tab }
 import ../by_hand { expected, numbers_in, of, shows, tries_in }
-import ../rules/runs { Method }
+import ../labs/cast { InventedMethod }
 
 with test_tabs
 
@@ -10,7 +10,7 @@ test "each curve has a point for each try and no more, at the height that its ax
   (tab, tries) = (open_tab("/"), tries_in(:birdsong))
   ticks = numbers_in(tab.texts(css(".race .y-ticks span")).join(" "))
   (bottom, top) = (ticks[0], ticks[ticks.size - 1])
-  for method in Method.all {
+  for method in InventedMethod.all {
     own = of(method, tries)
     drawn = numbers_in(tab.attribute(css(".curve.{method.name}"), "d") else "")
     expect drawn.size == own.size * 2
@@ -43,7 +43,7 @@ test "the lead changes hands where the expected scores cross" {
 test "the cursor starts at the equal budget, and one more try leaves Heron without a score" {
   (tab, tries) = (open_tab("/"), tries_in(:birdsong))
   expect budget(tab) == "30 tries"
-  for i, method in Method.all {
+  for i, method in InventedMethod.all {
     expect shows(tab.texts(css(".readout strong"))[i], [expected(of(method, tries), 30)])
   }
 
@@ -85,7 +85,7 @@ test "counting GPU time overturns the welds lab's table, at the least time that 
   tab.click("GPU time")
   expect tab.texts(css(".verdict h2"))
     == ["Nimbus tops the table, but Heron beats it at equal GPU time."]
-  least = Method.all.map(method => of(method, tries).sum(it => it.seconds)).min() else 0
+  least = InventedMethod.all.map(method => of(method, tries).sum(it => it.seconds)).min() else 0
   expect tab.attribute("Budget", "aria-valuenow") == "{least}"
 
   nimbus = of(:nimbus, tries)

@@ -1,13 +1,13 @@
 import test_tabs { css, open_tab }
 import ../by_hand { best_of, numbers_in, of, tries_in }
-import ../rules/runs { Method }
+import ../labs/cast { InventedMethod }
 
 with test_tabs
 
 test "a replay's steps stop where its curve does, and its scores are those of real tries" {
   (tab, tries) = (open_tab("/"), tries_in(:birdsong))
   tab.click("Replay")
-  for method in Method.all {
+  for method in InventedMethod.all {
     steps = numbers_in(tab.attribute(css(".replay.{method.name}"), "d") else "")
     curve = numbers_in(tab.attribute(css(".curve.{method.name}"), "d") else "")
     expect steps.last_items(2) == curve.last_items(2)
@@ -42,7 +42,7 @@ test "in GPU time too, a replay is drawn through the scores that it's said to ha
   cursor = numbers_in(tab.attribute(css(".cursor"), "style") else "")[0]
   for _ in 0..20 {
     tab.click("Replay")
-    for method in Method.all {
+    for method in InventedMethod.all {
       said = numbers_in(tab.texts(css(".replay-bar p"))[0].cut_text(method.label).1 else "")[0]
       steps = numbers_in(tab.attribute(css(".replay.{method.name}"), "d") else "")
       curve = numbers_in(tab.attribute(css(".curve.{method.name}"), "d") else "")
@@ -70,7 +70,7 @@ test "wherever the cursor is, a replay has a score for just the methods that the
   tab.press_in("Budget", "home")
   for _ in 0..20 {
     said = tab.texts(css(".replay-bar p"))[0]
-    for method in Method.all {
+    for method in InventedMethod.all {
       has_score = tab.texts(css(".readout .{method.name} strong")).any(it => it.contains("%"))
       expect said.contains(method.label) == has_score
     }

@@ -78,7 +78,7 @@ pub view Scatter() {
         for config in study.configs { <Dot config={config}/> }
       </svg>
       <svg class="drawing" viewBox="0 0 100 100" preserveAspectRatio="none">
-        for method in Method.all { <path class="frontier {method.name}" d={steps(method)}/> }
+        for method in study.log.methods { <path class="frontier {method.name}" d={steps(method)}/> }
       </svg>
       if study.inspected is some(config) {
         (x, y) = place_of(config)

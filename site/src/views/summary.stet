@@ -8,11 +8,11 @@ import ./units { percent, time_text, tries_text }
 import ./wording { explanation, headline }
 
 pub view Summary() {
-  live ticked = Method.all.filter(method => study.brush.shows(method))
+  live ticked = study.log.methods.filter(method => study.brush.shows(method))
 
   <section class="verdict" aria-label="Verdict">
     <p class="eyebrow">
-      "{study.runs.size} invented runs of classifiers that {study.lab.task}"
+      "{study.log.runs.size} invented runs of classifiers that {study.lab.task}"
       if study.brush.narrows_any() { <span class="badge">"Brushed settings only"</span> }
     </p>
     <h2 aria-live="polite">{headline(study.verdict, study.top_tries, study.measure)}</h2>
@@ -23,7 +23,7 @@ pub view Summary() {
     </p>
   </section>
   <ul class="methods" aria-label="The lab's table">
-    for method in Method.all { <MethodCard method={method}/> }
+    for method in study.log.methods { <MethodCard method={method}/> }
   </ul>
 }
 

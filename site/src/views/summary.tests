@@ -1,11 +1,12 @@
 import test_tabs { css, open_tab }
 import ../by_hand { best_of, expected, mean, of, shows, tries_in }
+import ../labs/cast { InventedMethod }
 
 with test_tabs
 
 test "each card has its method's tries, failures, cost and winner" {
   (tab, tries) = (open_tab("/"), tries_in(:birdsong))
-  for i, method in Method.all {
+  for i, method in InventedMethod.all {
     own = of(method, tries)
     best = best_of(own)
     failed = own.count(it => it.validations.is_empty())
@@ -85,7 +86,7 @@ test "figures that show 0.20 apart aren't said to be under that, except before r
 test "a loser's dear try withholds nothing, and the explanation says what the budget buys" {
   tab = open_tab("/?lab=welds&by=time")
   (dear, budget) = (tries_in(:welds)[85], of(:heron, tries_in(:welds)).sum(it => it.seconds))
-  expect dear.recipe.method == :nimbus and dear.seconds > budget
+  expect dear.recipe.method.label == "Nimbus" and dear.seconds > budget
   expect tab.texts(css(".verdict h2"))
     == ["Nimbus tops the table, but Heron beats it at equal GPU time."]
   expect tab.texts(css(".heron .tag")) == ["Fair winner"]
