@@ -1,5 +1,5 @@
 // The page's figures, worked out again from a lab's raw log, with none of the page's own rules.
-import ./labs/cast { InventedMethod }
+import ./labs/cast { InventedMethod, InventedSetting }
 import ./labs/invent { invent }
 import ./labs/labs { Lab }
 import ./rules/runs { Recipe }
@@ -35,6 +35,8 @@ pub fn of(method: InventedMethod, tries: [Try]) -> List<Try> {
 
 pub fn mean(numbers: [F64]) -> F64 { numbers.sum() / F64(numbers.size) }
 
+pub fn Try.level(self, setting: InventedSetting) -> Int { @recipe.settings.levels[Int(setting)] }
+
 pub fn Try.score(self) -> F64 {
   if @validations.is_empty() { 50.0 } else { mean(@validations) }
 }
@@ -51,7 +53,7 @@ pub fn best_of(tries: [Try]) -> Try {
 
 // The place of a try's region in the first maps, in reading order.
 pub fn region_of(one: Try) -> Int {
-  (3 - one.recipe.settings.width / 3) * 4 + one.recipe.settings.learning_rate / 6
+  (3 - one.level(:width) / 3) * 4 + one.level(:learning_rate) / 6
 }
 
 fn choose(n: Int, k: Int) -> F64 {

@@ -1,10 +1,9 @@
 // How a brush is written in the page's address, as in "width.0.6-without.heron".
 import ./rules/brush { Brush, Span }
 import ./rules/runs { Log }
-import ./rules/settings { Setting }
 
 pub fn brush_text(brush: Brush, log: Log) -> Text {
-  spans = Setting.all.filter(setting => brush.narrows(setting)).map(setting => {
+  spans = log.settings.filter(setting => brush.narrows(setting)).map(setting => {
     "{setting.name}.{brush.span(setting).from}.{brush.span(setting).to}"
   })
 
@@ -19,8 +18,10 @@ pub fn read_brush(text: Str, log: Log) -> Brush {
     match part.split('.').list() {
       ["without", name] =>
         brush.show(log.methods.first_where(it => it.name == name) else continue, false)
-      [name, from, to] =>
-        brush.set(Setting.from_name(name) else continue, read_span(from, to) else continue)
+      [name, from, to] => brush.set(
+        log.settings.first_where(it => it.name == name) else continue,
+        read_span(from, to) else continue,
+      )
       else => {}
     }
   }
@@ -30,5 +31,5 @@ pub fn read_brush(text: Str, log: Log) -> Brush {
 
 fn read_span(from_text: Str, to_text: Str) -> Span? {
   (from, to) = (try from_text.to_int(), try to_text.to_int())
-  if 0 <= from < to <= 24 { Span { from, to } } else { none }
+  if 0 <= from < to { Span { from, to } } else { none }
 }

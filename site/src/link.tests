@@ -1,16 +1,18 @@
-import ./labs/cast { InventedMethod }
+import ./labs/cast { InventedMethod, InventedSetting }
 
-const log = Log { methods: cast.methods, runs: [] }
+const log = Log { methods: cast.methods, settings: cast.axes, runs: [] }
+
+type Rung = Int where 0 <= it < 24
 
 test "a brush reads back as it was written" (
-  spans: List<(Setting, Span)>,
+  spans: List<(InventedSetting, Rung, Rung)>,
   hidden: List<InventedMethod>,
 ) {
   var brush = Brush()
-  for (setting, span) in spans { brush.set(setting, span) }
+  for (it, one, other) in spans { brush.set(it.setting(), Span.between(one, other)) }
   for it in hidden { brush.show(it.method(), false) }
   again = read_brush(brush_text(brush, log), log)
-  expect Setting.all.all(setting => again.span(setting) == brush.span(setting))
+  expect log.settings.all(setting => again.span(setting) == brush.span(setting))
   expect log.methods.all(method => again.shows(method) == brush.shows(method))
 }
 

@@ -2,11 +2,10 @@
 // are worked out by hand from the raw log.
 import test_tabs { BrowserTab, css, open_tab }
 import ./by_hand { Try, best_of, expected, mean, numbers_in, of, region_of, shows, tries_in }
-import ./labs/cast { InventedMethod }
+import ./labs/cast { InventedMethod, InventedSetting }
 import ./labs/invent { Draw }
 import ./labs/labs { Lab }
 import ./rules/curves { Measure }
-import ./rules/settings { Setting }
 
 with test_tabs
 
@@ -15,7 +14,7 @@ data Scene {
   lab: Lab,
   draw: Draw,
   measure: Measure,
-  ranges: List<(Setting, Int, Int)> = [],
+  ranges: List<(InventedSetting, Int, Int)> = [],
   left_out: InventedMethod? = none,
 }
 
@@ -27,7 +26,7 @@ fn Scene.address(self) -> Text {
 
 fn Scene.keeps(self, one: Try) -> Bool {
   one.recipe.method != @left_out.map(it => it.method())
-    and @ranges.all(((setting, from, to)) => from <= one.recipe.settings.level(setting) < to)
+    and @ranges.all(((setting, from, to)) => from <= one.level(setting) < to)
 }
 
 // `bests` has the score to expect from 1 try, from 2, and so on.
@@ -317,7 +316,7 @@ test "any draw under any brush agrees with the raw log" (
   lab: Lab,
   draw: Draw,
   measure: Measure,
-  trims: Map<Setting, (Eighths, Eighths)>,
+  trims: Map<InventedSetting, (Eighths, Eighths)>,
   left_out: InventedMethod?,
 ) {
   set_time_limit(5m)

@@ -4,10 +4,10 @@ import ../rules/brush { Brush }
 import ../rules/configs { Config, group }
 import ../rules/contest { Contest }
 import ../rules/curves { Measure }
-import ../rules/runs { Log, Recipe, Run, coin_toss }
-import ../rules/settings { Level, Setting, Settings }
+import ../rules/runs { Log, Run, coin_toss }
+import ../rules/settings { Level }
 import ../rules/verdict { Finding, judge }
-import ./cast { InventedMethod }
+import ./cast { Choices, InventedMethod, InventedSetting }
 import ./labs { Lab, narrow_networks, tries_given }
 import ./training { train }
 
@@ -25,26 +25,26 @@ pub fn invent(lab: Lab, draw: Draw) -> Log {
     if tells_story(lab, group(runs)) { break }
   }
 
-  Log { methods: cast.methods, runs }
+  Log { methods: cast.methods, settings: cast.axes, runs }
 }
 
 // A random search, which repeats each recipe with one, two or three seeds.
 fn search(lab: Lab, method: InventedMethod, edit rng: Rng) -> List<Run> {
   (space, nature) = (lab.search_space(method), lab.nature(method))
-  var tried = Set<Settings>(), log = List<Run>()
+  var tried = Set<Choices>(), log = List<Run>()
   while tried.size < tries_given(method) {
     settings = random_settings(space, edit rng)
     if tried.has(settings) { continue }
     tried.add(settings)
     seeds = 1 + rng.below(3)
-    log.append(train(Recipe { method: method.method(), settings }, nature, seeds, edit rng))
+    log.append(train(method.method(), settings, nature, seeds, edit rng))
   }
 
   log
 }
 
-fn random_settings(space: Brush, edit rng: Rng) -> Settings {
-  Settings {
+fn random_settings(space: Brush, edit rng: Rng) -> Choices {
+  Choices {
     learning_rate: random_level(space, :learning_rate, edit rng),
     weight_decay: random_level(space, :weight_decay, edit rng),
     dropout: random_level(space, :dropout, edit rng),
@@ -53,8 +53,8 @@ fn random_settings(space: Brush, edit rng: Rng) -> Settings {
   }
 }
 
-fn random_level(space: Brush, setting: Setting, edit rng: Rng) -> Level {
-  span = space.span(setting)
+fn random_level(space: Brush, setting: InventedSetting, edit rng: Rng) -> Level {
+  span = space.span(cast.axes[Int(setting)])
   span.from + rng.below(span.to - span.from)
 }
 
@@ -80,7 +80,7 @@ fn finding_on_nimbus(configs: [Config], measure: Measure) -> Finding? {
 
 fn heron_wins_on_narrow_networks(configs: [Config]) -> Bool {
   var brush = Brush()
-  brush.set(:width, narrow_networks)
+  brush.set(InventedSetting.width.setting(), narrow_networks)
   :compared(it) = judge(Contest(brush.select(configs), :tries, coin_toss)) else return false
   (it.leader.method.name == "heron" and it.finding == :upheld)
     or (it.rival.method.name == "heron" and it.finding == :overturned)

@@ -14,7 +14,7 @@ test "a log has repeated seeds, and tries that failed in whole and in part" {
 
 test "every setting is on its axis" {
   for run in invent(each(Lab.all), 1).runs {
-    expect Setting.all.all(setting => run.recipe.settings.level(setting) < setting.levels)
+    expect cast.axes.all(setting => run.recipe.settings.level(setting) < setting.levels())
   }
 }
 

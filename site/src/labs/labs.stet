@@ -1,7 +1,6 @@
 // Four labs whose tables all have Nimbus on top, for different reasons.
 import ../rules/brush { Brush, Span }
-import ../rules/settings { Settings }
-import ./cast { InventedMethod }
+import ./cast { Choices, InventedMethod, InventedSetting }
 import ./training { Nature }
 
 pub table Lab | label: Str      | task: Str {
@@ -25,11 +24,12 @@ pub fn Lab.search_space(self, method: InventedMethod) -> Brush {
   var space = Brush()
   match (self, method) {
     (_, :nimbus) => {}
-    (:pulsars, _) => space.set(:width, narrow_networks)
-    (:birdsong, :heron) => space.set(:learning_rate, Span { from: 6, to: 24 })
-    (:blight, :heron) => space.set(:dropout, Span { from: 0, to: 9 })
-    (:welds, :heron) => space.set(:batch, Span { from: 2, to: 8 })
-    (_, :baseline) => space.set(:weight_decay, Span { from: 6, to: 24 })
+    (:pulsars, _) => space.set(InventedSetting.width.setting(), narrow_networks)
+    (:birdsong, :heron) =>
+      space.set(InventedSetting.learning_rate.setting(), Span { from: 6, to: 24 })
+    (:blight, :heron) => space.set(InventedSetting.dropout.setting(), Span { from: 0, to: 9 })
+    (:welds, :heron) => space.set(InventedSetting.batch.setting(), Span { from: 2, to: 8 })
+    (_, :baseline) => space.set(InventedSetting.weight_decay.setting(), Span { from: 6, to: 24 })
   }
 
   space
@@ -62,10 +62,10 @@ table traits(lab: Lab, method: InventedMethod) -> (F64, F64, F64) {
   :pulsars  | :baseline => (91.8, 0.4, 60.0)
 }
 
-table ideal_settings(method: InventedMethod) -> Settings {
-  :nimbus   => Settings { learning_rate: 11, weight_decay: 15, dropout: 4, width: 10, batch: 3 }
-  :heron    => Settings { learning_rate: 14, weight_decay: 10, dropout: 3, width: 10, batch: 4 }
-  :baseline => Settings { learning_rate: 16, weight_decay: 13, dropout: 5, width: 8, batch: 2 }
+table ideal_settings(method: InventedMethod) -> Choices {
+  :nimbus   => Choices { learning_rate: 11, weight_decay: 15, dropout: 4, width: 10, batch: 3 }
+  :heron    => Choices { learning_rate: 14, weight_decay: 10, dropout: 3, width: 10, batch: 4 }
+  :baseline => Choices { learning_rate: 16, weight_decay: 13, dropout: 5, width: 8, batch: 2 }
 }
 
 table breaking_rate(method: InventedMethod) -> F64 {

@@ -1,14 +1,14 @@
 // A make-believe of training a classifier. Nothing outside this folder knows a method's real
 // nature: the page has only the runs to go on, as a lab would.
 import random { Rng }
-import ../rules/runs { Failure, Outcome, Recipe, Run, Score, Scores }
-import ../rules/settings { Setting, Settings }
+import ../rules/runs { Failure, Method, Outcome, Recipe, Run, Score, Scores }
+import ./cast { Choices, InventedSetting }
 
 // How a method really behaves on a task. Accuracies are in percent.
 pub data Nature {
   // The accuracy at its ideal settings.
   peak: F64,
-  ideal: Settings,
+  ideal: Choices,
   // How quickly accuracy falls away from those settings.
   fussiness: F64,
   // The level of learning rate at which half of its runs diverge.
@@ -24,8 +24,14 @@ const seed_noise = 0.2
 const sample_noise = 0.15
 
 // Trains one recipe with each seed.
-pub fn train(recipe: Recipe, nature: Nature, seeds: Int, edit rng: Rng) -> List<Run> {
-  settings = recipe.settings
+pub fn train(
+  method: Method,
+  settings: Choices,
+  nature: Nature,
+  seeds: Int,
+  edit rng: Rng,
+) -> List<Run> {
+  recipe = Recipe { method, settings: settings.settings() }
   accuracy = true_accuracy(settings, nature)
 
   // A recipe can happen to suit the validation examples, whatever its seed. That's why the winner
@@ -49,7 +55,7 @@ pub fn train(recipe: Recipe, nature: Nature, seeds: Int, edit rng: Rng) -> List<
   runs
 }
 
-table importance(setting: Setting) -> F64 {
+table importance(setting: InventedSetting) -> F64 {
   :learning_rate => 3.0
   :weight_decay  => 0.5
   :dropout       => 0.6
@@ -57,8 +63,8 @@ table importance(setting: Setting) -> F64 {
   :batch         => 0.3
 }
 
-fn true_accuracy(settings: Settings, nature: Nature) -> F64 {
-  distance = Setting.all.sum(setting => {
+fn true_accuracy(settings: Choices, nature: Nature) -> F64 {
+  distance = InventedSetting.all.sum(setting => {
     off = F64(Int(settings.level(setting)) - nature.ideal.level(setting)) / F64(setting.levels)
     importance(setting) * off * off
   })
@@ -67,11 +73,11 @@ fn true_accuracy(settings: Settings, nature: Nature) -> F64 {
 }
 
 // Wide networks are slow, and so are small batches.
-fn seconds_to_finish(settings: Settings, nature: Nature) -> F64 {
+fn seconds_to_finish(settings: Choices, nature: Nature) -> F64 {
   nature.seconds * 1.3.powi(Int(settings.width) - 6) * 0.85.powi(Int(settings.batch) - 4)
 }
 
-fn mishap(settings: Settings, nature: Nature, edit rng: Rng) -> Failure? {
+fn mishap(settings: Choices, nature: Nature, edit rng: Rng) -> Failure? {
   if settings.width + settings.batch >= 17 { return :out_of_memory }
   chance_of_diverging =
     1.0 / (1.0 + (2.0 * (nature.breaking_rate - F64(settings.learning_rate))).exp())

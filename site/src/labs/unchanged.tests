@@ -16,10 +16,10 @@ import ./labs { Lab }
 fn checksum(lab: Lab) -> Text {
   var all = ""
   for draw in [1, 9999] {
-    log = invent(lab, draw).runs
+    log = invent(lab, draw)
     all.add(log_file(log))
     for measure in Measure.all {
-      contest = Contest(group(log), measure, coin_toss)
+      contest = Contest(group(log.runs), measure, coin_toss)
       all.add(explanation(judge(contest), contest, []))
       for stretch in stretches(contest.curves) { all.add(" {stretch.last}") }
       for curve in contest.curves {

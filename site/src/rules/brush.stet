@@ -4,9 +4,9 @@ import ./runs { Method, Recipe }
 import ./settings { Setting }
 
 // The levels from `from` up to but not including `to`.
-pub data Span { from: Int, to: Int } where 0 <= from < to <= 24
+pub data Span { from: Int, to: Int } where 0 <= from < to
 
-pub fn Span.whole(setting: Setting) -> Span { Span { from: 0, to: setting.levels } }
+pub fn Span.whole(setting: Setting) -> Span { Span { from: 0, to: setting.levels() } }
 
 pub fn Span.has(self, level: Int) -> Bool { @from <= level < @to }
 
@@ -19,11 +19,11 @@ pub fn Span.between(one: Int, other: Int) -> Span {
 
 // Slides the span along an axis, and stops at its ends.
 pub fn Span.moved(self, by: Int, setting: Setting) -> Span {
-  require @to <= setting.levels
+  require @to <= setting.levels()
 
-  claim result.to - result.from == @to - @from and result.to <= setting.levels
+  claim result.to - result.from == @to - @from and result.to <= setting.levels()
 
-  step = by.clamp(-@from, setting.levels - @to)
+  step = by.clamp(-@from, setting.levels() - @to)
   Span { from: @from + step, to: @to + step }
 }
 
@@ -32,9 +32,9 @@ pub fn Span.text(self, setting: Setting) -> Text {
   if lowest == highest { lowest } else { "{lowest} to {highest}" }
 }
 
-// A brush knows only recipes, so it can't pick tries by how well they went.
-pub type Brush { spans: Map<Setting, Span> = Map(), hidden: Set<Method> = Set() }
-  claim every setting, span in @spans { span.to <= setting.levels }
+// A brush knows only recipes, so it can't pick tries by how well they went. It has a span, under
+// the setting's place, for just the axes that it narrows.
+pub type Brush { spans: Map<Size, Span> = Map(), hidden: Set<Method> = Set() }
 
 pub fn Brush.new() -> Brush {
   claim every recipe: Recipe { result.keeps(recipe) }
@@ -42,22 +42,28 @@ pub fn Brush.new() -> Brush {
   Brush {}
 }
 
-pub fn Brush.span(self, setting: Setting) -> Span { @spans.get(setting) else Span.whole(setting) }
+pub fn Brush.span(self, setting: Setting) -> Span {
+  @spans.get(setting.place) else Span.whole(setting)
+}
 
 pub fn Brush.narrows(self, setting: Setting) -> Bool { @span(setting) != Span.whole(setting) }
 
-pub fn Brush.narrows_any(self) -> Bool { Setting.all.any(setting => @narrows(setting)) }
+pub fn Brush.narrows_any(self) -> Bool { not @spans.is_empty() }
 
 // A span that runs off its axis is ignored.
 pub fn Brush.set(edit self, setting: Setting, span: Span) {
+  claim @span(setting) == if span.to <= setting.levels() { span } else { old @span(setting) }
   claim every other: Setting {
-    @span(other)
-      == if other == setting and span.to <= setting.levels { span } else { old @span(other) }
+    other.place == setting.place or @span(other) == old @span(other)
   }
 
   claim every method: Method { @shows(method) == old @shows(method) }
 
-  if span.to <= setting.levels { @spans[setting] = span }
+  if span == Span.whole(setting) {
+    _ = @spans.swap_remove(setting.place)
+  } else if span.to <= setting.levels() {
+    @spans[setting.place] = span
+  }
 }
 
 pub fn Brush.clear_spans(edit self) {
@@ -81,21 +87,26 @@ pub fn Brush.show(edit self, method: Method, is_shown: Bool) {
 pub fn Brush.keeps(self, recipe: Recipe) -> Bool {
   claim result == is_inside(recipe, self)
 
-  @shows(recipe.method)
-    and Setting.all.all(setting => @span(setting).has(recipe.settings.level(setting)))
+  @shows(recipe.method) and @spans.all((place, span) => {
+    recipe.settings.levels.get(place) is some(level) and span.has(level)
+  })
 }
 
 pub spec fn is_inside(recipe: Recipe, brush: Brush) -> Bool {
-  settings = recipe.settings
-  brush.shows(recipe.method)
-    and is_between(settings.learning_rate, brush.span(:learning_rate))
-    and is_between(settings.weight_decay, brush.span(:weight_decay))
-    and is_between(settings.dropout, brush.span(:dropout))
-    and is_between(settings.width, brush.span(:width))
-    and is_between(settings.batch, brush.span(:batch))
+  levels = recipe.settings.levels
+  brush.shows(recipe.method) and every place, span in brush.spans {
+    place < levels.size and span.from <= levels[place] < span.to
+  }
 }
 
-spec fn is_between(level: Int, span: Span) -> Bool { span.from <= level and level < span.to }
+// What's kept on an axis is what its span shows, whether or not that's the whole of it.
+pub proof fn keeps_only_what_spans_show(brush: Brush, recipe: Recipe, settings: [Setting]) {
+  require recipe.settings.fit(settings) and brush.keeps(recipe)
+
+  claim every setting in settings {
+    brush.span(setting).from <= recipe.settings.level(setting) < brush.span(setting).to
+  }
+}
 
 pub fn Brush.select(self, configs: [Config]) -> List<Config> {
   // A configuration is kept whole or not at all, and a failed one like any other.

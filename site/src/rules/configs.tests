@@ -1,12 +1,12 @@
 import ./samples { failed, finished, heron, nimbus, recipe, tries }
 
 test "runs that differ only by seed are one configuration, wherever they are in the log" {
-  (slow, fast) = (recipe(heron, learning_rate: 3), recipe(heron, learning_rate: 9))
+  (slow, fast) = (recipe(heron, rate: 3), recipe(heron, rate: 9))
   configs = group([
     finished(slow, 80, seed: 1),
     finished(fast, 70, seed: 1),
     finished(slow, 90, seed: 2),
-    finished(recipe(nimbus, learning_rate: 3), 60, seed: 1),
+    finished(recipe(nimbus, rate: 3), 60, seed: 1),
   ])
   expect configs.map(it => (it.number, it.runs.size)) == [(1, 2), (2, 1), (3, 1)]
   expect configs[0].validation() == 850_000
@@ -27,7 +27,7 @@ test "a configuration whose runs all failed is still a try" {
 
 test "neither a better test score nor one lucky seed wins" {
   (lucky, steady, flattered) =
-    (recipe(heron, width: 1), recipe(heron, width: 2), recipe(heron, width: 3))
+    (recipe(heron, units: 1), recipe(heron, units: 2), recipe(heron, units: 3))
   configs = group([
     finished(lucky, 95),
     finished(lucky, 75, seed: 1),

@@ -11,10 +11,10 @@ pub const explored_tries = 3
 pub fn quarters(setting: Setting) -> List<Span> {
   claim result.size == 4
   claim every i, span in result {
-    span.from * 4 == i * setting.levels and span.to * 4 == (i + 1) * setting.levels
+    span.from * 4 == i * setting.levels() and span.to * 4 == (i + 1) * setting.levels()
   }
 
-  size = setting.levels / 4
+  size = setting.levels() / 4
   List.filled_by(4, i => Span { from: i * size, to: (i + 1) * size })
 }
 

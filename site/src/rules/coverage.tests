@@ -1,22 +1,22 @@
+import ../labs/cast
 import ./configs { group }
-import ./samples { failed, finished, heron, nimbus, recipe, tries }
+import ./samples { failed, finished, heron, learning_rate, nimbus, recipe, tries, width }
 
 test "quarters cover each axis exactly" {
-  setting = each(Setting.all)
-  for level in 0..setting.levels { expect quarters(setting).count(it => it.has(level)) == 1 }
-  expect quarters(setting)[3].to == setting.levels
+  setting = each(cast.axes)
+  for level in 0..setting.levels() { expect quarters(setting).count(it => it.has(level)) == 1 }
+  expect quarters(setting)[3].to == setting.levels()
 }
 
 test "a cell counts one method's configurations, and neither seeds nor only successes" {
-  (good, bad) =
-    (recipe(heron, learning_rate: 6, width: 11), recipe(heron, learning_rate: 11, width: 9))
+  (good, bad) = (recipe(heron, rate: 6, units: 11), recipe(heron, rate: 11, units: 9))
   configs = group([
     finished(good, 80),
     finished(good, 84, seed: 1),
     failed(bad),
-    finished(recipe(nimbus, learning_rate: 6, width: 11), 99),
+    finished(recipe(nimbus, rate: 6, units: 11), 99),
   ])
-  found = cells(configs, heron, :learning_rate, :width)
+  found = cells(configs, heron, learning_rate, width)
   expect found[1]
     == Cell { across: Span.between(6, 11), up: Span.between(9, 11), tries: 2, best: 820_000 }
   expect found[1].is_barely_explored() and found.sum(cell => cell.tries) == 2
@@ -24,12 +24,12 @@ test "a cell counts one method's configurations, and neither seeds nor only succ
 
 test "neighboring quarters that were barely tried are one blind spot" {
   // Six tries are in the first quarter, and two in the second.
-  spots = blind_spots(tries(heron, [80; 8]), heron, :learning_rate)
+  spots = blind_spots(tries(heron, [80; 8]), heron, learning_rate)
   expect spots.map(it => (it.span, it.tries)) == [(Span.between(6, 23), 2)]
 }
 
 test "three tries make a quarter explored, and part the blind spots beside it" {
-  spots = blind_spots(tries(heron, [80; 9])[5..], heron, :learning_rate)
+  spots = blind_spots(tries(heron, [80; 9])[5..], heron, learning_rate)
   expect spots.map(it => (it.span, it.tries))
     == [(Span.between(0, 5), 1), (Span.between(12, 23), 0)]
 }

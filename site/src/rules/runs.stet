@@ -1,5 +1,5 @@
 // What a lab writes down each time that it trains a classifier.
-import ./settings { Settings }
+import ./settings { Setting, Settings }
 
 // `place` is its position among its log's methods. `name` stands for it in addresses and styles.
 pub data Method { key place: Size, name: Literal, label: Text }
@@ -27,8 +27,9 @@ pub type Seconds = u32 where it >= 1
 
 pub data Run { recipe: Recipe, seed: Int, seconds: Seconds, outcome: Outcome }
 
-// All of a lab's runs, and the methods that they're of.
-pub data Log { methods: List<Method>, runs: List<Run> }
+// All of a lab's runs, with the methods and settings that they try.
+pub data Log { methods: List<Method>, settings: List<Setting>, runs: List<Run> }
+  where runs.all(run => run.recipe.settings.fit(settings))
 
 pub fn Run.has_failed(self) -> Bool { @outcome is :failed(_) }
 

@@ -1,15 +1,18 @@
 // Short ways to write runs and configurations in tests. Scores are in whole percents.
-import ../labs/cast
+import ../labs/cast { Choices }
 import ./configs { Config }
 import ./runs { Method, Recipe, Run, Scores }
-import ./settings { Settings }
 
 pub const nimbus = cast.methods[0]
 pub const heron = cast.methods[1]
 pub const baseline = cast.methods[2]
 
-pub fn recipe(method: Method, learning_rate: Int = 0, width: Int = 0) -> Recipe {
-  Recipe { method, settings: Settings { learning_rate, width } }
+pub const learning_rate = cast.axes[0]
+pub const width = cast.axes[3]
+pub const batch = cast.axes[4]
+
+pub fn recipe(method: Method, rate: Int = 0, units: Int = 0) -> Recipe {
+  Recipe { method, settings: Choices { learning_rate: rate, width: units }.settings() }
 }
 
 pub fn finished(
@@ -31,7 +34,8 @@ pub fn failed(recipe: Recipe, seed: Int = 0, seconds: u32 = 60) -> Run {
 pub fn tries(method: Method, scores: [Int], seconds: u32 = 60) -> List<Config> {
   var configs = List<Config>()
   for at, score in scores {
-    settings = Settings { learning_rate: at % 24, width: at / 24 % 12, weight_decay: at / 288 }
+    settings =
+      Choices { learning_rate: at % 24, width: at / 24 % 12, weight_decay: at / 288 }.settings()
     tried = Recipe { method, settings }
     run = if score == 0 {
       failed(tried, seconds: seconds)

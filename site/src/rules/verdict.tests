@@ -63,7 +63,7 @@ test "a winner's try may cost the whole budget but not a second more, even if it
 }
 
 test "a try's seeds are paid for together" {
-  dear = recipe(nimbus, width: 5)
+  dear = recipe(nimbus, units: 5)
   seeds = group([finished(dear, 90, seconds: 200), failed(dear, seed: 1, seconds: 200)])
   expect outcome(tries(nimbus, [90; 9]) + seeds, 80) == (:budget_too_small, none)
 }
@@ -116,7 +116,7 @@ data Entry { method: InventedMethod, width: Small, validation: Percent?, test: P
 
 fn log_of(entries: [Entry], test_of: fn(Entry) -> Int) -> List<Run> {
   entries.map(entry => {
-    tried = recipe(entry.method.method(), width: entry.width)
+    tried = recipe(entry.method.method(), units: entry.width)
     if entry.validation is some(score) {
       finished(tried, score, test: test_of(entry))
     } else {

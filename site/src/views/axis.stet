@@ -28,7 +28,8 @@ fn continue_drag(event: PointerEvent) {
 fn end_drag(event: PointerEvent) {
   if @drag?.pointer != event.id { return }
   var held = @drag.take() else return
-  study.brush_axis(held.setting, held.drop_at(event.x, event.width))
+  span = held.drop_at(event.x, event.width)
+  study.brush_axis(held.setting, span)
 }
 
 // Puts the brush back as it was, as when a finger turns out to be scrolling.
@@ -38,7 +39,7 @@ pub fn cancel_drag() {
 }
 
 // Where a level begins along its axis, as a percentage. Half a level more is its middle.
-pub fn level_place(level: F64, setting: Setting) -> F64 { across(level / F64(setting.levels)) }
+pub fn level_place(level: F64, setting: Setting) -> F64 { across(level / F64(setting.levels())) }
 
 pub view Axis(setting: Setting) {
   live span = study.brush.span(setting)
@@ -68,7 +69,7 @@ pub view Axis(setting: Setting) {
     </div>
     <Thumbs setting={setting} span={@span}/>
     <div class="axis-ticks" aria-hidden="true">
-      for level in quarters(setting).map(it => it.from) + [setting.levels - 1] {
+      for level in quarters(setting).map(it => it.from) + [setting.levels() - 1] {
         <span style.left="{level_place(F64(level) + 0.5, setting)}%">
           {setting.value_text(level)}
         </span>
@@ -114,7 +115,7 @@ view Thumbs(setting: Setting, span: Span) {
     aria-label="{setting.label}, {span.text(setting)}"
     low_label="Lowest {setting.label.lower_ascii()}"
     high_label="Highest {setting.label.lower_ascii()}"
-    max={setting.levels}
+    max={setting.levels()}
     value={edit @ends}
     on.input={move_brush()}
   />

@@ -1,5 +1,6 @@
 // A question to start each lab with, and the rules that the page counts by.
 import icons { Icon }
+import ../labs/cast { InventedSetting }
 import ../labs/labs { Lab, narrow_networks }
 import ../study
 
@@ -14,7 +15,7 @@ fn answer() {
   match study.lab {
     :birdsong => study.choose_budget(3)
     :blight | :welds => study.count_in(:time)
-    :pulsars => study.brush_axis(:width, narrow_networks)
+    :pulsars => study.brush_axis(InventedSetting.width.setting(), narrow_networks)
   }
 }
 

@@ -4,10 +4,38 @@ import fields
 import icons { Icon }
 import extra/data_table { column }
 import ../rules/configs { Config }
-import ../rules/settings { Setting, Settings }
+import ../rules/settings { Setting }
 import ../study
 import ./units { percent, time_text }
 import ./log_file { log_file }
+
+// The table can't sort by an item of a list, so each setting that a log may have gets a field.
+data Levels {
+  at_0: Int?,
+  at_1: Int?,
+  at_2: Int?,
+  at_3: Int?,
+  at_4: Int?,
+  at_5: Int?,
+  at_6: Int?,
+  at_7: Int?,
+}
+
+Levels is fields.Fields
+
+fn levels_of(config: Config) -> Levels {
+  all = config.recipe.settings.levels.map(level => Int(level))
+  Levels {
+    at_0: all.get(0),
+    at_1: all.get(1),
+    at_2: all.get(2),
+    at_3: all.get(3),
+    at_4: all.get(4),
+    at_5: all.get(5),
+    at_6: all.get(6),
+    at_7: all.get(7),
+  }
+}
 
 // The table sorts by these fields, so they're numbers, which `RowCell` writes out.
 data Row {
@@ -19,7 +47,7 @@ data Row {
   seeds: Int,
   failed_seeds: Int,
   cost: Int,
-  settings: Settings,
+  levels: Levels,
 }
 
 Row is fields.Fields
@@ -33,11 +61,11 @@ fn row_of(config: Config) -> Row {
     seeds: config.runs.size,
     failed_seeds: config.runs.count(run => run.has_failed()),
     cost: config.cost(),
-    settings: config.recipe.settings,
+    levels: levels_of(config),
   }
 }
 
-fn field_of(setting: Setting) -> Text { "settings.{setting.name}" }
+fn field_of(setting: Setting) -> Text { "levels.at_{setting.place}" }
 
 // The test column can't be sorted, since that would be a way to choose by it.
 fn columns() -> List<data_table.Column> {
@@ -49,11 +77,11 @@ fn columns() -> List<data_table.Column> {
     column("seeds", "Seeds"),
     column("cost", "Cost"),
   ].list()
-  results + Setting.all.map(setting => column(field_of(setting), setting.label))
+  results + study.log.settings.map(setting => column(field_of(setting), setting.label))
 }
 
 fn download_log() {
-  Files.download(File([log_file(study.log.runs)], "{study.lab.name}-{study.draw}.csv"))
+  Files.download(File([log_file(study.log)], "{study.lab.name}-{study.draw}.csv"))
 }
 
 pub view Ledger() {
@@ -96,6 +124,8 @@ pub view Ledger() {
 }
 
 view RowCell(row: Row, field: Text) {
+  recipe = (study.configs.get(row.number - 1) else return).recipe
+
   match field {
     "number" => <button
       class="link"
@@ -105,9 +135,7 @@ view RowCell(row: Row, field: Text) {
     >
       "#{row.number}"
     </button>
-    "method" => for method in study.log.methods if "{method.place}" == row.method {
-      <b class={method.name}>{method.label}</b>
-    }
+    "method" => <b class={recipe.method.name}>{recipe.method.label}</b>
     "validation" => "{row.validation.map(percent) else "failed"}"
     "test" => "{row.test.map(percent) else "–"}"
     "seeds" => if row.failed_seeds > 0 {
@@ -116,8 +144,8 @@ view RowCell(row: Row, field: Text) {
       "{row.seeds}"
     }
     "cost" => "{time_text(row.cost)}"
-    else => for setting in Setting.all if field_of(setting) == field {
-      "{setting.value_text(row.settings.level(setting))}"
+    else => for setting in study.log.settings if field_of(setting) == field {
+      "{setting.value_text(recipe.settings.level(setting))}"
     }
   }
 }

@@ -1,5 +1,6 @@
 import test_tabs { BrowserTab, css, open_tab }
 import ../by_hand { best_of, mean, of, shows, tries_in }
+import ../labs/cast { InventedSetting }
 
 with test_tabs
 
@@ -11,7 +12,7 @@ test "the table begins with the winner by validation, and has its settings" {
   expect row[..2] == ["#{(tries.find(best) else 0) + 1}", "Nimbus"]
   expect shows(row[2..5].join(" "), [best.score(), mean(best.tests), F64(best.runs)])
   expect shows(row[5], [F64(best.seconds) / 60.0], places: 0)
-  expect row[6..] == Setting.all.map(it => it.value_text(best.recipe.settings.level(it)))
+  expect row[6..] == InventedSetting.all.map(it => it.value_text(best.level(it)))
 }
 
 test "the table can be sorted by cost, but not by test score" {
@@ -28,6 +29,14 @@ test "sorting by method goes by the log's order" {
   expect first_row(tab)[1] == "Nimbus"
   tab.click(css(".ledger th button", text: "Method"))
   expect first_row(tab)[1] == "Baseline"
+}
+
+test "sorting by a setting goes by its values" {
+  tab = open_tab("/")
+  tab.click(css(".ledger th button", text: "Batch size"))
+  expect first_row(tab)[10] == "8"
+  tab.click(css(".ledger th button", text: "Batch size"))
+  expect first_row(tab)[10] == "1024"
 }
 
 test "the table follows the brush, and its rows pick out a try" {

@@ -1,20 +1,19 @@
 // A lab's raw log as CSV, so that a reader can check the page's sums with tools of their own.
 import csv
-import ../rules/runs { Run }
-import ../rules/settings { Setting }
+import ../rules/runs { Log }
 import ./units { percent }
 
-pub fn log_file(runs: [Run]) -> Text {
+pub fn log_file(log: Log) -> Text {
   var file = csv.Writer.for_people(',')
   file.write_cell("method")
-  for setting in Setting.all { file.write_cell(setting.name) }
+  for setting in log.settings { file.write_cell(setting.column) }
   for name in ["seed", "seconds", "outcome", "validation", "test"] { file.write_cell(name) }
   file.end_row()
 
-  for run in runs {
+  for run in log.runs {
     file.write_cell(run.recipe.method.label)
-    for setting in Setting.all {
-      file.write_cell(setting.value_text(run.recipe.settings.level(setting)))
+    for setting in log.settings {
+      file.write_cell(setting.values[run.recipe.settings.level(setting)])
     }
 
     file.write_cell("{run.seed}")

@@ -8,18 +8,26 @@ import ../rules/settings { Setting }
 import ../study
 import ./units { listed, percent, tries_text }
 
-var across = Setting.learning_rate
-var up = Setting.width
+// The chosen settings go by their columns, so they stay chosen in any log that has them.
+var across_column = "learning_rate"
+var up_column = "width"
 
-// Choosing the setting that the other side has swaps the two.
-fn choose_across(chosen: Setting) {
-  if chosen == @up { @up = @across }
-  @across = chosen
+fn chosen_among(settings: [Setting], column: Str) -> Setting {
+  settings.first_where(it => it.column == column) else settings[0]
 }
 
-fn choose_up(chosen: Setting) {
-  if chosen == @across { @across = @up }
-  @up = chosen
+live across = chosen_among(study.log.settings, @across_column)
+live up = chosen_among(study.log.settings.filter(it => it.place != @across.place), @up_column)
+
+// Choosing the setting that the other side has swaps the two.
+fn choose_across(column: Text) {
+  @up_column = if column == @up.column { @across.column } else { @up.column }
+  @across_column = column
+}
+
+fn choose_up(column: Text) {
+  @across_column = if column == @across.column { @up.column } else { @across.column }
+  @up_column = column
 }
 
 live shown_methods = study.log.methods.filter(method => study.brush.shows(method))
@@ -29,8 +37,8 @@ pub view CoverageMaps() {
     <header>
       <h2 id="coverage-title">"Where the searches barely looked"</h2>
       <div class="row">
-        <SettingChoice label="Across" chosen={@across} on.choose={choose_across(value)}/>
-        <SettingChoice label="Up" chosen={@up} on.choose={choose_up(value)}/>
+        <SettingChoice label="Across" chosen={@across.column} on.choose={choose_across(value)}/>
+        <SettingChoice label="Up" chosen={@up.column} on.choose={choose_up(value)}/>
       </div>
     </header>
     <p class="caption">
@@ -51,11 +59,11 @@ pub view CoverageMaps() {
   </section>
 }
 
-view SettingChoice(label: Str, chosen: Setting, on.choose: Setting) {
+view SettingChoice(label: Str, chosen: Text, on.choose: Text) {
   <label>
     {label}
     <select value={chosen} on.change={on.choose(value)}>
-      for setting in Setting.all { <option value={setting.name}>{setting.label}</option> }
+      for setting in study.log.settings { <option value={setting.column}>{setting.label}</option> }
     </select>
   </label>
 }

@@ -27,7 +27,7 @@ pub view ParallelAxes() {
     </p>
     <div class="axes" class.few={study.selected.size <= few_threads}>
       <Threads/>
-      for setting in Setting.all { <Axis setting={setting}/> }
+      for setting in study.log.settings { <Axis setting={setting}/> }
       <ScoreAxis/>
     </div>
     if study.brush.narrows_any() {
@@ -40,7 +40,7 @@ pub view ParallelAxes() {
 
 // The picked-out thread has a layer of its own, so that pointing doesn't repaint all the others.
 view Threads() {
-  box = "0 0 100 {Setting.all.size * 10}"
+  box = "0 0 100 {study.log.settings.size * 10}"
 
   <svg class="drawing threads" viewBox={box} preserveAspectRatio="none" aria-hidden="true">
     for config in study.configs { <Thread config={config}/> }
@@ -74,7 +74,7 @@ fn score_place(place: F64) -> F64 { across(scores_start + (1.0 - scores_start) *
 
 // The axes are ten units apart.
 fn thread_path(config: Config) -> Text {
-  var stops = Setting.all.map(setting => {
+  var stops = study.log.settings.map(setting => {
     level_place(F64(config.recipe.settings.level(setting)) + nudge(config, setting), setting)
   })
 
@@ -91,7 +91,7 @@ fn thread_path(config: Config) -> Text {
 
 // Spreads the threads that share a level across its width, so that a crowd looks like one.
 fn nudge(config: Config, setting: Setting) -> F64 {
-  0.15 + 0.7 * F64((config.number * 37 + Int(setting) * 11) % 23) / 22.0
+  0.15 + 0.7 * F64((config.number * 37 + setting.place * 11) % 23) / 22.0
 }
 
 // This axis has no brush, since choosing tries by their scores would rig the curves.

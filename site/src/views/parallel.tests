@@ -1,6 +1,7 @@
 import test_tabs { BrowserTab, css, open_blank_tab, open_tab }
 import ../by_hand { best_of, expected, mean, numbers_in, of, shows, tries_in }
 import ../gestures { brushes, drag_along, point_along }
+import ../labs/cast { InventedSetting }
 import ../rules/brush { Span }
 
 with test_tabs
@@ -11,8 +12,7 @@ test "brushing two axes reshapes the cards, the threads and the curves" {
   drag_along(tab, "width", 0.27, 0.98)
   expect brushes(tab) == ["1e-4 to 6.8e-2", "48 to 768"]
 
-  kept = tries_in(:birdsong)
-    .filter(it => it.recipe.settings.learning_rate >= 6 and it.recipe.settings.width >= 3)
+  kept = tries_in(:birdsong).filter(it => it.level(:learning_rate) >= 6 and it.level(:width) >= 3)
   (nimbus, heron) = (of(:nimbus, kept), of(:heron, kept))
   expect tab.texts(css(".kept")) == ["{kept.size} of 390 tries."]
   expect tab.count(css(".thread.outside")) == 390 - kept.size
@@ -36,8 +36,8 @@ test "a thread crosses each axis within its own level" {
   (tab, tries) = (open_tab("/"), tries_in(:birdsong))
   for number in [1, 310, 390] {
     drawn = numbers_in(tab.attribute(css(".thread:nth-of-type({number})"), "d") else "")
-    for i, setting in Setting.all {
-      level = tries[number - 1].recipe.settings.level(setting)
+    for i, setting in InventedSetting.all {
+      level = tries[number - 1].level(setting)
       expect (drawn[i * 6] / 100.0 * F64(setting.levels)).floor() == F64(level)
     }
   }
@@ -130,13 +130,13 @@ test "a drag across one batch size keeps just that size" {
 
 test "on any axis, a drag keeps the levels that it covers, and a click that wobbles is a click" {
   set_time_limit(3m)
-  (tab, setting) = (open_tab("/"), each(Setting.all))
+  (tab, setting) = (open_tab("/"), each(InventedSetting.all))
   (axis, level) = (setting.name, 1.0 / F64(setting.levels))
   pixel = 1.0 / tab.bounding_box(css(".axis.{axis} .track")).width
   for (from, to) in [(3.1, 3.9), (5.9, 5.1), (3.5, 4.5), (5.5, 2.5)] {
     drag_along(tab, axis, from * level, to * level)
     covered = Span.between(from.floor().to_int_clamped(0, 7), to.floor().to_int_clamped(0, 7))
-    expect brushes(tab) == [covered.text(setting)]
+    expect brushes(tab) == [covered.text(setting.setting())]
 
     // This click beside the brush crosses from one level to the next.
     drag_along(tab, axis, 1.0 - level - pixel, 1.0 - level + pixel)
@@ -160,7 +160,7 @@ test "a thumb goes as near as it can to wherever it's sent, and the other stays"
   target = if is_low { each(0..=6) } else { each(2..=8) }
   tab.type(if is_low { "Lowest batch size" } else { "Highest batch size" }, "{target}")
   span = if is_low { Span.between(min(target, 5), 5) } else { Span.between(2, max(target - 1, 2)) }
-  expect brushes(tab) == [span.text(:batch)]
+  expect brushes(tab) == [span.text(InventedSetting.batch.setting())]
   expect tab.value("Lowest batch size") == "{span.from}"
   expect tab.value("Highest batch size") == "{span.to}"
 }

@@ -43,7 +43,7 @@ test "each dot is where the axes put its cost and its score, and failures have t
 test "a brush fades the dots outside it, and the steps end at the best that's left" {
   (tab, tries) = (open_tab("/"), tries_in(:birdsong))
   tab.type("Highest hidden units", "4")
-  kept = tries.filter(it => it.recipe.settings.width < 4)
+  kept = tries.filter(it => it.level(:width) < 4)
   expect tab.count(css(".dot.outside")) == 390 - kept.size
 
   best = tries.find(best_of(of(:heron, kept))) else panic("it's one of the tries")
