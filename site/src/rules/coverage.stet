@@ -7,15 +7,31 @@ import ./settings { Setting }
 // A region with fewer tries than this is barely explored.
 pub const explored_tries = 3
 
-// Splits an axis into four equal parts, from low to high.
+// Splits an axis into its quarters, from low to high, and leaves out any that has no value.
 pub fn quarters(setting: Setting) -> List<Span> {
-  claim result.size == 4
-  claim every i, span in result {
-    span.from * 4 == i * setting.levels() and span.to * 4 == (i + 1) * setting.levels()
+  spec n = setting.values.size
+  claim result.size == min(4, n) and result[0].from == 0 and result[result.size - 1].to == n
+  claim every i in 1..result.size { result[i].from == result[i - 1].to }
+
+  // Of n values, number i is in quarter 4i/n.
+  claim every span in result {
+    every i in 0..n { span.has(i) == (4 * i / n == 4 * span.from / n) }
   }
 
-  size = setting.levels() / 4
-  List.filled_by(4, i => Span { from: i * size, to: (i + 1) * size })
+  levels = setting.levels()
+  if levels < 4 {
+    return List.filled_by(levels, i => Span { from: i, to: i + 1 })
+  }
+
+  List.filled_by(4, i => Span {
+    from: (i * levels).ceil_div(4),
+    to: ((i + 1) * levels).ceil_div(4),
+  })
+}
+
+// A map's rows, from low to high. A log's only setting is on both sides, and its map is one row.
+pub fn rows_of(across: Setting, up: Setting) -> List<Span> {
+  if up.place == across.place { [Span.whole(up)] } else { quarters(up) }
 }
 
 fn is_within(config: Config, setting: Setting, span: Span) -> Bool {
@@ -31,11 +47,14 @@ pub fn Cell.is_barely_explored(self) -> Bool {
   @tries < explored_tries
 }
 
-// One method's sixteen cells, in reading order: the top row is the highest quarter of `up`.
+// One method's cells, in reading order: the top row is the highest quarter of `up`.
 pub fn cells(configs: [Config], method: Method, across: Setting, up: Setting) -> List<Cell> {
-  claim result.size == 16
+  spec wide = quarters(across).size
+  spec high = rows_of(across, up).size
+  claim result.size == wide * high
   claim every i, cell in result {
-    cell.across == quarters(across)[i % 4] and cell.up == quarters(up)[3 - i / 4]
+    cell.across == quarters(across)[i % wide]
+      and cell.up == rows_of(across, up)[high - 1 - i / wide]
   }
 
   // A try counts once however many seeds it had, and however they ended.
@@ -46,8 +65,10 @@ pub fn cells(configs: [Config], method: Method, across: Setting, up: Setting) ->
   }
 
   own = configs.filter(config => config.recipe.method == method)
-  (columns, rows) = (quarters(across), quarters(up))
-  List.filled_by(16, i => cell_of(own, across, columns[i % 4], up, rows[3 - i / 4]))
+  (columns, rows) = (quarters(across), rows_of(across, up))
+  List.filled_by(columns.size * rows.size, i => {
+    cell_of(own, across, columns[i % columns.size], up, rows[rows.size - 1 - i / columns.size])
+  })
 }
 
 fn cell_of(own: [Config], across: Setting, column: Span, up: Setting, row: Span) -> Cell {

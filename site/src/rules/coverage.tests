@@ -8,6 +8,21 @@ test "quarters cover each axis exactly" {
   expect quarters(setting)[3].to == setting.levels()
 }
 
+fn with_values(count: Int) -> Setting {
+  Setting { ..learning_rate, values: List.filled_by(count, i => "{i}") }
+}
+
+test "of n values, number i is in quarter 4i/n, and an empty quarter is left out" {
+  n = each(1, 2, 3, 4, 5, 6, 7, 9, 4999, 5000)
+  by_hand = List.filled_by(n, i => i).group_by(i => 4 * i / n).values()
+  expect quarters(with_values(n)) == by_hand.map(it => Span.between(it[0], it[it.size - 1]))
+}
+
+test "with one setting, a map is one row" {
+  rate = with_values(5)
+  expect cells(tries(heron, [80; 5]), heron, rate, rate).map(it => it.tries) == [2, 1, 1, 1]
+}
+
 test "a cell counts one method's configurations, and neither seeds nor only successes" {
   (good, bad) = (recipe(heron, rate: 6, units: 11), recipe(heron, rate: 11, units: 9))
   configs = group([

@@ -22,9 +22,14 @@ figcaption { grid-column: 2; margin: 0; font-size: 0.85rem; color: var(--muted-f
 figcaption b { color: var(--ink); }
 .up, .across { display: grid; font-size: 0.7rem; color: var(--muted-foreground); }
 .up { grid-auto-rows: 1fr; place-items: center end; }
-.across { grid-column: 2; grid-template-columns: repeat(4, 1fr); text-align: center; }
+.across { grid-column: 2; grid-template-columns: repeat(var(--columns), minmax(0, 1fr)); text-align: center; }
 
-.regions { display: grid; grid-template-columns: repeat(4, minmax(0, 1fr)); gap: 3px; }
+.regions {
+  display: grid;
+  grid-column: 2;
+  grid-template-columns: repeat(var(--columns), minmax(0, 1fr));
+  gap: 3px;
+}
 
 .region {
   position: relative;

@@ -17,7 +17,9 @@ fn chosen_among(settings: [Setting], column: Str) -> Setting {
 }
 
 live across = chosen_among(study.log.settings, @across_column)
-live up = chosen_among(study.log.settings.filter(it => it.place != @across.place), @up_column)
+live others = study.log.settings.filter(it => it.place != @across.place)
+live has_rows = not @others.is_empty()
+live up = if @has_rows { chosen_among(@others, @up_column) } else { @across }
 
 // Choosing the setting that the other side has swaps the two.
 fn choose_across(column: Text) {
@@ -36,10 +38,12 @@ pub view CoverageMaps() {
   <section class="panel coverage" aria-labelledby="coverage-title">
     <header>
       <h2 id="coverage-title">"Where the searches barely looked"</h2>
-      <div class="row">
-        <SettingChoice label="Across" chosen={@across.column} on.choose={choose_across(value)}/>
-        <SettingChoice label="Up" chosen={@up.column} on.choose={choose_up(value)}/>
-      </div>
+      if @has_rows {
+        <div class="row">
+          <SettingChoice label="Across" chosen={@across.column} on.choose={choose_across(value)}/>
+          <SettingChoice label="Up" chosen={@up.column} on.choose={choose_up(value)}/>
+        </div>
+      }
     </header>
     <p class="caption">
       "Each region has its number of tries and its best score, whatever is brushed. It's hatched if it "
@@ -86,12 +90,14 @@ fn tries_near_best() -> Text {
 view CoverageMap(method: Method) {
   live regions = cells(study.configs, method, @across, @up)
 
-  <figure class="map {method.name}">
+  <figure class="map {method.name}" style.--columns="{quarters(@across).size}">
     <figcaption>
       <b>{method.label}</b>
       " barely explored {@regions.count(cell => cell.is_barely_explored())} of {@regions.size}"
     </figcaption>
-    <Edge class="up" setting={@up} spans={quarters(@up).reversed()}/>
+    if @has_rows {
+      <Edge class="up" setting={@up} spans={quarters(@up).reversed()}/>
+    }
     <div class="regions">
       for i, cell in @regions key i { <Region method={method} cell={cell}/> }
     </div>
@@ -102,7 +108,11 @@ view CoverageMap(method: Method) {
 // Labels each quarter with the value that it starts at.
 view Edge(setting: Setting, spans: List<Span>, ...div) {
   <div aria-hidden="true" ...>
-    for span in spans key span.from { <span>"{setting.value_text(span.from)}+"</span> }
+    for span in spans key span.from {
+      <span>
+        {setting.value_text(span.from)} if span.to - span.from > 1 { "+" }
+      </span>
+    }
   </div>
 }
 
@@ -116,15 +126,16 @@ fn contents(cell: Cell) -> Text {
 const crowded_tries = 24
 
 view Region(method: Method, cell: Cell) {
-  live is_brushed = study.brush.span(@across) == cell.across and study.brush.span(@up) == cell.up
-  live is_outside = not study.brush.span(@across).overlaps(cell.across)
-    or not study.brush.span(@up).overlaps(cell.up)
-  live place = "{@across.label} {cell.across.text(@across)}, {@up.label} {cell.up.text(@up)}"
+  live sides = [(@across, cell.across), (@up, cell.up)][..if @has_rows { 2 } else { 1 }].list()
+  live is_brushed = @sides.all(((setting, span)) => study.brush.span(setting) == span)
+  live is_outside = @sides.any(((setting, span)) => not study.brush.span(setting).overlaps(span))
+  live place = @sides.map(((setting, span)) => "{setting.label} {span.text(setting)}").join(", ")
 
   fn toggle_brush() {
     was_brushed = @is_brushed
-    study.brush_axis(@across, if was_brushed { Span.whole(@across) } else { cell.across })
-    study.brush_axis(@up, if was_brushed { Span.whole(@up) } else { cell.up })
+    for (setting, span) in copy @sides {
+      study.brush_axis(setting, if was_brushed { Span.whole(setting) } else { span })
+    }
   }
 
   <button
