@@ -22,7 +22,7 @@ pub fn tries_in(lab: Lab, draw: Int = 1) -> List<Try> {
     tries[at].seconds += run.seconds
     if run.outcome is :finished(scores) {
       tries[at].validations.push(F64(scores.validation) / 10_000.0)
-      tries[at].tests.push(F64(scores.test) / 10_000.0)
+      if scores.test is some(test) { tries[at].tests.push(F64(test) / 10_000.0) }
     }
   }
 

@@ -17,6 +17,9 @@ pub data Nature {
   seconds: F64,
 }
 
+const diverged = Failure { word: "diverged", label: "diverged" }
+const out_of_memory = Failure { word: "out_of_memory", label: "ran out of memory" }
+
 const widest_loss = 16.0
 
 // The standard deviations of a score from seed to seed, and from one set of examples to another.
@@ -44,11 +47,11 @@ pub fn train(
     full_time = seconds_to_finish(settings, nature) * (0.08 * rng.normal()).exp()
     if mishap(settings, nature, edit rng) is some(failure) {
       seconds = whole_seconds(full_time * (0.15 + 0.6 * rng.float()))
-      runs.push(Run { recipe, seed, seconds, outcome: :failed(failure) })
+      runs.push(Run { recipe, seed: "{seed}", seconds, outcome: :failed(failure) })
     } else {
       luck = seed_noise * rng.normal()
       scores = Scores { validation: score(validation + luck), test: score(test + luck) }
-      runs.push(Run { recipe, seed, seconds: whole_seconds(full_time), outcome: :finished(scores) })
+      runs.push(Run { recipe, seed: "{seed}", seconds: whole_seconds(full_time), outcome: :finished(scores) })
     }
   }
 
@@ -78,10 +81,10 @@ fn seconds_to_finish(settings: Choices, nature: Nature) -> F64 {
 }
 
 fn mishap(settings: Choices, nature: Nature, edit rng: Rng) -> Failure? {
-  if settings.width + settings.batch >= 17 { return :out_of_memory }
+  if settings.width + settings.batch >= 17 { return out_of_memory }
   chance_of_diverging =
     1.0 / (1.0 + (2.0 * (nature.breaking_rate - F64(settings.learning_rate))).exp())
-  if rng.chance(chance_of_diverging) { :diverged } else { none }
+  if rng.chance(chance_of_diverging) { diverged } else { none }
 }
 
 // There are 10,000 examples in a set, so a score is a whole number of hundredths of a percent.

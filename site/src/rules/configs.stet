@@ -102,9 +102,13 @@ pub fn Config.validation(self) -> Score? {
 
 // This is only ever reported. Nothing is chosen by it.
 pub fn Config.test(self) -> Score? {
-  claim (result is none) == @runs.all(run => run.has_failed())
+  // So it's never the mean of other runs than the validation score beside it.
+  claim (result is none)
+    == (@runs.all(run => run.has_failed())
+      or any run in @runs { run.outcome is :finished(it) and it.test is none })
   claim if result is some(score) { is_mean(score, @runs.filter_map(test_score)) }
 
+  if @runs.any(run => not run.has_failed() and run.test() is none) { return none }
   mean(@runs.filter_map(run => run.test()))
 }
 

@@ -19,6 +19,12 @@ test "a failed seed adds to the cost, and not to the mean" {
   expect configs[0].validation() == 800_000 and configs[0].test() == 780_000
 }
 
+test "a try has a test score only if all its finished runs have one" {
+  tried = recipe(nimbus)
+  expect group([finished(tried, 80, test: 78), finished(tried, 82, test: none)])[0].test() is none
+  expect group([finished(tried, 80, test: 78), finished(tried, 82, test: 79)])[0].test() == 785_000
+}
+
 test "a configuration whose runs all failed is still a try" {
   configs = group([failed(recipe(nimbus), seconds: 5), failed(recipe(nimbus), seed: 1, seconds: 6)])
   expect configs.size == 1 and total_cost(configs) == 11

@@ -10,12 +10,10 @@ pub type Score = Int where 0 <= it <= 1_000_000
 // The score by guessing on a task that has two classes of equal size, as the invented labs' do.
 pub const coin_toss = 500_000
 
-pub table Failure | label: Str {
-  diverged        | "Diverged"
-  out_of_memory   | "Ran out of memory"
-}
+// `word` is the outcome as a file has it, and `label` is how the page says it.
+pub data Failure { word: Text, label: Text }
 
-pub data Scores { validation: Score, test: Score }
+pub data Scores { validation: Score, test: Score? }
 
 pub type Outcome = finished(Scores) | failed(Failure)
 
@@ -25,7 +23,8 @@ pub data Recipe { method: Method, settings: Settings }
 // The time that a run spent on a GPU, whether it finished or not.
 pub type Seconds = u32 where it >= 1
 
-pub data Run { recipe: Recipe, seed: Int, seconds: Seconds, outcome: Outcome }
+// The seed is only ever shown, and can be too long for an Int.
+pub data Run { recipe: Recipe, seed: Text, seconds: Seconds, outcome: Outcome }
 
 // All of a lab's runs, with the methods and settings that they try.
 pub data Log { methods: List<Method>, settings: List<Setting>, runs: List<Run> }

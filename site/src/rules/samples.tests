@@ -1,7 +1,7 @@
 // Short ways to write runs and configurations in tests. Scores are in whole percents.
 import ../labs/cast { Choices }
 import ./configs { Config }
-import ./runs { Method, Recipe, Run, Scores }
+import ./runs { Failure, Method, Recipe, Run, Scores }
 
 pub const nimbus = cast.methods[0]
 pub const heron = cast.methods[1]
@@ -18,16 +18,21 @@ pub fn recipe(method: Method, rate: Int = 0, units: Int = 0) -> Recipe {
 pub fn finished(
   recipe: Recipe,
   validation: Int,
-  test: Int = 60,
+  test: Int? = 60,
   seed: Int = 0,
   seconds: u32 = 60,
 ) -> Run {
-  scores = Scores { validation: validation * 10_000, test: test * 10_000 }
-  Run { recipe, seed, seconds, outcome: :finished(scores) }
+  scores = Scores { validation: validation * 10_000, test: test.map(it => it * 10_000) }
+  Run { recipe, seed: "{seed}", seconds, outcome: :finished(scores) }
 }
 
 pub fn failed(recipe: Recipe, seed: Int = 0, seconds: u32 = 60) -> Run {
-  Run { recipe, seed, seconds, outcome: :failed(:diverged) }
+  Run {
+    recipe,
+    seed: "{seed}",
+    seconds,
+    outcome: :failed(Failure { word: "diverged", label: "diverged" }),
+  }
 }
 
 // One configuration for each score, with a single run. A score of 0 stands for a failure.

@@ -138,6 +138,6 @@ test "turning every test score upside down changes no curve, winner or verdict" 
 
 test "repeating every run with another seed buys no tries" (entries: List<Entry>) {
   log = log_of(entries, entry => entry.test)
-  repeated = log + log.map(run => Run { ..run, seed: 1 })
+  repeated = log + log.map(run => Run { ..run, seed: "1" })
   expect curves_of(group(repeated), :tries, coin_toss) == curves_of(group(log), :tries, coin_toss)
 }

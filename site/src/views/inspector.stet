@@ -18,7 +18,7 @@ pub view Inspector() {
         }
       </p>
       <ul aria-label="Its runs">
-        for run in config.runs key run.seed { <li>"Seed {run.seed}: {outcome_text(run)}"</li> }
+        for i, run in config.runs key i { <li>"Seed {run.seed}: {outcome_text(run)}"</li> }
       </ul>
     }
   </div>
@@ -27,7 +27,7 @@ pub view Inspector() {
 fn outcome_text(run: Run) -> Text {
   match run.outcome {
     :finished(scores) => percent(scores.validation)
-    :failed(failure) => failure.label.lower_ascii()
+    :failed(failure) => failure.label
   }
 }
 

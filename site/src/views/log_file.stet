@@ -3,6 +3,11 @@ import csv
 import ../rules/runs { Log }
 import ./units { percent }
 
+// To the millionth where the page's two places would lose some of it.
+fn exact_percent(score: Int) -> Text {
+  if score % 100 == 0 { percent(score) } else { "{score / 10_000}.{(score % 10_000).zero_pad(4)}%" }
+}
+
 pub fn log_file(log: Log) -> Text {
   var file = csv.Writer.for_people(',')
   file.write_cell("method")
@@ -16,11 +21,11 @@ pub fn log_file(log: Log) -> Text {
       file.write_cell(setting.values[run.recipe.settings.level(setting)])
     }
 
-    file.write_cell("{run.seed}")
+    file.write_cell(run.seed)
     file.write_cell("{run.seconds}")
-    file.write_cell(if run.outcome is :failed(failure) { failure.name } else { "finished" })
+    file.write_cell(if run.outcome is :failed(failure) { failure.word } else { "finished" })
     for score in [run.validation(), run.test()] {
-      file.write_cell(score.map(it => percent(it)) else "")
+      file.write_cell(score.map(it => exact_percent(it)) else "")
     }
 
     file.end_row()

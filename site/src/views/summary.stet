@@ -45,11 +45,11 @@ view MethodCard(method: Method) {
       }
     </header>
     <p class="best">
-      if @line.best is some(best)
-          and best.validation() is some(validation)
-          and best.test() is some(test) {
+      if @line.best is some(best) and best.validation() is some(validation) {
         <strong>{percent(validation)}</strong>
-        <span>" best validation, {percent(test)} test"</span>
+        <span>
+          " best validation" if best.test() is some(test) { ", {percent(test)} test" }
+        </span>
       } else {
         <strong>"–"</strong>
         <span>
