@@ -1,0 +1,51 @@
+// Files for tests to open.
+
+pub const mine = """
+  optimizer,Method,rate,seed,seconds,outcome,validation
+  adam,Wide net,0.001,1,100,finished,0.90
+  adam,Wide net,1e-3,2,99.2,Finished,92%
+  adam,Wide net,0.0010001,1,100,finished,0.80
+  adam,Wide net,0.01,1,100,finished,0.86
+  adam,Wide net,0.1,1,100,finished,NaN
+  sgd,Wide net,0.001,1,100,finished,0.84
+  sgd,Wide net,0.01,1,0,crashed,0.99
+  sgd,Wide net,0.1,1,30,killed,
+  sgd,Wide net,0.1,1,100,finished,0.83
+  sgd,Wide net,0.5,1,100,finished,0.40
+  ,Forest,0.001,1,60,finished,0.87
+  ,Forest,0.0010001,1,60,finished,0.88
+  ,Forest,0.01,1,60,finished,0.90
+  ,Forest,0.1,1,60,finished,0.89
+  ,Forest,0.5,1,60,finished,0.85
+  """
+
+// A copy with some text replaced in one line, which is counted from 1.
+pub fn edited(file: Str, line: Int, before: Str, after: Str) -> Text {
+  var lines = file.lines().map(it => Text(it))
+  lines[line - 1] = lines[line - 1].replace(before, after)
+  lines.join("\n")
+}
+
+// Row i has rate i. The first 4,500 are Many's, and the rest are Few's.
+pub fn many_and_few(rows: Int) -> Text {
+  var file = "method,rate,seed,seconds,outcome,validation\n"
+  for i in 1..=rows {
+    (method, rise) = if i <= 4500 { ("Many", 60 * i) } else { ("Few", 530 * (i - 4500)) }
+    file.add("{method},{i},1,60,finished,0.{600_000 + rise}\n")
+  }
+
+  file
+}
+
+// Each method has six tries, and every name and value ends with `tail`.
+pub fn wide_file(methods: Int, settings: Int, tail: Str = "") -> Text {
+  headings = List.filled_by(settings, at => "setting_{at + 1}{tail},").join("")
+  var file = "method,{headings}seed,seconds,outcome,validation\n"
+  for i in 0..methods * 6 {
+    values = List.filled_by(settings, at => "v{(i * (at + 1) + i / 6) % (at * 3 + 7)}{tail},").join("")
+    ending = if i % 11 == 10 { "crashed{tail}," } else { "finished,{60 + i * 7 % 37}%" }
+    file.add("M{i / 6 + 1}{tail},{values}1,{50 + i},{ending}\n")
+  }
+
+  file
+}

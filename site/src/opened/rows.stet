@@ -1,0 +1,178 @@
+// Reads a CSV file's rows, or finds the first thing that's wrong with them.
+import csv
+import unicode
+import ../rules/runs { Failure, Outcome, Scores, Seconds }
+import ./numbers { is_whole_number, read_score, read_seconds }
+
+const most_runs = 5000
+pub const most_methods = 6
+pub const most_settings = 8
+
+// One run, with its method and settings still as they were written.
+pub data Row { method: Text, settings: List<Text>, seed: Text, seconds: Seconds, outcome: Outcome }
+
+// `columns` are the headings of the settings.
+pub data Sheet { columns: List<Text>, rows: List<Row> }
+
+pub data Fault { line: Int? = none, column: Text? = none, problem: Text }
+
+pub fn Fault.message(self) -> Text {
+  line = @line else return @problem
+  if @column is some(column) {
+    "Line {line}, column {column}: {@problem}"
+  } else {
+    "Line {line}: {@problem}"
+  }
+}
+
+type Role = method | seed | seconds | outcome | validation | test | setting
+
+data Column { heading: Text, role: Role }
+
+pub fn read_sheet(text: Str) -> Sheet fails Fault {
+  leniency = csv.Leniency { quotes: :allow_bare, trim_around_quotes: true }
+  strict = csv.repair(text, ',', leniency)
+  var reader = csv.reader(strict, ','), rows = List<Row>(), methods = Set<Text>()
+  headings = next_cells(edit reader) else fail Fault { problem: "The file is empty." }
+  columns = read_header(headings, reader.line)
+  while next_cells(edit reader) is some(cells) {
+    if rows.size == most_runs {
+      fail Fault {
+        line: reader.line,
+        problem: "A log can have at most {most_runs.with_commas()} runs.",
+      }
+    }
+
+    row = read_row(cells, columns, methods, reader.line)
+    methods.add(row.method)
+    rows.push(row)
+  }
+
+  if rows.is_empty() {
+    fail Fault { problem: "The file has a header, but no runs." }
+  }
+
+  Sheet { columns: columns.filter(it => it.role == :setting).map(it => it.heading), rows }
+}
+
+// The cells of the next line that isn't blank, without the spaces around them.
+fn next_cells(edit reader: csv.Reader) -> List<Text>? fails Fault {
+  loop {
+    has_row = reader.next() catch e {
+      fail Fault { line: e.line, problem: "This isn't CSV, since {e.kind.message()}." }
+    }
+
+    if not has_row { return none }
+    cells: List<Text> = reader.row.map(cell => Text(unicode.trim(cell)))
+    if cells != [""] { return cells }
+  }
+}
+
+fn read_header(headings: [Text], line: Int) -> List<Column> fails Fault {
+  var columns = List<Column>(), names = Set<Text>()
+  for at, heading in headings {
+    name = unicode.lower(heading)
+    if name.is_empty() {
+      fail Fault { line, column: "{at + 1}", problem: "It has no name." }
+    }
+
+    if names.has(name) {
+      fail Fault { line, column: heading, problem: "An earlier column has that name too." }
+    }
+
+    names.add(name)
+    columns.push(Column { heading, role: Role.from_name(name) else :setting })
+  }
+
+  for role in [Role.method, :seed, :seconds, :outcome, :validation] {
+    if not names.has(role.name) {
+      fail Fault { line, problem: "There's no {role.name} column." }
+    }
+  }
+
+  settings = columns.filter(it => it.role == :setting)
+  if settings.is_empty() {
+    fail Fault { line, problem: "There's no column for a setting." }
+  }
+
+  if settings.get(most_settings) is some(extra) {
+    fail Fault {
+      line,
+      column: extra.heading,
+      problem: "A log can have at most {most_settings} settings.",
+    }
+  }
+
+  columns
+}
+
+fn has_no_score(cell: Str) -> Bool { cell.is_empty() or cell.equals_no_case_ascii("NaN") }
+
+fn quoted(cell: Str) -> Text {
+  if cell.is_empty() { "An empty cell" } else { "“{unicode.truncate(cell, 40)}”" }
+}
+
+// The failure that a run's outcome and validation tell of, if any.
+fn failure_of(outcome: Str, validation: Str) -> Failure? {
+  if outcome.equals_no_case_ascii("finished") {
+    if has_no_score(validation) { Failure { word: outcome, label: "no score" } } else { none }
+  } else {
+    Failure { word: outcome, label: if outcome.is_empty() { "no outcome" } else { outcome } }
+  }
+}
+
+fn problem_with(cell: Str, role: Role, has_failed: Bool, methods: Set<Text>) -> Text? {
+  match role {
+    :method if cell.is_empty() => "A method needs a name."
+    :method if methods.size == most_methods and not methods.has(cell) =>
+      "{quoted(cell)} is one too many, since a log can have at most {most_methods} methods."
+    :seed if not is_whole_number(cell) => "{quoted(cell)} isn't a whole number."
+    :seconds if read_seconds(cell) is none => "{quoted(cell)} isn't a number from 0 to 10 million."
+    :validation | :test if not has_failed and not has_no_score(cell) and read_score(cell) is none =>
+      "{quoted(cell)} isn't a score from 0 to 1, or from 0% to 100%."
+    else => none
+  }
+}
+
+// Only the test column can be missing, and then its cells are as good as empty.
+fn cell_for(role: Role, cells: [Text], columns: [Column]) -> Text {
+  cells[columns.find_where(it => it.role == role) else return ""]
+}
+
+// `methods` are those of the earlier rows.
+fn read_row(cells: [Text], columns: [Column], methods: Set<Text>, line: Int) -> Row fails Fault {
+  if cells.size != columns.size {
+    fail Fault {
+      line,
+      problem: "It has {cells.size.with_noun("cell", "cells")}, and the header has {columns.size}.",
+    }
+  }
+
+  validation = cell_for(:validation, cells, columns)
+  failure = failure_of(cell_for(:outcome, cells, columns), validation)
+  var settings = List<Text>()
+  for at, column in columns {
+    if problem_with(cells[at], column.role, failure is not none, methods) is some(problem) {
+      fail Fault { line, column: column.heading, problem }
+    }
+
+    if column.role == :setting { settings.push(cells[at]) }
+  }
+
+  outcome: Outcome = if failure is some(it) {
+    :failed(it)
+  } else {
+    :finished(Scores {
+      validation: read_score(validation) else panic("the cell was checked"),
+      test: read_score(cell_for(:test, cells, columns)),
+    })
+  }
+
+  Row {
+    method: cell_for(:method, cells, columns),
+    settings,
+    seed: cell_for(:seed, cells, columns),
+    seconds: read_seconds(cell_for(:seconds, cells, columns)) else panic("the cell was checked"),
+    outcome,
+  }
+}
