@@ -5,8 +5,8 @@ import ../rules/runs { Failure, Outcome, Scores, Seconds }
 import ./numbers { is_whole_number, read_score, read_seconds }
 
 const most_runs = 5000
-pub const most_methods = 6
-pub const most_settings = 8
+const most_methods = 6
+const most_settings = 8
 
 // One run, with its method and settings still as they were written.
 pub data Row { method: Text, settings: List<Text>, seed: Text, seconds: Seconds, outcome: Outcome }
@@ -33,9 +33,10 @@ pub fn read_sheet(text: Str) -> Sheet fails Fault {
   leniency = csv.Leniency { quotes: :allow_bare, trim_around_quotes: true }
   strict = csv.repair(text, ',', leniency)
   var reader = csv.reader(strict, ','), rows = List<Row>(), methods = Set<Text>()
-  headings = next_cells(edit reader) else fail Fault { problem: "The file is empty." }
+  is_marked = has_formula_marks(text)
+  headings = next_cells(edit reader, is_marked) else fail Fault { problem: "The file is empty." }
   columns = read_header(headings, reader.line)
-  while next_cells(edit reader) is some(cells) {
+  while next_cells(edit reader, is_marked) is some(cells) {
     if rows.size == most_runs {
       fail Fault {
         line: reader.line,
@@ -55,15 +56,31 @@ pub fn read_sheet(text: Str) -> Sheet fails Fault {
   Sheet { columns: columns.filter(it => it.role == :setting).map(it => it.heading), rows }
 }
 
+// A download puts a ' before a name such as -O2, so that a spreadsheet won't run it. In a file that
+// isn't written just as a download is, a ' is part of its name.
+fn has_formula_marks(text: Str) -> Bool {
+  if not text.has('\'') { return false }
+  var again = csv.Writer.for_people(',')
+  for row in (csv.rows(text, ',') catch _ { return false }) {
+    for cell in row { again.write_cell(csv.unescape_formula(unicode.trim(cell))) }
+    again.end_row()
+  }
+
+  again.take_text() == text
+}
+
 // The cells of the next line that isn't blank, without the spaces around them.
-fn next_cells(edit reader: csv.Reader) -> List<Text>? fails Fault {
+fn next_cells(edit reader: csv.Reader, is_marked: Bool) -> List<Text>? fails Fault {
   loop {
     has_row = reader.next() catch e {
       fail Fault { line: e.line, problem: "This isn't CSV, since {e.kind.message()}." }
     }
 
     if not has_row { return none }
-    cells: List<Text> = reader.row.map(cell => Text(unicode.trim(cell)))
+    cells = reader.row.map(cell => {
+      if is_marked { csv.unescape_formula(cell) } else { Text(unicode.trim(cell)) }
+    })
+
     if cells != [""] { return cells }
   }
 }

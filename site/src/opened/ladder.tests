@@ -1,0 +1,13 @@
+test "numbers go by size, equal ones are one value, and an empty cell comes first" {
+  expect ladder_of(["10", "1e-3", "9", "", "0.001", "-2", "0.1%", "-10", "0"]) == Ladder {
+    values: ["", "-10", "-2", "0", "1e-3", "9", "10"],
+    levels: [6, 4, 5, 0, 4, 2, 4, 1, 3],
+  }
+}
+
+test "one name makes them all names, which are matched exactly and go by the alphabet" {
+  expect ladder_of(["9", "SGD", "adam", "10", "", "Élan", "1e1", "Adam", "not set", "9"]).values
+    == ["", "10", "1e1", "9", "Adam", "adam", "Élan", "not set", "SGD"]
+}
+
+expect ladder_of(["", ""]) == Ladder { values: [""], levels: [0, 0] }
