@@ -10,9 +10,12 @@
 }
 
 /* Anything with a method's class draws in that method's ink. */
-.nimbus { --ink: light-dark(#c2410c, #fb923c); }
-.heron { --ink: light-dark(#1d4ed8, #7aa7ff); }
-.baseline { --ink: light-dark(#0b815a, #5fd9a0); }
+.nimbus, .m1 { --ink: light-dark(#c2410c, #fb923c); }
+.heron, .m2 { --ink: light-dark(#1d4ed8, #7aa7ff); }
+.baseline, .m3 { --ink: light-dark(#0b815a, #5fd9a0); }
+.m4 { --ink: light-dark(#a21caf, #e879f9); }
+.m5 { --ink: light-dark(#856400, #f0dc4e); }
+.m6 { --ink: light-dark(#3f4b5b, #c4ccd6); }
 
 html, body { background: var(--paper); font-variant-numeric: tabular-nums; }
 p { margin: 0; }
@@ -45,6 +48,8 @@ main, .summary, .charts {
   grid-template-columns: minmax(0, 1fr);
   gap: var(--gutter);
 }
+
+main.waiting { display: block; }
 
 /* On a wide screen, the axes stay beside whichever chart they're reshaping. */
 @media (width >= 62rem) {
@@ -84,6 +89,7 @@ section.panel > header {
 }
 
 section.panel > header h2 { margin: 0; font: 600 1.15rem var(--serif); }
+.clipped { min-width: 0; overflow: hidden; text-overflow: ellipsis; white-space: nowrap; }
 .caption { font-size: 0.82rem; line-height: 1.35; color: var(--muted-foreground); }
 
 /* A drawing is stretched over its box, and its lines keep their width. */

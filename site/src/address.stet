@@ -5,17 +5,23 @@ import router
 import widgets/toasts
 import ./labs/labs { Lab }
 import ./link { brush_text }
+import ./own_log
 import ./study
 
 fn update_address() {
-  brush = brush_text(study.brush, study.log)
-  router.replace("?lab={study.lab.name}&draw={study.draw}&by={study.measure.name}&brush={brush}")
+  (by, brush) = (study.measure.name, brush_text(study.brush, study.log))
+  match study.subject {
+    :invented(lab, draw) => router.replace("?lab={lab.name}&draw={draw}&by={by}&brush={brush}")
+    :opened(own) => router.replace("?log={own.fingerprint}&name={own.name}&by={by}&brush={brush}")
+    // The address has to last until its file is given.
+    :missing(_) => {}
+  }
 }
 
 // This mustn't wait, since the reader could leave at any moment. The router keeps within a
 // browser's limit on how often the address can change.
 task follow_study {
-  restart on study.lab, study.draw, study.measure, study.brush
+  restart on study.subject, study.measure, study.brush
 
   update_address()
 }
@@ -30,6 +36,17 @@ task follow_history {
 pub fn open_lab(lab: Lab) {
   if lab == study.lab { return }
   router.step("?lab={lab.name}")
+  study.read_address()
+}
+
+pub fn open_own_lab() {
+  if study.subject is not :opened(_) { show_kept_log() }
+}
+
+// An address that was already made for this log keeps its brushes.
+pub fn show_kept_log() {
+  own = own_log.kept else return
+  if router.query("log") != own.fingerprint { router.step("?log={own.fingerprint}&name={own.name}") }
   study.read_address()
 }
 

@@ -2,11 +2,13 @@ import icons { Icon }
 import widgets/toasts { ToastList }
 import ./address
 import ./labs/labs { Lab }
+import ./own_log
 import ./study
 import ./views/axis { cancel_drag }
 import ./views/guide { Notes }
 import ./views/ledger { Ledger }
 import ./views/maps { CoverageMaps }
+import ./views/opening { FileNotices, MissingFile, OpenButton }
 import ./views/parallel { ParallelAxes }
 import ./views/race { Race }
 import ./views/scatter { Scatter }
@@ -15,14 +17,19 @@ import ./views/summary { Summary }
 view Page() {
   <div class="page" on.keydown.escape={cancel_drag()}>
     <TopBar/>
-    <main>
-      <div class="summary"><Summary/></div>
-      <ParallelAxes/>
-      <div class="charts"><Race/><Scatter/></div>
-      <CoverageMaps/>
-      <Ledger/>
-      <Notes/>
-    </main>
+    <FileNotices/>
+    if study.subject is :missing(name) {
+      <main class="waiting"><MissingFile name={name}/></main>
+    } else {
+      <main>
+        <div class="summary"><Summary/></div>
+        <ParallelAxes/>
+        <div class="charts"><Race/><Scatter/></div>
+        <CoverageMaps/>
+        <Ledger/>
+        <Notes/>
+      </main>
+    }
     <ToastList/>
   </div>
 }
@@ -36,11 +43,23 @@ view TopBar() {
           {lab.label}
         </button>
       }
+      if own_log.kept is some(own) {
+        <button
+          class="own-lab"
+          aria-pressed={study.subject is :opened(_)}
+          on.click={address.open_own_lab()}
+        >
+          <span class="clipped">{own.name}</span>
+        </button>
+      }
     </div>
     <div class="row">
-      <button class="ghost" aria-label="Invent new runs" on.click={study.invent_again()}>
-        <Icon name={icons.dices}/><span class="wide-only">"Invent new runs"</span>
-      </button>
+      <OpenButton class="ghost">"Open a log"</OpenButton>
+      if study.lab is not none {
+        <button class="ghost" aria-label="Invent new runs" on.click={study.invent_again()}>
+          <Icon name={icons.dices}/><span class="wide-only">"Invent new runs"</span>
+        </button>
+      }
       <button class="ghost" aria-label="Copy link" on.click={address.copy_link()}>
         <Icon name={icons.link}/><span class="wide-only">"Copy link"</span>
       </button>

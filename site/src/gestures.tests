@@ -16,3 +16,8 @@ pub fn drag_along(tab: BrowserTab, axis: Str, from: F64, to: F64) {
 
 // The text of each axis's brush, from the top down.
 pub fn brushes(tab: BrowserTab) -> List<Text> { tab.texts(css(".axis .range")) }
+
+pub fn open_log(tab: BrowserTab, name: Str, text: Str) {
+  tab.add_file(name, "text/csv", text.bytes)
+  tab.type(css(".top-bar input[type=file]"), name)
+}

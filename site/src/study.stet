@@ -3,23 +3,43 @@ import router
 import ./labs/invent { Draw, invent }
 import ./labs/labs { Lab }
 import ./link { read_brush }
+import ./own_log { OwnLog }
 import ./rules/brush { Brush, Span }
 import ./rules/configs { Config, group, top_scorers, winner }
 import ./rules/contest { Contest }
 import ./rules/curves { Measure }
 import ./rules/lead
-import ./rules/runs { Method, coin_toss }
+import ./rules/runs { Log, Method, coin_toss }
 import ./rules/settings { Setting }
 import ./rules/verdict { judge }
 
-fn lab_in_address() -> Lab { Lab.from_name(router.query("lab") else "") else :birdsong }
-fn draw_in_address() -> Draw { Draw.of(router.query("draw")?.to_int() else 1) else 1 }
+// Whose runs are shown. An address can name a file that the page doesn't have.
+pub type Subject = invented(Lab, Draw) | opened(OwnLog) | missing(file_name: Text)
+
+fn subject_in_address() -> Subject {
+  if router.query("log") is some(fingerprint) {
+    if own_log.kept is some(kept) and kept.fingerprint == fingerprint { return :opened(kept) }
+    return :missing(router.query("name") else "a file")
+  }
+
+  named = Lab.from_name(router.query("lab") else "") else :birdsong
+  :invented(named, Draw.of(router.query("draw")?.to_int() else 1) else 1)
+}
+
 fn brush_in_address() -> Brush { read_brush(router.query("brush") else "", @log) }
 fn measure_in_address() -> Measure { Measure.from_name(router.query("by") else "") else :tries }
 
-pub var lab = lab_in_address()
-pub var draw: Draw = draw_in_address()
-pub live log = invent(@lab, @draw)
+pub var subject = subject_in_address()
+
+// The invented lab that's shown, if one is.
+pub live lab: Lab? = if @subject is :invented(shown, _) { shown } else { none }
+
+pub live log: Log = match @subject {
+  :invented(shown, draw) => invent(shown, draw)
+  :opened(own) => own.log
+  :missing(_) => Log { methods: [], settings: [], runs: [] }
+}
+
 pub var brush = brush_in_address()
 pub var measure = measure_in_address()
 
@@ -56,13 +76,14 @@ live budget_position: Int? = {
 
 // Starts over from what the address says.
 pub fn read_address() {
-  (@lab, @draw) = (lab_in_address(), draw_in_address())
+  @subject = subject_in_address()
   (@brush, @measure) = (brush_in_address(), measure_in_address())
   (@chosen_budget, @pinned) = (none, none)
 }
 
 pub fn invent_again() {
-  @draw = Draw.of(@draw + 1) else 1
+  :invented(shown, draw) = @subject else return
+  @subject = :invented(shown, Draw.of(draw + 1) else 1)
   @pinned = none
 }
 

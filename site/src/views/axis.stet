@@ -11,6 +11,13 @@ import ./units { tries_text }
 
 var drag: Drag? = none
 
+// Back can bring another log, with other axes, in the middle of a drag.
+task drop_drag {
+  restart on study.log.settings
+
+  @drag = none
+}
+
 fn begin_drag(setting: Setting, event: PointerEvent) {
   if @drag is not none or event.button != 0 { return }
   first_level = level_at(event.x / event.width, setting)

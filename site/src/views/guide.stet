@@ -11,8 +11,8 @@ table question(lab: Lab) -> Str {
   :pulsars  => "But did its rivals get the wide networks?"
 }
 
-fn answer() {
-  match study.lab {
+fn answer(lab: Lab) {
+  match lab {
     :birdsong => study.choose_budget(3)
     :blight | :welds => study.count_in(:time)
     :pulsars => study.brush_axis(InventedSetting.width.setting(), narrow_networks)
@@ -25,9 +25,9 @@ live is_untouched = study.measure == :tries
   and study.chosen_budget is none
 
 pub view Question() {
-  if @is_untouched {
-    <button class="link question" on.click={answer()}>
-      {question(study.lab)}<Icon name={icons.arrow_right}/>
+  if @is_untouched and study.lab is some(lab) {
+    <button class="link question" on.click={answer(lab)}>
+      {question(lab)}<Icon name={icons.arrow_right}/>
     </button>
   }
 }
@@ -60,10 +60,17 @@ pub view Notes() {
         "Every method that's compared must have made 5 tries. Those are the tries that it made, "
         "however few a budget of GPU time buys."
       </Note>
-      <Note title="The runs are invented">
-        "No classifier was trained, and the methods aren't real. Each lab's runs are drawn until they "
-        "tell its story."
-      </Note>
+      if study.lab is none {
+        <Note title="Every other column is a setting">
+          "Besides method, seed, seconds, outcome, validation and test, each column of your file tells "
+          "tries apart. So a column of run ids would make each seed a try of its own."
+        </Note>
+      } else {
+        <Note title="The runs are invented">
+          "No classifier was trained, and the methods aren't real. Each lab's runs are drawn until they "
+          "tell its story."
+        </Note>
+      }
     </dl>
   </section>
 }

@@ -81,7 +81,13 @@ fn columns() -> List<data_table.Column> {
 }
 
 fn download_log() {
-  Files.download(File([log_file(study.log)], "{study.lab.name}-{study.draw}.csv"))
+  stem = match study.subject {
+    :invented(lab, draw) => "{lab.name}-{draw}"
+    :opened(own) => "{own.name.strip_suffix(".csv") else own.name}-runs"
+    :missing(_) => return
+  }
+
+  Files.download(File([log_file(study.log)], "{stem}.csv"))
 }
 
 pub view Ledger() {
@@ -97,7 +103,7 @@ pub view Ledger() {
   )
 
   task start_on_first_page {
-    restart on study.lab, study.draw
+    restart on study.subject
 
     @query.page = 1
   }

@@ -5,7 +5,7 @@
   --last-row: 4.5rem;
   position: relative;
   display: grid;
-  grid-template-rows: repeat(5, minmax(6.3rem, 1fr)) var(--last-row);
+  grid-template-rows: repeat(var(--axes), minmax(6.3rem, 1fr)) var(--last-row);
   flex: 1;
   margin: 0.6rem 0.6rem 0;
   user-select: none;

@@ -25,9 +25,10 @@ pub view ParallelAxes() {
       <b class="kept">"{study.selected.size} of {study.configs.size} tries."</b>
       " Each thread is one. Drag along an axis to keep only some."
     </p>
-    <div class="axes" class.few={study.selected.size <= few_threads}>
+    <div class="axes" class.few={study.selected.size <= few_threads} style.--axes="{study.log.settings.size}">
       <Threads/>
-      for setting in study.log.settings { <Axis setting={setting}/> }
+      // A slider cuts its value down to its old length, so an axis of another length starts over.
+      for setting in study.log.settings key "{setting.name} {setting.levels()}" { <Axis setting={setting}/> }
       <ScoreAxis/>
     </div>
     if study.brush.narrows_any() {

@@ -12,7 +12,11 @@ pub view Summary() {
 
   <section class="verdict" aria-label="Verdict">
     <p class="eyebrow">
-      "{study.log.runs.size} invented runs of classifiers that {study.lab.task}"
+      match study.subject {
+        :invented(lab, _) => "{study.log.runs.size} invented runs of classifiers that {lab.task}"
+        :opened(own) => "{study.log.runs.size.with_noun("run", "runs")} from {own.name}"
+        :missing(_) => {}
+      }
       if study.brush.narrows_any() { <span class="badge">"Brushed settings only"</span> }
     </p>
     <h2 aria-live="polite">{headline(study.verdict, study.top_tries, study.measure)}</h2>
