@@ -2,6 +2,7 @@
 // same.
 import browser
 import router
+import storage
 import widgets/toasts
 import ./labs/labs { Lab }
 import ./link { brush_text }
@@ -49,6 +50,21 @@ pub fn show_kept_log() {
   if router.query("log") != own.fingerprint { router.step("?log={own.fingerprint}&name={own.name}") }
   study.read_address()
 }
+
+pub fn forget_log() {
+  own_log.forget()
+  follow_kept_log()
+}
+
+// An address that was made for a log shows it only while it's the kept one.
+fn follow_kept_log() {
+  if study.lab is none { study.read_address() }
+}
+
+live other_tabs = storage.watch(own_log.storage_key, on.outside_change: {
+  own_log.read_again()
+  follow_kept_log()
+})
 
 pub action copy_link() {
   skip if running

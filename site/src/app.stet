@@ -55,6 +55,11 @@ view TopBar() {
     </div>
     <div class="row">
       <OpenButton class="ghost">"Open a log"</OpenButton>
+      if own_log.kept is not none {
+        <button class="ghost" aria-label="Forget this log" on.click={address.forget_log()}>
+          <Icon name={icons.trash_2}/><span class="wide-only">"Forget this log"</span>
+        </button>
+      }
       if study.lab is not none {
         <button class="ghost" aria-label="Invent new runs" on.click={study.invent_again()}>
           <Icon name={icons.dices}/><span class="wide-only">"Invent new runs"</span>

@@ -1,6 +1,8 @@
 // Choosing a log's file, and what the page says when it can't show one.
 import icons { Icon }
+import router
 import uploads { FileButton }
+import widgets/toasts
 import ../address
 import ../opened/rows { Fault }
 import ../own_log
@@ -28,6 +30,11 @@ action open_file(file: File) {
     return
   }
 
+  was_waiting = study.subject is :missing(_)
+  if was_waiting and router.query("log") != own_log.kept?.fingerprint {
+    toasts.show("That isn't the file that the address was made for, so it starts clean.", kind: :warning)
+  }
+
   address.show_kept_log()
 }
 
@@ -50,6 +57,11 @@ pub view FileNotices() {
         <Icon name={icons.x}/>
       </button>
     </div>
+  }
+  if own_log.is_unsaved and own_log.kept is some(own) {
+    <p class="alert warning unsaved" role="status">
+      "This browser couldn't keep {own.name}, so you'll have to open it again after a reload."
+    </p>
   }
 }
 
