@@ -87,7 +87,7 @@ Blank lines, and spaces around a cell, are ignored.
   number i (from 0) is in quarter 4i/n, rounded down. Hatching and maps leave out a quarter that has
   no value. With one setting, a map is one row.
 - **Score by guessing** is what a failed try is worth, and no try is worth less. It's from 0% to
-  100%, and is 50% whenever the log is opened or its lab is pressed. The page says how many brushed
+  100%, and starts at 50% each time that you come to the log from another lab. The page says how many brushed
   tries finished under it. The invented labs always use 50%.
 - **A file that breaks these rules is refused whole,** and the page stays as it was. The message
   gives the first fault, with its line and column where it has them.

@@ -8,12 +8,16 @@ import ./labs/labs { Lab }
 import ./link { brush_text }
 import ./own_log
 import ./study
+import ./views/units { in_percent }
 
 fn update_address() {
   (by, brush) = (study.measure.name, brush_text(study.brush, study.log))
   match study.subject {
     :invented(lab, draw) => router.replace("?lab={lab.name}&draw={draw}&by={by}&brush={brush}")
-    :opened(own) => router.replace("?log={own.fingerprint}&name={own.name}&by={by}&brush={brush}")
+    :opened(own) => {
+      guess = in_percent(study.guess)
+      router.replace("?log={own.fingerprint}&name={own.name}&guess={guess}&by={by}&brush={brush}")
+    }
     // The address has to last until its file is given.
     :missing(_) => {}
   }
@@ -22,7 +26,7 @@ fn update_address() {
 // This mustn't wait, since the reader could leave at any moment. The router keeps within a
 // browser's limit on how often the address can change.
 task follow_study {
-  restart on study.subject, study.measure, study.brush
+  restart on study.subject, study.measure, study.brush, study.guess
 
   update_address()
 }

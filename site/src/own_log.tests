@@ -5,7 +5,7 @@ import ./opened/files { mine }
 with test_tabs
 
 fn shown(tab: BrowserTab) -> List<Text> {
-  tab.texts(css(".segmented [aria-pressed=true], .summary, .axis .range"))
+  tab.texts(css(".segmented [aria-pressed=true], .summary, .axis .range, .notes"))
 }
 
 fn labs(tab: BrowserTab) -> List<Text> { tab.texts(css(".top-bar .segmented button")) }
@@ -19,6 +19,7 @@ fn with_choices_made() -> BrowserTab {
   open_log(tab, "mine.csv", mine)
   tab.click(css(".method.m2 input"))
   tab.type("Highest rate", "3")
+  tab.type("Score by guessing", "10")
   tab.click("GPU time")
   tab
 }
@@ -30,7 +31,7 @@ test "a reload, Back and Forward keep an opened log and all that was chosen in i
   before = shown(tab)
   tab.reload()
   expect shown(tab) == before and brushes(tab) == ["0.001 to 0.01"]
-  expect not tab.is_checked(css(".method.m2 input"))
+  expect not tab.is_checked(css(".method.m2 input")) and tab.value("Score by guessing") == "10"
   tab.back()
   expect shown(tab) == shown(open_tab("/?lab=pulsars"))
   tab.forward()
@@ -42,6 +43,7 @@ test "a reload, Back and Forward keep an opened log and all that was chosen in i
   tab.click("Birdsong")
   tab.click("mine.csv")
   expect brushes(tab).is_empty() and tab.is_checked(css(".method.m2 input"))
+  expect tab.value("Score by guessing") == "50"
 }
 
 test "a link asks for its file while any other log is kept, and then shows what was copied" {
@@ -49,10 +51,12 @@ test "a link asks for its file while any other log is kept, and then shows what 
   (link, before) = (tab.address(), shown(tab))
   tab.click("Copy link")
   expect (tab.copied() else "").ends_with(link)
-  expect link.ends_with("&name=mine.csv&by=time&brush=s2.0.3-without.m2") and link.size < 90
+  expect link.ends_with("&name=mine.csv&guess=10&by=time&brush=s2.0.3-without.m2")
+    and link.size < 90
 
   open_log(tab, "mine.csv", without_last_row())
   expect tab.texts(css(".eyebrow, .kept")) == ["14 runs from mine.csv", "12 of 12 tries."]
+  expect tab.value("Score by guessing") == "50"
   tab.back()
   expect asks_for(tab, "mine.csv")
   tab.visit(link)
@@ -63,7 +67,7 @@ test "a link asks for its file while any other log is kept, and then shows what 
 
   tab.add_file("mine.csv", "text/csv", mine.bytes)
   tab.type(css(".missing input[type=file]"), "mine.csv")
-  expect shown(tab) == before and tab.address() == link
+  expect shown(tab) == before and tab.address() == link and tab.value("Score by guessing") == "10"
 }
 
 test "an address that waits for its file outlasts a refusal, and says so if it's given another" {

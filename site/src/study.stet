@@ -3,13 +3,14 @@ import router
 import ./labs/invent { Draw, invent }
 import ./labs/labs { Lab }
 import ./link { read_brush }
+import ./opened/numbers { read_score }
 import ./own_log { OwnLog }
 import ./rules/brush { Brush, Span }
 import ./rules/configs { Config, group, top_scorers, winner }
 import ./rules/contest { Contest }
 import ./rules/curves { Measure }
 import ./rules/lead
-import ./rules/runs { Log, Method, coin_toss }
+import ./rules/runs { Log, Method, Score, coin_toss }
 import ./rules/settings { Setting }
 import ./rules/verdict { judge }
 
@@ -29,6 +30,12 @@ fn subject_in_address() -> Subject {
 fn brush_in_address() -> Brush { read_brush(router.query("brush") else "", @log) }
 fn measure_in_address() -> Measure { Measure.from_name(router.query("by") else "") else :tries }
 
+// The invented labs' tasks all have two classes, whatever an address says.
+fn guess_in_address() -> Score {
+  if @subject is not :opened(_) { return coin_toss }
+  read_score("{router.query("guess") else ""}%") else coin_toss
+}
+
 pub var subject = subject_in_address()
 
 // The invented lab that's shown, if one is.
@@ -42,6 +49,7 @@ pub live log: Log = match @subject {
 
 pub var brush = brush_in_address()
 pub var measure = measure_in_address()
+pub var guess: Score = guess_in_address()
 
 // Until the reader moves the cursor, it follows the largest budget that every method had.
 pub var chosen_budget: Int? = none
@@ -52,7 +60,7 @@ pub var pinned: Int? = none
 
 pub live configs = group(@log.runs)
 pub live selected = @brush.select(@configs)
-pub live contest = Contest(@selected, @measure, coin_toss)
+pub live contest = Contest(@selected, @measure, @guess)
 pub live curves = @contest.curves
 pub live verdict = judge(@contest)
 pub live budgets = lead.budgets(@curves, @measure)
@@ -77,7 +85,7 @@ live budget_position: Int? = {
 // Starts over from what the address says.
 pub fn read_address() {
   @subject = subject_in_address()
-  (@brush, @measure) = (brush_in_address(), measure_in_address())
+  (@brush, @measure, @guess) = (brush_in_address(), measure_in_address(), guess_in_address())
   (@chosen_budget, @pinned) = (none, none)
 }
 
@@ -98,6 +106,8 @@ pub fn clear_brushes() { @brush.clear_spans() }
 pub fn count_in(chosen: Measure) {
   if chosen != @measure { (@measure, @chosen_budget) = (chosen, none) }
 }
+
+pub fn set_guess(score: Score) { @guess = score }
 
 pub fn choose_budget(chosen: Int?) { @chosen_budget = chosen }
 

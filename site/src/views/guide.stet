@@ -3,6 +3,7 @@ import icons { Icon }
 import ../labs/cast { InventedSetting }
 import ../labs/labs { Lab, narrow_networks }
 import ../study
+import ./units { in_percent }
 
 table question(lab: Lab) -> Str {
   :birdsong => "What if you could afford only 3 tries?"
@@ -42,7 +43,11 @@ pub view Notes() {
       </Note>
       <Note title="Failures aren't free">
         "A try in which every run failed still counts, and so does its time. In the curves it's worth "
-        "50%, which is what tossing a coin would score."
+        if study.lab is none {
+          "the score by guessing, {in_percent(study.guess)}%, and no try is worth less."
+        } else {
+          "50%, which is what tossing a coin would score."
+        }
       </Note>
       <Note title="Validation alone decides">
         "Every winner, curve and verdict comes from validation scores. A test score is shown beside "

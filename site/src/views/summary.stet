@@ -3,6 +3,7 @@ import ../rules/configs { Config }
 import ../rules/runs { Method }
 import ../rules/verdict { fair_winner, standing }
 import ../study
+import ./guessing { Guessing }
 import ./guide { Question }
 import ./units { percent, time_text, tries_text }
 import ./wording { explanation, headline }
@@ -25,6 +26,7 @@ pub view Summary() {
       " "
       <Question/>
     </p>
+    if study.subject is :opened(own) { <Guessing key={own.fingerprint}/> }
   </section>
   <ul class="methods" aria-label="The lab's table">
     for method in study.log.methods { <MethodCard method={method}/> }

@@ -4,6 +4,13 @@ import ../rules/curves { Measure }
 // A score, to the nearest hundredth of a percent.
 pub fn percent(score: Int) -> Text { "{hundredths(score)}%" }
 
+// A score as a number of percent, with just the places that it needs, as in "50" or "33.3".
+pub fn in_percent(score: Int) -> Text {
+  var places = (score % 10_000).zero_pad(4)
+  while places.ends_with("0") { places.truncate(places.size - 1) }
+  if places.is_empty() { "{score / 10_000}" } else { "{score / 10_000}.{places}" }
+}
+
 // A difference between two scores.
 pub fn points(margin: Int) -> Text { "{hundredths(margin.abs())} points" }
 
@@ -50,6 +57,7 @@ pub fn listed(names: [Text]) -> Text {
 }
 
 expect [900_449, 900_450, 999_999].map(percent) == ["90.04%", "90.05%", "100.00%"]
+expect [0, 1, 333_000, 1_000_000].map(in_percent) == ["0", "0.0001", "33.3", "100"]
 expect points(-16_700) == "1.67 points"
 
 expect [59, 90, 599, 3569, 3570, 9000].map(time_text)
