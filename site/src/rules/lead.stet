@@ -104,7 +104,7 @@ pub fn stretches(curves: [Curve]) -> List<Stretch> {
   start = curves.map(curve => curve.first_budget()).min() else return []
   end = curves.map(curve => curve.spent).max() else return []
 
-  // There can be 100,000 seconds to go through, so this takes long strides where that's safe.
+  // There can be billions of seconds to go through, so this takes long strides where that's safe.
   var found = List<Stretch>(), first = start, stride = 1
   while first <= end {
     // What's been found is true, and covers every budget before `first`.
@@ -149,7 +149,7 @@ fn cannot_change(curves: [Curve], lead: Lead, first: Int, last: Int) -> Bool {
 
   claim if result { is_true_of(Stretch { lead, first, last }, curves) }
 
-  if lead == :tied { return false }
+  if lead == :tied { return stays_tied(curves, first, last) }
   if lead == :unmatched {
     return curves.size < 2
       or curves.any(curve => last < curve.first_budget() or curve.spent < first)
@@ -164,6 +164,32 @@ fn cannot_change(curves: [Curve], lead: Lead, first: Int, last: Int) -> Bool {
 
   proof stays_ahead(curves, best, first, last)
   true
+}
+
+// A tie lasts while two of the top curves are twins or both flat, and no other passes its first
+// score.
+fn stays_tied(curves: [Curve], first: Int, last: Int) -> Bool {
+  proved require first <= last and is_lead(:tied, curves, first)
+
+  claim if result { is_true_of(Stretch { lead: :tied, first, last }, curves) }
+
+  scores = curves.map(curve => curve.at(first) else panic("a tie is at a shared budget"))
+  best = scores.find_max_by(score => score) else panic("a tie has rivals")
+  is_flat = curves[best].at(last) == scores[best]
+  var partner: Int? = none
+  for other, curve in curves {
+    reached = curve.at(last) else return false
+    if other == best { continue }
+    is_twin = are_twins(curve, curves[best])
+    if not is_twin and reached > scores[best] { return false }
+    if is_twin or (is_flat and scores[other] == scores[best]) { partner = other }
+  }
+
+  partner is not none
+}
+
+fn are_twins(one: Curve, other: Curve) -> Bool {
+  one.spent == other.spent and one.points == other.points
 }
 
 proof fn stays_ahead(curves: [Curve], best: Int, first: Int, last: Int) {

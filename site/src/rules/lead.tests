@@ -1,6 +1,6 @@
 import ./curves { curves_of }
 import ./runs { coin_toss }
-import ./samples { heron, nimbus, tries }
+import ./samples { baseline, heron, nimbus, tries }
 
 test "a steady method leads at first, and a risky one overtakes it" {
   // Nimbus is expected to reach 73.75, 85, 88.75 and 90, and Heron 84, 85.3 and 86.
@@ -42,6 +42,15 @@ test "budgets of time include both ends of each curve" {
   found = budgets(curves, :time)
   expect found.is_sorted() and found.first() == 601 and found.last() == 1554
   expect found.has(777) and found.has(1202)
+}
+
+test "a tie that lasts for billions of seconds is found at once" {
+  scores = each([0; 400].list(), List.filled_by(400, i => 50 + i % 50))
+  configs = tries(nimbus, scores, seconds: 10_000_000)
+    + tries(heron, scores, seconds: 10_000_000)
+    + tries(baseline, [0; 400], seconds: 10_000_000)
+  expect stretches(curves_of(configs, :time, coin_toss))
+    == [Stretch { lead: :tied, first: 10_000_000, last: 4_000_000_000 }]
 }
 
 expect budgets([], :tries).is_empty()
