@@ -105,7 +105,14 @@
   pointer-events: none;
 }
 
-.axis-ticks span { position: absolute; translate: -50% 0; white-space: nowrap; }
+
+/* A label keeps a pixel from its neighbors, and can hang over the axis's end as far as the panel's. */
+.axis-ticks span {
+  position: absolute;
+  max-width: min(var(--room) - 1px, 2 * var(--to-edge) + 3rem);
+  translate: -50% 0;
+}
+
 .lane { margin-top: 2px; }
 
 .blind-spot {

@@ -2,9 +2,10 @@
 import icons { Icon }
 import widgets/range_slider { Range, Slider }
 import ../rules/brush { Span }
-import ../rules/coverage { blind_spots, quarters }
+import ../rules/coverage { blind_spots }
 import ../rules/settings { Setting }
 import ../study
+import ./axis_labels { axis_labels }
 import ./drag { Drag, level_at }
 import ./scales { across }
 import ./units { tries_text }
@@ -76,9 +77,14 @@ pub view Axis(setting: Setting) {
     </div>
     <Thumbs setting={setting} span={@span}/>
     <div class="axis-ticks" aria-hidden="true">
-      for level in quarters(setting).map(it => it.from) + [setting.levels() - 1] {
-        <span style.left="{level_place(F64(level) + 0.5, setting)}%">
-          {setting.value_text(level)}
+      for label in axis_labels(setting) {
+        <span
+          class="clipped"
+          style.left="{across(label.at)}%"
+          style.--room="{across(label.width)}%"
+          style.--to-edge="{across(min(label.at, 1.0 - label.at))}%"
+        >
+          {label.text}
         </span>
       }
     </div>

@@ -32,7 +32,10 @@ action open_file(file: File) {
 
   was_waiting = study.subject is :missing(_)
   if was_waiting and router.query("log") != own_log.kept?.fingerprint {
-    toasts.show("That isn't the file that the address was made for, so it starts clean.", kind: :warning)
+    toasts.show(
+      "That isn't the file that the address was made for, so it starts clean.",
+      kind: :warning,
+    )
   }
 
   address.show_kept_log()

@@ -80,13 +80,15 @@ test "a failure is shown by its word, and a repeated seed as one more run" {
   expect tab.texts(css(".inspector p, .inspector li")).join("|") == said
 }
 
-test "the maps and brushes of mine.csv have the values that it does" {
+test "the axes, maps and brushes of mine.csv have the values that it does" {
   tab = with_mine()
   expect (tab.value("Across"), tab.value("Up")) == ("optimizer", "rate")
   expect tab.texts(css(".map.m1 .region b")).join("") == "001" + "011" + "011" + "021"
   expect tab.texts(css(".map.m1 .across span")) == ["not set", "adam", "sgd"]
   expect tab.texts(css(".map.m1 .up span")) == ["0.5", "0.1", "0.01", "0.001+"]
   expect tab.count(css(".map.m2 .region")) == 12
+  expect tab.texts(css(".s1 .axis-ticks span")) == ["not set", "adam", "sgd"]
+  expect tab.texts(css(".s2 .axis-ticks span")) == ["0.001", "0.0010001", "0.01", "0.1", "0.5"]
   tab.type("Lowest optimizer", "2")
   expect brushes(tab) == ["sgd"] and tab.texts(css(".m1 .spent b")) == ["4 tries"]
   expect tab.texts(css(".verdict h2")) == ["Wide net has no rival here."]
