@@ -59,6 +59,7 @@ var hovered: Int? = none
 pub var pinned: Int? = none
 
 pub live configs = group(@log.runs)
+pub live tries_made = @log.methods.map(method => @configs.count(it => it.recipe.method == method))
 pub live selected = @brush.select(@configs)
 pub live contest = Contest(@selected, @measure, @guess)
 pub live curves = @contest.curves
@@ -68,6 +69,16 @@ pub live stretches = lead.stretches(@curves)
 
 pub live best: Config? = winner(@selected).map(at => @selected[at])
 pub live top_tries = top_scorers(@selected)
+
+// Fewer tries get stronger ink, or they would be lost among the others.
+pub fn crowding(method: Method) -> Literal {
+  match @tries_made.get(method.place) else 0 {
+    0..=40 => "sparse"
+    41..=150 => "middling"
+    151..=1000 => "crowded"
+    else => "packed"
+  }
+}
 
 // The try that's picked out in every chart.
 pub live inspected: Config? = selected_try(@hovered) else selected_try(@pinned) else @best

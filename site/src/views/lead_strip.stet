@@ -1,5 +1,5 @@
 // Who leads at each budget, and the budgets at which nobody can be said to.
-import ../rules/lead { Stretch }
+import ../rules/lead { Lead, Stretch }
 import ./scales { LogScale, across }
 
 pub view UnmatchedZones(stretches: List<Stretch>, scale: LogScale) {
@@ -11,10 +11,9 @@ pub view UnmatchedZones(stretches: List<Stretch>, scale: LogScale) {
 
 pub view LeadStrip(stretches: List<Stretch>, scale: LogScale) {
   <ol class="lead-strip" aria-label="Who leads">
-    for i, stretch in stretches key i {
-      (left, right) = extent(stretches, i, scale)
+    for i, (who, left, right) in pieces(stretches, scale) key i {
       <li style.left="{left}%" style.width="{right - left}%">
-        match stretch.lead {
+        match who {
           :ahead(method) => <div class="ahead {method.name}"><span>{method.label}</span></div>
           :tied => <div><span>"Tied"</span></div>
           :unmatched => <div class="unmatched"><span>"No fair match"</span></div>
@@ -22,6 +21,20 @@ pub view LeadStrip(stretches: List<Stretch>, scale: LogScale) {
       </li>
     }
   </ol>
+}
+
+// Two curves that all but coincide can tie and part again 100,000 times. So a stretch that has no
+// width is left out, unless it has a new leader.
+fn pieces(stretches: [Stretch], scale: LogScale) -> List<(Lead, F64, F64)> {
+  var found = List<(Lead, F64, F64)>(), holder = Lead.tied
+  for i, stretch in stretches {
+    (left, right) = extent(stretches, i, scale)
+    is_news = i == 0 or (stretch.lead != :tied and stretch.lead != holder)
+    if is_news or left < right { found.push((stretch.lead, left, right)) }
+    if stretch.lead != :tied { holder = stretch.lead }
+  }
+
+  found
 }
 
 // A stretch's left and right edges, as percentages.

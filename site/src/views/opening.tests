@@ -1,6 +1,7 @@
 import test_tabs { BrowserTab, css, open_tab }
+import ../by_hand { numbers_in }
 import ../gestures { brushes, open_log }
-import ../opened/files { edited, mine, wide_file }
+import ../opened/files { edited, many_and_few, mine, wide_file }
 
 with test_tabs
 
@@ -130,4 +131,22 @@ test "a file that's refused leaves the log and the brush as they were" {
   expect tab.has_text(css(".refusal"), "can't be read as UTF-8 text")
   open_log(tab, "mine.csv", mine)
   expect tab.count(css(".refusal")) == 0 and figures(tab) == before
+}
+
+test "a log of 5,000 runs opens, with a square for each try and a brush that can end at any" {
+  set_time_limit(3m)
+  tab = open_tab("/")
+  open_log(tab, "large.csv", many_and_few(5000))
+  expect tab.texts(css(".verdict h2")) == ["Many tops the table, and still wins at equal tries."]
+  expect tab.has_text(
+    css(".explanation"),
+    "500 tries, and expect 86.95% from Many and 86.50% from Few.",
+  )
+  box = numbers_in(tab.attribute(css(".m1 .tally"), "viewBox") else "")
+  squares = numbers_in(tab.attribute(css(".m1 .tally .finished"), "d") else "").chunks(5).list()
+  expect squares.size == 4500 and squares.all(it => it[0] + 6.0 <= box[2] and it[1] + 6.0 <= box[3])
+  tab.type("Lowest rate", "4497")
+  tab.press_in("Highest rate", "left")
+  tab.reload()
+  expect brushes(tab) == ["4498 to 4999"] and tab.texts(css(".spent b")) == ["3 tries", "499 tries"]
 }

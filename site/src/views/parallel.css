@@ -13,10 +13,9 @@
 
 .threads { top: var(--axis-offset); height: calc(100% - var(--last-row)); will-change: transform; }
 .thread { fill: none; stroke: var(--ink); stroke-width: 1; stroke-opacity: 0.3; }
-
-/* Fewer tries get stronger ink, or they would be lost among the others. */
-.thread.nimbus { stroke-opacity: 0.17; }
-.thread.heron { stroke-opacity: 0.65; }
+.thread.packed { stroke-opacity: 0.04; }
+.thread.crowded { stroke-opacity: 0.17; }
+.thread.sparse { stroke-opacity: 0.65; }
 .few .thread:not(.outside) { stroke-opacity: 0.75; }
 .thread.outside { stroke: var(--muted-foreground); stroke-opacity: 0.04; }
 .halo { fill: none; stroke: var(--card); stroke-width: 6; }

@@ -59,7 +59,7 @@ view Thread(config: Config) {
   live path = thread_path(config)
 
   <path
-    class="thread {config.recipe.method.name}"
+    class="thread {config.recipe.method.name} {study.crowding(config.recipe.method)}"
     class.outside={not study.brush.keeps(config.recipe)}
     d={@path}
   />

@@ -17,7 +17,7 @@ pub fn LogScale.place(self, value: Int) -> F64 { (F64(value) / @low).ln() / (@hi
 
 // A scale that spans more than a hundredfold has room only for the roundest values.
 table tick_values(measure: Measure, is_wide: Bool) -> List<Int> {
-  :tries | true  => [1, 3, 10, 30, 100, 300]
+  :tries | true  => [1, 3, 10, 30, 100, 300, 1000, 3000]
   :tries | false => [1, 2, 3, 5, 10, 20, 30, 50, 100]
   :time  | true  => [1, 10, 60, 600, 3600, 36_000, 360_000]
   :time  | false => [3, 10, 30, 60, 180, 600, 1800, 3600, 10_800, 36_000, 108_000]
@@ -25,8 +25,18 @@ table tick_values(measure: Measure, is_wide: Bool) -> List<Int> {
 
 pub fn LogScale.ticks(self, measure: Measure) -> List<Tick> {
   var values = tick_values(measure, @high > 100.0 * @low).filter(value => @holds(value))
+  if measure == :time and @high > vast_time { values = @hours_in_powers() }
   if values.is_empty() { values.push(@round_middle()) }
   values.map(value => Tick { label: tick_label(value, measure), at: @place(value) })
+}
+
+// Past 1,000 hours the labels are long, so there's room for only about three.
+const vast_time = 3_600_000.0
+
+fn LogScale.hours_in_powers(self) -> List<Int> {
+  held = ([1, 60].list() + List.filled_by(8, i => 3600 * 10.pow(i))).filter(value => @holds(value))
+  stride = held.size.ceil_div(3)
+  List.filled_by(held.size, i => i).filter(i => i % stride == 0).map(i => held[i])
 }
 
 fn LogScale.holds(self, value: Int) -> Bool { @low <= F64(value) <= @high }
@@ -53,7 +63,8 @@ pub fn ScoreScale.over(scores: [Int]) -> ScoreScale {
   (lowest, highest) = (scores.min() else coin_toss, scores.max() else coin_toss)
   steps: List<Int> = [5000, 10_000, 20_000, 50_000]
   step = steps.first_where(it => it * 8 >= highest - lowest) else (10 * one_point)
-  ScoreScale { low: lowest / step * step, high: (highest / step + 1) * step, step }
+  high = min((highest / step + 1) * step, 100 * one_point)
+  ScoreScale { low: min(lowest / step * step, high - step), high, step }
 }
 
 pub fn ScoreScale.of_tries(configs: [Config]) -> ScoreScale {

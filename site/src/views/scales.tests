@@ -1,3 +1,5 @@
+import ../rules/runs { Score }
+
 // The tries or seconds that a label such as "30", "90 s", "15 min" or "2 h" stands for.
 fn amount_of(label: Str) -> Int {
   (number, unit) = label.cut(' ')
@@ -24,4 +26,17 @@ test "an axis that holds none of the usual ticks gets a round one near its middl
   ends = [(61, 62), (70, 110), (200, 290), (3700, 7000), (11_000, 30_000)]
   expect ends.flat_map(((low, high)) => LogScale.over(low, high).ticks(:time)).map(it => it.label)
     == ["61 s", "90 s", "4 min", "85 min", "5 h"]
+}
+
+test "an axis of thousands of tries or of hours has ticks along its length" {
+  expect LogScale.over(1, 4500).ticks(:tries).last()?.label == "3000"
+  expect LogScale.over(1, 50_000_000_000).ticks(:time).map(it => it.label)
+    == ["1 s", "100 h", "1000000 h"]
+  expect LogScale.over(10_000_000, 50_000_000).ticks(:time).map(it => it.label) == ["10000 h"]
+}
+
+test "an axis of scores holds them all, and stays from 0% to 100%" (one: Score, other: Score) {
+  scale = ScoreScale.over([one, other])
+  expect 0 <= scale.low <= min(one, other) and max(one, other) <= scale.high <= 1_000_000
+  expect scale.low < scale.high
 }

@@ -1,7 +1,7 @@
 .caption { min-height: 2.5em; }
 .dots { cursor: pointer; }
 .dot { fill: var(--ink); fill-opacity: 0.75; }
-.dot.nimbus { fill-opacity: 0.4; }
+.dot.crowded, .dot.packed { fill-opacity: 0.4; }
 .dot.failed { fill: none; stroke: var(--ink); stroke-opacity: 0.7; }
 .dot.outside { fill: var(--muted-foreground); fill-opacity: 0.11; stroke: none; }
 .frontier { fill: none; stroke: var(--ink); stroke-width: 1.5; }

@@ -97,7 +97,7 @@ view Dot(config: Config) {
   live place = place_of(config)
 
   <circle
-    class="dot {config.recipe.method.name}"
+    class="dot {config.recipe.method.name} {study.crowding(config.recipe.method)}"
     class.failed={config.validation() is none}
     class.outside={not study.brush.keeps(config.recipe)}
     cx="{across(@place.0)}%"

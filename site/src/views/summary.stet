@@ -77,13 +77,18 @@ view MethodCard(method: Method) {
   </li>
 }
 
-const tally_rows = 6
+// Every card has the same squares, which shrink once 6 rows of 50 won't hold some method's tries.
+live tally_rows = {
+  var rows = 6
+  while rows * (rows * 50 / 6) < (study.tries_made.max() else 0) { rows += 1 }
+  rows
+}
 
 // A square for each try, so that ten times the tries looks like ten times the tries.
 view Tally(method: Method) {
   live own = study.configs.filter(config => config.recipe.method == method)
 
-  <svg class="tally" viewBox="0 0 500 {tally_rows * 10}" aria-hidden="true">
+  <svg class="tally" viewBox="0 0 {@tally_rows * 500 / 6} {@tally_rows * 10}" aria-hidden="true">
     for mark in Mark.all { <path class={mark.name} d={squares(@own, mark)}/> }
   </svg>
 }
@@ -99,7 +104,7 @@ fn squares(configs: [Config], mark: Mark) -> Text {
   var path = ""
   for i, config in configs {
     if mark_of(config) == mark {
-      path.add("M{i / tally_rows * 10 + 2} {i % tally_rows * 10 + 2}h6v6h-6z")
+      path.add("M{i / @tally_rows * 10 + 2} {i % @tally_rows * 10 + 2}h6v6h-6z")
     }
   }
 
