@@ -22,6 +22,9 @@ p { margin: 0; }
 
 .page { max-width: 104rem; margin-inline: auto; padding: 0 1.25rem 2rem; }
 
+/* An opened log's names can be longer than a line. */
+.top-bar ~ * { overflow-wrap: anywhere; }
+
 .top-bar {
   display: flex;
   flex-wrap: wrap;
@@ -42,6 +45,7 @@ p { margin: 0; }
 }
 
 .top-bar .row { --gap: 0.1rem; }
+.own-lab { max-width: 12rem; }
 
 main, .summary, .charts {
   display: grid;
@@ -59,7 +63,7 @@ main.waiting { display: block; }
   main > .parallel {
     grid-area: 1 / 1 / span 5;
     position: sticky;
-    top: min(var(--gutter), 100vh - 44rem);
+    top: min(var(--gutter), 100vh - 12.5rem - var(--axes) * var(--axis-height));
     min-height: min(100vh - 5.5rem, 54rem);
     align-self: start;
   }
@@ -98,7 +102,8 @@ section.panel > header h2 { margin: 0; font: 600 1.15rem var(--serif); }
 
 @media (width < 40rem) {
   .page { padding-inline: 0.7rem; }
-  .top-bar .segmented { order: 1; width: 100%; }
+  .top-bar .segmented { order: 1; flex-wrap: wrap; width: 100%; }
+  .own-lab { max-width: 100%; }
   .top-bar .segmented button { flex: auto; padding-inline: 0.3rem; }
   .top-bar { column-gap: 0; }
   .top-bar h1 { font-size: 1.1rem; }

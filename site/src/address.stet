@@ -51,7 +51,10 @@ pub fn open_own_lab() {
 // An address that was already made for this log keeps its brushes.
 pub fn show_kept_log() {
   own = own_log.kept else return
-  if router.query("log") != own.fingerprint { router.step("?log={own.fingerprint}&name={own.name}") }
+  if router.query("log") != own.fingerprint {
+    router.step("?log={own.fingerprint}&name={own.name}")
+  }
+
   study.read_address()
 }
 

@@ -1,4 +1,6 @@
 import test_tabs { css, open_tab }
+import ./gestures { open_log }
+import ./opened/files { mine, wide_file }
 
 with test_tabs
 
@@ -25,6 +27,37 @@ test "the page fits a phone, a tablet and a laptop" {
     tab.resize(width, 800)
     expect not tab.overflows_horizontally(css("html"))
   }
+}
+
+test "a log with six methods and eight settings, all with long names, fits them too" {
+  set_time_limit(120s)
+  (tab, tail) = (open_tab("/"), "_with_a_name_that_never_breaks".repeat(3))
+  open_log(tab, "log{tail}.csv", wide_file(6, 8, tail: tail))
+  tab.type(css(".s8 .thumbs input:first-of-type"), "1")
+  tab.click("Replay")
+  open_log(tab, "refused{tail}.csv", wide_file(7, 8, tail: tail))
+  for width in [340, 390, 800, 1000, 1280] {
+    tab.resize(width, 800)
+    expect not tab.overflows_horizontally(css("html"))
+    for axis in [".s1", ".s8"] {
+      labels = List.filled_by(tab.count(css("{axis} .axis-ticks span")), i => {
+        tab.bounding_box(css("{axis} .axis-ticks span:nth-of-type({i + 1})"))
+      })
+
+      for i in 1..labels.size { expect labels[i - 1].x + labels[i - 1].width <= labels[i].x }
+    }
+  }
+
+  // The threads take the axes to be evenly spaced, however much hatching each has.
+  heights = List.filled_by(8, i => tab.bounding_box(css(".axis.s{i + 1}")).height)
+  expect heights.all(height => height.is_near(heights[0], 0.1))
+}
+
+test "random use of an opened log never breaks the page" {
+  set_time_limit(120s)
+  tab = open_tab("/")
+  open_log(tab, "mine.csv", mine)
+  tab.run_random_steps(60)
 }
 
 test "random use never breaks the page" {

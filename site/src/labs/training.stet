@@ -51,7 +51,12 @@ pub fn train(
     } else {
       luck = seed_noise * rng.normal()
       scores = Scores { validation: score(validation + luck), test: score(test + luck) }
-      runs.push(Run { recipe, seed: "{seed}", seconds: whole_seconds(full_time), outcome: :finished(scores) })
+      runs.push(Run {
+        recipe,
+        seed: "{seed}",
+        seconds: whole_seconds(full_time),
+        outcome: :finished(scores),
+      })
     }
   }
 

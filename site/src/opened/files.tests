@@ -42,7 +42,8 @@ pub fn wide_file(methods: Int, settings: Int, tail: Str = "") -> Text {
   headings = List.filled_by(settings, at => "setting_{at + 1}{tail},").join("")
   var file = "method,{headings}seed,seconds,outcome,validation\n"
   for i in 0..methods * 6 {
-    values = List.filled_by(settings, at => "v{(i * (at + 1) + i / 6) % (at * 3 + 7)}{tail},").join("")
+    values =
+      List.filled_by(settings, at => "v{(i * (at + 1) + i / 6) % (at * 3 + 7)}{tail},").join("")
     ending = if i % 11 == 10 { "crashed{tail}," } else { "finished,{60 + i * 7 % 37}%" }
     file.add("M{i / 6 + 1}{tail},{values}1,{50 + i},{ending}\n")
   }

@@ -19,7 +19,9 @@
   display: flex;
   gap: 0.2rem;
   align-items: center;
+  flex: none;
   width: auto;
+  max-width: 65%;
   min-height: 0;
   padding: 0.05rem 0.3rem 0.05rem 0.55rem;
   border-radius: 1rem;
@@ -128,3 +130,7 @@
   line-height: 0.95rem;
   text-align: center;
 }
+
+/* A long name gives way to its count. */
+.long .blind-spot { min-width: 0; white-space: nowrap; }
+.long .clipped { display: inline-block; max-width: calc(100% - 2.4rem); vertical-align: top; }

@@ -55,14 +55,15 @@ pub view Axis(setting: Setting) {
 
   <div class="axis {setting.name}" class.narrowed={@is_narrowed}>
     <p class="axis-name">
-      <b>{setting.label}</b>
+      <b class="clipped" title={setting.label}>{setting.label}</b>
       if @is_narrowed {
         <button
           class="plain range"
+          title={@span.text(setting)}
           aria-label="Clear {setting.label}"
           on.click={study.brush_axis(setting, Span.whole(setting))}
         >
-          {@span.text(setting)}<Icon name={icons.x}/>
+          <span class="clipped">{@span.text(setting)}</span><Icon name={icons.x}/>
         </button>
       }
     </p>
@@ -138,10 +139,11 @@ view BlindSpots(setting: Setting) {
   for method in study.log.methods if study.brush.shows(method) {
     spots = blind_spots(study.configs, method, setting)
     if spots.is_empty() { continue }
-    <div class="lane {method.name}">
+    <div class="lane {method.name}" class.long={method.label.char_count() > 8}>
       for spot in spots key spot.span.from {
         <Stretch class="blind-spot" setting={setting} span={spot.span}>
-          "{method.label}: {tries_text(spot.tries)}"
+          <span class="clipped">{method.label}</span>
+          ": {tries_text(spot.tries)}"
           <span class="sr-only">" from {spot.span.text(setting)}"</span>
         </Stretch>
       }

@@ -6,6 +6,8 @@ ul {
   display: flex;
   flex-wrap: wrap;
   gap: 0.2rem;
+  max-height: 6rem;
+  overflow-y: auto;
   margin: 0.15rem 0 0;
   padding: 0;
   list-style: none;

@@ -26,7 +26,7 @@
 }
 
 .lead-strip div { display: grid; place-content: center; height: 100%; }
-.ahead { background: var(--ink); color: var(--card); font-weight: 650; }
+.ahead { grid-template-columns: minmax(0, auto); background: var(--ink); color: var(--card); font-weight: 650; }
 .unmatched { color: var(--muted-foreground); }
 @container (width < 3.3rem) { .lead-strip span { opacity: 0; } }
 @container (width < 5.5rem) { .unmatched span { opacity: 0; } }

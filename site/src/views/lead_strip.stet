@@ -14,7 +14,9 @@ pub view LeadStrip(stretches: List<Stretch>, scale: LogScale) {
     for i, (who, left, right) in pieces(stretches, scale) key i {
       <li style.left="{left}%" style.width="{right - left}%">
         match who {
-          :ahead(method) => <div class="ahead {method.name}"><span>{method.label}</span></div>
+          :ahead(method) => <div class="ahead {method.name}">
+            <span class="clipped">{method.label}</span>
+          </div>
           :tied => <div><span>"Tied"</span></div>
           :unmatched => <div class="unmatched"><span>"No fair match"</span></div>
         }

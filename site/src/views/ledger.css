@@ -1,4 +1,5 @@
 .caption { margin-bottom: 0.6rem; }
+.ledger { overflow-wrap: normal; }
 b { color: var(--ink); }
 .link[aria-pressed="true"] { font-weight: 700; }
 .ledger :global(tr:has([aria-pressed="true"])) { --row-background: var(--muted); }

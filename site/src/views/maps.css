@@ -3,10 +3,11 @@ label {
   gap: 0.4rem;
   align-items: center;
   font-weight: normal;
+  white-space: nowrap;
   color: var(--muted-foreground);
 }
 
-select { width: auto; }
+select { width: auto; max-width: 10rem; text-overflow: ellipsis; }
 header { margin-bottom: 0.3rem; }
 
 .maps {
@@ -17,11 +18,12 @@ header { margin-bottom: 0.3rem; }
 }
 
 @media (width < 44rem) { .maps { grid-template-columns: minmax(0, 1fr); } }
-.map { display: grid; grid-template-columns: 2.4rem minmax(0, 1fr); gap: 0.25rem; margin: 0; }
+.map { display: grid; grid-template-columns: minmax(2.4rem, auto) minmax(0, 1fr); gap: 0.25rem; align-content: end; margin: 0; }
 figcaption { grid-column: 2; margin: 0; font-size: 0.85rem; color: var(--muted-foreground); }
 figcaption b { color: var(--ink); }
 .up, .across { display: grid; font-size: 0.7rem; color: var(--muted-foreground); }
-.up { grid-auto-rows: 1fr; place-items: center end; }
+.up { grid-template-columns: minmax(0, 1fr); grid-auto-rows: 1fr; max-width: 4rem; place-items: center end; }
+.up span { max-width: 100%; }
 .across { grid-column: 2; grid-template-columns: repeat(var(--columns), minmax(0, 1fr)); text-align: center; }
 
 .regions {

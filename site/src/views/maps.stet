@@ -109,7 +109,7 @@ view CoverageMap(method: Method) {
 view Edge(setting: Setting, spans: List<Span>, ...div) {
   <div aria-hidden="true" ...>
     for span in spans key span.from {
-      <span>
+      <span class="clipped">
         {setting.value_text(span.from)} if span.to - span.from > 1 { "+" }
       </span>
     }

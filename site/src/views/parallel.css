@@ -1,3 +1,4 @@
+.parallel { --axis-height: max(6.3rem, 4.05rem + var(--lanes) * 1.175rem); }
 .kept { color: var(--foreground); }
 
 .axes {
@@ -5,7 +6,8 @@
   --last-row: 4.5rem;
   position: relative;
   display: grid;
-  grid-template-rows: repeat(var(--axes), minmax(6.3rem, 1fr)) var(--last-row);
+  grid-template-rows: repeat(var(--axes), minmax(var(--axis-height), 1fr)) var(--last-row);
+  grid-template-columns: minmax(0, 1fr);
   flex: 1;
   margin: 0.6rem 0.6rem 0;
   user-select: none;
@@ -31,7 +33,7 @@
   font-size: 0.7rem;
 }
 
-.score-line span { position: absolute; top: 0.2rem; translate: -50% 0; }
+.score-line span { position: absolute; top: 0.2rem; translate: -50% 0; white-space: nowrap; }
 
 /* Without the charts alongside, the verdict stays in sight while an axis is brushed. */
 .echo {

@@ -1,5 +1,6 @@
 // The parallel axes. Each try is a thread that runs down through its settings to its score.
 import ../rules/configs { Config }
+import ../rules/coverage { blind_spots }
 import ../rules/settings { Setting }
 import ../study
 import ./axis { Axis, level_place }
@@ -9,8 +10,22 @@ import ./wording { headline }
 // When a brush keeps no more than this, each thread is drawn strongly enough to follow.
 const few_threads = 60
 
+// Every axis has room for as many lanes of hatching as any has, since the threads take them to be
+// evenly spaced.
+live most_lanes = study.log.settings
+    .map(setting => {
+      study.log.methods.count(method => not blind_spots(study.configs, method, setting).is_empty())
+    })
+    .max()
+  else 0
+
 pub view ParallelAxes() {
-  <section class="panel parallel" aria-labelledby="parallel-title">
+  <section
+    class="panel parallel"
+    aria-labelledby="parallel-title"
+    style.--axes="{study.log.settings.size}"
+    style.--lanes="{@most_lanes}"
+  >
     <header>
       <h2 id="parallel-title">"Settings tried"</h2>
       <button
@@ -25,10 +40,12 @@ pub view ParallelAxes() {
       <b class="kept">"{study.selected.size} of {study.configs.size} tries."</b>
       " Each thread is one. Drag along an axis to keep only some."
     </p>
-    <div class="axes" class.few={study.selected.size <= few_threads} style.--axes="{study.log.settings.size}">
+    <div class="axes" class.few={study.selected.size <= few_threads}>
       <Threads/>
       // A slider cuts its value down to its old length, so an axis of another length starts over.
-      for setting in study.log.settings key "{setting.name} {setting.levels()}" { <Axis setting={setting}/> }
+      for setting in study.log.settings key "{setting.name} {setting.levels()}" {
+        <Axis setting={setting}/>
+      }
       <ScoreAxis/>
     </div>
     if study.brush.narrows_any() {

@@ -1,7 +1,8 @@
 import test_tabs { BrowserTab, css, open_blank_tab, open_tab }
 import ../by_hand { best_of, expected, mean, numbers_in, of, shows, tries_in }
-import ../gestures { brushes, drag_along, point_along }
+import ../gestures { brushes, drag_along, open_log, point_along }
 import ../labs/cast { InventedSetting }
+import ../opened/files { mine }
 import ../rules/brush { Span }
 
 with test_tabs
@@ -163,4 +164,17 @@ test "a thumb goes as near as it can to wherever it's sent, and the other stays"
   expect brushes(tab) == [span.text(InventedSetting.batch.setting())]
   expect tab.value("Lowest batch size") == "{span.from}"
   expect tab.value("Highest batch size") == "{span.to}"
+}
+
+test "Back to a log with other axes drops a drag, and the next one works" {
+  tab = open_tab("/")
+  open_log(tab, "mine.csv", mine)
+  tab.click("Pulsars")
+  point_along(tab, "batch", 0.6)
+  tab.pointer_down()
+  point_along(tab, "batch", 0.9)
+  tab.back()
+  tab.pointer_up()
+  drag_along(tab, "s2", 0.3, 0.7)
+  expect brushes(tab) == ["0.0010001 to 0.1"]
 }

@@ -1,4 +1,4 @@
-.budget { cursor: ew-resize; }
+.budget { cursor: ew-resize; container-type: size; }
 .lead-story { min-height: 2.5em; }
 .strip-note { padding-left: 2.2rem; font-size: 0.75rem; text-align: center; text-wrap: balance; }
 .band { fill: var(--ink); opacity: 0.11; }
@@ -15,12 +15,15 @@
   position: absolute;
   right: 0.55rem;
   bottom: 0.5rem;
+  max-width: 5.5rem;
+  translate: 0 calc(var(--drop) * 1cqh);
   font-weight: 650;
   color: var(--ink);
   text-shadow: 0 0 3px var(--card), 0 0 3px var(--card), 0 0 3px var(--card);
 }
 
-.curve-end.baseline span { top: 0.5rem; }
+.curve-end.named-under span { top: 0.5rem; bottom: auto; }
+.curve-end.early span { right: auto; left: 0.55rem; }
 .handover { width: 13px; height: 13px; border: 2px solid var(--ink); background: var(--card); }
 
 .cursor {
@@ -33,7 +36,8 @@
 .cursor b {
   position: absolute;
   bottom: 0.4rem;
-  translate: -50% 0;
+  /* A long budget at the right end stays on the page. */
+  translate: min(-50%, var(--along) * -1 + 2rem) 0;
   padding: 0.1rem 0.45rem;
   border-radius: 1rem;
   background: var(--foreground);

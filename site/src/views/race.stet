@@ -117,7 +117,7 @@ view Chart(budget: Int) {
     <Curves/>
     <Marks/>
     <div class="cursor" style.left="{across(@x_scale.place(budget))}%">
-      <b>{budget_text(budget, study.measure)}</b>
+      <b style.--along="{across(@x_scale.place(budget))}%">{budget_text(budget, study.measure)}</b>
     </div>
   </Plot>
 }
@@ -175,11 +175,43 @@ fn replay_line(curve: Curve, deal: Int) -> Text {
   }))
 }
 
+// The third method's name goes under its curve's end, and the others' go over theirs.
+fn is_named_under(curve: Curve) -> Bool { curve.method.place == 2 }
+
+// How far down each curve's name has to move to clear the others, in percent of the chart's height.
+live name_drops = {
+  spots = study.curves.map(curve => {
+    end = down(@y_scale.place(curve.points[curve.tries() - 1]))
+    (across(@x_scale.place(curve.spent)), end + if is_named_under(curve) { 5.5 } else { -5.5 })
+  })
+
+  var drops = List.filled(spots.size, 0.0), placed = List<(F64, F64)>()
+  for i in List.filled_by(spots.size, at => at).sorted_by(at => spots[at].1.ordered_bits()) {
+    (x, wanted) = spots[i]
+    var y = wanted
+    for (other_x, other_y) in placed {
+      if (other_x - x).abs() < 30.0 { y = max(y, other_y + 6.0) }
+    }
+
+    drops[i] = (y - wanted).round_to(2)
+    placed.push((x, y))
+  }
+
+  drops
+}
+
 // A dot where each curve ends, and a ring wherever the lead changes hands.
 view Marks() {
-  for curve in study.curves key curve.method {
-    <Mark class="curve-end {curve.method.name}" curve={curve} budget={curve.spent}>
-      <span>{curve.method.label}</span>
+  for i, curve in study.curves key curve.method {
+    <Mark
+      class="curve-end {curve.method.name}"
+      class.named-under={is_named_under(curve)}
+      style.--drop="{@name_drops[i]}"
+      class.early={@x_scale.place(curve.spent) < 0.2}
+      curve={curve}
+      budget={curve.spent}
+    >
+      <span class="clipped">{curve.method.label}</span>
     </Mark>
     for handover in handovers(study.stretches) if handover.to == curve.method {
       <Mark class="handover {curve.method.name}" curve={curve} budget={handover.budget}/>

@@ -1,7 +1,6 @@
 .readout {
   display: grid;
-  grid-auto-flow: column;
-  grid-auto-columns: minmax(0, 1fr);
+  grid-template-columns: repeat(auto-fit, minmax(26%, 1fr));
   gap: 0.8rem;
   margin: 0.5rem 0 0;
   padding: 0;
