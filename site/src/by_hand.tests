@@ -11,6 +11,7 @@ pub data Try {
   seconds: Int = 0,
   validations: List<F64> = [],
   tests: List<F64> = [],
+  guess: F64 = 50.0,
 }
 
 pub fn tries_in(lab: Lab, draw: Int = 1) -> List<Try> {
@@ -37,9 +38,12 @@ pub fn mean(numbers: [F64]) -> F64 { numbers.sum() / F64(numbers.size) }
 
 pub fn Try.level(self, setting: InventedSetting) -> Int { @recipe.settings.levels[Int(setting)] }
 
+// A failure ranks below any score.
 pub fn Try.score(self) -> F64 {
-  if @validations.is_empty() { 50.0 } else { mean(@validations) }
+  if @validations.is_empty() { -1.0 } else { mean(@validations) }
 }
+
+pub fn Try.worth(self) -> F64 { max(@score(), @guess) }
 
 pub fn best_of(tries: [Try]) -> Try {
   var best = tries[0]
@@ -65,8 +69,8 @@ fn choose(n: Int, k: Int) -> F64 {
 // The try with i others below it is the best in choose(i, n - 1) of the sets of n tries.
 pub fn expected(tries: [Try], n: Int) -> F64 {
   var total = 0.0
-  for i, one in tries.sorted_by(it => it.score().ordered_bits()) {
-    total += one.score() * choose(i, n - 1) / choose(tries.size, n)
+  for i, one in tries.sorted_by(it => it.worth().ordered_bits()) {
+    total += one.worth() * choose(i, n - 1) / choose(tries.size, n)
   }
 
   total

@@ -60,9 +60,9 @@ test "with one try each, a method wins as often as its tries beat the other's" {
   tab.click("Baseline")
   tab.press_in("Budget", "home")
   (nimbus, heron) = (of(:nimbus, tries), of(:heron, tries))
-  wins = nimbus.sum(ours => heron.count(theirs => theirs.score() < ours.score()))
+  wins = nimbus.sum(ours => heron.count(theirs => theirs.worth() < ours.worth()))
   expect shows(tab.texts(css(".readout .nimbus small"))[0], [F64(wins) / 90.0], places: 0)
-  losses = nimbus.sum(ours => heron.count(theirs => theirs.score() > ours.score()))
+  losses = nimbus.sum(ours => heron.count(theirs => theirs.worth() > ours.worth()))
   expect shows(tab.texts(css(".readout .heron small"))[0], [F64(losses) / 90.0], places: 0)
 }
 
@@ -104,7 +104,7 @@ test "the strip's lead ends where Heron's curve does" {
 
 test "at one try, Heron's band runs from the 8th of its 30 scores to the 23rd" {
   tab = open_tab("/")
-  scores = of(:heron, tries_in(:birdsong)).map(it => it.score()).sorted_by(it => it.ordered_bits())
+  scores = of(:heron, tries_in(:birdsong)).map(it => it.worth()).sorted_by(it => it.ordered_bits())
   ticks = numbers_in(tab.texts(css(".race .y-ticks span")).join(" "))
   (bottom, top) = (ticks[0], ticks[ticks.size - 1])
   outline = numbers_in(tab.attribute(css(".band.heron"), "d") else "")

@@ -16,7 +16,7 @@ test "a replay's steps stop where its curve does, and its scores are those of re
   said = tab.texts(css(".replay-bar p"))[0]
   expect said.starts_with("This replay, at 30 tries:")
   expect said.contains("Heron {best_of(of(:heron, tries)).score().to_fixed(2)}%")
-  for score in numbers_in(said)[1..] { expect tries.any(it => it.score().is_near(score, 0.0051)) }
+  for score in numbers_in(said)[1..] { expect tries.any(it => it.worth().is_near(score, 0.0051)) }
 }
 
 test "each replay is another, and hiding it leaves the curves" {
