@@ -35,5 +35,13 @@ test "rounding doesn't build up over a long search" {
   }
 }
 
+test "nor over the 5,000 tries that an opened log can have" {
+  set_time_limit(2m)
+  ranked: List<Score> = List.filled_by(5000, i => (i + 1) * 200)
+  for i, point in expected_best(ranked) {
+    expect F64(point).is_near(200.0 * F64(i + 1) * 5001.0 / F64(i + 2), 1.0)
+  }
+}
+
 expect expected_best([600, 700, 1100]) == [800, 967, 1100]
 expect expected_best([5]) == [5]

@@ -77,3 +77,8 @@ test "a replay's steps are where its score changes, to the second" (
     expect replayed_score(curve, deal, budget) == steps.last_where(it => it.0 <= budget)?.1
   }
 }
+
+test "no two of six methods share a stream of chances" {
+  streams = List.filled_by(6, place => order_stream(Method { ..heron, place }))
+  expect Set.of(streams + streams.map(it => it + 3)).size == 12
+}

@@ -116,6 +116,17 @@ test "a third method is named just when it's under 0.20 points behind the rival 
   expect said.contains("before rounding") == (past_margin < 0 and shown[0] - shown[1] > 0.195)
 }
 
+test "of six methods, each that's close to the winning rival is named, and no other" {
+  others = [(3, "Oak", 889_000), (4, "Ash", 888_000), (5, "Yew", 888_100)].flat_map(
+    ((place, label, score)) => { steady(Method { place, name: "other", label }, score) }
+  )
+
+  said = words(
+    tries(nimbus, one_lucky_try) + steady(heron, 890_000) + steady(baseline, 700_000) + others
+  )
+  expect said.contains("that. Oak, at 88.90%, and Yew, at 88.81%, are too close to Heron to call.")
+}
+
 type Percent = Int where 0 <= it <= 100
 
 test "any tries at all can be put into words" (
