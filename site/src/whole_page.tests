@@ -16,7 +16,9 @@ pub data Case {
   region_count: Int,
 }
 
-fn tries_of(method: Method, tries: [Try]) -> List<Try> { tries.filter(it => it.recipe.method == method) }
+fn tries_of(method: Method, tries: [Try]) -> List<Try> {
+  tries.filter(it => it.recipe.method == method)
+}
 
 // `bests` has the score to expect from 1 try, from 2, and so on.
 // `least_to_win` is the least budget that pays for whichever of its tries comes first.
@@ -26,7 +28,12 @@ fn searches_of(case: Case) -> List<Search> {
   case.methods.filter(method => tries_of(method, case.kept).size > 0).map(method => {
     own = tries_of(method, case.kept)
     given = if case.measure == :tries { own.size } else { own.sum(it => it.seconds) }
-    least_to_win = if case.measure == :tries { 1 } else { own.sorted_by(it => -it.seconds)[0].seconds }
+    least_to_win = if case.measure == :tries {
+      1
+    } else {
+      own.sorted_by(it => -it.seconds)[0].seconds
+    }
+
     bests = List.filled_by(own.size, i => expected(own, i + 1))
     Search { method, given, least_to_win, bests }
   })

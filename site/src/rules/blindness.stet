@@ -4,7 +4,7 @@ import ./configs {
   Config, first_seen, group, total_cost, validation_ignores_test_scores, winner, without_test_score,
 }
 import ./contest { Contest }
-import ./curves { Curve, Measure, curves_of, worth }
+import ./curves { Curve, Measure, curves_of, methods_in, worth }
 import ./lead { equal_budget }
 import ./runs { Method, Recipe, Run, Score }
 import ./verdict { fair_winner, judge }
@@ -124,26 +124,15 @@ proof fn all_curves_agree(a: Contest, b: Contest) {
 
   claim a.curves == b.curves
 
-  // Each has all of the other's curves, and both are in the order of their methods.
-  prove every curve in a.curves { b.curves.has(curve) } by { curve_is_shared(curve, a, b) }
+  prove a.configs.map(config => config.recipe.method)
+    == b.configs.map(config => config.recipe.method)
+  prove methods_in(a.configs) == methods_in(b.configs)
 
-  // This half is the same argument the other way around.
-  prove every curve in b.curves { a.curves.has(curve) } by { curve_is_shared(curve, b, a) }
-
-  same_members_sorted(a.curves, b.curves, (one, other) => one.method.place < other.method.place)
-}
-
-proof fn curve_is_shared(curve: Curve, a: Contest, b: Contest) {
-  require are_tries_alike(a.configs, b.configs)
-    and a.measure == b.measure
-    and a.guess == b.guess
-    and a.curves.has(curve)
-
-  claim b.curves.has(curve)
-
-  prove any config in b.configs { config.recipe.method == curve.method }
-
-  curves_agree(curve.method, a.configs, b.configs, a.measure, a.guess)
+  prove a.curves.size == b.curves.size
+  prove every i in 0..a.curves.size { a.curves[i] == b.curves[i] } by {
+    prove a.curves[i].method == b.curves[i].method
+    curves_agree(a.curves[i].method, a.configs, b.configs, a.measure, a.guess)
+  }
 }
 
 proof fn verdicts_agree(a: Contest, b: Contest) {

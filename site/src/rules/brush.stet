@@ -99,13 +99,15 @@ pub spec fn is_inside(recipe: Recipe, brush: Brush) -> Bool {
   }
 }
 
-// What's kept on an axis is what its span shows, whether or not that's the whole of it.
-pub proof fn keeps_only_what_spans_show(brush: Brush, recipe: Recipe, settings: [Setting]) {
-  require recipe.settings.fit(settings) and brush.keeps(recipe)
+// A brush that was drawn on a log's axes keeps just what their spans show, narrowed or not.
+pub proof fn keeps_what_spans_show(brush: Brush, recipe: Recipe, settings: [Setting]) {
+  require recipe.settings.fit(settings)
+  require every place, _ in brush.spans { settings.any(setting => setting.place == place) }
 
-  claim every setting in settings {
-    brush.span(setting).from <= recipe.settings.level(setting) < brush.span(setting).to
-  }
+  claim brush.keeps(recipe)
+    == (brush.shows(recipe.method) and every setting in settings {
+      brush.span(setting).from <= recipe.settings.level(setting) < brush.span(setting).to
+    })
 }
 
 pub fn Brush.select(self, configs: [Config]) -> List<Config> {

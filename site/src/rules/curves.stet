@@ -182,6 +182,7 @@ pub fn Curve.budget_to_reach(self, score: Int) -> Int? {
 // The methods that were tried, in their log's order.
 pub fn methods_in(configs: [Config]) -> List<Method> {
   claim every config in configs { result.has(config.recipe.method) }
+  claim every method in result { configs.any(config => config.recipe.method == method) }
   claim every later in 0..result.size {
     every earlier in 0..later {
       result[earlier] != result[later] and result[earlier].place <= result[later].place
@@ -205,5 +206,8 @@ pub fn curves_of(configs: [Config], measure: Measure, guess: Score) -> List<Curv
     }
   }
 
-  methods_in(configs).filter_map(method => Curve.of(method, configs, measure, guess))
+  claim result.map(curve => curve.method) == methods_in(configs)
+
+  methods_in(configs)
+    .map(method => Curve.of(method, configs, measure, guess) else panic("it was tried"))
 }

@@ -178,6 +178,11 @@ fn stays_tied(curves: [Curve], first: Int, last: Int) -> Bool {
   is_flat = curves[best].at(last) == scores[best]
   var partner: Int? = none
   for other, curve in curves {
+    invariant every earlier in curves[..other] { stays_under(earlier, curves[best], first, last) }
+    invariant if partner is some(it) {
+      0 <= it < curves.size and it != best and stays_level(curves[it], curves[best], first, last)
+    }
+
     reached = curve.at(last) else return false
     if other == best { continue }
     is_twin = are_twins(curve, curves[best])
@@ -185,7 +190,43 @@ fn stays_tied(curves: [Curve], first: Int, last: Int) -> Bool {
     if is_twin or (is_flat and scores[other] == scores[best]) { partner = other }
   }
 
-  partner is not none
+  level = partner else return false
+  proof tie_lasts(curves, best, level, first, last)
+  true
+}
+
+spec fn stays_under(curve: Curve, top: Curve, first: Int, last: Int) -> Bool {
+  curve.reaches(last) and (are_twins(curve, top) or curve.height(last) <= top.height(first))
+}
+
+spec fn stays_level(curve: Curve, top: Curve, first: Int, last: Int) -> Bool {
+  are_twins(curve, top)
+    or (curve.height(first) == top.height(first) and top.height(last) == top.height(first))
+}
+
+proof fn tie_lasts(curves: [Curve], best: Int, level: Int, first: Int, last: Int) {
+  require 0 <= best < curves.size and 0 <= level < curves.size and best != level
+  require all_reach(curves, first) and stays_level(curves[level], curves[best], first, last)
+  require every curve in curves { stays_under(curve, curves[best], first, last) }
+
+  claim every budget in first..=last { is_lead(:tied, curves, budget) } by {
+    top = curves[best]
+    never_falls(top, first, budget)
+    never_falls(top, budget, last)
+    never_falls(curves[level], first, budget)
+    prove every curve in curves { curve.height(budget) <= top.height(budget) } by {
+      never_falls(curve, budget, last)
+      if are_twins(curve, top) { twins_are_level(curve, top, budget) }
+    }
+
+    if are_twins(curves[level], top) { twins_are_level(curves[level], top, budget) }
+  }
+}
+
+proof fn twins_are_level(one: Curve, other: Curve, budget: Int) {
+  require are_twins(one, other)
+
+  claim one.height(budget) == other.height(budget)
 }
 
 fn are_twins(one: Curve, other: Curve) -> Bool {

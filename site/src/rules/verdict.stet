@@ -242,6 +242,21 @@ pub proof fn missing_tag_is_explained(contest: Contest, comparison: Comparison) 
   require judge(contest) == :compared(comparison) and comparison.finding == :overturned
 
   claim (fair_winner(contest) is none) == (close_behind(comparison, contest.curves).size > 0)
+
+  (curves, rival, budget) = (contest.curves, comparison.rival, comparison.budget)
+  prove every a in curves {
+    every b in curves { a.method != b.method or a == b }
+  }
+
+  prove curves.size >= 2
+  headline_and_tag_agree(contest, judge(contest), fair_winner(contest))
+  if close_behind(comparison, curves).is_empty() {
+    prove every other in curves {
+      other.method == rival.method or other.height(budget) + fifth_of_a_point <= rival.expected
+    }
+
+    prove wins_fairly(rival.method, contest)
+  }
 }
 
 // The headline is worded from `judge`, and the "Fair winner" tag is placed by `fair_winner`.
