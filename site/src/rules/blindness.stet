@@ -130,7 +130,6 @@ proof fn all_curves_agree(a: Contest, b: Contest) {
 
   prove a.curves.size == b.curves.size
   prove every i in 0..a.curves.size { a.curves[i] == b.curves[i] } by {
-    prove a.curves[i].method == b.curves[i].method
     curves_agree(a.curves[i].method, a.configs, b.configs, a.measure, a.guess)
   }
 }

@@ -179,6 +179,8 @@ fn stays_tied(curves: [Curve], first: Int, last: Int) -> Bool {
   var partner: Int? = none
   for other, curve in curves {
     invariant every earlier in curves[..other] { stays_under(earlier, curves[best], first, last) }
+
+    // A partner is another curve that stays level with the best.
     invariant if partner is some(it) {
       0 <= it < curves.size and it != best and stays_level(curves[it], curves[best], first, last)
     }
@@ -212,9 +214,8 @@ proof fn tie_lasts(curves: [Curve], best: Int, level: Int, first: Int, last: Int
   claim every budget in first..=last { is_lead(:tied, curves, budget) } by {
     top = curves[best]
     never_falls(top, first, budget)
-    never_falls(top, budget, last)
-    never_falls(curves[level], first, budget)
     prove every curve in curves { curve.height(budget) <= top.height(budget) } by {
+      // A curve that's no twin ends at most where the top one began.
       never_falls(curve, budget, last)
       if are_twins(curve, top) { twins_are_level(curve, top, budget) }
     }

@@ -327,6 +327,8 @@ pub proof fn nobody_is_shortchanged(contest: Contest, method: Method) {
 
   if judge(contest) is :compared(it)
       and contest.curves.first_where(curve => curve.method == method) is some(curve) {
+    // The method's own curve ends at what it was given, and reaches the budget.
+    prove curve.spent == given and curve.reaches(it.budget)
     stays_within_tries(curve, contest.configs, contest.measure, contest.guess, it.budget)
   }
 }
