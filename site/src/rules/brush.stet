@@ -34,7 +34,7 @@ pub fn Span.text(self, setting: Setting) -> Text {
 
 // A brush knows only recipes, so it can't pick tries by how well they went. It has a span, under
 // the setting's place, for just the axes that it narrows.
-pub type Brush { spans: Map<Size, Span> = Map(), hidden: Set<Method> = Set() }
+pub type Brush { spans: Map<Size, Span> = Map(), hidden: List<Method> = [] }
 
 pub fn Brush.new() -> Brush {
   claim every recipe: Recipe { result.keeps(recipe) }
@@ -81,7 +81,8 @@ pub fn Brush.show(edit self, method: Method, is_shown: Bool) {
 
   claim every setting: Setting { @span(setting) == old @span(setting) }
 
-  if is_shown { _ = @hidden.swap_remove(method) } else { @hidden.add(method) }
+  @hidden.retain(other => other != method)
+  if not is_shown { @hidden.push(method) }
 }
 
 pub fn Brush.keeps(self, recipe: Recipe) -> Bool {

@@ -31,6 +31,9 @@ pub fn quarters(setting: Setting) -> List<Span> {
 
 // A map's rows, from low to high. A log's only setting is on both sides, and its map is one row.
 pub fn rows_of(across: Setting, up: Setting) -> List<Span> {
+  claim result[0].from == 0 and result[result.size - 1].to == up.values.size
+  claim if up.place == across.place { result.size == 1 } else { result == quarters(up) }
+
   if up.place == across.place { [Span.whole(up)] } else { quarters(up) }
 }
 

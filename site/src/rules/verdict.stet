@@ -325,6 +325,15 @@ pub proof fn nobody_is_shortchanged(contest: Contest, method: Method) {
     }
   }
 
+  // A method that was tried has a curve.
+  prove if own.size > 0 {
+    any config in contest.configs { config.recipe.method == method }
+  }
+
+  prove if own.size > 0 {
+    any curve in contest.curves { curve.method == method }
+  }
+
   if judge(contest) is :compared(it)
       and contest.curves.first_where(curve => curve.method == method) is some(curve) {
     // The method's own curve ends at what it was given, and reaches the budget.
