@@ -6,6 +6,7 @@ import ../rules/coverage { Cell, cells, explored_tries, quarters }
 import ../rules/runs { Method }
 import ../rules/settings { Setting }
 import ../study
+import ./axis_labels { short_text }
 import ./units { listed, percent, tries_text }
 
 // The chosen settings go by their columns, so they stay chosen in any log that has them.
@@ -110,7 +111,7 @@ view Edge(setting: Setting, spans: List<Span>, ...div) {
   <div aria-hidden="true" ...>
     for span in spans key span.from {
       <span class="clipped">
-        {setting.value_text(span.from)} if span.to - span.from > 1 { "+" }
+        {short_text(setting, span.from)} if span.to - span.from > 1 { "+" }
       </span>
     }
   </div>
