@@ -87,66 +87,78 @@ Blank lines, and spaces around a cell, are ignored.
   number i (from 0) is in quarter 4i/n, rounded down. Hatching and maps leave out a quarter that has
   no value. With one setting, a map is one row.
 - **Score by guessing** is what a failed try is worth, and no try is worth less. It's from 0% to
-  100%, and starts at 50% each time that you come to the log from another lab. The page says how many brushed
-  tries finished under it. The invented labs always use 50%.
+  100%. It starts at 50%, also when the log's lab is pressed from another, since that starts clean.
+  The page says how many brushed tries finished under it. The invented labs always use 50%.
 - **A file that breaks these rules is refused whole,** and the page stays as it was. The message
   gives the first fault, with its line and column where it has them.
-- **The browser keeps the last log opened** until "Forget this log" is pressed. If it can't, the page
-  says so, and shows the log until it's reloaded.
+- **The browser keeps the last log opened** until "Forget this log" is pressed. All its tabs follow
+  that. If it can't keep one, as when the file is over about 5 MB, the page says so and shows the log
+  until it's reloaded. The log before it is dropped either way.
 - **The address never holds the runs.** It has the file's name, a fingerprint of its text, the
   brushes and the score by guessing. One that was made for any log but the kept one asks for that
-  file, and shows no verdict without it. A renamed copy will do, but an edited one won't.
+  file, and shows no verdict without it. A renamed copy will do, but an edited one won't, and opens
+  clean. Forgetting the log that's shown leaves its address, which then asks for the file.
+- **The download** has the runs as the page read them, and opens to the same log. It puts a `'`
+  before a name that a spreadsheet would run, such as `-O2`. That's taken off again only in a file
+  that's written just as a download is.
+- A name that doesn't fit its axis or its map is cut short with "…". The table has it in full.
 
 ## The rules, and what's proved
 
 | Rule | Proved |
 |-|-|
-| Runs that differ only by seed are one configuration. | Each run is in one configuration, which holds all the runs of that method and settings, and no others. Its score is the mean over the seeds that finished. Tries are numbered in the order of their first runs. |
-| Failed runs count toward tries and cost. | Grouping loses no second of any run. A curve has a point for each of its method's configurations, and is charged for all of them. A try that failed is worth 50%, and no try is worth less. A card's tries, failures and cost are those of all its method's brushed tries. |
+| Each row of an opened log is one run. | Each row that was read becomes one run, in order, with its method, seed, seconds and outcome. Two are one try just when their method and every setting are equal, as numbers in a column of numbers and otherwise as text. Reading the rows and their numbers is only tested. |
+| Runs that differ only by seed are one configuration. | Each run is in one configuration, which holds all the runs of that method and settings, and no others. Its score is the mean over the seeds that finished, and it has a test score just when some finished and all of those have one. Tries are numbered in the order of their first runs. |
+| Failed runs count toward tries and cost. | Grouping loses no second of any run. A curve has a point for each of its method's configurations, and is charged for all of them. A try that failed is worth the score by guessing, and no try is worth less. The count of tries that finished under it is right. A card's tries, failures and cost are those of all its method's brushed tries. |
 | Winners are chosen on validation scores alone. | The winner has the highest validation score, with a tie going to the earlier try, and so does each card's best try. The tries that are marked as having the top score are just those that none beats. Two logs that differ only in their test scores give the same winner, curves, verdict and fair winner, under any brush. |
 | No curve extends past the configurations tried. | A curve has a value from its first try to its last, and nowhere else. It's straight between whole tries, never falls, and ends at the best try's worth. A replay has a score only where its curve does, and only one that a try was worth. |
-| A curve gets no benefit from tries that it hasn't made yet. | Its point for n tries is the mean of the best score over every way to pick n different tries, so the first is their plain mean. For up to 300 tries, that's to within 0.00006 points. |
+| A curve gets no benefit from tries that it hasn't made yet. | Its point for n tries is the mean of the best score over every way to pick n different tries, so the first is their plain mean. For up to 300 tries, that's to within 0.00006 points, and for 5,000 to within 0.003. |
 | A brush chooses by settings and method alone. | It keeps just the tries that are inside every span and of a method that's shown, whole and in order. An untouched brush keeps them all. |
 | A verdict needs an equal budget. | Every method with a brushed try takes part, at the largest budget that all of them had. The table's leader is compared with the best of the others. It's upheld or overturned just when the gap is at least 0.2 points, every method had made 5 tries, and, in GPU time, no try of the one that's ahead cost more than the budget. No comparison is withheld except for the reason that's given. |
 | Nobody wins on a budget that can't pay for its tries. | In GPU time, neither the verdict nor the tag goes to a method with a brushed try, failed or not, whose runs took longer than the equal budget. The try that's given as a method's dearest is its own, and none of its others cost more. |
-| The headline and the "Fair winner" tag agree. | The tag goes to a method just when it's 0.2 points clear of each other one, every method had made 5 tries, and, in GPU time, none of its tries cost more than the budget. That's the leader if it's upheld, the rival or nobody if it's overturned, and otherwise nobody. |
+| The headline and the "Fair winner" tag agree. | The tag goes to a method just when it's 0.2 points clear of each other one, every method had made 5 tries, and, in GPU time, none of its tries cost more than the budget. That's the leader if it's upheld, the rival or nobody if it's overturned, and otherwise nobody. An overturned leader leaves nobody tagged just when another method is within 0.2 points of the rival, and those are the methods that the explanation is given to name. |
 | The page shows where the lead changes hands. | The lead is right at every try, and at every second of GPU time. A method leads just where it has a rival, every curve reaches the budget, and its own is the highest. Each change of leader is reported at its first budget, and nothing else is. The budget that a leader needs to match its rival is the least that does. |
-| The page shows what was barely explored. | Each region of a map counts its method's tries there, failed or not. A region, or a quarter of an axis, is marked just when it had fewer than 3. |
+| The page shows what was barely explored. | An axis's quarters cover it, and value i of n is in quarter 4i/n. Each region of a map counts its method's tries there, failed or not. A region, or a quarter of an axis, is marked just when it had fewer than 3. |
 
 **Where the proofs stop.** They're about the functions in site/src/rules, for calls that return, so
 they don't rule out a panic. In GPU time they're about tries that are bought at the mean cost.
 
 **Also only tested** are the bands, the chances of winning, that replays bear out those chances and
 average out to their curve, the best score in a map's region, the steps in the cost-and-score plot,
-the axes' ticks, the links and the invented runs. So is the page itself: that study.stet hands the
-rules the brushed tries, how their answers are worded and rounded, Back and Forward, and all that's
-drawn.
+the axes' ticks, the links and the invented runs. So are reading, refusing, keeping and downloading
+a file, and the order of its values. That no try is off the end of an axis is checked whenever a log
+is made. Also only tested is the page itself: that study.stet hands the rules the brushed tries, how
+their answers are worded and rounded, Back and Forward, and all that's drawn.
 
 The page tests read figures and drawings back, and compare them with answers that
 site/src/by_hand.tests works out from the raw log. site/src/scenes.tests does that for generated
-labs, draws, measures and brushes, and for each kind of verdict. It covers the headline and its
-explanation, the tags, the cards, the order of the leaders, the curves' ends and the
-maps' counts. The other page tests, such as those of where a dot or a band is drawn, mostly use
-a lab's first draw.
+labs, draws, measures and brushes, and for each kind of verdict, and own_scenes.tests for generated
+files. Both use whole_page.tests, which covers the headline and its explanation, the tags, the
+cards, the order of the leaders, the curves' ends and the maps' counts. The other page tests, such
+as those of where a dot or a band is drawn, mostly use a lab's first draw. A checksum holds each
+invented lab's first and last draws as they are.
 
 ## Where the brief was silent
 
 - A curve is the mean best score over every way to pick that many *different* tries from those that
   were made. It says how this search could have gone if it had stopped early. A fresh search could
   differ by more, most of all near a curve's end, and the page does no test of significance.
-- Every task has two equal classes, so a try in which no run finished is worth a coin toss, or 50%.
-  If only some seeds failed, they add to the cost and are left out of the mean.
+- Every invented task has two equal classes, so a try in which no run finished is worth a coin toss,
+  or 50%. If only some seeds failed, they add to the cost and are left out of the mean.
 - A budget of time buys tries at the method's mean cost, and what's left over buys a chance of one
   more. A replay takes that chance too.
 - A gap under 0.2 points is too close to call. Where the rounded figures are 0.20 apart, the
   explanation says that the gap is just under that before rounding.
 - The address follows each change at once, except that a long burst of them is spaced out to suit
   browsers' limits. Pressing Back within a split second of such a burst loses its last change.
+- Two curves that all but coincide can tie and part again thousands of times in GPU time. The strip
+  leaves out those that are too thin to draw, but never a new leader. With runs of millions of
+  seconds, finding them all can take a few seconds.
 - Every axis of time or tries has at least one labeled tick.
 - In GPU time the lead is found to the second, but the curves are drawn through budgets 2% apart,
   and the cursor stops only at those. So a ring can mark a lead too short to put the cursor on.
 - If methods tie for the top score, each has the tag and the headline says so. The verdict judges the
-  one whose try came first, and a log lists Nimbus's, then Heron's, then Baseline's.
+  one whose try came first, and an invented log lists Nimbus's, then Heron's, then Baseline's.
 - A press on an axis is a click until it has gone 8 pixels. A touch that turns into a scroll changes
   nothing.
 - A quarter of an axis, or a region of a map, is barely explored if it had fewer than 3 tries.
@@ -158,10 +170,12 @@ a lab's first draw.
 
 ## The code
 
-In site/src, rules/ has the plain functions and their claims, labs/ invents the runs, study.stet
-holds what the reader has chosen, and views/ draws it.
+In site/src, rules/ has the plain functions and their claims, labs/ invents the runs, opened/ reads
+a file's, own_log.stet keeps that file, study.stet holds what the reader has chosen, and views/
+draws it.
 
-The page uses Stet's look, icons, data table, range slider and toasts. It leaves out extra/gestures,
-which pans and zooms, since a brush needs only a place on one axis. It leaves out tooltips, since a
-try's details stay under the plot where a finger can't cover them, and tabs, since the labs are a
-choice of data for one panel. The coverage maps are grids of buttons, not tables of records.
+The page uses Stet's look, icons, data table, range slider, file button and toasts. It leaves out
+extra/gestures, which pans and zooms, since a brush needs only a place on one axis. It leaves out
+tooltips, since a try's details stay under the plot where a finger can't cover them, and tabs, since
+the labs are a choice of data for one panel. A refusal is an alert and not a toast, so that it stays
+while the file is mended. The coverage maps are grids of buttons, not tables of records.
