@@ -90,8 +90,10 @@ fn download_log() {
   Files.download(File([log_file(study.log)], "{stem}.csv"))
 }
 
+// This outlasts the table, which goes while an address waits for its file.
+var query = data_table.Query { page_size: 10 }
+
 pub view Ledger() {
-  var query = data_table.Query { page_size: 10 }
   live rows = study.selected.map(row_of)
   live table = data_table.table(
     @rows,

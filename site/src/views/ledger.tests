@@ -1,6 +1,8 @@
 import test_tabs { BrowserTab, css, open_tab }
 import ../by_hand { best_of, mean, of, shows, tries_in }
+import ../gestures { open_log }
 import ../labs/cast { InventedSetting }
+import ../opened/files { mine }
 
 with test_tabs
 
@@ -107,4 +109,16 @@ test "however other runs are reached, the table starts on page 1 with its sortin
 
   cheapest = tries.sorted_by(it => it.seconds)[..10].map(it => "#{(tries.find(it) else -1) + 1}")
   expect tab.texts(css(".ledger .link")) == cheapest
+}
+
+test "an opened log's table keeps the sorting, unless it lacks the column" {
+  tab = open_tab("/")
+  tab.click(css(".ledger th button", text: "Batch size"))
+  open_log(tab, "mine.csv", mine)
+  expect tab.texts(css(".ledger .link"))[..3] == ["#1", "#11", "#12"]
+  tab.click(css(".ledger th button", text: "Cost"))
+  tab.click("Page 2")
+  tab.click("Forget this log")
+  open_log(tab, "mine.csv", mine)
+  expect tab.texts(css(".ledger .link"))[..3] == ["#6", "#9", "#10"]
 }
