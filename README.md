@@ -80,9 +80,9 @@ Blank lines, and spaces around a cell, are ignored.
 - **Every other column is a setting,** so take out run ids, dates, notes and other metrics. A column
   of run ids would make each seed a try of its own.
 - If every filled cell of a setting is a number, its values go by size. Equal numbers (`0.001`,
-  `1e-3`, `0.1%`) are one value, which is shown as it was first written. Otherwise they're names,
-  matched exactly, in alphabetical order whatever their case or accents. An empty cell is the value
-  "not set", which comes first.
+  `1e-3`, `0.1%`) are one value, which is shown as it was first written, but rounded (below).
+  Otherwise they're names, matched exactly, in alphabetical order whatever their case or accents. An
+  empty cell is the value "not set", which comes first.
 - An axis has an even step for each value, and its thumbs' arrow keys reach every one. Of n values,
   number i (from 0) is in quarter 4i/n, rounded down. Hatching and maps leave out a quarter that has
   no value. With one setting, a map is one row.
@@ -102,6 +102,25 @@ Blank lines, and spaces around a cell, are ignored.
   before a name that a spreadsheet would run, such as `-O2`. That's taken off again only in a file
   that's written just as a download is.
 - A name that doesn't fit its axis or its map is cut short with "…". The table has it in full.
+
+### Long numbers
+
+Wherever the page names a value of a setting that goes by size, it gives a short number. Names, even
+those that look like numbers, and seeds are never rounded.
+
+- **It's rounded to three significant digits,** or to a whole number if it's from 1,000 up to a
+  million in size. A half goes away from zero, so `-0.1235` is -0.124 and `1234.5` is 1235.
+- It has no zeros at the end of its decimals. If it comes to 0, or to at least 0.001 and under a
+  million in size, it's written plainly. Otherwise it has an exponent, as in 9.63e-5 or 1.23e7.
+- A number of up to seven characters that rounding doesn't change stays as it was written, such as
+  `1e-3`, `0.10` or `1024`. So does one whose exponent is too large to read, which takes 17 digits.
+- A percentage stays one, and these rules are for the number before its sign. So `12.3456%` is
+  12.3%, and `12.3000%` stays as it is.
+- **Only what's shown is rounded.** Values that round alike are still different tries, with a step
+  each on their axis, and the download has them in full. A brush or a region whose ends read the
+  same gives that number once.
+- **A number on an axis or a map is never cut short.** Where there's no room, there are fewer
+  labels, and the first and the last are kept longest.
 
 ## The rules, and what's proved
 
