@@ -1,0 +1,59 @@
+// The short number that the page shows for a setting's value.
+import decimal
+import ./numbers { Number, read_number }
+
+// A number that rounding doesn't change stays as it was written, if it's no longer than this.
+const longest_kept = 7
+
+// A number's size, without its sign, as `units` times ten to the `scale`.
+data Rounded { units: Int, scale: Int }
+
+// Rounds a number that isn't 0 to three significant digits, or from 1,000 up to a million to a
+// whole number.
+fn rounded(number: Number) -> Rounded {
+  digits = number.digits.bytes
+  kept = min(digits.size, if 4 <= number.point <= 6 { number.point } else { 3 })
+  units = digits[..kept].parse_digits(10) else panic("they're one to six digits")
+  is_half_or_more = kept < digits.size and digits[kept] >= '5'
+  Rounded { units: if is_half_or_more { units + 1 } else { units }, scale: number.point - kept }
+}
+
+fn Rounded.text(self) -> Text {
+  var digits = "{@units}"
+  point = @scale + digits.size
+  while digits.ends_with("0") { digits.truncate(digits.size - 1) }
+  match point {
+    -2..=0 => "0.{"0".repeat(-point)}{digits}"
+    1..=6 => with_point(digits, point)
+    else => "{with_point(digits, 1)}e{point - 1}"
+  }
+}
+
+fn with_point(digits: Str, point: Int) -> Text {
+  if point < digits.size {
+    "{digits[..point]}.{digits[point..]}"
+  } else {
+    digits.pad_end(point, '0')
+  }
+}
+
+// Any exponent beyond the largest is read as the largest, so rounding would show another number.
+fn has_vast_exponent(text: Str) -> Bool {
+  decimal.split(text) is some(written) and decimal.Exponent.of(written.exponent.abs() + 1) is none
+}
+
+// The cell has to be a number or a percentage.
+pub fn short_number(cell: Str) -> Text {
+  if cell.strip_suffix("%") is some(before) { "{short_plain(before)}%" } else { short_plain(cell) }
+}
+
+fn short_plain(text: Str) -> Text {
+  number = read_number(text) else panic("only a column of numbers is rounded")
+  if number.sign == 0 {
+    return if text.size <= longest_kept { text } else { "0" }
+  }
+
+  short = "{if number.sign < 0 { "-" } else { "" }}{rounded(number).text()}"
+  is_kept = text.size <= longest_kept and read_number(short) == number
+  if is_kept or has_vast_exponent(text) { text } else { short }
+}

@@ -1,0 +1,93 @@
+test short_number {
+  "0.001214812279344301"         => "0.00121"
+  "9.6294440591403e-05"          => "9.63e-5"
+  "0.30000000000000004"          => "0.3"
+  "0.0001562146897937665"        => "1.56e-4"
+  "1.000000000000000000e+00"     => "1"
+  "12345678"                     => "1.23e7"
+
+  // A half goes away from zero, even where the nearest float is under it.
+  "1.005"                        => "1.01"
+  "1.00499999999999999999999"    => "1"
+  "-0.1235"                      => "-0.124"
+  "1234.5"                       => "1235"
+  "-1234.5"                      => "-1235"
+
+  // Where a rule ends, or rounding carries a number into the next.
+  "0.00099949"                   => "9.99e-4"
+  "0.00099996"                   => "0.001"
+  "99.95"                        => "100"
+  "999.4"                        => "999"
+  "999.7"                        => "1000"
+  "1000.5"                       => "1001"
+  "999999.4"                     => "999999"
+  "999999.7"                     => "1e6"
+  "1000001"                      => "1e6"
+  "-9.995e99"                    => "-1e100"
+
+  // Seven characters stay, unless rounding changes them.
+  "1e-3"                         => "1e-3"
+  "0.10"                         => "0.10"
+  "1024"                         => "1024"
+  "+.5E+01"                      => "+.5E+01"
+  "0.00001"                      => "0.00001"
+  "0.000001"                     => "1e-6"
+  "1000000"                      => "1000000"
+  "10000000"                     => "1e7"
+  "1.024e3"                      => "1.024e3"
+  "1.024e2"                      => "102"
+  "0.00000"                      => "0.00000"
+  "0.00000000"                   => "0"
+  "-0.000000"                    => "0"
+
+  "5%"                           => "5%"
+  "12.3456%"                     => "12.3%"
+  "1234.5%"                      => "1235%"
+  "0.012345%"                    => "0.0123%"
+  "12.3000%"                     => "12.3000%"
+  "0.00000000%"                  => "0%"
+
+  "1.2345e-999999999"            => "1.23e-999999999"
+  "12.345e72057594037927935"     => "1.23e72057594037927936"
+  "1.2345e99999999999999999999"  => "1.2345e99999999999999999999"
+  "1.2345e-99999999999999999999" => "1.2345e-99999999999999999999"
+}
+
+// The slow model counts in trillionths.
+const one = 1_000_000_000_000
+
+fn without_end_zeros(text: Str) -> Str {
+  without_end_zeros(text.strip_suffix("0") else return text.strip_suffix(".") else text)
+}
+
+fn short_by_hand(size: i128) -> Text {
+  var step: i128 = 1
+  while size / step >= 1000 { step *= 10 }
+  if 1000 * one <= size < 1_000_000 * one { step = one }
+  nearest = (size + step / 2) / step * step
+  if nearest == 0 or one / 1000 <= nearest < 1_000_000 * one {
+    return without_end_zeros(decimal.text(nearest, 12))
+  }
+
+  all = "{nearest}"
+  mantissa = "{all[..1]}.{all[1..]}"
+  "{without_end_zeros(mantissa)}e{all.size - 13}"
+}
+
+// These digits make halves, carries and zeros at the end common.
+type Digit = Int where 0 <= it < 5
+type Shift = Int where 0 <= it <= 14
+
+test "a short number is the one that whole-number arithmetic gives" (
+  picks: [Digit; 8],
+  shift: Shift,
+  is_negative: Bool,
+) {
+  digits = picks.map(it => "{[0, 1, 4, 5, 9][it]}").join("")
+  size = i128(digits.to_int() else panic("they're digits")) * 10.pow(shift)
+  sign = if is_negative { "-" } else { "" }
+  expected = "{if size == 0 { "" } else { sign }}{short_by_hand(size)}"
+  written = each("{sign}{decimal.text(size, 12)}", "{sign}{digits}E{shift - 12}")
+  expect short_number(written) == expected and short_number("{written}%") == "{expected}%"
+  expect short_number(expected) == expected
+}
