@@ -19,6 +19,21 @@ pub const mine = """
   ,Forest,0.5,1,60,finished,0.85
   """
 
+pub const sweep = """
+  method,rate,decay,steps,seed,seconds,outcome,validation
+  Oak,0.001214812279344301,9.6294440591403e-05,1024,1,60,finished,0.90
+  Oak,0.30000000000000004,0.0001562146897937665,1234.5,1,60,finished,0.88
+  Oak,0.00099996,1e-3,999.7,1,60,finished,0.86
+  Ash,1.005,,12345678,1,60,finished,0.89
+  Ash,-0.1235,0.10,0.00000000,1,60,finished,0.87
+  """
+
+// One method, and a finished row for each rate.
+pub fn with_rates(rates: [Text], seed: Str = "1") -> Text {
+  rows = rates.map(rate => "Oak,{rate},{seed},60,finished,0.9\n")
+  "method,rate,seed,seconds,outcome,validation\n{rows.join("")}"
+}
+
 // A copy with some text replaced in one line, which is counted from 1.
 pub fn edited(file: Str, line: Int, before: Str, after: Str) -> Text {
   var lines = file.lines().map(it => Text(it))

@@ -4,7 +4,7 @@ import ../rules/settings { Level }
 import ./numbers { Number, read_number }
 
 // `values` are in order, each as it was first written, and `levels` says which one each cell has.
-pub data Ladder { values: List<Text>, levels: List<Level> }
+pub data Ladder { values: List<Text>, levels: List<Level>, is_numeric: Bool }
 
 // An empty cell has no number and no name, so it comes first in either kind of column.
 data Value { number: Number? = none, folded: Text = "", name: Text = "" }
@@ -38,6 +38,7 @@ pub fn ladder_of(cells: [Text]) -> Ladder {
   Ladder {
     values: in_order.map(value => spellings.get(value) else panic("it's one of the keys")),
     levels: positions_in(in_order, found),
+    is_numeric,
   }
 }
 

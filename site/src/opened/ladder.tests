@@ -2,6 +2,7 @@ test "numbers go by size, equal ones are one value, and an empty cell comes firs
   expect ladder_of(["10", "1e-3", "9", "", "0.001", "-2", "0.1%", "-10", "0"]) == Ladder {
     values: ["", "-10", "-2", "0", "1e-3", "9", "10"],
     levels: [6, 4, 5, 0, 4, 2, 4, 1, 3],
+    is_numeric: true,
   }
 }
 
@@ -10,4 +11,4 @@ test "one name makes them all names, which are matched exactly and go by the alp
     == ["", "10", "1e1", "9", "Adam", "adam", "Élan", "not set", "SGD"]
 }
 
-expect ladder_of(["", ""]) == Ladder { values: [""], levels: [0, 0] }
+expect ladder_of(["", ""]) == Ladder { values: [""], levels: [0, 0], is_numeric: true }

@@ -1,7 +1,7 @@
 import ../rules/configs { group }
 import ../rules/runs { Score }
 import ../views/log_file { log_file }
-import ./files { mine, wide_file }
+import ./files { mine, sweep, wide_file }
 import ./rows { read_sheet }
 
 fn opened(text: Str) -> Log { log_of(read_sheet(text)) }
@@ -21,7 +21,7 @@ test "mine.csv has 15 runs in 13 tries" {
 }
 
 test "a download opens to the same log" {
-  log = opened(each(mine, wide_file(6, 8)))
+  log = opened(each(mine, sweep, wide_file(6, 8)))
   expect opened(log_file(log)) == log
 }
 

@@ -1,5 +1,6 @@
 // The settings that a lab tunes. Each is a ladder of levels, so that two runs' settings are either
 // exactly the same or plainly different.
+import ../opened/rounding { short_number }
 
 // A rung on one setting's ladder, counted from 0.
 pub type Level = Size
@@ -14,12 +15,15 @@ pub data Setting {
   label: Text,
   // What each level stands for, as a researcher would write it. An empty one is "not set".
   values: List<Text>,
+  // Whether they're a file's numbers, which the page shows rounded. They're still kept in full.
+  is_rounded: Bool = false,
 } where values.size >= 1
 
 pub fn Setting.levels(self) -> Int { @values.size }
 
 pub fn Setting.value_text(self, level: Int) -> Text {
-  if @values[level].is_empty() { "not set" } else { @values[level] }
+  if @values[level].is_empty() { return "not set" }
+  if @is_rounded { short_number(@values[level]) } else { @values[level] }
 }
 
 // A level for each of a log's settings, by its place.

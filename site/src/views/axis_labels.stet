@@ -13,10 +13,11 @@ const few_values = 6
 // one.
 const longest_claim = 10
 
-// A label that doesn't fit loses its end, which would turn 5.1612e-05 into 5.16. So a long number
-// loses its middle instead, unless its start shows its size.
+// A label that doesn't fit loses its end, which would turn 5.1612e-05 into 5.16. So a name that's a
+// long number loses its middle instead, unless its start shows its size.
 pub fn short_text(setting: Setting, level: Int) -> Text {
   text = setting.value_text(level)
+  if setting.is_rounded { return text }
   number = read_number(text) else return text
   is_plain = not text.lower_ascii().has('e') and not text.has('%') and -2 <= number.point <= 3
   if text.size <= 9 or number.sign == 0 or is_plain { return text }

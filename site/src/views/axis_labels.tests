@@ -3,7 +3,7 @@ import ../rules/samples { batch, learning_rate }
 expect axis_labels(batch).map(it => it.text) == ["8", "32", "128", "512", "1024"]
 expect axis_labels(learning_rate).map(it => it.level) == [0, 6, 12, 18, 23]
 
-test "a long number's label keeps its size" {
+test "a name that's a long number keeps its size in its label" {
   values: List<Text> = [
     "-0.00000012345", "5.16123456e-05", "0.24414086123", "0.0010001", "1000000000",
   ]

@@ -89,7 +89,7 @@ test "the axes, maps and brushes of mine.csv have the values that it does" {
   expect tab.texts(css(".map.m1 .up span")) == ["0.5", "0.1", "0.01", "0.001+"]
   expect tab.count(css(".map.m2 .region")) == 12
   expect tab.texts(css(".s1 .axis-ticks span")) == ["not set", "adam", "sgd"]
-  expect tab.texts(css(".s2 .axis-ticks span")) == ["0.001", "0.0010001", "0.01", "0.1", "0.5"]
+  expect tab.texts(css(".s2 .axis-ticks span")) == ["0.001", "0.001", "0.01", "0.1", "0.5"]
   tab.type("Lowest optimizer", "2")
   expect brushes(tab) == ["sgd"] and tab.texts(css(".m1 .spent b")) == ["4 tries"]
   expect tab.texts(css(".verdict h2")) == ["Wide net has no rival here."]
@@ -123,7 +123,7 @@ test "a file that's refused leaves the log and the brush as they were" {
     open_log(tab, "copy.csv", text)
     expect tab.has_text(css(".refusal"), "copy.csv wasn't opened.")
       and tab.has_text(css(".refusal"), named)
-    expect figures(tab) == before and tab.address() == link and brushes(tab) == ["0.0010001 to 0.5"]
+    expect figures(tab) == before and tab.address() == link and brushes(tab) == ["0.001 to 0.5"]
   }
 
   tab.add_file("latin.csv", "text/csv", [0xe9, ',', 'a'])

@@ -176,5 +176,5 @@ test "Back to a log with other axes drops a drag, and the next one works" {
   tab.back()
   tab.pointer_up()
   drag_along(tab, "s2", 0.3, 0.7)
-  expect brushes(tab) == ["0.0010001 to 0.1"]
+  expect brushes(tab) == ["0.001 to 0.1"]
 }
