@@ -1,7 +1,7 @@
 // Reads back each place where the page names a value of a file's setting.
 import test_tabs { BrowserTab, css, open_tab }
 import ./gestures { brushes, open_log }
-import ./opened/files { sweep, with_rates }
+import ./opened/files { random_search, sweep, with_rates }
 
 with test_tabs
 
@@ -68,4 +68,91 @@ test "values that round alike are still different tries, and download in full" {
   tab.click("Download all runs")
   rows = tab.downloads()[0].text().lines()
   expect rows[1..].map(row => Text(row.split(',').list()[1])) == rates
+}
+
+// Checks that the labels that show are whole, apart and inside their panel, and returns them.
+fn whole_labels(tab: BrowserTab, panel: Str, row: Str) -> List<Text> {
+  (texts, bounds) = (tab.texts(css("{row} span")), tab.bounding_box(css(panel)))
+  boxes = tab.bounding_boxes(css("{row} span"))
+  expect boxes.size == texts.size and not texts.any(it => it.contains("…"))
+  for i, box in boxes {
+    expect bounds.x <= box.x and box.x + box.width <= bounds.x + bounds.width
+    expect not boxes[..i].any(earlier => earlier.overlaps(box))
+    expect not tab.overflows_horizontally(css("{row} span", text: texts[i]))
+  }
+
+  texts
+}
+
+test "a random search's labels are all there, and whole, on a laptop and a phone" {
+  tab = showing(random_search())
+  tab.click(css(".ledger th button", text: "Try"))
+  tab.click(css(".ledger th button", text: "Try"))
+  expect (column(tab, 1)[0], column(tab, 7)[0]) == ("#200", "0.118")
+  for width in [1280, 390] {
+    tab.resize(width, 800)
+    expect whole_labels(tab, ".parallel", ".s1 .axis-ticks")
+      == ["1.23e-5", "1.23e-4", "0.00123", "0.0123", "0.118"]
+    expect whole_labels(tab, ".coverage", ".map .across")
+      == ["1.23e-5+", "1.23e-4+", "0.00123+", "0.0123+"]
+  }
+}
+
+const screen_widths: List<Int> = [320, 390, 560, 720, 800, 1000, 1140, 1280, 1800]
+
+// Six numbers or nine, since the labels of those axes are closest together.
+fn long_numbers(count: Int, ending: Str) -> List<Text> {
+  List.filled_by(count, i => "-{9 - i}.8765{ending}")
+}
+
+test "an axis that has no room for its numbers has fewer, and a brush's stay whole" {
+  set_time_limit(3m)
+  (count, ending) = (each(6, 9), each("e-5", "e-100%", "e-9999999999999"))
+  tab = showing(with_rates(long_numbers(count, ending)))
+  tab.type("Lowest rate", "1")
+  for width in screen_widths {
+    tab.resize(width, 800)
+    labels = whole_labels(tab, ".parallel", ".s1 .axis-ticks")
+    expect labels.first() == "-9.88{ending}"
+
+    // Two of the longest don't fit a narrow axis.
+    expect labels.last() == "-{10 - count}.88{ending}" or (ending.size > 10 and labels.size == 1)
+    if width == 320 { expect labels.size < 5 }
+    if width == 800 and ending == "e-5" {
+      expect labels.size == if count == 6 { 6 } else { 5 }
+    }
+
+    expect not tab.overflows_horizontally(css(".range span"))
+  }
+}
+
+// Three methods, whose maps have the same numbers on both sides.
+fn with_two_settings(values: [Text]) -> Text {
+  var file = "method,rate,decay,seed,seconds,outcome,validation\n"
+  for i, value in values { file.add("M{i % 3},{value},{value},1,60,finished,0.9\n") }
+  file
+}
+
+test "a map that has no room for its numbers has fewer" {
+  set_time_limit(3m)
+  ending = each("e-5", "e-100%", "e-9999999999999")
+  tab = showing(with_two_settings(long_numbers(8, ending)))
+  all = [9, 7, 5, 3].map(it => "-{it}.88{ending}+")
+  for width in screen_widths {
+    tab.resize(width, 800)
+    expect not tab.overflows_horizontally(css("html"))
+    for map in [".map.m1", ".map.m3"] {
+      columns = whole_labels(tab, ".coverage", "{map} .across")
+      expect columns.first() == all[0] and columns.all(it => all.has(it))
+
+      // Three maps only just fit side by side at 720 pixels, and at 560 each has the whole width.
+      if width == 720 { expect columns.size < 4 }
+      if width == 560 and ending.size < 10 { expect columns == all }
+      rows = whole_labels(tab, ".coverage", "{map} .up").reversed()
+      expect rows == if ending.size < 10 { all } else { ["", "", "", ""] }
+    }
+
+    // Nor do two maps' labels meet.
+    _ = whole_labels(tab, ".coverage", ".map .across")
+  }
 }

@@ -34,6 +34,14 @@ pub fn with_rates(rates: [Text], seed: Str = "1") -> Text {
   "method,rate,seed,seconds,outcome,validation\n{rows.join("")}"
 }
 
+// 200 rates from 1.2345678e-5 up, evenly spaced on a logarithmic scale and written with 17 digits.
+pub fn random_search() -> Text {
+  with_rates(List.filled_by(200, i => {
+    rate = 1.2345678 * F64(10).pow(F64(i % 50) / 50.0)
+    "{rate.to_fixed(if rate < 10.0 { 16 } else { 15 })}e{i / 50 - 5}"
+  }))
+}
+
 // A copy with some text replaced in one line, which is counted from 1.
 pub fn edited(file: Str, line: Int, before: Str, after: Str) -> Text {
   var lines = file.lines().map(it => Text(it))

@@ -31,6 +31,10 @@
   font-weight: 600;
 }
 
+/* The setting's name gives way to a brush's numbers. */
+.rounded .range { max-width: 100%; line-height: 1.2; }
+.rounded .range span { white-space: normal; }
+
 .track {
   position: relative;
   height: 1.6rem;

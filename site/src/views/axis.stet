@@ -7,6 +7,7 @@ import ../rules/settings { Setting }
 import ../study
 import ./axis_labels { axis_labels }
 import ./drag { Drag, level_at }
+import ./number_labels { NumberLabel, NumberLabels }
 import ./scales { across }
 import ./units { tries_text }
 
@@ -53,7 +54,7 @@ pub view Axis(setting: Setting) {
   live span = study.brush.span(setting)
   live is_narrowed = study.brush.narrows(setting)
 
-  <div class="axis {setting.name}" class.narrowed={@is_narrowed}>
+  <div class="axis {setting.name}" class.narrowed={@is_narrowed} class.rounded={setting.is_rounded}>
     <p class="axis-name">
       <b class="clipped" title={setting.label}>{setting.label}</b>
       if @is_narrowed {
@@ -77,8 +78,19 @@ pub view Axis(setting: Setting) {
       if @is_narrowed { <Stretch class="window" setting={setting} span={@span}/> }
     </div>
     <Thumbs setting={setting} span={@span}/>
-    <div class="axis-ticks" aria-hidden="true">
-      for label in axis_labels(setting) {
+    <Ticks setting={setting}/>
+    <BlindSpots setting={setting}/>
+  </div>
+}
+
+view Ticks(setting: Setting) {
+  live labels = axis_labels(setting)
+
+  <div class="axis-ticks" aria-hidden="true">
+    if setting.is_rounded {
+      <NumberLabels labels={@labels.map(it => NumberLabel { text: it.text, at: it.at })} padding={0.5}/>
+    } else {
+      for label in @labels {
         <span
           class="clipped"
           style.left="{across(label.at)}%"
@@ -88,8 +100,7 @@ pub view Axis(setting: Setting) {
           {label.text}
         </span>
       }
-    </div>
-    <BlindSpots setting={setting}/>
+    }
   </div>
 }
 

@@ -7,6 +7,7 @@ import ../rules/runs { Method }
 import ../rules/settings { Setting }
 import ../study
 import ./axis_labels { short_text }
+import ./number_labels { NumberLabel, NumberLabels, text_width }
 import ./units { listed, percent, tries_text }
 
 // The chosen settings go by their columns, so they stay chosen in any log that has them.
@@ -96,23 +97,46 @@ view CoverageMap(method: Method) {
       <b>{method.label}</b>
       " barely explored {@regions.count(cell => cell.is_barely_explored())} of {@regions.size}"
     </figcaption>
-    if @has_rows {
-      <Edge class="up" setting={@up} spans={quarters(@up).reversed()}/>
-    }
+    if @has_rows { <RowLabels/> }
     <div class="regions">
       for i, cell in @regions key i { <Region method={method} cell={cell}/> }
     </div>
-    <Edge class="across" setting={@across} spans={quarters(@across)}/>
+    <ColumnLabels/>
   </figure>
 }
 
 // Labels each quarter with the value that it starts at.
-view Edge(setting: Setting, spans: List<Span>, ...div) {
-  <div aria-hidden="true" ...>
-    for span in spans key span.from {
+fn edge_texts(setting: Setting) -> List<Text> {
+  quarters(setting).map(span => {
+    "{short_text(setting, span.from)}{if span.to - span.from > 1 { "+" } else { "" }}"
+  })
+}
+
+// In digits. A number that's wider than "-1.23e-100%+" would crowd out the regions, so it's left out.
+const widest_row_number = 12.0
+
+view RowLabels() {
+  <div class="up" class.rounded={@up.is_rounded} aria-hidden="true">
+    for i, text in edge_texts(@up).reversed() key i {
       <span class="clipped">
-        {short_text(setting, span.from)} if span.to - span.from > 1 { "+" }
+        if not @up.is_rounded or text_width(text) <= widest_row_number { {text} }
       </span>
+    }
+  </div>
+}
+
+view ColumnLabels() {
+  live texts = edge_texts(@across)
+  live numbers = List.filled_by(@texts.size, i => NumberLabel {
+    text: @texts[i],
+    at: (F64(i) + 0.5) / F64(@texts.size),
+  })
+
+  <div class="across" class.rounded={@across.is_rounded} aria-hidden="true">
+    if @across.is_rounded {
+      <NumberLabels labels={@numbers} padding={0.125}/>
+    } else {
+      for i, text in @texts key i { <span class="clipped">{text}</span> }
     }
   </div>
 }
