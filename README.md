@@ -120,13 +120,15 @@ those that look like numbers, and seeds are never rounded.
   each on their axis, and the download has them in full. A brush or a region whose ends read the
   same gives that number once.
 - **A number on an axis or a map is never cut short.** Where there's no room, there are fewer
-  labels, and the first and the last are kept longest.
+  labels. Along an axis or under a map, the first and the last are the last to go. A map's row has
+  no label if its number is wider than `-1.23e-100%+`.
 
 ## The rules, and what's proved
 
 | Rule | Proved |
 |-|-|
 | Each row of an opened log is one run. | Each row that was read becomes one run, in order, with its method, seed, seconds and outcome. Two are one try just when their method and every setting are equal, as numbers in a column of numbers and otherwise as text. Reading the rows and their numbers is only tested. |
+| A short number is the file's own, correctly rounded. | The digits that were read are rounded to the third, or from 1,000 up to a million to a whole number. The result is the nearest, with a half going away from zero, and is never off by more than 0.5%. Reading the number, and writing the result with its sign and exponent, are only tested. |
 | Runs that differ only by seed are one configuration. | Each run is in one configuration, which holds all the runs of that method and settings, and no others. Its score is the mean over the seeds that finished, and it has a test score just when some finished and all of those have one. Tries are numbered in the order of their first runs. |
 | Failed runs count toward tries and cost. | Grouping loses no second of any run. A curve has a point for each of its method's configurations, and is charged for all of them. A try that failed is worth the score by guessing, and no try is worth less. The count of tries that finished under it is right. A card's tries, failures and cost are those of all its method's brushed tries. |
 | Winners are chosen on validation scores alone. | The winner has the highest validation score, with a tie going to the earlier try, and so does each card's best try. The tries that are marked as having the top score are just those that none beats. Two logs that differ only in their test scores give the same winner, curves, verdict and fair winner, under any brush. |
@@ -139,8 +141,9 @@ those that look like numbers, and seeds are never rounded.
 | The page shows where the lead changes hands. | The lead is right at every try, and at every second of GPU time. A method leads just where it has a rival, every curve reaches the budget, and its own is the highest. Each change of leader is reported at its first budget, and nothing else is. The budget that a leader needs to match its rival is the least that does. |
 | The page shows what was barely explored. | An axis's quarters cover it, and value i of n is in quarter 4i/n. Each region of a map counts its method's tries there, failed or not. A region, or a quarter of an axis, is marked just when it had fewer than 3. |
 
-**Where the proofs stop.** They're about the functions in site/src/rules, for calls that return, so
-they don't rule out a panic. In GPU time they're about tries that are bought at the mean cost.
+**Where the proofs stop.** They're about the functions in site/src/rules and site/src/opened, for
+calls that return, so they don't rule out a panic. In GPU time they're about tries that are bought
+at the mean cost.
 
 **Also only tested** are the bands, the chances of winning, that replays bear out those chances and
 average out to their curve, the best score in a map's region, the steps in the cost-and-score plot,
@@ -155,7 +158,9 @@ labs, draws, measures and brushes, and for each kind of verdict, and own_scenes.
 files. Both use whole_page.tests, which covers the headline and its explanation, the tags, the
 cards, the order of the leaders, the curves' ends and the maps' counts. The other page tests, such
 as those of where a dot or a band is drawn, mostly use a lab's first draw. A checksum holds each
-invented lab's first and last draws as they are.
+invented lab's first and last draws as they are. short_numbers.tests checks in Chromium, from 320 to
+1,800 pixels, that numbers' labels are whole and apart. The page estimates their widths, so in a
+font with unusually wide signs two could touch.
 
 ## Where the brief was silent
 

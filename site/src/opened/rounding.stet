@@ -11,11 +11,52 @@ data Rounded { units: Int, scale: Int }
 // Rounds a number that isn't 0 to three significant digits, or from 1,000 up to a million to a
 // whole number.
 fn rounded(number: Number) -> Rounded {
+  require number.digits.size > 0 and number.digits[0] != '0'
+  require number.digits.bytes.all(digit => '0' <= digit <= '9')
+
+  // It keeps the ones or the third digit, unless the number ends before that.
+  spec last = number.point - number.digits.size
+  claim result.scale == max(last, if 3 < number.point <= 6 { 0 } else { number.point - 3 })
+
+  // Counted in the number's last digit, it's the nearest, and a half goes away from zero.
+  spec exact = value_of_digits(number.digits.bytes, 10)
+  spec unit = Int(10).power(result.scale - last)
+  claim 2 * result.units * unit - unit <= 2 * exact < 2 * result.units * unit + unit
+
+  // So nobody is shown a value that's off by more than half a percent.
+  claim 199 * exact <= 200 * result.units * unit <= 201 * exact
+
   digits = number.digits.bytes
   kept = min(digits.size, if 4 <= number.point <= 6 { number.point } else { 3 })
   units = digits[..kept].parse_digits(10) else panic("they're one to six digits")
   is_half_or_more = kept < digits.size and digits[kept] >= '5'
+  if kept < digits.size {
+    // The first digit that's dropped decides, and at least 100 units come before it.
+    proof bounded_by_start(digits, kept + 1)
+    proof bounded_by_start(digits[..kept], 1)
+    spec tenth = Int(10).power(digits.size - kept - 1)
+    prove digits[..kept + 1][..kept] == digits[..kept]
+    prove value_of_digits(digits[..kept + 1], 10) == 10 * units + digit_of(digits[kept])
+    prove Int(10).power(digits.size - kept) == 10 * tenth
+    prove units >= 100
+    prove units * tenth >= 100 * tenth
+  }
+
   Rounded { units: if is_half_or_more { units + 1 } else { units }, scale: number.point - kept }
+}
+
+// The digits after the first `count` add less than one to the last of those.
+proof fn bounded_by_start(digits: [u8], count: Int) {
+  require 0 <= count <= digits.size and digits.all(digit => '0' <= digit <= '9')
+
+  spec start = value_of_digits(digits[..count], 10)
+  spec unit = Int(10).power(digits.size - count)
+  claim start * unit <= value_of_digits(digits, 10) < start * unit + unit
+
+  if count < digits.size {
+    bounded_by_start(digits[..digits.size - 1], count)
+    prove digits[..digits.size - 1][..count] == digits[..count]
+  }
 }
 
 fn Rounded.text(self) -> Text {
