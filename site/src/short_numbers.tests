@@ -70,6 +70,18 @@ test "values that round alike are still different tries, and download in full" {
   expect rows[1..].map(row => Text(row.split(',').list()[1])) == rates
 }
 
+test "an invented lab keeps all its labels on the narrowest phone" {
+  tab = open_tab("/")
+  tab.resize(320, 800)
+  expect tab.texts(css(".axis-ticks span")).chunks(5).list().map(it => it.join(" ")) == [
+    "1e-5 1e-4 1e-3 1e-2 6.8e-2",
+    "1e-6 1e-5 1e-4 1e-3 6.8e-3",
+    "0% 15% 30% 45% 55%",
+    "16 48 128 384 768",
+    "8 32 128 512 1024",
+  ]
+}
+
 // Checks that the labels that show are whole, apart and inside their panel, and returns them.
 fn whole_labels(tab: BrowserTab, panel: Str, row: Str) -> List<Text> {
   (texts, bounds) = (tab.texts(css("{row} span")), tab.bounding_box(css(panel)))
