@@ -33,13 +33,7 @@ fn rounded(number: Number) -> Rounded {
   if kept < digits.size {
     // The first digit that's dropped decides, and at least 100 units come before it.
     proof bounded_by_start(digits, kept + 1)
-    proof bounded_by_start(digits[..kept], 1)
-    spec tenth = Int(10).power(digits.size - kept - 1)
-    prove digits[..kept + 1][..kept] == digits[..kept]
-    prove value_of_digits(digits[..kept + 1], 10) == 10 * units + digit_of(digits[kept])
-    prove Int(10).power(digits.size - kept) == 10 * tenth
     prove units >= 100
-    prove units * tenth >= 100 * tenth
   }
 
   Rounded { units: if is_half_or_more { units + 1 } else { units }, scale: number.point - kept }
@@ -53,10 +47,7 @@ proof fn bounded_by_start(digits: [u8], count: Int) {
   spec unit = Int(10).power(digits.size - count)
   claim start * unit <= value_of_digits(digits, 10) < start * unit + unit
 
-  if count < digits.size {
-    bounded_by_start(digits[..digits.size - 1], count)
-    prove digits[..digits.size - 1][..count] == digits[..count]
-  }
+  if count < digits.size { bounded_by_start(digits[..digits.size - 1], count) }
 }
 
 fn Rounded.text(self) -> Text {
