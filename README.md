@@ -120,7 +120,7 @@ those that look like numbers, and seeds are never rounded.
   each on their axis, and the download has them in full. A brush or a region whose ends read the
   same gives that number once.
 - **A number on an axis or a map is never cut short.** Where there's no room, there are fewer
-  labels. Along an axis or under a map, the first and the last are the last to go. A map's row has
+  labels. Along an axis or under a map, the first and the last get room first. A map's row has
   no label if its number is wider than `-1.23e-100%+`.
 
 ## The rules, and what's proved

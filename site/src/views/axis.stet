@@ -88,7 +88,8 @@ view Ticks(setting: Setting) {
 
   <div class="axis-ticks" aria-hidden="true">
     if setting.is_rounded {
-      <NumberLabels labels={@labels.map(it => NumberLabel { text: it.text, at: it.at })} padding={0.5}/>
+      numbers = @labels.map(it => NumberLabel { text: it.text, at: it.at })
+      <NumberLabels labels={numbers} padding={0.5}/>
     } else {
       for label in @labels {
         <span

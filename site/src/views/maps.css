@@ -25,7 +25,7 @@ figcaption b { color: var(--ink); }
 .up { grid-template-columns: minmax(0, 1fr); grid-auto-rows: 1fr; max-width: 4rem; place-items: center end; }
 .up span { max-width: 100%; }
 .across { grid-column: 2; grid-template-columns: repeat(var(--columns), minmax(0, 1fr)); text-align: center; }
-.up.rounded { max-width: none; }
+.up.rounded { max-width: none; white-space: nowrap; }
 .across.rounded { display: block; }
 
 .regions {

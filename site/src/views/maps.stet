@@ -97,47 +97,58 @@ view CoverageMap(method: Method) {
       <b>{method.label}</b>
       " barely explored {@regions.count(cell => cell.is_barely_explored())} of {@regions.size}"
     </figcaption>
-    if @has_rows { <RowLabels/> }
+    if @has_rows and @up.is_rounded {
+      <RowNumbers/>
+    } else if @has_rows {
+      <Edge class="up" setting={@up} spans={quarters(@up).reversed()}/>
+    }
     <div class="regions">
       for i, cell in @regions key i { <Region method={method} cell={cell}/> }
     </div>
-    <ColumnLabels/>
+    if @across.is_rounded {
+      <ColumnNumbers/>
+    } else {
+      <Edge class="across" setting={@across} spans={quarters(@across)}/>
+    }
   </figure>
 }
 
 // Labels each quarter with the value that it starts at.
-fn edge_texts(setting: Setting) -> List<Text> {
-  quarters(setting).map(span => {
-    "{short_text(setting, span.from)}{if span.to - span.from > 1 { "+" } else { "" }}"
-  })
-}
-
-// In digits. A number that's wider than "-1.23e-100%+" would crowd out the regions, so it's left out.
-const widest_row_number = 12.0
-
-view RowLabels() {
-  <div class="up" class.rounded={@up.is_rounded} aria-hidden="true">
-    for i, text in edge_texts(@up).reversed() key i {
+view Edge(setting: Setting, spans: List<Span>, ...div) {
+  <div aria-hidden="true" ...>
+    for span in spans key span.from {
       <span class="clipped">
-        if not @up.is_rounded or text_width(text) <= widest_row_number { {text} }
+        {short_text(setting, span.from)} if span.to - span.from > 1 { "+" }
       </span>
     }
   </div>
 }
 
-view ColumnLabels() {
-  live texts = edge_texts(@across)
-  live numbers = List.filled_by(@texts.size, i => NumberLabel {
-    text: @texts[i],
-    at: (F64(i) + 0.5) / F64(@texts.size),
+// The same for a file's numbers, which can be left out but never cut short.
+fn edge_numbers(setting: Setting) -> List<NumberLabel> {
+  spans = quarters(setting)
+  List.filled_by(spans.size, i => NumberLabel {
+    text: "{setting.value_text(spans[i].from)}{if spans[i].to - spans[i].from > 1 { "+" } else { "" }}",
+    at: (F64(i) + 0.5) / F64(spans.size),
   })
+}
 
-  <div class="across" class.rounded={@across.is_rounded} aria-hidden="true">
-    if @across.is_rounded {
-      <NumberLabels labels={@numbers} padding={0.125}/>
-    } else {
-      for i, text in @texts key i { <span class="clipped">{text}</span> }
+// In digits. A number that's wider than "-1.23e-100%+" would crowd out the regions.
+const widest_row_number = 12.0
+
+view RowNumbers() {
+  <div class="up rounded" aria-hidden="true">
+    for i, label in edge_numbers(@up).reversed() key i {
+      <span>
+        if text_width(label.text) <= widest_row_number { {label.text} }
+      </span>
     }
+  </div>
+}
+
+view ColumnNumbers() {
+  <div class="across rounded" aria-hidden="true">
+    <NumberLabels labels={edge_numbers(@across)} padding={0.125}/>
   </div>
 }
 
