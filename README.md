@@ -125,32 +125,42 @@ those that look like numbers, and seeds are never rounded.
 
 ## The rules, and what's proved
 
+A *try* is one configuration: a method and its settings, with all their runs. A verdict compares
+only the tries that the brushes keep, and only the methods that have one.
+
 | Rule | Proved |
 |-|-|
-| Each row of an opened log is one run. | Each row that was read becomes one run, in order, with its method, seed, seconds and outcome. Two are one try just when their method and every setting are equal, as numbers in a column of numbers and otherwise as text. Reading the rows and their numbers is only tested. |
-| A short number is the file's own, correctly rounded. | The digits that were read are rounded to the third, or from 1,000 up to a million to a whole number. The result is the nearest, with a half going away from zero, and is never off by more than 0.5%. Reading the number, and writing the result with its sign and exponent, are only tested. |
-| Runs that differ only by seed are one configuration. | Each run is in one configuration, which holds all the runs of that method and settings, and no others. Its score is the mean over the seeds that finished, and it has a test score just when some finished and all of those have one. Tries are numbered in the order of their first runs. |
-| Failed runs count toward tries and cost. | Grouping loses no second of any run. A curve has a point for each of its method's configurations, and is charged for all of them. A try that failed is worth the score by guessing, and no try is worth less. The count of tries that finished under it is right. A card's tries, failures and cost are those of all its method's brushed tries. |
-| Winners are chosen on validation scores alone. | The winner has the highest validation score, with a tie going to the earlier try, and so does each card's best try. The tries that are marked as having the top score are just those that none beats. Two logs that differ only in their test scores give the same winner, curves, verdict and fair winner, under any brush. |
-| No curve extends past the configurations tried. | A curve has a value from its first try to its last, and nowhere else. It's straight between whole tries, never falls, and ends at the best try's worth. A replay has a score only where its curve does, and only one that a try was worth. |
-| A curve gets no benefit from tries that it hasn't made yet. | Its point for n tries is the mean of the best score over every way to pick n different tries, so the first is their plain mean. For up to 300 tries, that's to within 0.00006 points, and for 5,000 to within 0.003. |
-| A brush chooses by settings and method alone. | It keeps just the tries that are inside every span and of a method that's shown, whole and in order. An untouched brush keeps them all. |
-| A verdict needs an equal budget. | Every method with a brushed try takes part, at the largest budget that all of them had. The table's leader is compared with the best of the others. It's upheld or overturned just when the gap is at least 0.2 points, every method had made 5 tries, and, in GPU time, no try of the one that's ahead cost more than the budget. No comparison is withheld except for the reason that's given. |
-| Nobody wins on a budget that can't pay for its tries. | In GPU time, neither the verdict nor the tag goes to a method with a brushed try, failed or not, whose runs took longer than the equal budget. The try that's given as a method's dearest is its own, and none of its others cost more. |
-| The headline and the "Fair winner" tag agree. | The tag goes to a method just when it's 0.2 points clear of each other one, every method had made 5 tries, and, in GPU time, none of its tries cost more than the budget. That's the leader if it's upheld, the rival or nobody if it's overturned, and otherwise nobody. An overturned leader leaves nobody tagged just when another method is within 0.2 points of the rival, and those are the methods that the explanation is given to name. |
-| The page shows where the lead changes hands. | The lead is right at every try, and at every second of GPU time. A method leads just where it has a rival, every curve reaches the budget, and its own is the highest. Each change of leader is reported at its first budget, and nothing else is. The budget that a leader needs to match its rival is the least that does. |
-| The page shows what was barely explored. | An axis's quarters cover it, and value i of n is in quarter 4i/n. Each region of a map counts its method's tries there, failed or not. A region, or a quarter of an axis, is marked just when it had fewer than 3. |
+| Each row of an opened log is one run. | Each row that was read becomes one run, in order, with its method, seed, seconds and outcome. Two rows are one try just when their method and all their settings are equal: as numbers in a column of numbers, and otherwise as text. |
+| A short number is the file's own, correctly rounded. | Only the rounding of its digits. They go to the nearest three digits, or to a whole number from 1,000 up to a million. A half goes away from zero, and the result is within 0.5%. Its sign, its exponent and how it's written are only tested. |
+| Runs that differ only by seed are one try. | A try holds all the runs of its method and settings, and no others. Its score is the mean of those that finished. It has a test score just when some finished and each of those has one. Tries are numbered in the order of their first runs. |
+| Failed runs count toward tries and cost. | A method's curve and its card count all its brushed tries, and every second of their runs. On a curve, a try that failed is worth the score by guessing, and no try is worth less. The count of tries that finished under that score is right. |
+| Winners are chosen on validation scores alone. | The best try, overall and on each card, has the highest validation score, with a tie going to the earlier try. The top score goes to just the tries that none beats. Changing test scores never changes the best try, the curves, the verdict or the fair winner. |
+| No curve extends past the tries that were made. | A curve runs from its first try to its last, and no further. It's straight between whole tries, never falls, and ends at what the best try is worth. A replay has a score only where its curve does, and that's always what some try was worth. |
+| A curve gets no benefit from tries that it hasn't made yet. | Its point for n tries is the mean of the best score, over every way to pick n different tries. That's to within 0.00006 points for up to 300 tries, and 0.003 for 5,000. |
+| A brush chooses by settings and method alone. | It keeps just the tries that are inside every brushed range and whose method is ticked, each with all its runs. An untouched brush keeps them all. |
+| A verdict needs an equal budget. | The method with the best try is compared with the best of the others, at the largest budget that every method had. One of them wins just when it's at least 0.2 points ahead, every method made 5 tries, and the next rule allows it. Otherwise the verdict gives a true reason why not. |
+| Nobody wins on a budget that can't pay for its tries. | In GPU time, neither the verdict nor the "Fair winner" tag goes to a method with a try, failed or not, that cost more than the equal budget. The try that's named as a method's dearest really is. |
+| The verdict and the "Fair winner" tag agree. | The tag goes only to the verdict's winner, and does so just when that's at least 0.2 points ahead of every other method. If a winner has no tag, the methods that are too close to it are all found, and no others. |
+| The page shows where the lead changes hands. | A method leads just where it has a rival, every curve reaches the budget, and its own is the highest. That holds at every try and every second. Each change of leader is reported at its first budget, and nothing else is. The budget that a method needs to match a score is the least that does. |
+| The page shows what was barely explored. | An axis's values are shared evenly among its quarters. Each region of a map counts its method's tries there, failed or not. A region or a quarter is marked just when it had fewer than 3. An opened log's axis has only the values in its file, so a range that nobody tried isn't marked. |
 
-**Where the proofs stop.** They're about the functions in site/src/rules and site/src/opened, for
-calls that return, so they don't rule out a panic. In GPU time they're about tries that are bought
-at the mean cost.
+**Where the proofs stop.** They cover the calculations in site/src/rules and site/src/opened, and
+don't rule out a panic. In GPU time they take each try to cost its method's mean. For an opened log
+they start from the rows as they were read, with seconds rounded up to whole ones and scores to the
+nearest millionth. That rounding can change who wins in GPU time if runs take only a second or so.
 
-**Also only tested** are the bands, the chances of winning, that replays bear out those chances and
-average out to their curve, the best score in a map's region, the steps in the cost-and-score plot,
-the axes' ticks, the links and the invented runs. So are reading, refusing, keeping and downloading
-a file, and the order of its values. That no try is off the end of an axis is checked whenever a log
-is made. Also only tested is the page itself: that study.stet hands the rules the brushed tries, how
-their answers are worded and rounded, Back and Forward, and all that's drawn.
+**These are only tested:**
+
+- **Files:** reading their rows and numbers, refusing, keeping and downloading them, the order of a
+  setting's values, and that a try is shown with its own values.
+- **Some figures:** the bands, the chances of winning, that replays bear out those chances and
+  average out to their curve, the best score in a map's region, and the steps in the cost-and-score
+  plot.
+- **The page itself:** that it gives the proved rules the right tries and scores, how it words and
+  rounds their answers, all that it draws, its links, and Back and Forward.
+- **The invented runs.**
+
+That no try is off the end of an axis is checked whenever a log is made.
 
 The page tests read figures and drawings back, and compare them with answers that
 site/src/by_hand.tests works out from the raw log. site/src/scenes.tests does that for generated
