@@ -1,20 +1,9 @@
 // Reads back each place where the page names a value of a file's setting.
 import test_tabs { BrowserTab, css, open_tab }
-import ./gestures { brushes, open_log }
+import ./gestures { brushes, column, showing }
 import ./opened/files { random_search, sweep, with_rates }
 
 with test_tabs
-
-fn showing(file: Str) -> BrowserTab {
-  tab = open_tab("/")
-  open_log(tab, "sweep.csv", file)
-  tab
-}
-
-// The table's columns are counted from 1, and its first setting is the seventh.
-fn column(tab: BrowserTab, number: Int) -> List<Text> {
-  tab.texts(css(".ledger tbody td:nth-of-type({number})"))
-}
 
 test "the table has short numbers, and fits a laptop" {
   tab = showing(sweep)

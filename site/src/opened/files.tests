@@ -34,6 +34,16 @@ pub fn with_rates(rates: [Text], seed: Str = "1") -> Text {
   "method,rate,seed,seconds,outcome,validation\n{rows.join("")}"
 }
 
+// A try for each method, time in seconds and score in percent.
+pub fn with_tries(tries: [(Text, Text, Int)]) -> Text {
+  var file = "method,rate,seed,seconds,outcome,validation\n"
+  for i, (method, seconds, score) in tries {
+    file.add("{method},{i + 1},1,{seconds},finished,{score}%\n")
+  }
+
+  file
+}
+
 // 200 rates from 1.2345678e-5 up, evenly spaced on a logarithmic scale and written with 17 digits.
 pub fn random_search() -> Text {
   with_rates(List.filled_by(200, i => {

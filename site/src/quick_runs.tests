@@ -1,0 +1,37 @@
+// Logs whose runs take fractions of a second.
+import test_tabs { css }
+import ./gestures { column, open_log, showing }
+import ./opened/files { with_tries }
+
+with test_tabs
+
+test "a method whose runs take a third of the time gets three times the tries" {
+  slow = List.filled_by(20, i => (Text("Slow"), Text("0.9"), 61 + i))
+  fast = List.filled_by(20, i => (Text("Fast"), Text("0.3"), 60 + i))
+  tab = showing(with_tries(slow + fast))
+  expect tab.texts(css(".verdict h2")) == ["Slow tops the table, and still wins at equal tries."]
+  tab.click("GPU time")
+  expect tab.texts(css(".verdict h2"))
+    == ["Slow tops the table, but Fast beats it at equal GPU time."]
+  expect tab.texts(css(".method .spent"))
+    == ["20 tries · 0 failed · 18 s of GPU time", "20 tries · 0 failed · 6 s of GPU time"]
+  expect tab.texts(css(".m2 .tag")) == ["Fair winner"]
+  said = tab.texts(css(".explanation"))[0]
+  expect said.contains("Give each 6 s, and expect 78.25% from Slow and 79.00% from Fast.")
+  expect said.contains("The equal budget buys Slow 6.7 tries and Fast 20.")
+}
+
+test "a run's time is kept to a thousandth of a second, and shown to three digits" {
+  times: List<Text> = ["0", "0.0004", "0.0015", "12.3456", "99.2"]
+  tab = showing(with_tries(times.map(it => (Text("Oak"), it, 90))))
+  costs = column(tab, 6)
+  expect costs == ["0.001 s", "0.001 s", "0.002 s", "12.3 s", "1.7 min"]
+  tab.click("Download all runs")
+  file = tab.downloads()[0].text()
+  expect file.lines()[1..].map(row => Text(row.split(',').list()[3]))
+    == ["0.001", "0.001", "0.002", "12.346", "99.2"]
+
+  open_log(tab, "again.csv", file)
+  tab.click("Download all runs")
+  expect column(tab, 6) == costs and tab.downloads()[1].text() == file
+}
