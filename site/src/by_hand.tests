@@ -8,7 +8,7 @@ import ./rules/runs { Recipe }
 pub data Try {
   recipe: Recipe,
   runs: Int = 0,
-  seconds: Int = 0,
+  milliseconds: Int = 0,
   validations: List<F64> = [],
   tests: List<F64> = [],
   guess: F64 = 50.0,
@@ -20,7 +20,7 @@ pub fn tries_in(lab: Lab, draw: Int = 1) -> List<Try> {
     if not tries.any(it => it.recipe == run.recipe) { tries.push(Try { recipe: run.recipe }) }
     at = tries.find_where(it => it.recipe == run.recipe) else panic("it's there now")
     tries[at].runs += 1
-    tries[at].seconds += run.seconds
+    tries[at].milliseconds += Int(run.seconds) * 1000
     if run.outcome is :finished(scores) {
       tries[at].validations.push(F64(scores.validation) / 10_000.0)
       if scores.test is some(test) { tries[at].tests.push(F64(test) / 10_000.0) }
@@ -37,6 +37,8 @@ pub fn of(method: InventedMethod, tries: [Try]) -> List<Try> {
 pub fn mean(numbers: [F64]) -> F64 { numbers.sum() / F64(numbers.size) }
 
 pub fn Try.level(self, setting: InventedSetting) -> Int { @recipe.settings.levels[Int(setting)] }
+
+pub fn Try.seconds(self) -> F64 { F64(@milliseconds) / 1000.0 }
 
 // A failure ranks below any score.
 pub fn Try.score(self) -> F64 {

@@ -14,18 +14,12 @@ const labels: List<Text> = ["Oak", "Ash", "Yew", "Fir", "Elm", "Beech"]
 const names: List<Literal> = ["m1", "m2", "m3", "m4", "m5", "m6"]
 const optimizers: List<Text> = ["", "adagrad", "Adam", "adam", "lion", "SGD"]
 
-// A row of a file. A rate is in thousandths, and a score in thousandths of a percent.
-data Line {
-  method: Int,
-  rate: Int,
-  optimizer: Int,
-  tenths_of_seconds: Int,
-  score: Int?,
-  has_test: Bool,
-}
+// A row of a file. A rate is in thousandths, a time in ten-thousandths of a second, and a score in
+// thousandths of a percent.
+data Line { method: Int, rate: Int, optimizer: Int, time: Int, score: Int?, has_test: Bool }
 
 // The methods are equally good, and one gets most of the runs, so every kind of verdict comes up.
-fn random_lines(edit rng: Rng) -> List<Line> {
+fn random_lines(time_unit: Int, edit rng: Rng) -> List<Line> {
   (methods, rates, kinds) = (1 + rng.below(6), 1 + rng.below(14), 1 + rng.below(6))
   List.filled_by(1 + rng.below(200), _ => {
     shortfall = if rng.chance(0.1) { rng.below(90_000) } else { rng.below(5000) }
@@ -33,7 +27,7 @@ fn random_lines(edit rng: Rng) -> List<Line> {
       method: if rng.chance(0.5) { 0 } else { rng.below(methods) },
       rate: 1 + rng.below(rates),
       optimizer: rng.below(kinds),
-      tenths_of_seconds: rng.below(900),
+      time: rng.below(900) * time_unit,
       score: if rng.chance(0.15) { none } else { 92_000 - shortfall },
       has_test: rng.chance(0.8),
     }
@@ -50,9 +44,7 @@ fn file_of(lines: [Line], edit rng: Rng) -> Text {
     }
 
     file.add("{if line.has_test { "75%" } else { "" }},{rate},{labels[line.method]},")
-    file.add(
-      "{line.tenths_of_seconds}e-1,{optimizers[line.optimizer]},{outcome},{rng.below(2)},{validation}\n"
-    )
+    file.add("{line.time}e-4,{optimizers[line.optimizer]},{outcome},{rng.below(2)},{validation}\n")
   }
 
   file
@@ -80,7 +72,7 @@ fn tries_by_hand(lines: [Line], guess: F64) -> List<Try> {
     })
 
     one.runs += 1
-    one.seconds += max(1, (line.tenths_of_seconds + 9) / 10)
+    one.milliseconds += max(1, (line.time + 5) / 10)
     if line.score is some(score) {
       one.validations.push(F64(score) / 1000.0)
       if line.has_test { one.tests.push(75.0) }
@@ -100,7 +92,9 @@ fn quarters_of(tries: [Try], place: Int) -> List<Int> {
 // Checks one file under one set of choices, and returns its headline.
 fn checked(seed: Int) -> Text {
   var rng = random.new(seed)
-  lines = random_lines(edit rng)
+
+  // A log's runs take up to 0.09 s, 0.9 s, 9 s or 90 s.
+  lines = random_lines(10.pow(seed % 4), edit rng)
   guess = [0.0, 12.5, 50.0, 90.0, 100.0][rng.below(5)]
   all = tries_by_hand(lines, guess)
   methods = Set.of(all.map(it => it.recipe.method)).keys()

@@ -20,18 +20,18 @@ fn tries_of(method: Method, tries: [Try]) -> List<Try> {
   tries.filter(it => it.recipe.method == method)
 }
 
-// `bests` has the score to expect from 1 try, from 2, and so on.
+// Budgets are in tries or in milliseconds. `bests` has the score to expect from 1 try, from 2, and so on.
 // `least_to_win` is the least budget that pays for whichever of its tries comes first.
 data Search { method: Method, given: Int, least_to_win: Int, bests: List<F64> }
 
 fn searches_of(case: Case) -> List<Search> {
   case.methods.filter(method => tries_of(method, case.kept).size > 0).map(method => {
     own = tries_of(method, case.kept)
-    given = if case.measure == :tries { own.size } else { own.sum(it => it.seconds) }
+    given = if case.measure == :tries { own.size } else { own.sum(it => it.milliseconds) }
     least_to_win = if case.measure == :tries {
       1
     } else {
-      own.sorted_by(it => -it.seconds)[0].seconds
+      own.sorted_by(it => -it.milliseconds)[0].milliseconds
     }
 
     bests = List.filled_by(own.size, i => expected(own, i + 1))
@@ -56,12 +56,25 @@ fn best_first(searches: [Search], budget: Int) -> List<Search> {
 
 fn is_clear(gap: F64) -> Bool { gap >= 0.2 - 1e-9 }
 
-// Whether a text such as "7 tries", "45 s", "9.5 min" or "1.2 h" is this amount, once it's rounded.
-fn is_about(text: Str, amount: Int) -> Bool {
-  unit = if text.contains(" min") { 60.0 } else if text.contains(" h") { 3600.0 } else { 1.0 }
-  places = if text[..text.size - 1].contains(".") { 1 } else { 0 }
-  shows(text, [F64(amount) / unit], places: places)
+// Whether a text such as "7 tries", "0.25 s", "9.5 min" or "1.2 h" is an amount from `least` to
+// `most`, once it's rounded.
+fn is_between(text: Str, least: Int, most: Int) -> Bool {
+  [shown] = numbers_in(text) else return false
+  last_place = if text[..text.size - 1].contains(".") { 0.1 } else { 1.0 }
+  (unit, step) = if text.contains(" tr") {
+    (1.0, 1.0)
+  } else if text.contains(" min") {
+    (60_000.0, last_place)
+  } else if text.contains(" h") {
+    (3_600_000.0, last_place)
+  } else {
+    (1000.0, if least < 1000 { 0.001 } else if least < 10_000 { 0.01 } else { 0.1 })
+  }
+
+  F64(least) / unit - 0.51 * step <= shown <= F64(most) / unit + 0.51 * step
 }
+
+fn is_about(text: Str, amount: Int) -> Bool { is_between(text, amount, amount) }
 
 fn tagged(tab: BrowserTab, case: Case, tag: Str) -> List<Method> {
   case.methods.filter(method => tab.texts(css(".method.{method.name} .tag")).has(tag))
@@ -73,7 +86,7 @@ fn check_cards(tab: BrowserTab, case: Case) {
     failed = own.count(it => it.validations.is_empty())
     spent = tab.texts(css(".method .spent"))[i].split_text(" · ").list()
     expect shows("{spent[0]} {spent[1]}", [F64(own.size), F64(failed)])
-    expect is_about(spent[2], own.sum(it => it.seconds))
+    expect is_about(spent[2], own.sum(it => it.milliseconds))
     scores: List<F64> = if failed == own.size {
       []
     } else if best_of(own).tests.size < best_of(own).validations.size {
@@ -86,23 +99,50 @@ fn check_cards(tab: BrowserTab, case: Case) {
   }
 }
 
-// The methods that take the lead in turn, at every try or second up to the equal budget.
+// The first budget from `low` to `high` that passes a test which every later one passes too, or else
+// `high`.
+fn first_budget_where(low: Int, high: Int, passes: fn(Int) -> Bool) -> Int {
+  if low == high { return high }
+  middle = (low + high) / 2
+  if passes(middle) {
+    first_budget_where(low, middle, passes)
+  } else {
+    first_budget_where(middle + 1, high, passes)
+  }
+}
+
+fn Search.first_budget(self) -> Int { @given.ceil_div(@bests.size) }
+
+fn Search.budget_for(self, score: F64) -> Int {
+  wanted = min(score, @score(@given)) - 1e-7
+  first_budget_where(@first_budget(), @given, budget => @score(budget) >= wanted)
+}
+
+fn on_top(searches: [Search], budget: Int) -> List<Text> {
+  top = best_first(searches, budget)[0].score(budget)
+  searches.filter(it => it.score(budget) > top - 1e-7).map(it => it.method.label)
+}
+
+// The methods that take the lead in turn, at every try or millisecond up to the equal budget.
 fn leaders(searches: [Search], equal: Int) -> List<Text> {
-  var found = List<Text>()
-  for budget in 1..=equal {
-    if not searches.all(it => it.can_buy_a_try(budget)) { continue }
-    scores = searches.map(it => it.score(budget))
-    for i, search in searches {
-      is_ahead = scores.count(other => other > scores[i] - 1e-7) == 1
-      if is_ahead and found.last() != search.method.label { found.push(search.method.label) }
-    }
+  var found = List<Text>(), budget = searches.map(it => it.first_budget()).max() else 0
+  while budget <= equal {
+    top = on_top(searches, budget)
+    if top.size == 1 and found.last() != top[0] { found.push(top[0]) }
+
+    // Every curve is straight until some method has paid for its next try, so until then nobody
+    // who loses the top can get it back.
+    bends = searches.map(it => (budget * it.bests.size / it.given + 1) * it.given / it.bests.size)
+    end = max(budget + 1, bends.min() else 0)
+    budget = first_budget_where(budget + 1, end, later => on_top(searches, later) != top)
   }
 
   found
 }
 
-fn check_race(tab: BrowserTab, searches: [Search], equal: Int) {
-  expect tab.attribute("Budget", "aria-valuenow") == "{equal}"
+fn check_race(tab: BrowserTab, case: Case, searches: [Search], equal: Int) {
+  expect tab.attribute("Budget", "aria-valuenow")?.to_float()
+    == F64(equal) / if case.measure == :time { 1000.0 } else { 1.0 }
   expect shows(tab.texts(css(".readout strong")).join(" "), searches.map(it => it.score(equal)))
   var drawn = tab.texts(css(".lead-strip .ahead"))
   drawn.dedup()
@@ -163,16 +203,15 @@ fn check_comparison(
   if not is_paid_for {
     seconds = said[2].cut('(').1 else ""
     expect said[2].starts_with("But {ranked[0].method.label}'s try")
-    expect shows(seconds.replace(",", ""), [F64(ranked[0].least_to_win), F64(equal)])
+    expect numbers_in(seconds.replace(",", ""))
+      == [ranked[0].least_to_win, equal].map(it => F64(it) / 1000.0)
     return "but the budget is too small to judge"
   }
 
-  var needed = 1
-  while not leader.can_buy_a_try(needed) or leader.score(needed) < rival.score(equal) - 1e-7 {
-    needed += 1
-  }
-
-  expect is_about(said[2], needed)
+  // The page keeps a curve to a millionth, and in time it can take some milliseconds to rise by that.
+  slack = if case.measure == :time { 0.0002 } else { 0.0 }
+  target = rival.score(equal)
+  expect is_between(said[2], leader.budget_for(target - slack), leader.budget_for(target + slack))
   check_upsets(tab, searches, ranked[0].method)
   for other in ranked[1..] {
     is_near = not is_clear(ranked[0].score(equal) - other.score(equal))
@@ -195,13 +234,13 @@ fn check_verdict(tab: BrowserTab, case: Case, searches: [Search]) -> Text {
   }
 
   top = best_of(kept).recipe.method
-  on_top = case.methods.filter(method => tries_of(method, unbeaten(kept)).size > 0)
-  expect tagged(tab, case, "Top score") == on_top
+  with_top_score = case.methods.filter(method => tries_of(method, unbeaten(kept)).size > 0)
+  expect tagged(tab, case, "Top score") == with_top_score
   opening =
-    "{top.label} {if on_top.size > 1 { "ties for the top score" } else { "tops the table" }}"
+    "{top.label} {if with_top_score.size > 1 { "ties for the top score" } else { "tops the table" }}"
   equal = searches.map(it => it.given).min() else panic("something was tried")
   if searches.size > 1 and searches.all(it => it.can_buy_a_try(equal)) {
-    check_race(tab, searches, equal)
+    check_race(tab, case, searches, equal)
     return "{opening}, {check_comparison(tab, case, searches, top, equal)}."
   }
 
@@ -213,7 +252,7 @@ fn check_verdict(tab: BrowserTab, case: Case, searches: [Search]) -> Text {
 // Each curve runs from what one try costs to all that its method was given, and ends at its best.
 fn check_curves(tab: BrowserTab, searches: [Search]) {
   expect tab.count(css(".curve")) == searches.size
-  starts = searches.map(it => it.given.ceil_div(it.bests.size))
+  starts = searches.map(it => it.first_budget())
   (left, right) = (starts.min() else 0, searches.map(it => it.given).max() else 0)
   ticks = numbers_in(tab.texts(css(".race .y-ticks span")).join(" "))
   for i, search in searches {

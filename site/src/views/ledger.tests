@@ -13,14 +13,14 @@ test "the table begins with the winner by validation, and has its settings" {
   (best, row) = (best_of(tries), first_row(tab))
   expect row[..2] == ["#{(tries.find(best) else 0) + 1}", "Nimbus"]
   expect shows(row[2..5].join(" "), [best.score(), mean(best.tests), F64(best.runs)])
-  expect shows(row[5], [F64(best.seconds) / 60.0], places: 0)
+  expect shows(row[5], [best.seconds() / 60.0], places: 0)
   expect row[6..] == InventedSetting.all.map(it => it.value_text(best.level(it)))
 }
 
 test "the table can be sorted by cost, but not by test score" {
   (tab, tries) = (open_tab("/"), tries_in(:birdsong))
   tab.click(css(".ledger th button", text: "Cost"))
-  expect shows(first_row(tab)[5], [F64(tries.map(it => it.seconds).min() else 0)])
+  expect shows(first_row(tab)[5], [F64(tries.map(it => it.milliseconds).min() else 0) / 1000.0])
   expect tab.count(css(".ledger th", text: "Test")) == 1
   expect tab.count(css(".ledger th button", text: "Test")) == 0
 }
@@ -107,7 +107,7 @@ test "however other runs are reached, the table starts on page 1 with its sortin
     }
   }
 
-  cheapest = tries.sorted_by(it => it.seconds)[..10].map(it => "#{(tries.find(it) else -1) + 1}")
+  cheapest = tries.sorted_by(it => it.milliseconds)[..10].map(it => "#{(tries.find(it) else -1) + 1}")
   expect tab.texts(css(".ledger .link")) == cheapest
 }
 

@@ -85,11 +85,11 @@ test "counting GPU time overturns the welds lab's table, at the least time that 
   tab.click("GPU time")
   expect tab.texts(css(".verdict h2"))
     == ["Nimbus tops the table, but Heron beats it at equal GPU time."]
-  least = InventedMethod.all.map(method => of(method, tries).sum(it => it.seconds)).min() else 0
-  expect tab.attribute("Budget", "aria-valuenow") == "{least}"
+  least = InventedMethod.all.map(method => of(method, tries).sum(it => it.milliseconds)).min() else 0
+  expect tab.attribute("Budget", "aria-valuenow") == "{least / 1000}"
 
   nimbus = of(:nimbus, tries)
-  bought = F64(least) * 300.0 / F64(nimbus.sum(it => it.seconds))
+  bought = F64(least) * 300.0 / F64(nimbus.sum(it => it.milliseconds))
   whole = bought.to_int_clamped(1, 299)
   (low, high) = (expected(nimbus, whole), expected(nimbus, whole + 1))
   expect shows(tab.texts(css(".readout strong"))[0], [low + (high - low) * (bought - F64(whole))])

@@ -26,7 +26,7 @@ test "each dot is where the axes put its cost and its score, and failures have t
   for i in 0..390 by 7 {
     (x, y) = dot(tab, i + 1)
     expect x.is_near(
-      at_1_min + (at_10_min - at_1_min) * (F64(tries[i].seconds) / 60.0).log10(),
+      at_1_min + (at_10_min - at_1_min) * (tries[i].seconds() / 60.0).log10(),
       0.05,
     )
     scored = at_80 + (at_90 - at_80) * (tries[i].score() - 80.0) / 10.0
@@ -58,7 +58,7 @@ test "the winner is shown at first, with each of its seeds" {
   expect tab.texts(css(".inspector b")) == ["Nimbus #{number}"]
   expect tab.count(css(".inspector li")) == best.runs
   expect shows(tab.texts(css(".inspector strong"))[0], [best.score()])
-  expect shows(tab.texts(css(".inspector span"))[0], [F64(best.seconds) / 60.0], places: 0)
+  expect shows(tab.texts(css(".inspector span"))[0], [best.seconds() / 60.0], places: 0)
   expect shows(tab.texts(css(".inspector li"))[0], [1.0, best.validations[0]])
   expect tab.attribute(css(".inspected"), "d")
     == tab.attribute(css(".thread:nth-of-type({number})"), "d")
@@ -85,8 +85,8 @@ test "a dot is shown while it's pointed at, and a click pins it until its method
 test "the arrow keys go to the next try by cost, and back" {
   (tab, tries) = (open_tab("/"), tries_in(:birdsong))
   winner = tab.texts(css(".inspector b"))
-  dearer = tries.filter(it => it.seconds > best_of(tries).seconds)
-  next = dearer.min_by(it => it.seconds) else panic("the winner isn't the dearest")
+  dearer = tries.filter(it => it.milliseconds > best_of(tries).milliseconds)
+  next = dearer.min_by(it => it.milliseconds) else panic("the winner isn't the dearest")
   tab.press_in(css(".dots"), "right")
   expect tab.texts(css(".inspector b"))[0].ends_with(" #{(tries.find(next) else 0) + 1}")
   tab.press_in(css(".dots"), "left")

@@ -10,7 +10,7 @@ test "each card has its method's tries, failures, cost and winner" {
     own = of(method, tries)
     best = best_of(own)
     failed = own.count(it => it.validations.is_empty())
-    hours = F64(own.sum(it => it.seconds)) / 3600.0
+    hours = own.sum(it => it.seconds()) / 3600.0
     expect shows(tab.texts(css(".method .best"))[i], [best.score(), mean(best.tests)])
     expect shows(
       tab.texts(css(".method .spent"))[i],
@@ -85,8 +85,8 @@ test "figures that show 0.20 apart aren't said to be under that, except before r
 
 test "a loser's dear try withholds nothing, and the explanation says what the budget buys" {
   tab = open_tab("/?lab=welds&by=time")
-  (dear, budget) = (tries_in(:welds)[85], of(:heron, tries_in(:welds)).sum(it => it.seconds))
-  expect dear.recipe.method.label == "Nimbus" and dear.seconds > budget
+  (dear, budget) = (tries_in(:welds)[85], of(:heron, tries_in(:welds)).sum(it => it.milliseconds))
+  expect dear.recipe.method.label == "Nimbus" and dear.milliseconds > budget
   expect tab.texts(css(".verdict h2"))
     == ["Nimbus tops the table, but Heron beats it at equal GPU time."]
   expect tab.texts(css(".heron .tag")) == ["Fair winner"]
