@@ -38,6 +38,10 @@ Add an address to the page's own to see its case.
 - **The strip under the curves names whoever is ahead, by however little.** Only the verdict names a
   winner, and the page says so beside the strip (`?lab=pulsars&by=time`).
 
+A time under a minute is shown to three significant digits, with a half going up and no zeros at the
+end of its decimals, as in 0.25 s or 12.3 s. Where a try cost more than the budget, the explanation
+also gives both in exact seconds, since they could read the same.
+
 ## Using it
 
 - **Drag along an axis** to keep only those settings, and the verdict, the charts and the table
@@ -71,7 +75,7 @@ Blank lines, and spaces around a cell, are ignored.
 |-|-|
 | `method` | Any name but an empty one, matched exactly. Methods go in order of first appearance. |
 | `seed` | A whole number, of any size or sign. A repeated seed is one more run of its try. |
-| `seconds` | From 0 to 10 million, rounded up to a whole second and to at least 1. |
+| `seconds` | From 0 to 10 million, kept to the nearest thousandth, with a half going up, and to at least 0.001. |
 | `outcome` | `finished`, in any case. Anything else, even nothing, is a failure, which is shown by that word and whose scores are ignored. |
 | `validation` | A percentage (`87.5%`) or a fraction (`0.875`) from 0 to 1, kept to the nearest millionth, with a half going up. If it's empty or `NaN`, the run has failed. |
 | `test`, if there is one | The same, but empty or `NaN` just means no score. A try shows a test score only if all its finished runs have one. |
@@ -133,7 +137,7 @@ only the tries that the brushes keep, and only the methods that have one.
 | Each row of an opened log is one run. | Each row that was read becomes one run, in order, with its method, seed, seconds and outcome. Two rows are one try just when their method and all their settings are equal: as numbers in a column of numbers, and otherwise as text. |
 | A short number is the file's own, correctly rounded. | Only the rounding of its digits. They go to the nearest three digits, or to a whole number from 1,000 up to a million. A half goes away from zero, and the result is within 0.5%. Its sign, its exponent and how it's written are only tested. |
 | Runs that differ only by seed are one try. | A try holds all the runs of its method and settings, and no others. Its score is the mean of those that finished. It has a test score just when some finished and each of those has one. Tries are numbered in the order of their first runs. |
-| Failed runs count toward tries and cost. | A method's curve and its card count all its brushed tries, and every second of their runs. On a curve, a try that failed is worth the score by guessing, and no try is worth less. The count of tries that finished under that score is right. |
+| Failed runs count toward tries and cost. | A method's curve and its card count all its brushed tries, and all the time that their runs took. On a curve, a try that failed is worth the score by guessing, and no try is worth less. The count of tries that finished under that score is right. |
 | Winners are chosen on validation scores alone. | The best try, overall and on each card, has the highest validation score, with a tie going to the earlier try. The top score goes to just the tries that none beats. Changing test scores never changes the best try, the curves, the verdict or the fair winner. |
 | No curve extends past the tries that were made. | A curve runs from its first try to its last, and no further. It's straight between whole tries, never falls, and ends at what the best try is worth. A replay has a score only where its curve does, and that's always what some try was worth. |
 | A curve gets no benefit from tries that it hasn't made yet. | Its point for n tries is the mean of the best score, over every way to pick n different tries. That's to within 0.00006 points for up to 300 tries, and 0.003 for 5,000. |
@@ -141,13 +145,14 @@ only the tries that the brushes keep, and only the methods that have one.
 | A verdict needs an equal budget. | The method with the best try is compared with the best of the others, at the largest budget that every method had. One of them wins just when it's at least 0.2 points ahead, every method made 5 tries, and the next rule allows it. Otherwise the verdict gives a true reason why not. |
 | Nobody wins on a budget that can't pay for its tries. | In GPU time, neither the verdict nor the "Fair winner" tag goes to a method with a try, failed or not, that cost more than the equal budget. The try that's named as a method's dearest really is. |
 | The verdict and the "Fair winner" tag agree. | The tag goes only to the verdict's winner, and does so just when that's at least 0.2 points ahead of every other method. If a winner has no tag, the methods that are too close to it are all found, and no others. |
-| The page shows where the lead changes hands. | A method leads just where it has a rival, every curve reaches the budget, and its own is the highest. That holds at every try and every second. Each change of leader is reported at its first budget, and nothing else is. The budget that a method needs to match a score is the least that does. |
+| The page shows where the lead changes hands. | A method leads just where it has a rival, every curve reaches the budget, and its own is the highest. That holds at every try and every thousandth of a second. Each change of leader is reported at its first budget, and nothing else is. The budget that a method needs to match a score is the least that does. |
 | The page shows what was barely explored. | An axis's values are shared evenly among its quarters. Each region of a map counts its method's tries there, failed or not. A region or a quarter is marked just when it had fewer than 3. An opened log's axis has only the values in its file, so a range that nobody tried isn't marked. |
 
 **Where the proofs stop.** They cover the calculations in site/src/rules and site/src/opened, and
 don't rule out a panic. In GPU time they take each try to cost its method's mean. For an opened log
-they start from the rows as they were read, with seconds rounded up to whole ones and scores to the
-nearest millionth. That rounding can change who wins in GPU time if runs take only a second or so.
+they start from the rows as they were read, with seconds to the nearest thousandth and scores to the
+nearest millionth. That rounding can change who wins in GPU time if runs take only a few thousandths
+of a second.
 
 **These are only tested:**
 
@@ -189,8 +194,9 @@ font with unusually wide signs two could touch.
   leaves out those that are too thin to draw, but never a new leader. With runs of millions of
   seconds, finding them all can take a few seconds.
 - Every axis of time or tries has at least one labeled tick.
-- In GPU time the lead is found to the second, but the curves are drawn through budgets 2% apart,
-  and the cursor stops only at those. So a ring can mark a lead too short to put the cursor on.
+- In GPU time the lead is found to a thousandth of a second, in any lab. But the curves are drawn
+  through budgets 2% apart, and the cursor stops only at those. So a ring can mark a lead too short
+  to put the cursor on.
 - If methods tie for the top score, each has the tag and the headline says so. The verdict judges the
   one whose try came first, and an invented log lists Nimbus's, then Heron's, then Baseline's.
 - A press on an axis is a click until it has gone 8 pixels. A touch that turns into a scroll changes

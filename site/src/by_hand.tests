@@ -20,7 +20,7 @@ pub fn tries_in(lab: Lab, draw: Int = 1) -> List<Try> {
     if not tries.any(it => it.recipe == run.recipe) { tries.push(Try { recipe: run.recipe }) }
     at = tries.find_where(it => it.recipe == run.recipe) else panic("it's there now")
     tries[at].runs += 1
-    tries[at].milliseconds += Int(run.seconds) * 1000
+    tries[at].milliseconds += run.milliseconds
     if run.outcome is :finished(scores) {
       tries[at].validations.push(F64(scores.validation) / 10_000.0)
       if scores.test is some(test) { tries[at].tests.push(F64(test) / 10_000.0) }

@@ -35,3 +35,25 @@ test "a run's time is kept to a thousandth of a second, and shown to three digit
   tab.click("Download all runs")
   expect column(tab, 6) == costs and tab.downloads()[1].text() == file
 }
+
+test "a try that's a millisecond over the budget is told apart from it" {
+  dear = ["0.5", "0.5", "0.5", "0.5", "12.346"].map(it => (Text("Dear"), Text(it), 90))
+  tab = showing(with_tries(dear + List.filled(5, (Text("Even"), Text("2.469"), 80))))
+  tab.click("GPU time")
+  expect tab.has_text(css(".explanation"), "took 12.3 s (12.346 s against a budget of 12.345 s).")
+}
+
+test "the charts' times are apart on a phone, however widely the runs' times are spread" {
+  set_time_limit(2m)
+  longest = each("0.09", "10", "60", "3600", "360000", "10000000")
+  tab = showing(with_tries([("Oak", "0", 80), ("Ash", longest, 90)]))
+  tab.click("GPU time")
+  tab.resize(320, 800)
+  for chart in [".race", ".scatter"] {
+    boxes = tab.bounding_boxes(css("{chart} .x-ticks span"))
+    expect boxes.size >= 2
+    for i in 1..boxes.size { expect not boxes[i - 1].overlaps(boxes[i]) }
+  }
+
+  expect not tab.overflows_horizontally(css("html"))
+}

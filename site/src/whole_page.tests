@@ -20,8 +20,8 @@ fn tries_of(method: Method, tries: [Try]) -> List<Try> {
   tries.filter(it => it.recipe.method == method)
 }
 
-// Budgets are in tries or in milliseconds. `bests` has the score to expect from 1 try, from 2, and so on.
-// `least_to_win` is the least budget that pays for whichever of its tries comes first.
+// Budgets are in tries or in milliseconds. `bests` has the score to expect from 1 try, from 2, and
+// so on. `least_to_win` is the least budget that pays for whichever of its tries comes first.
 data Search { method: Method, given: Int, least_to_win: Int, bests: List<F64> }
 
 fn searches_of(case: Case) -> List<Search> {
@@ -99,8 +99,8 @@ fn check_cards(tab: BrowserTab, case: Case) {
   }
 }
 
-// The first budget from `low` to `high` that passes a test which every later one passes too, or else
-// `high`.
+// The first budget from `low` to `high` that passes a test which every later one passes too, or
+// else `high`.
 fn first_budget_where(low: Int, high: Int, passes: fn(Int) -> Bool) -> Int {
   if low == high { return high }
   middle = (low + high) / 2
@@ -208,7 +208,8 @@ fn check_comparison(
     return "but the budget is too small to judge"
   }
 
-  // The page keeps a curve to a millionth, and in time it can take some milliseconds to rise by that.
+  // The page keeps a curve to a millionth, and in time it can take some milliseconds to rise by
+  // that.
   slack = if case.measure == :time { 0.0002 } else { 0.0 }
   target = rival.score(equal)
   expect is_between(said[2], leader.budget_for(target - slack), leader.budget_for(target + slack))
@@ -236,8 +237,7 @@ fn check_verdict(tab: BrowserTab, case: Case, searches: [Search]) -> Text {
   top = best_of(kept).recipe.method
   with_top_score = case.methods.filter(method => tries_of(method, unbeaten(kept)).size > 0)
   expect tagged(tab, case, "Top score") == with_top_score
-  opening =
-    "{top.label} {if with_top_score.size > 1 { "ties for the top score" } else { "tops the table" }}"
+  opening = "{top.label} {if with_top_score.size > 1 { "ties for the top score" } else { "tops the table" }}"
   equal = searches.map(it => it.given).min() else panic("something was tried")
   if searches.size > 1 and searches.all(it => it.can_buy_a_try(equal)) {
     check_race(tab, case, searches, equal)

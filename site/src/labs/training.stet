@@ -1,7 +1,7 @@
 // A make-believe of training a classifier. Nothing outside this folder knows a method's real
 // nature: the page has only the runs to go on, as a lab would.
 import random { Rng }
-import ../rules/runs { Failure, Method, Outcome, Recipe, Run, Score, Scores }
+import ../rules/runs { Failure, Method, Milliseconds, Outcome, Recipe, Run, Score, Scores, second }
 import ./cast { Choices, InventedSetting }
 
 // How a method really behaves on a task. Accuracies are in percent.
@@ -46,15 +46,15 @@ pub fn train(
   for seed in 1..=seeds {
     full_time = seconds_to_finish(settings, nature) * (0.08 * rng.normal()).exp()
     if mishap(settings, nature, edit rng) is some(failure) {
-      seconds = whole_seconds(full_time * (0.15 + 0.6 * rng.float()))
-      runs.push(Run { recipe, seed: "{seed}", seconds, outcome: :failed(failure) })
+      milliseconds = whole_seconds(full_time * (0.15 + 0.6 * rng.float()))
+      runs.push(Run { recipe, seed: "{seed}", milliseconds, outcome: :failed(failure) })
     } else {
       luck = seed_noise * rng.normal()
       scores = Scores { validation: score(validation + luck), test: score(test + luck) }
       runs.push(Run {
         recipe,
         seed: "{seed}",
-        seconds: whole_seconds(full_time),
+        milliseconds: whole_seconds(full_time),
         outcome: :finished(scores),
       })
     }
@@ -95,4 +95,6 @@ fn mishap(settings: Choices, nature: Nature, edit rng: Rng) -> Failure? {
 // There are 10,000 examples in a set, so a score is a whole number of hundredths of a percent.
 fn score(percent: F64) -> Score { (percent * 100.0).round().to_int_clamped(0, 10_000) * 100 }
 
-fn whole_seconds(seconds: F64) -> u32 { u32(seconds.round().to_int_clamped(1, 1_000_000)) }
+fn whole_seconds(seconds: F64) -> Milliseconds {
+  seconds.round().to_int_clamped(1, 1_000_000) * second
+}

@@ -3,7 +3,7 @@ import sha256
 import ../rules/configs { group }
 import ../rules/contest { Contest }
 import ../rules/curves { Measure }
-import ../rules/lead { stretches }
+import ../rules/lead { Lead, Stretch, stretches }
 import ../rules/replay { replay_steps }
 import ../rules/runs { coin_toss }
 import ../rules/verdict { judge }
@@ -12,7 +12,21 @@ import ../views/wording { explanation }
 import ./invent { invent }
 import ./labs { Lab }
 
-// A checksum of the runs, curves, leads, replays and verdicts of a lab's first and last draws.
+// The last whole unit of each lead that lasts through one.
+fn last_units(found: [Stretch], unit: Int) -> List<Int> {
+  var ends = List<Int>(), lead: Lead? = none
+  for stretch in found {
+    if stretch.last / unit * unit < stretch.first { continue }
+    if stretch.lead == lead { _ = ends.pop() }
+    ends.push(stretch.last / unit)
+    lead = stretch.lead
+  }
+
+  ends
+}
+
+// A checksum of the runs, curves, leads, replays and verdicts of a lab's first and last draws, with
+// times taken to the second.
 fn checksum(lab: Lab) -> Text {
   var all = ""
   for draw in [1, 9999] {
@@ -20,11 +34,14 @@ fn checksum(lab: Lab) -> Text {
     all.add(log_file(log))
     for measure in Measure.all {
       contest = Contest(group(log.runs), measure, coin_toss)
+      unit = if measure == :time { 1000 } else { 1 }
       all.add(explanation(judge(contest), contest, []))
-      for stretch in stretches(contest.curves) { all.add(" {stretch.last}") }
+      for last in last_units(stretches(contest.curves), unit) { all.add(" {last}") }
       for curve in contest.curves {
         for point in curve.points { all.add(" {point}") }
-        for (budget, score) in replay_steps(curve, 1) { all.add(" {budget} {score}") }
+        for (budget, score) in replay_steps(curve, 1) {
+          all.add(" {budget.ceil_div(unit)} {score}")
+        }
       }
     }
   }

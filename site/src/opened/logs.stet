@@ -37,7 +37,7 @@ pub fn log_of(sheet: Sheet) -> Log {
       row = sheet.rows[at]
       levels = ladders.map(ladder => ladder.levels[at])
       recipe = Recipe { method: method_called(row.method, labels), settings: Settings { levels } }
-      Run { recipe, seed: row.seed, seconds: row.seconds, outcome: row.outcome }
+      Run { recipe, seed: row.seed, milliseconds: row.milliseconds, outcome: row.outcome }
     }),
   }
 }
@@ -52,7 +52,7 @@ fn method_called(label: Text, labels: [Text]) -> Method {
 spec fn is_run_of(run: Run, row: Row) -> Bool {
   run.recipe.method.label == row.method
     and run.seed == row.seed
-    and run.seconds == row.seconds
+    and run.milliseconds == row.milliseconds
     and run.outcome == row.outcome
 }
 

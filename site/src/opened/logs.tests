@@ -15,7 +15,8 @@ test "mine.csv has 15 runs in 13 tries" {
   ]
   tries = group(log.runs)
   expect tries.map(it => it.runs.size) == [2, 1, 1, 1, 1, 1, 2, 1, 1, 1, 1, 1, 1]
-  expect tries.map(it => it.cost()) == [200, 100, 100, 100, 100, 1, 130, 100, 60, 60, 60, 60, 60]
+  expect tries.map(it => it.cost())
+    == [199_200, 100_000, 100_000, 100_000, 100_000, 1, 130_000, 100_000].list() + [60_000; 5]
   expect tries[..8].map(it => it.validation())
     == [910_000, 800_000, 860_000, none, 840_000, none, 830_000, 400_000]
 }

@@ -1,7 +1,7 @@
 // The numbers in a file's cells. They're exact, since as floats 1.1% wouldn't equal 0.011, and two
 // long numbers that differ could.
 import decimal
-import ../rules/runs { Score, Seconds }
+import ../rules/runs { Milliseconds, Score }
 
 // This is `sign` times 0.`digits` times ten to the `point`. The digits have no zero at either end,
 // so equal numbers are `==`.
@@ -45,15 +45,18 @@ fn Number.cut_at(self, places: Int) -> Int {
   total
 }
 
+// The same, but to the nearest, with a half going up.
+fn Number.rounded_at(self, places: Int) -> Int { (@cut_at(places + 1) + 5) / 10 }
+
 pub fn read_score(cell: Str) -> Score? {
   number = try read_number(cell)
-  if number.is_from_zero_to(one) { (number.cut_at(7) + 5) / 10 } else { none }
+  if number.is_from_zero_to(one) { number.rounded_at(6) } else { none }
 }
 
-pub fn read_seconds(cell: Str) -> Seconds? {
+pub fn read_seconds(cell: Str) -> Milliseconds? {
   number = try read_plain(cell)
   if not number.is_from_zero_to(ten_million) { return none }
-  u32(max(1, number.cut_at(0) + if number.is_whole() { 0 } else { 1 }))
+  max(1, number.rounded_at(3))
 }
 
 pub fn is_whole_number(cell: Str) -> Bool { read_plain(cell) is some(number) and number.is_whole() }

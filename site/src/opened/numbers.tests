@@ -19,16 +19,21 @@ test read_score {
 }
 
 test read_seconds {
-  "0"                     => 1
-  "0.001"                 => 1
-  "99.2"                  => 100
-  "100.000"               => 100
-  "100.00000000000000001" => 101
-  "1e7"                   => 10_000_000
-  "10000000.1"            => none
-  "-0.1"                  => none
-  "50%"                   => none
-  ""                      => none
+  "0"                      => 1
+  "0.0004"                 => 1
+  "0.00149999999999999999" => 1
+  "0.0015"                 => 2
+  "1e-999999999"           => 1
+  "12.3456"                => 12_346
+  "99.2"                   => 99_200
+  "100.000"                => 100_000
+  "100.00000000000000001"  => 100_000
+  "9999999.9995"           => 10_000_000_000
+  "1e7"                    => 10_000_000_000
+  "10000000.0001"          => none
+  "-0.1"                   => none
+  "50%"                    => none
+  ""                       => none
 }
 
 expect ["0", "42", "42.0", "-1", "340282366920938463463374607431768211455"].all(is_whole_number)

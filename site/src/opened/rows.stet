@@ -1,7 +1,7 @@
 // Reads a CSV file's rows, or finds the first thing that's wrong with them.
 import csv
 import unicode
-import ../rules/runs { Failure, Outcome, Scores, Seconds }
+import ../rules/runs { Failure, Milliseconds, Outcome, Scores }
 import ./numbers { is_whole_number, read_score, read_seconds }
 
 const most_runs = 5000
@@ -9,7 +9,13 @@ const most_methods = 6
 const most_settings = 8
 
 // One run, with its method and settings still as they were written.
-pub data Row { method: Text, settings: List<Text>, seed: Text, seconds: Seconds, outcome: Outcome }
+pub data Row {
+  method: Text,
+  settings: List<Text>,
+  seed: Text,
+  milliseconds: Milliseconds,
+  outcome: Outcome,
+}
 
 // `columns` are the headings of the settings.
 pub data Sheet { columns: List<Text>, rows: List<Row> }
@@ -189,7 +195,8 @@ fn read_row(cells: [Text], columns: [Column], methods: Set<Text>, line: Int) -> 
     method: cell_for(:method, cells, columns),
     settings,
     seed: cell_for(:seed, cells, columns),
-    seconds: read_seconds(cell_for(:seconds, cells, columns)) else panic("the cell was checked"),
+    milliseconds: read_seconds(cell_for(:seconds, cells, columns))
+      else panic("the cell was checked"),
     outcome,
   }
 }

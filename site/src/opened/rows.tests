@@ -16,7 +16,7 @@ test "each row is a run, and every other column is a setting" {
     method: "Wide net",
     settings: ["adam", "1e-3"],
     seed: "2",
-    seconds: 100,
+    milliseconds: 99_200,
     outcome: :finished(Scores { validation: 920_000, test: none }),
   }
 }

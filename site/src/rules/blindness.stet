@@ -37,7 +37,7 @@ pub proof fn test_scores_decide_nothing(
 spec fn are_alike(a: [Run], b: [Run]) -> Bool {
   a.size == b.size and every i in 0..a.size {
     a[i].recipe == b[i].recipe
-      and a[i].seconds == b[i].seconds
+      and a[i].milliseconds == b[i].milliseconds
       and without_test_score(a[i]) == without_test_score(b[i])
   }
 }

@@ -23,11 +23,11 @@ pub fn group(runs: [Run]) -> List<Config> {
   claim every at, config in result { config.number == at + 1 }
   claim result.map(config => config.recipe) == first_seen(runs)
 
-  // No second of any run, finished or failed, is lost or charged twice.
-  claim total_cost(result) == runs.sum(run => Int(run.seconds))
+  // No millisecond of any run, finished or failed, is lost or charged twice.
+  claim total_cost(result) == runs.sum(run => Int(run.milliseconds))
 
   groups = by_recipe(runs)
-  proof sum_by_groups(runs, run => run.recipe, groups, run => Int(run.seconds))
+  proof sum_by_groups(runs, run => run.recipe, groups, run => Int(run.milliseconds))
 
   spec entries = groups.entry_list()
   var configs = List<Config>()
@@ -38,7 +38,7 @@ pub fn group(runs: [Run]) -> List<Config> {
     }
 
     invariant total_cost(configs)
-      == entries[..configs.size].sum(entry => entry.value.sum(run => Int(run.seconds)))
+      == entries[..configs.size].sum(entry => entry.value.sum(run => Int(run.milliseconds)))
 
     configs.push(Config { number: configs.size + 1, recipe, runs: repeats })
   }
@@ -74,11 +74,11 @@ pub spec fn first_seen(runs: [Run]) -> [Recipe] {
   if before.has(last.recipe) { before } else { before + [last.recipe] }
 }
 
-// The seconds spent on all of its runs, including those that failed.
+// The milliseconds spent on all of its runs, including those that failed.
 pub fn Config.cost(self) -> Int {
-  claim result >= 1 and result == @runs.sum(run => Int(run.seconds))
+  claim result >= 1 and result == @runs.sum(run => Int(run.milliseconds))
 
-  @runs.sum(run => Int(run.seconds))
+  @runs.sum(run => Int(run.milliseconds))
 }
 
 pub fn total_cost(configs: [Config]) -> Int { configs.sum(config => config.cost()) }

@@ -14,7 +14,10 @@ test "runs that differ only by seed are one configuration, wherever they are in 
 
 test "a failed seed adds to the cost, and not to the mean" {
   shaky = recipe(nimbus)
-  configs = group([finished(shaky, 80, test: 78, seconds: 100), failed(shaky, seed: 1, seconds: 7)])
+  configs = group([
+    finished(shaky, 80, test: 78, milliseconds: 100),
+    failed(shaky, seed: 1, milliseconds: 7),
+  ])
   expect configs.size == 1 and configs[0].cost() == 107
   expect configs[0].validation() == 800_000 and configs[0].test() == 780_000
 }
@@ -26,7 +29,10 @@ test "a try has a test score only if all its finished runs have one" {
 }
 
 test "a configuration whose runs all failed is still a try" {
-  configs = group([failed(recipe(nimbus), seconds: 5), failed(recipe(nimbus), seed: 1, seconds: 6)])
+  configs = group([
+    failed(recipe(nimbus), milliseconds: 5),
+    failed(recipe(nimbus), seed: 1, milliseconds: 6),
+  ])
   expect configs.size == 1 and total_cost(configs) == 11
   expect configs[0].validation() is none and winner(configs) is none
 }

@@ -3,7 +3,7 @@ import ./configs { Config, total_cost }
 import ./expected { expected_best }
 import ./runs { Method, Score }
 
-// What a budget is counted in: tries, or seconds on a GPU.
+// What a budget is counted in: tries, or milliseconds on a GPU.
 pub type Measure = tries | time
 
 pub type Curve {
@@ -149,7 +149,11 @@ pub fn Curve.at(self, budget: Int) -> Int? {
   if budget < @first_budget() or budget > @spent { return none }
   (whole, rest) = (budget * @tries() / @spent, budget * @tries() % @spent)
   reached = @points[whole - 1]
-  if rest == 0 { reached } else { reached + (@points[whole] - reached) * rest / @spent }
+  if rest == 0 { return reached }
+
+  // In the longest logs, a rise times a time is too large for an Int.
+  rise = @points[whole] - reached
+  reached + (rise.mul_div(rest, @spent, :floor) else panic("it's a part of the rise"))
 }
 
 // The least budget with which a method can expect to reach a score.

@@ -104,7 +104,8 @@ pub fn stretches(curves: [Curve]) -> List<Stretch> {
   start = curves.map(curve => curve.first_budget()).min() else return []
   end = curves.map(curve => curve.spent).max() else return []
 
-  // There can be billions of seconds to go through, so this takes long strides where that's safe.
+  // There can be trillions of milliseconds to go through, so this takes long strides where that's
+  // safe.
   var found = List<Stretch>(), first = start, stride = 1
   while first <= end {
     // What's been found is true, and covers every budget before `first`.

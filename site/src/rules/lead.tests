@@ -28,14 +28,15 @@ test "a tie between two stretches of one method isn't a handover" {
 }
 
 test "there's no equal budget if one method's try costs more than all of another's" {
-  curves = curves_of(tries(nimbus, [90], seconds: 500) + tries(heron, [80, 81]), :time, coin_toss)
+  curves =
+    curves_of(tries(nimbus, [90], milliseconds: 500) + tries(heron, [80, 81]), :time, coin_toss)
   expect equal_budget(curves) is none
   expect stretches(curves) == [Stretch { lead: :unmatched, first: 60, last: 500 }]
 }
 
 test "budgets of time include both ends of each curve" {
   curves = curves_of(
-    tries(nimbus, [90, 80], seconds: 777) + tries(heron, [80, 81], seconds: 601),
+    tries(nimbus, [90, 80], milliseconds: 777) + tries(heron, [80, 81], milliseconds: 601),
     :time,
     coin_toss,
   )
@@ -46,11 +47,11 @@ test "budgets of time include both ends of each curve" {
 
 test "a tie that lasts for billions of seconds is found at once" {
   scores = each([0; 400].list(), List.filled_by(400, i => 50 + i % 50))
-  configs = tries(nimbus, scores, seconds: 10_000_000)
-    + tries(heron, scores, seconds: 10_000_000)
-    + tries(baseline, [0; 400], seconds: 10_000_000)
+  configs = tries(nimbus, scores, milliseconds: 10_000_000_000)
+    + tries(heron, scores, milliseconds: 10_000_000_000)
+    + tries(baseline, [0; 400], milliseconds: 10_000_000_000)
   expect stretches(curves_of(configs, :time, coin_toss))
-    == [Stretch { lead: :tied, first: 10_000_000, last: 4_000_000_000 }]
+    == [Stretch { lead: :tied, first: 10_000_000_000, last: 4_000_000_000_000 }]
 }
 
 expect budgets([], :tries).is_empty()

@@ -32,7 +32,8 @@ test "the chance of winning is the share of all pairings that are won outright" 
 
 test "what's left of a budget of time buys a chance of one more try" {
   // Nimbus gets its 90 in half of its single tries, and has a second try one time in four.
-  curves = curves_of(tries(nimbus, [70, 90]) + tries(heron, [80], seconds: 75), :time, coin_toss)
+  curves =
+    curves_of(tries(nimbus, [70, 90]) + tries(heron, [80], milliseconds: 75), :time, coin_toss)
   expect chances_of_winning(curves, 75) == [0.625, 0.375]
 }
 

@@ -19,7 +19,7 @@ test "a replay has a score only where its curve does" {
   expect found == [none, first, 900_000, 900_000, none]
 }
 
-test "a second short of two tries, nearly every replay has made both" {
+test "a millisecond short of two tries, nearly every replay has made both" {
   // The curve is at 89.83% here, which is 10 points above what one try can expect.
   curve = curves_of(tries(heron, [70, 90]), :time, coin_toss)[0]
   found = List.filled_by(1000, deal => replayed_score(curve, deal, 119))
@@ -27,7 +27,7 @@ test "a second short of two tries, nearly every replay has made both" {
 }
 
 type Percent = Int where 70 <= it <= 90
-type TrySeconds = Int where 20 <= it <= 39
+type TryTime = Int where 20 <= it <= 39
 type Tenths = Int where 0 <= it <= 10
 
 const deals = 4000
@@ -36,15 +36,15 @@ const deals = 4000
 test "at any budget, replays average out to each curve, and are won as often as is said" (
   a: List<Percent>,
   b: List<Percent>,
-  seconds: (TrySeconds, TrySeconds),
+  milliseconds: (TryTime, TryTime),
   measure: Measure,
   along: Tenths,
 ) {
   set_time_limit(120s)
   nimbus_scores = (a.first_items(2).list() + [70, 90]).map(it => Int(it))
   heron_scores = (b.first_items(2).list() + [75, 85]).map(it => Int(it))
-  configs = tries(nimbus, nimbus_scores, seconds: u32(seconds.0))
-    + tries(heron, heron_scores, seconds: u32(seconds.1))
+  configs = tries(nimbus, nimbus_scores, milliseconds: milliseconds.0)
+    + tries(heron, heron_scores, milliseconds: milliseconds.1)
   curves = curves_of(configs, measure, coin_toss)
   first = max(curves[0].first_budget(), curves[1].first_budget())
   budget = first + (min(curves[0].spent, curves[1].spent) - first) * along / 10
@@ -63,14 +63,14 @@ test "at any budget, replays average out to each curve, and are won as often as 
   }
 }
 
-test "a replay's steps are where its score changes, to the second" (
+test "a replay's steps are where its score changes, to the millisecond" (
   scores: List<Percent>,
-  seconds: (TrySeconds, TrySeconds),
+  milliseconds: (TryTime, TryTime),
   measure: Measure,
   deal: u8,
 ) {
-  configs = tries(heron, scores.first_items(6).map(it => Int(it)), seconds: u32(seconds.0))
-    + tries(heron, [80], seconds: u32(seconds.1))
+  configs = tries(heron, scores.first_items(6).map(it => Int(it)), milliseconds: milliseconds.0)
+    + tries(heron, [80], milliseconds: milliseconds.1)
   curve = curves_of(configs, measure, coin_toss)[0]
   steps = replay_steps(curve, deal)
   for budget in 0..=curve.spent {

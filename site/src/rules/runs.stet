@@ -21,10 +21,12 @@ pub type Outcome = finished(Scores) | failed(Failure)
 pub data Recipe { method: Method, settings: Settings }
 
 // The time that a run spent on a GPU, whether it finished or not.
-pub type Seconds = u32 where it >= 1
+pub type Milliseconds = Int where 1 <= it <= 10_000_000 * second
+
+pub const second = 1000
 
 // The seed is only ever shown, and can be too long for an Int.
-pub data Run { recipe: Recipe, seed: Text, seconds: Seconds, outcome: Outcome }
+pub data Run { recipe: Recipe, seed: Text, milliseconds: Milliseconds, outcome: Outcome }
 
 // All of a lab's runs, with the methods and settings that they try.
 pub data Log { methods: List<Method>, settings: List<Setting>, runs: List<Run> }

@@ -1,7 +1,7 @@
 // Short ways to write runs and configurations in tests. Scores are in whole percents.
 import ../labs/cast { Choices }
 import ./configs { Config }
-import ./runs { Failure, Method, Recipe, Run, Scores }
+import ./runs { Failure, Method, Milliseconds, Recipe, Run, Scores }
 
 pub const nimbus = cast.methods[0]
 pub const heron = cast.methods[1]
@@ -20,32 +20,32 @@ pub fn finished(
   validation: Int,
   test: Int? = 60,
   seed: Int = 0,
-  seconds: u32 = 60,
+  milliseconds: Milliseconds = 60,
 ) -> Run {
   scores = Scores { validation: validation * 10_000, test: test.map(it => it * 10_000) }
-  Run { recipe, seed: "{seed}", seconds, outcome: :finished(scores) }
+  Run { recipe, seed: "{seed}", milliseconds, outcome: :finished(scores) }
 }
 
-pub fn failed(recipe: Recipe, seed: Int = 0, seconds: u32 = 60) -> Run {
+pub fn failed(recipe: Recipe, seed: Int = 0, milliseconds: Milliseconds = 60) -> Run {
   Run {
     recipe,
     seed: "{seed}",
-    seconds,
+    milliseconds,
     outcome: :failed(Failure { word: "diverged", label: "diverged" }),
   }
 }
 
 // One configuration for each score, with a single run. A score of 0 stands for a failure.
-pub fn tries(method: Method, scores: [Int], seconds: u32 = 60) -> List<Config> {
+pub fn tries(method: Method, scores: [Int], milliseconds: Milliseconds = 60) -> List<Config> {
   var configs = List<Config>()
   for at, score in scores {
     settings =
       Choices { learning_rate: at % 24, width: at / 24 % 12, weight_decay: at / 288 }.settings()
     tried = Recipe { method, settings }
     run = if score == 0 {
-      failed(tried, seconds: seconds)
+      failed(tried, milliseconds: milliseconds)
     } else {
-      finished(tried, score, seconds: seconds)
+      finished(tried, score, milliseconds: milliseconds)
     }
 
     configs.push(Config { number: at + 1, recipe: tried, runs: [run] })

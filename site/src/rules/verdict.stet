@@ -12,7 +12,7 @@ pub fn standing(method: Method, configs: [Config]) -> Standing {
   spec tried = configs.filter(config => config.recipe.method == method)
   claim result.method == method and result.tries == tried.size
   claim result.failed == tried.count(config => config.runs.all(run => run.has_failed()))
-  claim result.cost == tried.sum(config => config.runs.sum(run => Int(run.seconds)))
+  claim result.cost == tried.sum(config => config.runs.sum(run => Int(run.milliseconds)))
   claim (result.best is none) == (result.failed == result.tries)
   claim if winner(tried) is some(at) { result.best == tried[at] }
 
@@ -347,12 +347,12 @@ pub proof fn no_winner_overspends(contest: Contest, config: Config) {
   require contest.measure == :time and contest.configs.has(config)
 
   spec method = config.recipe.method
-  spec seconds = config.runs.sum(run => Int(run.seconds))
+  spec taken = config.runs.sum(run => Int(run.milliseconds))
   claim if fair_winner(contest) == method {
-    equal_budget(contest.curves) is some(budget) and seconds <= budget
+    equal_budget(contest.curves) is some(budget) and taken <= budget
   }
 
-  claim if judge(contest) is :compared(it) and seconds > it.budget {
+  claim if judge(contest) is :compared(it) and taken > it.budget {
     not (it.finding == :upheld and it.leader.method == method)
       and not (it.finding == :overturned and it.rival.method == method)
   }

@@ -41,22 +41,28 @@ test "the rival is the best of the others" {
 }
 
 test "a method can win by tries and lose by time" {
-  configs = tries(nimbus, [84, 84, 84, 84, 90], seconds: 300) + tries(heron, [86, 86, 86, 86, 86])
+  configs =
+    tries(nimbus, [84, 84, 84, 84, 90], milliseconds: 300) + tries(heron, [86, 86, 86, 86, 86])
   expect finding_on(configs) == :upheld
   expect finding_on(configs, measure: :time) == :overturned
 }
 
-// In GPU time, against a Heron whose five tries set the equal budget at 300 seconds.
+// In GPU time, against a Heron whose five tries set the equal budget at 300 milliseconds.
 fn outcome(others: List<Config>, heron_score: Int) -> (Finding?, Method?) {
   configs = others + tries(heron, [heron_score; 5])
   (finding_on(configs, measure: :time), fair_winner(Contest(configs, :time, coin_toss)))
 }
 
-fn with_dear_try(method: Method, usual_score: Int, dear_score: Int, seconds: u32) -> List<Config> {
-  tries(method, [usual_score; 9]) + tries(method, [dear_score], seconds: seconds)
+fn with_dear_try(
+  method: Method,
+  usual_score: Int,
+  dear_score: Int,
+  milliseconds: Int,
+) -> List<Config> {
+  tries(method, [usual_score; 9]) + tries(method, [dear_score], milliseconds: milliseconds)
 }
 
-test "a winner's try may cost the whole budget but not a second more, even if it failed" {
+test "a winner's try may cost the whole budget but not a millisecond more, even if it failed" {
   score = each(0, 90)
   expect outcome(with_dear_try(nimbus, 90, score, 300), 80) == (:upheld, nimbus)
   expect outcome(with_dear_try(nimbus, 90, score, 301), 80) == (:budget_too_small, none)
@@ -64,7 +70,7 @@ test "a winner's try may cost the whole budget but not a second more, even if it
 
 test "a try's seeds are paid for together" {
   dear = recipe(nimbus, units: 5)
-  seeds = group([finished(dear, 90, seconds: 200), failed(dear, seed: 1, seconds: 200)])
+  seeds = group([finished(dear, 90, milliseconds: 200), failed(dear, seed: 1, milliseconds: 200)])
   expect outcome(tries(nimbus, [90; 9]) + seeds, 80) == (:budget_too_small, none)
 }
 
@@ -79,7 +85,8 @@ test "a rival's dear try withholds the verdict only if the rival would have won"
 test "too few tries and too close to call come before a budget that's too small" {
   nimbus_tries = with_dear_try(nimbus, 90, 90, 301)
   expect outcome(nimbus_tries, 90) == (:too_close, none)
-  expect outcome(nimbus_tries + tries(baseline, [70; 4], seconds: 75), 80) == (:too_few_tries, none)
+  expect outcome(nimbus_tries + tries(baseline, [70; 4], milliseconds: 75), 80)
+    == (:too_few_tries, none)
 }
 
 test "in tries, no cost withholds a verdict" {
@@ -93,12 +100,12 @@ test "there's no verdict without something to compare" {
   expect verdict_on(tries(nimbus, [0]) + tries(heron, [0])) == :nothing_finished
   expect verdict_on(tries(heron, [80])) == :unopposed(heron)
   expect finding_on(tries(nimbus, one_lucky_try) + tries(heron, [89, 89, 89, 89])) == :too_few_tries
-  costly = tries(nimbus, [90], seconds: 500) + tries(heron, [80])
+  costly = tries(nimbus, [90], milliseconds: 500) + tries(heron, [80])
   expect verdict_on(costly, measure: :time) == :no_equal_budget(nimbus)
 }
 
 test "a standing counts failed tries and their cost" {
-  found = standing(heron, tries(nimbus, [99]) + tries(heron, [0, 85, 0, 80], seconds: 10))
+  found = standing(heron, tries(nimbus, [99]) + tries(heron, [0, 85, 0, 80], milliseconds: 10))
   expect (found.tries, found.failed, found.cost, found.best?.number) == (4, 2, 40, some(2))
 }
 

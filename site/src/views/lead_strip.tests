@@ -1,6 +1,6 @@
 import ../rules/samples { heron, nimbus }
 
-test "a lead that flickers is drawn in few pieces, but a rival's one second still shows" {
+test "a lead that flickers is drawn in few pieces, but a rival's one millisecond still shows" {
   var stretches = List.filled_by(100_000, i => Stretch {
     lead: if i % 2 == 0 { :ahead(nimbus) } else { :tied },
     first: 1_000_000 + i,

@@ -107,7 +107,8 @@ test "however other runs are reached, the table starts on page 1 with its sortin
     }
   }
 
-  cheapest = tries.sorted_by(it => it.milliseconds)[..10].map(it => "#{(tries.find(it) else -1) + 1}")
+  cheapest =
+    tries.sorted_by(it => it.milliseconds)[..10].map(it => "#{(tries.find(it) else -1) + 1}")
   expect tab.texts(css(".ledger .link")) == cheapest
 }
 

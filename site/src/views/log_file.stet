@@ -1,7 +1,7 @@
 // A lab's raw log as CSV, so that a reader can check the page's sums with tools of their own.
 import csv
 import ../rules/runs { Log }
-import ./units { percent }
+import ./units { in_seconds, percent }
 
 // To the millionth where the page's two places would lose some of it.
 fn exact_percent(score: Int) -> Text {
@@ -22,7 +22,7 @@ pub fn log_file(log: Log) -> Text {
     }
 
     file.write_cell(run.seed)
-    file.write_cell("{run.seconds}")
+    file.write_cell(in_seconds(run.milliseconds))
     file.write_cell(if run.outcome is :failed(failure) { failure.word } else { "finished" })
     for score in [run.validation(), run.test()] {
       file.write_cell(score.map(it => exact_percent(it)) else "")

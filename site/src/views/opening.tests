@@ -61,7 +61,7 @@ test "mine.csv is judged by the same rules, and so is its download" {
   tab.click("GPU time")
   expect tab.has_text(
     css(".explanation"),
-    "5.0 min, and expect 85.75% from Wide net and 90.00% from Forest.",
+    "5.0 min, and expect 85.78% from Wide net and 90.00% from Forest.",
   )
   expect tab.texts(css(".m2 .tag")) == ["Fair winner"]
 
@@ -74,7 +74,7 @@ test "a failure is shown by its word, and a repeated seed as one more run" {
   tab.click(css(".ledger th button", text: "Try"))
   (number, said) = each(
     (4, "Wide net #4 failed in 1.7 min|Seed 1: no score"),
-    (6, "Wide net #6 failed in 1 s|Seed 1: crashed"),
+    (6, "Wide net #6 failed in 0.001 s|Seed 1: crashed"),
     (7, "Wide net #7 83.00% in 2.2 min|Seed 1: killed|Seed 1: 83.00%"),
   )
   tab.click("Pick out try {number}")

@@ -9,7 +9,7 @@ import ./plot { Plot }
 import ./readout { Readout }
 import ./replays { ReplayBar }
 import ./scales { LogScale, ScoreScale, across, down, path_through, steps_through }
-import ./units { budget_text }
+import ./units { budget_text, in_seconds }
 import ./wording { lead_story }
 
 live x_scale = LogScale.over(study.budgets.first() else 1, study.budgets.last() else 300)
@@ -70,6 +70,10 @@ fn step_budget(event: KeyEvent) {
   event.prevent_default()
 }
 
+fn slider_value(budget: Int) -> Text {
+  if study.measure == :time { in_seconds(budget) } else { "{budget}" }
+}
+
 // The pointer that's dragging the cursor, and the choice to go back to if that's called off.
 data CursorDrag { pointer: Int, before: Int? }
 
@@ -100,9 +104,9 @@ view Chart(budget: Int) {
     role="slider"
     tabindex="0"
     aria-label="Budget"
-    aria-valuemin={study.budgets.first()}
-    aria-valuemax={study.budgets.last()}
-    aria-valuenow={budget}
+    aria-valuemin={study.budgets.first().map(it => slider_value(it))}
+    aria-valuemax={study.budgets.last().map(it => slider_value(it))}
+    aria-valuenow={slider_value(budget)}
     aria-valuetext={budget_text(budget, study.measure)}
     on.keydown={step_budget(event)}
     on.pointerdown={begin_drag(event)}

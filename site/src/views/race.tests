@@ -85,7 +85,8 @@ test "counting GPU time overturns the welds lab's table, at the least time that 
   tab.click("GPU time")
   expect tab.texts(css(".verdict h2"))
     == ["Nimbus tops the table, but Heron beats it at equal GPU time."]
-  least = InventedMethod.all.map(method => of(method, tries).sum(it => it.milliseconds)).min() else 0
+  least =
+    InventedMethod.all.map(method => of(method, tries).sum(it => it.milliseconds)).min() else 0
   expect tab.attribute("Budget", "aria-valuenow") == "{least / 1000}"
 
   nimbus = of(:nimbus, tries)

@@ -60,7 +60,7 @@ test "between one curve's end and the next one's start, a replay says why it has
   tab = open_tab(curves_apart)
   tab.click("Replay")
   tab.press_in("Budget", "pageup")
-  expect tab.texts(css(".replay-bar p")) == ["This replay, at 15 min: no curve is at this budget"]
+  expect tab.texts(css(".replay-bar p")) == ["This replay, at 16 min: no curve is at this budget"]
 }
 
 test "wherever the cursor is, a replay has a score for just the methods that the curves do" {

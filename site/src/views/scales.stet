@@ -1,7 +1,8 @@
 // Where a number goes along a chart's side, from 0 at its start to 1 at its end.
 import ../rules/configs { Config }
 import ../rules/curves { Measure }
-import ../rules/runs { coin_toss }
+import ../rules/runs { coin_toss, second }
+import ./units { hour, in_seconds, minute, time_text }
 
 pub data Tick { key label: Text, at: F64 }
 
@@ -19,24 +20,34 @@ pub fn LogScale.place(self, value: Int) -> F64 { (F64(value) / @low).ln() / (@hi
 table tick_values(measure: Measure, is_wide: Bool) -> List<Int> {
   :tries | true  => [1, 3, 10, 30, 100, 300, 1000, 3000]
   :tries | false => [1, 2, 3, 5, 10, 20, 30, 50, 100]
-  :time  | true  => [1, 10, 60, 600, 3600, 36_000, 360_000]
-  :time  | false => [3, 10, 30, 60, 180, 600, 1800, 3600, 10_800, 36_000, 108_000]
+  :time  | true  => [1, 10, 100, second, 10 * second, minute, 10 * minute, hour, 10 * hour, 100 * hour]
+  :time  | false => [
+    1, 3, 10, 30, 100, 300, second, 3 * second, 10 * second, 30 * second,
+    minute, 3 * minute, 10 * minute, 30 * minute, hour, 3 * hour, 10 * hour, 30 * hour,
+  ]
 }
 
 pub fn LogScale.ticks(self, measure: Measure) -> List<Tick> {
   var values = tick_values(measure, @high > 100.0 * @low).filter(value => @holds(value))
   if measure == :time and @high > vast_time { values = @hours_in_powers() }
+
+  // Fractions of a second have long labels too.
+  if measure == :time and values.any(value => value < second) { values = thinned(values, 5) }
   if values.is_empty() { values.push(@round_middle()) }
   values.map(value => Tick { label: tick_label(value, measure), at: @place(value) })
 }
 
 // Past 1,000 hours the labels are long, so there's room for only about three.
-const vast_time = 3_600_000.0
+const vast_time = F64(1000 * hour)
 
 fn LogScale.hours_in_powers(self) -> List<Int> {
-  held = ([1, 60].list() + List.filled_by(8, i => 3600 * 10.pow(i))).filter(value => @holds(value))
-  stride = held.size.ceil_div(3)
-  List.filled_by(held.size, i => i).filter(i => i % stride == 0).map(i => held[i])
+  powers = [second, minute].list() + List.filled_by(8, i => hour * 10.pow(i))
+  thinned(powers.filter(value => @holds(value)), 3)
+}
+
+fn thinned(values: [Int], most: Int) -> List<Int> {
+  stride = values.size.ceil_div(most)
+  List.filled_by(values.size, i => i).filter(i => i % stride == 0).map(i => values[i])
 }
 
 fn LogScale.holds(self, value: Int) -> Bool { @low <= F64(value) <= @high }
@@ -44,14 +55,16 @@ fn LogScale.holds(self, value: Int) -> Bool { @low <= F64(value) <= @high }
 // The middle of a short scale, rounded as far as it can be without leaving the scale.
 fn LogScale.round_middle(self) -> Int {
   middle = (@low * @high).sqrt().round().to_int() else panic("a scale's ends are numbers")
-  rounded = [3600, 300, 60, 5].map(step => (middle + step / 2) / step * step)
+  steps = [hour, 5 * minute, minute, 5 * second, second, 100, 10]
+  rounded = steps.map(step => (middle + step / 2) / step * step)
   rounded.first_where(value => @holds(value)) else middle
 }
 
 fn tick_label(value: Int, measure: Measure) -> Text {
   if measure == :tries { return "{value}" }
-  if value % 60 != 0 { return "{value} s" }
-  if value % 3600 != 0 { "{value / 60} min" } else { "{value / 3600} h" }
+  if value < minute { return time_text(value) }
+  if value % minute != 0 { return "{in_seconds(value)} s" }
+  if value % hour != 0 { "{value / minute} min" } else { "{value / hour} h" }
 }
 
 const one_point = 10_000
@@ -105,7 +118,7 @@ pub fn steps_through(points: [(F64, F64)]) -> Text {
 expect LogScale.over(1, 100).place(10).is_near(0.5, 1e-9)
   and LogScale.over(7, 7).place(7).is_near(0.5, 1e-9)
 
-expect LogScale.over(50, 4000).ticks(:time).map(it => it.label)
+expect LogScale.over(50_000, 4_000_000).ticks(:time).map(it => it.label)
   == ["1 min", "3 min", "10 min", "30 min", "1 h"]
 
 expect ScoreScale.over([902_000, 911_000]).ticks().map(it => it.label)

@@ -25,10 +25,7 @@ test "each dot is where the axes put its cost and its score, and failures have t
   (at_80, at_90) = (tick_place(tab, "80%"), tick_place(tab, "90%"))
   for i in 0..390 by 7 {
     (x, y) = dot(tab, i + 1)
-    expect x.is_near(
-      at_1_min + (at_10_min - at_1_min) * (tries[i].seconds() / 60.0).log10(),
-      0.05,
-    )
+    expect x.is_near(at_1_min + (at_10_min - at_1_min) * (tries[i].seconds() / 60.0).log10(), 0.05)
     scored = at_80 + (at_90 - at_80) * (tries[i].score() - 80.0) / 10.0
     expect y.is_near(
       if tries[i].validations.is_empty() { tick_place(tab, "failed") } else { scored },

@@ -1,15 +1,25 @@
 // How numbers are written on the page.
+import decimal
 import ../rules/curves { Measure }
+import ../rules/runs { second }
+
+pub const minute = 60 * second
+pub const hour = 60 * minute
 
 // A score, to the nearest hundredth of a percent.
 pub fn percent(score: Int) -> Text { "{hundredths(score)}%" }
 
-// A score as a number of percent, with just the places that it needs, as in "50" or "33.3".
-pub fn in_percent(score: Int) -> Text {
-  var places = (score % 10_000).zero_pad(4)
-  while places.ends_with("0") { places.truncate(places.size - 1) }
-  if places.is_empty() { "{score / 10_000}" } else { "{score / 10_000}.{places}" }
+// A count of tenths, hundredths or the like, with just the places that it needs.
+fn trimmed(count: Int, places: decimal.Places) -> Text {
+  if places > 0 and count % 10 == 0 { return trimmed(count / 10, places - 1) }
+  decimal.text(count, places)
 }
+
+// A score as a number of percent, as in "50" or "33.3".
+pub fn in_percent(score: Int) -> Text { trimmed(score, 4) }
+
+// A time as an exact number of seconds, as in "60" or "12.346".
+pub fn in_seconds(milliseconds: Int) -> Text { trimmed(milliseconds, 3) }
 
 // A difference between two scores.
 pub fn points(margin: Int) -> Text { "{hundredths(margin.abs())} points" }
@@ -31,11 +41,16 @@ pub fn share(chance: F64) -> Text {
 
 pub fn tries_text(tries: Int) -> Text { tries.with_noun("try", "tries") }
 
-pub fn time_text(seconds: Int) -> Text {
-  if seconds < 60 { return "{seconds} s" }
-  if seconds < 597 { return "{(F64(seconds) / 60.0).to_fixed(1)} min" }
-  if seconds < 3570 { return "{(seconds + 30) / 60} min" }
-  "{(F64(seconds) / 3600.0).to_fixed(1)} h"
+pub fn time_text(milliseconds: Int) -> Text {
+  if milliseconds < minute { return "{in_seconds(to_three_digits(milliseconds))} s" }
+  if milliseconds < 597 * second { return "{(F64(milliseconds) / F64(minute)).to_fixed(1)} min" }
+  if milliseconds < 3570 * second { return "{(milliseconds + minute / 2) / minute} min" }
+  "{(F64(milliseconds) / F64(hour)).to_fixed(1)} h"
+}
+
+fn to_three_digits(count: Int) -> Int {
+  step = 10.pow(max(0, "{count}".size - 3))
+  (count + step / 2) / step * step
 }
 
 pub fn budget_text(budget: Int, measure: Measure) -> Text {
@@ -60,8 +75,11 @@ expect [900_449, 900_450, 999_999].map(percent) == ["90.04%", "90.05%", "100.00%
 expect [0, 1, 333_000, 1_000_000].map(in_percent) == ["0", "0.0001", "33.3", "100"]
 expect points(-16_700) == "1.67 points"
 
-expect [59, 90, 599, 3569, 3570, 9000].map(time_text)
-  == ["59 s", "1.5 min", "10 min", "59 min", "1.0 h", "2.5 h"]
+expect [59, 60, 90, 599, 3569, 3570, 9000].map(seconds => time_text(seconds * 1000))
+  == ["59 s", "1.0 min", "1.5 min", "10 min", "59 min", "1.0 h", "2.5 h"]
+
+expect [0, 1, 120, 999, 1004, 1005, 9995, 12_349, 12_350, 59_999].map(time_text)
+  == ["0 s", "0.001 s", "0.12 s", "0.999 s", "1 s", "1.01 s", "10 s", "12.3 s", "12.4 s", "60 s"]
 
 expect listed(["A", "B", "C"]) == "A, B and C" and listed(["A"]) == "A"
 expect [0.0, 0.004, 0.126, 0.996, 1.0].map(share) == ["0%", "under 1%", "13%", "over 99%", "100%"]

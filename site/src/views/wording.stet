@@ -7,7 +7,8 @@ import ../rules/luck { chances_of_winning }
 import ../rules/runs { Method }
 import ../rules/verdict { Comparison, Verdict, ahead, close_behind, close_margin, enough_tries }
 import ./units {
-  as_shown, budget_text, equal_what, listed, percent, points, share, time_text, tries_text,
+  as_shown, budget_text, equal_what, in_seconds, listed, percent, points, share, time_text,
+  tries_text,
 }
 
 // `top_tries` are all those that have the top score.
@@ -110,11 +111,12 @@ fn runners_up(comparison: Comparison, curves: [Curve]) -> Text? {
   "{said} {closeness((hidden_by_rounding else return said).expected, rival.expected)}"
 }
 
-// The seconds are given because the try and the budget can round to the same minute.
+// The exact seconds are given because the try and the budget can round to the same time.
 fn overspending(method: Method, budget: Int, contest: Contest) -> Text {
   dearest = contest.dearest_try(method) else panic("an entrant was tried")
+  (took, given) = (in_seconds(dearest.cost()), in_seconds(budget))
   "But {method.label}'s try #{dearest.number} alone took {time_text(dearest.cost())} "
-    + "({dearest.cost().with_commas()} s against a budget of {budget.with_commas()} s)."
+    + "({took.with_commas()} s against a budget of {given.with_commas()} s)."
 }
 
 fn catching_up(method: Method, score: Int, curves: [Curve], measure: Measure, needs: Str) -> Text {

@@ -25,7 +25,8 @@ test "an overturned leader is told what it would need" {
 }
 
 test "a verdict by time is in minutes" {
-  configs = tries(nimbus, one_lucky_try, seconds: 120) + tries(heron, [81; 5], seconds: 180)
+  configs = tries(nimbus, one_lucky_try, milliseconds: 120_000)
+    + tries(heron, [81; 5], milliseconds: 180_000)
   expect words(configs, measure: :time)
     == "Nimbus tops the table, and still wins at equal GPU time. Nimbus had 20 min, and Heron had "
       + "15 min. Give each 15 min, and expect 89.00% from Nimbus and 81.00% from Heron. Nimbus "
@@ -33,9 +34,9 @@ test "a verdict by time is in minutes" {
 }
 
 test "five tries that were made are enough, however few the budget buys" {
-  (seconds, bought) =
+  (milliseconds, bought) =
     each((300, "1 try"), (299, "1.0 tries"), (240, "1.3 tries"), (101, "3.0 tries"))
-  configs = tries(nimbus, [90; 5], seconds: u32(seconds)) + tries(heron, [80; 5])
+  configs = tries(nimbus, [90; 5], milliseconds: milliseconds) + tries(heron, [80; 5])
   said = words(configs, measure: :time)
   expect said.starts_with("Nimbus tops the table, and still wins")
   expect said.ends_with("The equal budget buys Nimbus {bought} and Heron 5.")
@@ -135,8 +136,8 @@ test "any tries at all can be put into words" (
   measure: Measure,
   guess: Score,
 ) {
-  configs = tries(nimbus, a.map(it => Int(it)), seconds: 7)
-    + tries(heron, b.map(it => Int(it)), seconds: 11)
+  configs = tries(nimbus, a.map(it => Int(it)), milliseconds: 7)
+    + tries(heron, b.map(it => Int(it)), milliseconds: 11)
   expect words(configs, measure: measure, guess: guess).ends_with(".")
 }
 
@@ -146,8 +147,8 @@ fn story(configs: [Config], measure: Measure) -> Text {
 }
 
 test "the lead is told only for the budgets that every method had" {
-  nimbus_tries = tries(nimbus, [70, 72], seconds: 120)
-  expect story(nimbus_tries + tries(heron, [80, 81, 82]), :time)
+  nimbus_tries = tries(nimbus, [70, 72], milliseconds: 120_000)
+  expect story(nimbus_tries + tries(heron, [80, 81, 82], milliseconds: 60_000), :time)
     == "The fair match runs from 2.0 min to 3.0 min, and Heron is never behind in it."
   expect story(nimbus_tries + tries(heron, [72, 70]), :tries)
     == "The fair match ends at 2 tries, and it's a tie throughout."
