@@ -163,24 +163,25 @@ pub fn Curve.budget_to_reach(self, score: Int) -> Int? {
     if @reaches(budget) and @height(budget) >= score { result is some(least) and least <= budget }
   }
 
-  // Every budget under `low` falls short, and `high` is enough or is past the curve's end.
-  var low = @first_budget(), high = @spent + 1
-  while low < high {
-    invariant @first_budget() <= low <= high <= @spent + 1
-    invariant high > @spent or @height(high) >= score
-    invariant every less in 0..low { not @reaches(less) or @height(less) < score }
+  short = @points.partition_point(point => point < score)
+  if short == @tries() { return none }
+  if short == 0 { return @first_budget() }
 
-    middle = low + (high - low) / 2
-    prove every less in 0..middle {
-      if @reaches(less) { @height(less) <= @height(middle) }
-    } by {
-      never_falls(self, less, middle)
-    }
+  // It takes all the tries that fall short, and a large enough chance of one more.
+  (reached, next) = (@points[short - 1], @points[short])
+  rest =
+    @spent.mul_div(score - reached, next - reached, :ceiling) else panic("it's a part of a try")
+  (short * @spent + rest).ceil_div(@tries())
+}
 
-    if @at(middle) is some(reached) and reached >= score { high = middle } else { low = middle + 1 }
+// The last budget with which a method can't yet expect a score.
+pub fn Curve.last_under(self, score: Int) -> Int {
+  claim result <= @spent
+  claim every budget: Int {
+    if @reaches(budget) { (budget <= result) == (@height(budget) < score) }
   }
 
-  if high > @spent { none } else { high }
+  (@budget_to_reach(score) else return @spent) - 1
 }
 
 // The methods that were tried, in their log's order.

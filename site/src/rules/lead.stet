@@ -104,9 +104,8 @@ pub fn stretches(curves: [Curve]) -> List<Stretch> {
   start = curves.map(curve => curve.first_budget()).min() else return []
   end = curves.map(curve => curve.spent).max() else return []
 
-  // There can be trillions of milliseconds to go through, so this takes long strides where that's
-  // safe.
-  var found = List<Stretch>(), first = start, stride = 1
+  // There can be trillions of milliseconds, so this goes only to those where the lead could change.
+  var found = List<Stretch>(), first = start
   while first <= end {
     // What's been found is true, and covers every budget before `first`.
     invariant follow_on(found) and every stretch in found { is_true_of(stretch, curves) }
@@ -117,16 +116,14 @@ pub fn stretches(curves: [Curve]) -> List<Stretch> {
     }
 
     lead = lead_at(curves, first)
-    far = min(first + stride, end)
-    is_safe = cannot_change(curves, lead, first, far)
-    last = if is_safe { far } else { first }
+    last = sure_until(curves, lead, first, end)
     if edit found.last() is some(stretch) and stretch.lead == lead {
       stretch.last = last
     } else {
       found.push(Stretch { lead, first, last })
     }
 
-    (first, stride) = (last + 1, if is_safe { stride * 2 } else { max(1, stride / 2) })
+    first = last + 1
   }
 
   found
@@ -145,83 +142,97 @@ spec fn follow_on(stretches: [Stretch]) -> Bool {
 }
 
 // Curves never fall, so a lead is safe until a rival reaches the score that the leader began with.
-fn cannot_change(curves: [Curve], lead: Lead, first: Int, last: Int) -> Bool {
-  proved require first <= last and is_lead(lead, curves, first)
+fn sure_until(curves: [Curve], lead: Lead, first: Int, end: Int) -> Int {
+  proved require first <= end and is_lead(lead, curves, first)
 
-  claim if result { is_true_of(Stretch { lead, first, last }, curves) }
+  claim result <= end and is_true_of(Stretch { lead, first, last: result }, curves)
 
-  if lead == :tied { return stays_tied(curves, first, last) }
+  if lead == :tied { return tied_until(curves, first, end) }
   if lead == :unmatched {
-    return curves.size < 2
-      or curves.any(curve => last < curve.first_budget() or curve.spent < first)
+    if curves.size < 2 or curves.any(curve => curve.spent < first) { return end }
+    late = curves.first_where(curve => first < curve.first_budget()) else panic("one hasn't begun")
+    return min(late.first_budget() - 1, end)
   }
 
   scores = curves.map(curve => curve.at(first) else panic("a lead is at a shared budget"))
   best = scores.find_max_by(score => score) else panic("a lead has rivals")
+  var last = min(curves[best].spent, end)
   for other, curve in curves {
-    reached = curve.at(last) else return false
-    if other != best and reached >= scores[best] { return false }
+    if other != best { last = min(last, curve.last_under(scores[best])) }
   }
 
   proof stays_ahead(curves, best, first, last)
-  true
+  last
 }
 
-// A tie lasts while two of the top curves are twins or both flat, and no other passes its first
-// score.
-fn stays_tied(curves: [Curve], first: Int, last: Int) -> Bool {
-  proved require first <= last and is_lead(:tied, curves, first)
+// A tie lasts until some curve passes its first score. A top curve that has a twin can do so, since
+// they stay level.
+fn tied_until(curves: [Curve], first: Int, end: Int) -> Int {
+  proved require first <= end and is_lead(:tied, curves, first)
 
-  claim if result { is_true_of(Stretch { lead: :tied, first, last }, curves) }
+  claim result <= end and is_true_of(Stretch { lead: :tied, first, last: result }, curves)
 
   scores = curves.map(curve => curve.at(first) else panic("a tie is at a shared budget"))
   best = scores.find_max_by(score => score) else panic("a tie has rivals")
-  is_flat = curves[best].at(last) == scores[best]
-  var partner: Int? = none
+  top = curves[best]
+  var last = min(top.spent, end), twin: Int? = none
   for other, curve in curves {
-    invariant every earlier in curves[..other] { stays_under(earlier, curves[best], first, last) }
-
-    // A partner is another curve that stays level with the best.
-    invariant if partner is some(it) {
-      0 <= it < curves.size and it != best and stays_level(curves[it], curves[best], first, last)
+    invariant first <= last <= min(top.spent, end)
+    invariant every earlier in curves[..other] {
+      are_twins(earlier, top) or last <= earlier.last_under(scores[best] + 1)
     }
 
-    reached = curve.at(last) else return false
+    invariant if twin is some(it) {
+      0 <= it < curves.size and it != best and are_twins(curves[it], top)
+    }
+
     if other == best { continue }
-    is_twin = are_twins(curve, curves[best])
-    if not is_twin and reached > scores[best] { return false }
-    if is_twin or (is_flat and scores[other] == scores[best]) { partner = other }
+    if are_twins(curve, top) {
+      twin = other
+    } else {
+      last = min(last, curve.last_under(scores[best] + 1))
+    }
   }
 
-  level = partner else return false
-  proof tie_lasts(curves, best, level, first, last)
-  true
+  if twin is none { last = min(last, top.last_under(scores[best] + 1)) }
+  prove every curve in curves { stays_under(curve, top, first, last) }
+  proof tie_lasts(curves, best, twin, first, last)
+  last
 }
 
 spec fn stays_under(curve: Curve, top: Curve, first: Int, last: Int) -> Bool {
   curve.reaches(last) and (are_twins(curve, top) or curve.height(last) <= top.height(first))
 }
 
-spec fn stays_level(curve: Curve, top: Curve, first: Int, last: Int) -> Bool {
-  are_twins(curve, top)
-    or (curve.height(first) == top.height(first) and top.height(last) == top.height(first))
-}
-
-proof fn tie_lasts(curves: [Curve], best: Int, level: Int, first: Int, last: Int) {
-  require 0 <= best < curves.size and 0 <= level < curves.size and best != level
-  require all_reach(curves, first) and stays_level(curves[level], curves[best], first, last)
+proof fn tie_lasts(curves: [Curve], best: Int, twin: Int?, first: Int, last: Int) {
+  require 0 <= best < curves.size and is_lead(:tied, curves, first)
+  require every curve in curves { curve.height(first) <= curves[best].height(first) }
   require every curve in curves { stays_under(curve, curves[best], first, last) }
+  require match twin {
+    some(it) => 0 <= it < curves.size and it != best and are_twins(curves[it], curves[best])
+    none => curves[best].height(last) <= curves[best].height(first)
+  }
 
   claim every budget in first..=last { is_lead(:tied, curves, budget) } by {
     top = curves[best]
-    never_falls(top, first, budget)
+    prove every curve in curves { curve.height(first) <= curve.height(budget) } by {
+      never_falls(curve, first, budget)
+    }
+
     prove every curve in curves { curve.height(budget) <= top.height(budget) } by {
       // A curve that's no twin ends at most where the top one began.
       never_falls(curve, budget, last)
       if are_twins(curve, top) { twins_are_level(curve, top, budget) }
     }
 
-    if are_twins(curves[level], top) { twins_are_level(curves[level], top, budget) }
+    // Either the twin keeps up with the top curve, or that's flat and whoever was level still is.
+    if twin is some(it) {
+      twins_are_level(curves[it], top, budget)
+    } else {
+      never_falls(top, budget, last)
+      prove not is_ahead(curves, best, first)
+      prove not is_ahead(curves, best, budget)
+    }
   }
 }
 
