@@ -167,6 +167,24 @@ fn check_upsets(tab: BrowserTab, searches: [Search], winner: Method) {
   }
 }
 
+// A budget that's less than either of the two had is never left unexplained.
+fn check_limits(said: [Str], searches: [Search], leader: Search, rival: Search, equal: Int) {
+  both_had = min(leader.given, rival.given)
+  at = said.find_where(it => it.contains(" set the budget of "))
+  expect (at is not none) == (both_had > equal)
+  sentences = said[(at else return)..]
+  (names, budget) = sentences[0].cut_text(" set the budget of ")
+  expect names.replace(" and ", ", ")
+    == searches.filter(it => it.given == equal).map(it => it.method.label).join(", ")
+  expect is_about(budget else "", equal)
+
+  (larger, scores) = sentences[1].cut_text(", the most that both")
+  expect is_about(larger, both_had)
+  expect shows(scores else "", [leader.score(both_had), rival.score(both_had)])
+  expect sentences[1].contains("% from {leader.method.label} and ")
+    and sentences[1].contains("% from {rival.method.label}")
+}
+
 // Returns the headline that the page should have, having checked the figures under it and the tags.
 fn check_comparison(
   tab: BrowserTab,
@@ -182,6 +200,7 @@ fn check_comparison(
   (budget, scores) = said[1].cut_text(", and expect")
   expect is_about(budget, equal)
   expect shows(scores else "", [leader.score(equal), rival.score(equal)])
+  check_limits(said, searches, leader, rival, equal)
   bought = [leader, rival].filter(_ => case.measure == :time).map(it => it.bought(equal))
   expect shows(said.filter(it => it.contains("budget buys")).join(" "), bought, places: 1)
   for method in case.methods {
