@@ -33,6 +33,10 @@ Add an address to the page's own to see its case.
   (`?lab=welds&brush=batch.0.4`).
 - **The leader can be beaten with nobody tagged.** The explanation then names each method that's
   within 0.2 points of the one that beats it (`?lab=birdsong&draw=2&brush=learning_rate.10.14`).
+- **A third method can set the budget,** and so change the verdict. If both of the two had more, the
+  explanation names each method that had just the equal budget, whatever the verdict finds. It also
+  says what to expect from the two at the most that both had, though that names no winner
+  (`?lab=birdsong&brush=learning_rate.0.12`).
 - **A ticked method with no brushed try drops out.** Where the others are compared, the explanation
   says that it wasn't tried here (`?lab=birdsong&brush=learning_rate.0.4`).
 - **The strip under the curves names whoever is ahead, by however little.** Only the verdict names a
@@ -143,6 +147,7 @@ only the tries that the brushes keep, and only the methods that have one.
 | A curve gets no benefit from tries that it hasn't made yet. | Its point for n tries is the mean of the best score, over every way to pick n different tries. That's to within 0.00006 points for up to 300 tries, and 0.003 for 5,000. |
 | A brush chooses by settings and method alone. | It keeps just the tries that are inside every brushed range and whose method is ticked, each with all its runs. An untouched brush keeps them all. |
 | A verdict needs an equal budget. | The method with the best try is compared with the best of the others, at the largest budget that every method had. One of them wins just when it's at least 0.2 points ahead, every method made 5 tries, and the next rule allows it. Otherwise the verdict gives a true reason why not. |
+| Whoever holds the budget down is named. | The methods that set it are found just when both of the two had more, and are just those whose own tries come to it. The two's scores are then read from their curves at the largest budget that both had. |
 | Nobody wins on a budget that can't pay for its tries. | In GPU time, neither the verdict nor the "Fair winner" tag goes to a method with a try, failed or not, that cost more than the equal budget. The try that's named as a method's dearest really is. |
 | The verdict and the "Fair winner" tag agree. | The tag goes only to the verdict's winner, and does so just when that's at least 0.2 points ahead of every other method. If a winner has no tag, the methods that are too close to it are all found, and no others. |
 | The page shows where the lead changes hands. | A method leads just where it has a rival, every curve reaches the budget, and its own is the highest. That holds at every try and every thousandth of a second. Each change of leader is reported at its first budget, and nothing else is. The budget that a method needs to match a score is the least that does. |

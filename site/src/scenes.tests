@@ -73,6 +73,11 @@ test "each reason to name no winner agrees with the raw log" {
   expect with_rates(:birdsong, 2, :tries, 10, 14).ends_with("Heron beats it at equal tries.")
 }
 
+test "a budget that the third method sets agrees with the raw log" {
+  set_time_limit(120s)
+  expect with_rates(:birdsong, 1, :tries, 0, 12).ends_with("Baseline beats it at equal tries.")
+}
+
 test "a tie for the top score agrees with the raw log" {
   set_time_limit(120s)
   _ = checked(Scene { lab: :birdsong, draw: 3, measure: each(Measure.all) })

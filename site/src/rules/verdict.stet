@@ -237,6 +237,72 @@ pub fn close_behind(comparison: Comparison, curves: [Curve]) -> List<Entrant> {
   })
 }
 
+// `setters` had just the equal budget, and `budget` is the largest that both of the two had.
+pub data Rematch { setters: List<Method>, budget: Int, leader: Entrant, rival: Entrant }
+
+// How the two compare on their own, if it's other methods that hold their budget down.
+pub fn rematch(comparison: Comparison, curves: [Curve]) -> Rematch? {
+  require curves.all(curve => curve.at(comparison.budget) is not none)
+
+  spec one = curve_of(comparison.leader.method, curves)
+  spec other = curve_of(comparison.rival.method, curves)
+  claim (result is not none) == (one.spent > comparison.budget and other.spent > comparison.budget)
+  claim if result is some(it) {
+    (it.leader.method, it.rival.method) == (comparison.leader.method, comparison.rival.method)
+      and one.at(it.budget) == it.leader.expected
+      and other.at(it.budget) == it.rival.expected
+      and not (one.reaches(it.budget + 1) and other.reaches(it.budget + 1))
+  }
+
+  claim if result is some(it) {
+    every method: Method {
+      it.setters.has(method)
+        == any curve in curves { curve.method == method and curve.spent == comparison.budget }
+    }
+  }
+
+  leader = curve_of(comparison.leader.method, curves)
+  rival = curve_of(comparison.rival.method, curves)
+  budget = min(leader.spent, rival.spent)
+  if budget == comparison.budget { return none }
+  Rematch {
+    setters: curves.filter(curve => curve.spent == comparison.budget).map(curve => curve.method),
+    budget,
+    leader: entrant(leader, budget),
+    rival: entrant(rival, budget),
+  }
+}
+
+pub fn curve_of(method: Method, curves: [Curve]) -> read Curve {
+  claim result.method == method and curves.has(result)
+
+  curves.first_where(curve => curve.method == method) else panic("an entrant has a curve")
+}
+
+// Two methods are never held to less than both had without someone being named for it, and those
+// that are named are just the ones whose own tries come to the equal budget.
+pub proof fn setters_are_named(contest: Contest, comparison: Comparison, method: Method) {
+  require judge(contest) == :compared(comparison)
+
+  spec (leader, rival, budget) = (comparison.leader, comparison.rival, comparison.budget)
+  claim if rematch(comparison, contest.curves) returns found {
+    (found is not none)
+      == (given_to(leader.method, contest) > budget and given_to(rival.method, contest) > budget)
+  }
+
+  claim if rematch(comparison, contest.curves) returns some(it) {
+    it.setters.size > 0 and it.setters.has(method) == (given_to(method, contest) == budget)
+  }
+
+  prove every curve in contest.curves { curve.spent == given_to(curve.method, contest) }
+  prove any curve in contest.curves { curve.spent == budget }
+}
+
+spec fn given_to(method: Method, contest: Contest) -> Int {
+  own = contest.configs.filter(config => config.recipe.method == method)
+  if contest.measure == :tries { own.size } else { total_cost(own) }
+}
+
 // A reader who's told that the leader is beaten sees either the tag or why there's none.
 pub proof fn missing_tag_is_explained(contest: Contest, comparison: Comparison) {
   require judge(contest) == :compared(comparison) and comparison.finding == :overturned

@@ -5,7 +5,10 @@ import ../rules/curves { Curve, Measure }
 import ../rules/lead { Stretch, handovers }
 import ../rules/luck { chances_of_winning }
 import ../rules/runs { Method }
-import ../rules/verdict { Comparison, Verdict, ahead, close_behind, close_margin, enough_tries }
+import ../rules/verdict {
+  Comparison, Entrant, Rematch, Verdict, ahead, close_behind, close_margin, curve_of, enough_tries,
+  rematch,
+}
 import ./units {
   as_shown, budget_text, equal_what, in_seconds, listed, percent, points, share, time_text,
   tries_text,
@@ -49,6 +52,7 @@ pub fn explanation(verdict: Verdict, contest: Contest, ticked: [Method]) -> Text
       if runners_up(it, contest.curves) is some(sentence) { sentences.push(sentence) }
       if contest.measure == :time { sentences.push(purchases(it, contest.curves)) }
       if upset(it, contest.curves) is some(sentence) { sentences.push(sentence) }
+      if held_down(it, contest) is some(sentence) { sentences.push(sentence) }
       untried = ticked.filter(method => contest.curves.all(curve => curve.method != method))
       for method in untried {
         sentences.push("{method.label} wasn't tried here, so it drops out.")
@@ -59,17 +63,26 @@ pub fn explanation(verdict: Verdict, contest: Contest, ticked: [Method]) -> Text
   }
 }
 
-fn curve_of(method: Method, curves: [Curve]) -> read Curve {
-  curves.first_where(curve => curve.method == method) else panic("an entrant has a curve")
-}
-
 fn figures(comparison: Comparison, curves: [Curve], measure: Measure) -> Text {
   (leader, rival) = (comparison.leader, comparison.rival)
   leader_had = budget_text(curve_of(leader.method, curves).spent, measure)
   rival_had = budget_text(curve_of(rival.method, curves).spent, measure)
   "{leader.method.label} had {leader_had}, and {rival.method.label} had {rival_had}. "
-    + "Give each {budget_text(comparison.budget, measure)}, and expect {percent(leader.expected)} "
-    + "from {leader.method.label} and {percent(rival.expected)} from {rival.method.label}."
+    + "Give each {budget_text(comparison.budget, measure)}, and {expectation(leader, rival)}."
+}
+
+fn expectation(leader: Entrant, rival: Entrant) -> Text {
+  "expect {percent(leader.expected)} from {leader.method.label} "
+    + "and {percent(rival.expected)} from {rival.method.label}"
+}
+
+// Why the two were given less than both of them had.
+fn held_down(comparison: Comparison, contest: Contest) -> Text? {
+  Rematch { setters, budget, leader, rival } = try rematch(comparison, contest.curves)
+  names = listed(setters.map(it => it.label))
+  "{names} set the budget of {budget_text(comparison.budget, contest.measure)}. "
+    + "At {budget_text(budget, contest.measure)}, the most that both {leader.method.label} and "
+    + "{rival.method.label} had, {expectation(leader, rival)}."
 }
 
 fn moral(comparison: Comparison, contest: Contest) -> Text {

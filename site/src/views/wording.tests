@@ -46,8 +46,8 @@ test "each method that wins more replays than the winner is named, with its shar
   // A quarter of Nimbus's replays get its 100%. Heron's 82% decides the rest, and half get that.
   nimbus_tries = tries(nimbus, [100]) + tries(nimbus, [79; 19])
   rivals = tries(heron, [82]) + tries(heron, [80; 9]) + tries(baseline, [81; 5])
-  expect words(nimbus_tries + rivals).ends_with(
-    "by the mean, though Heron wins 38% and Baseline wins 38% of replays to Nimbus's 25%."
+  expect words(nimbus_tries + rivals).contains(
+    "by the mean, though Heron wins 38% and Baseline wins 38% of replays to Nimbus's 25%. Baseline set"
   )
 }
 
@@ -68,6 +68,26 @@ test "the methods with too few tries are named" {
   configs = tries(nimbus, one_lucky_try) + tries(heron, [85]) + tries(baseline, [70, 71])
   expect words(configs)
     .ends_with("But Heron and Baseline had fewer than 5 tries here, so that's mostly luck.")
+}
+
+test "whatever the verdict finds, it says who held the budget down" {
+  (nimbus_score, baseline_tries, finding) =
+    each((90, 4, "too few tries"), (80, 5, "too close to call"), (90, 5, "too small to judge"))
+  configs = tries(nimbus, [nimbus_score; 9])
+    + tries(nimbus, [nimbus_score], milliseconds: 360)
+    + tries(heron, [80; 10])
+    + tries(baseline, List.filled(baseline_tries, 70))
+  said = words(configs, measure: :time)
+  expect said.contains(finding)
+    and said.ends_with(
+      "Baseline set the budget of {time_text(60 * baseline_tries)}. At 0.6 s, the most that both "
+        + "Nimbus and Heron had, expect {nimbus_score}.00% from Nimbus and 80.00% from Heron."
+    )
+}
+
+test "nobody is said to set a budget that's all one of the two had" {
+  configs = tries(nimbus, one_lucky_try) + tries(heron, [85; 5]) + tries(baseline, [70; 5])
+  expect not words(configs).contains("set the budget")
 }
 
 test "a tie for the top score is told only if it's between methods" {
