@@ -42,6 +42,16 @@ test "a percentage stays one, among other numbers" {
   expect tab.texts(css(".s1 .axis-ticks span")) == ["5%", "12.3%", "1", "1e6"]
 }
 
+test "values just under 1 can be told from 1, and from each other" {
+  rates: List<Text> = ["0.9", "0.99", "0.999", "0.9995", "0.9999", "0.99999"]
+  tab = showing(with_rates(rates))
+  tab.resize(1280, 800)
+  expect column(tab, 7) == rates and tab.texts(css(".s1 .axis-ticks span")) == rates
+  expect tab.texts(css(".map .across span")) == ["0.9+", "0.999", "0.9995+", "0.99999"]
+  tab.type("Lowest rate", "3")
+  expect brushes(tab) == ["0.9995 to 0.99999"]
+}
+
 test "names and seeds aren't rounded" {
   tab = showing(with_rates(["auto", "0.123456789"], seed: "123456789"))
   expect column(tab, 7) == ["auto", "0.123456789"]

@@ -16,7 +16,8 @@ test short_number {
   // Where a rule ends, or rounding carries a number into the next.
   "0.00099949"                   => "9.99e-4"
   "0.00099996"                   => "0.001"
-  "99.95"                        => "100"
+  "99.95"                        => "99.95"
+  "9.995"                        => "10"
   "999.4"                        => "999"
   "999.7"                        => "1000"
   "1000.5"                       => "1001"
@@ -24,6 +25,22 @@ test short_number {
   "999999.7"                     => "1e6"
   "1000001"                      => "1e6"
   "-9.995e99"                    => "-1e100"
+
+  // Just under 1 or 100, three digits follow the nines, up to eight in all.
+  "0.98765"                      => "0.988"
+  "0.98999"                      => "0.99"
+  "0.9900049"                    => "0.99"
+  "0.9912345"                    => "0.99123"
+  "0.99971234"                   => "0.999712"
+  "-0.99949999"                  => "-0.9995"
+  "9.9971234e-1"                 => "0.999712"
+  "0.999999123"                  => "0.99999912"
+  "0.999999994"                  => "0.99999999"
+  "0.999999995"                  => "1"
+  "0.9999999999999999"           => "1"
+  "99.971234%"                   => "99.9712%"
+  "99.9999999"                   => "100"
+  "0.099971234"                  => "0.1"
 
   // Seven characters stay, unless rounding changes them.
   "1e-3"                         => "1e-3"
