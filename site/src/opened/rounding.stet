@@ -26,6 +26,14 @@ fn rounded(number: Number) -> Rounded {
   // So nobody is shown a value that's off by more than half a percent.
   claim 199 * exact <= 200 * result.units * unit <= 201 * exact
 
+  // Just under 1 or 100, what matters is the gap that's left. That's off by no more than half a
+  // percent either, unless it would take a ninth digit.
+  spec whole = Int(10).power(number.digits.size)
+  spec error = max(result.units * unit - exact, exact - result.units * unit)
+  claim if number.point is 0 | 2 and 100 * exact >= 99 * whole {
+    200 * error <= whole - exact or 200_000_000 * error <= whole
+  }
+
   digits = number.digits.bytes
   kept = min(digits.size, if 4 <= number.point <= 6 { number.point } else { 3 })
   units = digits[..kept].parse_digits(10) else panic("they're one to six digits")

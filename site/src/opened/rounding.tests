@@ -81,6 +81,15 @@ fn short_by_hand(size: i128) -> Text {
   var step: i128 = 1
   while size / step >= 1000 { step *= 10 }
   if 1000 * one <= size < 1_000_000 * one { step = one }
+  for whole in [i128(one), i128(100 * one)] {
+    if size < whole / 100 * 99 or size >= whole { continue }
+
+    // `gap` is what's left after its leading nines.
+    var gap = whole / 100
+    while whole - size <= gap / 10 and gap >= 10 { gap /= 10 }
+    step = max(gap / 1000, whole / 100_000_000)
+  }
+
   nearest = (size + step / 2) / step * step
   if nearest == 0 or one / 1000 <= nearest < 1_000_000 * one {
     return without_end_zeros(decimal.text(nearest, 12))
@@ -105,6 +114,23 @@ test "a short number is the one that whole-number arithmetic gives" (
   sign = if is_negative { "-" } else { "" }
   expected = "{if size == 0 { "" } else { sign }}{short_by_hand(size)}"
   written = each("{sign}{decimal.text(size, 12)}", "{sign}{digits}E{shift - 12}")
+  expect short_number(written) == expected and short_number("{written}%") == "{expected}%"
+  expect short_number(expected) == expected
+}
+
+type Nines = Int where 1 <= it <= 9
+
+test "so is one that starts with nines, whatever its size" (
+  nines: Nines,
+  picks: [Digit; 4],
+  is_negative: Bool,
+) {
+  digits = "9".repeat(nines) + picks.map(it => "{[0, 4, 5, 8, 9][it]}").join("")
+  point = each(-1, 0, 1, 2, 3)
+  kept = digits.first_bytes(12 + point)
+  size = i128(kept.to_int() else panic("they're digits")) * 10.pow(12 + point - kept.size)
+  sign = if is_negative { "-" } else { "" }
+  (written, expected) = ("{sign}{decimal.text(size, 12)}", "{sign}{short_by_hand(size)}")
   expect short_number(written) == expected and short_number("{written}%") == "{expected}%"
   expect short_number(expected) == expected
 }
