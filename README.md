@@ -118,6 +118,9 @@ those that look like numbers, and seeds are never rounded.
 
 - **It's rounded to three significant digits,** or to a whole number if it's from 1,000 up to a
   million in size. A half goes away from zero, so `-0.1235` is -0.124 and `1234.5` is 1235.
+- **From 0.99 up to 1 in size, and from 99 up to 100, it keeps its leading nines and three more
+  digits,** but eight significant digits at most. So `0.99971234` is 0.999712 and `99.971234%` is
+  99.9712%. From 0.999999995 up it still reads 1, and `9.9997` and `999.7` still read 10 and 1000.
 - It has no zeros at the end of its decimals. If it comes to 0, or to at least 0.001 and under a
   million in size, it's written plainly. Otherwise it has an exponent, as in 9.63e-5 or 1.23e7.
 - A number of up to seven characters that rounding doesn't change stays as it was written, such as
@@ -139,7 +142,7 @@ only the tries that the brushes keep, and only the methods that have one.
 | Rule | Proved |
 |-|-|
 | Each row of an opened log is one run. | Each row that was read becomes one run, in order, with its method, seed, seconds and outcome. Two rows are one try just when their method and all their settings are equal: as numbers in a column of numbers, and otherwise as text. |
-| A short number is the file's own, correctly rounded. | Only the rounding of its digits. They go to the nearest three digits, or to a whole number from 1,000 up to a million. A half goes away from zero, and the result is within 0.5%. Its sign, its exponent and how it's written are only tested. |
+| A short number is the file's own, correctly rounded. | Only the rounding of its digits. They go to the nearest three digits, or to a whole number from 1,000 up to a million, or just under 1 or 100 to three digits after the nines and eight at most. A half goes away from zero, and the result is within 0.5%. So is its gap from 1 or 100 there, unless that takes a ninth digit. Its sign, its exponent and how it's written are only tested. |
 | Runs that differ only by seed are one try. | A try holds all the runs of its method and settings, and no others. Its score is the mean of those that finished. It has a test score just when some finished and each of those has one. Tries are numbered in the order of their first runs. |
 | Failed runs count toward tries and cost. | A method's curve and its card count all its brushed tries, and all the time that their runs took. On a curve, a try that failed is worth the score by guessing, and no try is worth less. The count of tries that finished under that score is right. |
 | Winners are chosen on validation scores alone. | The best try, overall and on each card, has the highest validation score, with a tie going to the earlier try. The top score goes to just the tries that none beats. Changing test scores never changes the best try, the curves, the verdict or the fair winner. |

@@ -8,18 +8,48 @@ const longest_kept = 7
 // A number's size, without its sign, as `units` times ten to the `scale`.
 data Rounded { units: Int, scale: Int }
 
-// Rounds a number that isn't 0 to three significant digits, or from 1,000 up to a million to a
-// whole number.
+fn leading_nines(digits: [u8]) -> Int {
+  claim 0 <= result <= digits.size and every at in 0..result { digits[at] == '9' }
+  claim result == digits.size or digits[result] != '9'
+
+  digits.find_where(digit => digit != '9') else digits.size
+}
+
+fn digits_to_keep(number: Number) -> Int {
+  nines = leading_nines(number.digits.bytes)
+  match number.point {
+    0 | 2 if nines >= 2 => min(nines + 3, 8)
+    4..=6 => number.point
+    else => 3
+  }
+}
+
+// Rounds a number that isn't 0 to three significant digits. From 1,000 up to a million it goes to a
+// whole number, and just under 1 or 100 its leading nines don't count.
 fn rounded(number: Number) -> Rounded {
   require number.digits.size > 0 and number.digits[0] != '0'
   require number.digits.bytes.all(digit => '0' <= digit <= '9')
 
-  // It keeps the ones or the third digit, unless the number ends before that.
+  // The number is `exact` times ten to the `last`, and `whole` is the next power of ten up.
   spec last = number.point - number.digits.size
-  claim result.scale == max(last, if 3 < number.point <= 6 { 0 } else { number.point - 3 })
-
-  // Counted in the number's last digit, it's the nearest, and a half goes away from zero.
   spec exact = value_of_digits(number.digits.bytes, 10)
+  spec whole = Int(10).power(number.digits.size)
+  spec is_just_under = number.point is 0 | 2 and 100 * exact >= 99 * whole
+
+  // It keeps the ones, the third digit, or the third after its nines but at most the eighth, unless
+  // the number ends before that.
+  claim result.scale == max(
+    last,
+    if is_just_under {
+      number.point - min(leading_nines(number.digits.bytes) + 3, 8)
+    } else if 3 < number.point <= 6 {
+      0
+    } else {
+      number.point - 3
+    },
+  )
+
+  // It's the nearest, and a half goes away from zero.
   spec unit = Int(10).power(result.scale - last)
   claim 2 * result.units * unit - unit <= 2 * exact < 2 * result.units * unit + unit
 
@@ -28,15 +58,12 @@ fn rounded(number: Number) -> Rounded {
 
   // Just under 1 or 100, what matters is the gap that's left. That's off by no more than half a
   // percent either, unless it would take a ninth digit.
-  spec whole = Int(10).power(number.digits.size)
   spec error = max(result.units * unit - exact, exact - result.units * unit)
-  claim if number.point is 0 | 2 and 100 * exact >= 99 * whole {
-    200 * error <= whole - exact or 200_000_000 * error <= whole
-  }
+  claim if is_just_under { 200 * error <= whole - exact or 200_000_000 * error <= whole }
 
   digits = number.digits.bytes
-  kept = min(digits.size, if 4 <= number.point <= 6 { number.point } else { 3 })
-  units = digits[..kept].parse_digits(10) else panic("they're one to six digits")
+  kept = min(digits.size, digits_to_keep(number))
+  units = digits[..kept].parse_digits(10) else panic("they're one to eight digits")
   is_half_or_more = kept < digits.size and digits[kept] >= '5'
   if kept < digits.size {
     // The first digit that's dropped decides, and at least 100 units come before it.
@@ -44,7 +71,30 @@ fn rounded(number: Number) -> Rounded {
     prove units >= 100
   }
 
+  proof nines_bound_the_gap(digits)
   Rounded { units: if is_half_or_more { units + 1 } else { units }, scale: number.point - kept }
+}
+
+// Digits are within a hundredth of the next power of ten just if they start with two nines. And
+// whatever digit ends the nines leaves a gap of at least one in its own place.
+proof fn nines_bound_the_gap(digits: [u8]) {
+  require digits.size > 0 and digits.all(digit => '0' <= digit <= '9')
+
+  spec nines = leading_nines(digits)
+  spec gap = Int(10).power(digits.size) - value_of_digits(digits, 10)
+  claim (100 * gap <= Int(10).power(digits.size)) == (nines >= 2)
+  claim if nines < digits.size { gap >= Int(10).power(digits.size - nines - 1) }
+
+  if digits.size >= 2 { bounded_by_start(digits, 2) }
+  if nines < digits.size {
+    bounded_by_start(digits, nines + 1)
+    bounded_by_start(digits[..nines], 0)
+    spec (start, unit) =
+      (value_of_digits(digits[..nines + 1], 10), Int(10).power(digits.size - nines - 1))
+    prove start + 2 <= Int(10).power(nines + 1)
+    power_of_sum(10, nines + 1, digits.size - nines - 1)
+    prove (start + 2) * unit <= Int(10).power(digits.size)
+  }
 }
 
 // The digits after the first `count` add less than one to the last of those.
