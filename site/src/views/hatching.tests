@@ -1,5 +1,5 @@
 // Measures the hatched boxes under the axes.
-import test_tabs { BrowserTab, css }
+import test_tabs { BrowserTab, css, open_tab }
 import ../gestures { showing }
 
 with test_tabs
@@ -7,14 +7,22 @@ with test_tabs
 // Checks that a method's boxes span just these stretches of an axis, each from its first step up to
 // the one after its last.
 fn check_spans(tab: BrowserTab, axis: Str, method: Str, steps: Int, spans: [(Int, Int)]) {
+  spots = css(".axis.{axis} .{method} .blind-spot")
+  expect tab.count(spots) == spans.size
+  if spans.is_empty() { return }
   track = tab.bounding_box(css(".axis.{axis} .track"))
-  boxes = tab.bounding_boxes(css(".axis.{axis} .{method} .blind-spot"))
+  boxes = tab.bounding_boxes(spots)
   step = track.width / F64(steps)
-  expect boxes.size == spans.size
   for i, (from, to) in spans {
     expect boxes[i].x.is_near(track.x + F64(from) * step, 0.5)
     expect boxes[i].width.is_near(F64(to - from) * step, 0.5)
+
+    // Its words stay on one line, so it doesn't cover the next method's.
+    expect boxes[i].height < 19.0
   }
+
+  expect not tab.overflows_horizontally(css("html"))
+  expect not tab.overflows_horizontally(css(".axis.{axis} .lane.{method}"))
 }
 
 test "the hatching of one untried batch size lies within its step" {
@@ -32,7 +40,55 @@ test "the hatching of one untried batch size lies within its step" {
   for width in [320, 390, 1280, 1920] {
     tab.resize(width, 800)
     check_spans(tab, "s1", "m2", 6, [(step, step + 1)])
-    expect not tab.overflows_horizontally(css("html"))
     expect tab.texts(css(".blind-spot")) == ["LightGBM: 0 tries from {untried}"]
+  }
+}
+
+type Steps = Int where 1 <= it <= 12
+type Letter = Int where 0 <= it < 5
+type Letters = List<Letter> where it.size <= 12
+type Width = Int where 320 <= it <= 1920
+
+test "any method's hatching spans just the quarters that it left out, at any width" (
+  steps: Steps,
+  is_tried: [Bool; 4],
+  letters: Letters,
+  width: Width,
+) {
+  set_time_limit(3m)
+  name = "M{letters.map(it => ["W", "i", " x", "模型", "ש"][it]).join("")}"
+  var file = "method,batch,depth,seed,seconds,outcome,validation\n", spans = List<(Int, Int)>()
+  file.add("{name},0,0,1,60,finished,0.9\n")
+  for step in 0..steps {
+    for depth in 1..=3 {
+      file.add("Oak,{step},{depth},1,60,finished,0.9\n")
+      if is_tried[4 * step / steps] { file.add("{name},{step},{depth},1,60,finished,0.9\n") }
+    }
+
+    if is_tried[4 * step / steps] { continue }
+    if edit spans.last() is some(span) and span.1 == step {
+      span.1 += 1
+    } else {
+      spans.push((step, step + 1))
+    }
+  }
+
+  tab = showing(file)
+  for screen in [320, width] {
+    tab.resize(screen, 800)
+    check_spans(tab, "s1", "m1", steps, spans)
+    expect tab.texts(css(".s1 .m1 .blind-spot")) == spans.map(((from, to)) => {
+      tries = if from == 0 { "1 try" } else { "0 tries" }
+      "{name}: {tries} from {from}{if to - from > 1 { " to {to - 1}" } else { "" }}"
+    })
+  }
+}
+
+test "so does an invented lab's" {
+  tab = open_tab("/")
+  for width in [320, 390, 1280, 1920] {
+    tab.resize(width, 800)
+    check_spans(tab, "learning_rate", "heron", 24, [(0, 6)])
+    check_spans(tab, "weight_decay", "baseline", 24, [(0, 6)])
   }
 }
