@@ -55,7 +55,8 @@ also gives both in exact seconds, since they could read the same.
   is the mean of.
 - **Point at a dot** to see a try's seeds and its thread through the axes, and click to pin it.
 - **Hatching** on the axes and the maps marks settings that a method barely explored. Press a region
-  to brush it, and untick a method to leave it out.
+  to brush it, and untick a method to leave it out. A box on an axis spans just the steps of the
+  quarters that it marks. Words that don't fit it are cut short, and a screen reader hears them all.
 - **Another lab starts clean.** Back returns to the lab, draw, measure, brushes and ticks that you
   left, and Forward undoes that. Nothing but opening a lab adds a step for Back.
 - Another lab or draw starts the table on page 1, with its sorting kept.

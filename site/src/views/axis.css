@@ -121,9 +121,12 @@
 
 .lane { margin-top: 2px; }
 
+/* Its width is that of the steps that it marks, so its words have to fit that. */
 .blind-spot {
   position: absolute;
-  min-width: max-content;
+  display: flex;
+  justify-content: center;
+  gap: 0.2em;
   border: 1px dashed var(--ink);
   border-radius: 0.25rem;
   background: var(--hatch), var(--card);
@@ -132,9 +135,7 @@
   font-size: 0.64rem;
   letter-spacing: -0.02em;
   line-height: 0.95rem;
-  text-align: center;
 }
 
-/* A long name gives way to its count. */
-.long .blind-spot { min-width: 0; white-space: nowrap; }
-.long .clipped { display: inline-block; max-width: calc(100% - 2.4rem); vertical-align: top; }
+/* A name gives way to its count, down to its first letter. */
+.count { flex: none; max-width: calc(100% - 1.6em); }

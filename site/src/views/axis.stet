@@ -151,11 +151,11 @@ view BlindSpots(setting: Setting) {
   for method in study.log.methods if study.brush.shows(method) {
     spots = blind_spots(study.configs, method, setting)
     if spots.is_empty() { continue }
-    <div class="lane {method.name}" class.long={method.label.char_count() > 8}>
+    <div class="lane {method.name}">
       for spot in spots key spot.span.from {
         <Stretch class="blind-spot" setting={setting} span={spot.span}>
-          <span class="clipped">{method.label}</span>
-          ": {tries_text(spot.tries)}"
+          <span class="clipped">"{method.label}:"</span>
+          <span class="clipped count">" {tries_text(spot.tries)}"</span>
           <span class="sr-only">" from {spot.span.text(setting)}"</span>
         </Stretch>
       }
