@@ -1,4 +1,5 @@
 // Measures the hatched boxes under the axes.
+import random
 import test_tabs { BrowserTab, css, open_tab }
 import ../gestures { showing }
 
@@ -44,27 +45,10 @@ test "the hatching of one untried batch size lies within its step" {
   }
 }
 
-type Steps = Int where 1 <= it <= 12
-type Letter = Int where 0 <= it < 5
-type Letters = List<Letter> where it.size <= 12
-type Width = Int where 320 <= it <= 1920
-
-test "any method's hatching spans just the quarters that it left out, at any width" (
-  steps: Steps,
-  is_tried: [Bool; 4],
-  letters: Letters,
-  width: Width,
-) {
-  set_time_limit(3m)
-  name = "M{letters.map(it => ["W", "i", " x", "模型", "ש"][it]).join("")}"
-  var file = "method,batch,depth,seed,seconds,outcome,validation\n", spans = List<(Int, Int)>()
-  file.add("{name},0,0,1,60,finished,0.9\n")
+// The stretches of steps whose quarters weren't tried.
+fn untried_spans(steps: Int, is_tried: [Bool]) -> List<(Int, Int)> {
+  var spans = List<(Int, Int)>()
   for step in 0..steps {
-    for depth in 1..=3 {
-      file.add("Oak,{step},{depth},1,60,finished,0.9\n")
-      if is_tried[4 * step / steps] { file.add("{name},{step},{depth},1,60,finished,0.9\n") }
-    }
-
     if is_tried[4 * step / steps] { continue }
     if edit spans.last() is some(span) and span.1 == step {
       span.1 += 1
@@ -73,14 +57,38 @@ test "any method's hatching spans just the quarters that it left out, at any wid
     }
   }
 
+  spans
+}
+
+// Each page has five methods to check, since opening one in Chromium is the slow part.
+test "any method's hatching spans just the quarters that it left out, at any width" {
+  set_time_limit(3m)
+  steps = each(1..=12)
+  var rng = random.new(steps), file = "method,batch,depth,seed,seconds,outcome,validation\n"
+  methods = List.filled_by(6, place => {
+    letters = List.filled_by(rng.below(13), _ => ["W", "i", " x", "模型", "ש"][rng.below(5)])
+    ("M{place}{letters.join("")}", List.filled_by(4, _ => place == 0 or rng.chance(0.5)))
+  })
+
+  for (name, is_tried) in methods {
+    file.add("{name},0,0,1,60,finished,0.9\n")
+    for step in 0..steps {
+      if not is_tried[4 * step / steps] { continue }
+      for depth in 1..=3 { file.add("{name},{step},{depth},1,60,finished,0.9\n") }
+    }
+  }
+
   tab = showing(file)
-  for screen in [320, width] {
-    tab.resize(screen, 800)
-    check_spans(tab, "s1", "m1", steps, spans)
-    expect tab.texts(css(".s1 .m1 .blind-spot")) == spans.map(((from, to)) => {
-      tries = if from == 0 { "1 try" } else { "0 tries" }
-      "{name}: {tries} from {from}{if to - from > 1 { " to {to - 1}" } else { "" }}"
-    })
+  for width in [320, 320 + rng.below(1601)] {
+    tab.resize(width, 800)
+    for place, (name, is_tried) in methods {
+      spans = untried_spans(steps, is_tried)
+      check_spans(tab, "s1", "m{place + 1}", steps, spans)
+      expect tab.texts(css(".s1 .m{place + 1} .blind-spot")) == spans.map(((from, to)) => {
+        tries = if from == 0 { "1 try" } else { "0 tries" }
+        "{name}: {tries} from {from}{if to - from > 1 { " to {to - 1}" } else { "" }}"
+      })
+    }
   }
 }
 
