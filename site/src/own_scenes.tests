@@ -34,10 +34,14 @@ fn random_lines(time_unit: Int, edit rng: Rng) -> List<Line> {
   })
 }
 
+// The highest rates are names, so some files have both kinds in one column.
+const named_rates: List<Text> = ["auto", "NA", "None"]
+
 fn file_of(lines: [Line], edit rng: Rng) -> Text {
   var file = "Test,rate,METHOD,seconds,optimizer,outcome,seed,validation\n"
   for line in lines {
-    rate = ["{line.rate}e-3", "0.{line.rate.zero_pad(3)}", "{line.rate}e-1%"][rng.below(3)]
+    number = ["{line.rate}e-3", "0.{line.rate.zero_pad(3)}", "{line.rate}e-1%"][rng.below(3)]
+    rate = named_rates.get(line.rate - 12) else number
     (outcome, validation) = match line.score {
       some(score) => ("finished", "{score}e-5")
       none => if rng.chance(0.5) { ("finished", "NaN") } else { ("killed", "0.99") }

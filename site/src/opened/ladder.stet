@@ -24,7 +24,7 @@ pub fn ladder_of(cells: [Text]) -> Ladder {
   claim every level in result.levels { level < result.values.size }
   claim every i in 0..cells.size {
     every j in 0..cells.size {
-      (result.levels[i] == result.levels[j]) == are_equal(cells[i], cells[j], cells)
+      (result.levels[i] == result.levels[j]) == are_equal(cells[i], cells[j])
     }
   }
 
@@ -54,11 +54,8 @@ fn positions_in(in_order: [Value], values: [Value]) -> List<Level> {
   values.map(value => positions.get(value) else panic("every value is in the order"))
 }
 
-// Two cells of a column are equal as numbers if all its filled cells are numbers, or else as text.
-pub spec fn are_equal(one: Text, other: Text, column: [Text]) -> Bool {
-  if every cell in column { cell == "" or read_number(cell) is not none } {
-    read_number(one) == read_number(other)
-  } else {
-    one == other
-  }
+// Two numbers are equal as numbers, and any other two cells as text, whatever else is in their
+// column.
+pub spec fn are_equal(one: Text, other: Text) -> Bool {
+  if read_number(one) is some(number) { read_number(other) == number } else { one == other }
 }

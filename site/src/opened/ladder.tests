@@ -12,3 +12,20 @@ test "one name makes them all names, which are matched exactly and go by the alp
 }
 
 expect ladder_of(["", ""]) == Ladder { values: [""], levels: [0, 0], is_numeric: true }
+
+// The ways to write each value, from the first value to the last.
+const spellings: List<List<Text>> = [
+  [""], ["-10", "-1e1"], ["-2"], ["0", "-0%", "0.00"], ["0.001", "1e-3", "0.1%"], ["2", "+2.0"],
+  ["16"], ["100", "1E2"], ["-"], ["1e"], ["2x"], ["auto"], ["NA"], ["None"], ["none"],
+]
+
+type Pick = Int where 0 <= it < 15
+
+test "two cells compare alike whatever else is in their column" (picks: List<(Pick, u8)>) {
+  ladder = ladder_of(picks.map(((value, way)) => spellings[value][way % spellings[value].size]))
+  for i, (one, _) in picks {
+    for j, (other, _) in picks {
+      expect (ladder.levels[i] < ladder.levels[j]) == (one < other)
+    }
+  }
+}

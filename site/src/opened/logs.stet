@@ -59,10 +59,6 @@ spec fn is_run_of(run: Run, row: Row) -> Bool {
 spec fn are_one_try(sheet: Sheet, i: Int, j: Int) -> Bool {
   rows = sheet.rows
   rows[i].method == rows[j].method and every place in 0..sheet.columns.size {
-    are_equal(
-      rows[i].settings[place],
-      rows[j].settings[place],
-      rows.map(row => row.settings[place]),
-    )
+    are_equal(rows[i].settings[place], rows[j].settings[place])
   }
 }
