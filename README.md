@@ -88,10 +88,10 @@ Blank lines, and spaces around a cell, are ignored.
 
 - **Every other column is a setting,** so take out run ids, dates, notes and other metrics. A column
   of run ids would make each seed a try of its own.
-- If every filled cell of a setting is a number, its values go by size. Equal numbers (`0.001`,
-  `1e-3`, `0.1%`) are one value, which is shown as it was first written, but rounded (below).
-  Otherwise they're names, matched exactly, in alphabetical order whatever their case or accents. An
-  empty cell is the value "not set", which comes first.
+- In any setting, a cell that's a number goes by size. Equal numbers (`0.001`, `1e-3`, `0.1%`) are
+  one value, which is shown as it was first written, but rounded (below). Any other filled cell is a
+  name. Names are matched exactly, and go in alphabetical order whatever their case or accents. An
+  empty cell is the value "not set". That comes first, then the numbers, and then the names.
 - An axis has an even step for each value, and its thumbs' arrow keys reach every one. Of n values,
   number i (from 0) is in quarter 4i/n, rounded down. Hatching and maps leave out a quarter that has
   no value. With one setting, a map is one row.
@@ -114,8 +114,8 @@ Blank lines, and spaces around a cell, are ignored.
 
 ### Long numbers
 
-Wherever the page names a value of a setting that goes by size, it gives a short number. Names, even
-those that look like numbers, and seeds are never rounded.
+Wherever the page gives a setting's value that's a number, it gives a short one, even among names.
+Names, such as `v0.123456`, and seeds are never rounded.
 
 - **It's rounded to three significant digits,** or to a whole number if it's from 1,000 up to a
   million in size. A half goes away from zero, so `-0.1235` is -0.124 and `1234.5` is 1235.
@@ -126,14 +126,15 @@ those that look like numbers, and seeds are never rounded.
   million in size, it's written plainly. Otherwise it has an exponent, as in 9.63e-5 or 1.23e7.
 - A number of up to seven characters that rounding doesn't change stays as it was written, such as
   `1e-3`, `0.10` or `1024`. So does one whose exponent is too large to read, which takes 17 digits.
+  Two that differ only in such an exponent count as equal.
 - A percentage stays one, and these rules are for the number before its sign. So `12.3456%` is
   12.3%, and `12.3000%` stays as it is.
 - **Only what's shown is rounded.** Values that round alike are still different tries, with a step
   each on their axis, and the download has them in full. A brush or a region whose ends read the
   same gives that number once.
 - **A number on an axis or a map is never cut short.** Where there's no room, there are fewer
-  labels. Along an axis or under a map, the first and the last get room first. A map's row has
-  no label if its number is wider than `-1.23e-100%+`.
+  labels. Along an axis or under a map, any names keep their room, and then the first and the last
+  number get room first. A map's row has no label if its number is wider than `-1.23e-100%+`.
 
 ## The rules, and what's proved
 
@@ -142,7 +143,7 @@ only the tries that the brushes keep, and only the methods that have one.
 
 | Rule | Proved |
 |-|-|
-| Each row of an opened log is one run. | Each row that was read becomes one run, in order, with its method, seed, seconds and outcome. Two rows are one try just when their method and all their settings are equal: as numbers in a column of numbers, and otherwise as text. |
+| Each row of an opened log is one run. | Each row that was read becomes one run, in order, with its method, seed, seconds and outcome. Two rows are one try just when their method and all their settings are equal: two numbers as numbers, whatever else is in their column, and any other cells as text. |
 | A short number is the file's own, correctly rounded. | Only the rounding of its digits. They go to the nearest three digits, or to a whole number from 1,000 up to a million, or just under 1 or 100 to three digits after the nines and eight at most. A half goes away from zero, and the result is within 0.5%. So is its gap from 1 or 100 there, unless that takes a ninth digit. Its sign, its exponent and how it's written are only tested. |
 | Runs that differ only by seed are one try. | A try holds all the runs of its method and settings, and no others. Its score is the mean of those that finished. It has a test score just when some finished and each of those has one. Tries are numbered in the order of their first runs. |
 | Failed runs count toward tries and cost. | A method's curve and its card count all its brushed tries, and all the time that their runs took. On a curve, a try that failed is worth the score by guessing, and no try is worth less. The count of tries that finished under that score is right. |

@@ -53,8 +53,8 @@ test "values just under 1 can be told from 1, and from each other" {
 }
 
 test "names and seeds aren't rounded" {
-  tab = showing(with_rates(["auto", "0.123456789"], seed: "123456789"))
-  expect column(tab, 7) == ["auto", "0.123456789"]
+  tab = showing(with_rates(["auto", "v0.123456789"], seed: "123456789"))
+  expect column(tab, 7) == ["auto", "v0.123456789"]
   expect tab.texts(css(".inspector li")) == ["Seed 123456789: 90.00%"]
 }
 
@@ -165,5 +165,31 @@ test "a map that has no room for its numbers has fewer" {
 
     // Nor do two maps' labels meet.
     _ = whole_labels(tab, ".coverage", ".map .across")
+  }
+}
+
+test "numbers beside names are whole and apart too, and only the names are cut short" {
+  set_time_limit(3m)
+  (count, name) = each((1, "NA"), (3, "None"), (5, "W".repeat(40)), (40, "W".repeat(40)))
+  numbers = List.filled_by(count, i => "-0.9999{99 - i}1234")
+  tab = showing(with_two_settings(numbers + ["{name}", "{name}!"]))
+  tab.type("Highest rate", "{count + 1}")
+  for width in screen_widths {
+    tab.resize(width, 800)
+    expect not tab.overflows_horizontally(css("html"))
+    expect brushes(tab) == ["-0.99999912 to {name}"]
+    expect tab.bounding_box(css(".range")).height < 20.0
+    for row in [".s1 .axis-ticks", ".map.m1 .across", ".map.m1 .up"] {
+      (texts, boxes) = (tab.texts(css("{row} span")), tab.bounding_boxes(css("{row} span")))
+      for i, box in boxes {
+        expect not boxes[..i].any(earlier => earlier.overlaps(box))
+        if texts[i].starts_with(name) { continue }
+        expect not tab.overflows_horizontally(css("{row} span", text: texts[i]))
+      }
+
+      // A name is never left out, and there's room for a number where the maps are widest.
+      if count <= 5 { expect texts.any(it => it.starts_with(name)) }
+      if width == 560 { expect texts.any(it => it.starts_with("-0.99999")) }
+    }
   }
 }

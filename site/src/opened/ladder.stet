@@ -4,19 +4,24 @@ import ../rules/settings { Level }
 import ./numbers { Number, read_number }
 
 // `values` are in order, each as it was first written, and `levels` says which one each cell has.
-pub data Ladder { values: List<Text>, levels: List<Level>, is_numeric: Bool }
+// `numbers_end` is the level after the last number, or 0 if there's none.
+pub data Ladder { values: List<Text>, levels: List<Level>, numbers_end: Level }
 
-// An empty cell has no number and no name, so it comes first in either kind of column.
-data Value { number: Number? = none, folded: Text = "", name: Text = "" }
+type Value = unset | number(Number) | name(folded: Text, exact: Text)
 
-fn value_of(cell: Str, is_numeric: Bool) -> Value {
-  if is_numeric { return Value { number: read_number(cell) } }
-  Value { folded: text_search.fold(cell), name: cell }
+fn value_of(cell: Str) -> Value {
+  if read_number(cell) is some(number) { return :number(number) }
+  if cell.is_empty() { :unset } else { :name(text_search.fold(cell), cell) }
 }
 
 fn Value.is_before(self, other: Value) -> Bool {
-  if other.number is some(later) { return (@number else return true).is_below(later) }
-  (@folded[..], @name[..]) < (other.folded[..], other.name[..])
+  match (self, other) {
+    (:number(own), :number(others)) => own.is_below(others)
+    (:name(folded, exact), :name(other_folded, other_exact)) =>
+      (folded[..], exact[..]) < (other_folded[..], other_exact[..])
+    (:unset, :number(_) | :name(_, _)) | (:number(_), :name(_, _)) => true
+    else => false
+  }
 }
 
 pub fn ladder_of(cells: [Text]) -> Ladder {
@@ -28,8 +33,7 @@ pub fn ladder_of(cells: [Text]) -> Ladder {
     }
   }
 
-  is_numeric = cells.all(cell => cell.is_empty() or read_number(cell) is not none)
-  found = cells.map(cell => value_of(cell, is_numeric))
+  found = cells.map(cell => value_of(cell))
   var spellings = Map<Value, Text>()
   for at, value in found { _ = spellings.get_or_insert(value, cells[at]) }
 
@@ -38,7 +42,7 @@ pub fn ladder_of(cells: [Text]) -> Ladder {
   Ladder {
     values: in_order.map(value => spellings.get(value) else panic("it's one of the keys")),
     levels: positions_in(in_order, found),
-    is_numeric,
+    numbers_end: in_order.find_last_where(value => value is :number(_)).map(at => at + 1) else 0,
   }
 }
 

@@ -31,7 +31,7 @@ pub fn log_of(sheet: Sheet) -> Log {
       column: sheet.columns[place],
       label: sheet.columns[place],
       values: ladders[place].values,
-      is_rounded: ladders[place].is_numeric,
+      numbers_end: ladders[place].numbers_end,
     }),
     runs: List.filled_by(sheet.rows.size, at => {
       row = sheet.rows[at]

@@ -138,7 +138,7 @@ pub fn short_number(cell: Str) -> Text {
 }
 
 fn short_plain(text: Str) -> Text {
-  number = read_number(text) else panic("only a column of numbers is rounded")
+  number = read_number(text) else panic("only a number is rounded")
   if number.sign == 0 {
     return if text.size <= longest_kept { text } else { "0" }
   }

@@ -15,15 +15,19 @@ pub data Setting {
   label: Text,
   // What each level stands for, as a researcher would write it. An empty one is "not set".
   values: List<Text>,
-  // Whether they're a file's numbers, which the page shows rounded. They're still kept in full.
-  is_rounded: Bool = false,
+  // A file's numbers come before this level, with nothing else but "not set".
+  numbers_end: Level = 0,
 } where values.size >= 1
 
 pub fn Setting.levels(self) -> Int { @values.size }
 
+// The page shows such a value rounded, and never cuts it short as it may a name. It's still kept in
+// full.
+pub fn Setting.is_rounded(self, level: Int) -> Bool { level < @numbers_end }
+
 pub fn Setting.value_text(self, level: Int) -> Text {
   if @values[level].is_empty() { return "not set" }
-  if @is_rounded { short_number(@values[level]) } else { @values[level] }
+  if @is_rounded(level) { short_number(@values[level]) } else { @values[level] }
 }
 
 // A level for each of a log's settings, by its place.

@@ -31,9 +31,9 @@
   font-weight: 600;
 }
 
-/* The setting's name gives way to a brush's numbers. */
-.rounded .range { max-width: 100%; line-height: 1.2; }
-.rounded .range span { white-space: normal; }
+/* The setting's name gives way to a brush's numbers. A name after one is still cut short. */
+.from-number { max-width: 100%; line-height: 1.2; }
+.to-number span { white-space: normal; }
 
 .track {
   position: relative;
@@ -115,6 +115,7 @@
 /* A label keeps a pixel from its neighbors, and can hang over the axis's end as far as the panel's. */
 .axis-ticks span {
   position: absolute;
+  top: 0;
   max-width: min(var(--room) - 1px, 2 * var(--to-edge) + 3rem);
   translate: -50% 0;
 }

@@ -54,12 +54,14 @@ pub view Axis(setting: Setting) {
   live span = study.brush.span(setting)
   live is_narrowed = study.brush.narrows(setting)
 
-  <div class="axis {setting.name}" class.narrowed={@is_narrowed} class.rounded={setting.is_rounded}>
+  <div class="axis {setting.name}" class.narrowed={@is_narrowed}>
     <p class="axis-name">
       <b class="clipped" title={setting.label}>{setting.label}</b>
       if @is_narrowed {
         <button
           class="plain range"
+          class.from-number={setting.is_rounded(@span.from)}
+          class.to-number={setting.is_rounded(@span.to - 1)}
           title={@span.text(setting)}
           aria-label="Clear {setting.label}"
           on.click={study.brush_axis(setting, Span.whole(setting))}
@@ -85,22 +87,26 @@ pub view Axis(setting: Setting) {
 
 view Ticks(setting: Setting) {
   live labels = axis_labels(setting)
+  live numbers = @labels.filter(it => setting.is_rounded(it.level))
+  live names = @labels[@numbers.size..].list()
 
   <div class="axis-ticks" aria-hidden="true">
-    if setting.is_rounded {
-      numbers = @labels.map(it => NumberLabel { text: it.text, at: it.at })
-      <NumberLabels labels={numbers} padding={0.5}/>
-    } else {
-      for label in @labels {
-        <span
-          class="clipped"
-          style.left="{across(label.at)}%"
-          style.--room="{across(label.width)}%"
-          style.--to-edge="{across(min(label.at, 1.0 - label.at))}%"
-        >
-          {label.text}
-        </span>
-      }
+    if not @numbers.is_empty() {
+      <NumberLabels
+        labels={@numbers.map(it => NumberLabel { text: it.text, at: it.at })}
+        padding={0.5}
+        names_from={@names.first().map(it => it.at - it.width / 2.0)}
+      />
+    }
+    for label in @names {
+      <span
+        class="clipped"
+        style.left="{across(label.at)}%"
+        style.--room="{across(label.width)}%"
+        style.--to-edge="{across(min(label.at, 1.0 - label.at))}%"
+      >
+        {label.text}
+      </span>
     }
   </div>
 }

@@ -1,5 +1,4 @@
 // Which of an axis's values get a label, and how much room each has.
-import ../opened/numbers { read_number }
 import ../rules/coverage { quarters }
 import ../rules/settings { Setting }
 
@@ -13,19 +12,6 @@ const few_values = 6
 // one.
 const longest_claim = 10
 
-// A label that doesn't fit loses its end, which would turn 5.1612e-05 into 5.16. So a name that's a
-// long number loses its middle instead, unless its start shows its size.
-pub fn short_text(setting: Setting, level: Int) -> Text {
-  text = setting.value_text(level)
-  if setting.is_rounded { return text }
-  number = read_number(text) else return text
-  is_plain = not text.lower_ascii().has('e') and not text.has('%') and -2 <= number.point <= 3
-  if text.size <= 9 or number.sign == 0 or is_plain { return text }
-  (sign, digits) = (if number.sign < 0 { "-" } else { "" }, number.digits)
-  second = if digits.size > 1 { ".{digits[1..2]}" } else { "" }
-  "{sign}{digits[..1]}{second}{if digits.size > 2 { "…" } else { "" }}e{number.point - 1}"
-}
-
 // Neighbors share the gap between them, so they can't overlap however long they are.
 pub fn axis_labels(setting: Setting) -> List<AxisLabel> {
   count = setting.levels()
@@ -35,8 +21,7 @@ pub fn axis_labels(setting: Setting) -> List<AxisLabel> {
     Set.of(quarters(setting).map(it => it.from) + [count - 1]).keys()
   }
 
-  weights =
-    levels.map(level => F64(2 + min(short_text(setting, level).char_count(), longest_claim)))
+  weights = levels.map(level => F64(2 + min(setting.value_text(level).char_count(), longest_claim)))
   List.filled_by(levels.size, i => {
     var width = 1.0
     for beside in [i - 1, i + 1] {
@@ -46,7 +31,7 @@ pub fn axis_labels(setting: Setting) -> List<AxisLabel> {
 
     AxisLabel {
       level: levels[i],
-      text: short_text(setting, levels[i]),
+      text: setting.value_text(levels[i]),
       at: (F64(levels[i]) + 0.5) / F64(count),
       width,
     }

@@ -22,11 +22,11 @@ header { margin-bottom: 0.3rem; }
 figcaption { grid-column: 2; margin: 0; font-size: 0.85rem; color: var(--muted-foreground); }
 figcaption b { color: var(--ink); }
 .up, .across { display: grid; font-size: 0.7rem; color: var(--muted-foreground); }
-.up { grid-template-columns: minmax(0, 1fr); grid-auto-rows: 1fr; max-width: 4rem; place-items: center end; }
-.up span { max-width: 100%; }
+.up { grid-template-columns: minmax(0, 1fr); grid-auto-rows: 1fr; place-items: center end; white-space: nowrap; }
+.up .clipped { max-width: 4rem; }
 .across { grid-column: 2; grid-template-columns: repeat(var(--columns), minmax(0, 1fr)); text-align: center; }
-.up.rounded { max-width: none; white-space: nowrap; }
-.across.rounded { display: block; }
+.across > * { grid-row: 1; }
+.all-columns { grid-column: 1 / -1; }
 
 .regions {
   display: grid;

@@ -6,7 +6,6 @@ import ../rules/coverage { Cell, cells, explored_tries, quarters }
 import ../rules/runs { Method }
 import ../rules/settings { Setting }
 import ../study
-import ./axis_labels { short_text }
 import ./number_labels { NumberLabel, NumberLabels, text_width }
 import ./units { listed, percent, tries_text }
 
@@ -97,58 +96,55 @@ view CoverageMap(method: Method) {
       <b>{method.label}</b>
       " barely explored {@regions.count(cell => cell.is_barely_explored())} of {@regions.size}"
     </figcaption>
-    if @has_rows and @up.is_rounded {
-      <RowNumbers/>
-    } else if @has_rows {
-      <Edge class="up" setting={@up} spans={quarters(@up).reversed()}/>
-    }
+    if @has_rows { <RowLabels/> }
     <div class="regions">
       for i, cell in @regions key i { <Region method={method} cell={cell}/> }
     </div>
-    if @across.is_rounded {
-      <ColumnNumbers/>
-    } else {
-      <Edge class="across" setting={@across} spans={quarters(@across)}/>
-    }
+    <ColumnLabels/>
   </figure>
 }
 
-// Labels each quarter with the value that it starts at.
-view Edge(setting: Setting, spans: List<Span>, ...div) {
-  <div aria-hidden="true" ...>
-    for span in spans key span.from {
-      <span class="clipped">
-        {short_text(setting, span.from)} if span.to - span.from > 1 { "+" }
-      </span>
-    }
-  </div>
-}
-
-// The same for a file's numbers, which can be left out but never cut short.
-fn edge_numbers(setting: Setting) -> List<NumberLabel> {
-  spans = quarters(setting)
-  List.filled_by(spans.size, i => NumberLabel {
-    text: "{setting.value_text(spans[i].from)}{if spans[i].to - spans[i].from > 1 { "+" } else { "" }}",
-    at: (F64(i) + 0.5) / F64(spans.size),
-  })
+// A quarter is labeled with the value that it starts at. A file's number can be left out, but only
+// a name is ever cut short.
+fn quarter_text(setting: Setting, span: Span) -> Text {
+  "{setting.value_text(span.from)}{if span.to - span.from > 1 { "+" } else { "" }}"
 }
 
 // In digits. A number that's wider than "-1.23e-100%+" would crowd out the regions.
 const widest_row_number = 12.0
 
-view RowNumbers() {
-  <div class="up rounded" aria-hidden="true">
-    for i, label in edge_numbers(@up).reversed() key i {
-      <span>
-        if text_width(label.text) <= widest_row_number { {label.text} }
+view RowLabels() {
+  <div class="up" aria-hidden="true">
+    for span in quarters(@up).reversed() key span.from {
+      (text, is_name) = (quarter_text(@up, span), not @up.is_rounded(span.from))
+      <span class.clipped={is_name}>
+        if is_name or text_width(text) <= widest_row_number { {text} }
       </span>
     }
   </div>
 }
 
-view ColumnNumbers() {
-  <div class="across rounded" aria-hidden="true">
-    <NumberLabels labels={edge_numbers(@across)} padding={0.125}/>
+view ColumnLabels() {
+  spans = quarters(@across)
+  count = spans.count(span => @across.is_rounded(span.from))
+  numbers = List.filled_by(count, i => NumberLabel {
+    text: quarter_text(@across, spans[i]),
+    at: (F64(i) + 0.5) / F64(spans.size),
+  })
+
+  <div class="across" aria-hidden="true">
+    if count > 0 {
+      <div class="all-columns">
+        <NumberLabels
+          labels={numbers}
+          padding={0.125}
+          names_from={if count < spans.size { F64(count) / F64(spans.size) } else { none }}
+        />
+      </div>
+    }
+    for i in count..spans.size {
+      <span class="clipped" style.grid-column="{i + 1}">{quarter_text(@across, spans[i])}</span>
+    }
   </div>
 }
 

@@ -30,15 +30,16 @@ fn NumberLabel.edges(self, row_width: F64, padding: F64) -> (F64, F64) {
 
 // The least width of row at which each label is shown, if there is one. The labels go from left to
 // right, and two that are apart stay so as the row grows.
-fn least_widths(labels: [NumberLabel], padding: F64) -> List<Int?> {
+fn least_widths(labels: [NumberLabel], padding: F64, names_from: F64? = none) -> List<Int?> {
   var least = List<Int?>.filled(labels.size, none)
 
   // The two ends get room first, and then every other label.
   turns = List.filled_by(labels.size, i => i).sorted_by(i => (0 < i < labels.size - 1, i % 2))
   for row_width in row_widths {
     edges = labels.map(label => label.edges(F64(row_width), padding))
+    end = names_from.map(share => share * F64(row_width)) else (F64(row_width) + overhang)
     for i in turns {
-      if least[i] is not none or edges[i].1 > F64(row_width) + overhang + 1e-9 { continue }
+      if least[i] is not none or edges[i].1 > end + 1e-9 { continue }
       is_clear = turns.all(j => least[j] is none or edges[min(i, j)].1 <= edges[max(i, j)].0)
       if is_clear { least[i] = row_width }
     }
@@ -47,10 +48,11 @@ fn least_widths(labels: [NumberLabel], padding: F64) -> List<Int?> {
   least
 }
 
-// `padding` is kept clear on each side of a label.
-pub view NumberLabels(labels: List<NumberLabel>, padding: F64) {
+// `padding` is kept clear on each side of a label. If the caller draws names in the same row, the
+// labels stop short of `names_from`, which is a share of it.
+pub view NumberLabels(labels: List<NumberLabel>, padding: F64, names_from: F64?) {
   <div class="numbers" style.--padding="{padding}ch" style.--overhang="{overhang}ch">
-    for i, least in least_widths(labels, padding) key i {
+    for i, least in least_widths(labels, padding, names_from: names_from) key i {
       row_width = least else continue
       <span class="from-{row_width}" style.--at="{across(labels[i].at)}cqw">{labels[i].text}</span>
     }

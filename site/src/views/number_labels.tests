@@ -23,3 +23,10 @@ test "the style sheet has a rule for each width of row" {
     "@container (width < {width / 2}em) \{ .from-{width} \{ display: none;"
   )
 }
+
+// The second label ends 3.75 digits past the middle of the row, and the names start a sixth past
+// it.
+test "labels stop short of the names that follow them" {
+  labels = evenly(["1", "0.00121", "None"])[..2].list()
+  expect least_widths(labels, 0.5, names_from: 2.0 / 3.0) == [12, 24].map(it => some(it))
+}
