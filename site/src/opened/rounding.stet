@@ -89,11 +89,8 @@ proof fn nines_bound_the_gap(digits: [u8]) {
   if nines < digits.size {
     bounded_by_start(digits, nines + 1)
     bounded_by_start(digits[..nines], 0)
-    spec (start, unit) =
-      (value_of_digits(digits[..nines + 1], 10), Int(10).power(digits.size - nines - 1))
-    prove start + 2 <= Int(10).power(nines + 1)
+    prove value_of_digits(digits[..nines + 1], 10) + 2 <= Int(10).power(nines + 1)
     power_of_sum(10, nines + 1, digits.size - nines - 1)
-    prove (start + 2) * unit <= Int(10).power(digits.size)
   }
 }
 
