@@ -166,8 +166,8 @@ of a second.
 
 **These are only tested:**
 
-- **Files:** reading their rows and numbers, refusing, keeping and downloading them, the order of a
-  setting's values, and that a try is shown with its own values.
+- **Files:** reading their rows and numbers, rounding their times, refusing, keeping and downloading
+  them, the order of a setting's values, and that a try is shown with its own values.
 - **Some figures:** the bands, the chances of winning, that replays bear out those chances and
   average out to their curve, the best score in a map's region, and the steps in the cost-and-score
   plot.
@@ -183,9 +183,10 @@ labs, draws, measures and brushes, and for each kind of verdict, and own_scenes.
 files. Both use whole_page.tests, which covers the headline and its explanation, the tags, the
 cards, the order of the leaders, the curves' ends and the maps' counts. The other page tests, such
 as those of where a dot or a band is drawn, mostly use a lab's first draw. A checksum holds each
-invented lab's first and last draws as they are. short_numbers.tests checks in Chromium, from 320 to
-1,800 pixels, that numbers' labels are whole and apart. The page estimates their widths, so in a
-font with unusually wide signs two could touch.
+invented lab's first and last draws as they are, with times taken to the second. short_numbers.tests
+checks in Chromium, from 320 to 1,800 pixels, that numbers' labels are whole and apart. The page
+estimates their widths, so in a font with unusually wide signs two could touch. hatching.tests
+measures the axes' hatched boxes there, from 320 to 1,920 pixels.
 
 ## Where the brief was silent
 
@@ -201,12 +202,12 @@ font with unusually wide signs two could touch.
 - The address follows each change at once, except that a long burst of them is spaced out to suit
   browsers' limits. Pressing Back within a split second of such a burst loses its last change.
 - Two curves that all but coincide can tie and part again thousands of times in GPU time. The strip
-  leaves out those that are too thin to draw, but never a new leader. With runs of millions of
-  seconds, finding them all can take a few seconds.
+  leaves out those that are too thin to draw, but never a new leader. Where methods have the
+  same scores and all but the same time, finding and drawing them can take a few seconds.
 - Every axis of time or tries has at least one labeled tick.
 - In GPU time the lead is found to a thousandth of a second, in any lab. But the curves are drawn
-  through budgets 2% apart, and the cursor stops only at those. So a ring can mark a lead too short
-  to put the cursor on.
+  through budgets 2% apart, from the least that pays for a try, and the cursor stops only at those.
+  So a ring can mark a lead too short to put the cursor on.
 - If methods tie for the top score, each has the tag and the headline says so. The verdict judges the
   one whose try came first, and an invented log lists Nimbus's, then Heron's, then Baseline's.
 - A press on an axis is a click until it has gone 8 pixels. A touch that turns into a scroll changes
