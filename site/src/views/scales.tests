@@ -27,7 +27,7 @@ test "any axis of time or tries has a tick, and each is where its label says" (
 
     // An axis that's shorter than the third digit of its seconds may hold no time that can be
     // shown.
-    if measure == :time and 1000 < low < 60_000 and 0 < Int(length) * unit < 100 {
+    if measure == :time and not has_room and 1000 < low < 60_000 and 0 < Int(length) * unit < 100 {
       expect ticks.size == 1 and (amount_of(tick.label) - low).abs() < 150
     } else {
       expect tick.at == scale.place(amount_of(tick.label))
