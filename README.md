@@ -178,8 +178,8 @@ of a second.
 That no try is off the end of an axis is checked whenever a log is made.
 
 The page tests read figures and drawings back, and compare them with answers that
-site/src/by_hand.tests works out from the raw log. site/src/scenes.tests does that for generated
-labs, draws, measures and brushes, and for each kind of verdict, and own_scenes.tests for generated
+helpers/by_hand.tests works out from the raw log. any_invented_lab.tests does that for generated
+labs, draws, measures and brushes, and for each kind of verdict, and any_opened_log.tests for generated
 files. Both use whole_page.tests, which covers the headline and its explanation, the tags, the
 cards, the order of the leaders, the curves' ends and the maps' counts. The other page tests, such
 as those of where a dot or a band is drawn, mostly use a lab's first draw. A checksum holds each

@@ -1,6 +1,6 @@
 import test_tabs { css, open_tab }
-import ./gestures { open_log }
-import ./opened/files { mine, wide_file }
+import ./helpers/files { mine, wide_file }
+import ./helpers/gestures { open_log }
 
 with test_tabs
 

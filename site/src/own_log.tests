@@ -1,6 +1,6 @@
 import test_tabs { BrowserTab, css, open_tab, wait }
-import ./gestures { brushes, open_log }
-import ./opened/files { mine }
+import ./helpers/files { mine }
+import ./helpers/gestures { brushes, open_log }
 
 with test_tabs
 

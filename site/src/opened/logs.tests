@@ -1,7 +1,7 @@
+import ../helpers/files { mine, sweep, wide_file }
 import ../rules/configs { group }
 import ../rules/runs { Score }
 import ../views/log_file { log_file }
-import ./files { mine, sweep, wide_file }
 import ./rows { read_sheet }
 
 fn opened(text: Str) -> Log { log_of(read_sheet(text)) }

@@ -1,4 +1,4 @@
-import ./files { edited, many_and_few, mine, wide_file }
+import ../helpers/files { edited, many_and_few, mine, wide_file }
 
 fn refusal(text: Str) -> Text {
   _ = read_sheet(text) catch fault { return fault.message() }

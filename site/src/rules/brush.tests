@@ -1,4 +1,4 @@
-import ./samples { batch, heron, learning_rate, nimbus, recipe, tries, width }
+import ../helpers/samples { batch, heron, learning_rate, nimbus, recipe, tries, width }
 
 test "a brush keeps the tries inside it, failed or not" {
   var brush = Brush()

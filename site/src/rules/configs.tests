@@ -1,4 +1,4 @@
-import ./samples { failed, finished, heron, nimbus, recipe, tries }
+import ../helpers/samples { failed, finished, heron, nimbus, recipe, tries }
 
 test "runs that differ only by seed are one configuration, wherever they are in the log" {
   (slow, fast) = (recipe(heron, rate: 3), recipe(heron, rate: 9))

@@ -1,4 +1,4 @@
-import ./samples { heron, nimbus, tries }
+import ../helpers/samples { heron, nimbus, tries }
 
 test "a try that failed, or that equals the score by guessing, didn't finish under it" {
   configs = tries(heron, [0, 40, 50]) + tries(nimbus, [49, 90])

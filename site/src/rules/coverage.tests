@@ -1,6 +1,6 @@
+import ../helpers/samples { failed, finished, heron, learning_rate, nimbus, recipe, tries, width }
 import ../labs/cast
 import ./configs { group }
-import ./samples { failed, finished, heron, learning_rate, nimbus, recipe, tries, width }
 
 test "quarters cover each axis exactly" {
   setting = each(cast.axes)

@@ -1,5 +1,5 @@
+import ../helpers/samples { heron, nimbus, tries }
 import ./runs { coin_toss }
-import ./samples { heron, nimbus, tries }
 
 fn curve(configs: [Config], measure: Measure) -> Curve {
   Curve.of(heron, configs, measure, coin_toss) else panic("Heron was tried")

@@ -1,4 +1,4 @@
-import ./samples { heron, tries }
+import ../helpers/samples { heron, tries }
 
 test "the frontier skips failures, and whatever is matched for no more cost" {
   configs = tries(heron, [90, 85], milliseconds: 30)

@@ -1,6 +1,6 @@
+import ../helpers/samples { baseline, heron, nimbus, tries }
 import ./curves { curves_of }
 import ./runs { coin_toss }
-import ./samples { baseline, heron, nimbus, tries }
 
 test "a steady method leads at first, and a risky one overtakes it" {
   // Nimbus is expected to reach 73.75, 85, 88.75 and 90, and Heron 84, 85.3 and 86.

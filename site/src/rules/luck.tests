@@ -1,6 +1,6 @@
+import ../helpers/samples { heron, nimbus, tries }
 import ./curves { curves_of }
 import ./runs { coin_toss }
-import ./samples { heron, nimbus, tries }
 
 type Percent = Int where 70 <= it <= 75
 

@@ -1,7 +1,7 @@
+import ../helpers/samples { heron, nimbus, tries }
 import ./curves { Measure, curves_of }
 import ./luck { chances_of_winning }
 import ./runs { coin_toss }
-import ./samples { heron, nimbus, tries }
 
 test "replays never fall, end at the best try, and average out to the curve" {
   curve = curves_of(tries(heron, [0, 70, 75, 80, 90]), :tries, coin_toss)[0]

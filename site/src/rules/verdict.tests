@@ -1,8 +1,8 @@
+import ../helpers/samples { baseline, failed, finished, heron, nimbus, recipe, tries }
 import ../labs/cast { InventedMethod }
 import ./configs { group }
-import ./runs { Run, coin_toss }
 import ./curves { Measure, curves_of }
-import ./samples { baseline, failed, finished, heron, nimbus, recipe, tries }
+import ./runs { Run, coin_toss }
 
 fn verdict_on(configs: [Config], measure: Measure = :tries) -> Verdict {
   judge(Contest(configs, measure, coin_toss))

@@ -1,4 +1,4 @@
-import ../rules/samples { batch, learning_rate }
+import ../helpers/samples { batch, learning_rate }
 
 expect axis_labels(batch).map(it => it.text) == ["8", "32", "128", "512", "1024"]
 expect axis_labels(learning_rate).map(it => it.level) == [0, 6, 12, 18, 23]

@@ -1,4 +1,4 @@
-import ../rules/samples { batch }
+import ../helpers/samples { batch }
 
 fn dragged(before: Span, levels: [Int]) -> Span {
   xs = levels.map(level => F64(level) * 40.0 + 20.0)

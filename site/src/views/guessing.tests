@@ -1,6 +1,6 @@
 import test_tabs { BrowserTab, css, open_tab }
-import ../gestures { open_log }
-import ../opened/files { mine }
+import ../helpers/files { mine }
+import ../helpers/gestures { open_log }
 
 with test_tabs
 

@@ -1,5 +1,5 @@
 import test_tabs { css, open_tab }
-import ../gestures { brushes }
+import ../helpers/gestures { brushes }
 
 with test_tabs
 

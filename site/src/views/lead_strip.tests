@@ -1,4 +1,4 @@
-import ../rules/samples { heron, nimbus }
+import ../helpers/samples { heron, nimbus }
 
 test "a lead that flickers is drawn in few pieces, but a rival's one millisecond still shows" {
   var stretches = List.filled_by(100_000, i => Stretch {

@@ -1,8 +1,8 @@
 import test_tabs { BrowserTab, css, open_tab }
-import ../by_hand { best_of, mean, of, shows, tries_in }
-import ../gestures { open_log }
+import ../helpers/by_hand { best_of, mean, of, shows, tries_in }
+import ../helpers/files { mine }
+import ../helpers/gestures { open_log }
 import ../labs/cast { InventedSetting }
-import ../opened/files { mine }
 
 with test_tabs
 

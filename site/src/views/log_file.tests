@@ -1,5 +1,5 @@
+import ../helpers/samples { failed, finished, heron, recipe }
 import ../labs/cast
-import ../rules/samples { failed, finished, heron, recipe }
 
 test "the file has a line for each run, failed or not" {
   tried = recipe(heron, rate: 8, units: 3)

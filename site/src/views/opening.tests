@@ -1,7 +1,7 @@
 import test_tabs { BrowserTab, css, open_tab }
-import ../by_hand { numbers_in }
-import ../gestures { brushes, open_log }
-import ../opened/files { edited, many_and_few, mine, wide_file }
+import ../helpers/by_hand { numbers_in }
+import ../helpers/files { edited, many_and_few, mine, wide_file }
+import ../helpers/gestures { brushes, open_log }
 
 with test_tabs
 

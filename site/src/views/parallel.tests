@@ -1,8 +1,8 @@
 import test_tabs { BrowserTab, css, open_blank_tab, open_tab }
-import ../by_hand { best_of, expected, mean, numbers_in, of, shows, tries_in }
-import ../gestures { brushes, drag_along, open_log, point_along }
+import ../helpers/by_hand { best_of, expected, mean, numbers_in, of, shows, tries_in }
+import ../helpers/files { mine }
+import ../helpers/gestures { brushes, drag_along, open_log, point_along }
 import ../labs/cast { InventedSetting }
-import ../opened/files { mine }
 import ../rules/brush { Span }
 
 with test_tabs

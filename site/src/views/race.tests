@@ -1,5 +1,5 @@
 import test_tabs { BrowserTab, css, open_blank_tab, open_tab }
-import ../by_hand { expected, numbers_in, of, shows, tries_in }
+import ../helpers/by_hand { expected, numbers_in, of, shows, tries_in }
 import ../labs/cast { InventedMethod }
 
 with test_tabs

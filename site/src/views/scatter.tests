@@ -1,5 +1,5 @@
 import test_tabs { BrowserTab, css, open_tab }
-import ../by_hand { best_of, numbers_in, of, shows, tries_in }
+import ../helpers/by_hand { best_of, numbers_in, of, shows, tries_in }
 
 with test_tabs
 

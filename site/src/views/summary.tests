@@ -1,5 +1,5 @@
 import test_tabs { css, open_tab }
-import ../by_hand { best_of, expected, mean, of, shows, tries_in }
+import ../helpers/by_hand { best_of, expected, mean, of, shows, tries_in }
 import ../labs/cast { InventedMethod }
 
 with test_tabs

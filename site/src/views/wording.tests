@@ -1,10 +1,10 @@
-import ../by_hand { numbers_in }
+import ../helpers/by_hand { numbers_in }
+import ../helpers/samples { baseline, heron, nimbus, tries }
 import ../rules/configs { Config, top_scorers }
 import ../rules/contest { Contest }
 import ../rules/curves { curves_of }
 import ../rules/lead { stretches }
 import ../rules/runs { Score, Scores, coin_toss }
-import ../rules/samples { baseline, heron, nimbus, tries }
 import ../rules/verdict { judge }
 
 fn words(configs: [Config], measure: Measure = :tries, guess: Score = coin_toss) -> Text {

@@ -1,12 +1,12 @@
 // Opens the page on any lab, draw, measure and brush, and compares what it says with answers that
 // are worked out by hand from the raw log.
 import test_tabs { open_tab }
-import ./by_hand { Try, region_of, tries_in }
-import ./labs/cast { InventedMethod, InventedSetting }
-import ./labs/invent { Draw }
-import ./labs/labs { Lab }
-import ./rules/curves { Measure }
-import ./whole_page { Case, check_page }
+import ../helpers/by_hand { Try, region_of, tries_in }
+import ../helpers/whole_page { Case, check_page }
+import ../labs/cast { InventedMethod, InventedSetting }
+import ../labs/invent { Draw }
+import ../labs/labs { Lab }
+import ../rules/curves { Measure }
 
 with test_tabs
 

@@ -1,5 +1,8 @@
+// Holds the invented labs to what they have always shown, since links to them may have been shared.
 import codec
 import sha256
+import ../labs/invent { invent }
+import ../labs/labs { Lab }
 import ../rules/configs { group }
 import ../rules/contest { Contest }
 import ../rules/curves { Measure }
@@ -9,8 +12,6 @@ import ../rules/runs { coin_toss }
 import ../rules/verdict { judge }
 import ../views/log_file { log_file }
 import ../views/wording { explanation }
-import ./invent { invent }
-import ./labs { Lab }
 
 // The last whole unit of each lead that lasts through one.
 fn last_units(found: [Stretch], unit: Int) -> List<Int> {

@@ -1,8 +1,8 @@
 // The page's figures, worked out again from a lab's raw log, with none of the page's own rules.
-import ./labs/cast { InventedMethod, InventedSetting }
-import ./labs/invent { invent }
-import ./labs/labs { Lab }
-import ./rules/runs { Recipe }
+import ../labs/cast { InventedMethod, InventedSetting }
+import ../labs/invent { invent }
+import ../labs/labs { Lab }
+import ../rules/runs { Recipe }
 
 // Scores are in percent, with one for each run that finished.
 pub data Try {

@@ -1,7 +1,7 @@
 // What the explanation says when some other method sets the budget at which two are compared.
 import test_tabs { BrowserTab, css }
-import ./gestures { showing }
-import ./opened/files { with_tries }
+import ../helpers/files { with_tries }
+import ../helpers/gestures { showing }
 
 with test_tabs
 

@@ -1,7 +1,7 @@
 // Measures the hatched boxes under the axes.
 import random
 import test_tabs { BrowserTab, css, open_tab }
-import ../gestures { showing }
+import ../helpers/gestures { showing }
 
 with test_tabs
 

@@ -1,7 +1,7 @@
 // Logs whose runs take fractions of a second.
 import test_tabs { css }
-import ./gestures { column, open_log, showing }
-import ./opened/files { with_tries }
+import ../helpers/files { with_tries }
+import ../helpers/gestures { column, open_log, showing }
 
 with test_tabs
 

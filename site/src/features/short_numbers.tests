@@ -1,7 +1,7 @@
 // Reads back each place where the page names a value of a file's setting.
 import test_tabs { BrowserTab, css, open_tab }
-import ./gestures { brushes, column, showing }
-import ./opened/files { random_search, sweep, with_rates }
+import ../helpers/files { random_search, sweep, with_rates }
+import ../helpers/gestures { brushes, column, showing }
 
 with test_tabs
 

@@ -1,6 +1,6 @@
 // What a finger may and may not change, on each part of the page that follows one.
 import test_tabs { BrowserTab, css, open_blank_tab }
-import ./gestures { brushes }
+import ../helpers/gestures { brushes }
 
 with test_tabs
 

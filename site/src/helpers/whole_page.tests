@@ -1,8 +1,8 @@
 // Compares all that a page says with answers that are worked out by hand from its tries.
 import test_tabs { BrowserTab, css }
+import ../rules/curves { Measure }
+import ../rules/runs { Method }
 import ./by_hand { Try, best_of, expected, mean, numbers_in, shows }
-import ./rules/curves { Measure }
-import ./rules/runs { Method }
 
 // A log's tries, and what the reader has chosen.
 pub data Case {

@@ -1,7 +1,7 @@
 // Settings that have both numbers and names.
 import test_tabs { css }
-import ./gestures { brushes, column, showing }
-import ./opened/files { with_rates }
+import ../helpers/files { with_rates }
+import ../helpers/gestures { brushes, column, showing }
 
 with test_tabs
 

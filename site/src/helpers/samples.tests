@@ -1,7 +1,7 @@
 // Short ways to write runs and configurations in tests. Scores are in whole percents.
 import ../labs/cast { Choices }
-import ./configs { Config }
-import ./runs { Failure, Method, Milliseconds, Recipe, Run, Scores }
+import ../rules/configs { Config }
+import ../rules/runs { Failure, Method, Milliseconds, Recipe, Run, Scores }
 
 pub const nimbus = cast.methods[0]
 pub const heron = cast.methods[1]

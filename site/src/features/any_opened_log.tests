@@ -1,12 +1,12 @@
 // Opens generated files, and puts the page through the same checks as an invented lab's.
 import random { Rng }
 import test_tabs { css, open_tab }
-import ./by_hand { Try, numbers_in }
-import ./gestures { open_log }
-import ./rules/curves { Measure }
-import ./rules/runs { Method, Recipe }
-import ./rules/settings { Settings }
-import ./whole_page { Case, check_page }
+import ../helpers/by_hand { Try, numbers_in }
+import ../helpers/gestures { open_log }
+import ../helpers/whole_page { Case, check_page }
+import ../rules/curves { Measure }
+import ../rules/runs { Method, Recipe }
+import ../rules/settings { Settings }
 
 with test_tabs
 
