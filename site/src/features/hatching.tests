@@ -1,6 +1,7 @@
 // Measures the hatched boxes under the axes.
 import random
 import test_tabs { BrowserTab, css, open_tab }
+import ../helpers/files { FileRow, csv_of }
 import ../helpers/gestures { showing }
 
 with test_tabs
@@ -26,18 +27,22 @@ fn check_spans(tab: BrowserTab, axis: Str, method: Str, steps: Int, spans: [(Int
   expect not tab.overflows_horizontally(css(".axis.{axis} .lane.{method}"))
 }
 
+fn run_at(method: Str, batch: Int, depth: Int) -> FileRow {
+  FileRow { method, settings: ["{batch}", "{depth}"] }
+}
+
 test "the hatching of one untried batch size lies within its step" {
   set_time_limit(2m)
   (untried, step) = each((64, 2), (512, 5))
-  var file = "method,batch,depth,seed,seconds,outcome,validation\n"
+  var rows = List<FileRow>()
   for method in ["MLP", "LightGBM"] {
     for batch in [16, 32, 64, 128, 256, 512] {
       if method == "LightGBM" and batch == untried { continue }
-      for depth in 1..=4 { file.add("{method},{batch},{depth},1,60,finished,0.9\n") }
+      for depth in 1..=4 { rows.push(run_at(method, batch, depth)) }
     }
   }
 
-  tab = showing(file)
+  tab = showing(csv_of(["batch", "depth"], rows))
   for width in [320, 390, 1280, 1920] {
     tab.resize(width, 800)
     check_spans(tab, "s1", "m2", 6, [(step, step + 1)])
@@ -64,21 +69,21 @@ fn untried_spans(steps: Int, is_tried: [Bool]) -> List<(Int, Int)> {
 test "any method's hatching spans just the quarters that it left out, at any width" {
   set_time_limit(3m)
   steps = each(1..=12)
-  var rng = random.new(steps), file = "method,batch,depth,seed,seconds,outcome,validation\n"
+  var rng = random.new(steps), rows = List<FileRow>()
   methods = List.filled_by(6, place => {
     letters = List.filled_by(rng.below(13), _ => ["W", "i", " x", "模型", "ש"][rng.below(5)])
     ("M{place}{letters.join("")}", List.filled_by(4, _ => place == 0 or rng.chance(0.5)))
   })
 
   for (name, is_tried) in methods {
-    file.add("{name},0,0,1,60,finished,0.9\n")
+    rows.push(run_at(name, 0, 0))
     for step in 0..steps {
       if not is_tried[4 * step / steps] { continue }
-      for depth in 1..=3 { file.add("{name},{step},{depth},1,60,finished,0.9\n") }
+      for depth in 1..=3 { rows.push(run_at(name, step, depth)) }
     }
   }
 
-  tab = showing(file)
+  tab = showing(csv_of(["batch", "depth"], rows))
   for width in [320, 320 + rng.below(1601)] {
     tab.resize(width, 800)
     for place, (name, is_tried) in methods {

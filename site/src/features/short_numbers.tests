@@ -1,6 +1,6 @@
 // Reads back each place where the page names a value of a file's setting.
 import test_tabs { BrowserTab, css, open_tab }
-import ../helpers/files { random_search, sweep, with_rates }
+import ../helpers/files { FileRow, csv_of, random_search, sweep, with_rates }
 import ../helpers/gestures { brushes, column, showing }
 
 with test_tabs
@@ -139,9 +139,9 @@ test "an axis that has no room for its numbers has fewer, and a brush's stay who
 
 // Three methods, whose maps have the same numbers on both sides.
 fn with_two_settings(values: [Text]) -> Text {
-  var file = "method,rate,decay,seed,seconds,outcome,validation\n"
-  for i, value in values { file.add("M{i % 3},{value},{value},1,60,finished,0.9\n") }
-  file
+  csv_of(["rate", "decay"], List.filled_by(values.size, i => {
+    FileRow { method: "M{i % 3}", settings: [values[i], values[i]] }
+  }))
 }
 
 test "a map that has no room for its numbers has fewer" {

@@ -28,20 +28,42 @@ pub const sweep = """
   Ash,-0.1235,0.10,0.00000000,1,60,finished,0.87
   """
 
+// One run of a file, cell by cell.
+pub data FileRow {
+  method: Text = "Oak",
+  settings: List<Text>,
+  seed: Text = "1",
+  seconds: Text = "60",
+  outcome: Text = "finished",
+  validation: Text = "0.9",
+}
+
+// `headings` name the rows' settings. Nothing is quoted.
+pub fn csv_of(headings: [Text], rows: [FileRow]) -> Text {
+  var file = csv_line("method", headings, "seed,seconds,outcome,validation")
+  for row in rows {
+    results = "{row.seed},{row.seconds},{row.outcome},{row.validation}"
+    file.add(csv_line(row.method, row.settings, results))
+  }
+
+  file
+}
+
+fn csv_line(method: Str, settings: [Text], results: Str) -> Text {
+  "{method},{settings.map(it => "{it},").join("")}{results}\n"
+}
+
 // One method, and a finished row for each rate.
 pub fn with_rates(rates: [Text], seed: Str = "1") -> Text {
-  rows = rates.map(rate => "Oak,{rate},{seed},60,finished,0.9\n")
-  "method,rate,seed,seconds,outcome,validation\n{rows.join("")}"
+  csv_of(["rate"], rates.map(rate => FileRow { settings: [rate], seed }))
 }
 
 // A try for each method, time in seconds and score in percent.
 pub fn with_tries(tries: [(Text, Text, Int)]) -> Text {
-  var file = "method,rate,seed,seconds,outcome,validation\n"
-  for i, (method, seconds, score) in tries {
-    file.add("{method},{i + 1},1,{seconds},finished,{score}%\n")
-  }
-
-  file
+  csv_of(["rate"], List.filled_by(tries.size, i => {
+    (method, seconds, score) = tries[i]
+    FileRow { method, settings: ["{i + 1}"], seconds, validation: "{score}%" }
+  }))
 }
 
 // 200 rates from 1.2345678e-5 up, evenly spaced on a logarithmic scale and written with 17 digits.
@@ -61,25 +83,24 @@ pub fn edited(file: Str, line: Int, before: Str, after: Str) -> Text {
 
 // Row i has rate i. The first 4,500 are Many's, and the rest are Few's.
 pub fn many_and_few(rows: Int) -> Text {
-  var file = "method,rate,seed,seconds,outcome,validation\n"
-  for i in 1..=rows {
+  csv_of(["rate"], List.filled_by(rows, at => {
+    i = at + 1
     (method, rise) = if i <= 4500 { ("Many", 60 * i) } else { ("Few", 530 * (i - 4500)) }
-    file.add("{method},{i},1,60,finished,0.{600_000 + rise}\n")
-  }
-
-  file
+    FileRow { method, settings: ["{i}"], validation: "0.{600_000 + rise}" }
+  }))
 }
 
 // Each method has six tries, and every name and value ends with `tail`.
 pub fn wide_file(methods: Int, settings: Int, tail: Str = "") -> Text {
-  headings = List.filled_by(settings, at => "setting_{at + 1}{tail},").join("")
-  var file = "method,{headings}seed,seconds,outcome,validation\n"
-  for i in 0..methods * 6 {
-    values =
-      List.filled_by(settings, at => "v{(i * (at + 1) + i / 6) % (at * 3 + 7)}{tail},").join("")
-    ending = if i % 11 == 10 { "crashed{tail}," } else { "finished,{60 + i * 7 % 37}%" }
-    file.add("M{i / 6 + 1}{tail},{values}1,{50 + i},{ending}\n")
-  }
+  headings = List.filled_by(settings, at => "setting_{at + 1}{tail}")
+  csv_of(headings, List.filled_by(methods * 6, i => {
+    row = FileRow {
+      method: "M{i / 6 + 1}{tail}",
+      settings: List.filled_by(settings, at => "v{(i * (at + 1) + i / 6) % (at * 3 + 7)}{tail}"),
+      seconds: "{50 + i}",
+      validation: "{60 + i * 7 % 37}%",
+    }
 
-  file
+    if i % 11 == 10 { FileRow { ..row, outcome: "crashed{tail}", validation: "" } } else { row }
+  }))
 }
