@@ -1,6 +1,6 @@
 import random { Rng }
 import test_tabs { BrowserTab, css, open_tab, wait }
-import ./helpers/gestures { brushes }
+import ./helpers/readings { brushes }
 import ./labs/cast { InventedMethod }
 import ./labs/labs { Lab }
 

@@ -1,6 +1,7 @@
 import test_tabs { css, open_tab }
 import ./helpers/files { mine, wide_file }
 import ./helpers/gestures { open_log }
+import ./helpers/readings { labels_apart }
 
 with test_tabs
 
@@ -40,11 +41,7 @@ test "a log with six methods and eight settings, all with long names, fits them 
     tab.resize(width, 800)
     expect not tab.overflows_horizontally(css("html"))
     for axis in [".s1", ".s8"] {
-      labels = List.filled_by(tab.count(css("{axis} .axis-ticks span")), i => {
-        tab.bounding_box(css("{axis} .axis-ticks span:nth-of-type({i + 1})"))
-      })
-
-      for i in 1..labels.size { expect labels[i - 1].x + labels[i - 1].width <= labels[i].x }
+      _ = labels_apart(tab, "{axis} .axis-ticks span", in_one_row: true)
     }
   }
 

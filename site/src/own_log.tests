@@ -1,6 +1,7 @@
 import test_tabs { BrowserTab, css, open_tab, wait }
 import ./helpers/files { mine }
-import ./helpers/gestures { brushes, open_log }
+import ./helpers/gestures { open_log }
+import ./helpers/readings { brushes }
 
 with test_tabs
 

@@ -1,7 +1,8 @@
 // Settings that have both numbers and names.
 import test_tabs { css }
 import ../helpers/files { with_rates }
-import ../helpers/gestures { brushes, column, showing }
+import ../helpers/gestures { showing }
+import ../helpers/readings { brushes, column }
 
 with test_tabs
 

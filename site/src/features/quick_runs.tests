@@ -1,7 +1,8 @@
 // Logs whose runs take fractions of a second.
 import test_tabs { css }
 import ../helpers/files { with_tries }
-import ../helpers/gestures { column, open_log, showing }
+import ../helpers/gestures { open_log, showing }
+import ../helpers/readings { column, labels_apart }
 
 with test_tabs
 
@@ -50,9 +51,7 @@ test "the charts' times are apart on a phone, however widely the runs' times are
   tab.click("GPU time")
   tab.resize(320, 800)
   for chart in [".race", ".scatter"] {
-    boxes = tab.bounding_boxes(css("{chart} .x-ticks span"))
-    expect boxes.size >= 2
-    for i in 1..boxes.size { expect not boxes[i - 1].overlaps(boxes[i]) }
+    expect labels_apart(tab, "{chart} .x-ticks span", in_one_row: true).size >= 2
   }
 
   expect not tab.overflows_horizontally(css("html"))

@@ -1,7 +1,8 @@
 // Reads back each place where the page names a value of a file's setting.
 import test_tabs { BrowserTab, css, open_tab }
 import ../helpers/files { FileRow, csv_of, random_search, sweep, with_rates }
-import ../helpers/gestures { brushes, column, showing }
+import ../helpers/gestures { showing }
+import ../helpers/readings { brushes, column, labels_apart }
 
 with test_tabs
 
@@ -84,11 +85,10 @@ test "an invented lab keeps all its labels on the narrowest phone" {
 // Checks that the labels that show are whole, apart and inside their panel, and returns them.
 fn whole_labels(tab: BrowserTab, panel: Str, row: Str) -> List<Text> {
   (texts, bounds) = (tab.texts(css("{row} span")), tab.bounding_box(css(panel)))
-  boxes = tab.bounding_boxes(css("{row} span"))
+  boxes = labels_apart(tab, "{row} span")
   expect boxes.size == texts.size and not texts.any(it => it.contains("…"))
   for i, box in boxes {
     expect bounds.x <= box.x and box.x + box.width <= bounds.x + bounds.width
-    expect not boxes[..i].any(earlier => earlier.overlaps(box))
     expect not tab.overflows_horizontally(css("{row} span", text: texts[i]))
   }
 
@@ -180,9 +180,8 @@ test "numbers beside names are whole and apart too, and only the names are cut s
     expect brushes(tab) == ["-0.99999912 to {name}"]
     expect tab.bounding_box(css(".range")).height < 20.0
     for row in [".s1 .axis-ticks", ".map.m1 .across", ".map.m1 .up"] {
-      (texts, boxes) = (tab.texts(css("{row} span")), tab.bounding_boxes(css("{row} span")))
-      for i, box in boxes {
-        expect not boxes[..i].any(earlier => earlier.overlaps(box))
+      (texts, boxes) = (tab.texts(css("{row} span")), labels_apart(tab, "{row} span"))
+      for i in 0..boxes.size {
         if texts[i].starts_with(name) { continue }
         expect not tab.overflows_horizontally(css("{row} span", text: texts[i]))
       }

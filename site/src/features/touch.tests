@@ -1,18 +1,11 @@
 // What a finger may and may not change, on each part of the page that follows one.
-import test_tabs { BrowserTab, css, open_blank_tab }
-import ../helpers/gestures { brushes }
+import test_tabs { BrowserTab, css }
+import ../helpers/gestures { open_with_touch }
+import ../helpers/readings { brushes }
 
 with test_tabs
 
 const surfaces: List<Text> = [".budget", ".axis.dropout .track", ".dots"]
-
-fn open_on_phone() -> BrowserTab {
-  tab = open_blank_tab()
-  tab.add_touch_screen()
-  tab.resize(390, 800)
-  tab.visit("/")
-  tab
-}
 
 // The question shows only while the cursor still follows the equal budget.
 fn choices(tab: BrowserTab) -> List<Text> {
@@ -21,7 +14,7 @@ fn choices(tab: BrowserTab) -> List<Text> {
 
 test "a touch that turns into a scroll, or is called off, changes nothing" {
   set_time_limit(3m)
-  (tab, surface) = (open_on_phone(), css(each(surfaces)))
+  (tab, surface) = (open_with_touch(), css(each(surfaces)))
   if each(false, true) {
     tab.press_in("Budget", "left")
     tab.type("Lowest dropout", "1")
@@ -40,7 +33,7 @@ test "a touch that turns into a scroll, or is called off, changes nothing" {
 }
 
 fn after_drag(surface: Str, with_second_finger: Bool) -> List<Text> {
-  tab = open_on_phone()
+  tab = open_with_touch()
   tab.finger_down(surface, 40.0, 12.0)
   tab.finger_move(surface, 100.0, 12.0)
   if with_second_finger {

@@ -1,5 +1,14 @@
-// Steps that several files of page tests take.
-import test_tabs { BrowserTab, css, open_tab }
+// Ways to open a page, and steps to take on it.
+import test_tabs { BrowserTab, css, open_blank_tab, open_tab }
+
+// The first lab on a touch screen, which has to be there before the page loads.
+pub fn open_with_touch(is_phone: Bool = true) -> BrowserTab {
+  tab = open_blank_tab()
+  tab.add_touch_screen()
+  if is_phone { tab.resize(390, 800) }
+  tab.visit("/")
+  tab
+}
 
 // Moves the pointer to a place from 0 to 1 along a setting's axis.
 pub fn point_along(tab: BrowserTab, axis: Str, place: F64) {
@@ -14,9 +23,6 @@ pub fn drag_along(tab: BrowserTab, axis: Str, from: F64, to: F64) {
   tab.pointer_up()
 }
 
-// The text of each axis's brush, from the top down.
-pub fn brushes(tab: BrowserTab) -> List<Text> { tab.texts(css(".axis .range")) }
-
 pub fn open_log(tab: BrowserTab, name: Str, text: Str) {
   tab.add_file(name, "text/csv", text.bytes)
   tab.type(css(".top-bar input[type=file]"), name)
@@ -26,9 +32,4 @@ pub fn showing(file: Str) -> BrowserTab {
   tab = open_tab("/")
   open_log(tab, "sweep.csv", file)
   tab
-}
-
-// The table's columns are counted from 1, and its first setting is the seventh.
-pub fn column(tab: BrowserTab, number: Int) -> List<Text> {
-  tab.texts(css(".ledger tbody td:nth-of-type({number})"))
 }

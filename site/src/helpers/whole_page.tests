@@ -3,6 +3,7 @@ import test_tabs { BrowserTab, css }
 import ../rules/curves { Measure }
 import ../rules/runs { Method }
 import ./by_hand { Try, best_of, expected, mean, numbers_in, shows }
+import ./readings { score_axis }
 
 // A log's tries, and what the reader has chosen.
 pub data Case {
@@ -273,14 +274,13 @@ fn check_curves(tab: BrowserTab, searches: [Search]) {
   expect tab.count(css(".curve")) == searches.size
   starts = searches.map(it => it.first_budget())
   (left, right) = (starts.min() else 0, searches.map(it => it.given).max() else 0)
-  ticks = numbers_in(tab.texts(css(".race .y-ticks span")).join(" "))
+  axis = score_axis(tab)
   for i, search in searches {
     drawn = numbers_in(tab.attribute(css(".curve.{search.method.name}"), "d") else "")
     end = drawn.last_items(2)
     expect drawn[0].is_near(place_between(starts[i], left, right), 0.01)
     expect end[0].is_near(place_between(search.given, left, right), 0.01)
-    (bottom, top) = (ticks[0], ticks[ticks.size - 1])
-    expect (top - end[1] / 100.0 * (top - bottom)).is_near(search.score(search.given), 0.005)
+    expect axis.score_at(end[1]).is_near(search.score(search.given), 0.005)
   }
 }
 

@@ -1,5 +1,5 @@
 import test_tabs { css, open_tab }
-import ../helpers/gestures { brushes }
+import ../helpers/readings { brushes }
 
 with test_tabs
 

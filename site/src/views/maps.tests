@@ -1,6 +1,6 @@
 import test_tabs { css, open_tab }
 import ../helpers/by_hand { best_of, of, region_of, shows, tries_in }
-import ../helpers/gestures { brushes }
+import ../helpers/readings { brushes }
 import ../labs/cast { InventedMethod }
 
 with test_tabs

@@ -1,7 +1,8 @@
 import test_tabs { BrowserTab, css, open_tab }
 import ../helpers/by_hand { numbers_in }
 import ../helpers/files { edited, many_and_few, mine, wide_file }
-import ../helpers/gestures { brushes, open_log }
+import ../helpers/gestures { open_log }
+import ../helpers/readings { brushes }
 
 with test_tabs
 

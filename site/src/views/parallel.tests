@@ -1,7 +1,8 @@
-import test_tabs { BrowserTab, css, open_blank_tab, open_tab }
+import test_tabs { BrowserTab, css, open_tab }
 import ../helpers/by_hand { best_of, expected, mean, numbers_in, of, shows, tries_in }
 import ../helpers/files { mine }
-import ../helpers/gestures { brushes, drag_along, open_log, point_along }
+import ../helpers/gestures { drag_along, open_log, open_with_touch, point_along }
+import ../helpers/readings { brushes }
 import ../labs/cast { InventedSetting }
 import ../rules/brush { Span }
 
@@ -68,9 +69,7 @@ test "Escape calls off a drag, and the rest of it does nothing" {
 }
 
 test "a second finger is ignored, and a touch that's canceled leaves no brush" {
-  tab = open_blank_tab()
-  tab.add_touch_screen()
-  tab.visit("/")
+  tab = open_with_touch(is_phone: false)
   track = css(".axis.dropout .track")
   width = tab.bounding_box(track).width
   tab.finger_down(track, width * 0.3, 12.0)

@@ -1,5 +1,7 @@
-import test_tabs { BrowserTab, css, open_blank_tab, open_tab }
+import test_tabs { BrowserTab, css, open_tab }
 import ../helpers/by_hand { expected, numbers_in, of, shows, tries_in }
+import ../helpers/gestures { open_with_touch }
+import ../helpers/readings { score_axis }
 import ../labs/cast { InventedMethod }
 
 with test_tabs
@@ -8,15 +10,14 @@ fn budget(tab: BrowserTab) -> Text { tab.attribute("Budget", "aria-valuetext") e
 
 test "each curve has a point for each try and no more, at the height that its axis says" {
   (tab, tries) = (open_tab("/"), tries_in(:birdsong))
-  ticks = numbers_in(tab.texts(css(".race .y-ticks span")).join(" "))
-  (bottom, top) = (ticks[0], ticks[ticks.size - 1])
+  axis = score_axis(tab)
   for method in InventedMethod.all {
     own = of(method, tries)
     drawn = numbers_in(tab.attribute(css(".curve.{method.name}"), "d") else "")
     expect drawn.size == own.size * 2
     for n in [1, 2, 17, own.size] {
       expect drawn[n * 2 - 2].is_near(100.0 * F64(n).ln() / 300.0.ln(), 0.01)
-      expect (top - drawn[n * 2 - 1] / 100.0 * (top - bottom)).is_near(expected(own, n), 0.005)
+      expect axis.score_at(drawn[n * 2 - 1]).is_near(expected(own, n), 0.005)
     }
   }
 }
@@ -106,11 +107,10 @@ test "the strip's lead ends where Heron's curve does" {
 test "at one try, Heron's band runs from the 8th of its 30 scores to the 23rd" {
   tab = open_tab("/")
   scores = of(:heron, tries_in(:birdsong)).map(it => it.worth()).sorted_by(it => it.ordered_bits())
-  ticks = numbers_in(tab.texts(css(".race .y-ticks span")).join(" "))
-  (bottom, top) = (ticks[0], ticks[ticks.size - 1])
+  axis = score_axis(tab)
   outline = numbers_in(tab.attribute(css(".band.heron"), "d") else "")
-  expect (top - outline[1] / 100.0 * (top - bottom)).is_near(scores[22], 0.005)
-  expect (top - outline[outline.size - 1] / 100.0 * (top - bottom)).is_near(scores[7], 0.005)
+  expect axis.score_at(outline[1]).is_near(scores[22], 0.005)
+  expect axis.score_at(outline[outline.size - 1]).is_near(scores[7], 0.005)
 }
 
 test "a lead that lasts four seconds of GPU time is told, and has its rings" {
@@ -121,10 +121,7 @@ test "a lead that lasts four seconds of GPU time is told, and has its rings" {
 }
 
 test "scrolling past the curves with a finger leaves the cursor at the equal budget" {
-  tab = open_blank_tab()
-  tab.add_touch_screen()
-  tab.resize(390, 800)
-  tab.visit("/")
+  tab = open_with_touch()
   tab.finger_down("Budget", 40.0, 200.0)
   tab.finger_move("Budget", 42.0, 20.0)
   tab.finger_up()

@@ -1,5 +1,6 @@
 import test_tabs { css, open_tab }
 import ../helpers/by_hand { best_of, numbers_in, of, tries_in }
+import ../helpers/readings { score_axis }
 import ../labs/cast { InventedMethod }
 
 with test_tabs
@@ -37,8 +38,7 @@ fn height_at(steps: [F64], place: F64) -> F64? {
 test "in GPU time too, a replay is drawn through the scores that it's said to have" {
   set_time_limit(120s)
   tab = open_tab("/?lab=welds&draw=4&by=time")
-  ticks = numbers_in(tab.texts(css(".race .y-ticks span")).join(" "))
-  (bottom, top) = (ticks[0], ticks[ticks.size - 1])
+  axis = score_axis(tab)
   cursor = numbers_in(tab.attribute(css(".cursor"), "style") else "")[0]
   for _ in 0..20 {
     tab.click("Replay")
@@ -47,8 +47,8 @@ test "in GPU time too, a replay is drawn through the scores that it's said to ha
       steps = numbers_in(tab.attribute(css(".replay.{method.name}"), "d") else "")
       curve = numbers_in(tab.attribute(css(".curve.{method.name}"), "d") else "")
       expect steps[0] == curve[0] and steps.last_items(2) == curve.last_items(2)
-      drawn = top - (height_at(steps, cursor) else 0.0) / 100.0 * (top - bottom)
-      expect drawn.is_near(max(said, bottom), 0.01)
+      drawn = axis.score_at(height_at(steps, cursor) else 0.0)
+      expect drawn.is_near(max(said, axis.bottom), 0.01)
     }
   }
 }
