@@ -2,7 +2,8 @@
 // are worked out by hand from the raw log.
 import test_tabs { open_tab }
 import ../helpers/by_hand { Try, region_of, tries_in }
-import ../helpers/whole_page { Case, check_page }
+import ../helpers/searches { Case }
+import ../helpers/whole_page { check_page }
 import ../labs/cast { InventedMethod, InventedSetting }
 import ../labs/invent { Draw }
 import ../labs/labs { Lab }

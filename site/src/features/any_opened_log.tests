@@ -3,7 +3,8 @@ import random { Rng }
 import test_tabs { css, open_tab }
 import ../helpers/by_hand { Try, numbers_in }
 import ../helpers/gestures { open_log }
-import ../helpers/whole_page { Case, check_page }
+import ../helpers/searches { Case }
+import ../helpers/whole_page { check_page }
 import ../rules/curves { Measure }
 import ../rules/runs { Method, Recipe }
 import ../rules/settings { Settings }

@@ -34,3 +34,23 @@ pub fn brushes(tab: BrowserTab) -> List<Text> { tab.texts(css(".axis .range")) }
 pub fn column(tab: BrowserTab, number: Int) -> List<Text> {
   tab.texts(css(".ledger tbody td:nth-of-type({number})"))
 }
+
+// Whether a text such as "7 tries", "0.25 s", "9.5 min" or "1.2 h" is an amount from `least` to
+// `most`, once it's rounded.
+pub fn is_between(text: Str, least: Int, most: Int) -> Bool {
+  [shown] = numbers_in(text) else return false
+  last_place = if text[..text.size - 1].contains(".") { 0.1 } else { 1.0 }
+  (unit, step) = if text.contains(" tr") {
+    (1.0, 1.0)
+  } else if text.contains(" min") {
+    (60_000.0, last_place)
+  } else if text.contains(" h") {
+    (3_600_000.0, last_place)
+  } else {
+    (1000.0, if least < 1000 { 0.001 } else if least < 10_000 { 0.01 } else { 0.1 })
+  }
+
+  F64(least) / unit - 0.51 * step <= shown <= F64(most) / unit + 0.51 * step
+}
+
+pub fn is_about(text: Str, amount: Int) -> Bool { is_between(text, amount, amount) }

@@ -1,81 +1,10 @@
 // Compares all that a page says with answers that are worked out by hand from its tries.
 import test_tabs { BrowserTab, css }
-import ../rules/curves { Measure }
 import ../rules/runs { Method }
-import ./by_hand { Try, best_of, expected, mean, numbers_in, shows }
-import ./readings { score_axis }
-
-// A log's tries, and what the reader has chosen.
-pub data Case {
-  methods: List<Method>,
-  measure: Measure,
-  left_out: Method?,
-  all: List<Try>,
-  kept: List<Try>,
-  // The place of each try's region in the maps, in reading order.
-  regions: List<Int>,
-  region_count: Int,
-}
-
-fn tries_of(method: Method, tries: [Try]) -> List<Try> {
-  tries.filter(it => it.recipe.method == method)
-}
-
-// Budgets are in tries or in milliseconds. `bests` has the score to expect from 1 try, from 2, and
-// so on. `least_to_win` is the least budget that pays for whichever of its tries comes first.
-data Search { method: Method, given: Int, least_to_win: Int, bests: List<F64> }
-
-fn searches_of(case: Case) -> List<Search> {
-  case.methods.filter(method => tries_of(method, case.kept).size > 0).map(method => {
-    own = tries_of(method, case.kept)
-    given = if case.measure == :tries { own.size } else { own.sum(it => it.milliseconds) }
-    least_to_win = if case.measure == :tries {
-      1
-    } else {
-      own.sorted_by(it => -it.milliseconds)[0].milliseconds
-    }
-
-    bests = List.filled_by(own.size, i => expected(own, i + 1))
-    Search { method, given, least_to_win, bests }
-  })
-}
-
-fn Search.can_buy_a_try(self, budget: Int) -> Bool { budget * @bests.size >= @given }
-
-fn Search.bought(self, budget: Int) -> F64 { F64(budget * @bests.size) / F64(@given) }
-
-fn Search.score(self, budget: Int) -> F64 {
-  bought = @bought(budget)
-  whole = bought.to_int_clamped(1, @bests.size)
-  (low, high) = (@bests[whole - 1], @bests[min(whole, @bests.size - 1)])
-  low + (high - low) * (bought - F64(whole))
-}
-
-fn best_first(searches: [Search], budget: Int) -> List<Search> {
-  searches.sorted_by(it => (-it.score(budget)).round_to(7).ordered_bits())
-}
-
-fn is_clear(gap: F64) -> Bool { gap >= 0.2 - 1e-9 }
-
-// Whether a text such as "7 tries", "0.25 s", "9.5 min" or "1.2 h" is an amount from `least` to
-// `most`, once it's rounded.
-fn is_between(text: Str, least: Int, most: Int) -> Bool {
-  [shown] = numbers_in(text) else return false
-  last_place = if text[..text.size - 1].contains(".") { 0.1 } else { 1.0 }
-  (unit, step) = if text.contains(" tr") {
-    (1.0, 1.0)
-  } else if text.contains(" min") {
-    (60_000.0, last_place)
-  } else if text.contains(" h") {
-    (3_600_000.0, last_place)
-  } else {
-    (1000.0, if least < 1000 { 0.001 } else if least < 10_000 { 0.01 } else { 0.1 })
-  }
-
-  F64(least) / unit - 0.51 * step <= shown <= F64(most) / unit + 0.51 * step
-}
-
-fn is_about(text: Str, amount: Int) -> Bool { is_between(text, amount, amount) }
+import ./by_hand { Try, best_of, mean, numbers_in, shows }
+import ./explanation { check_explanation }
+import ./readings { is_about, score_axis }
+import ./searches { Case, Duel, Search, duel_of, leaders, searches_of, tries_of }
 
 fn tagged(tab: BrowserTab, case: Case, tag: Str) -> List<Method> {
   case.methods.filter(method => tab.texts(css(".method.{method.name} .tag")).has(tag))
@@ -100,47 +29,6 @@ fn check_cards(tab: BrowserTab, case: Case) {
   }
 }
 
-// The first budget from `low` to `high` that passes a test which every later one passes too, or
-// else `high`.
-fn first_budget_where(low: Int, high: Int, passes: fn(Int) -> Bool) -> Int {
-  if low == high { return high }
-  middle = (low + high) / 2
-  if passes(middle) {
-    first_budget_where(low, middle, passes)
-  } else {
-    first_budget_where(middle + 1, high, passes)
-  }
-}
-
-fn Search.first_budget(self) -> Int { @given.ceil_div(@bests.size) }
-
-fn Search.budget_for(self, score: F64) -> Int {
-  wanted = min(score, @score(@given)) - 1e-7
-  first_budget_where(@first_budget(), @given, budget => @score(budget) >= wanted)
-}
-
-fn on_top(searches: [Search], budget: Int) -> List<Text> {
-  top = best_first(searches, budget)[0].score(budget)
-  searches.filter(it => it.score(budget) > top - 1e-7).map(it => it.method.label)
-}
-
-// The methods that take the lead in turn, at every try or millisecond up to the equal budget.
-fn leaders(searches: [Search], equal: Int) -> List<Text> {
-  var found = List<Text>(), budget = searches.map(it => it.first_budget()).max() else 0
-  while budget <= equal {
-    top = on_top(searches, budget)
-    if top.size == 1 and found.last() != top[0] { found.push(top[0]) }
-
-    // Every curve is straight until some method has paid for its next try, so until then nobody
-    // who loses the top can get it back.
-    bends = searches.map(it => (budget * it.bests.size / it.given + 1) * it.given / it.bests.size)
-    end = max(budget + 1, bends.min() else 0)
-    budget = first_budget_where(budget + 1, end, later => on_top(searches, later) != top)
-  }
-
-  found
-}
-
 fn check_race(tab: BrowserTab, case: Case, searches: [Search], equal: Int) {
   expect tab.attribute("Budget", "aria-valuenow")?.to_float()
     == F64(equal) / if case.measure == :time { 1000.0 } else { 1.0 }
@@ -151,122 +39,48 @@ fn check_race(tab: BrowserTab, case: Case, searches: [Search], equal: Int) {
   expect tab.count(css(".handover")) == max(0, drawn.size - 1)
 }
 
-// In percent, with "under 1%" and "over 99%" each halfway between its neighbors.
-fn share_in(readout: Str) -> F64 {
-  if readout.contains("under") { return 0.5 }
-  if readout.contains("over") { 99.5 } else { numbers_in(readout)[0] }
-}
-
-// The explanation names just the methods to which the readout gives more replays than the winner.
-fn check_upsets(tab: BrowserTab, searches: [Search], winner: Method) {
-  said = tab.texts(css(".explanation"))[0]
-  own = share_in(tab.texts(css(".readout .{winner.name} small"))[0])
-  for i, readout in tab.texts(css(".readout small")) {
-    (name, is_larger) = (searches[i].method.label, share_in(readout) > own)
-    expect said.contains("{name} wins") == is_larger
-    expect said.contains("{name} {readout.replace(" of replays", "")}") == is_larger
-  }
-}
-
-// A budget that's less than either of the two had is never left unexplained.
-fn check_limits(said: [Str], searches: [Search], leader: Search, rival: Search, equal: Int) {
-  both_had = min(leader.given, rival.given)
-  at = said.find_where(it => it.contains(" set the budget of "))
-  expect (at is not none) == (both_had > equal)
-  sentences = said[(at else return)..]
-  (names, budget) = sentences[0].cut_text(" set the budget of ")
-  expect names.replace(" and ", ", ")
-    == searches.filter(it => it.given == equal).map(it => it.method.label).join(", ")
-  expect is_about(budget else "", equal)
-
-  (larger, scores) = sentences[1].cut_text(", the most that both")
-  expect is_about(larger, both_had)
-  expect shows(scores else "", [leader.score(both_had), rival.score(both_had)])
-  expect sentences[1].contains("% from {leader.method.label} and ")
-    and sentences[1].contains("% from {rival.method.label}")
-}
-
-// Returns the headline that the page should have, having checked the figures under it and the tags.
-fn check_comparison(
-  tab: BrowserTab,
-  case: Case,
-  searches: [Search],
-  top: Method,
-  equal: Int,
-) -> Text {
-  ranked = best_first(searches, equal)
-  (leader, rival) =
-    (ranked.filter(it => it.method == top)[0], ranked.filter(it => it.method != top)[0])
-  said = tab.texts(css(".explanation"))[0].split_text(". ").list()
-  (budget, scores) = said[1].cut_text(", and expect")
-  expect is_about(budget, equal)
-  expect shows(scores else "", [leader.score(equal), rival.score(equal)])
-  check_limits(said, searches, leader, rival, equal)
-  bought = [leader, rival].filter(_ => case.measure == :time).map(it => it.bought(equal))
-  expect shows(said.filter(it => it.contains("budget buys")).join(" "), bought, places: 1)
-  for method in case.methods {
-    is_untried = method != case.left_out and searches.all(it => it.method != method)
-    expect said.any(it => it.starts_with("{method.label} wasn't tried here")) == is_untried
-  }
-
-  has_enough = searches.all(it => it.bests.size >= 5)
-  is_paid_for = ranked[0].least_to_win <= equal
-  has_winner =
-    has_enough and is_paid_for and is_clear(ranked[0].score(equal) - ranked[1].score(equal))
-  expect tagged(tab, case, "Fair winner")
-    == ranked.first_items(if has_winner { 1 } else { 0 }).map(it => it.method)
-
-  gap = leader.score(equal) - rival.score(equal)
-  what = if case.measure == :tries { "equal tries" } else { "equal GPU time" }
-  if not has_enough { return "but there are too few tries to judge" }
-  if not is_clear(gap.abs()) { return "but at {what} it's too close to call" }
-  if not is_paid_for {
-    seconds = said[2].cut('(').1 else ""
-    expect said[2].starts_with("But {ranked[0].method.label}'s try")
-    expect numbers_in(seconds.replace(",", ""))
-      == [ranked[0].least_to_win, equal].map(it => F64(it) / 1000.0)
-    return "but the budget is too small to judge"
-  }
-
-  // The page keeps a curve to a millionth, and in time it can take some milliseconds to rise by
-  // that.
-  slack = if case.measure == :time { 0.0002 } else { 0.0 }
-  target = rival.score(equal)
-  expect is_between(said[2], leader.budget_for(target - slack), leader.budget_for(target + slack))
-  check_upsets(tab, searches, ranked[0].method)
-  for other in ranked[1..] {
-    is_near = not is_clear(ranked[0].score(equal) - other.score(equal))
-    expect said.any(it => it.contains("{other.method.label}, at ")) == is_near
-  }
-
-  if gap > 0.0 { "and still wins at {what}" } else { "but {rival.method.label} beats it at {what}" }
-}
-
 // Every try that no other beats.
 fn unbeaten(kept: [Try]) -> List<Try> {
   kept.filter(it => it.score() > best_of(kept).score() - 1e-9)
 }
 
-fn check_verdict(tab: BrowserTab, case: Case, searches: [Search]) -> Text {
-  kept = case.kept
-  if kept.all(it => it.validations.is_empty()) {
-    expect tab.count(css(".tag")) == 0
-    return if kept.is_empty() { "Nothing was tried here." } else { "Every try here failed." }
-  }
+fn with_top_score(case: Case) -> List<Method> {
+  best = unbeaten(case.kept).filter(it => not it.validations.is_empty())
+  case.methods.filter(method => tries_of(method, best).size > 0)
+}
 
-  top = best_of(kept).recipe.method
-  with_top_score = case.methods.filter(method => tries_of(method, unbeaten(kept)).size > 0)
-  expect tagged(tab, case, "Top score") == with_top_score
-  opening = "{top.label} {if with_top_score.size > 1 { "ties for the top score" } else { "tops the table" }}"
-  equal = searches.map(it => it.given).min() else panic("something was tried")
-  if searches.size > 1 and searches.all(it => it.can_buy_a_try(equal)) {
-    check_race(tab, case, searches, equal)
-    return "{opening}, {check_comparison(tab, case, searches, top, equal)}."
-  }
+// This is none unless some try finished, and two methods or more have a budget in common.
+fn duel_in(case: Case, searches: [Search]) -> Duel? {
+  if searches.size < 2 or with_top_score(case).is_empty() { return none }
+  equal = try searches.map(it => it.given).min()
+  if not searches.all(it => it.can_buy_a_try(equal)) { return none }
+  duel_of(searches, best_of(case.kept).recipe.method, equal)
+}
 
-  expect tagged(tab, case, "Fair winner").is_empty() and tab.count(css(".lead-strip .ahead")) == 0
-  if searches.size == 1 { return "{top.label} has no rival here." }
-  "{opening}, but no budget was given to all."
+fn headline_of(case: Case, searches: [Search], duel: Duel?) -> Text {
+  if case.kept.is_empty() { return "Nothing was tried here." }
+  if with_top_score(case).is_empty() { return "Every try here failed." }
+  top = best_of(case.kept).recipe.method.label
+  if searches.size == 1 { return "{top} has no rival here." }
+  opening = if with_top_score(case).size > 1 { "ties for the top score" } else { "tops the table" }
+  "{top} {opening}, {duel.map(it => ending_of(it, case)) else "but no budget was given to all"}."
+}
+
+fn ending_of(duel: Duel, case: Case) -> Text {
+  what = if case.measure == :tries { "equal tries" } else { "equal GPU time" }
+  match duel.ending() {
+    :too_few => "but there are too few tries to judge"
+    :too_close => "but at {what} it's too close to call"
+    :too_dear => "but the budget is too small to judge"
+    :leader_wins => "and still wins at {what}"
+    :rival_wins => "but {duel.rival.method.label} beats it at {what}"
+  }
+}
+
+fn check_tags(tab: BrowserTab, case: Case, duel: Duel?) {
+  (top, fair) = (with_top_score(case), case.methods.filter(it => duel?.fair_winner() == it))
+  expect tagged(tab, case, "Top score") == top and tagged(tab, case, "Fair winner") == fair
+  expect tab.count(css(".tag")) == top.size + fair.size
 }
 
 // Each curve runs from what one try costs to all that its method was given, and ends at its best.
@@ -323,7 +137,16 @@ pub fn check_page(tab: BrowserTab, case: Case) -> Text {
   check_cards(tab, case)
   check_tries(tab, case)
   check_curves(tab, searches)
-  headline = check_verdict(tab, case, searches)
+  duel = duel_in(case, searches)
+  check_tags(tab, case, duel)
+  if duel is some(it) {
+    check_race(tab, case, searches, it.equal)
+    check_explanation(tab, case, searches, it)
+  } else {
+    expect tab.count(css(".lead-strip .ahead")) == 0
+  }
+
+  headline = headline_of(case, searches, duel)
   expect tab.texts(css(".verdict h2")) == [headline]
   headline
 }
