@@ -52,6 +52,20 @@ test "Back returns to the lab that was left, with a brush that was only just dra
   expect tab.texts(css(".summary")) == clean and brushes(tab).is_empty()
 }
 
+test "another lab has no brush and counts in tries, but the replay and the maps' sides stay" {
+  (tab, fresh) = (open_tab("/"), open_tab("/?lab=pulsars"))
+  tab.click("Replay")
+  tab.type("Across", "Dropout")
+  tab.type("Highest dropout", "9")
+  tab.click("GPU time")
+  tab.click("Pulsars")
+  expect brushes(tab).is_empty() and tab.texts(css(".race [aria-pressed=true]")) == ["Tries"]
+  expect tab.value("Across") == "dropout" and tab.count(css(".replay")) == 3
+
+  fresh.click("Replay")
+  expect tab.attribute(css(".replay.nimbus"), "d") == fresh.attribute(css(".replay.nimbus"), "d")
+}
+
 type Level = Int where 1 <= it <= 8
 
 type Step =

@@ -1,6 +1,6 @@
 // Settings that have both numbers and names.
 import test_tabs { css }
-import ../helpers/files { with_rates }
+import ../helpers/files { FileRow, csv_of, with_rates }
 import ../helpers/gestures { showing }
 import ../helpers/readings { brushes, column }
 
@@ -30,4 +30,18 @@ test "equal numbers beside a name are one try, and are shown short" {
   expect tab.texts(css(".kept")) == ["3 of 3 tries."] and column(tab, 5) == ["2", "1", "1"]
   expect tab.texts(css(".s1 .axis-ticks span")) == ["0.001", "12.3%", "NA"]
   expect tab.texts(css(".map .across span")) == ["0.001", "12.3%", "NA"]
+}
+
+test "the last of eight settings sorts the table and labels the maps of six methods" {
+  cells: List<Text> = ["10", "None", "2", "", "0.5", "auto"]
+  rows = List.filled_by(6, i => {
+    FileRow { method: "M{i + 1}", settings: List.filled(7, Text("1")) + [cells[i]] }
+  })
+
+  tab = showing(csv_of(List.filled_by(8, i => "setting_{i + 1}"), rows))
+  tab.click(css(".ledger th button", text: "setting_8"))
+  expect column(tab, 2) == ["M4", "M5", "M3", "M1", "M6", "M2"]
+  tab.type("Up", "setting_8")
+  expect tab.texts(css(".map.m1 .up span")) == ["None", "10+", "2", "not set+"]
+  expect tab.texts(css(".curve-end.named-under")) == ["M3"]
 }

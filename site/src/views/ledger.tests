@@ -1,7 +1,8 @@
 import test_tabs { BrowserTab, css, open_tab }
 import ../helpers/by_hand { best_of, mean, of, shows, tries_in }
-import ../helpers/files { mine }
-import ../helpers/gestures { open_log }
+import ../helpers/files { mine, with_tries }
+import ../helpers/gestures { open_log, showing }
+import ../helpers/readings
 import ../labs/cast { InventedSetting }
 
 with test_tabs
@@ -122,4 +123,11 @@ test "an opened log's table keeps the sorting, unless it lacks the column" {
   tab.click("Forget this log")
   open_log(tab, "mine.csv", mine)
   expect tab.texts(css(".ledger .link"))[..3] == ["#6", "#9", "#10"]
+}
+
+test "a cost goes to the next unit, or loses its tenths, as it rounds up to that" {
+  times: List<Text> = ["59.949", "59.95", "60", "596.999", "597", "3569.999", "3570"]
+  tab = showing(with_tries(times.map(it => (Text("Oak"), it, 90))))
+  expect readings.column(tab, 6)
+    == ["59.9 s", "60 s", "1.0 min", "9.9 min", "10 min", "59 min", "1.0 h"]
 }
