@@ -1,6 +1,6 @@
 // The methods that every invented lab compares, and the settings that it tunes.
 import ../rules/runs { Method }
-import ../rules/settings { Level, Setting, Settings }
+import ../rules/settings { Level, Setting, Settings, Value }
 
 pub table InventedMethod | word: Literal | label: Str {
   nimbus                 | "nimbus"      | "Nimbus"
@@ -27,7 +27,7 @@ pub const axes: List<Setting> = InventedSetting.all.map(it => Setting {
   name: it.word,
   column: it.name,
   label: it.label,
-  values: List.filled_by(it.levels, level => it.value_text(level)),
+  values: List.filled_by(it.levels, level => Value.invented(it.value_text(level))),
 })
 
 pub fn InventedSetting.setting(self) -> Setting { axes[Int(self)] }

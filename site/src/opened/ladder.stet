@@ -1,25 +1,33 @@
 // Turns a setting's cells into the values along its axis.
 import text_search
-import ../rules/settings { Level }
+import ../rules/settings { Level, Value }
 import ./numbers { Number, read_number }
 
-// `values` are in order, each as it was first written, and `levels` says which one each cell has.
-// `numbers_end` is the level after the last number, or 0 if there's none.
-pub data Ladder { values: List<Text>, levels: List<Level>, numbers_end: Level }
+// `values` are in order, and `levels` says which one each cell has.
+pub data Ladder { values: List<Value>, levels: List<Level> }
 
-type Value = unset | number(Number) | name(folded: Text, exact: Text)
+// What cells are matched and ordered by.
+type Key = not_set | number(Number) | name(folded: Text, exact: Text)
 
-fn value_of(cell: Str) -> Value {
+fn key_of(cell: Str) -> Key {
   if read_number(cell) is some(number) { return :number(number) }
-  if cell.is_empty() { :unset } else { :name(text_search.fold(cell), cell) }
+  if cell.is_empty() { :not_set } else { :name(text_search.fold(cell), cell) }
 }
 
-fn Value.is_before(self, other: Value) -> Bool {
+fn Key.written_as(self, cell: Text) -> Value {
+  match self {
+    :not_set => :not_set
+    :number(_) => :number(cell)
+    :name(_, _) => :name(cell)
+  }
+}
+
+fn Key.is_before(self, other: Key) -> Bool {
   match (self, other) {
     (:number(own), :number(others)) => own.is_below(others)
     (:name(folded, exact), :name(other_folded, other_exact)) =>
       (folded[..], exact[..]) < (other_folded[..], other_exact[..])
-    (:unset, :number(_) | :name(_, _)) | (:number(_), :name(_, _)) => true
+    (:not_set, :number(_) | :name(_, _)) | (:number(_), :name(_, _)) => true
     else => false
   }
 }
@@ -33,29 +41,28 @@ pub fn ladder_of(cells: [Text]) -> Ladder {
     }
   }
 
-  found = cells.map(cell => value_of(cell))
-  var spellings = Map<Value, Text>()
-  for at, value in found { _ = spellings.get_or_insert(value, cells[at]) }
+  found = cells.map(cell => key_of(cell))
+  var spellings = Map<Key, Text>()
+  for at, key in found { _ = spellings.get_or_insert(key, cells[at]) }
 
   var in_order = spellings.keys()
   in_order.sort_with((one, other) => one.is_before(other))
   Ladder {
-    values: in_order.map(value => spellings.get(value) else panic("it's one of the keys")),
+    values: in_order.map(key => key.written_as(spellings.get(key) else panic("it's one of them"))),
     levels: positions_in(in_order, found),
-    numbers_end: in_order.find_last_where(value => value is :number(_)).map(at => at + 1) else 0,
   }
 }
 
-fn positions_in(in_order: [Value], values: [Value]) -> List<Level> {
-  claim result.size == values.size
-  claim every i, level in result { level < in_order.size and in_order[level] == values[i] }
-  claim every i in 0..values.size {
-    every j in 0..values.size { values[i] != values[j] or result[i] == result[j] }
+fn positions_in(in_order: [Key], keys: [Key]) -> List<Level> {
+  claim result.size == keys.size
+  claim every i, level in result { level < in_order.size and in_order[level] == keys[i] }
+  claim every i in 0..keys.size {
+    every j in 0..keys.size { keys[i] != keys[j] or result[i] == result[j] }
   }
 
-  var positions = Map<Value, Level>()
-  for at, value in in_order { positions[value] = at }
-  values.map(value => positions.get(value) else panic("every value is in the order"))
+  var positions = Map<Key, Level>()
+  for at, key in in_order { positions[key] = at }
+  keys.map(key => positions.get(key) else panic("every key is in the order"))
 }
 
 // Two numbers are equal as numbers, and any other two cells as text, whatever else is in their

@@ -1,18 +1,18 @@
 test "numbers go by size, equal ones are one value, and an empty cell comes first" {
   expect ladder_of(["10", "1e-3", "9", "", "0.001", "-2", "0.1%", "-10", "0"]) == Ladder {
-    values: ["", "-10", "-2", "0", "1e-3", "9", "10"],
+    values: [Value.not_set].list()
+      + ["-10", "-2", "0", "1e-3", "9", "10"].map(it => Value.number(it)),
     levels: [6, 4, 5, 0, 4, 2, 4, 1, 3],
-    numbers_end: 7,
   }
 }
 
 test "names come after the numbers, are matched exactly and go by the alphabet" {
   ladder = ladder_of(["9", "SGD", "adam", "10", "", "Élan", "1e1", "Adam", "not set", "9"])
-  expect ladder.values == ["", "9", "10", "Adam", "adam", "Élan", "not set", "SGD"]
-  expect ladder.numbers_end == 3
+  names = ["Adam", "adam", "Élan", "not set", "SGD"].map(it => Value.name(it))
+  expect ladder.values == [Value.not_set, :number("9"), :number("10")].list() + names
 }
 
-expect ladder_of(["", ""]) == Ladder { values: [""], levels: [0, 0], numbers_end: 0 }
+expect ladder_of(["", ""]) == Ladder { values: [:not_set], levels: [0, 0] }
 
 // The ways to write each value, from the first value to the last.
 const spellings: List<List<Text>> = [

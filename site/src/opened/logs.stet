@@ -31,7 +31,6 @@ pub fn log_of(sheet: Sheet) -> Log {
       column: sheet.columns[place],
       label: sheet.columns[place],
       values: ladders[place].values,
-      numbers_end: ladders[place].numbers_end,
     }),
     runs: List.filled_by(sheet.rows.size, at => {
       row = sheet.rows[at]

@@ -9,7 +9,7 @@ fn opened(text: Str) -> Log { log_of(read_sheet(text)) }
 test "mine.csv has 15 runs in 13 tries" {
   log = opened(mine)
   expect log.methods.map(it => it.label) == ["Wide net", "Forest"]
-  expect log.settings.map(it => it.values) == [
+  expect log.settings.map(it => it.values.map(value => Text(value.written()))) == [
     ["", "adam", "sgd"].map(it => Text(it)),
     ["0.001", "0.0010001", "0.01", "0.1", "0.5"].map(it => Text(it)),
   ]
@@ -47,6 +47,7 @@ test "any names are kept exactly, in a file and in its download" (
 
   log = opened(text)
   expect log.runs[1].recipe.method.label == awkward[first.0 % 5]
-  expect log.settings[0].values.has(awkward[first.1]) and log.runs[2].test() == first.3
+  expect log.settings[0].values.any(it => it.written() == awkward[first.1])
+    and log.runs[2].test() == first.3
   expect opened(log_file(log)) == log
 }

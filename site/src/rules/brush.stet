@@ -27,11 +27,6 @@ pub fn Span.moved(self, by: Int, setting: Setting) -> Span {
   Span { from: @from + step, to: @to + step }
 }
 
-pub fn Span.text(self, setting: Setting) -> Text {
-  (lowest, highest) = (setting.value_text(@from), setting.value_text(@to - 1))
-  if lowest == highest { lowest } else { "{lowest} to {highest}" }
-}
-
 // A brush knows only recipes, so it can't pick tries by how well they went. It has a span, under
 // the setting's place, for just the axes that it narrows.
 pub type Brush { spans: Map<Size, Span> = Map(), hidden: List<Method> = [] }

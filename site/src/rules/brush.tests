@@ -25,4 +25,3 @@ test "a span that covers its axis, or runs off it, narrows nothing" {
 
 expect Span.between(2, 4).moved(-9, batch) == Span.between(0, 2)
 expect Span.between(2, 4).moved(9, batch) == Span.between(5, 7)
-expect Span.between(2, 4).text(batch) == "32 to 128" and Span.between(2, 2).text(batch) == "32"

@@ -9,7 +9,7 @@ test "quarters cover each axis exactly" {
 }
 
 fn with_values(count: Int) -> Setting {
-  Setting { ..learning_rate, values: List.filled_by(count, i => "{i}") }
+  Setting { ..learning_rate, values: List.filled_by(count, i => :number("{i}")) }
 }
 
 test "of n values, number i is in quarter 4i/n, and an empty quarter is left out" {

@@ -1,9 +1,25 @@
 // The settings that a lab tunes. Each is a ladder of levels, so that two runs' settings are either
 // exactly the same or plainly different.
-import ../opened/rounding { short_number }
 
 // A rung on one setting's ladder, counted from 0.
 pub type Level = Size
+
+// What a level stands for.
+pub type Value =
+  | not_set
+  // A file's number or name, in full, as it was first written.
+  | number(Text)
+  | name(Text)
+  // An invented lab's number, which is already written as the page shows it.
+  | invented(Text)
+
+// Its cell in a file.
+pub fn Value.written(self) -> Str {
+  match self {
+    :not_set => ""
+    :number(text) | :name(text) | :invented(text) => text
+  }
+}
 
 pub data Setting {
   // Its position among its log's settings.
@@ -13,22 +29,11 @@ pub data Setting {
   // Its heading in a file, and on the page.
   column: Text,
   label: Text,
-  // What each level stands for, as a researcher would write it. An empty one is "not set".
-  values: List<Text>,
-  // A file's numbers come before this level, with nothing else but "not set".
-  numbers_end: Level = 0,
+  // One for each level. In a file, "not set" comes first, then the numbers and then the names.
+  values: List<Value>,
 } where values.size >= 1
 
 pub fn Setting.levels(self) -> Int { @values.size }
-
-// The page shows such a value rounded, and never cuts it short as it may a name. It's still kept in
-// full.
-pub fn Setting.is_rounded(self, level: Int) -> Bool { level < @numbers_end }
-
-pub fn Setting.value_text(self, level: Int) -> Text {
-  if @values[level].is_empty() { return "not set" }
-  if @is_rounded(level) { short_number(@values[level]) } else { @values[level] }
-}
 
 // A level for each of a log's settings, by its place.
 pub data Settings { levels: List<Level> }

@@ -32,8 +32,8 @@
 }
 
 /* The setting's name gives way to a brush's numbers. A name after one is still cut short. */
-.from-number { max-width: 100%; line-height: 1.2; }
-.to-number span { white-space: normal; }
+.starts-whole { max-width: 100%; line-height: 1.2; }
+.ends-whole span { white-space: normal; }
 
 .track {
   position: relative;

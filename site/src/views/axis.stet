@@ -10,6 +10,7 @@ import ./drag { Drag, level_at }
 import ./number_labels { NumberLabel, NumberLabels }
 import ./scales { across }
 import ./units { tries_text }
+import ./values { is_kept_whole, span_text }
 
 var drag: Drag? = none
 
@@ -60,13 +61,13 @@ pub view Axis(setting: Setting) {
       if @is_narrowed {
         <button
           class="plain range"
-          class.from-number={setting.is_rounded(@span.from)}
-          class.to-number={setting.is_rounded(@span.to - 1)}
-          title={@span.text(setting)}
+          class.starts-whole={is_kept_whole(setting, @span.from)}
+          class.ends-whole={is_kept_whole(setting, @span.to - 1)}
+          title={span_text(setting, @span)}
           aria-label="Clear {setting.label}"
           on.click={study.brush_axis(setting, Span.whole(setting))}
         >
-          <span class="clipped">{@span.text(setting)}</span><Icon name={icons.x}/>
+          <span class="clipped">{span_text(setting, @span)}</span><Icon name={icons.x}/>
         </button>
       }
     </p>
@@ -87,7 +88,7 @@ pub view Axis(setting: Setting) {
 
 view Ticks(setting: Setting) {
   live labels = axis_labels(setting)
-  live numbers = @labels.filter(it => setting.is_rounded(it.level))
+  live numbers = @labels.filter(it => is_kept_whole(setting, it.level))
   live names = @labels[@numbers.size..].list()
 
   <div class="axis-ticks" aria-hidden="true">
@@ -144,7 +145,7 @@ view Thumbs(setting: Setting, span: Span) {
 
   <Slider
     class="thumbs"
-    aria-label="{setting.label}, {span.text(setting)}"
+    aria-label="{setting.label}, {span_text(setting, span)}"
     low_label="Lowest {setting.label.lower_ascii()}"
     high_label="Highest {setting.label.lower_ascii()}"
     max={setting.levels()}
@@ -162,7 +163,7 @@ view BlindSpots(setting: Setting) {
         <Stretch class="blind-spot" setting={setting} span={spot.span}>
           <span class="clipped">"{method.label}:"</span>
           <span class="clipped count">" {tries_text(spot.tries)}"</span>
-          <span class="sr-only">" from {spot.span.text(setting)}"</span>
+          <span class="sr-only">" from {span_text(setting, spot.span)}"</span>
         </Stretch>
       }
     </div>

@@ -1,6 +1,7 @@
 // Which of an axis's values get a label, and how much room each has.
 import ../rules/coverage { quarters }
 import ../rules/settings { Setting }
+import ./values { value_text }
 
 // A label is centered at `at`. Both that and `width` are shares of the axis.
 pub data AxisLabel { key level: Int, text: Text, at: F64, width: F64 }
@@ -21,7 +22,8 @@ pub fn axis_labels(setting: Setting) -> List<AxisLabel> {
     Set.of(quarters(setting).map(it => it.from) + [count - 1]).keys()
   }
 
-  weights = levels.map(level => F64(2 + min(setting.value_text(level).char_count(), longest_claim)))
+  weights =
+    levels.map(level => F64(2 + min(value_text(setting, level).char_count(), longest_claim)))
   List.filled_by(levels.size, i => {
     var width = 1.0
     for beside in [i - 1, i + 1] {
@@ -31,7 +33,7 @@ pub fn axis_labels(setting: Setting) -> List<AxisLabel> {
 
     AxisLabel {
       level: levels[i],
-      text: setting.value_text(levels[i]),
+      text: value_text(setting, levels[i]),
       at: (F64(levels[i]) + 0.5) / F64(count),
       width,
     }

@@ -6,8 +6,9 @@ import extra/data_table { column }
 import ../rules/configs { Config }
 import ../rules/settings { Setting }
 import ../study
-import ./units { percent, time_text }
 import ./log_file { log_file }
+import ./units { percent, time_text }
+import ./values { value_text }
 
 // The table can't sort by an item of a list, so each setting that a log may have gets a field.
 data Levels {
@@ -153,7 +154,7 @@ view RowCell(row: Row, field: Text) {
     }
     "cost" => "{time_text(row.cost)}"
     else => for setting in study.log.settings if field_of(setting) == field {
-      "{setting.value_text(recipe.settings.level(setting))}"
+      "{value_text(setting, recipe.settings.level(setting))}"
     }
   }
 }

@@ -18,7 +18,7 @@ pub fn log_file(log: Log) -> Text {
   for run in log.runs {
     file.write_cell(run.recipe.method.label)
     for setting in log.settings {
-      file.write_cell(setting.values[run.recipe.settings.level(setting)])
+      file.write_cell(setting.values[run.recipe.settings.level(setting)].written())
     }
 
     file.write_cell(run.seed)

@@ -8,6 +8,7 @@ import ../rules/settings { Setting }
 import ../study
 import ./number_labels { NumberLabel, NumberLabels, text_width }
 import ./units { listed, percent, tries_text }
+import ./values { is_kept_whole, span_text, value_text }
 
 // The chosen settings go by their columns, so they stay chosen in any log that has them.
 var across_column = "learning_rate"
@@ -107,7 +108,7 @@ view CoverageMap(method: Method) {
 // A quarter is labeled with the value that it starts at. A file's number can be left out, but only
 // a name is ever cut short.
 fn quarter_text(setting: Setting, span: Span) -> Text {
-  "{setting.value_text(span.from)}{if span.to - span.from > 1 { "+" } else { "" }}"
+  "{value_text(setting, span.from)}{if span.to - span.from > 1 { "+" } else { "" }}"
 }
 
 // In digits. A number that's wider than "-1.23e-100%+" would crowd out the regions.
@@ -116,7 +117,7 @@ const widest_row_number = 12.0
 view RowLabels() {
   <div class="up" aria-hidden="true">
     for span in quarters(@up).reversed() key span.from {
-      (text, is_name) = (quarter_text(@up, span), not @up.is_rounded(span.from))
+      (text, is_name) = (quarter_text(@up, span), not is_kept_whole(@up, span.from))
       <span class.clipped={is_name}>
         if is_name or text_width(text) <= widest_row_number { {text} }
       </span>
@@ -126,7 +127,7 @@ view RowLabels() {
 
 view ColumnLabels() {
   spans = quarters(@across)
-  count = spans.count(span => @across.is_rounded(span.from))
+  count = spans.count(span => is_kept_whole(@across, span.from))
   numbers = List.filled_by(count, i => NumberLabel {
     text: quarter_text(@across, spans[i]),
     at: (F64(i) + 0.5) / F64(spans.size),
@@ -161,7 +162,8 @@ view Region(method: Method, cell: Cell) {
   live sides = [(@across, cell.across), (@up, cell.up)][..if @has_rows { 2 } else { 1 }].list()
   live is_brushed = @sides.all(((setting, span)) => study.brush.span(setting) == span)
   live is_outside = @sides.any(((setting, span)) => not study.brush.span(setting).overlaps(span))
-  live place = @sides.map(((setting, span)) => "{setting.label} {span.text(setting)}").join(", ")
+  live place =
+    @sides.map(((setting, span)) => "{setting.label} {span_text(setting, span)}").join(", ")
 
   fn toggle_brush() {
     was_brushed = @is_brushed

@@ -5,6 +5,7 @@ import ../helpers/gestures { drag_along, open_log, open_with_touch, point_along 
 import ../helpers/readings { brushes }
 import ../labs/cast { InventedSetting }
 import ../rules/brush { Span }
+import ./values { span_text }
 
 with test_tabs
 
@@ -136,7 +137,7 @@ test "on any axis, a drag keeps the levels that it covers, and a click that wobb
   for (from, to) in [(3.1, 3.9), (5.9, 5.1), (3.5, 4.5), (5.5, 2.5)] {
     drag_along(tab, axis, from * level, to * level)
     covered = Span.between(from.floor().to_int_clamped(0, 7), to.floor().to_int_clamped(0, 7))
-    expect brushes(tab) == [covered.text(setting.setting())]
+    expect brushes(tab) == [span_text(setting.setting(), covered)]
 
     // This click beside the brush crosses from one level to the next.
     drag_along(tab, axis, 1.0 - level - pixel, 1.0 - level + pixel)
@@ -160,7 +161,7 @@ test "a thumb goes as near as it can to wherever it's sent, and the other stays"
   target = if is_low { each(0..=6) } else { each(2..=8) }
   tab.type(if is_low { "Lowest batch size" } else { "Highest batch size" }, "{target}")
   span = if is_low { Span.between(min(target, 5), 5) } else { Span.between(2, max(target - 1, 2)) }
-  expect brushes(tab) == [span.text(InventedSetting.batch.setting())]
+  expect brushes(tab) == [span_text(InventedSetting.batch.setting(), span)]
   expect tab.value("Lowest batch size") == "{span.from}"
   expect tab.value("Highest batch size") == "{span.to}"
 }
