@@ -74,6 +74,18 @@ test "each reason to name no winner agrees with the raw log" {
   expect with_rates(:birdsong, 2, :tries, 10, 14).ends_with("Heron beats it at equal tries.")
 }
 
+test "a brush that keeps no try agrees with the raw log" {
+  scene = Scene {
+    lab: :pulsars,
+    draw: 1,
+    measure: :tries,
+    ranges: [(:width, 6, 12)],
+    left_out: :nimbus,
+  }
+
+  expect checked(scene) == "Nothing was tried here."
+}
+
 test "a budget that the third method sets agrees with the raw log" {
   set_time_limit(120s)
   expect with_rates(:birdsong, 1, :tries, 0, 12).ends_with("Baseline beats it at equal tries.")

@@ -86,6 +86,7 @@ fn check_tags(tab: BrowserTab, case: Case, duel: Duel?) {
 // Each curve runs from what one try costs to all that its method was given, and ends at its best.
 fn check_curves(tab: BrowserTab, searches: [Search]) {
   expect tab.count(css(".curve")) == searches.size
+  if searches.is_empty() { return }
   starts = searches.map(it => it.first_budget())
   (left, right) = (starts.min() else 0, searches.map(it => it.given).max() else 0)
   axis = score_axis(tab)
