@@ -7,10 +7,10 @@ import ../rules/settings { Setting }
 import ../study
 import ./axis_labels { axis_labels }
 import ./drag { Drag, level_at }
-import ./number_labels { NumberLabel, NumberLabels }
 import ./scales { across }
 import ./units { tries_text }
 import ./values { is_kept_whole, span_text }
+import ./whole_labels { WholeLabels }
 
 var drag: Drag? = none
 
@@ -88,22 +88,15 @@ pub view Axis(setting: Setting) {
 
 view Ticks(setting: Setting) {
   live labels = axis_labels(setting)
-  live numbers = @labels.filter(it => is_kept_whole(setting, it.level))
-  live names = @labels[@numbers.size..].list()
 
   <div class="axis-ticks" aria-hidden="true">
-    if not @numbers.is_empty() {
-      <NumberLabels
-        labels={@numbers.map(it => NumberLabel { text: it.text, at: it.at })}
-        padding={0.5}
-        names_from={@names.first().map(it => it.at - it.width / 2.0)}
-      />
-    }
-    for label in @names {
+    if not @labels.whole.is_empty() { <WholeLabels labels={@labels} padding={0.5}/> }
+    for clipped in @labels.clipped key clipped.label.level {
+      label = clipped.label
       <span
         class="clipped"
         style.left="{across(label.at)}%"
-        style.--room="{across(label.width)}%"
+        style.--room="{across(clipped.room)}%"
         style.--to-edge="{across(min(label.at, 1.0 - label.at))}%"
       >
         {label.text}

@@ -1,10 +1,8 @@
 // Which of an axis's values get a label, and how much room each has.
 import ../rules/coverage { quarters }
 import ../rules/settings { Setting }
+import ./labels { Label, Labels }
 import ./values { value_text }
-
-// A label is centered at `at`. Both that and `width` are shares of the axis.
-pub data AxisLabel { key level: Int, text: Text, at: F64, width: F64 }
 
 // An axis with no more values than this labels them all.
 const few_values = 6
@@ -13,8 +11,7 @@ const few_values = 6
 // one.
 const longest_claim = 10
 
-// Neighbors share the gap between them, so they can't overlap however long they are.
-pub fn axis_labels(setting: Setting) -> List<AxisLabel> {
+pub fn axis_labels(setting: Setting) -> Labels {
   count = setting.levels()
   levels = if count <= few_values {
     List.filled_by(count, level => level)
@@ -22,20 +19,23 @@ pub fn axis_labels(setting: Setting) -> List<AxisLabel> {
     Set.of(quarters(setting).map(it => it.from) + [count - 1]).keys()
   }
 
-  weights =
-    levels.map(level => F64(2 + min(value_text(setting, level).char_count(), longest_claim)))
-  List.filled_by(levels.size, i => {
-    var width = 1.0
-    for beside in [i - 1, i + 1] {
-      gap = F64((Int(levels.get(beside) else continue) - levels[i]).abs()) / F64(count)
-      width = min(width, 2.0 * gap * weights[i] / (weights[i] + weights[beside]))
-    }
-
-    AxisLabel {
-      level: levels[i],
-      text: value_text(setting, levels[i]),
-      at: (F64(levels[i]) + 0.5) / F64(count),
-      width,
-    }
+  all = levels.map(level => {
+    Label { level, text: value_text(setting, level), at: (F64(level) + 0.5) / F64(count) }
   })
+
+  Labels.of(setting, all, i => room_of(all, i, count))
 }
+
+// Neighbors share the gap between them, so they can't overlap however long they are.
+fn room_of(all: [Label], i: Int, levels: Int) -> F64 {
+  var room = 1.0
+  for beside in [i - 1, i + 1] {
+    (own, other) = (all[i], all.get(beside) else continue)
+    gap = F64((other.level - own.level).abs()) / F64(levels)
+    room = min(room, 2.0 * gap * weight(own) / (weight(own) + weight(other)))
+  }
+
+  room
+}
+
+fn weight(label: Label) -> F64 { F64(2 + min(label.text.char_count(), longest_claim)) }

@@ -6,9 +6,10 @@ import ../rules/coverage { Cell, cells, explored_tries, quarters }
 import ../rules/runs { Method }
 import ../rules/settings { Setting }
 import ../study
-import ./number_labels { NumberLabel, NumberLabels, text_width }
+import ./labels { Label, Labels }
 import ./units { listed, percent, tries_text }
-import ./values { is_kept_whole, span_text, value_text }
+import ./values { span_text, value_text }
+import ./whole_labels { WholeLabels, text_width }
 
 // The chosen settings go by their columns, so they stay chosen in any log that has them.
 var across_column = "learning_rate"
@@ -105,46 +106,48 @@ view CoverageMap(method: Method) {
   </figure>
 }
 
-// A quarter is labeled with the value that it starts at. A file's number can be left out, but only
-// a name is ever cut short.
-fn quarter_text(setting: Setting, span: Span) -> Text {
-  "{value_text(setting, span.from)}{if span.to - span.from > 1 { "+" } else { "" }}"
+// A quarter is labeled with the value that it starts at, and has an even share of the map's side.
+fn quarter_labels(setting: Setting) -> Labels {
+  spans = quarters(setting)
+  all = List.filled_by(spans.size, i => {
+    Span { from, to } = spans[i]
+    text = "{value_text(setting, from)}{if to - from > 1 { "+" } else { "" }}"
+    Label { level: from, text, at: (F64(i) + 0.5) / F64(spans.size) }
+  })
+
+  Labels.of(setting, all, _ => 1.0 / F64(spans.size))
 }
 
 // In digits. A number that's wider than "-1.23e-100%+" would crowd out the regions.
-const widest_row_number = 12.0
+const widest_row_label = 12.0
 
+// The highest quarter is at the top.
 view RowLabels() {
+  labels = quarter_labels(@up)
+
   <div class="up" aria-hidden="true">
-    for span in quarters(@up).reversed() key span.from {
-      (text, is_name) = (quarter_text(@up, span), not is_kept_whole(@up, span.from))
-      <span class.clipped={is_name}>
-        if is_name or text_width(text) <= widest_row_number { {text} }
+    for clipped in labels.clipped.reversed() key clipped.label.level {
+      <span class="clipped">{clipped.label.text}</span>
+    }
+    for label in labels.whole.reversed() {
+      <span>
+        if text_width(label.text) <= widest_row_label { {label.text} }
       </span>
     }
   </div>
 }
 
 view ColumnLabels() {
-  spans = quarters(@across)
-  count = spans.count(span => is_kept_whole(@across, span.from))
-  numbers = List.filled_by(count, i => NumberLabel {
-    text: quarter_text(@across, spans[i]),
-    at: (F64(i) + 0.5) / F64(spans.size),
-  })
+  labels = quarter_labels(@across)
 
   <div class="across" aria-hidden="true">
-    if count > 0 {
-      <div class="all-columns">
-        <NumberLabels
-          labels={numbers}
-          padding={0.125}
-          names_from={if count < spans.size { F64(count) / F64(spans.size) } else { none }}
-        />
-      </div>
+    if not labels.whole.is_empty() {
+      <div class="all-columns"><WholeLabels labels={labels} padding={0.125}/></div>
     }
-    for i in count..spans.size {
-      <span class="clipped" style.grid-column="{i + 1}">{quarter_text(@across, spans[i])}</span>
+    for i, clipped in labels.clipped key i {
+      <span class="clipped" style.grid-column="{labels.whole.size + i + 1}">
+        {clipped.label.text}
+      </span>
     }
   </div>
 }

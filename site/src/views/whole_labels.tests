@@ -1,5 +1,6 @@
-fn evenly(texts: [Text]) -> List<NumberLabel> {
-  List.filled_by(texts.size, i => NumberLabel {
+fn evenly(texts: [Text]) -> List<Label> {
+  List.filled_by(texts.size, i => Label {
+    level: i,
     text: texts[i],
     at: (F64(i) + 0.5) / F64(texts.size),
   })
@@ -15,7 +16,7 @@ test "a label that fits no row is left out, and the others keep their room" {
   expect least_widths(evenly(["1", "2", "9".repeat(200)]), 0.5) == [12, 12, none]
 }
 
-const style_sheet: [u8] = embed "number_labels.css"
+const style_sheet: [u8] = embed "whole_labels.css"
 
 test "the style sheet has a rule for each width of row" {
   width = each(row_widths)
@@ -28,5 +29,5 @@ test "the style sheet has a rule for each width of row" {
 // it.
 test "labels stop short of the names that follow them" {
   labels = evenly(["1", "0.00121", "None"])[..2].list()
-  expect least_widths(labels, 0.5, names_from: 2.0 / 3.0) == [12, 24].map(it => some(it))
+  expect least_widths(labels, 0.5, clipped_from: 2.0 / 3.0) == [12, 24].map(it => some(it))
 }

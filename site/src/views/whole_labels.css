@@ -1,5 +1,5 @@
 /* An em is two digits here, since a query in `ch` would send every test of a log to Chromium. */
-.numbers { container-type: inline-size; position: relative; height: 1rem; font-size: 2ch; }
+.whole-labels { container-type: inline-size; position: relative; height: 1rem; font-size: 2ch; }
 
 span {
   position: absolute;
