@@ -7,7 +7,8 @@ import ./contest { Contest }
 import ./curves { Curve, Measure, curves_of, methods_in, worth }
 import ./lead { equal_budget }
 import ./runs { Method, Recipe, Run, Score }
-import ./verdict { fair_winner, judge }
+import ./tag { fair_winner }
+import ./verdict { judge }
 
 // Two logs that differ only in their test scores, under the same brush.
 pub proof fn test_scores_decide_nothing(

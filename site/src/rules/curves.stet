@@ -216,3 +216,9 @@ pub fn curves_of(configs: [Config], measure: Measure, guess: Score) -> List<Curv
   methods_in(configs)
     .map(method => Curve.of(method, configs, measure, guess) else panic("it was tried"))
 }
+
+pub fn curve_of(method: Method, curves: [Curve]) -> read Curve {
+  claim result.method == method and curves.has(result)
+
+  curves.first_where(curve => curve.method == method) else panic("the method was tried")
+}

@@ -1,8 +1,10 @@
+// Tests the verdict, and with it the tag, since most cases bear on both.
 import ../helpers/samples { baseline, failed, finished, heron, nimbus, recipe, tries }
 import ../labs/cast { InventedMethod }
-import ./configs { group }
+import ./configs { Config, group }
 import ./curves { Measure, curves_of }
 import ./runs { Run, coin_toss }
+import ./tag { fair_winner }
 
 fn verdict_on(configs: [Config], measure: Measure = :tries) -> Verdict {
   judge(Contest(configs, measure, coin_toss))
@@ -102,11 +104,6 @@ test "there's no verdict without something to compare" {
   expect finding_on(tries(nimbus, one_lucky_try) + tries(heron, [89, 89, 89, 89])) == :too_few_tries
   costly = tries(nimbus, [90], milliseconds: 500) + tries(heron, [80])
   expect verdict_on(costly, measure: :time) == :no_equal_budget(nimbus)
-}
-
-test "a standing counts failed tries and their cost" {
-  found = standing(heron, tries(nimbus, [99]) + tries(heron, [0, 85, 0, 80], milliseconds: 10))
-  expect (found.tries, found.failed, found.cost, found.best?.number) == (4, 2, 40, some(2))
 }
 
 test "two rivals can both beat the leader, with neither of them a clear winner" {

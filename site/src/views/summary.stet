@@ -1,7 +1,8 @@
 // The verdict, and the lab's table as a card for each method.
 import ../rules/configs { Config }
 import ../rules/runs { Method }
-import ../rules/verdict { fair_winner, standing }
+import ../rules/standing { standing }
+import ../rules/tag { fair_winner }
 import ../study
 import ./guessing { Guessing }
 import ./guide { Question }

@@ -1,14 +1,12 @@
 // Puts a verdict into words.
+import ../rules/caveats { Rematch, close_behind, rematch }
 import ../rules/configs { Config }
 import ../rules/contest { Contest }
-import ../rules/curves { Curve, Measure }
+import ../rules/curves { Curve, Measure, curve_of }
 import ../rules/lead { Stretch, handovers }
 import ../rules/luck { chances_of_winning }
 import ../rules/runs { Method }
-import ../rules/verdict {
-  Comparison, Entrant, Rematch, Verdict, ahead, close_behind, close_margin, curve_of, enough_tries,
-  rematch,
-}
+import ../rules/verdict { Comparison, Entrant, Verdict, ahead, close_margin, enough_tries }
 import ./units {
   as_shown, budget_text, equal_what, in_seconds, listed, percent, points, share, time_text,
   tries_text,
@@ -185,7 +183,7 @@ pub fn lead_story(stretches: [Stretch], measure: Measure) -> Text {
     "{it.to.label} takes over at {budget_text(it.budget, measure)}."
   })
 
-  // A tie for first can be between the other two methods.
+  // A tie for first can be between two other methods.
   if changes.is_empty() {
     has_tie = matched.any(it => it.lead == :tied)
     how = if has_tie { "leads wherever there's no tie for first" } else { "is never behind in it" }
