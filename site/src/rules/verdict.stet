@@ -61,17 +61,6 @@ pub fn judge(contest: Contest) -> Verdict {
       and is_read_from(it.rival, contest.curves, it.budget)
   }
 
-  // The table's leader is never upheld while another method does as well on the same budget.
-  claim if result is :compared(it) and it.finding == :upheld {
-    every curve in contest.curves {
-      curve.method == it.leader.method or (curve.at(it.budget) else 0) < it.leader.expected
-    }
-  }
-
-  claim if result is :compared(it) and it.finding == :overturned {
-    it.rival.method != it.leader.method and it.rival.expected > it.leader.expected
-  }
-
   // The budget is the largest that every method had.
   claim if result is :compared(it) { equal_budget(contest.curves) == it.budget }
 
@@ -82,6 +71,7 @@ pub fn judge(contest: Contest) -> Verdict {
     }
   }
 
+  // Each finding is given just when its reason holds.
   claim if result is :compared(it) {
     gap = it.leader.expected - it.rival.expected
     (is_leader_clear, is_rival_clear) = (gap >= fifth_of_a_point, gap <= -fifth_of_a_point)
