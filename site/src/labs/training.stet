@@ -46,7 +46,7 @@ pub fn train(
   for seed in 1..=seeds {
     full_time = seconds_to_finish(settings, nature) * (0.08 * rng.normal()).exp()
     if mishap(settings, nature, edit rng) is some(failure) {
-      milliseconds = whole_seconds(full_time * (0.15 + 0.6 * rng.float()))
+      milliseconds = logged_time(full_time * (0.15 + 0.6 * rng.float()))
       runs.push(Run { recipe, seed: "{seed}", milliseconds, outcome: :failed(failure) })
     } else {
       luck = seed_noise * rng.normal()
@@ -54,7 +54,7 @@ pub fn train(
       runs.push(Run {
         recipe,
         seed: "{seed}",
-        milliseconds: whole_seconds(full_time),
+        milliseconds: logged_time(full_time),
         outcome: :finished(scores),
       })
     }
@@ -95,6 +95,7 @@ fn mishap(settings: Choices, nature: Nature, edit rng: Rng) -> Failure? {
 // There are 10,000 examples in a set, so a score is a whole number of hundredths of a percent.
 fn score(percent: F64) -> Score { (percent * 100.0).round().to_int_clamped(0, 10_000) * 100 }
 
-fn whole_seconds(seconds: F64) -> Milliseconds {
+// An invented lab logs its times to the nearest second.
+fn logged_time(seconds: F64) -> Milliseconds {
   seconds.round().to_int_clamped(1, 1_000_000) * second
 }

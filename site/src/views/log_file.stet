@@ -1,12 +1,7 @@
 // A lab's raw log as CSV, so that a reader can check the page's sums with tools of their own.
 import csv
 import ../rules/runs { Log }
-import ./units { in_seconds, percent }
-
-// To the millionth where the page's two places would lose some of it.
-fn exact_percent(score: Int) -> Text {
-  if score % 100 == 0 { percent(score) } else { "{score / 10_000}.{(score % 10_000).zero_pad(4)}%" }
-}
+import ./units { exact_percent, in_seconds }
 
 pub fn log_file(log: Log) -> Text {
   var file = csv.Writer.for_people(',')

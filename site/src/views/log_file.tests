@@ -13,6 +13,3 @@ test "the file has a line for each run, failed or not" {
     "Heron,2.2e-4,1e-6,0%,48,8,2,9.05,diverged,,",
   ]
 }
-
-expect [0, 875_000, 875_001, 50, 1_000_000].map(exact_percent)
-  == ["0.00%", "87.50%", "87.5001%", "0.0050%", "100.00%"]

@@ -2,7 +2,7 @@
 import ../rules/configs { Config }
 import ../rules/curves { Measure }
 import ../rules/runs { coin_toss, second }
-import ./units { hour, in_seconds, minute, time_text }
+import ./units { hour, in_percent, in_seconds, minute, one_point, time_text }
 
 pub data Tick { key label: Text, at: F64 }
 
@@ -67,14 +67,12 @@ fn tick_label(value: Int, measure: Measure) -> Text {
   if value % hour != 0 { "{value / minute} min" } else { "{value / hour} h" }
 }
 
-const one_point = 10_000
-
 // Its ends and its ticks are whole percents, or halves if the scores are close together.
 pub data ScoreScale { low: Int, high: Int, step: Int }
 
 pub fn ScoreScale.over(scores: [Int]) -> ScoreScale {
   (lowest, highest) = (scores.min() else coin_toss, scores.max() else coin_toss)
-  steps: List<Int> = [5000, 10_000, 20_000, 50_000]
+  steps: List<Int> = [one_point / 2, one_point, 2 * one_point, 5 * one_point]
   step = steps.first_where(it => it * 8 >= highest - lowest) else (10 * one_point)
   high = min((highest / step + 1) * step, 100 * one_point)
   ScoreScale { low: min(lowest / step * step, high - step), high, step }
@@ -89,7 +87,7 @@ pub fn ScoreScale.place(self, score: Int) -> F64 { F64(score - @low) / F64(@high
 pub fn ScoreScale.ticks(self) -> List<Tick> {
   List.filled_by((@high - @low) / @step + 1, i => {
     score = @low + i * @step
-    Tick { label: "{F64(score) / F64(one_point)}%".replace(".0%", "%"), at: @place(score) }
+    Tick { label: "{in_percent(score)}%", at: @place(score) }
   })
 }
 
