@@ -16,38 +16,61 @@ pub fn LogScale.over(low: Int, high: Int, room: F64 = 1.0) -> LogScale {
 
 pub fn LogScale.place(self, value: Int) -> F64 { (F64(value) / @low).ln() / (@high / @low).ln() }
 
-// A scale that spans more than a hundredfold has room only for the roundest values.
-table tick_values(measure: Measure, is_wide: Bool) -> List<Int> {
-  :tries | true  => [1, 3, 10, 30, 100, 300, 1000, 3000]
-  :tries | false => [1, 2, 3, 5, 10, 20, 30, 50, 100]
-  :time  | true  => [1, 10, 100, second, 10 * second, minute, 10 * minute, hour, 10 * hour, 100 * hour]
-  :time  | false => [
-    1, 3, 10, 30, 100, 300, second, 3 * second, 10 * second, 30 * second,
-    minute, 3 * minute, 10 * minute, 30 * minute, hour, 3 * hour, 10 * hour, 30 * hour,
-  ]
+// The round values that a scale can label, and how many of those labels it has room for.
+table Ruler    | room: Int | marks: List<Int> {
+  few_tries    | 9         | [1, 2, 3, 5, 10, 20, 30, 50, 100]
+  many_tries   | 8         | [1, 3, 10, 30, 100, 300, 1000, 3000]
+  close_times  | 5         | fine_times
+  spread_times | 7         | coarse_times
+  quick_times  | 5         | coarse_times
+  vast_times   | 3         | coarsest_times
 }
 
-pub fn LogScale.ticks(self, measure: Measure) -> List<Tick> {
-  var values = tick_values(measure, @high > 100.0 * @low).filter(value => @holds(value))
-  if measure == :time and @high > vast_time { values = @hours_in_powers() }
+const fine_times: List<Int> = [
+  1, 3, 10, 30, 100, 300, second, 3 * second, 10 * second, 30 * second,
+  minute, 3 * minute, 10 * minute, 30 * minute, hour, 3 * hour, 10 * hour, 30 * hour,
+]
 
-  // Fractions of a second have long labels too.
-  if measure == :time and values.any(value => value < second) { values = thinned(values, 5) }
-  if values.is_empty() { values.push(@round_middle()) }
+const coarse_times: List<Int> = [
+  1,
+  10,
+  100,
+  second,
+  10 * second,
+  minute,
+  10 * minute,
+  hour,
+  10 * hour,
+  100 * hour,
+]
+
+const coarsest_times: List<Int> = [second, minute].list() + List.filled_by(8, i => hour * 10.pow(i))
+
+// A scale that spans more than a hundredfold has room only for the roundest values. Fractions of a
+// second have long labels, and thousands of hours have longer ones, so fewer of those fit.
+fn LogScale.ruler(self, measure: Measure) -> Ruler {
+  is_wide = @high > 100.0 * @low
+  match measure {
+    :tries if is_wide => :many_tries
+    :tries => :few_tries
+    :time if @high > F64(1000 * hour) => :vast_times
+    :time if not is_wide => :close_times
+    :time if @low <= F64(second / 10) => :quick_times
+    :time => :spread_times
+  }
+}
+
+// A scale that's too short to hold any of its ruler's marks is labeled near its middle.
+pub fn LogScale.ticks(self, measure: Measure) -> List<Tick> {
+  ruler = @ruler(measure)
+  held = ruler.marks.filter(value => @holds(value))
+  values: List<Int> = if held.is_empty() { [@round_middle()] } else { thinned(held, ruler.room) }
   values.map(value => Tick { label: tick_label(value, measure), at: @place(value) })
 }
 
-// Past 1,000 hours the labels are long, so there's room for only about three.
-const vast_time = F64(1000 * hour)
-
-fn LogScale.hours_in_powers(self) -> List<Int> {
-  powers = [second, minute].list() + List.filled_by(8, i => hour * 10.pow(i))
-  thinned(powers.filter(value => @holds(value)), 3)
-}
-
+// Every value, or every second or third and so on, as it takes to leave no more than `most`.
 fn thinned(values: [Int], most: Int) -> List<Int> {
-  stride = values.size.ceil_div(most)
-  List.filled_by(values.size, i => i).filter(i => i % stride == 0).map(i => values[i])
+  values.chunks(values.size.ceil_div(most)).list().map(chunk => chunk[0])
 }
 
 fn LogScale.holds(self, value: Int) -> Bool { @low <= F64(value) <= @high }
