@@ -1,3 +1,4 @@
+// Tests the panel together with its chart, which is in budget_chart, curve_paths and curve_marks.
 import test_tabs { BrowserTab, css, open_tab }
 import ../helpers/by_hand { expected, numbers_in, of, shows, tries_in }
 import ../helpers/gestures { open_with_touch }

@@ -75,6 +75,11 @@ pub fn budget_text(budget: Int, measure: Measure) -> Text {
   }
 }
 
+pub table measure_label(measure: Measure) -> Str {
+  :tries => "Tries"
+  :time  => "GPU time"
+}
+
 pub table equal_what(measure: Measure) -> Str {
   :tries => "equal tries"
   :time  => "equal GPU time"
