@@ -4,7 +4,7 @@ import ../rules/coverage { blind_spots }
 import ../rules/settings { Setting }
 import ../study
 import ./axis { Axis, level_place }
-import ./scales { ScoreScale, across }
+import ./scales { Tick, TryScale, across }
 import ./wording { headline }
 
 // When a brush keeps no more than this, each thread is drawn strongly enough to follow.
@@ -82,13 +82,7 @@ view Thread(config: Config) {
   />
 }
 
-live score_scale = ScoreScale.of_tries(study.configs)
-
-// Tries that failed end to the left of all the scores.
-const failed_place = 0.03
-const scores_start = 0.2
-
-fn score_place(place: F64) -> F64 { across(scores_start + (1.0 - scores_start) * place) }
+live score_scale = TryScale.over(study.configs, failed_at: 0.03, scores_from: 0.2)
 
 // The axes are ten units apart.
 fn thread_path(config: Config) -> Text {
@@ -96,8 +90,7 @@ fn thread_path(config: Config) -> Text {
     level_place(F64(config.recipe.settings.level(setting)) + nudge(config, setting), setting)
   })
 
-  score = config.validation().map(it => score_place(@score_scale.place(it)))
-  stops.push(score else across(failed_place))
+  stops.push(across(@score_scale.place(config.validation())))
 
   var path = "M{stops[0]} 0"
   for i in 1..stops.size {
@@ -116,11 +109,15 @@ fn nudge(config: Config, setting: Setting) -> F64 {
 view ScoreAxis() {
   <div class="score-axis">
     <div class="score-line" aria-hidden="true">
-      <span style.left="{across(failed_place)}%">"failed"</span>
-      for i, tick in @score_scale.ticks().reversed() if i % 2 == 0 {
-        <span style.left="{score_place(tick.at)}%">{tick.label}</span>
+      <ScoreTick tick={@score_scale.failed_tick()}/>
+      for i, tick in @score_scale.score_ticks().reversed() if i % 2 == 0 {
+        <ScoreTick tick={tick}/>
       }
     </div>
     <p>"Validation score"</p>
   </div>
+}
+
+view ScoreTick(tick: Tick) {
+  <span style.left="{across(tick.at)}%">{tick.label}</span>
 }

@@ -1,7 +1,7 @@
 // Where a number goes along a chart's side, from 0 at its start to 1 at its end.
 import ../rules/configs { Config }
 import ../rules/curves { Measure }
-import ../rules/runs { coin_toss, second }
+import ../rules/runs { Score, coin_toss, second }
 import ./units { hour, in_percent, in_seconds, minute, one_point, time_text }
 
 pub data Tick { key label: Text, at: F64 }
@@ -101,10 +101,6 @@ pub fn ScoreScale.over(scores: [Int]) -> ScoreScale {
   ScoreScale { low: min(lowest / step * step, high - step), high, step }
 }
 
-pub fn ScoreScale.of_tries(configs: [Config]) -> ScoreScale {
-  ScoreScale.over(configs.filter_map(config => Int(try config.validation())))
-}
-
 pub fn ScoreScale.place(self, score: Int) -> F64 { F64(score - @low) / F64(@high - @low) }
 
 pub fn ScoreScale.ticks(self) -> List<Tick> {
@@ -112,6 +108,27 @@ pub fn ScoreScale.ticks(self) -> List<Tick> {
     score = @low + i * @step
     Tick { label: "{in_percent(score)}%", at: @place(score) }
   })
+}
+
+// A scale for tries. Those that failed go at `failed_at`, before the scores start at `scores_from`.
+pub type TryScale { scores: ScoreScale, failed_at: F64, scores_from: F64 }
+
+pub fn TryScale.over(configs: [Config], failed_at: F64, scores_from: F64) -> TryScale {
+  scores = ScoreScale.over(configs.filter_map(config => Int(try config.validation())))
+  TryScale { scores, failed_at, scores_from }
+}
+
+// A try that failed has no score.
+pub fn TryScale.place(self, score: Score?) -> F64 {
+  @past_failures(@scores.place(score else return @failed_at))
+}
+
+fn TryScale.past_failures(self, place: F64) -> F64 { @scores_from + (1.0 - @scores_from) * place }
+
+pub fn TryScale.failed_tick(self) -> Tick { Tick { label: "failed", at: @failed_at } }
+
+pub fn TryScale.score_ticks(self) -> List<Tick> {
+  @scores.ticks().map(tick => Tick { label: tick.label, at: @past_failures(tick.at) })
 }
 
 // A place as a percentage from the left, or from the top, for a style or for a path in a drawing

@@ -5,27 +5,17 @@ import ../rules/runs { Method }
 import ../study
 import ./inspector { Inspector, try_text }
 import ./plot { Plot }
-import ./scales { LogScale, ScoreScale, Tick, across, down, steps_through }
+import ./scales { LogScale, TryScale, across, down, steps_through }
 
 // The scales cover every try, so that a dot stays where it is while the brushes move.
 live costs = study.configs.map(config => config.cost())
 live x_scale = LogScale.over(@costs.min() else 1, @costs.max() else 1, room: 1.15)
-live y_scale = ScoreScale.of_tries(study.configs)
-
-// Tries that failed have a row to themselves, under all the scores.
-const failed_place = 0.04
-const scores_start = 0.13
-
-fn above_failures(place: F64) -> F64 { scores_start + (1.0 - scores_start) * place }
-
-fn score_place(score: Int) -> F64 { above_failures(@y_scale.place(score)) }
+live y_scale = TryScale.over(study.configs, failed_at: 0.04, scores_from: 0.13)
+live y_ticks = [@y_scale.failed_tick()].list() + @y_scale.score_ticks()
 
 fn place_of(config: Config) -> (F64, F64) {
-  (@x_scale.place(config.cost()), config.validation().map(it => score_place(it)) else failed_place)
+  (@x_scale.place(config.cost()), @y_scale.place(config.validation()))
 }
-
-live y_ticks = [Tick { label: "failed", at: failed_place }].list()
-  + @y_scale.ticks().map(tick => Tick { label: tick.label, at: above_failures(tick.at) })
 
 // How near the pointer has to be to a dot, in pixels.
 const reach = 24.0
@@ -108,5 +98,5 @@ view Dot(config: Config) {
 
 fn steps(method: Method) -> Text {
   bargains = frontier(study.selected.filter(config => config.recipe.method == method))
-  steps_through(bargains.map(it => (@x_scale.place(it.cost), score_place(it.score))))
+  steps_through(bargains.map(it => (@x_scale.place(it.cost), @y_scale.place(it.score))))
 }
