@@ -3,8 +3,18 @@ import random
 import ./curves { Curve }
 import ./runs { Method, Score }
 
-// Each method has two streams of its own: 0 to 2 and 3 to 5 for the first three, and so on.
-fn order_stream(method: Method) -> Int { method.place / 3 * 6 + method.place % 3 }
+// Each method has two streams of chances to itself: one for its order, and one for its head start.
+// They're numbered in blocks of three methods, as many as an invented lab has, so the first three
+// have 0 to 2 and 3 to 5, and the next have 6 to 8 and 9 to 11. Any numbering would be as fair, but
+// another would change the replays that a shared link has always led to.
+const methods_in_a_block = 3
+
+fn order_stream(method: Method) -> Int {
+  (block, seat) = (method.place / methods_in_a_block, method.place % methods_in_a_block)
+  2 * methods_in_a_block * block + seat
+}
+
+fn head_start_stream(method: Method) -> Int { order_stream(method) + methods_in_a_block }
 
 // The best score so far after each try, when the same tries are made in an order that `deal` picks.
 pub fn replay(curve: Curve, deal: Int) -> List<Score> {
@@ -31,7 +41,7 @@ pub fn replay(curve: Curve, deal: Int) -> List<Score> {
 fn head_start(curve: Curve, deal: Int) -> Int {
   claim 0 <= result < curve.spent
 
-  var rng = random.stream(deal, order_stream(curve.method) + 3)
+  var rng = random.stream(deal, head_start_stream(curve.method))
   rng.below(curve.spent)
 }
 

@@ -78,7 +78,8 @@ test "a replay's steps are where its score changes, to the millisecond" (
   }
 }
 
-test "no two of six methods share a stream of chances" {
-  streams = List.filled_by(6, place => order_stream(Method { ..heron, place }))
-  expect Set.of(streams + streams.map(it => it + 3)).size == 12
+test "no two of six methods share a stream of chances, and each keeps the two that it has had" {
+  methods = List.filled_by(6, place => Method { ..heron, place })
+  expect methods.map(order_stream) == [0, 1, 2, 6, 7, 8]
+  expect methods.map(head_start_stream) == [3, 4, 5, 9, 10, 11]
 }
