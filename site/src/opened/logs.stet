@@ -2,11 +2,8 @@
 import ../rules/runs { Log, Method, Recipe, Run }
 import ../rules/settings { Setting, Settings }
 import ./ladder { are_equal, ladder_of }
+import ./limits { method_names, setting_names }
 import ./rows { Row, Sheet }
-
-// A file's own names can be any text, so these stand for them in addresses and styles.
-const method_names: List<Literal> = ["m1", "m2", "m3", "m4", "m5", "m6"]
-const setting_names: List<Literal> = ["s1", "s2", "s3", "s4", "s5", "s6", "s7", "s8"]
 
 pub fn log_of(sheet: Sheet) -> Log {
   // Each row is exactly one run.

@@ -2,11 +2,8 @@
 import csv
 import unicode
 import ../rules/runs { Failure, Milliseconds, Outcome, Scores }
+import ./limits { most_methods, most_runs, most_settings }
 import ./numbers { is_whole_number, read_score, read_seconds }
-
-const most_runs = 5000
-const most_methods = 6
-const most_settings = 8
 
 // One run, with its method and settings still as they were written.
 pub data Row {

@@ -10,7 +10,8 @@ import ./log_file { log_file }
 import ./units { percent, time_text }
 import ./values { value_text }
 
-// The table can't sort by an item of a list, so each setting that a log may have gets a field.
+// The table can't sort by an item of a list, so this has a field for each of the `most_settings`
+// that opened/limits.stet allows.
 data Levels {
   at_0: Int?,
   at_1: Int?,

@@ -3,7 +3,10 @@ import ../helpers/by_hand { best_of, mean, of, shows, tries_in }
 import ../helpers/files { mine, with_tries }
 import ../helpers/gestures { open_log, showing }
 import ../helpers/readings
+import ../helpers/samples
 import ../labs/cast { InventedSetting }
+import ../opened/limits { most_settings }
+import ../rules/settings { Settings }
 
 with test_tabs
 
@@ -130,4 +133,16 @@ test "a cost goes to the next unit, or loses its tenths, as it rounds up to that
   tab = showing(with_tries(times.map(it => (Text("Oak"), it, 90))))
   expect readings.column(tab, 6)
     == ["59.9 s", "60 s", "1.0 min", "9.9 min", "10 min", "59 min", "1.0 h"]
+}
+
+test "a row has a field for each setting that a log can have, with that setting's level" {
+  var config = copy samples.tries(samples.heron, [90])[0]
+  config.recipe.settings = Settings { levels: List.filled_by(most_settings, place => 10 + place) }
+  sorted_by = List.filled_by(most_settings, place => {
+    (field_of(Setting { ..samples.batch, place }), "{10 + place}")
+  })
+
+  found = fields.values(row_of(config)).filter(it => fields.is_within(it.name, "levels"))
+  expect found.map(it => (it.name, it.text)) == sorted_by
+  expect fields.blank<Levels>.count(it => it.name.starts_with("at_")) == most_settings
 }
