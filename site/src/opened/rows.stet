@@ -1,7 +1,7 @@
 // Reads a CSV file's rows, or finds the first thing that's wrong with them.
 import csv
 import unicode
-import ../rules/runs { Failure, Milliseconds, Outcome, Scores }
+import ../rules/runs { Failure, Milliseconds, Outcome, Score, Scores }
 import ./limits { most_methods, most_runs, most_settings }
 import ./numbers { is_whole_number, read_score, read_seconds }
 
@@ -132,34 +132,48 @@ fn quoted(cell: Str) -> Text {
   if cell.is_empty() { "An empty cell" } else { "“{unicode.truncate(cell, 40)}”" }
 }
 
-// The failure that a run's outcome and validation tell of, if any.
-fn failure_of(outcome: Str, validation: Str) -> Failure? {
-  if outcome.equals_no_case_ascii("finished") {
-    if has_no_score(validation) { Failure { word: outcome, label: "no score" } } else { none }
-  } else {
-    Failure { word: outcome, label: if outcome.is_empty() { "no outcome" } else { outcome } }
-  }
+fn is_finished(outcome: Str) -> Bool { outcome.equals_no_case_ascii("finished") }
+
+// Why a run has no validation score, given the cell of its outcome.
+fn failure_of(outcome: Str) -> Failure {
+  if is_finished(outcome) { return Failure { word: outcome, label: "no score" } }
+  Failure { word: outcome, label: if outcome.is_empty() { "no outcome" } else { outcome } }
 }
 
-fn problem_with(cell: Str, role: Role, has_failed: Bool, methods: Set<Text>) -> Text? {
-  match role {
-    :method if cell.is_empty() => "A method needs a name."
-    :method if methods.size == most_methods and not methods.has(cell) =>
-      "{quoted(cell)} is one too many, since a log can have at most {most_methods} methods."
-    :seed if not is_whole_number(cell) => "{quoted(cell)} isn't a whole number."
-    :seconds if read_seconds(cell) is none => "{quoted(cell)} isn't a number from 0 to 10 million."
-    :validation | :test if not has_failed and not has_no_score(cell) and read_score(cell) is none =>
-      "{quoted(cell)} isn't a score from 0 to 1, or from 0% to 100%."
-    else => none
-  }
+// One cell of a row, which knows where it is so that it can be refused.
+data Cell { text: Str, line: Int, heading: Str }
+
+fn Cell.fault(self, problem: Text) -> Fault { Fault { line: @line, column: @heading, problem } }
+
+// `earlier` are the methods of the earlier rows.
+fn Cell.method(self, earlier: Set<Text>) -> Text fails Fault {
+  if @text.is_empty() { fail @fault("A method needs a name.") }
+  if earlier.size < most_methods or earlier.has(@text) { return @text }
+  fail @fault(
+    "{quoted(@text)} is one too many, since a log can have at most {most_methods} methods."
+  )
 }
 
-// Only the test column can be missing, and then its cells are as good as empty.
+fn Cell.seed(self) -> Text fails Fault {
+  if not is_whole_number(@text) { fail @fault("{quoted(@text)} isn't a whole number.") }
+  @text
+}
+
+fn Cell.time(self) -> Milliseconds fails Fault {
+  read_seconds(@text) else fail @fault("{quoted(@text)} isn't a number from 0 to 10 million.")
+}
+
+fn Cell.score(self) -> Score? fails Fault {
+  if has_no_score(@text) { return none }
+  read_score(@text)
+    else fail @fault("{quoted(@text)} isn't a score from 0 to 1, or from 0% to 100%.")
+}
+
 fn cell_for(role: Role, cells: [Text], columns: [Column]) -> Text {
-  cells[columns.find_where(it => it.role == role) else return ""]
+  cells[columns.find_where(it => it.role == role) else panic("the header has that column")]
 }
 
-// `methods` are those of the earlier rows.
+// The cells are read from left to right, so that the first fault is the one that's given.
 fn read_row(cells: [Text], columns: [Column], methods: Set<Text>, line: Int) -> Row fails Fault {
   if cells.size != columns.size {
     fail Fault {
@@ -168,32 +182,30 @@ fn read_row(cells: [Text], columns: [Column], methods: Set<Text>, line: Int) -> 
     }
   }
 
-  validation = cell_for(:validation, cells, columns)
-  failure = failure_of(cell_for(:outcome, cells, columns), validation)
-  var settings = List<Text>()
+  // A failed run's scores are ignored, whatever is in their cells.
+  word = cell_for(:outcome, cells, columns)
+  has_failed = not is_finished(word) or has_no_score(cell_for(:validation, cells, columns))
+
+  var method = "", seed = "", settings = List<Text>()
+  var time: Milliseconds? = none, validation: Score? = none, test: Score? = none
   for at, column in columns {
-    if problem_with(cells[at], column.role, failure is not none, methods) is some(problem) {
-      fail Fault { line, column: column.heading, problem }
+    cell = Cell { text: cells[at], line, heading: column.heading }
+    match column.role {
+      :method => method = cell.method(methods)
+      :seed => seed = cell.seed()
+      :seconds => time = cell.time()
+      :validation if not has_failed => validation = cell.score()
+      :test if not has_failed => test = cell.score()
+      :setting => settings.push(cell.text)
+      :outcome | :validation | :test => {}
     }
-
-    if column.role == :setting { settings.push(cells[at]) }
   }
 
-  outcome: Outcome = if failure is some(it) {
-    :failed(it)
-  } else {
-    :finished(Scores {
-      validation: read_score(validation) else panic("the cell was checked"),
-      test: read_score(cell_for(:test, cells, columns)),
-    })
+  outcome: Outcome = match validation {
+    some(score) => :finished(Scores { validation: score, test })
+    none => :failed(failure_of(word))
   }
 
-  Row {
-    method: cell_for(:method, cells, columns),
-    settings,
-    seed: cell_for(:seed, cells, columns),
-    milliseconds: read_seconds(cell_for(:seconds, cells, columns))
-      else panic("the cell was checked"),
-    outcome,
-  }
+  milliseconds = time else panic("the header has a seconds column")
+  Row { method, settings, seed, milliseconds, outcome }
 }

@@ -73,6 +73,14 @@ test "the first fault is the one that's given, and every line counts toward its 
   expect refusal("\n \n{edited(two_in_a_row, 2, "adam", "\"ad\nam\"")}").starts_with("Line 6,")
 }
 
+test "the first fault is the leftmost, and a failed run's scores have none wherever they stand" {
+  header = "test,validation,seconds,seed,a,method,outcome\n"
+  expect refusal(header + "7,7,soon,x,1,,finished").starts_with("Line 2, column test:")
+  expect refusal(header + "7,NaN,soon,x,1,,finished").starts_with("Line 2, column seconds:")
+  expect refusal(header + "7,7,1,x,1,,killed").starts_with("Line 2, column seed:")
+  expect refusal(header + "7,7,1,1,1,A,killed") == "accepted"
+}
+
 test "a log can reach each limit, but not pass it" {
   expect read_sheet(wide_file(6, 8)).rows.size == 36
     and read_sheet(many_and_few(5000)).rows.size == 5000
