@@ -37,7 +37,7 @@ task follow_history {
   if router.arrival == :back_forward { study.read_address() }
 }
 
-// Another lab starts clean, and is the only choice that adds a step for Back.
+// Another lab clears the choices in study.stet, and is the only choice that adds a step for Back.
 pub fn open_lab(lab: Lab) {
   if lab == study.lab { return }
   router.step("?lab={lab.name}")

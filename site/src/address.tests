@@ -66,6 +66,16 @@ test "another lab has no brush and counts in tries, but the replay and the maps'
   expect tab.attribute(css(".replay.nimbus"), "d") == fresh.attribute(css(".replay.nimbus"), "d")
 }
 
+test "another lab lets go of the pinned try and the cursor, but keeps the rows per page" {
+  (tab, shown) = (open_tab("/"), css(".inspector b, .cursor"))
+  tab.type("Rows per page", "25")
+  tab.click(css(".ledger tbody tr:nth-of-type(2) .link"))
+  tab.press_in("Budget", "home")
+  tab.click("Pulsars")
+  expect tab.texts(shown) == open_tab("/?lab=pulsars").texts(shown)
+  expect tab.count(css(".ledger .link")) == 25
+}
+
 type Level = Int where 1 <= it <= 8
 
 type Step =
